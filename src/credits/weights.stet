@@ -1,0 +1,59 @@
+// Weights, and the arithmetic that turns one form's weight into another's. All rounding happens
+// here: what the processor gets is rounded down, and what it gives up is rounded up.
+
+// Kilograms, exact to the gram.
+pub type Kg = Decimal(3)
+
+pub type Amount = Kg where it >= 0
+
+// The weight on one record. The limit, a million tonnes, keeps conversions from overflowing.
+pub type Weight = Kg where 0 <= it <= 1_000_000_000
+
+pub type Percent = Decimal(2)
+
+// What a form weighs, as a percentage of the whole shrimp that it came from.
+pub type Yield = Percent where 0 < it <= 100
+
+pub const whole_yield: Yield = 100
+
+// Whether `a` of one form stands for no more whole shrimp than `b` of another, with no rounding.
+pub spec fn is_within(a: Kg, a_yield: Yield, b: Kg, b_yield: Yield) -> Bool {
+  a.units * b_yield.units <= b.units * a_yield.units
+}
+
+// The credit that `kg` of one form is worth in another.
+pub fn worth(kg: Amount, from: Yield, to: Yield) -> Amount {
+  // It's never more than the exact answer, and less than a gram is lost.
+  claim is_within(result, to, kg, from)
+  claim (result.units + 1) * from.units > kg.units * to.units
+
+  Kg.units(Int(i128(kg.units) * to.units / from.units))
+}
+
+// The least of one form that's worth `kg` of another.
+pub fn needed_for(kg: Amount, of: Yield, from: Yield) -> Amount {
+  // It's enough, and a gram less isn't.
+  claim is_within(kg, of, result, from)
+  claim (result.units - 1) * of.units < kg.units * from.units
+
+  Kg.units(Int((i128(kg.units) * from.units + of.units - 1) / of.units))
+}
+
+// What `part` of a run's input became, if all of it lost weight at the same rate.
+pub fn share_of_output(part: Amount, input: Weight, output: Weight) -> Amount {
+  require 0 < input and part <= input
+  claim result.units * input.units <= part.units * output.units
+  claim (result.units + 1) * input.units > part.units * output.units
+
+  Kg.units(Int(i128(part.units) * output.units / input.units))
+}
+
+// Converting in two batches gains nothing over converting in one.
+pub proof fn splitting_gains_nothing(a: Weight, b: Weight, from: Yield, to: Yield) {
+  claim worth(a, from, to) + worth(b, from, to) <= worth(a + b, from, to)
+}
+
+// Converting by way of another form gains nothing over converting directly.
+pub proof fn a_detour_gains_nothing(kg: Weight, from: Yield, via: Yield, to: Yield) {
+  claim worth(worth(kg, from, via), via, to) <= worth(kg, from, to)
+}

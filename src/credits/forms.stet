@@ -1,0 +1,51 @@
+// The yield table. Each form's yield is given against whole shrimp, and not against the form before
+// it, so no route between two forms can pay better than another.
+import ./problem { Problem }
+import ./weights { Yield, whole_yield }
+
+// The form in which shrimp is harvested. Every table begins with it.
+pub const whole = "whole"
+
+pub type Name = Text where not it.is_blank(), "can't be blank"
+
+// A product form, such as headless or peeled.
+pub data Form { name: Name, yield: Yield, made_from: List<Text> }
+
+pub type YieldTable {
+  // Here `made_from` has every form that leads to this one, by any number of steps.
+  pub readonly forms: Map<Text, Form>,
+}
+
+pub fn YieldTable.new() -> YieldTable {
+  harvested = Form { name: whole, yield: whole_yield, made_from: [] }
+  YieldTable { forms: Map.of([harvested], form => (Text(form.name), form)) }
+}
+
+// A form's sources have to be added before it, which also rules out cycles.
+pub fn YieldTable.add(edit self, form: Form) {
+  claim if fails { identical(self, old self) }
+
+  if @forms.has(form.name) { fail Problem.duplicate_form(form.name) }
+  if form.made_from.is_empty() { fail Problem.no_source(form.name) }
+
+  var sources = Set<Text>()
+  for name in form.made_from {
+    source = @form(name)
+    if form.yield > source.yield { fail Problem.heavier_than_source(form.name, name) }
+    sources.add(name)
+    sources.extend(source.made_from)
+  }
+
+  @forms[form.name] = Form { ..form, made_from: sources.keys() }
+}
+
+pub fn YieldTable.form(self, name: Str) -> read Form {
+  @forms.get(name) else fail Problem.unknown_form(name)
+}
+
+// The forms that `form` can be made from, beginning with the one that's closest to it in yield.
+pub fn YieldTable.sources_of(self, form: Form) -> List<Form> {
+  var sources = @forms.values().filter(source => form.made_from.has(source.name))
+  sources.sort_by(source => source.yield)
+  sources
+}

@@ -1,0 +1,21 @@
+// The reasons for which the library refuses a record or a question.
+
+pub type Problem =
+  | unknown_form(Text)
+  | duplicate_form(Text)
+  | no_source(form: Text)
+  | heavier_than_source(form: Text, source: Text)
+  | not_made_from(form: Text, source: Text)
+
+Problem is Shown {
+  fn text(self) -> Text {
+    match self {
+      :unknown_form(form) => "unknown form '{form}'"
+      :duplicate_form(form) => "the form '{form}' is already defined"
+      :no_source(form) => "'{form}' has to be made from some other form"
+      :heavier_than_source(form, source) =>
+        "'{form}' can't have a higher yield than '{source}', which it's made from"
+      :not_made_from(form, source) => "'{form}' can't be made from '{source}'"
+    }
+  }
+}

@@ -1,4 +1,5 @@
 // The reasons for which the library refuses a record or a question.
+import time { Date }
 
 pub type Problem =
   | unknown_form(Text)
@@ -6,6 +7,8 @@ pub type Problem =
   | no_source(form: Text)
   | heavier_than_source(form: Text, source: Text)
   | not_made_from(form: Text, source: Text)
+  | duplicate_certificate(farm: Text, scheme: Text, first_day: Date)
+  | never_certified(farm: Text, scheme: Text)
 
 Problem is Shown {
   fn text(self) -> Text {
@@ -16,6 +19,9 @@ Problem is Shown {
       :heavier_than_source(form, source) =>
         "'{form}' can't have a higher yield than '{source}', which it's made from"
       :not_made_from(form, source) => "'{form}' can't be made from '{source}'"
+      :duplicate_certificate(farm, scheme, first_day) =>
+        "'{farm}' already has a certificate under '{scheme}' that begins on {first_day}"
+      :never_certified(farm, scheme) => "'{farm}' has no certificate under '{scheme}'"
     }
   }
 }

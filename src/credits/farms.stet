@@ -1,0 +1,113 @@
+// Farm certificates, and how much of a harvest is eligible under them.
+import time { Date }
+import ./forms { Name }
+import ./problem { Problem }
+import ./weights { Amount, Kg, Weight, Yield, is_within, needed_for, whole_yield, worth }
+
+// Approves up to `approved_kg` of whole shrimp, harvested from `first_day` through `last_day`.
+pub data Certificate {
+  farm: Name,
+  scheme: Name,
+  first_day: Date,
+  last_day: Date,
+  approved_kg: Weight,
+} where first_day <= last_day, "the last day is before the first"
+
+// A notice, received on `date`, that a farm's harvests from `first_day` through `last_day` aren't
+// certified after all. With a last day it's a suspension, and without one it's for good.
+pub data Withdrawal {
+  id: Text,
+  date: Date,
+  farm: Name,
+  scheme: Name,
+  first_day: Date,
+  last_day: Date? = none,
+} where first_day <= (last_day else first_day), "the last day is before the first"
+
+pub fn Withdrawal.covers(self, harvested: Date) -> Bool {
+  claim result == (harvested >= @first_day and not (@last_day is some(last) and harvested > last))
+
+  @first_day <= harvested <= (@last_day else harvested)
+}
+
+// Why some or all of a harvest earns nothing.
+pub type Shortcoming = not_certified | withdrawn | over_volume
+
+// How much of a harvest is eligible under one scheme, and if that isn't all of it, why not.
+pub data Eligibility { kg: Amount, shortcoming: Shortcoming? }
+
+// A certificate, and how much of its volume has been delivered, as whole shrimp.
+type Quota { certificate: Certificate, used_kg: Kg }
+  claim 0 <= @used_kg <= @certificate.approved_kg
+
+fn Quota.covers(self, harvested: Date) -> Bool {
+  @certificate.first_day <= harvested <= @certificate.last_day
+}
+
+// Counts a delivery toward the volume, and returns as much of it as fits.
+fn Quota.admit(edit self, kg: Weight, yield: Yield) -> Amount {
+  // Every gram that earns credit is paid for out of the approved volume.
+  claim result <= kg and is_within(result, yield, @used_kg - old @used_kg, whole_yield)
+
+  // Nothing that fits is turned away.
+  spec room = (old @certificate).approved_kg - old @used_kg
+  claim result == kg or not is_within(result + 0.001, yield, room, whole_yield)
+  claim @certificate == old @certificate
+
+  left = @certificate.approved_kg - @used_kg
+  @used_kg += min(needed_for(kg, yield, whole_yield), left)
+  min(kg, worth(left, whole_yield, yield))
+}
+
+// One farm's certificates and withdrawals under one scheme.
+pub type Standing { quotas: List<Quota> = [], withdrawals: List<Withdrawal> = [] }
+
+pub fn Standing.new() -> Standing { Standing {} }
+
+spec fn Standing.used_kg(self) -> Kg { @quotas.sum(quota => quota.used_kg) }
+
+pub fn Standing.certify(edit self, certificate: Certificate) {
+  claim if fails { identical(self, old self) }
+
+  // A certificate that was entered twice would double the farm's volume.
+  first_day = certificate.first_day
+  if @quotas.any(quota => quota.certificate.first_day == first_day) {
+    fail Problem.duplicate_certificate(certificate.farm, certificate.scheme, first_day)
+  }
+
+  @quotas.push(Quota { certificate, used_kg: 0 })
+}
+
+pub fn Standing.withdraw(edit self, withdrawal: Withdrawal) { @withdrawals.push(withdrawal) }
+
+// Counts a delivery toward the certificate that covers its harvest, and says how much is eligible.
+pub fn Standing.admit(edit self, harvested: Date, kg: Weight, yield: Yield) -> Eligibility {
+  claim result.kg <= kg
+  claim (result.shortcoming is not none) or result.kg == kg
+
+  // Only a harvest that a certificate covers, and no withdrawal does, earns anything.
+  claim if result.kg > 0 {
+    (any quota in old @quotas {
+      quota.certificate.first_day <= harvested <= quota.certificate.last_day
+    }) and every withdrawal in @withdrawals { not withdrawal.covers(harvested) }
+  }
+
+  // Whatever it earns comes out of the approved volumes.
+  claim is_within(result.kg, yield, @used_kg() - (old self).used_kg(), whole_yield)
+
+  at = @governing(harvested) else return Eligibility { kg: 0, shortcoming: :not_certified }
+
+  // A withdrawn harvest uses up volume too, as it would have if the notice had come later.
+  admitted = @quotas[at].admit(kg, yield)
+  if @withdrawals.any(withdrawal => withdrawal.covers(harvested)) {
+    return Eligibility { kg: 0, shortcoming: :withdrawn }
+  }
+
+  Eligibility { kg: admitted, shortcoming: if admitted < kg { :over_volume } else { none } }
+}
+
+// Where certificates overlap, the one that began last replaces the others, so volumes never stack.
+fn Standing.governing(self, harvested: Date) -> Size? {
+  at = try @quotas.find_max_by(quota => (quota.covers(harvested), quota.certificate.first_day))
+  if @quotas[at].covers(harvested) { at } else { none }
+}

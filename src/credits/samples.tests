@@ -1,0 +1,4 @@
+// Helpers that the library's tests share.
+import time { Date }
+
+pub fn day(text: Str) -> Date { Date.parse(text) else panic("that isn't a date") }

@@ -1,0 +1,122 @@
+// The credit that's held in one product form. A kilogram is stored once, with a label for each
+// scheme that it's certified under, so using it under one scheme takes it from them all.
+import time { Date }
+import ./farms { Withdrawal }
+import ./weights { Amount, Kg }
+
+// The delivery that credit came from. `number` counts deliveries, so a lower one is older.
+pub data Origin { number: Size, delivery: Text, farm: Text, harvested: Date }
+
+// The right to sell under a scheme, through `last_day`.
+pub data Label { scheme: Text, last_day: Date }
+
+pub data Lot { origin: Origin, labels: List<Label>, kg: Amount }
+
+// Whether this is credit under `scheme`. Any lot will do if there's no scheme.
+pub fn Lot.serves(self, scheme: Text?) -> Bool {
+  claim result == (scheme is none or any label in @labels { label.scheme == scheme })
+
+  some(name) = scheme else return true
+  @labels.any(label => label.scheme == name)
+}
+
+// Lots with fewer schemes are used first, to save those that another scheme could use.
+fn Lot.rank(self) -> (Size, Size) { (@labels.size, @origin.number) }
+
+// The weight of the lots that are credit under `scheme`, or of them all if there's none.
+pub spec fn credit_in(lots: [Lot], scheme: Text?) -> Kg {
+  lots.sum(lot => if lot.serves(scheme) { lot.kg } else { 0 })
+}
+
+// The ways to lose a label without using it.
+pub type Loss = expiry(today: Date) | withdrawal(Withdrawal)
+
+pub fn Loss.takes(self, origin: Origin, label: Label) -> Bool {
+  match self {
+    :expiry(today) => label.last_day < today
+    :withdrawal(notice) => notice.farm == origin.farm
+      and notice.scheme == label.scheme
+      and notice.covers(origin.harvested)
+  }
+}
+
+fn Loss.touches(self, lot: Lot) -> Bool { lot.labels.any(label => @takes(lot.origin, label)) }
+
+// The lots are in the order in which they'll be used.
+pub type Stock { pub readonly lots: List<Lot> = [] }
+
+pub fn Stock.new() -> Stock { Stock {} }
+
+pub fn Stock.credit(self, scheme: Str) -> Amount {
+  claim result == credit_in(@lots, scheme)
+
+  wanted: Text? = scheme
+  @lots.sum(lot => if lot.serves(wanted) { lot.kg } else { 0 })
+}
+
+// A lot with no weight or no labels isn't credit, and isn't kept.
+pub fn Stock.add(edit self, take lot: Lot) {
+  claim every scheme: Text {
+    credit_in(@lots, scheme) == credit_in(old @lots, scheme) + credit_in([old lot], scheme)
+  }
+
+  if lot.kg == 0 or lot.labels.is_empty() { return }
+
+  // Parts of one delivery are joined again, so that they're rounded once and not once each.
+  at = @lots.partition_point(other => other.rank() < lot.rank())
+  if at < @lots.size and @lots[at].origin == lot.origin and @lots[at].labels == lot.labels {
+    @lots[at].kg += lot.kg
+  } else {
+    @lots.insert(at, lot)
+  }
+}
+
+// Takes out `wanted` of the credit under `scheme`, or all of it if there's less.
+pub fn Stock.draw(edit self, scheme: Text?, wanted: Amount) -> List<Lot> {
+  claim credit_in(result, none) == min(wanted, credit_in(old @lots, scheme))
+  claim every part in result { part.serves(scheme) }
+
+  // What's drawn is gone from every scheme that it was certified under, and nothing else is.
+  claim every other: Text? {
+    credit_in(@lots, other) == credit_in(old @lots, other) - credit_in(result, other)
+  }
+
+  var parts = List<Lot>(), missing = wanted, has_emptied = false
+  for at in 0..@lots.size {
+    invariant @lots.size == (old @lots).size and @lots[at..] == (old @lots)[at..]
+    invariant credit_in(parts, none) == wanted - missing
+    invariant credit_in(parts, none) == min(wanted, credit_in((old @lots)[..at], scheme))
+
+    if missing == 0 { break }
+    if not @lots[at].serves(scheme) { continue }
+    kg = min(missing, @lots[at].kg)
+    parts.push(Lot { ..@lots[at], kg })
+    @lots[at].kg -= kg
+    missing -= kg
+    if @lots[at].kg == 0 { has_emptied = true }
+  }
+
+  if has_emptied { @lots.retain(lot => lot.kg > 0) }
+  parts
+}
+
+// Removes the labels that `loss` takes. Returns each lot that lost any, with just those labels.
+pub fn Stock.lose(edit self, loss: Loss) -> List<Lot> {
+  claim every lot in @lots { not loss.touches(lot) }
+  claim every scheme: Text { credit_in(@lots, scheme) <= credit_in(old @lots, scheme) }
+
+  touched = @lots.filter(lot => loss.touches(lot))
+  @lots.retain(lot => not loss.touches(lot))
+  for at, lot in touched {
+    invariant every scheme: Text {
+      credit_in(@lots, scheme) + credit_in(touched[at..], scheme) <= credit_in(old @lots, scheme)
+    }
+
+    @add(Lot { ..lot, labels: lot.labels.filter(label => not loss.takes(lot.origin, label)) })
+  }
+
+  touched.map(lot => Lot {
+    ..lot,
+    labels: lot.labels.filter(label => loss.takes(lot.origin, label)),
+  })
+}

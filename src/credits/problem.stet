@@ -9,6 +9,8 @@ pub type Problem =
   | not_made_from(form: Text, source: Text)
   | duplicate_certificate(farm: Text, scheme: Text, first_day: Date)
   | never_certified(farm: Text, scheme: Text)
+  | unknown_scheme(Text)
+  | duplicate_scheme(Text)
 
 Problem is Shown {
   fn text(self) -> Text {
@@ -22,6 +24,8 @@ Problem is Shown {
       :duplicate_certificate(farm, scheme, first_day) =>
         "'{farm}' already has a certificate under '{scheme}' that begins on {first_day}"
       :never_certified(farm, scheme) => "'{farm}' has no certificate under '{scheme}'"
+      :unknown_scheme(scheme) => "unknown scheme '{scheme}'"
+      :duplicate_scheme(scheme) => "the scheme '{scheme}' is already defined"
     }
   }
 }

@@ -1,0 +1,56 @@
+import ./samples { day }
+
+fn certificate(scheme: Str, approved_kg: Weight) -> Certificate {
+  Certificate {
+    farm: "Ca Mau",
+    scheme,
+    first_day: day("2026-01-01"),
+    last_day: day("2026-12-31"),
+    approved_kg,
+  }
+}
+
+fn register_with(asc_kg: Weight, bap_kg: Weight) -> Register {
+  var register = Register.new()
+  register.add_scheme(Scheme { name: "ASC", lifetime: :months(12) })
+  register.add_scheme(Scheme { name: "BAP", lifetime: :days(10) })
+  register.certify(certificate("ASC", asc_kg))
+  register.certify(certificate("BAP", bap_kg))
+  register
+}
+
+fn Register.deliver(edit self, farm: Str, kg: Weight) -> Earnings {
+  origin = Origin { number: 0, delivery: "D1", farm, harvested: day("2026-03-01") }
+  @admit(origin, day("2026-03-02"), kg, 100)
+}
+
+test "a delivery is split where one scheme's volume runs out" {
+  var register = register_with(1000, 60)
+  earnings = register.deliver("Ca Mau", 100)
+  asc = Label { scheme: "ASC", last_day: day("2027-03-01") }
+  bap = Label { scheme: "BAP", last_day: day("2026-03-11") }
+  expect earnings.lots.map(lot => lot.kg) == [60, 40]
+  expect earnings.lots[0].labels == [asc, bap] and earnings.lots[1].labels == [asc]
+  expect earnings.unearned == [Unearned { scheme: "BAP", kg: 40, shortcoming: :over_volume }]
+}
+
+test "two schemes' volumes don't add up" {
+  var register = register_with(60, 60)
+  expect register.deliver("Ca Mau", 100).lots.map(lot => lot.kg) == [60]
+}
+
+test "a farm with no certificates earns nothing" {
+  var register = register_with(60, 60)
+  expect register.deliver("Elsewhere", 100) == Earnings {
+    lots: [],
+    unearned: [Unearned { scheme: none, kg: 100, shortcoming: :not_certified }],
+  }
+}
+
+test "a scheme is defined once, before its certificates" {
+  var register = register_with(60, 60)
+  expect register.add_scheme(Scheme { name: "ASC", lifetime: :unlimited }) fails :duplicate_scheme(
+    "ASC"
+  )
+  expect register.certify(certificate("Organic", 5)) fails :unknown_scheme("Organic")
+}

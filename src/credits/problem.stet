@@ -11,6 +11,9 @@ pub type Problem =
   | never_certified(farm: Text, scheme: Text)
   | unknown_scheme(Text)
   | duplicate_scheme(Text)
+  | duplicate_delivery(id: Text)
+  | out_of_order(date: Date, latest: Date)
+  | too_much_shrimp
 
 Problem is Shown {
   fn text(self) -> Text {
@@ -26,6 +29,9 @@ Problem is Shown {
       :never_certified(farm, scheme) => "'{farm}' has no certificate under '{scheme}'"
       :unknown_scheme(scheme) => "unknown scheme '{scheme}'"
       :duplicate_scheme(scheme) => "the scheme '{scheme}' is already defined"
+      :duplicate_delivery(id) => "the delivery '{id}' is already recorded"
+      :out_of_order(date, latest) => "the history runs to {latest}, which is after {date}"
+      :too_much_shrimp => "the history adds up to more weight than can be counted"
     }
   }
 }

@@ -1,4 +1,46 @@
 // Helpers that the library's tests share.
 import time { Date }
+import ./events { Delivery }
+import ./farms { Certificate }
+import ./forms { Form }
+import ./ledger { Ledger }
+import ./schemes { Scheme }
+import ./weights { Weight }
 
 pub fn day(text: Str) -> Date { Date.parse(text) else panic("that isn't a date") }
+
+// The farms "asc" and "bap" have those certificates, and "dual" has both. Each is for 1,000 kg in
+// 2026.
+pub fn sample_ledger() -> Ledger {
+  var ledger = Ledger.new()
+  ledger.add_scheme(Scheme { name: "ASC", lifetime: :months(12) })
+  ledger.add_scheme(Scheme { name: "BAP", lifetime: :months(6) })
+  ledger.add_form(Form { name: "headless", yield: 65, made_from: ["whole"] })
+  ledger.add_form(Form { name: "peeled", yield: 52, made_from: ["headless"] })
+  for (farm, scheme) in [("asc", "ASC"), ("bap", "BAP"), ("dual", "ASC"), ("dual", "BAP")] {
+    (first_day, last_day) = (day("2026-01-01"), day("2026-12-31"))
+    ledger.add_certificate(Certificate { farm, scheme, first_day, last_day, approved_kg: 1000 })
+  }
+
+  ledger
+}
+
+// Delivers shrimp on the day of its harvest.
+pub fn deliver(
+  edit ledger: Ledger,
+  id: Str,
+  date: Str,
+  farm: Str,
+  kg: Weight,
+  form: Str = "whole",
+) {
+  ledger.record(:delivery(Delivery { id, date: day(date), farm, harvested: day(date), form, kg }))
+}
+
+// The journal's last entries, each as a line of text.
+pub fn last_entries(ledger: Ledger, count: Size) -> List<Text> {
+  ledger.accounts.journal.last_items(count).map(entry => {
+    what = "{entry.movement.title()} {entry.kg} {entry.form} {entry.schemes.join("+")}"
+    "{entry.date} {what} {entry.delivery else "-"}"
+  })
+}

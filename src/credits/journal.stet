@@ -1,0 +1,51 @@
+// The audit trail: an entry for each change to the credit, and for each delivery that fell short.
+import time { Date }
+import ./farms { Shortcoming }
+import ./stock { Lot }
+import ./weights { Amount }
+
+pub type Movement =
+  | earned
+  | unearned(Shortcoming)
+  | expired  // The lot may still be credit under its other schemes.
+
+pub fn Movement.title(self) -> Str {
+  match self {
+    :earned => "earned"
+    :unearned(:not_certified) => "not certified"
+    :unearned(:withdrawn) => "certificate withdrawn"
+    :unearned(:over_volume) => "over approved volume"
+    :expired => "expired"
+  }
+}
+
+pub data Entry {
+  date: Date,
+  event: Text?,  // The id of the record that caused it. An expiry has none.
+  movement: Movement,
+  schemes: List<Text>,
+  form: Text,
+  kg: Amount,
+  delivery: Text?,  // The id of the delivery that the credit came from.
+}
+
+// What the entries for one event have in common.
+pub data Cause { date: Date, event: Text? }
+
+pub fn Cause.entry(self, movement: Movement, form: Str, lot: Lot) -> Entry {
+  Entry {
+    date: @date,
+    event: @event,
+    movement,
+    schemes: lot.labels.map(label => label.scheme),
+    form,
+    kg: lot.kg,
+    delivery: lot.origin.delivery,
+  }
+}
+
+// An entry for weight that has no credit behind it.
+pub fn Cause.bare_entry(self, movement: Movement, scheme: Text?, form: Str, kg: Amount) -> Entry {
+  schemes: List<Text> = if scheme is some(name) { [name] } else { [] }
+  Entry { date: @date, event: @event, movement, schemes, form, kg, delivery: none }
+}

@@ -1,0 +1,87 @@
+// A processor's ledger. It's given the schemes, forms and certificates, and then each event in
+// turn.
+import time { Date }
+import ./accounts { Accounts }
+import ./events { Delivery, Event }
+import ./farms { Certificate }
+import ./forms { Form, YieldTable }
+import ./problem { Problem }
+import ./register { Register }
+import ./schemes { Scheme }
+import ./stock { Origin }
+import ./weights { Amount, Kg, Weight, needed_for, whole_yield }
+
+// Every total in a ledger is bounded by its turnover, so this limit keeps them all from
+// overflowing.
+const max_turnover_kg: Kg = 1_000_000_000_000_000
+
+pub type Ledger {
+  pub readonly yields: YieldTable = YieldTable.new(),
+  pub readonly register: Register = Register.new(),
+  pub readonly accounts: Accounts = Accounts.new(),
+  delivery_ids: Set<Text> = Set(),
+  turnover_kg: Kg = 0,  // All that's been delivered or sold, as whole shrimp.
+}
+
+pub fn Ledger.new() -> Ledger { Ledger {} }
+
+pub fn Ledger.add_scheme(edit self, scheme: Scheme) { @register.add_scheme(scheme) }
+
+pub fn Ledger.add_form(edit self, form: Form) { @yields.add(form) }
+
+// A certificate counts for the deliveries that are recorded after it.
+pub fn Ledger.add_certificate(edit self, certificate: Certificate) {
+  @register.certify(certificate)
+}
+
+// Records an event, which can't be dated before the last one.
+pub fn Ledger.record(edit self, event: Event) {
+  claim if fails { identical(self, old self) }
+
+  @require_current(event.date())
+  match event {
+    :delivery(delivery) => @deliver(delivery)
+  }
+}
+
+// Moves on to a day with no events, so that the journal shows what has expired by then.
+pub fn Ledger.advance(edit self, date: Date) {
+  @require_current(date)
+  @accounts.advance(date)
+}
+
+pub fn Ledger.require_current(self, date: Date) {
+  if date < @accounts.today { fail Problem.out_of_order(date, @accounts.today) }
+}
+
+// The credit that's held in one form under one scheme, as of the last event.
+pub fn Ledger.credit(self, scheme: Str, form: Str) -> Amount {
+  @register.require_scheme(scheme)
+  stock = @accounts.stocks.get(@yields.form(form).name) else return 0
+  stock.credit(scheme)
+}
+
+// Each of the functions below makes all of its checks before it changes anything.
+
+fn Ledger.deliver(edit self, delivery: Delivery) {
+  form = @yields.form(delivery.form)
+  if @delivery_ids.has(delivery.id) { fail Problem.duplicate_delivery(delivery.id) }
+  @turnover_kg = @turnover_with(delivery.kg, form)
+
+  origin = Origin {
+    number: @delivery_ids.size,
+    delivery: delivery.id,
+    farm: delivery.farm,
+    harvested: delivery.harvested,
+  }
+
+  @delivery_ids.add(delivery.id)
+  @accounts.advance(delivery.date)
+  @accounts.earn(delivery.id, form, @register.admit(origin, delivery.date, delivery.kg, form.yield))
+}
+
+fn Ledger.turnover_with(self, kg: Weight, form: Form) -> Kg {
+  turnover = @turnover_kg + needed_for(kg, form.yield, whole_yield)
+  if turnover > max_turnover_kg { fail Problem.too_much_shrimp }
+  turnover
+}

@@ -1,10 +1,12 @@
 // All of a processor's credit on one day, and the journal of how it got there. The ledger checks
 // each record before it comes here, so nothing in this module fails.
 import time { Date }
+import ./events { Run }
 import ./forms { Form }
 import ./journal { Cause, Entry }
 import ./register { Earnings }
-import ./stock { Lot, Stock }
+import ./stock { Lot, Stock, credit_in }
+import ./weights { Amount, Kg, is_within, share_of_output, worth }
 
 pub type Accounts {
   pub readonly today: Date = Date { year: 0, month: 1, day: 1 },
@@ -13,6 +15,11 @@ pub type Accounts {
 }
 
 pub fn Accounts.new() -> Accounts { Accounts {} }
+
+// The credit in one form under `scheme`. With no scheme it's all of it, with each kilogram once.
+pub spec fn Accounts.held(self, form: Str, scheme: Text?) -> Kg {
+  if @stocks.get(form) is some(stock) { credit_in(stock.lots, scheme) } else { 0 }
+}
 
 // Moves on to a later day, and expires the credit whose last day has passed.
 pub fn Accounts.advance(edit self, date: Date) {
@@ -38,12 +45,59 @@ pub fn Accounts.advance(edit self, date: Date) {
 
 pub fn Accounts.earn(edit self, id: Str, form: Form, earnings: Earnings) {
   cause = Cause { date: @today, event: id }
-  for lot in earnings.lots {
-    @journal.push(cause.entry(:earned, form.name, lot))
-    @stocks.get_or_insert(form.name, Stock.new()).add(lot)
-  }
-
+  @stocks.get_or_insert(form.name, Stock.new()).add_all(earnings.lots)
+  @journal.append(earnings.lots.map(lot => cause.entry(:earned, form.name, lot)))
   for part in earnings.unearned {
     @journal.push(cause.bare_entry(:unearned(part.shortcoming), part.scheme, form.name, part.kg))
   }
+}
+
+// Converted credit keeps its origin and its labels, so it expires and is withdrawn as before.
+pub fn Accounts.process(edit self, run: Run, from: Form, to: Form) {
+  require from.name != to.name
+
+  // No scheme gains more in the new form than it gave up in the old one, and nor do all together.
+  claim every scheme: Text? {
+    is_within(
+      @held(to.name, scheme) - (old self).held(to.name, scheme),
+      to.yield,
+      (old self).held(from.name, scheme) - @held(from.name, scheme),
+      from.yield,
+    )
+  }
+
+  parts = @stocks.get_or_insert(from.name, Stock.new()).draw(run.scheme, run.input_kg)
+  products = convert(parts, run, from, to)
+  @stocks.get_or_insert(to.name, Stock.new()).add_all(products)
+
+  cause = Cause { date: @today, event: run.id }
+  @journal.append(parts.map(part => cause.entry(:processed, from.name, part)))
+  @journal.append(products.map(product => cause.entry(:produced, to.name, product)))
+}
+
+// Each lot is rounded down by itself, so that no fraction of a gram moves to another scheme.
+fn convert(parts: [Lot], run: Run, from: Form, to: Form) -> List<Lot> {
+  claim every scheme: Text? {
+    is_within(credit_in(result, scheme), to.yield, credit_in(parts, scheme), from.yield)
+  }
+
+  var products = List<Lot>()
+  for at, part in parts {
+    invariant every scheme: Text? {
+      is_within(credit_in(products, scheme), to.yield, credit_in(parts[..at], scheme), from.yield)
+    }
+
+    products.push(Lot { ..part, kg: output_of(part.kg, run, from, to) })
+  }
+
+  products
+}
+
+// The credit that `kg` of a run's input becomes: by the table, or by the scale if that says less.
+fn output_of(kg: Amount, run: Run, from: Form, to: Form) -> Amount {
+  claim is_within(result, to.yield, kg, from.yield)
+
+  by_table = worth(kg, from.yield, to.yield)
+  some(output_kg) = run.output_kg else return by_table
+  min(by_table, share_of_output(kg, run.input_kg, output_kg))
 }

@@ -6,10 +6,22 @@ import ./weights { Weight }
 pub data Delivery { id: Name, date: Date, farm: Name, harvested: Date, form: Name, kg: Weight }
   where harvested <= date, "the harvest is after the delivery"
 
-pub type Event = delivery(Delivery)
+// A processing run. It converts as much credit as it has input, or all there is if that's less.
+pub data Run {
+  id: Text,
+  date: Date,
+  from: Name,
+  to: Name,
+  input_kg: Weight,
+  output_kg: Weight? = none,  // If this is below the table's yield, the credit shrinks with it.
+  scheme: Text? = none,       // Without one, the run converts any scheme's credit.
+}
+
+pub type Event = delivery(Delivery) | run(Run)
 
 pub fn Event.date(self) -> Date {
   match self {
     :delivery(delivery) => delivery.date
+    :run(run) => run.date
   }
 }

@@ -7,6 +7,8 @@ import ./weights { Amount }
 pub type Movement =
   | earned
   | unearned(Shortcoming)
+  | processed
+  | produced
   | expired  // The lot may still be credit under its other schemes.
 
 pub fn Movement.title(self) -> Str {
@@ -15,6 +17,8 @@ pub fn Movement.title(self) -> Str {
     :unearned(:not_certified) => "not certified"
     :unearned(:withdrawn) => "certificate withdrawn"
     :unearned(:over_volume) => "over approved volume"
+    :processed => "processed"
+    :produced => "produced"
     :expired => "expired"
   }
 }

@@ -2,7 +2,7 @@
 // turn.
 import time { Date }
 import ./accounts { Accounts }
-import ./events { Delivery, Event }
+import ./events { Delivery, Event, Run }
 import ./farms { Certificate }
 import ./forms { Form, YieldTable }
 import ./problem { Problem }
@@ -41,6 +41,7 @@ pub fn Ledger.record(edit self, event: Event) {
   @require_current(event.date())
   match event {
     :delivery(delivery) => @deliver(delivery)
+    :run(run) => @process(run)
   }
 }
 
@@ -78,6 +79,15 @@ fn Ledger.deliver(edit self, delivery: Delivery) {
   @delivery_ids.add(delivery.id)
   @accounts.advance(delivery.date)
   @accounts.earn(delivery.id, form, @register.admit(origin, delivery.date, delivery.kg, form.yield))
+}
+
+fn Ledger.process(edit self, run: Run) {
+  (from, to) = (@yields.form(run.from), @yields.form(run.to))
+  if not to.made_from.has(from.name) { fail Problem.not_made_from(to.name, from.name) }
+  if run.scheme is some(scheme) { @register.require_scheme(scheme) }
+
+  @accounts.advance(run.date)
+  @accounts.process(run, from, to)
 }
 
 fn Ledger.turnover_with(self, kg: Weight, form: Form) -> Kg {

@@ -1,4 +1,4 @@
-import ./samples { day, deliver, last_entries, sample_ledger }
+import ./samples { day, deliver, last_entries, process, sample_ledger }
 
 test "a delivery earns credit under each of its farm's schemes" {
   var ledger = sample_ledger()
@@ -67,4 +67,69 @@ test "a history that's too heavy to add up is refused" {
   }
 
   expect deliver(edit ledger, "last", "2026-03-01", "asc", 0.001) fails :too_much_shrimp
+}
+
+test "a run converts the credit that there is, and may skip a form" {
+  var ledger = sample_ledger()
+  deliver(edit ledger, "D1", "2026-03-01", "dual", 300)
+  process(edit ledger, "2026-03-02", "whole", "headless", 100)
+  process(edit ledger, "2026-03-02", "whole", "peeled", 5000)
+  for scheme in ["ASC", "BAP"] {
+    expect ["whole", "headless", "peeled"].map(form => ledger.credit(scheme, form)) == [0, 65, 104]
+  }
+}
+
+test "a poor run shrinks the credit, and a good one earns no more than the table gives" {
+  var ledger = sample_ledger()
+  deliver(edit ledger, "D1", "2026-03-01", "asc", 300)
+  process(edit ledger, "2026-03-02", "whole", "headless", 100, output_kg: 70)
+  process(edit ledger, "2026-03-02", "whole", "peeled", 1000, output_kg: 450)
+  expect ledger.credit("ASC", "headless") == 65 and ledger.credit("ASC", "peeled") == 90
+}
+
+test "a run that names a scheme leaves other credit alone" {
+  var ledger = sample_ledger()
+  deliver(edit ledger, "D1", "2026-03-01", "asc", 100)
+  deliver(edit ledger, "D2", "2026-03-01", "bap", 100)
+  process(edit ledger, "2026-03-02", "whole", "headless", 200, scheme: "BAP")
+  expect ledger.credit("ASC", "whole") == 100 and ledger.credit("BAP", "headless") == 65
+}
+
+test "many tiny runs round down to nothing" {
+  var ledger = sample_ledger()
+  deliver(edit ledger, "D1", "2026-03-01", "asc", 1)
+  for _ in 0..1000 {
+    process(edit ledger, "2026-03-02", "whole", "headless", 0.001)
+  }
+
+  expect ledger.credit("ASC", "whole") == 0 and ledger.credit("ASC", "headless") == 0
+}
+
+test "processing doesn't renew credit" {
+  var ledger = sample_ledger()
+  deliver(edit ledger, "D1", "2026-03-01", "bap", 100)
+  process(edit ledger, "2026-08-31", "whole", "peeled", 100)
+  ledger.advance(day("2026-09-01"))
+  expect last_entries(ledger, 3) == [
+    "2026-08-31 processed 100.000 whole BAP D1",
+    "2026-08-31 produced 52.000 peeled BAP D1",
+    "2026-09-01 expired 52.000 peeled BAP D1",
+  ]
+}
+
+test "a run can't go backward, stand still or name an unknown scheme" {
+  var ledger = sample_ledger()
+  expect process(edit ledger, "2026-03-02", "peeled", "whole", 1) fails :not_made_from(
+    "whole",
+    "peeled",
+  )
+  expect process(edit ledger, "2026-03-02", "peeled", "peeled", 1) fails :not_made_from(_, _)
+  expect process(
+    edit ledger,
+    "2026-03-02",
+    "whole",
+    "peeled",
+    1,
+    scheme: "asc",
+  ) fails :unknown_scheme("asc")
 }

@@ -1,6 +1,6 @@
 // Helpers that the library's tests share.
 import time { Date }
-import ./events { Delivery }
+import ./events { Delivery, Run }
 import ./farms { Certificate }
 import ./forms { Form }
 import ./ledger { Ledger }
@@ -35,6 +35,18 @@ pub fn deliver(
   form: Str = "whole",
 ) {
   ledger.record(:delivery(Delivery { id, date: day(date), farm, harvested: day(date), form, kg }))
+}
+
+pub fn process(
+  edit ledger: Ledger,
+  date: Str,
+  from: Str,
+  to: Str,
+  input_kg: Weight,
+  output_kg: Weight? = none,
+  scheme: Text? = none,
+) {
+  ledger.record(:run(Run { id: "P", date: day(date), from, to, input_kg, output_kg, scheme }))
 }
 
 // The journal's last entries, each as a line of text.

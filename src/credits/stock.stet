@@ -54,6 +54,20 @@ pub fn Stock.credit(self, scheme: Str) -> Amount {
   @lots.sum(lot => if lot.serves(wanted) { lot.kg } else { 0 })
 }
 
+pub fn Stock.add_all(edit self, lots: [Lot]) {
+  claim every scheme: Text? {
+    credit_in(@lots, scheme) <= credit_in(old @lots, scheme) + credit_in(lots, scheme)
+  }
+
+  for at, lot in lots {
+    invariant every scheme: Text? {
+      credit_in(@lots, scheme) <= credit_in(old @lots, scheme) + credit_in(lots[..at], scheme)
+    }
+
+    @add(lot)
+  }
+}
+
 // A lot with no weight or no labels isn't credit, and isn't kept.
 pub fn Stock.add(edit self, take lot: Lot) {
   claim every scheme: Text {

@@ -2,15 +2,16 @@
 // each record before it comes here, so nothing in this module fails.
 import time { Date }
 import ./events { Run }
-import ./forms { Form }
-import ./journal { Cause, Entry }
+import ./forms { Form, YieldTable }
+import ./journal { Cause, Entry, Movement }
 import ./register { Earnings }
 import ./stock { Lot, Stock, credit_in }
-import ./weights { Amount, Kg, is_within, share_of_output, worth }
+import ./weights { Amount, Kg, Weight, is_within, needed_for, share_of_output, whole_yield, worth }
 
 pub type Accounts {
   pub readonly today: Date = Date { year: 0, month: 1, day: 1 },
   pub readonly stocks: Map<Text, Stock> = Map(),  // The key is a form.
+  debts: Map<Text, Amount> = Map(),               // The key is a scheme.
   pub readonly journal: List<Entry> = [],
 }
 
@@ -20,6 +21,9 @@ pub fn Accounts.new() -> Accounts { Accounts {} }
 pub spec fn Accounts.held(self, form: Str, scheme: Text?) -> Kg {
   if @stocks.get(form) is some(stock) { credit_in(stock.lots, scheme) } else { 0 }
 }
+
+// What's been sold under `scheme` with no credit behind it and not yet repaid, as whole shrimp.
+pub fn Accounts.owed(self, scheme: Str) -> Amount { @debts.get(scheme) else 0 }
 
 // Moves on to a later day, and expires the credit whose last day has passed.
 pub fn Accounts.advance(edit self, date: Date) {
@@ -100,4 +104,75 @@ fn output_of(kg: Amount, run: Run, from: Form, to: Form) -> Amount {
   by_table = worth(kg, from.yield, to.yield)
   some(output_kg) = run.output_kg else return by_table
   min(by_table, share_of_output(kg, run.input_kg, output_kg))
+}
+
+pub fn Accounts.sell(edit self, id: Str, scheme: Str, form: Form, kg: Weight) {
+  // A sale uses all the credit that it can. The rest is owed in full, and nothing else is.
+  spec covered = min(kg, (old self).held(form.name, scheme))
+  claim @held(form.name, scheme) == (old self).held(form.name, scheme) - covered
+  claim is_within(kg - covered, form.yield, @owed(scheme) - (old self).owed(scheme), whole_yield)
+  claim if covered == kg { @owed(scheme) == (old self).owed(scheme) }
+
+  // The kilograms that it uses are gone from the stock that all schemes share.
+  claim @held(form.name, none) == (old self).held(form.name, none) - covered
+
+  cause = Cause { date: @today, event: id }
+  uncovered = kg - @spend(cause, :sold, scheme, form, kg)
+  if uncovered > 0 {
+    @journal.push(cause.bare_entry(:oversold, scheme, form.name, uncovered))
+    @debts[scheme] = @owed(scheme) + needed_for(uncovered, form.yield, whole_yield)
+  }
+}
+
+// Repays what's owed under `scheme` from its credit in any form, in the order of the yield table.
+pub fn Accounts.settle(edit self, id: Str, scheme: Str, yields: YieldTable) {
+  claim @owed(scheme) == 0 or every _, form in yields.forms { @held(form.name, scheme) == 0 }
+
+  for _, form in yields.forms {
+    invariant @owed(scheme) == 0
+      or every name, done in yields.forms { _rest.has(name) or @held(done.name, scheme) == 0 }
+
+    if @owed(scheme) == 0 { return }
+    @repay(Cause { date: @today, event: id }, scheme, form)
+  }
+}
+
+fn Accounts.repay(edit self, cause: Cause, scheme: Str, form: Form) {
+  // A debt shrinks by no more than the credit that's given up for it.
+  claim is_within(
+    (old self).owed(scheme) - @owed(scheme),
+    whole_yield,
+    (old self).held(form.name, scheme) - @held(form.name, scheme),
+    form.yield,
+  )
+
+  claim @owed(scheme) == 0 or @held(form.name, scheme) == 0
+  claim every other: Text {
+    other == form.name or @held(other, scheme) == (old self).held(other, scheme)
+  }
+
+  owed = @owed(scheme)
+  spent = @spend(cause, :repaid, scheme, form, needed_for(owed, whole_yield, form.yield))
+  @debts[scheme] = owed - min(owed, worth(spent, form.yield, whole_yield))
+}
+
+// Uses up to `wanted` of a scheme's credit, and returns how much that was.
+fn Accounts.spend(
+  edit self,
+  cause: Cause,
+  movement: Movement,
+  scheme: Str,
+  form: Form,
+  wanted: Amount,
+) -> Amount {
+  claim result == min(wanted, (old self).held(form.name, scheme))
+  claim @held(form.name, scheme) == (old self).held(form.name, scheme) - result
+  claim @held(form.name, none) == (old self).held(form.name, none) - result
+
+  parts = @stocks.get_or_insert(form.name, Stock.new()).draw(scheme, wanted)
+  for part in parts {
+    @journal.push(Entry { ..cause.entry(movement, form.name, part), schemes: [scheme] })
+  }
+
+  parts.sum(part => part.kg)
 }

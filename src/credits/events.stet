@@ -17,11 +17,23 @@ pub data Run {
   scheme: Text? = none,       // Without one, the run converts any scheme's credit.
 }
 
-pub type Event = delivery(Delivery) | run(Run)
+// A sale with no scheme carried no claim, and uses no credit.
+pub data Sale { id: Text, date: Date, scheme: Text?, form: Name, kg: Weight }
+
+pub type Event = delivery(Delivery) | run(Run) | sale(Sale)
+
+pub fn Event.id(self) -> Str {
+  match self {
+    :delivery(delivery) => delivery.id
+    :run(run) => run.id
+    :sale(sale) => sale.id
+  }
+}
 
 pub fn Event.date(self) -> Date {
   match self {
     :delivery(delivery) => delivery.date
     :run(run) => run.date
+    :sale(sale) => sale.date
   }
 }

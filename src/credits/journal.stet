@@ -9,6 +9,9 @@ pub type Movement =
   | unearned(Shortcoming)
   | processed
   | produced
+  | sold
+  | oversold  // It was sold with no credit behind it, and is owed.
+  | repaid
   | expired  // The lot may still be credit under its other schemes.
 
 pub fn Movement.title(self) -> Str {
@@ -19,6 +22,9 @@ pub fn Movement.title(self) -> Str {
     :unearned(:over_volume) => "over approved volume"
     :processed => "processed"
     :produced => "produced"
+    :sold => "sold"
+    :oversold => "sold without credit"
+    :repaid => "repaid"
     :expired => "expired"
   }
 }

@@ -2,7 +2,7 @@
 // turn.
 import time { Date }
 import ./accounts { Accounts }
-import ./events { Delivery, Event, Run }
+import ./events { Delivery, Event, Run, Sale }
 import ./farms { Certificate }
 import ./forms { Form, YieldTable }
 import ./problem { Problem }
@@ -34,7 +34,8 @@ pub fn Ledger.add_certificate(edit self, certificate: Certificate) {
   @register.certify(certificate)
 }
 
-// Records an event, which can't be dated before the last one.
+// Records an event, which can't be dated before the last one. A sale is recorded even if it has too
+// little credit, since it has already happened.
 pub fn Ledger.record(edit self, event: Event) {
   claim if fails { identical(self, old self) }
 
@@ -42,7 +43,10 @@ pub fn Ledger.record(edit self, event: Event) {
   match event {
     :delivery(delivery) => @deliver(delivery)
     :run(run) => @process(run)
+    :sale(sale) => @sell(sale)
   }
+
+  for scheme, _ in @register.schemes { @accounts.settle(event.id(), scheme, @yields) }
 }
 
 // Moves on to a day with no events, so that the journal shows what has expired by then.
@@ -60,6 +64,12 @@ pub fn Ledger.credit(self, scheme: Str, form: Str) -> Amount {
   @register.require_scheme(scheme)
   stock = @accounts.stocks.get(@yields.form(form).name) else return 0
   stock.credit(scheme)
+}
+
+// What has to be repaid before anything more is sold under a scheme, as whole shrimp.
+pub fn Ledger.owed(self, scheme: Str) -> Amount {
+  @register.require_scheme(scheme)
+  @accounts.owed(scheme)
 }
 
 // Each of the functions below makes all of its checks before it changes anything.
@@ -88,6 +98,15 @@ fn Ledger.process(edit self, run: Run) {
 
   @accounts.advance(run.date)
   @accounts.process(run, from, to)
+}
+
+fn Ledger.sell(edit self, sale: Sale) {
+  form = @yields.form(sale.form)
+  if sale.scheme is some(scheme) { @register.require_scheme(scheme) }
+  @turnover_kg = @turnover_with(sale.kg, form)
+
+  @accounts.advance(sale.date)
+  if sale.scheme is some(scheme) { @accounts.sell(sale.id, scheme, form, sale.kg) }
 }
 
 fn Ledger.turnover_with(self, kg: Weight, form: Form) -> Kg {

@@ -1,4 +1,4 @@
-import ./samples { day, deliver, last_entries, process, sample_ledger }
+import ./samples { day, deliver, last_entries, process, sample_ledger, sell }
 
 test "a delivery earns credit under each of its farm's schemes" {
   var ledger = sample_ledger()
@@ -132,4 +132,53 @@ test "a run can't go backward, stand still or name an unknown scheme" {
     1,
     scheme: "asc",
   ) fails :unknown_scheme("asc")
+}
+
+test "a kilogram under two schemes is sold under just one" {
+  var ledger = sample_ledger()
+  deliver(edit ledger, "D1", "2026-03-01", "dual", 100)
+  sell(edit ledger, "2026-03-02", "ASC", 70)
+  expect ledger.credit("BAP", "whole") == 30
+  sell(edit ledger, "2026-03-02", "BAP", 70)
+  expect ledger.credit("ASC", "whole") == 0 and ledger.owed("BAP") == 40 and ledger.owed("ASC") == 0
+  expect last_entries(ledger, 2)
+    == ["2026-03-02 sold 30.000 whole BAP D1", "2026-03-02 sold without credit 40.000 whole BAP -"]
+}
+
+test "a sale with no claim uses no credit" {
+  var ledger = sample_ledger()
+  deliver(edit ledger, "D1", "2026-03-01", "asc", 100)
+  sell(edit ledger, "2026-03-02", none, 500)
+  expect ledger.credit("ASC", "whole") == 100
+  expect sell(edit ledger, "2026-03-02", "ASC+BAP", 5) fails :unknown_scheme(_)
+}
+
+test "expired credit backs no sale" {
+  var ledger = sample_ledger()
+  deliver(edit ledger, "D1", "2026-03-01", "bap", 100)
+  sell(edit ledger, "2026-08-31", "BAP", 10)
+  sell(edit ledger, "2026-09-01", "BAP", 20)
+  expect ledger.owed("BAP") == 20
+}
+
+test "a debt never expires, and comes out of the next deliveries" {
+  var ledger = sample_ledger()
+  sell(edit ledger, "2020-01-01", "ASC", 52, "peeled")
+  expect ledger.owed("ASC") == 100
+  deliver(edit ledger, "D1", "2026-03-01", "bap", 500)
+  deliver(edit ledger, "D2", "2026-03-01", "asc", 60)
+  expect ledger.owed("ASC") == 40 and ledger.credit("ASC", "whole") == 0
+  deliver(edit ledger, "D3", "2026-03-01", "asc", 65, "headless")
+  expect ledger.owed("ASC") == 0 and ledger.credit("ASC", "headless") == 39
+  expect last_entries(ledger, 1) == ["2026-03-01 repaid 26.000 headless ASC D3"]
+}
+
+test "a sale of credit that wasn't processed is flagged, and repaid at once" {
+  var ledger = sample_ledger()
+  deliver(edit ledger, "D1", "2026-03-01", "asc", 150)
+  sell(edit ledger, "2026-03-02", "ASC", 52, "peeled")
+  expect last_entries(ledger, 2) == [
+    "2026-03-02 sold without credit 52.000 peeled ASC -",
+    "2026-03-02 repaid 100.000 whole ASC D1",
+  ]
 }

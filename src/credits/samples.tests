@@ -1,6 +1,6 @@
 // Helpers that the library's tests share.
 import time { Date }
-import ./events { Delivery, Run }
+import ./events { Delivery, Run, Sale }
 import ./farms { Certificate }
 import ./forms { Form }
 import ./ledger { Ledger }
@@ -47,6 +47,10 @@ pub fn process(
   scheme: Text? = none,
 ) {
   ledger.record(:run(Run { id: "P", date: day(date), from, to, input_kg, output_kg, scheme }))
+}
+
+pub fn sell(edit ledger: Ledger, date: Str, scheme: Text?, kg: Weight, form: Str = "whole") {
+  ledger.record(:sale(Sale { id: "S", date: day(date), scheme, form, kg }))
 }
 
 // The journal's last entries, each as a line of text.

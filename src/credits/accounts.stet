@@ -2,16 +2,23 @@
 // each record before it comes here, so nothing in this module fails.
 import time { Date }
 import ./events { Run }
+import ./farms { Withdrawal }
 import ./forms { Form, YieldTable }
 import ./journal { Cause, Entry, Movement }
 import ./register { Earnings }
-import ./stock { Lot, Stock, credit_in }
-import ./weights { Amount, Kg, Weight, is_within, needed_for, share_of_output, whole_yield, worth }
+import ./stock { Lot, Origin, Stock, credit_in }
+import ./weights {
+  Amount, Kg, Weight, Yield, is_within, needed_for, share_of_output, whole_yield, worth,
+}
+
+// Credit that has been sold or has repaid a debt. It's kept in case its certificate is withdrawn.
+data Spent { origin: Origin, form: Text, yield: Yield, kg: Amount }
 
 pub type Accounts {
   pub readonly today: Date = Date { year: 0, month: 1, day: 1 },
   pub readonly stocks: Map<Text, Stock> = Map(),  // The key is a form.
   debts: Map<Text, Amount> = Map(),               // The key is a scheme.
+  spent: Map<(Text, Text), List<Spent>> = Map(),  // The key is a farm and a scheme.
   pub readonly journal: List<Entry> = [],
 }
 
@@ -124,6 +131,24 @@ pub fn Accounts.sell(edit self, id: Str, scheme: Str, form: Form, kg: Weight) {
   }
 }
 
+// Takes back the credit that a notice covers. Whatever has been used already is owed.
+pub fn Accounts.withdraw(edit self, notice: Withdrawal) {
+  cause = Cause { date: @today, event: notice.id }
+  for form, edit stock in @stocks {
+    @journal.append(stock.lose(:withdrawal(notice)).map(lot => cause.entry(:withdrawn, form, lot)))
+  }
+
+  edit uses = @spent.get((notice.farm, notice.scheme)) else return
+  for use in uses {
+    if not notice.covers(use.origin.harvested) { continue }
+    entry = cause.bare_entry(:recalled, notice.scheme, use.form, use.kg)
+    @journal.push(Entry { ..entry, delivery: use.origin.delivery })
+    @debts.get_or_insert(notice.scheme, 0) += needed_for(use.kg, use.yield, whole_yield)
+  }
+
+  uses.retain(use => not notice.covers(use.origin.harvested))
+}
+
 // Repays what's owed under `scheme` from its credit in any form, in the order of the yield table.
 pub fn Accounts.settle(edit self, id: Str, scheme: Str, yields: YieldTable) {
   claim @owed(scheme) == 0 or every _, form in yields.forms { @held(form.name, scheme) == 0 }
@@ -172,6 +197,8 @@ fn Accounts.spend(
   parts = @stocks.get_or_insert(form.name, Stock.new()).draw(scheme, wanted)
   for part in parts {
     @journal.push(Entry { ..cause.entry(movement, form.name, part), schemes: [scheme] })
+    spent = Spent { origin: part.origin, form: form.name, yield: form.yield, kg: part.kg }
+    @spent.get_or_insert((part.origin.farm, scheme), []).push(spent)
   }
 
   parts.sum(part => part.kg)

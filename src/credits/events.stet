@@ -1,5 +1,6 @@
 // The things that happen to a processor, which a ledger records.
 import time { Date }
+import ./farms { Withdrawal }
 import ./forms { Name }
 import ./weights { Weight }
 
@@ -20,10 +21,11 @@ pub data Run {
 // A sale with no scheme carried no claim, and uses no credit.
 pub data Sale { id: Text, date: Date, scheme: Text?, form: Name, kg: Weight }
 
-pub type Event = delivery(Delivery) | run(Run) | sale(Sale)
+pub type Event = withdrawal(Withdrawal) | delivery(Delivery) | run(Run) | sale(Sale)
 
 pub fn Event.id(self) -> Str {
   match self {
+    :withdrawal(withdrawal) => withdrawal.id
     :delivery(delivery) => delivery.id
     :run(run) => run.id
     :sale(sale) => sale.id
@@ -32,6 +34,7 @@ pub fn Event.id(self) -> Str {
 
 pub fn Event.date(self) -> Date {
   match self {
+    :withdrawal(withdrawal) => withdrawal.date
     :delivery(delivery) => delivery.date
     :run(run) => run.date
     :sale(sale) => sale.date

@@ -12,7 +12,9 @@ pub type Movement =
   | sold
   | oversold  // It was sold with no credit behind it, and is owed.
   | repaid
-  | expired  // The lot may still be credit under its other schemes.
+  | expired    // The lot may still be credit under its other schemes.
+  | withdrawn  // The same goes for this.
+  | recalled   // It was withdrawn after it had been used, and is owed.
 
 pub fn Movement.title(self) -> Str {
   match self {
@@ -26,6 +28,8 @@ pub fn Movement.title(self) -> Str {
     :oversold => "sold without credit"
     :repaid => "repaid"
     :expired => "expired"
+    :withdrawn => "withdrawn"
+    :recalled => "withdrawn after use"
   }
 }
 

@@ -3,7 +3,7 @@
 import time { Date }
 import ./accounts { Accounts }
 import ./events { Delivery, Event, Run, Sale }
-import ./farms { Certificate }
+import ./farms { Certificate, Withdrawal }
 import ./forms { Form, YieldTable }
 import ./problem { Problem }
 import ./register { Register }
@@ -41,6 +41,7 @@ pub fn Ledger.record(edit self, event: Event) {
 
   @require_current(event.date())
   match event {
+    :withdrawal(notice) => @withdraw(notice)
     :delivery(delivery) => @deliver(delivery)
     :run(run) => @process(run)
     :sale(sale) => @sell(sale)
@@ -73,6 +74,13 @@ pub fn Ledger.owed(self, scheme: Str) -> Amount {
 }
 
 // Each of the functions below makes all of its checks before it changes anything.
+
+fn Ledger.withdraw(edit self, notice: Withdrawal) {
+  @register.withdraw(notice)
+
+  @accounts.advance(notice.date)
+  @accounts.withdraw(notice)
+}
 
 fn Ledger.deliver(edit self, delivery: Delivery) {
   form = @yields.form(delivery.form)

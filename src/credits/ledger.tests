@@ -1,4 +1,4 @@
-import ./samples { day, deliver, last_entries, process, sample_ledger, sell }
+import ./samples { day, deliver, last_entries, process, sample_ledger, sell, withdraw }
 
 test "a delivery earns credit under each of its farm's schemes" {
   var ledger = sample_ledger()
@@ -181,4 +181,50 @@ test "a sale of credit that wasn't processed is flagged, and repaid at once" {
     "2026-03-02 sold without credit 52.000 peeled ASC -",
     "2026-03-02 repaid 100.000 whole ASC D1",
   ]
+}
+
+test "a withdrawal follows credit through processing, and spares other harvests and schemes" {
+  var ledger = sample_ledger()
+  deliver(edit ledger, "D1", "2026-02-28", "dual", 10)
+  deliver(edit ledger, "D2", "2026-03-01", "dual", 100)
+  process(edit ledger, "2026-03-02", "whole", "headless", 110)
+  withdraw(edit ledger, "2026-04-01", "dual", "ASC", "2026-03-01")
+  expect last_entries(ledger, 1) == ["2026-04-01 withdrawn 65.000 headless ASC D2"]
+  deliver(edit ledger, "D3", "2026-04-02", "dual", 100, "headless")
+  expect ledger.credit("ASC", "headless") == 6.5 and ledger.credit("BAP", "headless") == 171.5
+}
+
+test "credit that's withdrawn after its sale is owed, once" {
+  var ledger = sample_ledger()
+  deliver(edit ledger, "D1", "2026-03-01", "dual", 100)
+  sell(edit ledger, "2026-03-02", "ASC", 60)
+  sell(edit ledger, "2026-03-02", "BAP", 10)
+  deliver(edit ledger, "D2", "2026-03-03", "asc", 25)
+  withdraw(edit ledger, "2026-04-01", "dual", "ASC", "2026-01-01")
+  expect last_entries(ledger, 3) == [
+    "2026-04-01 withdrawn 30.000 whole ASC D1",
+    "2026-04-01 withdrawn after use 60.000 whole ASC D1",
+    "2026-04-01 repaid 25.000 whole ASC D2",
+  ]
+  withdraw(edit ledger, "2026-04-02", "dual", "ASC", "2026-01-01")
+  expect ledger.owed("ASC") == 35 and ledger.owed("BAP") == 0
+
+  // The 60 kg have left the plant, so they don't come back as the other scheme's credit.
+  expect ledger.credit("BAP", "whole") == 30
+}
+
+test "a repayment can be withdrawn too, even after its credit would have expired" {
+  var ledger = sample_ledger()
+  sell(edit ledger, "2026-02-01", "BAP", 40)
+  deliver(edit ledger, "D1", "2026-03-01", "bap", 100)
+  withdraw(edit ledger, "2028-01-01", "bap", "BAP", "2026-03-01", day("2026-03-01"))
+  expect ledger.owed("BAP") == 40
+}
+
+test "a withdrawal has to name a farm that has a certificate" {
+  var ledger = sample_ledger()
+  expect withdraw(edit ledger, "2026-04-01", "asc", "BAP", "2026-01-01") fails :never_certified(
+    "asc",
+    "BAP",
+  )
 }

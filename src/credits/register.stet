@@ -28,6 +28,16 @@ pub fn Register.certify(edit self, certificate: Certificate) {
     .certify(certificate)
 }
 
+pub fn Register.withdraw(edit self, notice: Withdrawal) {
+  claim if fails { identical(self, old self) }
+
+  // A notice that's ignored because of a misspelled farm would leave its credit in place.
+  @require_scheme(notice.scheme)
+  edit standing = @standings.get((notice.farm, notice.scheme))
+    else fail Problem.never_certified(notice.farm, notice.scheme)
+  standing.withdraw(notice)
+}
+
 // The part of a delivery that earned nothing under a scheme. There's no scheme if the farm has no
 // certificates at all.
 pub data Unearned { scheme: Text?, kg: Amount, shortcoming: Shortcoming }

@@ -1,7 +1,7 @@
 // Helpers that the library's tests share.
 import time { Date }
 import ./events { Delivery, Run, Sale }
-import ./farms { Certificate }
+import ./farms { Certificate, Withdrawal }
 import ./forms { Form }
 import ./ledger { Ledger }
 import ./schemes { Scheme }
@@ -51,6 +51,26 @@ pub fn process(
 
 pub fn sell(edit ledger: Ledger, date: Str, scheme: Text?, kg: Weight, form: Str = "whole") {
   ledger.record(:sale(Sale { id: "S", date: day(date), scheme, form, kg }))
+}
+
+pub fn withdraw(
+  edit ledger: Ledger,
+  date: Str,
+  farm: Str,
+  scheme: Str,
+  first_day: Str,
+  last_day: Date? = none,
+) {
+  notice = Withdrawal {
+    id: "W",
+    date: day(date),
+    farm,
+    scheme,
+    first_day: day(first_day),
+    last_day,
+  }
+
+  ledger.record(:withdrawal(notice))
 }
 
 // The journal's last entries, each as a line of text.

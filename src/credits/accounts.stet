@@ -29,6 +29,29 @@ pub spec fn Accounts.held(self, form: Str, scheme: Text?) -> Kg {
   if @stocks.get(form) is some(stock) { credit_in(stock.lots, scheme) } else { 0 }
 }
 
+// The credit in one form whose label for `scheme` lasts until `date`.
+pub spec fn Accounts.held_on(self, form: Str, scheme: Str, date: Date) -> Kg {
+  some(stock) = @stocks.get(form) else return 0
+  stock.lots.sum(lot => {
+    if lot.labels.any(label => label.scheme == scheme and date <= label.last_day) {
+      lot.kg
+    } else {
+      0
+    }
+  })
+}
+
+// A copy of one form's stock, as it will be on `date` if nothing happens before then.
+pub fn Accounts.stock_on(self, form: Str, date: Date) -> Stock {
+  claim every scheme: Text {
+    credit_in(result.lots, scheme) == @held_on(form, scheme, date)
+  }
+
+  var stock = @stocks.get(form) else return Stock.new()
+  _ = stock.lose(:expiry(date))
+  stock
+}
+
 // What's been sold under `scheme` with no credit behind it and not yet repaid, as whole shrimp.
 pub fn Accounts.owed(self, scheme: Str) -> Amount { @debts.get(scheme) else 0 }
 

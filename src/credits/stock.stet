@@ -42,6 +42,17 @@ pub fn Loss.takes(self, origin: Origin, label: Label) -> Bool {
 
 fn Loss.touches(self, lot: Lot) -> Bool { lot.labels.any(label => @takes(lot.origin, label)) }
 
+// The credit under `scheme` that this loss doesn't take.
+pub spec fn Loss.spared(self, lots: [Lot], scheme: Str) -> Kg {
+  lots.sum(lot => {
+    if lot.labels.any(label => label.scheme == scheme and not @takes(lot.origin, label)) {
+      lot.kg
+    } else {
+      0
+    }
+  })
+}
+
 // The lots are in the order in which they'll be used.
 pub type Stock { pub readonly lots: List<Lot> = [] }
 
@@ -117,13 +128,14 @@ pub fn Stock.draw(edit self, scheme: Text?, wanted: Amount) -> List<Lot> {
 // Removes the labels that `loss` takes. Returns each lot that lost any, with just those labels.
 pub fn Stock.lose(edit self, loss: Loss) -> List<Lot> {
   claim every lot in @lots { not loss.touches(lot) }
-  claim every scheme: Text { credit_in(@lots, scheme) <= credit_in(old @lots, scheme) }
+  claim every scheme: Text { credit_in(@lots, scheme) == loss.spared(old @lots, scheme) }
 
   touched = @lots.filter(lot => loss.touches(lot))
   @lots.retain(lot => not loss.touches(lot))
   for at, lot in touched {
     invariant every scheme: Text {
-      credit_in(@lots, scheme) + credit_in(touched[at..], scheme) <= credit_in(old @lots, scheme)
+      credit_in(@lots, scheme) + loss.spared(touched[at..], scheme)
+        == loss.spared(old @lots, scheme)
     }
 
     @add(Lot { ..lot, labels: lot.labels.filter(label => not loss.takes(lot.origin, label)) })

@@ -1,0 +1,79 @@
+// Whether an order can carry a claim, and if it can't yet, what to process and how much to buy.
+import time { Date }
+import ./forms { Form }
+import ./ledger { Ledger }
+import ./stock { Stock }
+import ./weights { Amount, Kg, Weight, needed_for, whole_yield, worth }
+
+pub data Order { date: Date, scheme: Text, form: Text, kg: Weight }
+
+pub type Verdict = ready | after_processing | short
+
+// A run that turns credit into the order's form. It has to name the order's scheme.
+pub data PlannedRun { from: Text, input_kg: Amount, output_kg: Amount }
+
+pub data Purchase { form: Text, kg: Amount }
+
+// The runs and purchases assume the table's yields, and that they happen on the order's date.
+pub data Answer {
+  verdict: Verdict,
+  held_kg: Amount,  // The credit that's already in the order's form.
+  runs: List<PlannedRun>,
+  missing_kg: Amount,         // What the order still lacks after those runs.
+  owed_kg: Amount,            // As whole shrimp.
+  purchases: List<Purchase>,  // Any one of these covers both what's missing and what's owed.
+}
+
+// The order can't be dated before the last event, or it could count credit that's been sold since.
+pub fn check_order(ledger: Ledger, order: Order) -> Answer {
+  // It's ready exactly when nothing is owed, and enough credit in its form lasts until its date.
+  claim if succeeds {
+    (result.verdict == :ready)
+      == (ledger.accounts.owed(order.scheme) == 0
+        and order.kg <= ledger.accounts.held_on(order.form, order.scheme, order.date))
+  }
+
+  ledger.require_current(order.date)
+  owed_kg = ledger.owed(order.scheme)
+  form = ledger.yields.form(order.form)
+  sources = ledger.yields.sources_of(form)
+  held_kg = ledger.accounts.stock_on(order.form, order.date).credit(order.scheme)
+
+  var runs = List<PlannedRun>(), missing_kg = order.kg - min(order.kg, held_kg)
+  for source in sources {
+    if missing_kg == 0 { break }
+    stock = ledger.accounts.stock_on(source.name, order.date)
+    run = plan_run(stock, order.scheme, source, form, missing_kg)
+    missing_kg -= run.output_kg
+    if run.output_kg > 0 { runs.push(run) }
+  }
+
+  if missing_kg == 0 and owed_kg == 0 {
+    verdict: Verdict = if order.kg <= held_kg { :ready } else { :after_processing }
+    return Answer { verdict, held_kg, runs, missing_kg, owed_kg, purchases: [] }
+  }
+
+  purchases =
+    (sources.reversed() + [form]).map(bought => purchase(bought, form, missing_kg, owed_kg))
+  Answer { verdict: :short, held_kg, runs, missing_kg, owed_kg, purchases }
+}
+
+// The smallest run that makes `wanted`, or else as much as it can. It rounds lot by lot, as a real
+// run does.
+fn plan_run(stock: Stock, scheme: Text?, from: Form, to: Form, wanted: Amount) -> PlannedRun {
+  var input_kg: Kg = 0, output_kg: Kg = 0
+  for lot in stock.lots {
+    if not lot.serves(scheme) { continue }
+    kg = min(lot.kg, needed_for(wanted - output_kg, to.yield, from.yield))
+    input_kg += kg
+    output_kg += worth(kg, from.yield, to.yield)
+  }
+
+  PlannedRun { from: from.name, input_kg, output_kg }
+}
+
+// A delivery repays the debt first, so the two parts are rounded separately.
+fn purchase(bought: Form, ordered: Form, missing_kg: Amount, owed_kg: Amount) -> Purchase {
+  for_debt = needed_for(owed_kg, whole_yield, bought.yield)
+  Purchase { form: bought.name, kg: for_debt + needed_for(missing_kg, ordered.yield, bought.yield) }
+}

@@ -1,0 +1,135 @@
+// A slow model that follows every gram by itself, and shares no code with the ledger.
+import ./balances { balances }
+import ./small_world { Cut, Grower, Mark, Step, World, date_of, grants, opening }
+
+data Gram {
+  delivery: Int,
+  delivered: Int,
+  grower: Grower,
+  harvested: Int,
+  cut: Cut,
+  marks: List<Mark>,
+}
+
+data Ban { grower: Grower, mark: Mark, first: Int, last: Int? }
+data Use { mark: Mark, gram: Gram, count: Int }
+
+data Model {
+  day: Int = 0,
+  deliveries: Int = 0,
+  grams: List<Gram> = [],
+  volume_used: List<Int> = List.filled(grants.size, 0),
+  bans: List<Ban> = [],
+  uses: List<Use> = [],
+  owed: List<Int> = [0, 0, 0],
+}
+
+fn Ban.hits(self, mark: Mark, grower: Grower, harvested: Int) -> Bool {
+  mark == @mark
+    and grower == @grower
+    and harvested >= @first
+    and (@last is none or @last is some(last) and harvested <= last)
+}
+
+fn as_whole(count: Int, cut: Cut) -> Int { (count * 100).ceil_div(cut.percent) }
+
+fn Model.apply(edit self, step: Step) {
+  match step {
+    :wait(days) => @day += days
+    :deliver(grower, days_ago, cut, count) => @deliver(grower, @day - days_ago, cut, count)
+    :process(route, input, output, mark) => for (gram, count) in @pick(route.from, mark, input) {
+      var made = count * route.to.percent / route.from.percent
+      if output is some(weighed) { made = min(made, count * weighed / input) }
+      @grams.grow_by(made, Gram { ..gram, cut: route.to })
+    }
+    :sell(mark, cut, count) => {
+      covered = @use(mark, cut, count)
+      @owed[Int(mark)] += as_whole(count - covered, cut)
+    }
+    :withdraw(grower, mark, days_ago, lasting) => {
+      first = @day - days_ago
+      ban = Ban { grower, mark, first, last: lasting.map(days => first + days) }
+      @bans.push(ban)
+      for use in @uses {
+        if ban.hits(use.mark, use.gram.grower, use.gram.harvested) {
+          @owed[Int(mark)] += as_whole(use.count, use.gram.cut)
+        }
+      }
+
+      @uses.retain(use => not ban.hits(use.mark, use.gram.grower, use.gram.harvested))
+    }
+  }
+
+  for edit gram in @grams {
+    gram.marks = gram.marks.filter(mark => {
+      @day < gram.delivered + mark.lifetime_days
+        and not @bans.any(ban => ban.hits(mark, gram.grower, gram.harvested))
+    })
+  }
+
+  for mark in Mark.all {
+    for cut in Cut.all {
+      owed = @owed[Int(mark)]
+      paid = @use(mark, cut, (owed * cut.percent).ceil_div(100))
+      @owed[Int(mark)] = max(owed - paid * 100 / cut.percent, 0)
+    }
+  }
+}
+
+fn Model.deliver(edit self, grower: Grower, harvested: Int, cut: Cut, count: Int) {
+  @deliveries += 1
+  gram = Gram { delivery: @deliveries, delivered: @day, grower, harvested, cut, marks: [] }
+  var delivered = List.filled(count, gram)
+  for mark in Mark.all {
+    at = grants.find_last_where(grant => {
+      grant.grower == grower and grant.mark == mark and grant.first <= harvested <= grant.last
+    }) else continue
+
+    for position, edit one in delivered {
+      if @volume_used[at] + as_whole(position + 1, cut) <= grants[at].grams { one.marks.push(mark) }
+    }
+
+    @volume_used[at] += as_whole(count, cut)
+  }
+
+  @grams.append(delivered)
+}
+
+// Removes up to `count` grams, one at a time, and says how many there were of each kind.
+fn Model.pick(edit self, cut: Cut, mark: Mark?, count: Int) -> List<(Gram, Int)> {
+  @grams.sort_by(gram => (gram.marks.size, gram.delivery))
+  var picked = Map<Gram, Int>()
+  for _ in 0..count {
+    at = @grams.find_where(gram => {
+      gram.cut == cut and gram.marks.any(own => mark is none or mark == own)
+    }) else break
+
+    picked.increment(@grams.remove(at))
+  }
+
+  picked.map((gram, number) => (gram, number))
+}
+
+fn Model.use(edit self, mark: Mark, cut: Cut, wanted: Int) -> Int {
+  picked = @pick(cut, mark, wanted)
+  for (gram, count) in picked { @uses.push(Use { mark, gram, count }) }
+  picked.sum(((_, count)) => count)
+}
+
+test "the ledger agrees with a model that follows every gram" (steps: List<Step>) {
+  var world = World.new(), model = Model {}
+  for step in opening + steps {
+    world.apply(step)
+    model.apply(step)
+    all = balances(world.ledger, date_of(world.day))
+    for mark in Mark.all {
+      expect world.ledger.owed(mark.name).units == model.owed[Int(mark)]
+      for cut in Cut.all {
+        balance = all[Int(mark) * 3 + Int(cut)]
+        held = model.grams.filter(gram => gram.cut == cut and gram.marks.has(mark))
+        expect balance.credit_kg.units == held.size
+        expect balance.shared_kg.units == held.count(gram => gram.marks.size > 1)
+      }
+    }
+  }
+}

@@ -45,7 +45,9 @@ pub fn check_order(ledger: Ledger, order: Order) -> Answer {
     stock = ledger.accounts.stock_on(source.name, order.date)
     run = plan_run(stock, order.scheme, source, form, missing_kg)
     missing_kg -= run.output_kg
-    if run.output_kg > 0 { runs.push(run) }
+
+    // Even crumbs that round to nothing are run, or they'd take the place of bought shrimp later.
+    if run.input_kg > 0 { runs.push(run) }
   }
 
   if missing_kg == 0 and owed_kg == 0 {

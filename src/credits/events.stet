@@ -1,4 +1,5 @@
 // The things that happen to a processor, which a ledger records.
+import csv
 import time { Date }
 import ./farms { Withdrawal }
 import ./forms { Name }
@@ -20,6 +21,10 @@ pub data Run {
 
 // A sale with no scheme carried no claim, and uses no credit.
 pub data Sale { id: Text, date: Date, scheme: Text?, form: Name, kg: Weight }
+
+pub Delivery is csv.Csv
+pub Run is csv.Csv
+pub Sale is csv.Csv
 
 pub type Event = withdrawal(Withdrawal) | delivery(Delivery) | run(Run) | sale(Sale)
 

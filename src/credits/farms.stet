@@ -1,4 +1,5 @@
 // Farm certificates, and how much of a harvest is eligible under them.
+import csv
 import time { Date }
 import ./forms { Name }
 import ./problem { Problem }
@@ -13,6 +14,8 @@ pub data Certificate {
   approved_kg: Weight,
 } where first_day <= last_day, "the last day is before the first"
 
+pub Certificate is csv.Csv
+
 // A notice, received on `date`, that a farm's harvests from `first_day` through `last_day` aren't
 // certified after all. With a last day it's a suspension, and without one it's for good.
 pub data Withdrawal {
@@ -23,6 +26,8 @@ pub data Withdrawal {
   first_day: Date,
   last_day: Date? = none,
 } where first_day <= (last_day else first_day), "the last day is before the first"
+
+pub Withdrawal is csv.Csv
 
 pub fn Withdrawal.covers(self, harvested: Date) -> Bool {
   claim result == (harvested >= @first_day and not (@last_day is some(last) and harvested > last))

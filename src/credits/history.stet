@@ -42,6 +42,14 @@ pub fn fold(history: History, through: Date = end_of_time) -> Ledger {
   ledger
 }
 
+// Whether a fold through `date` would leave any events out.
+pub fn History.goes_past(self, date: Date) -> Bool {
+  @withdrawals.any(notice => notice.date > date)
+    or @deliveries.any(delivery => delivery.date > date)
+    or @runs.any(run => run.date > date)
+    or @sales.any(sale => sale.date > date)
+}
+
 fn at_row(table: Table, index: Size, step: fn() fails Problem) {
   step() catch problem { fail Rejected { table, index, problem } }
 }

@@ -26,6 +26,8 @@ test "events are sorted, and a day's delivery can be processed and sold that day
 test "a fold can stop at a date" {
   expect fold(sample_history(), through: day("2026-03-31")).credit("ASC", "peeled") == 40
   expect fold(sample_history(), through: day("2026-04-01")).credit("ASC", "peeled") == 20
+  expect sample_history().goes_past(day("2026-03-31"))
+  expect not sample_history().goes_past(day("2026-04-01"))
 }
 
 test "a withdrawal comes before the rest of its day" {

@@ -15,3 +15,12 @@ test last_day {
 test "credit can always be used on the day of its delivery" (lifetime: Lifetime, delivered: Date) {
   expect lifetime.last_day(delivered) >= delivered
 }
+
+test "a lifetime reads back from its text" (lifetime: Lifetime) {
+  expect Lifetime.read("{lifetime}") == lifetime
+}
+
+test "a lifetime needs a positive count and a unit" {
+  expect Lifetime.read("1 month") == :months(1)
+  expect Lifetime.read(each("", "12", "0 days", "-1 days", "1.5 months", "2 moons")) is none
+}

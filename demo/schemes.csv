@@ -1,0 +1,3 @@
+scheme,lifetime
+ASC,12 months
+BAP,180 days

@@ -1,0 +1,92 @@
+// Reads a history from a folder of CSV files, and reports each mistake by its file and line.
+import csv
+import io
+import time { Date }
+import ./credits/events { Delivery, Run, Sale }
+import ./credits/farms { Certificate, Withdrawal }
+import ./credits/forms { Form, Name }
+import ./credits/history { History, Table, fold }
+import ./credits/ledger { Ledger }
+import ./credits/schemes { Scheme, end_of_time }
+import ./credits/weights { Yield }
+
+pub data BadFile { message: Text }
+
+table file_name(table: Table) -> Str {
+  :schemes      => "schemes.csv"
+  :forms        => "forms.csv"
+  :certificates => "certificates.csv"
+  :withdrawals  => "withdrawals.csv"
+  :deliveries   => "deliveries.csv"
+  :runs         => "processing.csv"
+  :sales        => "sales.csv"
+}
+
+data FormRow { form: Name, yield_percent: Yield, made_from: Name }
+
+FormRow is csv.Csv
+
+fn FormRow.to_form(self) -> Form {
+  made_from = @made_from.split(';').map(source => Text(source.trim()))
+  Form { name: @form, yield: @yield_percent, made_from }
+}
+
+// The line on which each record of each table begins.
+type Lines = Map<Table, List<Size>>
+
+pub type Books { pub readonly history: History, lines: Lines }
+
+// Every file and column has to be there, since overlooking a misnamed one could overstate the
+// credit.
+pub fn load(folder: Path) -> Books {
+  var lines = Lines()
+  history = History {
+    schemes: read_table<Scheme>(folder, :schemes, edit lines),
+    forms: read_table<FormRow>(folder, :forms, edit lines).map(row => row.to_form()),
+    certificates: read_table<Certificate>(folder, :certificates, edit lines),
+    withdrawals: read_table<Withdrawal>(folder, :withdrawals, edit lines),
+    deliveries: read_table<Delivery>(folder, :deliveries, edit lines),
+    runs: read_table<Run>(folder, :runs, edit lines),
+    sales: read_table<Sale>(folder, :sales, edit lines),
+  }
+
+  Books { history, lines }
+}
+
+pub fn Books.fold(self, through: Date = end_of_time) -> Ledger {
+  fold(@history, through) catch e {
+    fail BadFile {
+      message: "{file_name(e.table)}: {e.problem}, on line {@lines[e.table][e.index]}",
+    }
+  }
+}
+
+fn read_table<T: csv.Csv + Owned>(folder: Path, table: Table, edit lines: Lines) -> List<T> {
+  name = file_name(table)
+  text = io.read_text("{folder}/{name}") catch e { fail BadFile { message: e.unquoted() } }
+  parse_table<T>(text, edit lines.get_or_insert(table, [])) catch e {
+    fail BadFile { message: "{name}: {e}" }
+  }
+}
+
+type MissingColumn { name: Text }
+
+MissingColumn is Shown {
+  fn text(self) -> Text { "there's no column '{@name}'" }
+}
+
+fn parse_table<T: csv.Csv + Owned>(text: Str, edit lines: List<Size>) -> List<T> {
+  var reader = csv.named_reader(text, ','), records = List<T>()
+  reader.rename_columns(name => name.trim().lower_ascii())
+  for name in csv.column_names<T>() {
+    if not reader.names.has(name) { fail MissingColumn { name } }
+  }
+
+  while reader.next() {
+    if reader.row.all(cell => cell.is_blank()) { continue }  // Spreadsheets export rows like this.
+    records.push(reader.decode<T>(csv.RecordOptions { trim_cells: true }))
+    lines.push(reader.line)
+  }
+
+  records
+}

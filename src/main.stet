@@ -4,12 +4,17 @@ import io
 import system
 import time { Date }
 import ./books { BadFile, Books, load }
+import ./credits/orders { Order, check_order }
 import ./credits/problem { Problem }
+import ./credits/weights { Weight }
 import ./report
 
 // Works out how much shrimp may still be sold as certified, from a folder of CSV files.
 type Command =
   | balance(folder: cli.File, When)  // list what may be sold under each scheme
+  // say whether an order can carry the claim
+  | check(folder: cli.File, scheme: Text, form: Text, kg: Weight, When)
+  | journal(folder: cli.File, When)  // list every change to the credit, as CSV
 
 data When {
   on: Date?,  // the day to answer for, as 2026-12-31 (default: today, in UTC)
@@ -23,13 +28,31 @@ fn When.date(self) -> Date { @on else time.date(Clock.now()) }
 fn run(command: Command) -> u8 {
   match command {
     :balance(folder, when) => show_balance(load(folder.path()), when.date())
+    :check(folder, scheme, form, kg, when) =>
+      show_answer(load(folder.path()), Order { date: when.date(), scheme, form, kg })
+    :journal(folder, when) => show_journal(load(folder.path()), when.date())
   }
 }
 
 fn show_balance(books: Books, date: Date) -> u8 {
   var text = report.balance_report(books.fold(through: date), date)
-  if books.history.goes_past(date) { text += "Records dated after {date} are left out.\n" }
+  if books.history.goes_past(date) { text += report.left_out_note(date) + "\n" }
   io.write_stdout(text)
+  0
+}
+
+// This folds the whole history, so that an order can't count credit that a later sale has used.
+fn show_answer(books: Books, order: Order) -> u8 {
+  answer = check_order(books.fold(), order)
+  io.write_stdout(report.answer_report(order, answer))
+  if answer.verdict == :ready { 0 } else { 1 }
+}
+
+fn show_journal(books: Books, date: Date) -> u8 {
+  var ledger = books.fold(through: date)
+  ledger.advance(date)
+  io.write_stdout(report.journal_csv(ledger.accounts.journal))
+  if books.history.goes_past(date) { io.print_error(report.left_out_note(date)) }
   0
 }
 

@@ -111,3 +111,77 @@ test "every file and column has to be there" {
       and result.stderr.starts_with("shrimp: sales.csv: there's no column")
   })
 }
+
+test "an order that can carry the claim exits with 0" {
+  expected = """
+    Yes: 1100.000 kg peeled can carry the ASC claim on 2026-07-01.
+    Credit held: 1100.000 kg peeled
+    """
+  with_demo(() => {
+    expect run_command("check books ASC peeled 1100 --on 2026-07-01")
+      == CommandResult { stdout: expected + "\n" }
+  })
+}
+
+test "an order that needs processing says how much" {
+  expected = """
+    Not yet: 1620.000 kg peeled can carry the ASC claim on 2026-07-01 after processing.
+    Credit held: 1100.000 kg peeled
+    Process: 1000.000 kg whole into 520.000 kg peeled
+    """
+  with_demo(() => {
+    expect run_command("check books ASC peeled 1620 --on 2026-07-01")
+      == CommandResult { exit_code: 1, stdout: expected + "\n" }
+  })
+}
+
+test "an order that's short says what to buy, including the debt" {
+  expected = """
+    No: 65.000 kg headless can't carry the BAP claim on 2026-07-01.
+    Credit held: 0.000 kg headless
+    Missing: 65.000 kg headless
+    Overdrawn: 500.000 kg whole
+    Buy: 600.000 kg whole, or 390.000 kg headless
+    """
+  with_demo(() => {
+    add_row("sales.csv", "S4,2026-07-01,BAP,whole,6000")
+    expect run_command("check books BAP headless 65 --on 2026-07-01")
+      == CommandResult { exit_code: 1, stdout: expected + "\n" }
+  })
+}
+
+test "an order is refused if it's backdated or malformed" {
+  with_demo(() => {
+    expect run_command("check books ASC whole 1 --on 2026-06-14")
+      == refusal("the history runs to 2026-06-15, which is after 2026-06-14")
+    expect run_command("check books MSC whole 1") == refusal("unknown scheme 'MSC'")
+    expect run_command("check books ASC whole -1").exit_code == 2
+  })
+}
+
+test "the journal traces each kilogram to its delivery" {
+  expected = """
+    date,record,movement,schemes,form,kg,delivery
+    2026-02-10,D1,earned,ASC,whole,12000.000,D1
+    2026-02-11,P1,processed,ASC,whole,10000.000,D1
+    2026-02-11,P1,produced,ASC,peeled,5100.000,D1
+    2026-03-05,D2,earned,ASC+BAP,whole,8000.000,D2
+    2026-03-05,D2,earned,ASC,whole,2000.000,D2
+    2026-03-05,D2,over approved volume,BAP,whole,2000.000,
+    2026-03-20,S1,sold,ASC,peeled,4000.000,D1
+    2026-04-12,D3,earned,BAP,headless,2600.000,D3
+    2026-04-13,P2,processed,BAP,headless,2600.000,D3
+    2026-04-13,P2,produced,BAP,peeled,2080.000,D3
+    2026-05-02,S2,sold,BAP,peeled,1300.000,D3
+    2026-05-20,D4,not certified,,whole,5000.000,
+    2026-06-15,W1,withdrawn,BAP,peeled,780.000,D3
+    2026-06-15,W1,withdrawn after use,BAP,peeled,1300.000,D3
+    2026-06-15,W1,repaid,BAP,whole,2500.000,D2
+    2026-09-01,,expired,BAP,whole,5500.000,D2
+    """
+  with_demo(() => {
+    expect run_command("journal books --on 2026-12-31") == CommandResult { stdout: expected + "\n" }
+    expect run_command("journal books --on 2026-06-14").stderr
+      == "Records dated after 2026-06-14 are left out.\n"
+  })
+}

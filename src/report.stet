@@ -1,9 +1,12 @@
 // The text that the command prints.
+import csv
 import printf
 import time { Date }
 import unicode
 import ./credits/balances { Balance, balances }
+import ./credits/journal { Entry }
 import ./credits/ledger { Ledger }
+import ./credits/orders { Answer, Order }
 
 pub fn balance_report(ledger: Ledger, date: Date) -> Text {
   heading: List<Text> = [
@@ -37,6 +40,53 @@ fn balance_row(balance: Balance) -> List<Text> {
   ]
   if balance.next_expiry is some(expiry) { row += ["{expiry.kg}", "{expiry.last_day}"] }
   row
+}
+
+pub fn left_out_note(date: Date) -> Text { "Records dated after {date} are left out." }
+
+pub fn answer_report(order: Order, answer: Answer) -> Text {
+  subject = "{order.kg} kg {order.form}"
+  claim_text = "the {order.scheme} claim on {order.date}"
+  var report = line(match answer.verdict {
+    :ready => "Yes: {subject} can carry {claim_text}."
+    :after_processing => "Not yet: {subject} can carry {claim_text} after processing."
+    :short => "No: {subject} can't carry {claim_text}."
+  })
+
+  report += line("Credit held: {answer.held_kg} kg {order.form}")
+  for run in answer.runs {
+    report += line("Process: {run.input_kg} kg {run.from} into {run.output_kg} kg {order.form}")
+  }
+
+  if answer.missing_kg > 0 {
+    report += line("Missing: {answer.missing_kg} kg {order.form}")
+  }
+
+  if answer.owed_kg > 0 { report += line("Overdrawn: {answer.owed_kg} kg whole") }
+  if not answer.purchases.is_empty() {
+    choices = answer.purchases.map(purchase => "{purchase.kg} kg {purchase.form}")
+    report += line("Buy: {choices.join(", or ")}")
+  }
+
+  report
+}
+
+pub fn journal_csv(entries: [Entry]) -> Text {
+  var writer = csv.Writer.for_people(',', line_ending: :lf)
+  writer.write_row(["date", "record", "movement", "schemes", "form", "kg", "delivery"])
+  for entry in entries {
+    writer.write_row([
+      "{entry.date}",
+      entry.event else "",
+      entry.movement.title(),
+      entry.schemes.join("+"),
+      entry.form,
+      "{entry.kg}",
+      entry.delivery else "",
+    ])
+  }
+
+  writer.take_text()
 }
 
 // Names come from other people's files, so they mustn't be able to control the terminal.

@@ -22,5 +22,11 @@ expect_text() {
 expect_exit 0 balance "$demo" --on 2026-07-01
 expect_text 'ASC     whole     9500.000'
 
+expect_exit 1 check "$demo" BAP peeled 3000 --on 2026-07-01
+expect_text 'Buy: 269.231 kg whole'
+
+expect_exit 0 journal "$demo" --on 2026-07-01
+expect_text '2026-06-15,W1,repaid,BAP,whole,2500.000,D2'
+
 expect_exit 2 balance missing
 expect_text 'no such file or folder'

@@ -1,0 +1,45 @@
+#!/bin/sh
+# Runs each command on ten years of a very large plant: 500 farms, and 100,800 each of deliveries,
+# runs and sales. It buys twice what it sells, so unused credit piles up until it expires.
+set -eu
+mkdir books
+cd books
+
+printf 'scheme,lifetime\nASC,12 months\nBAP,12 months\n' > schemes.csv
+printf 'form,yield_percent,made_from\nheadless,65,whole\npeeled,52,headless\n' > forms.csv
+echo 'farm,scheme,first_day,last_day,approved_kg' > certificates.csv
+echo 'id,date,farm,scheme,first_day,last_day' > withdrawals.csv
+echo 'id,date,farm,harvested,form,kg' > deliveries.csv
+echo 'id,date,from,to,input_kg,output_kg,scheme' > processing.csv
+echo 'id,date,scheme,form,kg' > sales.csv
+
+awk 'BEGIN {
+  for (year = 2017; year < 2027; year++) {
+    for (farm = 0; farm < 500; farm++) {
+      period = year "-01-01," year "-12-31,50000"
+      if (farm % 3 != 0) print "F" farm ",ASC," period >> "certificates.csv"
+      if (farm % 3 != 1) print "F" farm ",BAP," period >> "certificates.csv"
+    }
+
+    for (month = 1; month <= 12; month++) for (day = 1; day <= 28; day++) {
+      date = sprintf("%d-%02d-%02d", year, month, day)
+      if (day == 28) print "W" n "," date ",F" month * 3 ",BAP," year "-01-01," date >> "withdrawals.csv"
+      for (i = 0; i < 30; i++) {
+        scheme = ++n % 2 ? "ASC" : "BAP"
+        print "D" n "," date ",F" n % 500 "," date ",whole,1000" >> "deliveries.csv"
+        print "P" n "," date ",whole,peeled,750,," scheme >> "processing.csv"
+        print "S" n "," date "," scheme ",peeled,260" >> "sales.csv"
+      }
+    }
+  }
+}'
+
+"$PROGRAM" balance . --on 2026-12-31 > ../balance
+if grep -E 'overdrawn|too little' ../balance; then exit 1; fi
+
+"$PROGRAM" check . ASC peeled 1000 --on 2026-12-31 | grep -q '^Yes'
+
+# Every sale is in the journal, in full.
+"$PROGRAM" journal . --on 2026-12-31 > ../journal
+sold=$(awk -F, '$3 == "sold" { kg += $6 } END { printf "%.0f", kg }' ../journal)
+[ "$sold" = $((100800 * 260)) ] || { echo "the journal shows $sold kg sold"; exit 1; }

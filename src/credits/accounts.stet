@@ -6,7 +6,7 @@ import ./farms { Withdrawal }
 import ./forms { Form, YieldTable }
 import ./journal { Cause, Entry, Movement }
 import ./register { Earnings }
-import ./stock { Lot, Origin, Stock, credit_in }
+import ./stock { Lot, Origin, Stock, all_last, credit_in }
 import ./weights {
   Amount, Kg, Weight, Yield, is_within, needed_for, share_of_output, whole_yield, worth,
 }
@@ -21,6 +21,8 @@ pub type Accounts {
   spent: Map<(Text, Text), List<Spent>> = Map(),  // The key is a farm and a scheme.
   pub readonly journal: List<Entry> = [],
 }
+  // No expired credit is ever held, so none can be sold.
+  claim every _, stock in @stocks { all_last(stock.lots, @today) }
 
 pub fn Accounts.new() -> Accounts { Accounts {} }
 
@@ -58,6 +60,10 @@ pub fn Accounts.owed(self, scheme: Str) -> Amount { @debts.get(scheme) else 0 }
 // Moves on to a later day, and expires the credit whose last day has passed.
 pub fn Accounts.advance(edit self, date: Date) {
   require date >= @today
+  claim @today == date
+  claim every form: Text, scheme: Text {
+    @held(form, scheme) == (old self).held_on(form, scheme, date)
+  }
 
   if date == @today { return }
 
@@ -78,6 +84,8 @@ pub fn Accounts.advance(edit self, date: Date) {
 }
 
 pub fn Accounts.earn(edit self, id: Str, form: Form, earnings: Earnings) {
+  proved require all_last(earnings.lots, @today)
+
   cause = Cause { date: @today, event: id }
   @stocks.get_or_insert(form.name, Stock.new()).add_all(earnings.lots)
   @journal.append(earnings.lots.map(lot => cause.entry(:earned, form.name, lot)))
@@ -113,6 +121,10 @@ pub fn Accounts.process(edit self, run: Run, from: Form, to: Form) {
 fn convert(parts: [Lot], run: Run, from: Form, to: Form) -> List<Lot> {
   claim every scheme: Text? {
     is_within(credit_in(result, scheme), to.yield, credit_in(parts, scheme), from.yield)
+  }
+
+  claim every date: Date {
+    if all_last(parts, date) { all_last(result, date) }
   }
 
   var products = List<Lot>()
@@ -156,6 +168,14 @@ pub fn Accounts.sell(edit self, id: Str, scheme: Str, form: Form, kg: Weight) {
 
 // Takes back the credit that a notice covers. Whatever has been used already is owed.
 pub fn Accounts.withdraw(edit self, notice: Withdrawal) {
+  claim every _, stock in @stocks {
+    every lot in stock.lots {
+      if lot.origin.farm == notice.farm and notice.covers(lot.origin.harvested) {
+        not lot.serves(notice.scheme)
+      }
+    }
+  }
+
   cause = Cause { date: @today, event: notice.id }
   for form, edit stock in @stocks {
     @journal.append(stock.lose(:withdrawal(notice)).map(lot => cause.entry(:withdrawn, form, lot)))

@@ -15,6 +15,7 @@ pub type YieldTable {
   // Here `made_from` has every form that leads to this one, by any number of steps.
   pub readonly forms: Map<Text, Form>,
 }
+  claim every name, form in @forms { form.name == name }
 
 pub fn YieldTable.new() -> YieldTable {
   harvested = Form { name: whole, yield: whole_yield, made_from: [] }

@@ -109,6 +109,12 @@ fn Ledger.process(edit self, run: Run) {
 }
 
 fn Ledger.sell(edit self, sale: Sale) {
+  // A sale adds to the debt exactly when it's more than the credit that lasts until its date.
+  claim if succeeds and sale.scheme is some(scheme) {
+    (@accounts.owed(scheme) > (old @accounts).owed(scheme))
+      == (sale.kg > (old @accounts).held_on(sale.form, scheme, sale.date))
+  }
+
   form = @yields.form(sale.form)
   if sale.scheme is some(scheme) { @register.require_scheme(scheme) }
   @turnover_kg = @turnover_with(sale.kg, form)

@@ -3,7 +3,7 @@ import time { Date }
 import ./farms { Certificate, Shortcoming, Standing, Withdrawal }
 import ./problem { Problem }
 import ./schemes { Scheme }
-import ./stock { Label, Lot, Origin, credit_in }
+import ./stock { Label, Lot, Origin, all_last, credit_in }
 import ./weights { Amount, Kg, Weight, Yield }
 
 pub type Register {
@@ -54,10 +54,11 @@ pub fn Register.admit(
 ) -> Earnings {
   // However many schemes a farm has, a delivery earns no more than it weighs.
   claim credit_in(result.lots, none) <= kg
+  claim all_last(result.lots, delivered)
 
   var shares = List<Share>(), unearned = List<Unearned>()
   for name, scheme in @schemes {
-    invariant every share in shares { share.kg <= kg }
+    invariant every share in shares { share.kg <= kg and share.label.last_day >= delivered }
 
     edit standing = @standings.get((origin.farm, name)) else continue
     eligible = standing.admit(origin.harvested, kg, yield)
@@ -89,6 +90,9 @@ spec fn fits_a_share(kg: Kg, shares: [Share], scheme: Text?) -> Bool {
 fn layer(origin: Origin, shares: [Share]) -> List<Lot> {
   // No scheme gets more than its share, and together they get no more than the largest.
   claim every scheme: Text? { fits_a_share(credit_in(result, scheme), shares, scheme) }
+  claim every date: Date {
+    if shares.all(share => share.label.last_day >= date) { all_last(result, date) }
+  }
 
   var lots = List<Lot>(), bottom: Kg = 0
   loop {

@@ -41,6 +41,8 @@ pub const end_of_time = Date { year: 9999, month: 12, day: 31 }
 // The last day on which credit from a delivery can be used. The day of delivery counts as the
 // first.
 pub fn Lifetime.last_day(self, delivered: Date) -> Date {
+  claim result >= delivered
+
   expiry = match self {
     :days(count) => delivered.plus_days(count)
     :months(count) => delivered.plus_months(count)

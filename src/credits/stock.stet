@@ -28,6 +28,13 @@ pub spec fn credit_in(lots: [Lot], scheme: Text?) -> Kg {
   lots.sum(lot => if lot.serves(scheme) { lot.kg } else { 0 })
 }
 
+// Whether none of these lots has a label that expires before `date`.
+pub spec fn all_last(lots: [Lot], date: Date) -> Bool {
+  every lot in lots {
+    every label in lot.labels { label.last_day >= date }
+  }
+}
+
 // The ways to lose a label without using it.
 pub type Loss = expiry(today: Date) | withdrawal(Withdrawal)
 
@@ -70,6 +77,10 @@ pub fn Stock.add_all(edit self, lots: [Lot]) {
     credit_in(@lots, scheme) <= credit_in(old @lots, scheme) + credit_in(lots, scheme)
   }
 
+  claim every date: Date {
+    if all_last(old @lots, date) and all_last(lots, date) { all_last(@lots, date) }
+  }
+
   for at, lot in lots {
     invariant every scheme: Text? {
       credit_in(@lots, scheme) <= credit_in(old @lots, scheme) + credit_in(lots[..at], scheme)
@@ -83,6 +94,10 @@ pub fn Stock.add_all(edit self, lots: [Lot]) {
 pub fn Stock.add(edit self, take lot: Lot) {
   claim every scheme: Text {
     credit_in(@lots, scheme) == credit_in(old @lots, scheme) + credit_in([old lot], scheme)
+  }
+
+  claim every date: Date {
+    if all_last(old @lots + [old lot], date) { all_last(@lots, date) }
   }
 
   if lot.kg == 0 or lot.labels.is_empty() { return }
@@ -104,6 +119,10 @@ pub fn Stock.draw(edit self, scheme: Text?, wanted: Amount) -> List<Lot> {
   // What's drawn is gone from every scheme that it was certified under, and nothing else is.
   claim every other: Text? {
     credit_in(@lots, other) == credit_in(old @lots, other) - credit_in(result, other)
+  }
+
+  claim every date: Date {
+    if all_last(old @lots, date) { all_last(@lots, date) and all_last(result, date) }
   }
 
   var parts = List<Lot>(), missing = wanted, has_emptied = false
@@ -129,6 +148,9 @@ pub fn Stock.draw(edit self, scheme: Text?, wanted: Amount) -> List<Lot> {
 pub fn Stock.lose(edit self, loss: Loss) -> List<Lot> {
   claim every lot in @lots { not loss.touches(lot) }
   claim every scheme: Text { credit_in(@lots, scheme) == loss.spared(old @lots, scheme) }
+  claim every date: Date {
+    if all_last(old @lots, date) or loss == :expiry(date) { all_last(@lots, date) }
+  }
 
   touched = @lots.filter(lot => loss.touches(lot))
   @lots.retain(lot => not loss.touches(lot))

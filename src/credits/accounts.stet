@@ -192,9 +192,17 @@ pub fn Accounts.withdraw(edit self, notice: Withdrawal) {
   uses.retain(use => not notice.covers(use.origin.harvested))
 }
 
+// Whether a scheme either owes nothing or has no credit left in any form.
+pub spec fn Accounts.is_settled(self, scheme: Str, yields: YieldTable) -> Bool {
+  @owed(scheme) == 0 or every _, form in yields.forms { @held(form.name, scheme) == 0 }
+}
+
 // Repays what's owed under `scheme` from its credit in any form, in the order of the yield table.
 pub fn Accounts.settle(edit self, id: Str, scheme: Str, yields: YieldTable) {
-  claim @owed(scheme) == 0 or every _, form in yields.forms { @held(form.name, scheme) == 0 }
+  claim @is_settled(scheme, yields)
+  claim every other: Text {
+    if (old self).is_settled(other, yields) { @is_settled(other, yields) }
+  }
 
   for _, form in yields.forms {
     invariant @owed(scheme) == 0
@@ -215,9 +223,8 @@ fn Accounts.repay(edit self, cause: Cause, scheme: Str, form: Form) {
   )
 
   claim @owed(scheme) == 0 or @held(form.name, scheme) == 0
-  claim every other: Text {
-    other == form.name or @held(other, scheme) == (old self).held(other, scheme)
-  }
+  claim every other: Text { @owed(other) <= (old self).owed(other) }
+  claim every name: Text, other: Text { 0 <= @held(name, other) <= (old self).held(name, other) }
 
   owed = @owed(scheme)
   spent = @spend(cause, :repaid, scheme, form, needed_for(owed, whole_yield, form.yield))

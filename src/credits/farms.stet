@@ -69,6 +69,12 @@ pub type Standing { quotas: List<Quota> = [], withdrawals: List<Withdrawal> = []
 
 pub fn Standing.new() -> Standing { Standing {} }
 
+// Whether some certificate covers a harvest, and no withdrawal does.
+pub spec fn Standing.certifies(self, harvested: Date) -> Bool {
+  @quotas.any(quota => quota.certificate.first_day <= harvested <= quota.certificate.last_day)
+    and @withdrawals.all(withdrawal => not withdrawal.covers(harvested))
+}
+
 spec fn Standing.used_kg(self) -> Kg { @quotas.sum(quota => quota.used_kg) }
 
 pub fn Standing.certify(edit self, certificate: Certificate) {
@@ -90,12 +96,7 @@ pub fn Standing.admit(edit self, harvested: Date, kg: Weight, yield: Yield) -> E
   claim result.kg <= kg
   claim (result.shortcoming is not none) or result.kg == kg
 
-  // Only a harvest that a certificate covers, and no withdrawal does, earns anything.
-  claim if result.kg > 0 {
-    (any quota in old @quotas {
-      quota.certificate.first_day <= harvested <= quota.certificate.last_day
-    }) and every withdrawal in @withdrawals { not withdrawal.covers(harvested) }
-  }
+  claim if result.kg > 0 { (old self).certifies(harvested) }
 
   // Whatever it earns comes out of the approved volumes.
   claim is_within(result.kg, yield, @used_kg() - (old self).used_kg(), whole_yield)

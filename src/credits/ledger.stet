@@ -39,6 +39,11 @@ pub fn Ledger.add_certificate(edit self, certificate: Certificate) {
 pub fn Ledger.record(edit self, event: Event) {
   claim if fails { identical(self, old self) }
 
+  // While anything is owed under a scheme, there's no credit to sell under it.
+  claim if succeeds {
+    every scheme, _ in @register.schemes { @accounts.is_settled(scheme, @yields) }
+  }
+
   @require_current(event.date())
   match event {
     :withdrawal(notice) => @withdraw(notice)

@@ -13,6 +13,10 @@ pub type Register {
 
 pub fn Register.new() -> Register { Register {} }
 
+spec fn Register.certifies(self, farm: Text, scheme: Text, harvested: Date) -> Bool {
+  @standings.get((farm, scheme)) is some(standing) and standing.certifies(harvested)
+}
+
 pub fn Register.add_scheme(edit self, scheme: Scheme) {
   if @schemes.has(scheme.name) { fail Problem.duplicate_scheme(scheme.name) }
   @schemes[scheme.name] = scheme
@@ -56,9 +60,27 @@ pub fn Register.admit(
   claim credit_in(result.lots, none) <= kg
   claim all_last(result.lots, delivered)
 
+  // It earns under a scheme only if its own farm was certified under it for that harvest.
+  claim every name: Text {
+    if credit_in(result.lots, name) > 0 {
+      (old self).certifies(origin.farm, name, origin.harvested)
+    }
+  }
+
   var shares = List<Share>(), unearned = List<Unearned>()
   for name, scheme in @schemes {
     invariant every share in shares { share.kg <= kg and share.label.last_day >= delivered }
+    invariant every share in shares {
+      if share.kg > 0 {
+        (old self).certifies(origin.farm, share.label.scheme, origin.harvested)
+      }
+    }
+
+    invariant every other, _ in @schemes {
+      if _rest.has(other) {
+        identical(@standings.get((origin.farm, other)), (old @standings).get((origin.farm, other)))
+      }
+    }
 
     edit standing = @standings.get((origin.farm, name)) else continue
     eligible = standing.admit(origin.harvested, kg, yield)

@@ -27,3 +27,34 @@ SPEC.md is a short brief, so these are decisions that the owner may want to chan
 6. If we're told that an order can carry the claim, it can. If we're told to buy more, that amount
    is enough.
 7. A record that's refused changes nothing.
+
+## Other rules
+- The day of a delivery is the first of its lifetime, so 12 months from 15 March end on 14 March.
+  Where the month is too short, credit expires on its last day: a month from 31 January 2026 can be
+  used through 27 February.
+- Rows may be in any order. Within a day, withdrawals come first, and then deliveries, runs and
+  sales, each in the order of its file.
+- Names of farms, schemes and forms match exactly, including their case. A delivery from a farm with
+  no certificate earns nothing, but a withdrawal for one is refused, since it's probably misspelled.
+- A delivery's id is unique. Other ids may repeat, as on an invoice with several lines.
+- A delivery in any form counts toward the approved volume at its weight as whole shrimp, rounded
+  up. It counts under each of the farm's schemes, even if its harvest is withdrawn.
+- Where a farm's certificates under one scheme overlap, only the one that began last counts. Two
+  that begin on the same day are refused.
+- A withdrawal with no last day covers later certificates too. To reinstate a farm, give it one.
+- A withdrawal leaves a lot's other schemes alone, but a kilogram that was already sold doesn't come
+  back under them.
+- A run may skip forms, as from whole to peeled. If its input is more than the credit, the rest is
+  taken to be uncertified. Each delivery's part of a run is rounded down by itself.
+- A sale uses only credit in its own form. If the run wasn't recorded, the sale is flagged as having
+  too little credit, and its debt is repaid from the unprocessed credit.
+- A debt is kept as whole shrimp and never expires. Schemes repay in the order of their table, from
+  forms in the order of theirs.
+- An amount to buy assumes the table's yields, a farm with enough volume left, and that the credit
+  isn't taken by a debt under another of that farm's schemes.
+- An order can't be dated before the last record. A balance or a journal can, and then it says that
+  later records are left out, and doesn't check them against the other tables.
+- One record holds at most a million tonnes, and a history at most a million times that, as whole
+  shrimp, so that no total overflows.
+- All shrimp in one ledger is interchangeable. Keep a ledger for each species or site that has to be
+  kept apart.

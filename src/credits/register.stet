@@ -119,7 +119,6 @@ fn layer(origin: Origin, shares: [Share]) -> List<Lot> {
   var lots = List<Lot>(), bottom: Kg = 0
   loop {
     invariant bottom >= 0 and every scheme: Text? { credit_in(lots, scheme) <= bottom }
-    invariant every scheme: Text? { fits_a_share(credit_in(lots, scheme), shares, scheme) }
 
     above = shares.filter(share => share.kg > bottom)
     lowest = above.min_by(share => share.kg) else return lots

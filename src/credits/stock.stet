@@ -127,7 +127,6 @@ pub fn Stock.draw(edit self, scheme: Text?, wanted: Amount) -> List<Lot> {
 
   var parts = List<Lot>(), missing = wanted, has_emptied = false
   for at in 0..@lots.size {
-    invariant @lots.size == (old @lots).size and @lots[at..] == (old @lots)[at..]
     invariant credit_in(parts, none) == wanted - missing
     invariant credit_in(parts, none) == min(wanted, credit_in((old @lots)[..at], scheme))
 

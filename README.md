@@ -75,7 +75,7 @@ fn main() {
 
 ## What's proved, and what's tested
 
-These are proved, for calls that return:
+These are proved of the functions that do each job, for calls that return:
 
 - A delivery earns under a scheme only if a certificate covers its harvest and no withdrawal does.
   What a certificate admits comes out of its approved volume, which is never exceeded. All schemes
@@ -88,11 +88,12 @@ These are proved, for calls that return:
 - An order gets a yes exactly when nothing is owed and enough credit in its form lasts until its date.
 - An event that's refused leaves the ledger as it was.
 
-The rest is only tested: that eligible harvests and runs get all of the credit that they should,
-which day is a lifetime's last, which credit is used first, what's owed when used credit is withdrawn,
-the runs and purchases that an answer suggests, the balances, the journal and the command. Generated
-histories are compared with a model that follows every gram, and checked for selling more than was
-bought under any set of schemes. Ranges, such as a weight's, are checked at run time.
+The rest is only tested: that the ledger accepts good records and passes each to those functions,
+that harvests and runs get all of the credit that they should, which day is a lifetime's last, which
+credit is used first, what's owed when used credit is withdrawn, the runs and purchases that an
+answer suggests, the balances, the journal and the command. Generated histories are compared with a
+model that follows every gram, and checked for selling more than was bought under any set of schemes.
+Ranges, such as a weight's, are checked at run time.
 
-Ten years of a very large plant, with 300,000 records, take about 3 seconds and 400 MB. Each event
-takes time in proportion to the number of deliveries whose credit is still held.
+Ten years of a very large plant, with 300,000 records, take about 3 seconds and 400 MB. An event
+can take time in proportion to the number of deliveries whose credit is still held.

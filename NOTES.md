@@ -1,20 +1,7 @@
 # Notes
 
 ## Open questions
-SPEC.md is a short brief, so these are decisions that the owner may want to change.
-
-- **Which credit does a sale use?** Credit with the fewest schemes goes first, and then the oldest.
-  That saves doubly certified credit for the other scheme, but can let it expire while newer credit
-  is used. The choice is made at the sale and never revisited, so it can understate what the best
-  choice in hindsight would have left, but never overstate it.
-- **When does a lifetime start?** On the day of the delivery, not of the harvest.
-- **What if the history holds a sale that had too little credit, or credit is withdrawn after it
-  was sold?** The sale happened, so it's recorded, and the difference is owed. Other credit under
-  that scheme repays it, in any form, as soon as there is some. A stricter scheme may not allow that.
-- **Whose harvest counts toward an approved volume?** Only this processor's deliveries are known.
-  If a farm has other buyers, staff have to enter this processor's share as the approved volume.
-- **May a product weigh more than what it's made from?** No. Weights are of shrimp alone, without
-  glaze, brine or breading, so that added weight never becomes credit.
+None.
 
 ## Rules that must always hold
 1. We never sell more under a claim than we bought under it without being told. Whatever goes over
@@ -29,6 +16,18 @@ SPEC.md is a short brief, so these are decisions that the owner may want to chan
 7. A record that's refused changes nothing.
 
 ## Other rules
+- A sale uses credit with the fewest schemes first, and then the oldest. That saves doubly certified
+  credit for the other scheme, but can let it expire while newer credit is used. The choice is made
+  at the sale and never revisited, so it can understate what the best choice in hindsight would have
+  left, but never overstate it.
+- A lifetime starts on the day of the delivery, not of the harvest.
+- A sale that had too little credit, or whose credit is withdrawn afterward, still happened. So it's
+  recorded, and the difference is owed. Other credit under that scheme repays it, in any form, as
+  soon as there is some.
+- Only this processor's deliveries count toward an approved volume. If a farm has other buyers,
+  staff have to enter this processor's share as the approved volume.
+- A product can't weigh more than what it's made from. Weights are of shrimp alone, without glaze,
+  brine or breading, so that added weight never becomes credit.
 - The day of a delivery is the first of its lifetime, so 12 months from 15 March end on 14 March.
   Where the month is too short, credit expires on its last day: a month from 31 January 2026 can be
   used through 27 February.

@@ -38,7 +38,7 @@ needs no rows, and a cell marked `?` may be empty. Weights are in kg, to the gra
 | processing.csv | id, date, from, to, input_kg, output_kg?, scheme? | An output below the table's yield shrinks the credit. With a scheme, only its credit is converted. |
 | sales.csv | id, date, scheme?, form, kg | A sale with no scheme uses no credit. |
 
-[NOTES.md](NOTES.md) has the finer rules, and the questions that the spec leaves open.
+[NOTES.md](NOTES.md) has the finer rules.
 
 ## The library
 

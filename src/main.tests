@@ -150,6 +150,35 @@ test "an order that's short says what to buy, including the debt" {
   })
 }
 
+const readme_check = "check books BAP peeled 3000 --on 2026-07-01"
+
+fn buy_from_bali(kg: Str) {
+  add_row("certificates.csv", "Bali,BAP,2026-01-01,2026-12-31,10000")
+  add_row("deliveries.csv", "D5,2026-07-01,Bali,2026-06-30,whole,{kg}")
+}
+
+test "following the README's answer lets its order be sold" {
+  with_demo(() => {
+    (_, some(choices)) =
+      run_command(readme_check).stdout.cut_text("Buy: ") else panic("the order is short")
+    (kg, _) = choices.cut(' ')
+    buy_from_bali(kg)
+    add_row("processing.csv", "P3,2026-07-01,whole,peeled,5500,,BAP")
+    add_row("processing.csv", "P4,2026-07-01,whole,peeled,{kg},,BAP")
+
+    expected = """
+      Yes: 3000.000 kg peeled can carry the BAP claim on 2026-07-01.
+      Credit held: 3000.000 kg peeled
+      """
+    expect run_command(readme_check) == CommandResult { stdout: expected + "\n" }
+
+    add_row("sales.csv", "S4,2026-07-01,BAP,peeled,3000")
+    balance = run_command("balance books --on 2026-07-01").stdout
+    expect balance.starts_with("Credit in kg")
+    expect not balance.contains("overdrawn") and not balance.contains("too little credit")
+  })
+}
+
 test "an order is refused if it's backdated or malformed" {
   with_demo(() => {
     expect run_command("check books ASC whole 1 --on 2026-06-14")

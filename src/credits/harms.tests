@@ -1,10 +1,6 @@
 // Looks for what would fail an audit, without knowing which credit the ledger chooses to use.
-import ./events { Delivery, Run, Sale }
-import ./farms { Certificate }
 import ./ledger { Ledger }
-import ./orders { Answer, Order, Purchase, check_order }
-import ./small_world { Cut, Grams, Grower, Mark, Step, World, date_of, grants, opening }
-import ./weights { Kg }
+import ./small_world { Cut, Grower, Mark, Step, World, grants, opening }
 
 // A gram of any form is a whole number of 1/260ths of a gram of whole shrimp, so nothing is
 // rounded.
@@ -74,94 +70,4 @@ fn bought_under(harvests: [Harvest], marks: [Mark]) -> Int {
     approved = grants.filter(grant => grant.grower == grower and marks.has(grant.mark))
     min(certified.sum(harvest => harvest.weight), approved.sum(grant => exact(grant.grams, :whole)))
   })
-}
-
-// Makes the answer's runs and this purchase, fills the order, and says whether it had the credit.
-fn is_covered(take ledger: Ledger, order: Order, runs: Answer?, purchase: Purchase?) -> Bool {
-  Order { date, scheme, form, kg } = order
-  if runs is some(answer) {
-    for run in answer.runs {
-      ledger.record(:run(Run {
-        id: "P",
-        date,
-        from: run.from,
-        to: form,
-        input_kg: run.input_kg,
-        scheme,
-      }))
-    }
-  }
-
-  if purchase is some(bought) {
-    ledger.add_certificate(Certificate {
-      farm: "new",
-      scheme,
-      first_day: date,
-      last_day: date,
-      approved_kg: 1000,
-    })
-
-    ledger.record(:delivery(Delivery {
-      id: "new",
-      date,
-      farm: "new",
-      harvested: date,
-      form: bought.form,
-      kg: bought.kg,
-    }))
-
-    if bought.form != form {
-      ledger.record(:run(Run {
-        id: "P",
-        date,
-        from: bought.form,
-        to: form,
-        input_kg: bought.kg,
-        scheme,
-      }))
-    }
-  }
-
-  start = ledger.accounts.journal.size
-  ledger.record(:sale(Sale { id: "S", date, scheme, form, kg }))
-  ledger.owed(scheme) == 0
-    and ledger.accounts.journal[start..].all(entry => entry.movement != :oversold)
-}
-
-test "following an answer fills the order, and buying a gram less doesn't" (
-  steps: List<Step>,
-  mark: Mark,
-  cut: Cut,
-  grams: Grams,
-) {
-  var world = World.new()
-  for step in opening + steps {
-    world.apply(step)
-    ledger = world.ledger
-    order = Order {
-      date: date_of(world.day),
-      scheme: mark.name,
-      form: cut.name,
-      kg: Kg.units(grams),
-    }
-
-    answer = check_order(ledger, order)
-    expect (answer.verdict == :ready) == is_covered(ledger, order, none, none)
-    expect (answer.verdict != :short) == is_covered(ledger, order, answer, none)
-    expect (answer.verdict == :short) == (not answer.purchases.is_empty())
-    for purchase in answer.purchases {
-      expect is_covered(ledger, order, answer, purchase)
-      expect not is_covered(ledger, order, answer, Purchase { ..purchase, kg: purchase.kg - 0.001 })
-    }
-  }
-}
-
-test "a leftover gram doesn't crowd out the shrimp that's bought" {
-  var world = World.new()
-  for step in opening + [:process(:dehead, 2, none, none)] { world.apply(step) }
-  order = Order { date: date_of(world.day), scheme: "asc", form: "peeled", kg: 0.04 }
-  answer = check_order(world.ledger, order)
-  expect answer.runs[0].input_kg == 0.001 and answer.runs[0].output_kg == 0
-  expect answer.purchases.size == 3
-  for purchase in answer.purchases { expect is_covered(world.ledger, order, answer, purchase) }
 }

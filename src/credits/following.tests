@@ -1,0 +1,116 @@
+// Follows answers in every way that staff could, and looks at what the ledger then allows.
+import ./events { Delivery, Event, Run, Sale }
+import ./farms { Certificate }
+import ./ledger { Ledger }
+import ./orders { Answer, Order, Purchase, check_order }
+import ./small_world { Cut, Grams, Mark, Step, World, date_of, opening }
+import ./weights { Amount, Kg }
+
+fn order_in(world: World, mark: Mark, cut: Cut, grams: Grams) -> Order {
+  Order { date: date_of(world.day), scheme: mark.name, form: cut.name, kg: Kg.units(grams) }
+}
+
+// For the farm that purchases come from.
+fn new_certificate(order: Order) -> Certificate {
+  Order { date, scheme, .. } = order
+  Certificate { farm: "new", scheme, first_day: date, last_day: date, approved_kg: 1000 }
+}
+
+fn run_for(order: Order, from: Str, input_kg: Amount) -> Event {
+  :run(Run { id: "P", date: order.date, from, to: order.form, input_kg, scheme: order.scheme })
+}
+
+fn planned_runs(order: Order, answer: Answer) -> List<Event> {
+  answer.runs.map(run => run_for(order, run.from, run.input_kg))
+}
+
+fn permutations(events: [Event]) -> List<List<Event>> {
+  if events.is_empty() { return [[]] }
+
+  var all = List<List<Event>>()
+  for rest in permutations(events[1..]) {
+    for at in 0..=rest.size { all.push(rest[..at] + [events[0]] + rest[at..]) }
+  }
+
+  all
+}
+
+// The bought shrimp has its own run or shares ours, and the steps come in any order.
+fn ways_to_follow(order: Order, answer: Answer, bought: Purchase) -> List<List<Event>> {
+  Purchase { form, kg } = bought
+  date = order.date
+  delivery: Event = :delivery(Delivery { id: "new", date, farm: "new", harvested: date, form, kg })
+  if form == order.form {
+    return permutations(planned_runs(order, answer) + [delivery])
+  }
+
+  own_run = ways_to_process(delivery, run_for(order, form, kg), planned_runs(order, answer))
+  ours = answer.runs.first_where(run => run.from == form) else return own_run
+  others = planned_runs(order, answer).filter(run => run != run_for(order, form, ours.input_kg))
+  own_run + ways_to_process(delivery, run_for(order, form, ours.input_kg + kg), others)
+}
+
+// Every order of these steps in which the delivery comes before its run.
+fn ways_to_process(delivery: Event, its_run: Event, others: [Event]) -> List<List<Event>> {
+  permutations(others + [delivery, its_run])
+    .filter(way => way.first_where(event => event == delivery or event == its_run) == delivery)
+}
+
+// Records these events, fills the order, and says whether it had the credit.
+fn is_covered(take ledger: Ledger, order: Order, events: [Event]) -> Bool {
+  ledger.add_certificate(new_certificate(order))
+  for event in events { ledger.record(event) }
+
+  Order { date, scheme, form, kg } = order
+  start = ledger.accounts.journal.size
+  ledger.record(:sale(Sale { id: "S", date, scheme, form, kg }))
+  ledger.owed(scheme) == 0
+    and ledger.accounts.journal[start..].all(entry => entry.movement != :oversold)
+}
+
+test "following an answer in any way fills the order, and no more is bought than that takes" (
+  steps: List<Step>,
+  mark: Mark,
+  cut: Cut,
+  grams: Grams,
+) {
+  var world = World.new()
+  for step in opening + steps {
+    world.apply(step)
+    ledger = world.ledger
+    order = order_in(world, mark, cut, grams)
+    answer = check_order(ledger, order)
+    expect (answer.verdict == :ready) == is_covered(ledger, order, [])
+    for runs in permutations(planned_runs(order, answer)) {
+      expect (answer.verdict != :short) == is_covered(ledger, order, runs)
+    }
+
+    expect (answer.verdict == :short) == (not answer.purchases.is_empty())
+    for purchase in answer.purchases {
+      ways = ways_to_follow(order, answer, purchase)
+      for way in ways { expect is_covered(ledger, order, way) }
+
+      // It's the least that covers the order, and one gram more if we process that form too.
+      spare_kg: Kg = if answer.runs.any(run => run.from == purchase.form) { 0.001 } else { 0 }
+      target = Order { ..order, kg: order.kg + spare_kg }
+      expect ways.any(way => is_covered(ledger, target, way))
+      for way in ways_to_follow(order, answer, Purchase { ..purchase, kg: purchase.kg - 0.001 }) {
+        expect not is_covered(ledger, target, way)
+      }
+    }
+  }
+}
+
+test "a leftover gram doesn't crowd out the shrimp that's bought" {
+  var world = World.new()
+  for step in opening + [:process(:dehead, 2, none, none)] { world.apply(step) }
+  order = order_in(world, :asc, :peeled, 40)
+  answer = check_order(world.ledger, order)
+  expect answer.runs[0].input_kg == 0.001 and answer.runs[0].output_kg == 0
+  expect answer.purchases.size == 3
+  for purchase in answer.purchases {
+    for way in ways_to_follow(order, answer, purchase) {
+      expect is_covered(world.ledger, order, way)
+    }
+  }
+}

@@ -49,6 +49,8 @@ None.
   too little credit, and its debt is repaid from the unprocessed credit.
 - A debt is kept as whole shrimp and never expires. Schemes repay in the order of their table, from
   forms in the order of theirs.
+- An amount to buy is the least that covers the debt and what's missing. If the answer also processes
+  that form, it's the least that makes one gram more, since two runs can lose a gram between them.
 - An amount to buy assumes the table's yields, a farm with enough volume left, and that the credit
   isn't taken by a debt under another of that farm's schemes.
 - An order can't be dated before the last record. A balance or a journal can, and then it says that

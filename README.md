@@ -17,7 +17,7 @@ The last one prints:
     Credit held: 0.000 kg peeled
     Process: 5500.000 kg whole into 2860.000 kg peeled
     Missing: 140.000 kg peeled
-    Buy: 269.231 kg whole, or 175.000 kg headless, or 140.000 kg peeled
+    Buy: 269.233 kg whole, or 175.000 kg headless, or 140.000 kg peeled
 
 `--on` defaults to today, in UTC. In a balance, "shared" is the part that also counts under another
 scheme, and "if processed" adds all the credit that could become that form, so rows don't add up.

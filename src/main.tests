@@ -152,6 +152,34 @@ test "an order that's short says what to buy, including the debt" {
 
 const readme_check = "check books BAP peeled 3000 --on 2026-07-01"
 
+test "a form that's also processed is bought for one gram more, and the others aren't" {
+  expected = """
+    No: 3000.000 kg peeled can't carry the BAP claim on 2026-07-01.
+    Credit held: 0.000 kg peeled
+    Process: 5500.000 kg whole into 2860.000 kg peeled
+    Missing: 140.000 kg peeled
+    Buy: 269.233 kg whole, or 175.000 kg headless, or 140.000 kg peeled
+    """
+  with_demo(() => {
+    expect run_command(readme_check) == CommandResult { exit_code: 1, stdout: expected + "\n" }
+  })
+}
+
+test "each form that's processed is bought for one gram more" {
+  expected = """
+    No: 3000.000 kg peeled can't carry the BAP claim on 2026-07-01.
+    Credit held: 0.000 kg peeled
+    Process: 650.000 kg headless into 520.000 kg peeled
+    Process: 4500.000 kg whole into 2340.000 kg peeled
+    Missing: 140.000 kg peeled
+    Buy: 269.233 kg whole, or 175.002 kg headless, or 140.000 kg peeled
+    """
+  with_demo(() => {
+    add_row("processing.csv", "P3,2026-06-30,whole,headless,1000,,BAP")
+    expect run_command(readme_check) == CommandResult { exit_code: 1, stdout: expected + "\n" }
+  })
+}
+
 fn buy_from_bali(kg: Str) {
   add_row("certificates.csv", "Bali,BAP,2026-01-01,2026-12-31,10000")
   add_row("deliveries.csv", "D5,2026-07-01,Bali,2026-06-30,whole,{kg}")

@@ -23,7 +23,7 @@ expect_exit 0 balance "$demo" --on 2026-07-01
 expect_text 'ASC     whole     9500.000'
 
 expect_exit 1 check "$demo" BAP peeled 3000 --on 2026-07-01
-expect_text 'Buy: 269.231 kg whole'
+expect_text 'Buy: 269.233 kg whole'
 
 expect_exit 0 journal "$demo" --on 2026-07-01
 expect_text '2026-06-15,W1,repaid,BAP,whole,2500.000,D2'

@@ -55,8 +55,10 @@ pub fn check_order(ledger: Ledger, order: Order) -> Answer {
     return Answer { verdict, held_kg, runs, missing_kg, owed_kg, purchases: [] }
   }
 
-  purchases =
-    (sources.reversed() + [form]).map(bought => purchase(bought, form, missing_kg, owed_kg))
+  purchases = (sources.reversed() + [form]).map(bought => {
+    purchase(bought, form, missing_kg + spare_for(bought, runs), owed_kg)
+  })
+
   Answer { verdict: :short, held_kg, runs, missing_kg, owed_kg, purchases }
 }
 
@@ -74,8 +76,14 @@ fn plan_run(stock: Stock, scheme: Text?, from: Form, to: Form, wanted: Amount) -
   PlannedRun { from: from.name, input_kg, output_kg }
 }
 
+// Bought shrimp joins any credit that we hold in its form, and a run takes whichever is next in
+// line. So if there are two runs, the first can end partway through a lot, which can lose a gram.
+fn spare_for(bought: Form, runs: [PlannedRun]) -> Amount {
+  if runs.any(run => run.from == bought.name) { 0.001 } else { 0 }
+}
+
 // A delivery repays the debt first, so the two parts are rounded separately.
-fn purchase(bought: Form, ordered: Form, missing_kg: Amount, owed_kg: Amount) -> Purchase {
+fn purchase(bought: Form, ordered: Form, wanted_kg: Amount, owed_kg: Amount) -> Purchase {
   for_debt = needed_for(owed_kg, whole_yield, bought.yield)
-  Purchase { form: bought.name, kg: for_debt + needed_for(missing_kg, ordered.yield, bought.yield) }
+  Purchase { form: bought.name, kg: for_debt + needed_for(wanted_kg, ordered.yield, bought.yield) }
 }

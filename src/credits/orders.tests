@@ -31,8 +31,8 @@ test "what's missing can be bought in any form that leads to the order's" {
   answer = ask(stocked_ledger(), "2026-03-01", "ASC", 115, "peeled")
   expect answer.verdict == :short and answer.missing_kg == 1
   expect answer.purchases == [
-    Purchase { form: "whole", kg: 1.924 },
-    Purchase { form: "headless", kg: 1.25 },
+    Purchase { form: "whole", kg: 1.925 },
+    Purchase { form: "headless", kg: 1.252 },
     Purchase { form: "peeled", kg: 1 },
   ]
 }

@@ -53,6 +53,11 @@ pub proof fn splitting_gains_nothing(a: Weight, b: Weight, from: Yield, to: Yiel
   claim worth(a, from, to) + worth(b, from, to) <= worth(a + b, from, to)
 }
 
+// Nor does it lose more than a gram.
+pub proof fn splitting_loses_a_gram_at_most(a: Weight, b: Weight, from: Yield, to: Yield) {
+  claim worth(a, from, to) + worth(b, from, to) >= worth(a + b, from, to) - 0.001
+}
+
 // Converting by way of another form gains nothing over converting directly.
 pub proof fn a_detour_gains_nothing(kg: Weight, from: Yield, via: Yield, to: Yield) {
   claim worth(worth(kg, from, via), via, to) <= worth(kg, from, to)

@@ -207,6 +207,26 @@ test "following the README's answer lets its order be sold" {
   })
 }
 
+const warning = "Warning: runs or sales are already recorded on 2026-07-01, so check again after entering these steps.\n"
+
+test "a run on the order's date brings a warning, since it can take the bought shrimp" {
+  expected = """
+    No: 3000.000 kg peeled can't carry the BAP claim on 2026-07-01.
+    Credit held: 2750.000 kg peeled
+    Missing: 250.000 kg peeled
+    Buy: 480.770 kg whole, or 312.500 kg headless, or 250.000 kg peeled
+    """
+  with_demo(() => {
+    add_row("processing.csv", "P3,2026-07-01,whole,peeled,10000,5000,BAP")
+    expect run_command(readme_check)
+      == CommandResult { exit_code: 1, stdout: expected + "\n" + warning }
+
+    buy_from_bali("480.770")
+    add_row("processing.csv", "P4,2026-07-01,whole,peeled,480.770,,BAP")
+    expect run_command(readme_check).stdout.contains("Missing: 9.615 kg peeled")
+  })
+}
+
 test "an order is refused if it's backdated or malformed" {
   with_demo(() => {
     expect run_command("check books ASC whole 1 --on 2026-06-14")

@@ -1,9 +1,10 @@
 // Follows answers in every way that staff could, and looks at what the ledger then allows.
 import ./events { Delivery, Event, Run, Sale }
 import ./farms { Certificate }
+import ./history { fold }
 import ./ledger { Ledger }
 import ./orders { Answer, Order, Purchase, check_order }
-import ./small_world { Cut, Grams, Mark, Step, World, date_of, opening }
+import ./small_world { Cut, Grams, Mark, Step, World, date_of, enter, opening }
 import ./weights { Amount, Kg }
 
 fn order_in(world: World, mark: Mark, cut: Cut, grams: Grams) -> Order {
@@ -97,6 +98,54 @@ test "following an answer in any way fills the order, and no more is bought than
       for way in ways_to_follow(order, answer, Purchase { ..purchase, kg: purchase.kg - 0.001 }) {
         expect not is_covered(ledger, target, way)
       }
+    }
+  }
+}
+
+// A fold puts the new rows in among the day's others, where `is_covered` records them last.
+test "an answer with no warning fills the order once its steps are in the tables" (
+  steps: List<Step>,
+  mark: Mark,
+  cut: Cut,
+  grams: Grams,
+) {
+  var world = World.new()
+  for step in opening + steps {
+    world.apply(step)
+    order = order_in(world, mark, cut, grams)
+    answer = check_order(fold(world.history), order)
+    if answer.needs_recheck { continue }
+
+    ways = if answer.verdict == :short {
+      answer.purchases.flat_map(purchase => ways_to_follow(order, answer, purchase))
+    } else {
+      permutations(planned_runs(order, answer))
+    }
+
+    for way in ways {
+      var history = copy world.history
+      history.certificates.push(new_certificate(order))
+      for event in way { enter(edit history, event) }
+      expect check_order(fold(history), order).verdict == :ready
+    }
+  }
+}
+
+test "an answer warns exactly when it isn't yes, and its date has a run or a labeled sale" (
+  steps: List<Step>,
+  mark: Mark,
+  cut: Cut,
+  grams: Grams,
+) {
+  var world = World.new()
+  for step in opening + steps {
+    world.apply(step)
+    order = order_in(world, mark, cut, grams)
+    is_busy = world.history.runs.any(run => run.date == order.date)
+      or world.history.sales.any(sale => sale.date == order.date and sale.scheme is not none)
+    for ledger in [fold(world.history), world.ledger] {
+      answer = check_order(ledger, order)
+      expect answer.needs_recheck == (answer.verdict != :ready and is_busy)
     }
   }
 }

@@ -31,7 +31,7 @@ test "what's sold and held under any set of schemes was bought under them, or is
         first = world.day - days_ago
         bans.push((grower, mark, first, first + (lasting.map(days => Int(days)) else 9999)))
       }
-      :wait(_) | :process(_, _, _, _) => {}
+      :wait(_) | :process(_, _, _, _) | :sell_unlabeled(_, _) => {}
     }
 
     for (grower, mark, first, last) in bans {

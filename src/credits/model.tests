@@ -46,6 +46,7 @@ fn Model.apply(edit self, step: Step) {
       covered = @use(mark, cut, count)
       @owed[Int(mark)] += as_whole(count - covered, cut)
     }
+    :sell_unlabeled(_, _) => {}
     :withdraw(grower, mark, days_ago, lasting) => {
       first = @day - days_ago
       ban = Ban { grower, mark, first, last: lasting.map(days => first + days) }

@@ -22,6 +22,7 @@ pub data Answer {
   missing_kg: Amount,         // What the order still lacks after those runs.
   owed_kg: Amount,            // As whole shrimp.
   purchases: List<Purchase>,  // Any one of these covers both what's missing and what's owed.
+  needs_recheck: Bool = false,
 }
 
 // The order can't be dated before the last event, or it could count credit that's been sold since.

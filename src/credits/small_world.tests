@@ -3,6 +3,7 @@ import time { Date }
 import ./events { Delivery, Event, Run, Sale }
 import ./farms { Certificate, Withdrawal }
 import ./forms { Form }
+import ./history { History, fold }
 import ./ledger { Ledger }
 import ./schemes { Scheme }
 import ./weights { Kg, Percent }
@@ -46,6 +47,7 @@ pub type Step =
   | deliver(Grower, days_ago: Days, Cut, Grams)
   | process(Route, input: Grams, output: Grams?, Mark?)
   | sell(Mark, Cut, Grams)
+  | sell_unlabeled(Cut, Grams)
   | withdraw(Grower, Mark, days_ago: Days, lasting: Days?)
 
 // Every history begins with these, so that even a short one has shared credit to work with.
@@ -57,33 +59,37 @@ pub const opening: List<Step> = [
 
 pub fn date_of(day: Int) -> Date { Date.from_day_number(20_000 + day) }
 
-pub type World { pub ledger: Ledger, pub day: Int = 0, deliveries: Int = 0 }
+// The ledger has the events in the order of the steps, and the history has them as tables.
+pub type World { pub ledger: Ledger, pub history: History, pub day: Int = 0, deliveries: Int = 0 }
 
 pub fn World.new() -> World {
-  var ledger = Ledger.new()
-  for mark in Mark.all {
-    ledger.add_scheme(Scheme { name: mark.name, lifetime: :days(mark.lifetime_days) })
-  }
-
-  for route in [Route.dehead, :peel] {
-    ledger.add_form(Form {
+  history = History {
+    schemes: Mark.all.map(mark => Scheme { name: mark.name, lifetime: :days(mark.lifetime_days) }),
+    forms: [Route.dehead, :peel].map(route => Form {
       name: route.to.name,
       yield: Percent(route.to.percent),
       made_from: [route.from.name],
-    })
-  }
-
-  for grant in grants {
-    ledger.add_certificate(Certificate {
+    }),
+    certificates: grants.map(grant => Certificate {
       farm: grant.grower.name,
       scheme: grant.mark.name,
       first_day: date_of(grant.first),
       last_day: date_of(grant.last),
       approved_kg: Kg.units(grant.grams),
-    })
+    }),
   }
 
-  World { ledger }
+  World { ledger: fold(history), history }
+}
+
+// Adds a row at the end of the event's table.
+pub fn enter(edit history: History, event: Event) {
+  match event {
+    :withdrawal(notice) => history.withdrawals.push(notice)
+    :delivery(delivery) => history.deliveries.push(delivery)
+    :run(run) => history.runs.push(run)
+    :sale(sale) => history.sales.push(sale)
+  }
 }
 
 pub fn World.apply(edit self, step: Step) {
@@ -115,6 +121,8 @@ pub fn World.apply(edit self, step: Step) {
     })
     :sell(mark, cut, grams) =>
       :sale(Sale { id: "S", date, scheme: mark.name, form: cut.name, kg: Kg.units(grams) })
+    :sell_unlabeled(cut, grams) =>
+      :sale(Sale { id: "S", date, scheme: none, form: cut.name, kg: Kg.units(grams) })
     :withdraw(grower, mark, days_ago, lasting) => :withdrawal(Withdrawal {
       id: "W",
       date,
@@ -126,4 +134,5 @@ pub fn World.apply(edit self, step: Step) {
   }
 
   @ledger.record(event)
+  enter(edit @history, event)
 }

@@ -11,8 +11,10 @@ None.
 3. A kilogram that's certified under two schemes is sold under just one.
 4. Converting between forms never creates credit, however the weights are split or rounded.
 5. Credit that has expired or been withdrawn never backs a sale, and processing doesn't renew it.
-6. If we're told that an order can carry the claim, it can. If we're told to buy more, that amount
-   is enough.
+6. If we're told that an order can carry the claim, it can. If we follow an answer that has no
+   warning, it then can, whether bought shrimp shares a run with ours or has its own, and in whatever
+   order the runs are entered. We're never told to buy more than covers the debt, what's missing and
+   one gram.
 7. A record that's refused changes nothing.
 
 ## Other rules

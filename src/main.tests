@@ -112,6 +112,8 @@ test "every file and column has to be there" {
   })
 }
 
+const warning = "Warning: runs or sales are already recorded on 2026-07-01, so check again after entering these steps.\n"
+
 test "an order that can carry the claim exits with 0" {
   expected = """
     Yes: 1100.000 kg peeled can carry the ASC claim on 2026-07-01.
@@ -146,7 +148,7 @@ test "an order that's short says what to buy, including the debt" {
   with_demo(() => {
     add_row("sales.csv", "S4,2026-07-01,BAP,whole,6000")
     expect run_command("check books BAP headless 65 --on 2026-07-01")
-      == CommandResult { exit_code: 1, stdout: expected + "\n" }
+      == CommandResult { exit_code: 1, stdout: expected + "\n" + warning }
   })
 }
 
@@ -207,8 +209,6 @@ test "following the README's answer lets its order be sold" {
   })
 }
 
-const warning = "Warning: runs or sales are already recorded on 2026-07-01, so check again after entering these steps.\n"
-
 test "a run on the order's date brings a warning, since it can take the bought shrimp" {
   expected = """
     No: 3000.000 kg peeled can't carry the BAP claim on 2026-07-01.
@@ -224,6 +224,47 @@ test "a run on the order's date brings a warning, since it can take the bought s
     buy_from_bali("480.770")
     add_row("processing.csv", "P4,2026-07-01,whole,peeled,480.770,,BAP")
     expect run_command(readme_check).stdout.contains("Missing: 9.615 kg peeled")
+  })
+}
+
+test "a yes has no warning" {
+  expected = """
+    Yes: 2750.000 kg peeled can carry the BAP claim on 2026-07-01.
+    Credit held: 2750.000 kg peeled
+    """
+  with_demo(() => {
+    add_row("processing.csv", "P3,2026-07-01,whole,peeled,10000,5000,BAP")
+    expect run_command("check books BAP peeled 2750 --on 2026-07-01")
+      == CommandResult { stdout: expected + "\n" }
+  })
+}
+
+test "a run or a labeled sale brings the warning in any scheme or form, even if it used no credit" {
+  (file, row) = each(
+    ("sales.csv", "S4,2026-07-01,ASC,peeled,100"),
+    ("sales.csv", "S4,2026-07-01,BAP,cooked,0"),
+    ("processing.csv", "P3,2026-07-01,headless,cooked,100,,"),
+  )
+  expected = """
+    Not yet: 520.000 kg peeled can carry the BAP claim on 2026-07-01 after processing.
+    Credit held: 0.000 kg peeled
+    Process: 1000.000 kg whole into 520.000 kg peeled
+    """
+  with_demo(() => {
+    add_row(file, row)
+    expect run_command("check books BAP peeled 520 --on 2026-07-01")
+      == CommandResult { exit_code: 1, stdout: expected + "\n" + warning }
+  })
+}
+
+test "deliveries, withdrawals and sales with no scheme bring no warning" {
+  with_demo(() => {
+    expected = run_command(readme_check)
+    add_row("deliveries.csv", "D5,2026-07-01,Ca Mau,2026-06-30,whole,500")
+    add_row("sales.csv", "S4,2026-07-01,,peeled,100")
+    expect run_command(readme_check) == expected
+    add_row("withdrawals.csv", "W2,2026-07-01,Ca Mau,ASC,2026-06-01,")
+    expect run_command(readme_check) == expected
   })
 }
 

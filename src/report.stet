@@ -68,6 +68,11 @@ pub fn answer_report(order: Order, answer: Answer) -> Text {
     report += line("Buy: {choices.join(", or ")}")
   }
 
+  if answer.needs_recheck {
+    reason = "runs or sales are already recorded on {order.date}"
+    report += line("Warning: {reason}, so check again after entering these steps.")
+  }
+
   report
 }
 

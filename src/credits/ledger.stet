@@ -19,6 +19,8 @@ pub type Ledger {
   pub readonly yields: YieldTable = YieldTable.new(),
   pub readonly register: Register = Register.new(),
   pub readonly accounts: Accounts = Accounts.new(),
+  // The date of the latest run or labeled sale, even if it moved no credit.
+  pub readonly last_run_or_sale: Date? = none,
   delivery_ids: Set<Text> = Set(),
   turnover_kg: Kg = 0,  // All that's been delivered or sold, as whole shrimp.
 }
@@ -111,6 +113,7 @@ fn Ledger.process(edit self, run: Run) {
 
   @accounts.advance(run.date)
   @accounts.process(run, from, to)
+  @last_run_or_sale = run.date
 }
 
 fn Ledger.sell(edit self, sale: Sale) {
@@ -125,7 +128,10 @@ fn Ledger.sell(edit self, sale: Sale) {
   @turnover_kg = @turnover_with(sale.kg, form)
 
   @accounts.advance(sale.date)
-  if sale.scheme is some(scheme) { @accounts.sell(sale.id, scheme, form, sale.kg) }
+  if sale.scheme is some(scheme) {
+    @accounts.sell(sale.id, scheme, form, sale.kg)
+    @last_run_or_sale = sale.date
+  }
 }
 
 fn Ledger.turnover_with(self, kg: Weight, form: Form) -> Kg {

@@ -22,7 +22,9 @@ pub data Answer {
   missing_kg: Amount,         // What the order still lacks after those runs.
   owed_kg: Amount,            // As whole shrimp.
   purchases: List<Purchase>,  // Any one of these covers both what's missing and what's owed.
-  needs_recheck: Bool = false,
+  // It isn't ready, and a run or a labeled sale is already recorded on its date. A fold would put
+  // new deliveries and runs in among those, so following the answer may not be enough.
+  needs_recheck: Bool,
 }
 
 // The order can't be dated before the last event, or it could count credit that's been sold since.
@@ -51,16 +53,17 @@ pub fn check_order(ledger: Ledger, order: Order) -> Answer {
     if run.input_kg > 0 { runs.push(run) }
   }
 
+  var verdict: Verdict = :short, purchases = List<Purchase>()
   if missing_kg == 0 and owed_kg == 0 {
-    verdict: Verdict = if order.kg <= held_kg { :ready } else { :after_processing }
-    return Answer { verdict, held_kg, runs, missing_kg, owed_kg, purchases: [] }
+    verdict = if order.kg <= held_kg { :ready } else { :after_processing }
+  } else {
+    purchases = (sources.reversed() + [form]).map(bought => {
+      purchase(bought, form, missing_kg + spare_for(bought, runs), owed_kg)
+    })
   }
 
-  purchases = (sources.reversed() + [form]).map(bought => {
-    purchase(bought, form, missing_kg + spare_for(bought, runs), owed_kg)
-  })
-
-  Answer { verdict: :short, held_kg, runs, missing_kg, owed_kg, purchases }
+  needs_recheck = verdict != :ready and ledger.last_run_or_sale == order.date
+  Answer { verdict, held_kg, runs, missing_kg, owed_kg, purchases, needs_recheck }
 }
 
 // The smallest run that makes `wanted`, or else as much as it can. It rounds lot by lot, as a real

@@ -39,6 +39,9 @@ if grep -E 'overdrawn|too little' ../balance; then exit 1; fi
 
 "$PROGRAM" check . ASC peeled 1000 --on 2026-12-31 | grep -q '^Yes'
 
+# The largest order plans a run through every lot, on a day that already has runs and sales.
+"$PROGRAM" check . ASC peeled 1000000000 --on 2026-12-28 | tail -n 1 | grep -q '^Warning'
+
 # Every sale is in the journal, in full.
 "$PROGRAM" journal . --on 2026-12-31 > ../journal
 sold=$(awk -F, '$3 == "sold" { kg += $6 } END { printf "%.0f", kg }' ../journal)

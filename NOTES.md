@@ -1,7 +1,15 @@
 # Notes
 
 ## Open questions
-None.
+An answer with no warning can still end short in two ways. README.md tells staff how to avoid both,
+since the amounts, the warning's rule, rounding and the order of a day's records are all fixed.
+
+- **Should a delivery that repaid a debt on the order's date bring the warning too?** It doesn't. If
+  the bought shrimp's row is put above that delivery's, it repays the debt in its place, and the
+  runs may no longer match the forms that are held. So new rows go at the end of their file.
+- **Does "enough volume left" mean under each of the farm's schemes?** It's taken to. If another
+  scheme's volume runs out partway through the bought delivery, its two parts are rounded down
+  separately, which can lose a gram.
 
 ## Rules that must always hold
 1. We never sell more under a claim than we bought under it without being told. Whatever goes over
@@ -53,8 +61,8 @@ None.
   forms in the order of theirs.
 - An amount to buy is the least that covers the debt and what's missing. If the answer also processes
   that form, it's the least that makes one gram more, since two runs can lose a gram between them.
-- An amount to buy assumes the table's yields, a farm with enough volume left, and that the credit
-  isn't taken by a debt under another of that farm's schemes.
+- An amount to buy assumes the table's yields, a farm with enough volume left under each of its
+  schemes, and that the credit isn't taken by a debt under another of them.
 - An order can't be dated before the last record. A balance or a journal can, and then it says that
   later records are left out, and doesn't check them against the other tables.
 - One record holds at most a million tonnes, and a history at most a million times that, as whole

@@ -23,6 +23,28 @@ The last one prints:
 scheme, and "if processed" adds all the credit that could become that form, so rows don't add up.
 The exit code is 0 for success, 1 if `check` doesn't say yes, 2 for bad input and 3 for lost output.
 
+## Following an answer
+
+Buy any one of the amounts on the "Buy" line, and make the runs on the "Process" lines. Process what
+you buy too, unless it's already in the order's form.
+
+- Date every step on the order's date, and add its row at the end of its file.
+- Name the order's scheme on each run.
+- Take each run straight to the order's form.
+
+The bought shrimp can share a run with yours or have its own, and the runs can be in any order. Two
+runs from one form can lose a gram between them, so the amount to buy in a form that has a "Process"
+line makes one gram more than what's missing.
+
+The amounts assume the table's yields, a farm with enough volume left under each of its schemes, and
+no debt under its other schemes.
+
+Records have no time of day, so a run or a sale that's already on the order's date can take the
+shrimp that you enter afterward, and leave the order short. If that date has any run, or any sale
+that names a scheme, every answer but a yes ends with this line. It changes no amount or exit code.
+
+    Warning: runs or sales are already recorded on 2026-07-01, so check again after entering these steps.
+
 ## The files
 
 Start from a copy of demo/. All seven files and all of their columns have to be there, but a file
@@ -38,7 +60,7 @@ needs no rows, and a cell marked `?` may be empty. Weights are in kg, to the gra
 | processing.csv | id, date, from, to, input_kg, output_kg?, scheme? | An output below the table's yield shrinks the credit. With a scheme, only its credit is converted. |
 | sales.csv | id, date, scheme?, form, kg | A sale with no scheme uses no credit. |
 
-[NOTES.md](NOTES.md) has the finer rules.
+[NOTES.md](NOTES.md) has the finer rules, and any questions that are still open.
 
 ## The library
 
@@ -67,11 +89,12 @@ fn main() {
   )
 
   answer = check_order(ledger, Order { date, scheme: "ASC", form: "peeled", kg: 520 })
-  Console.print("buy {answer.purchases[0].kg} kg whole")  // buy 200.000 kg whole
+  Console.print("buy {answer.purchases[0].kg} kg whole")  // buy 200.002 kg whole
 }
 ```
 
-`balances.balances` lists what may be sold, and `ledger.accounts.journal` is the audit trail.
+`answer.needs_recheck` says whether the warning applies. `balances.balances` lists what may be sold,
+and `ledger.accounts.journal` is the audit trail.
 
 ## What's proved, and what's tested
 
@@ -82,6 +105,7 @@ These are proved of the functions that do each job, for calls that return:
   together earn no more than the delivery weighs.
 - Credit that's sold or processed under one scheme is gone from every scheme that it was under.
 - A run never gains more credit in the new form than it gave up in the old, for any scheme.
+- At the table's yields, a weight that's converted in two parts makes at most a gram less than in one.
 - Credit is never held past its last day, and a withdrawal leaves none of the credit that it covers.
 - Whatever a sale has no credit for is owed. After each event, a scheme that owes anything has no
   credit, and a repayment takes off no more than the credit that it uses is worth.
@@ -91,8 +115,9 @@ These are proved of the functions that do each job, for calls that return:
 The rest is only tested: that the ledger accepts good records and passes each to those functions,
 that harvests and runs get all of the credit that they should, which day is a lifetime's last, which
 credit is used first, what's owed when used credit is withdrawn, the runs and purchases that an
-answer suggests, the balances, the journal and the command. Generated histories are compared with a
-model that follows every gram, and checked for selling more than was bought under any set of schemes.
+answer suggests, its warning, the balances, the journal and the command. Generated histories are
+compared with a model that follows every gram, and checked for selling more than was bought under any
+set of schemes. Their answers are followed with shared and separate runs, in every order.
 Ranges, such as a weight's, are checked at run time.
 
 Ten years of a very large plant, with 300,000 records, take about 3 seconds and 400 MB. An event

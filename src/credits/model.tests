@@ -1,6 +1,8 @@
 // A slow model that follows every gram by itself, and shares no code with the ledger.
-import ./balances { balances }
-import ./small_world { Cut, Grower, Mark, Step, World, date_of, grants, opening }
+import ./balances { Balance, Expiry, balances }
+import ./ledger { Ledger }
+import ./small_world { Cut, Grower, Mark, Route, Step, World, date_of, grants, opening }
+import ./weights { Kg }
 
 data Gram {
   delivery: Int,
@@ -31,17 +33,15 @@ fn Ban.hits(self, mark: Mark, grower: Grower, harvested: Int) -> Bool {
     and (@last is none or @last is some(last) and harvested <= last)
 }
 
+fn Gram.last_day(self, mark: Mark) -> Int { @delivered + mark.lifetime_days - 1 }
+
 fn as_whole(count: Int, cut: Cut) -> Int { (count * 100).ceil_div(cut.percent) }
 
 fn Model.apply(edit self, step: Step) {
   match step {
     :wait(days) => @day += days
     :deliver(grower, days_ago, cut, count) => @deliver(grower, @day - days_ago, cut, count)
-    :process(route, input, output, mark) => for (gram, count) in @pick(route.from, mark, input) {
-      var made = count * route.to.percent / route.from.percent
-      if output is some(weighed) { made = min(made, count * weighed / input) }
-      @grams.grow_by(made, Gram { ..gram, cut: route.to })
-    }
+    :process(route, input, output, mark) => @process(route, input, output, mark)
     :sell(mark, cut, count) => {
       covered = @use(mark, cut, count)
       @owed[Int(mark)] += as_whole(count - covered, cut)
@@ -63,7 +63,7 @@ fn Model.apply(edit self, step: Step) {
 
   for edit gram in @grams {
     gram.marks = gram.marks.filter(mark => {
-      @day < gram.delivered + mark.lifetime_days
+      @day <= gram.last_day(mark)
         and not @bans.any(ban => ban.hits(mark, gram.grower, gram.harvested))
     })
   }
@@ -96,6 +96,14 @@ fn Model.deliver(edit self, grower: Grower, harvested: Int, cut: Cut, count: Int
   @grams.append(delivered)
 }
 
+fn Model.process(edit self, route: Route, input: Int, output: Int?, mark: Mark?) {
+  for (gram, count) in @pick(route.from, mark, input) {
+    var made = count * route.to.percent / route.from.percent
+    if output is some(weighed) { made = min(made, count * weighed / input) }
+    @grams.grow_by(made, Gram { ..gram, cut: route.to })
+  }
+}
+
 // Removes up to `count` grams, one at a time, and says how many there were of each kind.
 fn Model.pick(edit self, cut: Cut, mark: Mark?, count: Int) -> List<(Gram, Int)> {
   @grams.sort_by(gram => (gram.marks.size, gram.delivery))
@@ -117,20 +125,41 @@ fn Model.use(edit self, mark: Mark, cut: Cut, wanted: Int) -> Int {
   picked.sum(((_, count)) => count)
 }
 
+fn Model.held(self, mark: Mark, cut: Cut) -> List<Gram> {
+  @grams.filter(gram => gram.cut == cut and gram.marks.has(mark))
+}
+
+fn Model.balance(self, mark: Mark, cut: Cut) -> Balance {
+  held = @held(mark, cut)
+  var processed = copy self
+  for route in Route.all {
+    if route.to == cut { processed.process(route, @grams.size, none, mark) }
+  }
+
+  Balance {
+    scheme: mark.name,
+    form: cut.name,
+    credit_kg: Kg.units(held.size),
+    shared_kg: Kg.units(held.count(gram => gram.marks.size > 1)),
+    if_processed_kg: Kg.units(processed.held(mark, cut).size),
+    next_expiry: held.map(gram => gram.last_day(mark)).min().map(day => Expiry {
+      last_day: date_of(day),
+      kg: Kg.units(held.count(gram => gram.last_day(mark) == day)),
+    }),
+  }
+}
+
+fn Model.expect_same(self, ledger: Ledger) {
+  expect Mark.all.map(mark => ledger.owed(mark.name).units) == @owed
+  expect balances(ledger, date_of(@day))
+    == Mark.all.flat_map(mark => Cut.all.map(cut => @balance(mark, cut)))
+}
+
 test "the ledger agrees with a model that follows every gram" (steps: List<Step>) {
   var world = World.new(), model = Model {}
   for step in opening + steps {
     world.apply(step)
     model.apply(step)
-    all = balances(world.ledger, date_of(world.day))
-    for mark in Mark.all {
-      expect world.ledger.owed(mark.name).units == model.owed[Int(mark)]
-      for cut in Cut.all {
-        balance = all[Int(mark) * 3 + Int(cut)]
-        held = model.grams.filter(gram => gram.cut == cut and gram.marks.has(mark))
-        expect balance.credit_kg.units == held.size
-        expect balance.shared_kg.units == held.count(gram => gram.marks.size > 1)
-      }
-    }
+    model.expect_same(world.ledger)
   }
 }

@@ -57,6 +57,8 @@ since the amounts, the warning's rule, rounding and the order of a day's records
   taken to be uncertified. Each delivery's part of a run is rounded down by itself.
 - A sale uses only credit in its own form. If the run wasn't recorded, the sale is flagged as having
   too little credit, and its debt is repaid from the unprocessed credit.
+- The journal names only the scheme that credit was sold or repaid under, though it's gone from its
+  other schemes too.
 - A debt is kept as whole shrimp and never expires. Schemes repay in the order of their table, from
   forms in the order of theirs.
 - An amount to buy is the least that covers the debt and what's missing. If the answer also processes

@@ -60,7 +60,7 @@ pub const opening: List<Step> = [
 pub fn date_of(day: Int) -> Date { Date.from_day_number(20_000 + day) }
 
 // The ledger has the events in the order of the steps, and the history has them as tables.
-pub type World { pub ledger: Ledger, pub history: History, pub day: Int = 0, deliveries: Int = 0 }
+pub type World { pub ledger: Ledger, pub history: History, pub day: Int = 0, records: Int = 0 }
 
 pub fn World.new() -> World {
   history = History {
@@ -93,25 +93,23 @@ pub fn enter(edit history: History, event: Event) {
 }
 
 pub fn World.apply(edit self, step: Step) {
-  date = date_of(@day)
+  @records += 1
+  (id, date) = ("R{@records}", date_of(@day))
   event: Event = match step {
     :wait(days) => {
       @day += days
       return
     }
-    :deliver(grower, days_ago, cut, grams) => {
-      @deliveries += 1
-      :delivery(Delivery {
-        id: "D{@deliveries}",
-        date,
-        farm: grower.name,
-        harvested: date_of(@day - days_ago),
-        form: cut.name,
-        kg: Kg.units(grams),
-      })
-    }
+    :deliver(grower, days_ago, cut, grams) => :delivery(Delivery {
+      id,
+      date,
+      farm: grower.name,
+      harvested: date_of(@day - days_ago),
+      form: cut.name,
+      kg: Kg.units(grams),
+    })
     :process(route, input, output, mark) => :run(Run {
-      id: "P",
+      id,
       date,
       from: route.from.name,
       to: route.to.name,
@@ -120,11 +118,11 @@ pub fn World.apply(edit self, step: Step) {
       scheme: mark.map(named => Text(named.name)),
     })
     :sell(mark, cut, grams) =>
-      :sale(Sale { id: "S", date, scheme: mark.name, form: cut.name, kg: Kg.units(grams) })
+      :sale(Sale { id, date, scheme: mark.name, form: cut.name, kg: Kg.units(grams) })
     :sell_unlabeled(cut, grams) =>
-      :sale(Sale { id: "S", date, scheme: none, form: cut.name, kg: Kg.units(grams) })
+      :sale(Sale { id, date, scheme: none, form: cut.name, kg: Kg.units(grams) })
     :withdraw(grower, mark, days_ago, lasting) => :withdrawal(Withdrawal {
-      id: "W",
+      id,
       date,
       farm: grower.name,
       scheme: mark.name,

@@ -1,0 +1,115 @@
+// Reads the journal as an auditor would, with nothing else but the records and the yields.
+import ./balances { Balance, balances }
+import ./ledger { Ledger }
+import ./small_world { Cut, Step, World, date_of, opening }
+import ./weights { Kg }
+
+data Gram { delivery: Text?, form: Text, schemes: List<Text> }
+
+data Audit { grams: List<Gram> = [] }
+
+// The grams that an entry could be about. A sale names just one of a gram's schemes, and takes the
+// grams that have the fewest.
+fn Audit.positions(self, entry: Entry) -> List<Int> {
+  var found = List<Int>()
+  for at, gram in @grams {
+    if gram.delivery == entry.delivery
+        and gram.form == entry.form
+        and entry.schemes.all(scheme => gram.schemes.has(scheme)) {
+      found.push(at)
+    }
+  }
+
+  expect found.size >= entry.kg.units
+  found.sort_by(at => @grams[at].schemes.size)
+  found.truncate(entry.kg.units)
+  found
+}
+
+fn Audit.read(edit self, entry: Entry) {
+  Entry { delivery, form, schemes, .. } = entry
+  match entry.movement {
+    :earned | :produced => @grams.grow_by(entry.kg.units, Gram { delivery, form, schemes })
+    :processed | :sold | :repaid => for at in reverse @positions(entry).sorted() {
+      _ = @grams.remove(at)
+    }
+    :expired | :withdrawn => for at in @positions(entry) {
+      @grams[at].schemes.retain(scheme => not schemes.has(scheme))
+    }
+    :oversold | :recalled | :unearned(_) => {}
+  }
+}
+
+// One repayment can take from several deliveries. It has an entry for each, and is rounded once.
+fn grams_owed(journal: [Entry], scheme: Text) -> Int {
+  own = journal.filter(entry => entry.schemes == [scheme])
+  var owed = 0
+  for entries in own.chunks_by(entry => (entry.event, entry.movement, entry.form)) {
+    cut = Cut.from_name(entries[0].form) else panic("the journal names an unknown form")
+    if entries[0].movement is :oversold | :recalled {
+      owed += entries.sum(entry => (entry.kg.units * 100).ceil_div(cut.percent))
+    } else if entries[0].movement is :repaid {
+      owed -= min(owed, entries.sum(entry => entry.kg.units) * 100 / cut.percent)
+    }
+  }
+
+  owed
+}
+
+fn expect_to_add_up(ledger: Ledger) {
+  journal = ledger.accounts.journal
+  expect journal.map(entry => entry.date).is_sorted()
+
+  var audit = Audit {}
+  for entry in journal { audit.read(entry) }
+  for Balance { scheme, form, credit_kg, shared_kg, .. } in balances(
+    ledger, ledger.accounts.today,
+  ) {
+    held = audit.grams.filter(gram => gram.form == form and gram.schemes.has(scheme))
+    expect credit_kg.units == held.size
+    expect shared_kg.units == held.count(gram => gram.schemes.size > 1)
+    expect ledger.owed(scheme).units == grams_owed(journal, scheme)
+  }
+}
+
+test "the journal adds up to the balances and the debts" (steps: List<Step>) {
+  var world = World.new()
+  for step in opening + steps {
+    world.apply(step)
+    var ledger = copy world.ledger
+    ledger.advance(date_of(world.day))
+    expect_to_add_up(ledger)
+  }
+}
+
+fn total(entries: [Entry], counts: fn(Entry) -> Bool) -> Kg {
+  entries.filter(counts).sum(entry => entry.kg)
+}
+
+test "the journal accounts for all of each delivery and each labeled sale" (steps: List<Step>) {
+  var world = World.new()
+  for step in opening + steps { world.apply(step) }
+
+  journal = world.ledger.accounts.journal
+  for delivery in world.history.deliveries {
+    own = journal.filter(
+      entry => entry.event == delivery.id and entry.movement is :earned | :unearned(_)
+    )
+    expect own.all(entry => entry.date == delivery.date and entry.form == delivery.form)
+    for certificate in world.history.certificates {
+      if certificate.farm != delivery.farm { continue }
+      expect total(own, entry => entry.schemes.has(certificate.scheme)) == delivery.kg
+    }
+  }
+
+  for sale in world.history.sales {
+    own = journal.filter(entry => entry.event == sale.id and entry.movement is :sold | :oversold)
+    some(scheme) = sale.scheme else {
+      expect own.is_empty()
+      continue
+    }
+
+    expect own.all(entry => entry.date == sale.date and entry.form == sale.form)
+    expect total(own, entry => entry.schemes == [scheme]) == sale.kg
+  }
+}

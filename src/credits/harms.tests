@@ -1,4 +1,5 @@
 // Looks for what would fail an audit, without knowing which credit the ledger chooses to use.
+import ./history { fold }
 import ./ledger { Ledger }
 import ./small_world { Cut, Grower, Mark, Step, World, grants, opening }
 
@@ -10,6 +11,7 @@ data Harvest { grower: Grower, day: Int, weight: Int, marks: List<Mark> }
 
 test "what's sold and held under any set of schemes was bought under them, or is owed" (
   steps: List<Step>,
+  seed: u64,
 ) {
   var world = World.new(), harvests = List<Harvest>(), sold = [0, 0, 0]
   var bans = List<(Grower, Mark, Int, Int)>()
@@ -42,11 +44,13 @@ test "what's sold and held under any set of schemes was bought under them, or is
       }
     }
 
-    for bits in 1..8 {
-      marks = Mark.all.filter(mark => ((bits >> Int(mark)) & 1) == 1)
-      owed = marks.sum(mark => exact(world.ledger.owed(mark.name).units, :whole))
-      claimed = marks.sum(mark => sold[Int(mark)]) + held_under(world.ledger, marks)
-      expect claimed - owed <= bought_under(harvests, marks)
+    for ledger in [world.ledger, fold(world.shuffled_history(seed))] {
+      for bits in 1..8 {
+        marks = Mark.all.filter(mark => ((bits >> Int(mark)) & 1) == 1)
+        owed = marks.sum(mark => exact(ledger.owed(mark.name).units, :whole))
+        claimed = marks.sum(mark => sold[Int(mark)]) + held_under(ledger, marks)
+        expect claimed - owed <= bought_under(harvests, marks)
+      }
     }
   }
 }

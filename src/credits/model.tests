@@ -1,5 +1,6 @@
 // A slow model that follows every gram by itself, and shares no code with the ledger.
 import ./balances { Balance, Expiry, balances }
+import ./history { fold }
 import ./ledger { Ledger }
 import ./small_world { Cut, Grower, Mark, Route, Step, World, date_of, grants, opening }
 import ./weights { Kg }
@@ -162,4 +163,35 @@ test "the ledger agrees with a model that follows every gram" (steps: List<Step>
     model.apply(step)
     model.expect_same(world.ledger)
   }
+}
+
+table place_in_day(step: Step) -> Int {
+  :withdraw(_, _, _, _) => 0
+  :deliver(_, _, _, _)  => 1
+  :process(_, _, _, _)  => 2
+  else                  => 3
+}
+
+test "a fold of rows in any order agrees with the model, through each day" (
+  steps: List<Step>,
+  seed: u64,
+) {
+  var world = World.new(), days = Map<Int, List<Step>>()
+  for step in opening + steps {
+    world.apply(step)
+    edit of_day = days.get_or_insert(world.day, [])
+    if step is not :wait(_) { of_day.push(step) }
+  }
+
+  history = world.shuffled_history(seed)
+  var model = Model {}
+  for day, of_day in days {
+    model.apply(:wait(day - model.day))
+    for step in of_day.sorted_by(place_in_day) { model.apply(step) }
+    model.expect_same(fold(history, through: date_of(day)))
+    expect history.goes_past(date_of(day))
+      == days.any((later, others) => later > day and not others.is_empty())
+  }
+
+  model.expect_same(fold(history))
 }

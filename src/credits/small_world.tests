@@ -1,4 +1,5 @@
 // Generated histories in a small world, where a few grams and days are enough to reach every limit.
+import random
 import time { Date }
 import ./events { Delivery, Event, Run, Sale }
 import ./farms { Certificate, Withdrawal }
@@ -89,6 +90,20 @@ pub fn enter(edit history: History, event: Event) {
     :delivery(delivery) => history.deliveries.push(delivery)
     :run(run) => history.runs.push(run)
     :sale(sale) => history.sales.push(sale)
+  }
+}
+
+// The tables with their days in a random order. Each day's rows keep theirs, since that matters.
+pub fn World.shuffled_history(self, seed: u64) -> History {
+  var rng = random.new(seed), dates = List.filled_by(@day + 1, date_of)
+  rng.shuffle(edit dates)
+  places = Map.of_pairs(List.filled_by(dates.size, at => (dates[at], at)))
+  History {
+    ..@history,
+    withdrawals: @history.withdrawals.sorted_by(notice => places[notice.date]),
+    deliveries: @history.deliveries.sorted_by(delivery => places[delivery.date]),
+    runs: @history.runs.sorted_by(run => places[run.date]),
+    sales: @history.sales.sorted_by(sale => places[sale.date]),
   }
 }
 

@@ -4,7 +4,8 @@ import ./farms { Certificate }
 import ./history { fold }
 import ./ledger { Ledger }
 import ./orders { Answer, Order, Purchase, check_order }
-import ./small_world { Cut, Grams, Mark, Step, World, date_of, enter, opening }
+import ./setups { Cut, Mark, Plant }
+import ./small_world { Grams, Step, World, date_of, enter, opening }
 import ./weights { Amount, Kg }
 
 fn order_in(world: World, mark: Mark, cut: Cut, grams: Grams) -> Order {
@@ -70,12 +71,13 @@ fn is_covered(take ledger: Ledger, order: Order, events: [Event]) -> Bool {
 }
 
 test "following an answer in any way fills the order, and no more is bought than that takes" (
+  plant: Plant,
   steps: List<Step>,
   mark: Mark,
   cut: Cut,
   grams: Grams,
 ) {
-  var world = World.new()
+  var world = World.new(plant)
   for step in opening + steps {
     world.apply(step)
     ledger = world.ledger
@@ -104,12 +106,13 @@ test "following an answer in any way fills the order, and no more is bought than
 
 // A fold puts the new rows in among the day's others, where `is_covered` records them last.
 test "an answer with no warning fills the order once its steps are in the tables" (
+  plant: Plant,
   steps: List<Step>,
   mark: Mark,
   cut: Cut,
   grams: Grams,
 ) {
-  var world = World.new()
+  var world = World.new(plant)
   for step in opening + steps {
     world.apply(step)
     order = order_in(world, mark, cut, grams)
@@ -132,12 +135,13 @@ test "an answer with no warning fills the order once its steps are in the tables
 }
 
 test "an answer warns exactly when it isn't yes, and its date has a run or a labeled sale" (
+  plant: Plant,
   steps: List<Step>,
   mark: Mark,
   cut: Cut,
   grams: Grams,
 ) {
-  var world = World.new()
+  var world = World.new(plant)
   for step in opening + steps {
     world.apply(step)
     order = order_in(world, mark, cut, grams)
@@ -151,7 +155,7 @@ test "an answer warns exactly when it isn't yes, and its date has a run or a lab
 }
 
 test "a leftover gram doesn't crowd out the shrimp that's bought" {
-  var world = World.new()
+  var world = World.new(:usual)
   for step in opening + [:process(:dehead, 2, none, none)] { world.apply(step) }
   order = order_in(world, :asc, :peeled, 40)
   answer = check_order(world.ledger, order)

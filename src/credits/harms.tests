@@ -1,34 +1,44 @@
 // Looks for what would fail an audit, without knowing which credit the ledger chooses to use.
 import ./history { fold }
 import ./ledger { Ledger }
-import ./small_world { Cut, Grower, Mark, Step, World, grants, opening }
+import ./setups { Cut, Grower, Mark, Plant, Setup }
+import ./small_world { Step, World, opening }
 
-// A gram of any form is a whole number of 1/260ths of a gram of whole shrimp, so nothing is
-// rounded.
-fn exact(grams: Int, cut: Cut) -> Int { grams * 26_000 / cut.percent }
+// A weight as whole shrimp, in units so small that nothing is rounded.
+fn Setup.exact(self, grams: Int, cut: Cut) -> Int {
+  var weight = grams
+  for other in Cut.all {
+    if other != cut { weight *= @yield(other) }
+  }
+
+  weight
+}
 
 data Harvest { grower: Grower, day: Int, weight: Int, marks: List<Mark> }
 
 test "what's sold and held under any set of schemes was bought under them, or is owed" (
+  plant: Plant,
   steps: List<Step>,
   seed: u64,
 ) {
-  var world = World.new(), harvests = List<Harvest>(), sold = [0, 0, 0]
+  var world = World.new(plant), harvests = List<Harvest>(), sold = [0, 0, 0]
   var bans = List<(Grower, Mark, Int, Int)>()
+  setup = plant.setup()
   for step in opening + steps {
     world.apply(step)
     match step {
       :deliver(grower, days_ago, cut, grams) => {
         day = world.day - days_ago
-        valid = grants.filter(grant => grant.grower == grower and grant.first <= day <= grant.last)
+        valid =
+          setup.grants.filter(grant => grant.grower == grower and grant.first <= day <= grant.last)
         harvests.push(Harvest {
           grower,
           day,
-          weight: exact(grams, cut),
+          weight: setup.exact(grams, cut),
           marks: valid.map(grant => grant.mark),
         })
       }
-      :sell(mark, cut, grams) => sold[Int(mark)] += exact(grams, cut)
+      :sell(mark, cut, grams) => sold[Int(mark)] += setup.exact(grams, cut)
       :withdraw(grower, mark, days_ago, lasting) => {
         first = world.day - days_ago
         bans.push((grower, mark, first, first + (lasting.map(days => Int(days)) else 9999)))
@@ -47,31 +57,34 @@ test "what's sold and held under any set of schemes was bought under them, or is
     for ledger in [world.ledger, fold(world.shuffled_history(seed))] {
       for bits in 1..8 {
         marks = Mark.all.filter(mark => ((bits >> Int(mark)) & 1) == 1)
-        owed = marks.sum(mark => exact(ledger.owed(mark.name).units, :whole))
-        claimed = marks.sum(mark => sold[Int(mark)]) + held_under(ledger, marks)
-        expect claimed - owed <= bought_under(harvests, marks)
+        owed = marks.sum(mark => setup.exact(ledger.owed(mark.name).units, :whole))
+        claimed = marks.sum(mark => sold[Int(mark)]) + held_under(setup, ledger, marks)
+        expect claimed - owed <= bought_under(setup, harvests, marks)
       }
     }
   }
 }
 
-fn held_under(ledger: Ledger, marks: [Mark]) -> Int {
+fn held_under(setup: Setup, ledger: Ledger, marks: [Mark]) -> Int {
   Cut.all.sum(cut => {
     stock = ledger.accounts.stocks.get(cut.name) else return 0
     stock.lots.sum(lot => if marks.any(mark => lot.serves(mark.name)) {
-      exact(lot.kg.units, cut)
+      setup.exact(lot.kg.units, cut)
     } else {
       0
     })
   })
 }
 
-fn bought_under(harvests: [Harvest], marks: [Mark]) -> Int {
+fn bought_under(setup: Setup, harvests: [Harvest], marks: [Mark]) -> Int {
   Grower.all.sum(grower => {
     certified = harvests.filter(
       harvest => harvest.grower == grower and harvest.marks.any(own => marks.has(own))
     )
-    approved = grants.filter(grant => grant.grower == grower and marks.has(grant.mark))
-    min(certified.sum(harvest => harvest.weight), approved.sum(grant => exact(grant.grams, :whole)))
+    approved = setup.grants.filter(grant => grant.grower == grower and marks.has(grant.mark))
+    min(
+      certified.sum(harvest => harvest.weight),
+      approved.sum(grant => setup.exact(grant.grams, :whole)),
+    )
   })
 }

@@ -1,7 +1,8 @@
 // Reads the journal as an auditor would, with nothing else but the records and the yields.
 import ./balances { Balance, balances }
 import ./ledger { Ledger }
-import ./small_world { Cut, Step, World, date_of, opening }
+import ./setups { Cut, Plant, Setup }
+import ./small_world { Step, World, date_of, opening }
 import ./weights { Kg }
 
 data Gram { delivery: Text?, form: Text, schemes: List<Text> }
@@ -41,22 +42,22 @@ fn Audit.read(edit self, entry: Entry) {
 }
 
 // One repayment can take from several deliveries. It has an entry for each, and is rounded once.
-fn grams_owed(journal: [Entry], scheme: Text) -> Int {
+fn grams_owed(setup: Setup, journal: [Entry], scheme: Text) -> Int {
   own = journal.filter(entry => entry.schemes == [scheme])
   var owed = 0
   for entries in own.chunks_by(entry => (entry.event, entry.movement, entry.form)) {
     cut = Cut.from_name(entries[0].form) else panic("the journal names an unknown form")
     if entries[0].movement is :oversold | :recalled {
-      owed += entries.sum(entry => (entry.kg.units * 100).ceil_div(cut.percent))
+      owed += entries.sum(entry => setup.as_whole(entry.kg.units, cut))
     } else if entries[0].movement is :repaid {
-      owed -= min(owed, entries.sum(entry => entry.kg.units) * 100 / cut.percent)
+      owed -= min(owed, entries.sum(entry => entry.kg.units) * 10_000 / setup.yield(cut))
     }
   }
 
   owed
 }
 
-fn expect_to_add_up(ledger: Ledger) {
+fn expect_to_add_up(setup: Setup, ledger: Ledger) {
   journal = ledger.accounts.journal
   expect journal.map(entry => entry.date).is_sorted()
 
@@ -68,17 +69,17 @@ fn expect_to_add_up(ledger: Ledger) {
     held = audit.grams.filter(gram => gram.form == form and gram.schemes.has(scheme))
     expect credit_kg.units == held.size
     expect shared_kg.units == held.count(gram => gram.schemes.size > 1)
-    expect ledger.owed(scheme).units == grams_owed(journal, scheme)
+    expect ledger.owed(scheme).units == grams_owed(setup, journal, scheme)
   }
 }
 
-test "the journal adds up to the balances and the debts" (steps: List<Step>) {
-  var world = World.new()
+test "the journal adds up to the balances and the debts" (plant: Plant, steps: List<Step>) {
+  var world = World.new(plant)
   for step in opening + steps {
     world.apply(step)
     var ledger = copy world.ledger
     ledger.advance(date_of(world.day))
-    expect_to_add_up(ledger)
+    expect_to_add_up(world.setup, ledger)
   }
 }
 
@@ -86,8 +87,11 @@ fn total(entries: [Entry], counts: fn(Entry) -> Bool) -> Kg {
   entries.filter(counts).sum(entry => entry.kg)
 }
 
-test "the journal accounts for all of each delivery and each labeled sale" (steps: List<Step>) {
-  var world = World.new()
+test "the journal accounts for all of each delivery and each labeled sale" (
+  plant: Plant,
+  steps: List<Step>,
+) {
+  var world = World.new(plant)
   for step in opening + steps { world.apply(step) }
 
   journal = world.ledger.accounts.journal

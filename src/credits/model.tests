@@ -1,13 +1,15 @@
 // A slow model that follows every gram by itself, and shares no code with the ledger.
+import arrays
 import ./balances { Balance, Expiry, balances }
 import ./history { fold }
 import ./ledger { Ledger }
-import ./small_world { Cut, Grower, Mark, Route, Step, World, date_of, grants, opening }
+import ./setups { Cut, Grant, Grower, Mark, Plant, Setup }
+import ./small_world { Route, Step, World, date_of, opening }
 import ./weights { Kg }
 
 data Gram {
   delivery: Int,
-  delivered: Int,
+  last_days: [Int?; 3],  // There's one for each Mark.
   grower: Grower,
   harvested: Int,
   cut: Cut,
@@ -18,10 +20,11 @@ data Ban { grower: Grower, mark: Mark, first: Int, last: Int? }
 data Use { mark: Mark, gram: Gram, count: Int }
 
 data Model {
+  setup: Setup,
   day: Int = 0,
   deliveries: Int = 0,
   grams: List<Gram> = [],
-  volume_used: List<Int> = List.filled(grants.size, 0),
+  volume_used: Map<Grant, Int> = Map(),
   bans: List<Ban> = [],
   uses: List<Use> = [],
   owed: List<Int> = [0, 0, 0],
@@ -34,18 +37,32 @@ fn Ban.hits(self, mark: Mark, grower: Grower, harvested: Int) -> Bool {
     and (@last is none or @last is some(last) and harvested <= last)
 }
 
-fn Gram.last_day(self, mark: Mark) -> Int { @delivered + mark.lifetime_days - 1 }
+// It's none if the credit never expires. Months are counted by walking through the calendar.
+fn Model.last_day(self, delivered: Int, mark: Mark) -> Int? {
+  match @setup.lifetimes[Int(mark)] {
+    :unlimited => none
+    :days(count) => delivered + count - 1
+    :months(count) => {
+      var expiry = delivered, months = 0
+      while months < count
+          or date_of(expiry).day < date_of(delivered).day and date_of(expiry + 1).day > 1 {
+        expiry += 1
+        if date_of(expiry).day == 1 { months += 1 }
+      }
 
-fn as_whole(count: Int, cut: Cut) -> Int { (count * 100).ceil_div(cut.percent) }
+      expiry - 1
+    }
+  }
+}
 
 fn Model.apply(edit self, step: Step) {
   match step {
-    :wait(days) => @day += days
+    :wait(days) => @day += days * @setup.pace
     :deliver(grower, days_ago, cut, count) => @deliver(grower, @day - days_ago, cut, count)
     :process(route, input, output, mark) => @process(route, input, output, mark)
     :sell(mark, cut, count) => {
       covered = @use(mark, cut, count)
-      @owed[Int(mark)] += as_whole(count - covered, cut)
+      @owed[Int(mark)] += @setup.as_whole(count - covered, cut)
     }
     :sell_unlabeled(_, _) => {}
     :withdraw(grower, mark, days_ago, lasting) => {
@@ -54,7 +71,7 @@ fn Model.apply(edit self, step: Step) {
       @bans.push(ban)
       for use in @uses {
         if ban.hits(use.mark, use.gram.grower, use.gram.harvested) {
-          @owed[Int(mark)] += as_whole(use.count, use.gram.cut)
+          @owed[Int(mark)] += @setup.as_whole(use.count, use.gram.cut)
         }
       }
 
@@ -64,7 +81,7 @@ fn Model.apply(edit self, step: Step) {
 
   for edit gram in @grams {
     gram.marks = gram.marks.filter(mark => {
-      @day <= gram.last_day(mark)
+      @day <= (gram.last_days[Int(mark)] else @day)
         and not @bans.any(ban => ban.hits(mark, gram.grower, gram.harvested))
     })
   }
@@ -72,26 +89,29 @@ fn Model.apply(edit self, step: Step) {
   for mark in Mark.all {
     for cut in Cut.all {
       owed = @owed[Int(mark)]
-      paid = @use(mark, cut, (owed * cut.percent).ceil_div(100))
-      @owed[Int(mark)] = max(owed - paid * 100 / cut.percent, 0)
+      paid = @use(mark, cut, (owed * @setup.yield(cut)).ceil_div(10_000))
+      @owed[Int(mark)] = max(owed - paid * 10_000 / @setup.yield(cut), 0)
     }
   }
 }
 
 fn Model.deliver(edit self, grower: Grower, harvested: Int, cut: Cut, count: Int) {
   @deliveries += 1
-  gram = Gram { delivery: @deliveries, delivered: @day, grower, harvested, cut, marks: [] }
+  last_days = arrays.map([Mark.asc, :bap, :organic], mark => @last_day(@day, mark))
+  gram = Gram { delivery: @deliveries, last_days, grower, harvested, cut, marks: [] }
   var delivered = List.filled(count, gram)
   for mark in Mark.all {
-    at = grants.find_last_where(grant => {
+    covering = @setup.grants.filter(grant => {
       grant.grower == grower and grant.mark == mark and grant.first <= harvested <= grant.last
-    }) else continue
+    })
 
+    grant = covering.max_by(grant => grant.first) else continue
+    edit used = @volume_used.get_or_insert(grant, 0)
     for position, edit one in delivered {
-      if @volume_used[at] + as_whole(position + 1, cut) <= grants[at].grams { one.marks.push(mark) }
+      if used + @setup.as_whole(position + 1, cut) <= grant.grams { one.marks.push(mark) }
     }
 
-    @volume_used[at] += as_whole(count, cut)
+    used += @setup.as_whole(count, cut)
   }
 
   @grams.append(delivered)
@@ -99,7 +119,7 @@ fn Model.deliver(edit self, grower: Grower, harvested: Int, cut: Cut, count: Int
 
 fn Model.process(edit self, route: Route, input: Int, output: Int?, mark: Mark?) {
   for (gram, count) in @pick(route.from, mark, input) {
-    var made = count * route.to.percent / route.from.percent
+    var made = count * @setup.yield(route.to) / @setup.yield(route.from)
     if output is some(weighed) { made = min(made, count * weighed / input) }
     @grams.grow_by(made, Gram { ..gram, cut: route.to })
   }
@@ -134,7 +154,9 @@ fn Model.balance(self, mark: Mark, cut: Cut) -> Balance {
   held = @held(mark, cut)
   var processed = copy self
   for route in Route.all {
-    if route.to == cut { processed.process(route, @grams.size, none, mark) }
+    if route.to == cut and @setup.leads_to(route.from, cut) {
+      processed.process(route, @grams.size, none, mark)
+    }
   }
 
   Balance {
@@ -143,9 +165,9 @@ fn Model.balance(self, mark: Mark, cut: Cut) -> Balance {
     credit_kg: Kg.units(held.size),
     shared_kg: Kg.units(held.count(gram => gram.marks.size > 1)),
     if_processed_kg: Kg.units(processed.held(mark, cut).size),
-    next_expiry: held.map(gram => gram.last_day(mark)).min().map(day => Expiry {
+    next_expiry: held.filter_map(gram => gram.last_days[Int(mark)]).min().map(day => Expiry {
       last_day: date_of(day),
-      kg: Kg.units(held.count(gram => gram.last_day(mark) == day)),
+      kg: Kg.units(held.count(gram => gram.last_days[Int(mark)] == day)),
     }),
   }
 }
@@ -156,11 +178,11 @@ fn Model.expect_same(self, ledger: Ledger) {
     == Mark.all.flat_map(mark => Cut.all.map(cut => @balance(mark, cut)))
 }
 
-test "the ledger agrees with a model that follows every gram" (steps: List<Step>) {
-  var world = World.new(), model = Model {}
+test "the ledger agrees with a model that follows every gram" (plant: Plant, steps: List<Step>) {
+  var world = World.new(plant), model = Model { setup: world.setup }
   for step in opening + steps {
     world.apply(step)
-    model.apply(step)
+    if world.allows(step) { model.apply(step) }
     model.expect_same(world.ledger)
   }
 }
@@ -173,20 +195,21 @@ table place_in_day(step: Step) -> Int {
 }
 
 test "a fold of rows in any order agrees with the model, through each day" (
+  plant: Plant,
   steps: List<Step>,
   seed: u64,
 ) {
-  var world = World.new(), days = Map<Int, List<Step>>()
+  var world = World.new(plant), days = Map<Int, List<Step>>()
   for step in opening + steps {
     world.apply(step)
     edit of_day = days.get_or_insert(world.day, [])
-    if step is not :wait(_) { of_day.push(step) }
+    if step is not :wait(_) and world.allows(step) { of_day.push(step) }
   }
 
   history = world.shuffled_history(seed)
-  var model = Model {}
+  var model = Model { setup: world.setup }
   for day, of_day in days {
-    model.apply(:wait(day - model.day))
+    model.apply(:wait((day - model.day) / world.setup.pace))
     for step in of_day.sorted_by(place_in_day) { model.apply(step) }
     model.expect_same(fold(history, through: date_of(day)))
     expect history.goes_past(date_of(day))

@@ -7,40 +7,19 @@ import ./forms { Form }
 import ./history { History, fold }
 import ./ledger { Ledger }
 import ./schemes { Scheme }
+import ./setups { Cut, Grower, Mark, Plant, Setup }
 import ./weights { Kg, Percent }
 
-pub table Mark | lifetime_days: Int {
-  asc          | 6
-  bap          | 3
-  organic      | 9
-}
-
-pub table Cut | percent: Int {
-  whole       | 100
-  headless    | 65
-  peeled      | 52
-}
-
-pub type Grower = north | south
 pub type Grams = Int where 0 <= it <= 60
 pub type Days = Int where 0 <= it <= 4
-
-pub data Grant { grower: Grower, mark: Mark, first: Int, last: Int, grams: Int }
-
-pub const grants: List<Grant> = [
-  Grant { grower: :north, mark: :asc, first: 0, last: 20, grams: 150 },
-  Grant { grower: :north, mark: :asc, first: 15, last: 99, grams: 200 },
-  Grant { grower: :north, mark: :bap, first: 3, last: 99, grams: 90 },
-  Grant { grower: :north, mark: :organic, first: 0, last: 12, grams: 40 },
-  Grant { grower: :south, mark: :asc, first: 8, last: 99, grams: 70 },
-  Grant { grower: :south, mark: :bap, first: 0, last: 99, grams: 300 },
-  Grant { grower: :south, mark: :organic, first: 5, last: 99, grams: 120 },
-]
 
 pub table Route | from: Cut | to: Cut {
   dehead        | :whole    | :headless
   peel          | :headless | :peeled
   direct        | :whole    | :peeled
+  cook_whole    | :whole    | :cooked
+  cook_headless | :headless | :cooked
+  cook_peeled   | :peeled   | :cooked
 }
 
 pub type Step =
@@ -58,20 +37,30 @@ pub const opening: List<Step> = [
   :deliver(:south, 1, :headless, 30),
 ]
 
-pub fn date_of(day: Int) -> Date { Date.from_day_number(20_000 + day) }
+// Days 30, 60 and 90 are at the ends of months, and the last is a leap day.
+pub fn date_of(day: Int) -> Date {
+  Date.from_day_number(Date { year: 2027, month: 12, day: 1 }.day_number() + day)
+}
 
 // The ledger has the events in the order of the steps, and the history has them as tables.
-pub type World { pub ledger: Ledger, pub history: History, pub day: Int = 0, records: Int = 0 }
+pub type World {
+  pub setup: Setup,
+  pub ledger: Ledger,
+  pub history: History,
+  pub day: Int = 0,
+  records: Int = 0,
+}
 
-pub fn World.new() -> World {
+pub fn World.new(plant: Plant) -> World {
+  setup = plant.setup()
   history = History {
-    schemes: Mark.all.map(mark => Scheme { name: mark.name, lifetime: :days(mark.lifetime_days) }),
-    forms: [Route.dehead, :peel].map(route => Form {
-      name: route.to.name,
-      yield: Percent(route.to.percent),
-      made_from: [route.from.name],
+    schemes: Mark.all.map(mark => Scheme { name: mark.name, lifetime: setup.lifetimes[Int(mark)] }),
+    forms: Cut.all[1..].map(cut => Form {
+      name: cut.name,
+      yield: Percent.units(setup.yield(cut)),
+      made_from: setup.recipes[Int(cut)].made_from.map(source => Text(source.name)),
     }),
-    certificates: grants.map(grant => Certificate {
+    certificates: setup.grants.map(grant => Certificate {
       farm: grant.grower.name,
       scheme: grant.mark.name,
       first_day: date_of(grant.first),
@@ -80,7 +69,7 @@ pub fn World.new() -> World {
     }),
   }
 
-  World { ledger: fold(history), history }
+  World { setup, ledger: fold(history), history }
 }
 
 // Adds a row at the end of the event's table.
@@ -107,12 +96,22 @@ pub fn World.shuffled_history(self, seed: u64) -> History {
   }
 }
 
+// Whether the ledger should accept a step. One that it refuses stays out of the history.
+pub fn World.allows(self, step: Step) -> Bool {
+  match step {
+    :process(route, _, _, _) => @setup.leads_to(route.from, route.to)
+    :withdraw(grower, mark, _, _) =>
+      @setup.grants.any(grant => grant.grower == grower and grant.mark == mark)
+    :wait(_) | :deliver(_, _, _, _) | :sell(_, _, _) | :sell_unlabeled(_, _) => true
+  }
+}
+
 pub fn World.apply(edit self, step: Step) {
   @records += 1
   (id, date) = ("R{@records}", date_of(@day))
   event: Event = match step {
     :wait(days) => {
-      @day += days
+      @day += days * @setup.pace
       return
     }
     :deliver(grower, days_ago, cut, grams) => :delivery(Delivery {
@@ -144,6 +143,11 @@ pub fn World.apply(edit self, step: Step) {
       first_day: date_of(@day - days_ago),
       last_day: lasting.map(days => date_of(@day - days_ago + days)),
     })
+  }
+
+  if not @allows(step) {
+    expect @ledger.record(event) fails :not_made_from(_, _) | :never_certified(_, _)
+    return
   }
 
   @ledger.record(event)

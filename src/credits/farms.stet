@@ -2,6 +2,7 @@
 import csv
 import time { Date }
 import ./forms { Name }
+import ./papers { Period }
 import ./problem { Problem }
 import ./weights { Amount, Kg, Weight, Yield, is_within, needed_for, whole_yield, worth }
 
@@ -69,16 +70,63 @@ pub type Standing { quotas: List<Quota> = [], withdrawals: List<Withdrawal> = []
 
 pub fn Standing.new() -> Standing { Standing {} }
 
-// Whether some certificate covers a harvest, and no withdrawal does.
-pub spec fn Standing.certifies(self, harvested: Date) -> Bool {
+pub spec fn Standing.covers(self, harvested: Date) -> Bool {
   @quotas.any(quota => quota.certificate.first_day <= harvested <= quota.certificate.last_day)
-    and @withdrawals.all(withdrawal => not withdrawal.covers(harvested))
 }
 
-spec fn Standing.used_kg(self) -> Kg { @quotas.sum(quota => quota.used_kg) }
+pub spec fn Standing.is_withdrawn(self, harvested: Date) -> Bool {
+  @withdrawals.any(withdrawal => withdrawal.covers(harvested))
+}
+
+pub spec fn Standing.certifies(self, harvested: Date) -> Bool {
+  @covers(harvested) and not @is_withdrawn(harvested)
+}
+
+// The volume of the certificates that have any day in `period`.
+pub spec fn Standing.approved_kg(self, period: Period) -> Kg {
+  @quotas.sum(quota => if period.meets(quota.certificate) {
+    quota.certificate.approved_kg
+  } else {
+    0
+  })
+}
+
+// How much of that volume has been delivered.
+pub spec fn Standing.used_kg(self, period: Period) -> Kg {
+  claim 0 <= result <= @approved_kg(period)
+
+  @quotas.sum(quota => if period.meets(quota.certificate) { quota.used_kg } else { 0 })
+}
+
+// Whether it has the same certificates and withdrawals as `earlier`, and no volume has come back.
+pub spec fn Standing.follows(self, earlier: Standing) -> Bool {
+  (every day: Date {
+    @covers(day) == earlier.covers(day) and @is_withdrawn(day) == earlier.is_withdrawn(day)
+  })
+    and every period: Period {
+      @approved_kg(period) == earlier.approved_kg(period)
+        and @used_kg(period) >= earlier.used_kg(period)
+    }
+}
 
 pub fn Standing.certify(edit self, certificate: Certificate) {
   claim if fails { identical(self, old self) }
+  claim if succeeds {
+    every period: Period {
+      @approved_kg(period)
+        == (old self).approved_kg(period)
+          + if period.meets(certificate) { certificate.approved_kg } else { 0 }
+    }
+  }
+
+  claim if succeeds {
+    every day: Date {
+      @covers(day)
+        == ((old self).covers(day) or certificate.first_day <= day <= certificate.last_day)
+    }
+  }
+
+  claim every period: Period { @used_kg(period) == (old self).used_kg(period) }
 
   // A certificate that was entered twice would double the farm's volume.
   first_day = certificate.first_day
@@ -98,8 +146,13 @@ pub fn Standing.admit(edit self, harvested: Date, kg: Weight, yield: Yield) -> E
 
   claim if result.kg > 0 { (old self).certifies(harvested) }
 
-  // Whatever it earns comes out of the approved volumes.
-  claim is_within(result.kg, yield, @used_kg() - (old self).used_kg(), whole_yield)
+  // Whatever it earns comes out of the volume of a certificate that covers the harvest.
+  claim @follows(old self)
+  claim every period: Period {
+    if period.has(harvested) {
+      is_within(result.kg, yield, @used_kg(period) - (old self).used_kg(period), whole_yield)
+    }
+  }
 
   at = @governing(harvested) else return Eligibility { kg: 0, shortcoming: :not_certified }
 

@@ -44,6 +44,11 @@ pub fn YieldTable.form(self, name: Str) -> read Form {
   @forms.get(name) else fail Problem.unknown_form(name)
 }
 
+// A claim needs an answer even for a form that's unknown, which the ledger never holds.
+pub spec fn YieldTable.yield_of(self, name: Str) -> Yield {
+  if @forms.get(name) is some(form) { form.yield } else { whole_yield }
+}
+
 // The forms that `form` can be made from, beginning with the one that's closest to it in yield.
 pub fn YieldTable.sources_of(self, form: Form) -> List<Form> {
   var sources = @forms.values().filter(source => form.made_from.has(source.name))

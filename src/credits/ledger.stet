@@ -5,11 +5,13 @@ import ./accounts { Accounts }
 import ./events { Delivery, Event, Run, Sale }
 import ./farms { Certificate, Withdrawal }
 import ./forms { Form, YieldTable }
+import ./papers { Period }
 import ./problem { Problem }
 import ./register { Register }
 import ./schemes { Scheme }
-import ./stock { Origin }
-import ./weights { Amount, Kg, Weight, needed_for, whole_yield }
+import ./stock { Origin, credit_in }
+import ./trade { Receipt, Trade }
+import ./weights { Amount, Kg, Weight, exact, needed_for, whole_yield, within_is_exact }
 
 // Every total in a ledger is bounded by its turnover, so this limit keeps them all from
 // overflowing.
@@ -23,6 +25,21 @@ pub type Ledger {
   pub readonly last_run_or_sale: Date? = none,
   delivery_ids: Set<Text> = Set(),
   turnover_kg: Kg = 0,  // All that's been delivered or sold, as whole shrimp.
+  pub readonly trade: ProofOnly<Trade> = proof_only(Trade { receipts: [] }),
+}
+  // No delivery earned more than it weighs, or under a scheme with no certificate for its harvest.
+  claim every receipt in @trade.receipts { receipt.is_backed_by(@register.papers) }
+
+  // All that a farm's harvests in any period have earned was counted toward its certificates for
+  // that period, and so is within their approved volume.
+  claim every farm: Text, scheme: Text, period: Period {
+    @trade.earned_from(farm, scheme, period)
+      <= exact(@register.used_kg(farm, scheme, period), whole_yield)
+  }
+
+pub proof fn volumes_are_never_exceeded(ledger: Ledger, farm: Text, scheme: Text, period: Period) {
+  claim ledger.trade.earned_from(farm, scheme, period)
+    <= exact(ledger.register.papers.approved_kg(farm, scheme, period), whole_yield)
 }
 
 pub fn Ledger.new() -> Ledger { Ledger {} }
@@ -33,6 +50,10 @@ pub fn Ledger.add_form(edit self, form: Form) { @yields.add(form) }
 
 // A certificate counts for the deliveries that are recorded after it.
 pub fn Ledger.add_certificate(edit self, certificate: Certificate) {
+  claim if succeeds {
+    @register.papers.certificates == (old @register).papers.certificates + [certificate]
+  }
+
   @register.certify(certificate)
 }
 
@@ -40,6 +61,18 @@ pub fn Ledger.add_certificate(edit self, certificate: Certificate) {
 // little credit, since it has already happened.
 pub fn Ledger.record(edit self, event: Event) {
   claim if fails { identical(self, old self) }
+
+  // The ledger's own claims are about just the events that it was given.
+  claim if succeeds { @has_noted(event, old self) }
+
+  // A delivery earns nothing under a scheme that has already withdrawn its harvest.
+  claim if succeeds and event is :delivery(delivery) and @trade.receipts.last() is some(receipt) {
+    every lot in receipt.lots {
+      every label in lot.labels {
+        @register.papers.certifies(delivery.farm, label.scheme, delivery.harvested)
+      }
+    }
+  }
 
   // While anything is owed under a scheme, there's no credit to sell under it.
   claim if succeeds {
@@ -55,6 +88,22 @@ pub fn Ledger.record(edit self, event: Event) {
   }
 
   for scheme, _ in @register.schemes { @accounts.settle(event.id(), scheme, @yields) }
+}
+
+// Whether the papers and the trade are those of `earlier`, with this one event added.
+pub spec fn Ledger.has_noted(self, event: Event, earlier: Ledger) -> Bool {
+  (papers, receipts) = (earlier.register.papers, earlier.trade.receipts)
+  @register.papers.certificates == papers.certificates
+    and @register.papers.notices
+      == (if event is :withdrawal(notice) { papers.notices + [notice] } else { papers.notices })
+    and if event is :delivery(delivery) {
+      @trade.receipts.last() is some(receipt)
+        and @trade.receipts == receipts + [receipt]
+        and receipt.delivery == delivery
+        and receipt.yield == @yields.yield_of(delivery.form)
+    } else {
+      @trade.receipts == receipts
+    }
 }
 
 // Moves on to a day with no events, so that the journal shows what has expired by then.
@@ -103,7 +152,28 @@ fn Ledger.deliver(edit self, delivery: Delivery) {
 
   @delivery_ids.add(delivery.id)
   @accounts.advance(delivery.date)
-  @accounts.earn(delivery.id, form, @register.admit(origin, delivery.date, delivery.kg, form.yield))
+  earnings = @register.admit(origin, delivery.date, delivery.kg, form.yield)
+  @accounts.earn(delivery.id, form, earnings)
+
+  spec receipt = Receipt { delivery, yield: form.yield, lots: earnings.lots }
+  @trade = proof_only(Trade { ..@trade, receipts: @trade.receipts + [receipt] })
+  prove every scheme: Text, period: Period {
+    if period.has(delivery.harvested) {
+      exact(credit_in(earnings.lots, scheme), form.yield) <= exact(
+        @register.used_kg(delivery.farm, scheme, period)
+          - (old @register).used_kg(delivery.farm, scheme, period),
+        whole_yield,
+      )
+    }
+  } by {
+    within_is_exact(
+      credit_in(earnings.lots, scheme),
+      form.yield,
+      @register.used_kg(delivery.farm, scheme, period)
+        - (old @register).used_kg(delivery.farm, scheme, period),
+      whole_yield,
+    )
+  }
 }
 
 fn Ledger.process(edit self, run: Run) {

@@ -1,20 +1,45 @@
 // The schemes and the farms' standing under each. It decides what credit a delivery earns.
 import time { Date }
 import ./farms { Certificate, Shortcoming, Standing, Withdrawal }
+import ./papers { Papers, Period, is_withdrawn }
 import ./problem { Problem }
 import ./schemes { Scheme }
 import ./stock { Label, Lot, Origin, all_last, credit_in }
-import ./weights { Amount, Kg, Weight, Yield }
+import ./weights { Amount, Kg, Weight, Yield, is_within, whole_yield }
 
 pub type Register {
   pub readonly schemes: Map<Text, Scheme> = Map(),
   standings: Map<(Text, Text), Standing> = Map(),  // The key is a farm and a scheme.
+  pub readonly papers: ProofOnly<Papers> = proof_only(Papers { certificates: [], notices: [] }),
+}
+  // Each standing has just the certificates and notices that name its farm and its scheme.
+  claim every farm: Text, scheme: Text {
+    agrees(@standings.get((farm, scheme)), @papers, farm, scheme)
+  }
+
+spec fn agrees(standing: Standing?, papers: Papers, farm: Text, scheme: Text) -> Bool {
+  (every day: Date {
+    (standing is some(own) and own.covers(day)) == papers.covers(farm, scheme, day)
+      and (standing is some(own) and own.is_withdrawn(day))
+        == is_withdrawn(papers.notices, farm, scheme, day)
+  })
+    and every period: Period {
+      (if standing is some(own) { own.approved_kg(period) } else { 0 })
+        == papers.approved_kg(farm, scheme, period)
+    }
 }
 
 pub fn Register.new() -> Register { Register {} }
 
-spec fn Register.certifies(self, farm: Text, scheme: Text, harvested: Date) -> Bool {
-  @standings.get((farm, scheme)) is some(standing) and standing.certifies(harvested)
+// How much has been counted toward the certificates that have any day in `period`.
+pub spec fn Register.used_kg(self, farm: Text, scheme: Text, period: Period) -> Kg {
+  claim result <= @papers.approved_kg(farm, scheme, period)
+
+  used_of(@standings.get((farm, scheme)), period)
+}
+
+spec fn used_of(standing: Standing?, period: Period) -> Kg {
+  if standing is some(own) { own.used_kg(period) } else { 0 }
 }
 
 pub fn Register.add_scheme(edit self, scheme: Scheme) {
@@ -27,19 +52,39 @@ pub fn Register.require_scheme(self, name: Str) {
 }
 
 pub fn Register.certify(edit self, certificate: Certificate) {
+  claim if fails { identical(self, old self) }
+  claim if succeeds {
+    @papers.certificates == (old @papers).certificates + [certificate]
+      and @papers.notices == (old @papers).notices
+  }
+
+  claim every farm: Text, scheme: Text, period: Period {
+    @used_kg(farm, scheme, period) == (old self).used_kg(farm, scheme, period)
+  }
+
   @require_scheme(certificate.scheme)
   @standings.get_or_insert((certificate.farm, certificate.scheme), Standing.new())
     .certify(certificate)
+  @papers = proof_only(Papers { ..@papers, certificates: @papers.certificates + [certificate] })
 }
 
 pub fn Register.withdraw(edit self, notice: Withdrawal) {
   claim if fails { identical(self, old self) }
+  claim if succeeds {
+    @papers.notices == (old @papers).notices + [notice]
+      and @papers.certificates == (old @papers).certificates
+  }
+
+  claim every farm: Text, scheme: Text, period: Period {
+    @used_kg(farm, scheme, period) == (old self).used_kg(farm, scheme, period)
+  }
 
   // A notice that's ignored because of a misspelled farm would leave its credit in place.
   @require_scheme(notice.scheme)
   edit standing = @standings.get((notice.farm, notice.scheme))
     else fail Problem.never_certified(notice.farm, notice.scheme)
   standing.withdraw(notice)
+  @papers = proof_only(Papers { ..@papers, notices: @papers.notices + [notice] })
 }
 
 // The part of a delivery that earned nothing under a scheme. There's no scheme if the farm has no
@@ -61,24 +106,58 @@ pub fn Register.admit(
   claim all_last(result.lots, delivered)
 
   // It earns under a scheme only if its own farm was certified under it for that harvest.
-  claim every name: Text {
-    if credit_in(result.lots, name) > 0 {
-      (old self).certifies(origin.farm, name, origin.harvested)
+  claim every lot in result.lots {
+    lot.origin == origin and every label in lot.labels {
+      @papers.certifies(origin.farm, label.scheme, origin.harvested)
+    }
+  }
+
+  // What a scheme gets comes out of that farm's volume under it, and no volume ever comes back.
+  claim @papers == old @papers
+  claim every farm: Text, name: Text, period: Period {
+    @used_kg(farm, name, period) >= (old self).used_kg(farm, name, period)
+  }
+
+  claim every name: Text, period: Period {
+    if period.has(origin.harvested) {
+      is_within(
+        credit_in(result.lots, name),
+        yield,
+        @used_kg(origin.farm, name, period) - (old self).used_kg(origin.farm, name, period),
+        whole_yield,
+      )
     }
   }
 
   var shares = List<Share>(), unearned = List<Unearned>()
   for name, scheme in @schemes {
+    invariant every farm: Text, other: Text {
+      agrees(@standings.get((farm, other)), @papers, farm, other)
+    }
+
+    invariant every farm: Text, other: Text, period: Period {
+      used_of(@standings.get((farm, other)), period)
+        >= used_of((old @standings).get((farm, other)), period)
+    }
+
     invariant every share in shares { share.kg <= kg and share.label.last_day >= delivered }
     invariant every share in shares {
       if share.kg > 0 {
-        (old self).certifies(origin.farm, share.label.scheme, origin.harvested)
+        @papers.certifies(origin.farm, share.label.scheme, origin.harvested)
       }
     }
 
-    invariant every other, _ in @schemes {
-      if _rest.has(other) {
-        identical(@standings.get((origin.farm, other)), (old @standings).get((origin.farm, other)))
+    invariant every share in shares {
+      every period: Period {
+        if period.has(origin.harvested) {
+          is_within(
+            share.kg,
+            yield,
+            used_of(@standings.get((origin.farm, share.label.scheme)), period)
+              - used_of((old @standings).get((origin.farm, share.label.scheme)), period),
+            whole_yield,
+          )
+        }
       }
     }
 
@@ -112,6 +191,12 @@ spec fn fits_a_share(kg: Kg, shares: [Share], scheme: Text?) -> Bool {
 fn layer(origin: Origin, shares: [Share]) -> List<Lot> {
   // No scheme gets more than its share, and together they get no more than the largest.
   claim every scheme: Text? { fits_a_share(credit_in(result, scheme), shares, scheme) }
+  claim every lot in result {
+    lot.origin == origin and every label in lot.labels {
+      any share in shares { share.label == label and share.kg > 0 }
+    }
+  }
+
   claim every date: Date {
     if shares.all(share => share.label.last_day >= date) { all_last(result, date) }
   }

@@ -21,6 +21,46 @@ pub spec fn is_within(a: Kg, a_yield: Yield, b: Kg, b_yield: Yield) -> Bool {
   a.units * b_yield.units <= b.units * a_yield.units
 }
 
+// The whole shrimp that `kg` of a form stands for, so that claims can add up different forms. Its
+// unit is so small that nothing is rounded, whatever the yield.
+pub spec fn exact(kg: Kg, yield: Yield) -> Int { kg.units * exact_gram(yield) }
+
+spec fn exact_gram(yield: Yield) -> Int {
+  opaque
+
+  claim result > 0 and result * yield.units == factorial(whole_yield.units) by {
+    divides_factorial(yield.units, whole_yield.units)
+  }
+
+  factorial(whole_yield.units) / yield.units
+}
+
+spec fn factorial(n: Int) -> Int {
+  opaque
+
+  claim result > 0
+
+  if n <= 0 { 1 } else { n * factorial(n - 1) }
+}
+
+proof fn divides_factorial(divisor: Int, n: Int) {
+  require 0 < divisor <= n
+  claim factorial(n) / divisor * divisor == factorial(n)
+
+  if divisor < n {
+    divides_factorial(divisor, n - 1)
+    prove factorial(n) == n * (factorial(n - 1) / divisor) * divisor
+  }
+}
+
+pub proof fn within_is_exact(a: Kg, a_yield: Yield, b: Kg, b_yield: Yield) {
+  claim is_within(a, a_yield, b, b_yield) == (exact(a, a_yield) <= exact(b, b_yield))
+
+  spec common = factorial(whole_yield.units)
+  prove exact(a, a_yield) * (a_yield.units * b_yield.units) == a.units * b_yield.units * common
+  prove exact(b, b_yield) * (a_yield.units * b_yield.units) == b.units * a_yield.units * common
+}
+
 // The credit that `kg` of one form is worth in another.
 pub fn worth(kg: Amount, from: Yield, to: Yield) -> Amount {
   // It's never more than the exact answer, and less than a gram is lost.

@@ -6,6 +6,7 @@ import ./farms { Withdrawal }
 import ./forms { Form, YieldTable }
 import ./journal { Cause, Entry, Movement }
 import ./register { Earnings }
+import ./scopes { Scope }
 import ./stock { Lot, Origin, Stock, all_last, credit_in }
 import ./weights {
   Amount, Kg, Weight, Yield, is_within, needed_for, share_of_output, whole_yield, worth,
@@ -29,6 +30,10 @@ pub fn Accounts.new() -> Accounts { Accounts {} }
 // The credit in one form under `scheme`. With no scheme it's all of it, with each kilogram once.
 pub spec fn Accounts.held(self, form: Str, scheme: Text?) -> Kg {
   if @stocks.get(form) is some(stock) { credit_in(stock.lots, scheme) } else { 0 }
+}
+
+pub spec fn Accounts.held_in(self, form: Str, scope: Scope) -> Kg {
+  if @stocks.get(form) is some(stock) { scope.credit_in(stock.lots) } else { 0 }
 }
 
 // The credit in one form whose label for `scheme` lasts until `date`.
@@ -108,6 +113,16 @@ pub fn Accounts.process(edit self, run: Run, from: Form, to: Form) {
     )
   }
 
+  // Nor does any scope, so a run can't renew credit, or move it out of a withdrawal's reach.
+  claim every scope: Scope {
+    is_within(
+      @held_in(to.name, scope) - (old self).held_in(to.name, scope),
+      to.yield,
+      (old self).held_in(from.name, scope) - @held_in(from.name, scope),
+      from.yield,
+    )
+  }
+
   parts = @stocks.get_or_insert(from.name, Stock.new()).draw(run.scheme, run.input_kg)
   products = convert(parts, run, from, to)
   @stocks.get_or_insert(to.name, Stock.new()).add_all(products)
@@ -123,6 +138,10 @@ fn convert(parts: [Lot], run: Run, from: Form, to: Form) -> List<Lot> {
     is_within(credit_in(result, scheme), to.yield, credit_in(parts, scheme), from.yield)
   }
 
+  claim every scope: Scope {
+    is_within(scope.credit_in(result), to.yield, scope.credit_in(parts), from.yield)
+  }
+
   claim every date: Date {
     if all_last(parts, date) { all_last(result, date) }
   }
@@ -131,6 +150,10 @@ fn convert(parts: [Lot], run: Run, from: Form, to: Form) -> List<Lot> {
   for at, part in parts {
     invariant every scheme: Text? {
       is_within(credit_in(products, scheme), to.yield, credit_in(parts[..at], scheme), from.yield)
+    }
+
+    invariant every scope: Scope {
+      is_within(scope.credit_in(products), to.yield, scope.credit_in(parts[..at]), from.yield)
     }
 
     products.push(Lot { ..part, kg: output_of(part.kg, run, from, to) })

@@ -2,6 +2,7 @@
 // scheme that it's certified under, so using it under one scheme takes it from them all.
 import time { Date }
 import ./farms { Withdrawal }
+import ./scopes { Scope }
 import ./weights { Amount, Kg }
 
 // The delivery that credit came from. `number` counts deliveries, so a lower one is older.
@@ -60,6 +61,11 @@ pub spec fn Loss.spared(self, lots: [Lot], scheme: Str) -> Kg {
   })
 }
 
+// A scope that leaves out what a withdrawal takes.
+pub spec fn Loss.narrow(self, scope: Scope) -> Scope {
+  if self is :withdrawal(notice) { scope.without([notice]) } else { scope }
+}
+
 // The lots are in the order in which they'll be used.
 pub type Stock { pub readonly lots: List<Lot> = [] }
 
@@ -73,6 +79,10 @@ pub fn Stock.credit(self, scheme: Str) -> Amount {
 }
 
 pub fn Stock.add_all(edit self, lots: [Lot]) {
+  claim every scope: Scope {
+    scope.credit_in(@lots) == scope.credit_in(old @lots) + scope.credit_in(lots)
+  }
+
   claim every scheme: Text? {
     credit_in(@lots, scheme) <= credit_in(old @lots, scheme) + credit_in(lots, scheme)
   }
@@ -86,12 +96,20 @@ pub fn Stock.add_all(edit self, lots: [Lot]) {
       credit_in(@lots, scheme) <= credit_in(old @lots, scheme) + credit_in(lots[..at], scheme)
     }
 
+    invariant every scope: Scope {
+      scope.credit_in(@lots) == scope.credit_in(old @lots) + scope.credit_in(lots[..at])
+    }
+
     @add(lot)
   }
 }
 
 // A lot with no weight or no labels isn't credit, and isn't kept.
 pub fn Stock.add(edit self, take lot: Lot) {
+  claim every scope: Scope {
+    scope.credit_in(@lots) == scope.credit_in(old @lots) + scope.credit_in([old lot])
+  }
+
   claim every scheme: Text {
     credit_in(@lots, scheme) == credit_in(old @lots, scheme) + credit_in([old lot], scheme)
   }
@@ -121,6 +139,10 @@ pub fn Stock.draw(edit self, scheme: Text?, wanted: Amount) -> List<Lot> {
     credit_in(@lots, other) == credit_in(old @lots, other) - credit_in(result, other)
   }
 
+  claim every scope: Scope {
+    scope.credit_in(@lots) == scope.credit_in(old @lots) - scope.credit_in(result)
+  }
+
   claim every date: Date {
     if all_last(old @lots, date) { all_last(@lots, date) and all_last(result, date) }
   }
@@ -145,6 +167,10 @@ pub fn Stock.draw(edit self, scheme: Text?, wanted: Amount) -> List<Lot> {
 
 // Removes the labels that `loss` takes. Returns each lot that lost any, with just those labels.
 pub fn Stock.lose(edit self, loss: Loss) -> List<Lot> {
+  claim every scope: Scope {
+    scope.credit_in(@lots) <= loss.narrow(scope).credit_in(old @lots)
+  }
+
   claim every lot in @lots { not loss.touches(lot) }
   claim every scheme: Text { credit_in(@lots, scheme) == loss.spared(old @lots, scheme) }
   claim every date: Date {
@@ -157,6 +183,11 @@ pub fn Stock.lose(edit self, loss: Loss) -> List<Lot> {
     invariant every scheme: Text {
       credit_in(@lots, scheme) + loss.spared(touched[at..], scheme)
         == loss.spared(old @lots, scheme)
+    }
+
+    invariant every scope: Scope {
+      scope.credit_in(@lots) + loss.narrow(scope).credit_in(touched[at..])
+        <= loss.narrow(scope).credit_in(old @lots)
     }
 
     @add(Lot { ..lot, labels: lot.labels.filter(label => not loss.takes(lot.origin, label)) })

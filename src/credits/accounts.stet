@@ -1,5 +1,7 @@
 // All of a processor's credit on one day, and the journal of how it got there. The ledger checks
 // each record before it comes here, so nothing in this module fails.
+part proofs/accounts
+
 import time { Date }
 import ./events { Run }
 import ./farms { Withdrawal }
@@ -9,7 +11,8 @@ import ./register { Earnings }
 import ./scopes { Scope }
 import ./stock { Lot, Origin, Stock, all_last, credit_in }
 import ./weights {
-  Amount, Kg, Weight, Yield, is_within, needed_for, share_of_output, whole_yield, worth,
+  Amount, Kg, Weight, Yield, as_whole, exact, within_is_exact, is_within, needed_for,
+  share_of_output, whole_yield, worth,
 }
 
 // Credit that has been sold or has repaid a debt. It's kept in case its certificate is withdrawn.
@@ -61,6 +64,46 @@ pub fn Accounts.stock_on(self, form: Str, date: Date) -> Stock {
 
 // What's been sold under `scheme` with no credit behind it and not yet repaid, as whole shrimp.
 pub fn Accounts.owed(self, scheme: Str) -> Amount { @debts.get(scheme) else 0 }
+
+// What's owed under any of `schemes`, as exact whole shrimp.
+pub spec fn Accounts.owed_under(self, schemes: [Text]) -> Int {
+  @debts.entry_list()
+    .sum(debt => if schemes.has(debt.key) { exact(debt.value, whole_yield) } else { 0 })
+}
+
+// The credit in a scope that has backed sales or repaid debts, as exact whole shrimp. Spent credit
+// can't be used again, so none of it lasts until any date.
+pub spec fn Accounts.spent_in(self, scope: Scope) -> Int {
+  claim result >= 0
+
+  @spent.entry_list().sum(entry => spent_of(entry.value, entry.key.0, entry.key.1, scope))
+}
+
+spec fn spent_of(uses: [Spent], farm: Text, scheme: Text, scope: Scope) -> Int {
+  claim result >= 0
+
+  uses.sum(use => {
+    if scope.lasting_until is none and scope.allows(farm, scheme, use.origin.harvested) {
+      exact(use.kg, use.yield)
+    } else {
+      0
+    }
+  })
+}
+
+// What these schemes' sales are answered by: credit that was spent and still stands, and debt.
+pub spec fn Accounts.backing(self, schemes: [Text]) -> Int {
+  @spent_in(Scope.of(schemes)) + @owed_under(schemes)
+}
+
+spec fn Accounts.uses(self, farm: Text, scheme: Text) -> [Spent] {
+  if @spent.get((farm, scheme)) is some(uses) { uses } else { [] }
+}
+
+// The debt for those of `uses` that a notice covers. Each is rounded up by itself.
+spec fn recalled(uses: [Spent], notice: Withdrawal) -> Kg {
+  uses.sum(use => if notice.covers(use.origin.harvested) { as_whole(use.kg, use.yield) } else { 0 })
+}
 
 // Moves on to a later day, and expires the credit whose last day has passed.
 pub fn Accounts.advance(edit self, date: Date) {
@@ -199,13 +242,45 @@ pub fn Accounts.withdraw(edit self, notice: Withdrawal) {
     }
   }
 
+  // The covered credit that was used under its scheme is owed in full, and nothing else is.
+  spec used = (old self).uses(notice.farm, notice.scheme)
+  claim @owed(notice.scheme) == (old self).owed(notice.scheme) + recalled(used, notice)
+  claim every other: Text {
+    other == notice.scheme or @owed(other) == (old self).owed(other)
+  }
+
+  claim every schemes: List<Text> { @backing(schemes) >= (old self).backing(schemes) } by {
+    recalling_covers_its_uses(used, notice, schemes)
+  }
+
+  // It no longer counts as spent, so a second notice can't make it owed twice.
+  claim @uses(notice.farm, notice.scheme)
+    == used.filter(use => not notice.covers(use.origin.harvested))
+  claim every scope: Scope {
+    @spent_in(scope) == (old self).spent_in(scope.without([notice]))
+  } by {
+    recalling_spares_the_rest(used, notice, scope)
+    nothing_is_left_to_recall(self, notice, scope)
+  }
+
   cause = Cause { date: @today, event: notice.id }
   for form, edit stock in @stocks {
     @journal.append(stock.lose(:withdrawal(notice)).map(lot => cause.entry(:withdrawn, form, lot)))
   }
 
   edit uses = @spent.get((notice.farm, notice.scheme)) else return
-  for use in uses {
+  for at, use in uses {
+    invariant @owed(notice.scheme) == (old self).owed(notice.scheme) + recalled(uses[..at], notice)
+    invariant every schemes: List<Text> {
+      @owed_under(schemes)
+        == (old self).owed_under(schemes)
+          + if schemes.has(notice.scheme) {
+            exact(recalled(uses[..at], notice), whole_yield)
+          } else {
+            0
+          }
+    }
+
     if not notice.covers(use.origin.harvested) { continue }
     entry = cause.bare_entry(:recalled, notice.scheme, use.form, use.kg)
     @journal.push(Entry { ..entry, delivery: use.origin.delivery })
@@ -267,8 +342,31 @@ fn Accounts.spend(
   claim @held(form.name, scheme) == (old self).held(form.name, scheme) - result
   claim @held(form.name, none) == (old self).held(form.name, none) - result
 
+  // All of it is remembered as spent, under the farms and harvests that it came from.
+  claim every schemes: List<Text> {
+    @backing(schemes)
+      == (old self).backing(schemes)
+        + if schemes.has(scheme) { exact(result, form.yield) } else { 0 }
+  }
+
+  claim every scope: Scope {
+    @spent_in(scope) - (old self).spent_in(scope)
+      <= exact((old self).held_in(form.name, scope) - @held_in(form.name, scope), form.yield)
+  }
+
   parts = @stocks.get_or_insert(form.name, Stock.new()).draw(scheme, wanted)
-  for part in parts {
+  for at, part in parts {
+    invariant every schemes: List<Text> {
+      @spent_in(Scope.of(schemes))
+        == (old self).spent_in(Scope.of(schemes))
+          + if schemes.has(scheme) { exact(credit_in(parts[..at], none), form.yield) } else { 0 }
+    }
+
+    invariant every scope: Scope {
+      @spent_in(scope) - (old self).spent_in(scope)
+        <= exact(scope.credit_in(parts[..at]), form.yield)
+    }
+
     @journal.push(Entry { ..cause.entry(movement, form.name, part), schemes: [scheme] })
     spent = Spent { origin: part.origin, form: form.name, yield: form.yield, kg: part.kg }
     @spent.get_or_insert((part.origin.farm, scheme), []).push(spent)

@@ -61,6 +61,11 @@ pub proof fn within_is_exact(a: Kg, a_yield: Yield, b: Kg, b_yield: Yield) {
   prove exact(b, b_yield) * (a_yield.units * b_yield.units) == b.units * a_yield.units * common
 }
 
+// The whole shrimp that `kg` of a form stands for, rounded up to the gram.
+pub spec fn as_whole(kg: Kg, yield: Yield) -> Kg {
+  Kg.units((kg.units * whole_yield.units).ceil_div(yield.units))
+}
+
 // The credit that `kg` of one form is worth in another.
 pub fn worth(kg: Amount, from: Yield, to: Yield) -> Amount {
   // It's never more than the exact answer, and less than a gram is lost.
@@ -75,6 +80,7 @@ pub fn needed_for(kg: Amount, of: Yield, from: Yield) -> Amount {
   // It's enough, and a gram less isn't.
   claim is_within(kg, of, result, from)
   claim (result.units - 1) * of.units < kg.units * from.units
+  claim if from == whole_yield { result == as_whole(kg, of) }
 
   Kg.units(Int((i128(kg.units) * from.units + of.units - 1) / of.units))
 }

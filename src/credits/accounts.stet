@@ -35,6 +35,10 @@ pub spec fn Accounts.held(self, form: Str, scheme: Text?) -> Kg {
   if @stocks.get(form) is some(stock) { credit_in(stock.lots, scheme) } else { 0 }
 }
 
+pub spec fn Accounts.lots_of(self, form: Str) -> [Lot] {
+  if @stocks.get(form) is some(stock) { stock.lots } else { [] }
+}
+
 pub spec fn Accounts.held_in(self, form: Str, scope: Scope) -> Kg {
   if @stocks.get(form) is some(stock) { scope.credit_in(stock.lots) } else { 0 }
 }
@@ -91,6 +95,29 @@ spec fn spent_of(uses: [Spent], farm: Text, scheme: Text, scope: Scope) -> Int {
   })
 }
 
+// The credit in a scope that's held in any form, as exact whole shrimp.
+pub spec fn Accounts.stocked_in(self, scope: Scope, yields: YieldTable) -> Int {
+  @stocks.entry_list()
+    .sum(entry => exact(scope.credit_in(entry.value.lots), yields.yield_of(entry.key)))
+}
+
+// Held or spent, all of this has to have been earned.
+pub spec fn Accounts.credited(self, scope: Scope, yields: YieldTable) -> Int {
+  @stocked_in(scope, yields) + @spent_in(scope)
+}
+
+// Whether, since `earlier`, no credit or unknown form has appeared, and no sale has lost its
+// backing.
+pub spec fn Accounts.conserves(self, earlier: Accounts, yields: YieldTable) -> Bool {
+  (every scope: Scope { @credited(scope, yields) <= earlier.credited(scope, yields) })
+    and (every schemes: List<Text> { @backing(schemes) >= earlier.backing(schemes) })
+    and (@has_only_forms_of(yields) or not earlier.has_only_forms_of(yields))
+}
+
+pub spec fn Accounts.has_only_forms_of(self, yields: YieldTable) -> Bool {
+  every form, _ in @stocks { yields.forms.has(form) }
+}
+
 // What these schemes' sales are answered by: credit that was spent and still stands, and debt.
 pub spec fn Accounts.backing(self, schemes: [Text]) -> Int {
   @spent_in(Scope.of(schemes)) + @owed_under(schemes)
@@ -113,6 +140,8 @@ pub fn Accounts.advance(edit self, date: Date) {
     @held(form, scheme) == (old self).held_on(form, scheme, date)
   }
 
+  claim every yields: YieldTable { @conserves(old self, yields) }
+
   if date == @today { return }
 
   var expiries = List<Entry>()
@@ -133,9 +162,15 @@ pub fn Accounts.advance(edit self, date: Date) {
 
 pub fn Accounts.earn(edit self, id: Str, form: Form, earnings: Earnings) {
   proved require all_last(earnings.lots, @today)
+  claim every name, _ in @stocks { name == form.name or (old @stocks).has(name) }
+  claim every scope: Scope, yields: YieldTable {
+    @credited(scope, yields)
+      == (old self).credited(scope, yields)
+        + exact(scope.credit_in(earnings.lots), yields.yield_of(form.name))
+  }
 
   cause = Cause { date: @today, event: id }
-  @stocks.get_or_insert(form.name, Stock.new()).add_all(earnings.lots)
+  @store(form.name, earnings.lots)
   @journal.append(earnings.lots.map(lot => cause.entry(:earned, form.name, lot)))
   for part in earnings.unearned {
     @journal.push(cause.bare_entry(:unearned(part.shortcoming), part.scheme, form.name, part.kg))
@@ -166,9 +201,19 @@ pub fn Accounts.process(edit self, run: Run, from: Form, to: Form) {
     )
   }
 
-  parts = @stocks.get_or_insert(from.name, Stock.new()).draw(run.scheme, run.input_kg)
+  claim every yields: YieldTable {
+    if yields.lists(from) and yields.lists(to) { @conserves(old self, yields) }
+  }
+
+  parts = @draw(from.name, run.scheme, run.input_kg)
   products = convert(parts, run, from, to)
-  @stocks.get_or_insert(to.name, Stock.new()).add_all(products)
+  prove every scope: Scope {
+    exact(scope.credit_in(products), to.yield) <= exact(scope.credit_in(parts), from.yield)
+  } by {
+    within_is_exact(scope.credit_in(products), to.yield, scope.credit_in(parts), from.yield)
+  }
+
+  @store(to.name, products)
 
   cause = Cause { date: @today, event: run.id }
   @journal.append(parts.map(part => cause.entry(:processed, from.name, part)))
@@ -218,8 +263,18 @@ pub fn Accounts.sell(edit self, id: Str, scheme: Str, form: Form, kg: Weight) {
   // A sale uses all the credit that it can. The rest is owed in full, and nothing else is.
   spec covered = min(kg, (old self).held(form.name, scheme))
   claim @held(form.name, scheme) == (old self).held(form.name, scheme) - covered
-  claim is_within(kg - covered, form.yield, @owed(scheme) - (old self).owed(scheme), whole_yield)
-  claim if covered == kg { @owed(scheme) == (old self).owed(scheme) }
+  claim @owed(scheme) == (old self).owed(scheme) + as_whole(kg - covered, form.yield)
+  claim every other: Text { other == scheme or @owed(other) == (old self).owed(other) }
+  claim every schemes: List<Text> {
+    @backing(schemes)
+      >= (old self).backing(schemes) + if schemes.has(scheme) { exact(kg, form.yield) } else { 0 }
+  } by {
+    within_is_exact(kg - covered, form.yield, as_whole(kg - covered, form.yield), whole_yield)
+  }
+
+  claim every yields: YieldTable {
+    if yields.lists(form) { @conserves(old self, yields) }
+  }
 
   // The kilograms that it uses are gone from the stock that all schemes share.
   claim @held(form.name, none) == (old self).held(form.name, none) - covered
@@ -253,6 +308,10 @@ pub fn Accounts.withdraw(edit self, notice: Withdrawal) {
     recalling_covers_its_uses(used, notice, schemes)
   }
 
+  claim every scope: Scope, yields: YieldTable {
+    @stocked_in(scope, yields) <= (old self).stocked_in(scope.without([notice]), yields)
+  }
+
   // It no longer counts as spent, so a second notice can't make it owed twice.
   claim @uses(notice.farm, notice.scheme)
     == used.filter(use => not notice.covers(use.origin.harvested))
@@ -266,6 +325,10 @@ pub fn Accounts.withdraw(edit self, notice: Withdrawal) {
   cause = Cause { date: @today, event: notice.id }
   for form, edit stock in @stocks {
     @journal.append(stock.lose(:withdrawal(notice)).map(lot => cause.entry(:withdrawn, form, lot)))
+  }
+
+  prove every scope: Scope, yields: YieldTable {
+    @stocked_in(scope, yields) <= (old self).stocked_in(scope.without([notice]), yields)
   }
 
   edit uses = @spent.get((notice.farm, notice.scheme)) else return
@@ -298,6 +361,7 @@ pub spec fn Accounts.is_settled(self, scheme: Str, yields: YieldTable) -> Bool {
 // Repays what's owed under `scheme` from its credit in any form, in the order of the yield table.
 pub fn Accounts.settle(edit self, id: Str, scheme: Str, yields: YieldTable) {
   claim @is_settled(scheme, yields)
+  claim @conserves(old self, yields)
   claim every other: Text {
     if (old self).is_settled(other, yields) { @is_settled(other, yields) }
   }
@@ -305,6 +369,7 @@ pub fn Accounts.settle(edit self, id: Str, scheme: Str, yields: YieldTable) {
   for _, form in yields.forms {
     invariant @owed(scheme) == 0
       or every name, done in yields.forms { _rest.has(name) or @held(done.name, scheme) == 0 }
+    invariant @conserves(old self, yields)
 
     if @owed(scheme) == 0 { return }
     @repay(Cause { date: @today, event: id }, scheme, form)
@@ -320,6 +385,10 @@ fn Accounts.repay(edit self, cause: Cause, scheme: Str, form: Form) {
     form.yield,
   )
 
+  claim every yields: YieldTable {
+    if yields.lists(form) { @conserves(old self, yields) }
+  }
+
   claim @owed(scheme) == 0 or @held(form.name, scheme) == 0
   claim every other: Text { @owed(other) <= (old self).owed(other) }
   claim every name: Text, other: Text { 0 <= @held(name, other) <= (old self).held(name, other) }
@@ -327,6 +396,7 @@ fn Accounts.repay(edit self, cause: Cause, scheme: Str, form: Form) {
   owed = @owed(scheme)
   spent = @spend(cause, :repaid, scheme, form, needed_for(owed, whole_yield, form.yield))
   @debts[scheme] = owed - min(owed, worth(spent, form.yield, whole_yield))
+  proof within_is_exact(owed - @owed(scheme), whole_yield, spent, form.yield)
 }
 
 // Uses up to `wanted` of a scheme's credit, and returns how much that was.
@@ -349,12 +419,13 @@ fn Accounts.spend(
         + if schemes.has(scheme) { exact(result, form.yield) } else { 0 }
   }
 
-  claim every scope: Scope {
-    @spent_in(scope) - (old self).spent_in(scope)
-      <= exact((old self).held_in(form.name, scope) - @held_in(form.name, scope), form.yield)
+  claim every scope: Scope, yields: YieldTable {
+    if yields.lists(form) {
+      @credited(scope, yields) <= (old self).credited(scope, yields)
+    }
   }
 
-  parts = @stocks.get_or_insert(form.name, Stock.new()).draw(scheme, wanted)
+  parts = @draw(form.name, scheme, wanted)
   for at, part in parts {
     invariant every schemes: List<Text> {
       @spent_in(Scope.of(schemes))
@@ -373,4 +444,29 @@ fn Accounts.spend(
   }
 
   parts.sum(part => part.kg)
+}
+
+fn Accounts.store(edit self, form: Str, lots: [Lot]) {
+  proved require all_last(lots, @today)
+  claim every name, _ in @stocks { name == form or (old @stocks).has(name) }
+  claim every scope: Scope, yields: YieldTable {
+    @stocked_in(scope, yields)
+      == (old self).stocked_in(scope, yields) + exact(scope.credit_in(lots), yields.yield_of(form))
+  }
+
+  @stocks.get_or_insert(form, Stock.new()).add_all(lots)
+  proof exact_adds_up_in_scopes((old self).lots_of(form), lots, @lots_of(form))
+}
+
+fn Accounts.draw(edit self, form: Str, scheme: Text?, wanted: Amount) -> List<Lot> {
+  claim every name, _ in @stocks { name == form or (old @stocks).has(name) }
+  claim every scope: Scope, yields: YieldTable {
+    @stocked_in(scope, yields)
+      == (old self).stocked_in(scope, yields)
+        - exact(scope.credit_in(result), yields.yield_of(form))
+  }
+
+  parts = @stocks.get_or_insert(form, Stock.new()).draw(scheme, wanted)
+  proof exact_adds_up_in_scopes(@lots_of(form), parts, (old self).lots_of(form))
+  parts
 }

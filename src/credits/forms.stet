@@ -49,6 +49,8 @@ pub spec fn YieldTable.yield_of(self, name: Str) -> Yield {
   if @forms.get(name) is some(form) { form.yield } else { whole_yield }
 }
 
+pub spec fn YieldTable.lists(self, form: Form) -> Bool { @forms.get(form.name) == form }
+
 // The forms that `form` can be made from, beginning with the one that's closest to it in yield.
 pub fn YieldTable.sources_of(self, form: Form) -> List<Form> {
   var sources = @forms.values().filter(source => form.made_from.has(source.name))

@@ -1,17 +1,20 @@
 // A processor's ledger. It's given the schemes, forms and certificates, and then each event in
 // turn.
+part proofs/ledger
+
 import time { Date }
 import ./accounts { Accounts }
 import ./events { Delivery, Event, Run, Sale }
 import ./farms { Certificate, Withdrawal }
 import ./forms { Form, YieldTable }
-import ./papers { Period }
+import ./papers { Papers, Period }
 import ./problem { Problem }
 import ./register { Register }
 import ./schemes { Scheme }
+import ./scopes { Scope }
 import ./stock { Origin, credit_in }
-import ./trade { Receipt, Trade }
-import ./weights { Amount, Kg, Weight, exact, needed_for, whole_yield, within_is_exact }
+import ./trade { Invoice, Receipt, Trade }
+import ./weights { Amount, Kg, Weight, exact, needed_for, whole_yield }
 
 // Every total in a ledger is bounded by its turnover, so this limit keeps them all from
 // overflowing.
@@ -25,8 +28,18 @@ pub type Ledger {
   pub readonly last_run_or_sale: Date? = none,
   delivery_ids: Set<Text> = Set(),
   turnover_kg: Kg = 0,  // All that's been delivered or sold, as whole shrimp.
-  pub readonly trade: ProofOnly<Trade> = proof_only(Trade { receipts: [] }),
+  pub readonly trade: ProofOnly<Trade> = proof_only(Trade { receipts: [], invoices: [] }),
 }
+  // Every labeled sale is answered by credit that was spent and still stands, or else by a debt.
+  claim every schemes: List<Text> { @trade.sold_under(schemes) <= @accounts.backing(schemes) }
+
+  // All the credit that's held or spent was earned, and no notice has withdrawn it.
+  claim every scope: Scope {
+    @accounts.credited(scope, @yields) <= @trade.earned_in(scope.without(@register.papers.notices))
+  }
+
+  claim @accounts.has_only_forms_of(@yields)
+
   // No delivery earned more than it weighs, or under a scheme with no certificate for its harvest.
   claim every receipt in @trade.receipts { receipt.is_backed_by(@register.papers) }
 
@@ -36,6 +49,28 @@ pub type Ledger {
     @trade.earned_from(farm, scheme, period)
       <= exact(@register.used_kg(farm, scheme, period), whole_yield)
   }
+
+// Under any set of schemes, what's been sold and what may still be sold were bought, or are owed. A
+// kilogram that's under several of them is bought only once, so it can't be sold under two.
+pub proof fn nothing_is_oversold(ledger: Ledger, schemes: List<Text>) {
+  spec (trade, papers) = (ledger.trade, ledger.register.papers)
+  spec earned = trade.earned_in(Scope.of(schemes).without(papers.notices))
+  claim trade.sold_under(schemes) + ledger.accounts.stocked_in(Scope.of(schemes), ledger.yields)
+    <= earned + ledger.accounts.owed_under(schemes)
+  claim earned <= trade.bought_under(schemes, papers)
+
+  prove every receipt in trade.receipts {
+    exact(Scope.of(schemes).without(papers.notices).credit_in(receipt.lots), receipt.yield)
+      <= receipt.bought_under(schemes, papers)
+  } by {
+    earned_was_bought(receipt, schemes, papers)
+  }
+}
+
+// For one scheme, that's the debt that the ledger reports.
+pub proof fn the_debt_is_reported(ledger: Ledger, scheme: Text) {
+  claim ledger.accounts.owed_under([scheme]) == exact(ledger.accounts.owed(scheme), whole_yield)
+}
 
 pub proof fn volumes_are_never_exceeded(ledger: Ledger, farm: Text, scheme: Text, period: Period) {
   claim ledger.trade.earned_from(farm, scheme, period)
@@ -63,7 +98,8 @@ pub fn Ledger.record(edit self, event: Event) {
   claim if fails { identical(self, old self) }
 
   // The ledger's own claims are about just the events that it was given.
-  claim if succeeds { @has_noted(event, old self) }
+  claim if succeeds { @register.papers == (old @register).papers.after(event) }
+  claim if succeeds { @trade.follows(old @trade, event, @yields) }
 
   // A delivery earns nothing under a scheme that has already withdrawn its harvest.
   claim if succeeds and event is :delivery(delivery) and @trade.receipts.last() is some(receipt) {
@@ -87,23 +123,12 @@ pub fn Ledger.record(edit self, event: Event) {
     :sale(sale) => @sell(sale)
   }
 
-  for scheme, _ in @register.schemes { @accounts.settle(event.id(), scheme, @yields) }
-}
+  spec unsettled = @accounts
+  for scheme, _ in @register.schemes {
+    invariant @accounts.conserves(unsettled, @yields)
 
-// Whether the papers and the trade are those of `earlier`, with this one event added.
-pub spec fn Ledger.has_noted(self, event: Event, earlier: Ledger) -> Bool {
-  (papers, receipts) = (earlier.register.papers, earlier.trade.receipts)
-  @register.papers.certificates == papers.certificates
-    and @register.papers.notices
-      == (if event is :withdrawal(notice) { papers.notices + [notice] } else { papers.notices })
-    and if event is :delivery(delivery) {
-      @trade.receipts.last() is some(receipt)
-        and @trade.receipts == receipts + [receipt]
-        and receipt.delivery == delivery
-        and receipt.yield == @yields.yield_of(delivery.form)
-    } else {
-      @trade.receipts == receipts
-    }
+    @accounts.settle(event.id(), scheme, @yields)
+  }
 }
 
 // Moves on to a day with no events, so that the journal shows what has expired by then.
@@ -136,6 +161,10 @@ fn Ledger.withdraw(edit self, notice: Withdrawal) {
 
   @accounts.advance(notice.date)
   @accounts.withdraw(notice)
+  prove every scope: Scope {
+    scope.without([notice]).without((old @register).papers.notices)
+      == scope.without(@register.papers.notices)
+  }
 }
 
 fn Ledger.deliver(edit self, delivery: Delivery) {
@@ -155,25 +184,13 @@ fn Ledger.deliver(edit self, delivery: Delivery) {
   earnings = @register.admit(origin, delivery.date, delivery.kg, form.yield)
   @accounts.earn(delivery.id, form, earnings)
 
+  prove every scope: Scope {
+    scope.without(@register.papers.notices).credit_in(earnings.lots)
+      == scope.credit_in(earnings.lots)
+  }
+
   spec receipt = Receipt { delivery, yield: form.yield, lots: earnings.lots }
   @trade = proof_only(Trade { ..@trade, receipts: @trade.receipts + [receipt] })
-  prove every scheme: Text, period: Period {
-    if period.has(delivery.harvested) {
-      exact(credit_in(earnings.lots, scheme), form.yield) <= exact(
-        @register.used_kg(delivery.farm, scheme, period)
-          - (old @register).used_kg(delivery.farm, scheme, period),
-        whole_yield,
-      )
-    }
-  } by {
-    within_is_exact(
-      credit_in(earnings.lots, scheme),
-      form.yield,
-      @register.used_kg(delivery.farm, scheme, period)
-        - (old @register).used_kg(delivery.farm, scheme, period),
-      whole_yield,
-    )
-  }
 }
 
 fn Ledger.process(edit self, run: Run) {
@@ -202,6 +219,9 @@ fn Ledger.sell(edit self, sale: Sale) {
     @accounts.sell(sale.id, scheme, form, sale.kg)
     @last_run_or_sale = sale.date
   }
+
+  spec invoice = Invoice { sale, yield: form.yield }
+  @trade = proof_only(Trade { ..@trade, invoices: @trade.invoices + [invoice] })
 }
 
 fn Ledger.turnover_with(self, kg: Weight, form: Form) -> Kg {

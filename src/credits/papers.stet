@@ -1,6 +1,7 @@
 // The certificates and withdrawal notices, just as they were handed in. Claims judge the register
 // by these. They exist only in proofs, and cost nothing at run time.
 import time { Date }
+import ./events { Event }
 import ./farms { Certificate, Withdrawal }
 import ./weights { Kg }
 
@@ -13,6 +14,10 @@ pub spec fn Period.meets(self, certificate: Certificate) -> Bool {
 }
 
 pub spec data Papers { certificates: [Certificate], notices: [Withdrawal] }
+
+pub spec fn Papers.after(self, event: Event) -> Papers {
+  if event is :withdrawal(notice) { Papers { ..self, notices: @notices + [notice] } } else { self }
+}
 
 pub spec fn Papers.covers(self, farm: Text, scheme: Text, harvested: Date) -> Bool {
   any certificate in @certificates {

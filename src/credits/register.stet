@@ -5,7 +5,7 @@ import ./papers { Papers, Period, is_withdrawn }
 import ./problem { Problem }
 import ./schemes { Scheme }
 import ./stock { Label, Lot, Origin, all_last, credit_in }
-import ./weights { Amount, Kg, Weight, Yield, is_within, whole_yield }
+import ./weights { Amount, Kg, Weight, Yield, exact, is_within, whole_yield, within_is_exact }
 
 pub type Register {
   pub readonly schemes: Map<Text, Scheme> = Map(),
@@ -36,6 +36,16 @@ pub spec fn Register.used_kg(self, farm: Text, scheme: Text, period: Period) -> 
   claim result <= @papers.approved_kg(farm, scheme, period)
 
   used_of(@standings.get((farm, scheme)), period)
+}
+
+pub spec fn Register.used_since(
+  self,
+  earlier: Register,
+  farm: Text,
+  scheme: Text,
+  period: Period,
+) -> Kg {
+  @used_kg(farm, scheme, period) - earlier.used_kg(farm, scheme, period)
 }
 
 spec fn used_of(standing: Standing?, period: Period) -> Kg {
@@ -115,18 +125,21 @@ pub fn Register.admit(
   // What a scheme gets comes out of that farm's volume under it, and no volume ever comes back.
   claim @papers == old @papers
   claim every farm: Text, name: Text, period: Period {
-    @used_kg(farm, name, period) >= (old self).used_kg(farm, name, period)
+    @used_since(old self, farm, name, period) >= 0
   }
 
   claim every name: Text, period: Period {
     if period.has(origin.harvested) {
-      is_within(
-        credit_in(result.lots, name),
-        yield,
-        @used_kg(origin.farm, name, period) - (old self).used_kg(origin.farm, name, period),
-        whole_yield,
-      )
+      exact(credit_in(result.lots, name), yield)
+        <= exact(@used_since(old self, origin.farm, name, period), whole_yield)
     }
+  } by {
+    within_is_exact(
+      credit_in(result.lots, name),
+      yield,
+      @used_since(old self, origin.farm, name, period),
+      whole_yield,
+    )
   }
 
   var shares = List<Share>(), unearned = List<Unearned>()

@@ -1,7 +1,9 @@
 // What a processor has bought and sold, in the terms that the ledger's claims use. It exists only
 // in proofs, and costs nothing at run time.
-import ./events { Delivery }
+import ./events { Delivery, Event, Sale }
+import ./forms { YieldTable }
 import ./papers { Papers, Period }
+import ./scopes { Scope }
 import ./stock { Lot, credit_in }
 import ./weights { Yield, exact }
 
@@ -19,9 +21,57 @@ pub spec fn Receipt.is_backed_by(self, papers: Papers) -> Bool {
   }
 }
 
-pub spec data Trade { receipts: [Receipt] }
+// A sale, and its form's yield.
+pub spec data Invoice { sale: Sale, yield: Yield }
 
-// What a farm's harvests in `period` have earned under a scheme, as exact whole shrimp.
+// Its totals are all in exact whole shrimp.
+pub spec data Trade { receipts: [Receipt], invoices: [Invoice] }
+
+// Whether this is `earlier` with just that event added, at the table's yield for its form.
+pub spec fn Trade.follows(self, earlier: Trade, event: Event, yields: YieldTable) -> Bool {
+  match event {
+    :delivery(delivery) => @receipts.last() is some(last)
+      and self == Trade {
+        ..earlier,
+        receipts: earlier.receipts
+          + [Receipt { delivery, yield: yields.yield_of(delivery.form), lots: last.lots }],
+      }
+    :sale(sale) => self == Trade {
+      ..earlier,
+      invoices: earlier.invoices + [Invoice { sale, yield: yields.yield_of(sale.form) }],
+    }
+    :withdrawal(_) | :run(_) => self == earlier
+  }
+}
+
+pub spec fn Trade.sold_under(self, schemes: [Text]) -> Int {
+  @invoices.sum(invoice => {
+    if invoice.sale.scheme is some(scheme) and schemes.has(scheme) {
+      exact(invoice.sale.kg, invoice.yield)
+    } else {
+      0
+    }
+  })
+}
+
+// The deliveries that are still certified under any of `schemes`, each counted once.
+pub spec fn Trade.bought_under(self, schemes: [Text], papers: Papers) -> Int {
+  @receipts.sum(receipt => receipt.bought_under(schemes, papers))
+}
+
+pub spec fn Receipt.bought_under(self, schemes: [Text], papers: Papers) -> Int {
+  is_certified = any scheme in schemes {
+    papers.certifies(@delivery.farm, scheme, @delivery.harvested)
+  }
+
+  if is_certified { exact(@delivery.kg, @yield) } else { 0 }
+}
+
+pub spec fn Trade.earned_in(self, scope: Scope) -> Int {
+  @receipts.sum(receipt => exact(scope.credit_in(receipt.lots), receipt.yield))
+}
+
+// What a farm's harvests in `period` have earned under a scheme.
 pub spec fn Trade.earned_from(self, farm: Text, scheme: Text, period: Period) -> Int {
   @receipts.sum(receipt => {
     if receipt.delivery.farm == farm and period.has(receipt.delivery.harvested) {

@@ -30,3 +30,14 @@ proof fn nothing_is_left_to_recall(accounts: Accounts, notice: Withdrawal, scope
     spent_of(uses, key.0, key.1, scope) == spent_of(uses, key.0, key.1, scope.without([notice]))
   }
 }
+
+proof fn exact_adds_up_in_scopes(some_lots: [Lot], others: [Lot], all: [Lot]) {
+  require every scope: Scope {
+    scope.credit_in(all) == scope.credit_in(some_lots) + scope.credit_in(others)
+  }
+
+  claim every scope: Scope, yield: Yield {
+    exact(scope.credit_in(all), yield)
+      == exact(scope.credit_in(some_lots), yield) + exact(scope.credit_in(others), yield)
+  }
+}

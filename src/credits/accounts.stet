@@ -9,9 +9,9 @@ import ./forms { Form, YieldTable }
 import ./journal { Cause, Entry, Movement }
 import ./register { Earnings }
 import ./scopes { Scope }
-import ./stock { Lot, Origin, Stock, all_last, credit_in }
+import ./stock { Lot, Origin, Stock, all_last, credit_in, made_of_all, made_of_first }
 import ./weights {
-  Amount, Kg, Weight, Yield, as_whole, exact, within_is_exact, is_within, needed_for,
+  Amount, Kg, Weight, Yield, as_whole, exact, within_is_exact, is_within, made_of, needed_for,
   share_of_output, whole_yield, worth,
 }
 
@@ -205,6 +205,18 @@ pub fn Accounts.process(edit self, run: Run, from: Form, to: Form) {
     if yields.lists(from) and yields.lists(to) { @conserves(old self, yields) }
   }
 
+  // At the table's yield, the run's scheme gets all that its input makes. Leaving some for a later
+  // run loses at most a gram.
+  spec input = (old self).lots_of(from.name)
+  spec had = (old self).held(to.name, run.scheme)
+  claim if run.output_kg is none and run.scheme is not none {
+    @held(to.name, run.scheme)
+        == had + made_of_first(run.input_kg, input, run.scheme, from.yield, to.yield)
+      and @held(to.name, run.scheme)
+          + made_of_all(@lots_of(from.name), run.scheme, from.yield, to.yield)
+        >= had + made_of_all(input, run.scheme, from.yield, to.yield) - 0.001
+  }
+
   parts = @draw(from.name, run.scheme, run.input_kg)
   products = convert(parts, run, from, to)
   prove every scope: Scope {
@@ -230,6 +242,10 @@ fn convert(parts: [Lot], run: Run, from: Form, to: Form) -> List<Lot> {
     is_within(scope.credit_in(result), to.yield, scope.credit_in(parts), from.yield)
   }
 
+  claim if run.output_kg is none and parts.all(part => part.serves(run.scheme)) {
+    credit_in(result, run.scheme) == made_of_all(parts, none, from.yield, to.yield)
+  }
+
   claim every date: Date {
     if all_last(parts, date) { all_last(result, date) }
   }
@@ -244,6 +260,10 @@ fn convert(parts: [Lot], run: Run, from: Form, to: Form) -> List<Lot> {
       is_within(scope.credit_in(products), to.yield, scope.credit_in(parts[..at]), from.yield)
     }
 
+    invariant if run.output_kg is none and parts.all(part => part.serves(run.scheme)) {
+      credit_in(products, run.scheme) == made_of_all(parts[..at], none, from.yield, to.yield)
+    }
+
     products.push(Lot { ..part, kg: output_of(part.kg, run, from, to) })
   }
 
@@ -253,6 +273,7 @@ fn convert(parts: [Lot], run: Run, from: Form, to: Form) -> List<Lot> {
 // The credit that `kg` of a run's input becomes: by the table, or by the scale if that says less.
 fn output_of(kg: Amount, run: Run, from: Form, to: Form) -> Amount {
   claim is_within(result, to.yield, kg, from.yield)
+  claim if run.output_kg is none { result == made_of(kg, from.yield, to.yield) }
 
   by_table = worth(kg, from.yield, to.yield)
   some(output_kg) = run.output_kg else return by_table

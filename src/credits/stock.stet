@@ -1,9 +1,11 @@
 // The credit that's held in one product form. A kilogram is stored once, with a label for each
 // scheme that it's certified under, so using it under one scheme takes it from them all.
+part proofs/stock
+
 import time { Date }
 import ./farms { Withdrawal }
 import ./scopes { Scope }
-import ./weights { Amount, Kg }
+import ./weights { Amount, Kg, Yield, made_of }
 
 // The delivery that credit came from. `number` counts deliveries, so a lower one is older.
 pub data Origin { number: Size, delivery: Text, farm: Text, harvested: Date }
@@ -27,6 +29,28 @@ fn Lot.rank(self) -> (Size, Size) { (@labels.size, @origin.number) }
 // The weight of the lots that are credit under `scheme`, or of them all if there's none.
 pub spec fn credit_in(lots: [Lot], scheme: Text?) -> Kg {
   lots.sum(lot => if lot.serves(scheme) { lot.kg } else { 0 })
+}
+
+// What all the credit under `scheme` would make of another form, with each lot rounded down.
+pub spec fn made_of_all(lots: [Lot], scheme: Text?, from: Yield, to: Yield) -> Kg {
+  claim result >= 0
+
+  lots.sum(lot => if lot.serves(scheme) { made_of(lot.kg, from, to) } else { 0 })
+}
+
+// What a run makes of the first `input` of that credit.
+pub spec fn made_of_first(input: Kg, lots: [Lot], scheme: Text?, from: Yield, to: Yield) -> Kg {
+  claim if input >= credit_in(lots, scheme) { result == made_of_all(lots, scheme, from, to) }
+
+  last = lots.last() else return 0
+  earlier = lots[..lots.size - 1]
+  kg = if last.serves(scheme) {
+    min(last.kg, max(input - credit_in(earlier, scheme), 0))
+  } else {
+    0
+  }
+
+  made_of_first(input, earlier, scheme, from, to) + made_of(kg, from, to)
 }
 
 // Whether none of these lots has a label that expires before `date`.
@@ -79,6 +103,10 @@ pub fn Stock.credit(self, scheme: Str) -> Amount {
 }
 
 pub fn Stock.add_all(edit self, lots: [Lot]) {
+  claim every scheme: Text {
+    credit_in(@lots, scheme) == credit_in(old @lots, scheme) + credit_in(lots, scheme)
+  }
+
   claim every scope: Scope {
     scope.credit_in(@lots) == scope.credit_in(old @lots) + scope.credit_in(lots)
   }
@@ -92,6 +120,10 @@ pub fn Stock.add_all(edit self, lots: [Lot]) {
   }
 
   for at, lot in lots {
+    invariant every scheme: Text {
+      credit_in(@lots, scheme) == credit_in(old @lots, scheme) + credit_in(lots[..at], scheme)
+    }
+
     invariant every scheme: Text? {
       credit_in(@lots, scheme) <= credit_in(old @lots, scheme) + credit_in(lots[..at], scheme)
     }
@@ -147,14 +179,45 @@ pub fn Stock.draw(edit self, scheme: Text?, wanted: Amount) -> List<Lot> {
     if all_last(old @lots, date) { all_last(@lots, date) and all_last(result, date) }
   }
 
+  // It's drawn from the front, and at most one lot is split, which can lose a gram of what it
+  // makes.
+  claim every from: Yield, to: Yield {
+    made_of_all(result, none, from, to) == made_of_first(wanted, old @lots, scheme, from, to)
+  }
+
+  claim every from: Yield, to: Yield {
+    made_of_all(result, none, from, to) + made_of_all(@lots, scheme, from, to)
+      >= made_of_all(old @lots, scheme, from, to) - 0.001
+  }
+
   var parts = List<Lot>(), missing = wanted, has_emptied = false
   for at in 0..@lots.size {
     invariant credit_in(parts, none) == wanted - missing
     invariant credit_in(parts, none) == min(wanted, credit_in((old @lots)[..at], scheme))
+    invariant every from: Yield, to: Yield {
+      made_of_all(parts, none, from, to)
+        == made_of_first(wanted, (old @lots)[..at], scheme, from, to)
+    }
 
-    if missing == 0 { break }
+    invariant every from: Yield, to: Yield {
+      made_of_all(parts, none, from, to) + made_of_all(@lots, scheme, from, to)
+        >= made_of_all(old @lots, scheme, from, to) - if missing == 0 { 0.001 } else { 0 }
+    }
+
+    if missing == 0 {
+      prove every from: Yield, to: Yield {
+        made_of_first(wanted, old @lots, scheme, from, to)
+          == made_of_first(wanted, (old @lots)[..at], scheme, from, to)
+      } by {
+        later_lots_are_not_reached(wanted, old @lots, at, scheme, from, to)
+      }
+
+      break
+    }
+
     if not @lots[at].serves(scheme) { continue }
     kg = min(missing, @lots[at].kg)
+    proof splitting_a_lot(@lots[at].kg, kg)
     parts.push(Lot { ..@lots[at], kg })
     @lots[at].kg -= kg
     missing -= kg

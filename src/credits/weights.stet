@@ -66,11 +66,17 @@ pub spec fn as_whole(kg: Kg, yield: Yield) -> Kg {
   Kg.units((kg.units * whole_yield.units).ceil_div(yield.units))
 }
 
+// What `kg` of one form makes of another, rounded down to the gram.
+pub spec fn made_of(kg: Kg, from: Yield, to: Yield) -> Kg {
+  Kg.units(kg.units * to.units / from.units)
+}
+
 // The credit that `kg` of one form is worth in another.
 pub fn worth(kg: Amount, from: Yield, to: Yield) -> Amount {
   // It's never more than the exact answer, and less than a gram is lost.
   claim is_within(result, to, kg, from)
   claim (result.units + 1) * from.units > kg.units * to.units
+  claim result == made_of(kg, from, to)
 
   Kg.units(Int(i128(kg.units) * to.units / from.units))
 }

@@ -17,6 +17,13 @@ pub type YieldTable {
 }
   claim every name, form in @forms { form.name == name }
 
+  // No form weighs more than one that it can be made from, however many steps that takes.
+  claim every _, form in @forms {
+    every name in form.made_from {
+      @forms.get(name) is some(source) and source.yield >= form.yield
+    }
+  }
+
 pub fn YieldTable.new() -> YieldTable {
   harvested = Form { name: whole, yield: whole_yield, made_from: [] }
   YieldTable { forms: Map.of([harvested], form => (Text(form.name), form)) }
@@ -31,6 +38,10 @@ pub fn YieldTable.add(edit self, form: Form) {
 
   var sources = Set<Text>()
   for name in form.made_from {
+    invariant every known in sources {
+      @forms.get(known) is some(earlier) and earlier.yield >= form.yield
+    }
+
     source = @form(name)
     if form.yield > source.yield { fail Problem.heavier_than_source(form.name, name) }
     sources.add(name)
@@ -53,6 +64,11 @@ pub spec fn YieldTable.lists(self, form: Form) -> Bool { @forms.get(form.name) =
 
 // The forms that `form` can be made from, beginning with the one that's closest to it in yield.
 pub fn YieldTable.sources_of(self, form: Form) -> List<Form> {
+  claim is_permutation(result, @forms.values().filter(source => form.made_from.has(source.name)))
+  claim every source in result { @lists(source) and form.made_from.has(source.name) }
+  claim every name, source in @forms { result.has(source) or not form.made_from.has(name) }
+  claim every at, source in result { result[..at].all(earlier => earlier.name != source.name) }
+
   var sources = @forms.values().filter(source => form.made_from.has(source.name))
   sources.sort_by(source => source.yield)
   sources

@@ -2,8 +2,8 @@
 import time { Date }
 import ./forms { Form }
 import ./ledger { Ledger }
-import ./stock { Stock }
-import ./weights { Amount, Kg, Weight, needed_for, whole_yield, worth }
+import ./stock { Stock, credit_in, made_of_all, made_of_first }
+import ./weights { Amount, Kg, Weight, made_of, needed_for, whole_yield, worth }
 
 pub data Order { date: Date, scheme: Text, form: Text, kg: Weight }
 
@@ -11,6 +11,15 @@ pub type Verdict = ready | after_processing | short
 
 // A run that turns credit into the order's form. It has to name the order's scheme.
 pub data PlannedRun { from: Text, input_kg: Amount, output_kg: Amount }
+
+// Whether the ledger would accept this run, has the credit for it, and would get its output.
+pub spec fn PlannedRun.can_be_made(self, ledger: Ledger, order: Order, to: Form) -> Bool {
+  lots = ledger.accounts.stock_on(@from, order.date).lots
+  to.made_from.has(@from)
+    and @input_kg <= ledger.accounts.held_on(@from, order.scheme, order.date)
+    and @output_kg
+      == made_of_first(@input_kg, lots, order.scheme, ledger.yields.yield_of(@from), to.yield)
+}
 
 pub data Purchase { form: Text, kg: Amount }
 
@@ -36,6 +45,27 @@ pub fn check_order(ledger: Ledger, order: Order) -> Answer {
         and order.kg <= ledger.accounts.held_on(order.form, order.scheme, order.date))
   }
 
+  // Nothing is missing that the credit in hand could make.
+  claim if succeeds and ledger.yields.forms.get(order.form) is some(form) {
+    result.missing_kg == max(order.kg - ledger.if_processed(order.scheme, form, order.date), 0)
+  }
+
+  claim if succeeds {
+    result.held_kg == ledger.accounts.held_on(order.form, order.scheme, order.date)
+      and result.owed_kg == ledger.accounts.owed(order.scheme)
+      and (result.verdict == :short) == (result.missing_kg > 0 or result.owed_kg > 0)
+  }
+
+  // The runs make the rest, each from a different form, and from credit that lasts until the date.
+  claim if succeeds and ledger.yields.forms.get(order.form) is some(form) {
+    min(order.kg, result.held_kg) + result.runs.sum(run => run.output_kg) + result.missing_kg
+        == order.kg
+      and (every run in result.runs { run.can_be_made(ledger, order, form) })
+      and every at, run in result.runs {
+        result.runs[..at].all(earlier => earlier.from != run.from)
+      }
+  }
+
   ledger.require_current(order.date)
   owed_kg = ledger.owed(order.scheme)
   form = ledger.yields.form(order.form)
@@ -43,7 +73,20 @@ pub fn check_order(ledger: Ledger, order: Order) -> Answer {
   held_kg = ledger.accounts.stock_on(order.form, order.date).credit(order.scheme)
 
   var runs = List<PlannedRun>(), missing_kg = order.kg - min(order.kg, held_kg)
-  for source in sources {
+  for at, source in sources {
+    invariant missing_kg == max(
+      order.kg
+        - held_kg
+        - sources[..at].sum(done => ledger.makes(order.scheme, done, form, order.date)),
+      0,
+    )
+    invariant min(order.kg, held_kg) + runs.sum(run => run.output_kg) + missing_kg == order.kg
+    invariant every run in runs {
+      run.can_be_made(ledger, order, form) and sources[..at].any(done => done.name == run.from)
+    }
+
+    invariant every i, run in runs { runs[..i].all(earlier => earlier.from != run.from) }
+
     if missing_kg == 0 { break }
     stock = ledger.accounts.stock_on(source.name, order.date)
     run = plan_run(stock, order.scheme, source, form, missing_kg)
@@ -69,8 +112,20 @@ pub fn check_order(ledger: Ledger, order: Order) -> Answer {
 // The smallest run that makes `wanted`, or else as much as it can. It rounds lot by lot, as a real
 // run does.
 fn plan_run(stock: Stock, scheme: Text?, from: Form, to: Form, wanted: Amount) -> PlannedRun {
+  proved require to.yield <= from.yield
+  claim result.from == from.name
+  claim result.output_kg <= result.input_kg <= credit_in(stock.lots, scheme)
+  claim result.output_kg == min(wanted, made_of_all(stock.lots, scheme, from.yield, to.yield))
+  claim result.output_kg == made_of_first(result.input_kg, stock.lots, scheme, from.yield, to.yield)
+  claim result.output_kg == wanted or result.input_kg == credit_in(stock.lots, scheme)
+
   var input_kg: Kg = 0, output_kg: Kg = 0
-  for lot in stock.lots {
+  for at, lot in stock.lots {
+    invariant 0 <= output_kg <= input_kg <= credit_in(stock.lots[..at], scheme)
+    invariant output_kg == min(wanted, made_of_all(stock.lots[..at], scheme, from.yield, to.yield))
+    invariant output_kg == made_of_first(input_kg, stock.lots[..at], scheme, from.yield, to.yield)
+    invariant output_kg == wanted or input_kg == credit_in(stock.lots[..at], scheme)
+
     if not lot.serves(scheme) { continue }
     kg = min(lot.kg, needed_for(wanted - output_kg, to.yield, from.yield))
     input_kg += kg

@@ -11,8 +11,8 @@ import ./register { Earnings }
 import ./scopes { Scope }
 import ./stock { Lot, Origin, Stock, all_last, credit_in, made_of_all, made_of_first }
 import ./weights {
-  Amount, Kg, Weight, Yield, as_whole, exact, within_is_exact, is_within, made_of, needed_for,
-  share_of_output, whole_yield, worth,
+  Amount, Kg, Weight, Yield, as_whole, exact, within_is_exact, is_within, repayment, made_of,
+  needed_for, share_of_output, whole_yield, worth,
 }
 
 // Credit that has been sold or has repaid a debt. It's kept in case its certificate is withdrawn.
@@ -409,6 +409,11 @@ fn Accounts.repay(edit self, cause: Cause, scheme: Str, form: Form) {
   claim every yields: YieldTable {
     if yields.lists(form) { @conserves(old self, yields) }
   }
+
+  // It takes no more than the debt needs, and if there's that much, the debt is gone.
+  spec due = repayment((old self).owed(scheme), form.yield)
+  claim @held(form.name, scheme) == max((old self).held(form.name, scheme) - due, 0)
+  claim @owed(scheme) == 0 or (old self).held(form.name, scheme) < due
 
   claim @owed(scheme) == 0 or @held(form.name, scheme) == 0
   claim every other: Text { @owed(other) <= (old self).owed(other) }

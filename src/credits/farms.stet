@@ -4,7 +4,7 @@ import time { Date }
 import ./forms { Name }
 import ./papers { Period }
 import ./problem { Problem }
-import ./weights { Amount, Kg, Weight, Yield, is_within, needed_for, whole_yield, worth }
+import ./weights { Amount, Kg, Weight, Yield, as_whole, is_within, needed_for, whole_yield, worth }
 
 // Approves up to `approved_kg` of whole shrimp, harvested from `first_day` through `last_day`.
 pub data Certificate {
@@ -98,6 +98,15 @@ pub spec fn Standing.used_kg(self, period: Period) -> Kg {
   @quotas.sum(quota => if period.meets(quota.certificate) { quota.used_kg } else { 0 })
 }
 
+// Whether each certificate that covers a harvest has this much whole shrimp left of its volume.
+pub spec fn Standing.has_room(self, harvested: Date, kg: Kg) -> Bool {
+  every quota in @quotas {
+    if quota.certificate.first_day <= harvested <= quota.certificate.last_day {
+      quota.used_kg + kg <= quota.certificate.approved_kg
+    }
+  }
+}
+
 // Whether it has the same certificates and withdrawals as `earlier`, and no volume has come back.
 pub spec fn Standing.follows(self, earlier: Standing) -> Bool {
   (every day: Date {
@@ -145,6 +154,9 @@ pub fn Standing.admit(edit self, harvested: Date, kg: Weight, yield: Yield) -> E
   claim (result.shortcoming is not none) or result.kg == kg
 
   claim if result.kg > 0 { (old self).certifies(harvested) }
+  claim if (old self).certifies(harvested) and (old self).has_room(harvested, as_whole(kg, yield)) {
+    result.kg == kg
+  }
 
   // Whatever it earns comes out of the volume of a certificate that covers the harvest.
   claim @follows(old self)

@@ -1,9 +1,12 @@
 // Whether an order can carry a claim, and if it can't yet, what to process and how much to buy.
 import time { Date }
-import ./forms { Form }
+import ./forms { Form, YieldTable }
 import ./ledger { Ledger }
 import ./stock { Stock, credit_in, made_of_all, made_of_first }
-import ./weights { Amount, Kg, Weight, made_of, needed_for, whole_yield, worth }
+import ./weights {
+  Amount, Kg, Weight, Yield, exact, made_of, needed_for, repayment, whole_yield, within_is_exact,
+  worth,
+}
 
 pub data Order { date: Date, scheme: Text, form: Text, kg: Weight }
 
@@ -23,6 +26,12 @@ pub spec fn PlannedRun.can_be_made(self, ledger: Ledger, order: Order, to: Form)
 
 pub data Purchase { form: Text, kg: Amount }
 
+// Whether `kg` of a form repays a debt, and leaves enough to make `wanted` of the ordered form.
+pub spec fn is_enough(kg: Kg, bought: Yield, owed: Kg, wanted: Kg, ordered: Yield) -> Bool {
+  left = kg - repayment(owed, bought)
+  left >= 0 and made_of(left, bought, ordered) >= wanted
+}
+
 // The runs and purchases assume the table's yields, and that they happen on the order's date.
 pub data Answer {
   verdict: Verdict,
@@ -34,6 +43,41 @@ pub data Answer {
   // It isn't ready, and a run or a labeled sale is already recorded on its date. A fold would put
   // new deliveries and runs in among those, so following the answer may not be enough.
   needs_recheck: Bool,
+}
+
+// With nothing rounded, the least that's enough covers both, and is less than two grams over.
+pub proof fn the_least_is_close(
+  kg: Kg,
+  bought: Yield,
+  owed: Amount,
+  wanted: Amount,
+  ordered: Yield,
+) {
+  require is_enough(kg, bought, owed, wanted, ordered),
+    not is_enough(kg - 0.001, bought, owed, wanted, ordered)
+  claim exact(kg - 0.002, bought)
+    < exact(owed, whole_yield) + exact(wanted, ordered)
+    <= exact(kg, bought)
+
+  spec due = repayment(owed, bought)
+  within_is_exact(owed, whole_yield, due, bought)
+  within_is_exact(owed, whole_yield, due - 0.001, bought)
+  within_is_exact(wanted, ordered, kg - due, bought)
+  within_is_exact(wanted, ordered, kg - due - 0.001, bought)
+}
+
+pub spec fn Purchase.is_least(
+  self,
+  missing: Kg,
+  owed: Kg,
+  runs: [PlannedRun],
+  yields: YieldTable,
+  ordered: Yield,
+) -> Bool {
+  bought = yields.yield_of(@form)
+  wanted = missing + if runs.any(run => run.from == @form) { 0.001 } else { 0 }
+  is_enough(@kg, bought, owed, wanted, ordered)
+    and not is_enough(@kg - 0.001, bought, owed, wanted, ordered)
 }
 
 // The order can't be dated before the last event, or it could count credit that's been sold since.
@@ -64,6 +108,27 @@ pub fn check_order(ledger: Ledger, order: Order) -> Answer {
       and every at, run in result.runs {
         result.runs[..at].all(earlier => earlier.from != run.from)
       }
+  }
+
+  // If it's short, there's an amount to buy for the order's form and for each of its sources.
+  claim if succeeds and ledger.yields.forms.get(order.form) is some(form) {
+    every name: Text {
+      result.purchases.any(choice => choice.form == name)
+        == (result.verdict == :short and (name == order.form or form.made_from.has(name)))
+    }
+  }
+
+  // Each is enough, with a gram to spare if that form has a run too, and a gram less isn't.
+  claim if succeeds {
+    every choice in result.purchases {
+      choice.is_least(
+        result.missing_kg,
+        result.owed_kg,
+        result.runs,
+        ledger.yields,
+        ledger.yields.yield_of(order.form),
+      )
+    }
   }
 
   ledger.require_current(order.date)
@@ -100,9 +165,17 @@ pub fn check_order(ledger: Ledger, order: Order) -> Answer {
   if missing_kg == 0 and owed_kg == 0 {
     verdict = if order.kg <= held_kg { :ready } else { :after_processing }
   } else {
-    purchases = (sources.reversed() + [form]).map(bought => {
-      purchase(bought, form, missing_kg + spare_for(bought, runs), owed_kg)
-    })
+    choices = sources.reversed() + [form]
+    prove every name in form.made_from { choices.has(ledger.yields.forms[name]) }
+    for at, bought in choices {
+      invariant purchases.size == at
+        and every i, choice in purchases { choice.form == choices[i].name }
+      invariant every choice in purchases {
+        choice.is_least(missing_kg, owed_kg, runs, ledger.yields, form.yield)
+      }
+
+      purchases.push(purchase(bought, form, missing_kg + spare_for(bought, runs), owed_kg))
+    }
   }
 
   needs_recheck = verdict != :ready and ledger.last_run_or_sale == order.date
@@ -143,6 +216,10 @@ fn spare_for(bought: Form, runs: [PlannedRun]) -> Amount {
 
 // A delivery repays the debt first, so the two parts are rounded separately.
 fn purchase(bought: Form, ordered: Form, wanted_kg: Amount, owed_kg: Amount) -> Purchase {
+  claim result.form == bought.name
+  claim is_enough(result.kg, bought.yield, owed_kg, wanted_kg, ordered.yield)
+  claim not is_enough(result.kg - 0.001, bought.yield, owed_kg, wanted_kg, ordered.yield)
+
   for_debt = needed_for(owed_kg, whole_yield, bought.yield)
   Purchase { form: bought.name, kg: for_debt + needed_for(wanted_kg, ordered.yield, bought.yield) }
 }

@@ -5,7 +5,9 @@ import ./papers { Papers, Period, is_withdrawn }
 import ./problem { Problem }
 import ./schemes { Scheme }
 import ./stock { Label, Lot, Origin, all_last, credit_in }
-import ./weights { Amount, Kg, Weight, Yield, exact, is_within, whole_yield, within_is_exact }
+import ./weights {
+  Amount, Kg, Weight, Yield, as_whole, exact, is_within, whole_yield, within_is_exact,
+}
 
 pub type Register {
   pub readonly schemes: Map<Text, Scheme> = Map(),
@@ -50,6 +52,14 @@ pub spec fn Register.used_since(
 
 spec fn used_of(standing: Standing?, period: Period) -> Kg {
   if standing is some(own) { own.used_kg(period) } else { 0 }
+}
+
+// Whether a farm is certified for a harvest, with this much whole shrimp left of its volume.
+pub spec fn Register.has_room(self, origin: Origin, scheme: Text, kg: Kg) -> Bool {
+  @schemes.has(scheme)
+    and @papers.certifies(origin.farm, scheme, origin.harvested)
+    and @standings.get((origin.farm, scheme)) is some(standing)
+    and standing.has_room(origin.harvested, kg)
 }
 
 pub fn Register.add_scheme(edit self, scheme: Scheme) {
@@ -122,6 +132,11 @@ pub fn Register.admit(
     }
   }
 
+  // If it was, and has the volume left, all of it earns.
+  claim every name: Text {
+    if (old self).has_room(origin, name, as_whole(kg, yield)) { credit_in(result.lots, name) == kg }
+  }
+
   // What a scheme gets comes out of that farm's volume under it, and no volume ever comes back.
   claim @papers == old @papers
   claim every farm: Text, name: Text, period: Period {
@@ -174,6 +189,14 @@ pub fn Register.admit(
       }
     }
 
+    invariant every other, _ in @schemes {
+      if _rest.has(other) {
+        identical(@standings.get((origin.farm, other)), (old @standings).get((origin.farm, other)))
+      } else if (old self).has_room(origin, other, as_whole(kg, yield)) {
+        shares.any(share => share.label.scheme == other and share.kg == kg)
+      }
+    }
+
     edit standing = @standings.get((origin.farm, name)) else continue
     eligible = standing.admit(origin.harvested, kg, yield)
     label = Label { scheme: name, last_day: scheme.lifetime.last_day(delivered) }
@@ -204,6 +227,7 @@ spec fn fits_a_share(kg: Kg, shares: [Share], scheme: Text?) -> Bool {
 fn layer(origin: Origin, shares: [Share]) -> List<Lot> {
   // No scheme gets more than its share, and together they get no more than the largest.
   claim every scheme: Text? { fits_a_share(credit_in(result, scheme), shares, scheme) }
+  claim every share in shares { credit_in(result, share.label.scheme) >= share.kg }
   claim every lot in result {
     lot.origin == origin and every label in lot.labels {
       any share in shares { share.label == label and share.kg > 0 }
@@ -217,6 +241,7 @@ fn layer(origin: Origin, shares: [Share]) -> List<Lot> {
   var lots = List<Lot>(), bottom: Kg = 0
   loop {
     invariant bottom >= 0 and every scheme: Text? { credit_in(lots, scheme) <= bottom }
+    invariant every share in shares { credit_in(lots, share.label.scheme) >= min(share.kg, bottom) }
 
     above = shares.filter(share => share.kg > bottom)
     lowest = above.min_by(share => share.kg) else return lots

@@ -66,6 +66,11 @@ pub spec fn as_whole(kg: Kg, yield: Yield) -> Kg {
   Kg.units((kg.units * whole_yield.units).ceil_div(yield.units))
 }
 
+// The least of a form that repays a debt of whole shrimp.
+pub spec fn repayment(owed: Kg, yield: Yield) -> Kg {
+  Kg.units((owed.units * yield.units).ceil_div(whole_yield.units))
+}
+
 // What `kg` of one form makes of another, rounded down to the gram.
 pub spec fn made_of(kg: Kg, from: Yield, to: Yield) -> Kg {
   Kg.units(kg.units * to.units / from.units)
@@ -87,6 +92,7 @@ pub fn needed_for(kg: Amount, of: Yield, from: Yield) -> Amount {
   claim is_within(kg, of, result, from)
   claim (result.units - 1) * of.units < kg.units * from.units
   claim if from == whole_yield { result == as_whole(kg, of) }
+  claim if of == whole_yield { result == repayment(kg, from) }
 
   Kg.units(Int((i128(kg.units) * from.units + of.units - 1) / of.units))
 }

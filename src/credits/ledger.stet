@@ -28,7 +28,7 @@ pub type Ledger {
   pub readonly last_run_or_sale: Date? = none,
   delivery_ids: Set<Text> = Set(),
   turnover_kg: Kg = 0,  // All that's been delivered or sold, as whole shrimp.
-  pub readonly trade: ProofOnly<Trade> = proof_only(Trade { receipts: [], invoices: [] }),
+  pub readonly trade: ProofOnly<Trade> = proof_only(Trade { receipts: [], runs: [], invoices: [] }),
 }
   // Every labeled sale is answered by credit that was spent and still stands, or else by a debt.
   claim every schemes: List<Text> { @trade.sold_under(schemes) <= @accounts.backing(schemes) }
@@ -48,6 +48,12 @@ pub type Ledger {
   claim every farm: Text, scheme: Text, period: Period {
     @trade.earned_from(farm, scheme, period)
       <= exact(@register.used_kg(farm, scheme, period), whole_yield)
+  }
+
+  // That one date is enough to tell whether today, or any later day, has a run or a labeled sale.
+  claim (@last_run_or_sale else @accounts.today) <= @accounts.today
+  claim every date: Date {
+    date < @accounts.today or @trade.has_run_or_labeled_sale(date) == (@last_run_or_sale == date)
   }
 
 // Under any set of schemes, what's been sold and what may still be sold were bought, or are owed. A
@@ -214,6 +220,7 @@ fn Ledger.process(edit self, run: Run) {
   @accounts.advance(run.date)
   @accounts.process(run, from, to)
   @last_run_or_sale = run.date
+  @trade = proof_only(Trade { ..@trade, runs: @trade.runs + [run] })
 }
 
 fn Ledger.sell(edit self, sale: Sale) {

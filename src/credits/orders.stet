@@ -131,6 +131,11 @@ pub fn check_order(ledger: Ledger, order: Order) -> Answer {
     }
   }
 
+  claim if succeeds {
+    result.needs_recheck
+      == (result.verdict != :ready and ledger.trade.has_run_or_labeled_sale(order.date))
+  }
+
   ledger.require_current(order.date)
   owed_kg = ledger.owed(order.scheme)
   form = ledger.yields.form(order.form)

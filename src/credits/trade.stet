@@ -1,6 +1,7 @@
-// What a processor has bought and sold, in the terms that the ledger's claims use. It exists only
-// in proofs, and costs nothing at run time.
-import ./events { Delivery, Event, Sale }
+// What a processor has bought, processed and sold, in the terms that the ledger's claims use. It
+// exists only in proofs, and costs nothing at run time.
+import time { Date }
+import ./events { Delivery, Event, Run, Sale }
 import ./forms { YieldTable }
 import ./papers { Papers, Period }
 import ./scopes { Scope }
@@ -25,7 +26,7 @@ pub spec fn Receipt.is_backed_by(self, papers: Papers) -> Bool {
 pub spec data Invoice { sale: Sale, yield: Yield }
 
 // Its totals are all in exact whole shrimp.
-pub spec data Trade { receipts: [Receipt], invoices: [Invoice] }
+pub spec data Trade { receipts: [Receipt], runs: [Run], invoices: [Invoice] }
 
 // Whether this is `earlier` with just that event added, at the table's yield for its form.
 pub spec fn Trade.follows(self, earlier: Trade, event: Event, yields: YieldTable) -> Bool {
@@ -40,8 +41,14 @@ pub spec fn Trade.follows(self, earlier: Trade, event: Event, yields: YieldTable
       ..earlier,
       invoices: earlier.invoices + [Invoice { sale, yield: yields.yield_of(sale.form) }],
     }
-    :withdrawal(_) | :run(_) => self == earlier
+    :run(run) => self == Trade { ..earlier, runs: earlier.runs + [run] }
+    :withdrawal(_) => self == earlier
   }
+}
+
+pub spec fn Trade.has_run_or_labeled_sale(self, date: Date) -> Bool {
+  @runs.any(run => run.date == date)
+    or @invoices.any(invoice => invoice.sale.date == date and invoice.sale.scheme is not none)
 }
 
 pub spec fn Trade.sold_under(self, schemes: [Text]) -> Int {

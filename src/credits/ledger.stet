@@ -85,12 +85,21 @@ pub proof fn volumes_are_never_exceeded(ledger: Ledger, farm: Text, scheme: Text
 
 pub fn Ledger.new() -> Ledger { Ledger {} }
 
-pub fn Ledger.add_scheme(edit self, scheme: Scheme) { @register.add_scheme(scheme) }
+pub fn Ledger.add_scheme(edit self, scheme: Scheme) {
+  claim if fails { identical(self, old self) }
 
-pub fn Ledger.add_form(edit self, form: Form) { @yields.add(form) }
+  @register.add_scheme(scheme)
+}
+
+pub fn Ledger.add_form(edit self, form: Form) {
+  claim if fails { identical(self, old self) }
+
+  @yields.add(form)
+}
 
 // A certificate counts for the deliveries that are recorded after it.
 pub fn Ledger.add_certificate(edit self, certificate: Certificate) {
+  claim if fails { identical(self, old self) }
   claim if succeeds {
     @register.papers.certificates == (old @register).papers.certificates + [certificate]
   }
@@ -139,6 +148,8 @@ pub fn Ledger.record(edit self, event: Event) {
 
 // Moves on to a day with no events, so that the journal shows what has expired by then.
 pub fn Ledger.advance(edit self, date: Date) {
+  claim if fails { identical(self, old self) }
+
   @require_current(date)
   @accounts.advance(date)
 }

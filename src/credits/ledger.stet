@@ -115,6 +115,12 @@ pub fn Ledger.record(edit self, event: Event) {
   // The ledger's own claims are about just the events that it was given.
   claim if succeeds { @register.papers == (old @register).papers.after(event) }
   claim if succeeds { @trade.follows(old @trade, event, @yields) }
+  claim if succeeds {
+    every other: Event {
+      @times_recorded(other)
+        == (old self).times_recorded(other) + if other == event { 1 } else { 0 }
+    }
+  }
 
   // A delivery earns nothing under a scheme that has already withdrawn its harvest.
   claim if succeeds and event is :delivery(delivery) and @trade.receipts.last() is some(receipt) {
@@ -143,6 +149,15 @@ pub fn Ledger.record(edit self, event: Event) {
     invariant @accounts.conserves(unsettled, @yields)
 
     @accounts.settle(event.id(), scheme, @yields)
+  }
+}
+
+pub spec fn Ledger.times_recorded(self, event: Event) -> Int {
+  match event {
+    :withdrawal(notice) => @register.papers.notices.count_of(notice)
+    :delivery(delivery) => @trade.receipts.count(receipt => receipt.delivery == delivery)
+    :run(run) => @trade.runs.count_of(run)
+    :sale(sale) => @trade.invoices.count(invoice => invoice.sale == sale)
   }
 }
 

@@ -140,6 +140,8 @@ pub fn Accounts.advance(edit self, date: Date) {
     @held(form, scheme) == (old self).held_on(form, scheme, date)
   }
 
+  // These are the very lots that an answer or a balance for that date was worked out from.
+  claim every form: Text { @lots_of(form) == (old self).stock_on(form, date).lots }
   claim every yields: YieldTable { @conserves(old self, yields) }
 
   if date == @today { return }

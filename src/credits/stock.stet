@@ -235,6 +235,7 @@ pub fn Stock.lose(edit self, loss: Loss) -> List<Lot> {
   }
 
   claim every lot in @lots { not loss.touches(lot) }
+  claim if (old @lots).all(lot => not loss.touches(lot)) { @lots == old @lots }
   claim every scheme: Text { credit_in(@lots, scheme) == loss.spared(old @lots, scheme) }
   claim every date: Date {
     if all_last(old @lots, date) or loss == :expiry(date) { all_last(@lots, date) }

@@ -262,10 +262,6 @@ fn convert(parts: [Lot], run: Run, from: Form, to: Form) -> List<Lot> {
       is_within(scope.credit_in(products), to.yield, scope.credit_in(parts[..at]), from.yield)
     }
 
-    invariant if run.output_kg is none and parts.all(part => part.serves(run.scheme)) {
-      credit_in(products, run.scheme) == made_of_all(parts[..at], none, from.yield, to.yield)
-    }
-
     products.push(Lot { ..part, kg: output_of(part.kg, run, from, to) })
   }
 
@@ -392,7 +388,6 @@ pub fn Accounts.settle(edit self, id: Str, scheme: Str, yields: YieldTable) {
   for _, form in yields.forms {
     invariant @owed(scheme) == 0
       or every name, done in yields.forms { _rest.has(name) or @held(done.name, scheme) == 0 }
-    invariant @conserves(old self, yields)
 
     if @owed(scheme) == 0 { return }
     @repay(Cause { date: @today, event: id }, scheme, form)

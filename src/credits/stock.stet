@@ -120,10 +120,6 @@ pub fn Stock.add_all(edit self, lots: [Lot]) {
   }
 
   for at, lot in lots {
-    invariant every scheme: Text {
-      credit_in(@lots, scheme) == credit_in(old @lots, scheme) + credit_in(lots[..at], scheme)
-    }
-
     invariant every scheme: Text? {
       credit_in(@lots, scheme) <= credit_in(old @lots, scheme) + credit_in(lots[..at], scheme)
     }

@@ -47,10 +47,7 @@ proof fn divides_factorial(divisor: Int, n: Int) {
   require 0 < divisor <= n
   claim factorial(n) / divisor * divisor == factorial(n)
 
-  if divisor < n {
-    divides_factorial(divisor, n - 1)
-    prove factorial(n) == n * (factorial(n - 1) / divisor) * divisor
-  }
+  if divisor < n { divides_factorial(divisor, n - 1) }
 }
 
 pub proof fn within_is_exact(a: Kg, a_yield: Yield, b: Kg, b_yield: Yield) {

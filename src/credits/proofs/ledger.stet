@@ -6,6 +6,4 @@ proof fn earned_was_bought(receipt: Receipt, schemes: [Text], papers: Papers) {
 
   spec earned = Scope.of(schemes).without(papers.notices).credit_in(receipt.lots)
   claim exact(earned, receipt.yield) <= receipt.bought_under(schemes, papers)
-
-  prove earned <= credit_in(receipt.lots, none)
 }

@@ -11,8 +11,8 @@ import ./register { Earnings }
 import ./scopes { Scope }
 import ./stock { Lot, Origin, Stock, all_last, credit_in, made_of_all, made_of_first }
 import ./weights {
-  Amount, Kg, Weight, Yield, as_whole, exact, within_is_exact, is_within, repayment, made_of,
-  needed_for, share_of_output, whole_yield, worth,
+  Amount, Kg, Weight, Yield, as_whole, exact, is_within, made_of, needed_for, repayment,
+  share_of_output, whole_yield, within_is_exact, worth,
 }
 
 // Credit that has been sold or has repaid a debt. It's kept in case its certificate is withdrawn.
@@ -420,6 +420,17 @@ fn Accounts.repay(edit self, cause: Cause, scheme: Str, form: Form) {
   spent = @spend(cause, :repaid, scheme, form, needed_for(owed, whole_yield, form.yield))
   @debts[scheme] = owed - min(owed, worth(spent, form.yield, whole_yield))
   proof within_is_exact(owed - @owed(scheme), whole_yield, spent, form.yield)
+
+  // Only this scheme's debt has changed.
+  prove every schemes: List<Text> {
+    @owed_under(schemes)
+      == (old self).owed_under(schemes)
+        + if schemes.has(scheme) {
+          exact(@owed(scheme), whole_yield) - exact(owed, whole_yield)
+        } else {
+          0
+        }
+  }
 }
 
 // Uses up to `wanted` of a scheme's credit, and returns how much that was.

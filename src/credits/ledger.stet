@@ -65,6 +65,10 @@ pub proof fn nothing_is_oversold(ledger: Ledger, schemes: List<Text>) {
     <= earned + ledger.accounts.owed_under(schemes)
   claim earned <= trade.bought_under(schemes, papers)
 
+  // The sales are backed by spent credit or debt, and what's spent or held was earned.
+  prove trade.sold_under(schemes) <= ledger.accounts.backing(schemes)
+  prove ledger.accounts.credited(Scope.of(schemes), ledger.yields) <= earned
+
   prove every receipt in trade.receipts {
     exact(Scope.of(schemes).without(papers.notices).credit_in(receipt.lots), receipt.yield)
       <= receipt.bought_under(schemes, papers)
@@ -78,6 +82,7 @@ pub proof fn the_debt_is_reported(ledger: Ledger, scheme: Text) {
   claim ledger.accounts.owed_under([scheme]) == exact(ledger.accounts.owed(scheme), whole_yield)
 }
 
+// A farm's harvests in any period earn no more than its certificates for that period approve.
 pub proof fn volumes_are_never_exceeded(ledger: Ledger, farm: Text, scheme: Text, period: Period) {
   claim ledger.trade.earned_from(farm, scheme, period)
     <= exact(ledger.register.papers.approved_kg(farm, scheme, period), whole_yield)

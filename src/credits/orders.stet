@@ -26,12 +26,6 @@ pub spec fn PlannedRun.can_be_made(self, ledger: Ledger, order: Order, to: Form)
 
 pub data Purchase { form: Text, kg: Amount }
 
-// Whether `kg` of a form repays a debt, and leaves enough to make `wanted` of the ordered form.
-pub spec fn is_enough(kg: Kg, bought: Yield, owed: Kg, wanted: Kg, ordered: Yield) -> Bool {
-  left = kg - repayment(owed, bought)
-  left >= 0 and made_of(left, bought, ordered) >= wanted
-}
-
 // The runs and purchases assume the table's yields, and that they happen on the order's date.
 pub data Answer {
   verdict: Verdict,
@@ -43,6 +37,12 @@ pub data Answer {
   // It isn't ready, and a run or a labeled sale is already recorded on its date. A fold would put
   // new deliveries and runs in among those, so following the answer may not be enough.
   needs_recheck: Bool,
+}
+
+// Whether `kg` of a form repays a debt, and leaves enough to make `wanted` of the ordered form.
+pub spec fn is_enough(kg: Kg, bought: Yield, owed: Kg, wanted: Kg, ordered: Yield) -> Bool {
+  left = kg - repayment(owed, bought)
+  left >= 0 and made_of(left, bought, ordered) >= wanted
 }
 
 // With nothing rounded, the least that's enough covers both, and is less than two grams over.
@@ -66,6 +66,7 @@ pub proof fn the_least_is_close(
   within_is_exact(wanted, ordered, kg - due - 0.001, bought)
 }
 
+// Whether it's enough, with a gram to spare if its form has a run too, and a gram less isn't.
 pub spec fn Purchase.is_least(
   self,
   missing: Kg,
@@ -82,6 +83,11 @@ pub spec fn Purchase.is_least(
 
 // The order can't be dated before the last event, or it could count credit that's been sold since.
 pub fn check_order(ledger: Ledger, order: Order) -> Answer {
+  claim succeeds
+    == (order.date >= ledger.accounts.today
+      and ledger.register.schemes.has(order.scheme)
+      and ledger.yields.forms.has(order.form))
+
   // It's ready exactly when nothing is owed, and enough credit in its form lasts until its date.
   claim if succeeds {
     (result.verdict == :ready)
@@ -118,7 +124,6 @@ pub fn check_order(ledger: Ledger, order: Order) -> Answer {
     }
   }
 
-  // Each is enough, with a gram to spare if that form has a run too, and a gram less isn't.
   claim if succeeds {
     every choice in result.purchases {
       choice.is_least(

@@ -98,27 +98,59 @@ and `ledger.accounts.journal` is the audit trail.
 
 ## What's proved, and what's tested
 
-These are proved of the functions that do each job, for calls that return:
+The proofs cover the library's calls that return. They don't rule out a panic, and ranges, such as a
+weight's, are checked at run time. Different forms are added up as whole shrimp, with no rounding.
 
-- A delivery earns under a scheme only if a certificate covers its harvest and no withdrawal does.
-  What a certificate admits comes out of its approved volume, which is never exceeded. All schemes
-  together earn no more than the delivery weighs.
-- Credit that's sold or processed under one scheme is gone from every scheme that it was under.
-- A run never gains more credit in the new form than it gave up in the old, for any scheme.
-- At the table's yields, a weight that's converted in two parts makes at most a gram less than in one.
-- Credit is never held past its last day, and a withdrawal leaves none of the credit that it covers.
-- Whatever a sale has no credit for is owed. After each event, a scheme that owes anything has no
-  credit, and a repayment takes off no more than the credit that it uses is worth.
-- An order gets a yes exactly when nothing is owed and enough credit in its form lasts until its date.
-- An event that's refused leaves the ledger as it was.
+**Proved of every ledger,** whatever records it's given:
 
-The rest is only tested: that the ledger accepts good records and passes each to those functions,
-that harvests and runs get all of the credit that they should, which day is a lifetime's last, which
-credit is used first, what's owed when used credit is withdrawn, the runs and purchases that an
-answer suggests, its warning, the balances, the journal and the command. Generated histories are
-compared with a model that follows every gram, and checked for selling more than was bought under any
-set of schemes. Their answers are followed with shared and separate runs, in every order.
-Ranges, such as a weight's, are checked at run time.
+- Under any scheme or set of schemes, what's been sold plus the credit that's held is no more than
+  what was bought and is still certified, plus what's owed. A kilogram under several of them counts
+  as bought once, so it can't be sold twice, and no series of runs can create credit.
+- A delivery earns no more than it weighs, and earns under a scheme only if a certificate covers its
+  harvest and no withdrawal does.
+- A farm's harvests in any period earn no more under a scheme than the approved volume of its
+  certificates that touch that period. That overlapping certificates don't add up is only tested.
+- Credit is never held past its last day. After each event, a scheme that owes anything has none.
+- A record that's refused leaves the ledger as it was.
+- `history.fold` takes every certificate, records each row up to its date once, and leaves out the
+  later ones.
+
+**Proved of each answer and balance:**
+
+- An order gets a yes exactly when nothing is owed and enough credit in its form lasts until its
+  date. It's refused only if it's backdated or names an unknown scheme or form.
+- An answer's runs have the credit that they need, and what's missing is just what the credit in
+  hand can't make.
+- Each amount to buy repays the debt and makes what's missing, plus a gram if that form has a run
+  too. A gram less doesn't.
+- The warning is given exactly when the answer isn't yes and its date has a run or a labeled sale.
+- There's a balance for each scheme and form, and each of its figures follows from the lots that
+  will be held on its date. Working out those lots is proved to give each scheme's right total, but
+  how they're divided up is only tested.
+
+**Proved of the function that does each job.** That the ledger gives it the right values is only
+tested, beyond what the first list says.
+
+- A certified delivery that fits in its farm's volume earns in full.
+- A run never gains more credit in the new form than it gave up in the old, for any scheme, and
+  doesn't renew it. If it names a scheme and has no output weight, it makes what an answer says it
+  will, and leaving part of the input for a later run loses at most a gram.
+- A sale uses all the credit that it can, which is then gone from every scheme that it was under.
+  The rest is owed, rounded up to a gram of whole shrimp.
+- A withdrawal leaves none of the credit that it covers. What was already used of that is owed,
+  once, with each use rounded up, and no other debt changes.
+- A repayment takes no more credit than the debt needs, and takes off no more than that is worth.
+
+**Only tested:** that following a whole answer, step after step and in any order, fills the order;
+which records are accepted; which forms lead to which; the order of a day's records; which day is a
+lifetime's last; which credit is used first; the credit from a run with an output weight or no
+scheme, or from a delivery that's partly over its volume, beyond the limits above; the journal; and
+the command, with its files and reports.
+
+The tests generate histories, along with their yields, certificates and lifetimes. Both event by
+event and through `history.fold`, they're compared with a model that follows every gram, and checked
+for selling more than was bought. Their journals are added up and compared with the balances and the
+debts, and their answers are followed with shared and separate runs, in every order.
 
 Ten years of a very large plant, with 300,000 records, take about 3 seconds and 400 MB. An event
 can take time in proportion to the number of deliveries whose credit is still held.

@@ -1,5 +1,4 @@
 // A slow model that follows every gram by itself, and shares no code with the ledger.
-import arrays
 import ./balances { Balance, Expiry, balances }
 import ./history { fold }
 import ./ledger { Ledger }
@@ -9,7 +8,7 @@ import ./weights { Kg }
 
 data Gram {
   delivery: Int,
-  last_days: [Int?; 3],  // There's one for each Mark.
+  last_days: List<Int?>,  // There's one for each Mark.
   grower: Grower,
   harvested: Int,
   cut: Cut,
@@ -97,7 +96,7 @@ fn Model.apply(edit self, step: Step) {
 
 fn Model.deliver(edit self, grower: Grower, harvested: Int, cut: Cut, count: Int) {
   @deliveries += 1
-  last_days = arrays.map([Mark.asc, :bap, :organic], mark => @last_day(@day, mark))
+  last_days = Mark.all.map(mark => @last_day(@day, mark))
   gram = Gram { delivery: @deliveries, last_days, grower, harvested, cut, marks: [] }
   var delivered = List.filled(count, gram)
   for mark in Mark.all {

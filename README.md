@@ -105,7 +105,7 @@ weight's, are checked at run time. Different forms are added up as whole shrimp,
 
 - Under any scheme or set of schemes, what's been sold plus the credit that's held is no more than
   what was bought and is still certified, plus what's owed. A kilogram under several of them counts
-  as bought once, so it can't be sold twice, and no series of runs can create credit.
+  as bought once, so it can't be sold twice.
 - A delivery earns no more than it weighs, and earns under a scheme only if a certificate covers its
   harvest and no withdrawal does.
 - A farm's harvests in any period earn no more under a scheme than the approved volume of its
@@ -113,7 +113,7 @@ weight's, are checked at run time. Different forms are added up as whole shrimp,
 - Credit is never held past its last day. After each event, a scheme that owes anything has none.
 - A record that's refused leaves the ledger as it was.
 - `history.fold` takes every certificate, records each row up to its date once, and leaves out the
-  later ones.
+  later ones. That it reads the right date from a row is only tested.
 
 **Proved of each answer and balance:**
 

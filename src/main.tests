@@ -209,6 +209,20 @@ test "following the README's answer lets its order be sold" {
   })
 }
 
+test "a run that's entered with both of its answer's weights fills the order" {
+  order = "check books ASC peeled 4000 --on 2026-07-01"
+  expected = """
+    Yes: 4000.000 kg peeled can carry the ASC claim on 2026-07-01.
+    Credit held: 4000.000 kg peeled
+    """
+  with_demo(() => {
+    expect run_command(order).stdout
+      .ends_with("Process: 5576.924 kg whole into 2900.000 kg peeled\n")
+    add_row("processing.csv", "P3,2026-07-01,whole,peeled,5576.924,2900.000,ASC")
+    expect run_command(order) == CommandResult { stdout: expected + "\n" }
+  })
+}
+
 test "a run on the order's date brings a warning, since it can take the bought shrimp" {
   expected = """
     No: 3000.000 kg peeled can't carry the BAP claim on 2026-07-01.

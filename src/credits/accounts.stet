@@ -207,16 +207,24 @@ pub fn Accounts.process(edit self, run: Run, from: Form, to: Form) {
     if yields.lists(from) and yields.lists(to) { @conserves(old self, yields) }
   }
 
-  // At the table's yield, the run's scheme gets all that its input makes. Leaving some for a later
-  // run loses at most a gram.
+  // Unless its output is short, the run's scheme gets all that its input makes. Leaving some for a
+  // later run loses at most a gram.
   spec input = (old self).lots_of(from.name)
   spec had = (old self).held(to.name, run.scheme)
-  claim if run.output_kg is none and run.scheme is not none {
-    @held(to.name, run.scheme)
-        == had + made_of_first(run.input_kg, input, run.scheme, from.yield, to.yield)
+  spec made = made_of_first(run.input_kg, input, run.scheme, from.yield, to.yield)
+  spec uncertified = max(run.input_kg - (old self).held(from.name, run.scheme), 0)
+  spec is_short =
+    run.output_kg is some(output) and output < made + made_of(uncertified, from.yield, to.yield)
+  claim if not is_short and run.scheme is not none {
+    @held(to.name, run.scheme) == had + made
       and @held(to.name, run.scheme)
           + made_of_all(@lots_of(from.name), run.scheme, from.yield, to.yield)
         >= had + made_of_all(input, run.scheme, from.yield, to.yield) - 0.001
+  }
+
+  // It never makes more credit than came out of it.
+  claim if run.output_kg is some(output) {
+    @held(to.name, none) - (old self).held(to.name, none) <= output
   }
 
   parts = @draw(from.name, run.scheme, run.input_kg)

@@ -4,9 +4,9 @@ import ./farms { Certificate }
 import ./history { fold }
 import ./ledger { Ledger }
 import ./orders { Answer, Order, Purchase, check_order }
-import ./setups { Cut, Mark, Plant }
+import ./setups { Cut, Mark, Plant, Setup }
 import ./small_world { Grams, Step, World, date_of, enter, opening }
-import ./weights { Amount, Kg }
+import ./weights { Amount, Kg, Weight }
 
 fn order_in(world: World, mark: Mark, cut: Cut, grams: Grams) -> Order {
   Order { date: date_of(world.day), scheme: mark.name, form: cut.name, kg: Kg.units(grams) }
@@ -56,6 +56,12 @@ fn ways_to_follow(order: Order, answer: Answer, bought: Purchase) -> List<List<E
 fn ways_to_process(delivery: Event, its_run: Event, others: [Event]) -> List<List<Event>> {
   permutations(others + [delivery, its_run])
     .filter(way => way.first_where(event => event == delivery or event == its_run) == delivery)
+}
+
+// Every way to follow an answer, with any one of its purchases.
+fn all_ways(order: Order, answer: Answer) -> List<List<Event>> {
+  if answer.verdict != :short { return permutations(planned_runs(order, answer)) }
+  answer.purchases.flat_map(purchase => ways_to_follow(order, answer, purchase))
 }
 
 // Records these events, fills the order, and says whether it had the credit.
@@ -119,18 +125,61 @@ test "an answer with no warning fills the order once its steps are in the tables
     answer = check_order(fold(world.history), order)
     if answer.needs_recheck { continue }
 
-    ways = if answer.verdict == :short {
-      answer.purchases.flat_map(purchase => ways_to_follow(order, answer, purchase))
-    } else {
-      permutations(planned_runs(order, answer))
-    }
-
-    for way in ways {
+    for way in all_ways(order, answer) {
       var history = copy world.history
       history.certificates.push(new_certificate(order))
       for event in way { enter(edit history, event) }
       expect check_order(fold(history), order).verdict == :ready
     }
+  }
+}
+
+fn with_outputs(way: [Event], output_of: fn(Run) -> Weight) -> List<Event> {
+  way.map(event => if event is :run(run) {
+    :run(Run { ..run, output_kg: output_of(run) })
+  } else {
+    event
+  })
+}
+
+fn weighed_by_table(setup: Setup, run: Run) -> Weight {
+  yields =
+    [run.from, run.to].map(form => setup.yield(Cut.from_name(form) else panic("it's a form")))
+  Kg.units(run.input_kg.units * yields[1] / yields[0])
+}
+
+test "an answer fills the order if its runs' outputs are the table's, or the ones that it gives" (
+  plant: Plant,
+  steps: List<Step>,
+  mark: Mark,
+  cut: Cut,
+  grams: Grams,
+) {
+  var world = World.new(plant)
+  for step in opening + steps { world.apply(step) }
+
+  order = order_in(world, mark, cut, grams)
+  answer = check_order(world.ledger, order)
+  for way in all_ways(order, answer) {
+    expect is_covered(
+      world.ledger,
+      order,
+      with_outputs(way, run => weighed_by_table(world.setup, run)),
+    )
+
+    // Two runs from one form can swap lots, so the answer's output only fits a run that's alone.
+    as_answered = with_outputs(way, run => {
+      is_alone = way.count(event => event is :run(other) and other.from == run.from) == 1
+      planned =
+        answer.runs.first_where(own => own.from == run.from and own.input_kg == run.input_kg)
+      if is_alone and planned is some(own) {
+        own.output_kg
+      } else {
+        weighed_by_table(world.setup, run)
+      }
+    })
+
+    expect is_covered(world.ledger, order, as_answered)
   }
 }
 

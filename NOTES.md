@@ -1,7 +1,7 @@
 # Notes
 
 ## Open questions
-An answer with no warning can still end short in two ways. README.md tells staff how to avoid both,
+An answer with no warning can still end short in three ways. README.md tells staff how to avoid them,
 since the amounts, the warning's rule, rounding and the order of a day's records are all fixed.
 
 - **Should a delivery that repaid a debt on the order's date bring the warning too?** It doesn't. If
@@ -10,6 +10,9 @@ since the amounts, the warning's rule, rounding and the order of a day's records
 - **Does "enough volume left" mean under each of the farm's schemes?** It's taken to. If another
   scheme's volume runs out partway through the bought delivery, its two parts are rounded down
   separately, which can lose a gram.
+- **Should a "Process" line give the weight that the run has to reach?** It gives the credit, which
+  can be a gram less for each delivery in the run. Entering that as the output is enough, unless
+  bought shrimp joins that form. Then the run can count as a poor one, and lose a gram per delivery.
 
 ## Rules that must always hold
 1. We never sell more under a claim than we bought under it without being told. Whatever goes over
@@ -55,6 +58,8 @@ since the amounts, the warning's rule, rounding and the order of a day's records
   back under them.
 - A run may skip forms, as from whole to peeled. If its input is more than the credit, the rest is
   taken to be uncertified. Each delivery's part of a run is rounded down by itself.
+- A run's output shrinks its credit only if it's less than the table makes of those parts and the
+  uncertified rest, each rounded down. Each part then gets at most its share of the output.
 - A sale uses only credit in its own form. If the run wasn't recorded, the sale is flagged as having
   too little credit, and its debt is repaid from the unprocessed credit.
 - The journal names only the scheme that credit was sold or repaid under, though it's gone from its

@@ -31,6 +31,8 @@ you buy too, unless it's already in the order's form.
 - Date every step on the order's date, and add its row at the end of its file.
 - Name the order's scheme on each run.
 - Take each run straight to the order's form.
+- If you enter a run's output, it has to reach the table's yield, rounded down to the gram. The
+  output on a "Process" line will do, unless you also buy that form.
 
 The bought shrimp can share a run with yours or have its own, and the runs can be in any order. Two
 runs from one form can lose a gram between them, so the amount to buy in a form that has a "Process"
@@ -133,8 +135,9 @@ tested, beyond what the first list says.
 
 - A certified delivery that fits in its farm's volume earns in full.
 - A run never gains more credit in the new form than it gave up in the old, for any scheme, and
-  doesn't renew it. If it names a scheme and has no output weight, it makes what an answer says it
-  will, and leaving part of the input for a later run loses at most a gram.
+  doesn't renew it. Nor does it make more credit than its output weighs. If it names a scheme and
+  its output isn't short, it makes what an answer says it will, and leaving part of the input for a
+  later run loses at most a gram.
 - A sale uses all the credit that it can, which is then gone from every scheme that it was under.
   The rest is owed, rounded up to a gram of whole shrimp.
 - A withdrawal leaves none of the credit that it covers. What was already used of that is owed,
@@ -143,14 +146,14 @@ tested, beyond what the first list says.
 
 **Only tested:** that following a whole answer, step after step and in any order, fills the order;
 which records are accepted; which forms lead to which; the order of a day's records; which day is a
-lifetime's last; which credit is used first; the credit from a run with an output weight or no
+lifetime's last; which credit is used first; the credit from a run with a short output or no
 scheme, or from a delivery that's partly over its volume, beyond the limits above; the journal; and
 the command, with its files and reports.
 
 The tests generate histories, along with their yields, certificates and lifetimes. Both event by
 event and through `history.fold`, they're compared with a model that follows every gram, and checked
 for selling more than was bought. Their journals are added up and compared with the balances and the
-debts, and their answers are followed with shared and separate runs, in every order.
+debts, and their answers are followed with shared and separate runs, weighed or not, in every order.
 
 Ten years of a very large plant, with 300,000 records, take about 3 seconds and 400 MB. An event
 can take time in proportion to the number of deliveries whose credit is still held.

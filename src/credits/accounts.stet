@@ -179,6 +179,15 @@ pub fn Accounts.earn(edit self, id: Str, form: Form, earnings: Earnings) {
   }
 }
 
+// Whether a run's output is less than the table makes of its input. That's `made` from the `drawn`
+// credit, and the uncertified rest rounded down.
+spec fn is_short(run: Run, drawn: Kg, made: Kg, from: Form, to: Form) -> Bool {
+  opaque
+
+  run.output_kg is some(output)
+    and output < made + made_of(run.input_kg - drawn, from.yield, to.yield)
+}
+
 // Converted credit keeps its origin and its labels, so it expires and is withdrawn as before.
 pub fn Accounts.process(edit self, run: Run, from: Form, to: Form) {
   require from.name != to.name
@@ -212,10 +221,8 @@ pub fn Accounts.process(edit self, run: Run, from: Form, to: Form) {
   spec input = (old self).lots_of(from.name)
   spec had = (old self).held(to.name, run.scheme)
   spec made = made_of_first(run.input_kg, input, run.scheme, from.yield, to.yield)
-  spec uncertified = max(run.input_kg - (old self).held(from.name, run.scheme), 0)
-  spec is_short =
-    run.output_kg is some(output) and output < made + made_of(uncertified, from.yield, to.yield)
-  claim if not is_short and run.scheme is not none {
+  spec drawn = min(run.input_kg, (old self).held(from.name, run.scheme))
+  claim if not is_short(run, drawn, made, from, to) and run.scheme is not none {
     @held(to.name, run.scheme) == had + made
       and @held(to.name, run.scheme)
           + made_of_all(@lots_of(from.name), run.scheme, from.yield, to.yield)
@@ -228,6 +235,7 @@ pub fn Accounts.process(edit self, run: Run, from: Form, to: Form) {
   }
 
   parts = @draw(from.name, run.scheme, run.input_kg)
+  prove credit_in(parts, none) == drawn and made_of_all(parts, none, from.yield, to.yield) == made
   products = convert(parts, run, from, to)
   prove every scope: Scope {
     exact(scope.credit_in(products), to.yield) <= exact(scope.credit_in(parts), from.yield)
@@ -244,6 +252,7 @@ pub fn Accounts.process(edit self, run: Run, from: Form, to: Form) {
 
 // Each lot is rounded down by itself, so that no fraction of a gram moves to another scheme.
 fn convert(parts: [Lot], run: Run, from: Form, to: Form) -> List<Lot> {
+  proved require credit_in(parts, none) <= run.input_kg
   claim every scheme: Text? {
     is_within(credit_in(result, scheme), to.yield, credit_in(parts, scheme), from.yield)
   }
@@ -252,14 +261,19 @@ fn convert(parts: [Lot], run: Run, from: Form, to: Form) -> List<Lot> {
     is_within(scope.credit_in(result), to.yield, scope.credit_in(parts), from.yield)
   }
 
-  claim if run.output_kg is none and parts.all(part => part.serves(run.scheme)) {
-    credit_in(result, run.scheme) == made_of_all(parts, none, from.yield, to.yield)
+  spec made = made_of_all(parts, none, from.yield, to.yield)
+  claim if not is_short(run, credit_in(parts, none), made, from, to)
+      and parts.all(part => part.serves(run.scheme)) {
+    credit_in(result, run.scheme) == made
   }
+
+  claim if run.output_kg is some(output) { credit_in(result, none) <= output }
 
   claim every date: Date {
     if all_last(parts, date) { all_last(result, date) }
   }
 
+  short_kg = short_output(parts, run, from, to)
   var products = List<Lot>()
   for at, part in parts {
     invariant every scheme: Text? {
@@ -270,20 +284,33 @@ fn convert(parts: [Lot], run: Run, from: Form, to: Form) -> List<Lot> {
       is_within(scope.credit_in(products), to.yield, scope.credit_in(parts[..at]), from.yield)
     }
 
-    products.push(Lot { ..part, kg: output_of(part.kg, run, from, to) })
+    invariant if short_kg is some(output) {
+      credit_in(products, none).units * run.input_kg.units
+        <= credit_in(parts[..at], none).units * output.units
+    } else {
+      credit_in(products, none) == made_of_all(parts[..at], none, from.yield, to.yield)
+    }
+
+    var kg = worth(part.kg, from.yield, to.yield)
+    if short_kg is some(output) { kg = min(kg, share_of_output(part.kg, run.input_kg, output)) }
+    products.push(Lot { ..part, kg })
   }
 
   products
 }
 
-// The credit that `kg` of a run's input becomes: by the table, or by the scale if that says less.
-fn output_of(kg: Amount, run: Run, from: Form, to: Form) -> Amount {
-  claim is_within(result, to.yield, kg, from.yield)
-  claim if run.output_kg is none { result == made_of(kg, from.yield, to.yield) }
+// A run's output, if it's less than the table makes of its input. The table's figure is rounded as
+// credit is, since no scale shows the fractions of a gram.
+fn short_output(parts: [Lot], run: Run, from: Form, to: Form) -> Weight? {
+  spec made = made_of_all(parts, none, from.yield, to.yield)
+  claim result
+    == if is_short(run, credit_in(parts, none), made, from, to) { run.output_kg } else { none }
 
-  by_table = worth(kg, from.yield, to.yield)
-  some(output_kg) = run.output_kg else return by_table
-  min(by_table, share_of_output(kg, run.input_kg, output_kg))
+  output_kg = try run.output_kg
+  uncertified_kg = run.input_kg - parts.sum(part => part.kg)
+  by_table = parts.sum(part => worth(part.kg, from.yield, to.yield))
+    + worth(uncertified_kg, from.yield, to.yield)
+  if output_kg < by_table { output_kg } else { none }
 }
 
 pub fn Accounts.sell(edit self, id: Str, scheme: Str, form: Form, kg: Weight) {

@@ -87,6 +87,15 @@ test "a poor run shrinks the credit, and a good one earns no more than the table
   expect ledger.credit("ASC", "headless") == 65 and ledger.credit("ASC", "peeled") == 90
 }
 
+test "an output that's the table's to the gram loses nothing, and a gram less is a poor run" {
+  (output_kg, credit_kg) = each((Weight(1.156), Kg(1)), (1.155, 0.998))
+  var ledger = sample_ledger()
+  deliver(edit ledger, "D1", "2026-03-01", "asc", 1)
+  deliver(edit ledger, "D2", "2026-03-01", "asc", 0.924)
+  process(edit ledger, "2026-03-02", "whole", "peeled", 2.224, output_kg)
+  expect ledger.credit("ASC", "peeled") == credit_kg
+}
+
 test "a run that names a scheme leaves other credit alone" {
   var ledger = sample_ledger()
   deliver(edit ledger, "D1", "2026-03-01", "asc", 100)

@@ -117,9 +117,13 @@ fn Model.deliver(edit self, grower: Grower, harvested: Int, cut: Cut, count: Int
 }
 
 fn Model.process(edit self, route: Route, input: Int, output: Int?, mark: Mark?) {
-  for (gram, count) in @pick(route.from, mark, input) {
-    var made = count * @setup.yield(route.to) / @setup.yield(route.from)
-    if output is some(weighed) { made = min(made, count * weighed / input) }
+  (from, to) = (@setup.yield(route.from), @setup.yield(route.to))
+  picked = @pick(route.from, mark, input)
+  counts = picked.map(((_, count)) => count)
+  expected = (counts + [input - counts.sum()]).sum(count => count * to / from)
+  for (gram, count) in picked {
+    var made = count * to / from
+    if output is some(weighed) and weighed < expected { made = min(made, count * weighed / input) }
     @grams.grow_by(made, Gram { ..gram, cut: route.to })
   }
 }

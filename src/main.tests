@@ -317,3 +317,17 @@ test "the journal traces each kilogram to its delivery" {
       == "Records dated after 2026-06-14 are left out.\n"
   })
 }
+
+test "no name or id in the files can control the terminal" {
+  command = each("balance books", "journal books", "check books ASC rings 99999")
+  code = each("\u{1b}[2J", "\u{9b}2J", "\r", "\u{202e}")
+  with_demo(() => {
+    name = "\"a{code}b\""
+    add_row("schemes.csv", "{name},unlimited")
+    add_row("forms.csv", "{name},90,whole\nrings,40,{name}")
+    add_row("certificates.csv", "Ca Mau,{name},2026-01-01,2026-12-31,5")
+    add_row("deliveries.csv", "{name},2026-07-01,Ca Mau,2026-07-01,{name},5")
+    output = run_command(command).stdout
+    expect not output.contains(code) and output.contains("a\u{fffd}")
+  })
+}

@@ -64,6 +64,7 @@ since the amounts, the warning's rule, rounding and the order of a day's records
   too little credit, and its debt is repaid from the unprocessed credit.
 - The journal names only the scheme that credit was sold or repaid under, though it's gone from its
   other schemes too.
+- Reports replace any control character in a name or an id, even in a journal that's saved to a file.
 - A debt is kept as whole shrimp and never expires. Schemes repay in the order of their table, from
   forms in the order of theirs.
 - An amount to buy is the least that covers the debt and what's missing. If the answer also processes

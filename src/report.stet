@@ -80,7 +80,7 @@ pub fn journal_csv(entries: [Entry]) -> Text {
   var writer = csv.Writer.for_people(',', line_ending: :lf)
   writer.write_row(["date", "record", "movement", "schemes", "form", "kg", "delivery"])
   for entry in entries {
-    writer.write_row([
+    cells: List<Text> = [
       "{entry.date}",
       entry.event else "",
       entry.movement.title(),
@@ -88,7 +88,8 @@ pub fn journal_csv(entries: [Entry]) -> Text {
       entry.form,
       "{entry.kg}",
       entry.delivery else "",
-    ])
+    ]
+    writer.write_row(cells.map(printf.replace_control_chars))
   }
 
   writer.take_text()

@@ -46,3 +46,18 @@ if grep -E 'overdrawn|too little' ../balance; then exit 1; fi
 "$PROGRAM" journal . --on 2026-12-31 > ../journal
 sold=$(awk -F, '$3 == "sold" { kg += $6 } END { printf "%.0f", kg }' ../journal)
 [ "$sold" = $((100800 * 260)) ] || { echo "the journal shows $sold kg sold"; exit 1; }
+
+# Prints the processor time of a balance, in milliseconds.
+time_balance() (
+  "$PROGRAM" balance . --on 2026-12-31 > ../balance
+  times > ../times
+  awk -F '[ms ]' 'NR == 2 { printf "%.0f", ($1 * 60 + $2) * 1000 }' ../times
+)
+
+# A debt that's never repaid doesn't slow down the other schemes' records.
+usual=$(time_balance)
+echo 'Organic,12 months' >> schemes.csv
+echo 'S0,2017-01-01,Organic,peeled,10' >> sales.csv
+in_debt=$(time_balance)
+grep -q '^Organic is overdrawn' ../balance
+[ "$in_debt" -le $((usual * 5 / 2)) ] || { echo "$usual ms, but $in_debt with a debt"; exit 1; }

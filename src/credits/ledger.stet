@@ -141,6 +141,10 @@ pub fn Ledger.record(edit self, event: Event) {
     every scheme, _ in @register.schemes { @accounts.is_settled(scheme, @yields) }
   }
 
+  // Repaying a debt searches every lot, so an event only tries it for a scheme that it affects.
+  spec papers = (old @register).papers
+  claim before Accounts.settle(_, _, settled, _) { affects(event, settled, papers) }
+
   @require_current(event.date())
   match event {
     :withdrawal(notice) => @withdraw(notice)
@@ -154,6 +158,16 @@ pub fn Ledger.record(edit self, event: Event) {
     invariant @accounts.conserves(unsettled, @yields)
 
     @accounts.settle(event.id(), scheme, @yields)
+  }
+}
+
+// Whether an event could add to a scheme's debt, or bring credit to repay it.
+spec fn affects(event: Event, scheme: Text, papers: Papers) -> Bool {
+  match event {
+    :withdrawal(notice) => notice.scheme == scheme
+    :delivery(delivery) => papers.certifies(delivery.farm, scheme, delivery.harvested)
+    :run(_) => false
+    :sale(sale) => sale.scheme == scheme
   }
 }
 

@@ -112,7 +112,7 @@ weight's, are checked at run time. Different forms are added up as whole shrimp,
   harvest and no withdrawal does.
 - A farm's harvests in any period earn no more under a scheme than the approved volume of its
   certificates that touch that period. That overlapping certificates don't add up is only tested.
-- Credit is never held past its last day. After each event, a scheme that owes anything has none.
+- Credit is never held past its last day. A scheme that owes anything has none.
 - A record that's refused leaves the ledger as it was.
 - `history.fold` takes every certificate, records each row up to its date once, and leaves out the
   later ones. That it reads the right date from a row is only tested.

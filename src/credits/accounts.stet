@@ -143,6 +143,7 @@ pub fn Accounts.advance(edit self, date: Date) {
   // These are the very lots that an answer or a balance for that date was worked out from.
   claim every form: Text { @lots_of(form) == (old self).stock_on(form, date).lots }
   claim every yields: YieldTable { @conserves(old self, yields) }
+  claim every scheme: Text, yields: YieldTable { @stays_settled(old self, scheme, yields) }
 
   if date == @today { return }
 
@@ -169,6 +170,10 @@ pub fn Accounts.earn(edit self, id: Str, form: Form, earnings: Earnings) {
     @credited(scope, yields)
       == (old self).credited(scope, yields)
         + exact(scope.credit_in(earnings.lots), yields.yield_of(form.name))
+  }
+
+  claim every scheme: Text, yields: YieldTable {
+    earnings.lots.any(lot => lot.serves(scheme)) or @stays_settled(old self, scheme, yields)
   }
 
   cause = Cause { date: @today, event: id }
@@ -216,6 +221,11 @@ pub fn Accounts.process(edit self, run: Run, from: Form, to: Form) {
     if yields.lists(from) and yields.lists(to) { @conserves(old self, yields) }
   }
 
+  // A scheme with no credit in the old form is left as it was.
+  claim every scheme: Text, form: Text {
+    (old self).held(from.name, scheme) > 0 or @held(form, scheme) == (old self).held(form, scheme)
+  }
+
   // Unless its output is short, the run's scheme gets all that its input makes. Leaving some for a
   // later run loses at most a gram.
   spec input = (old self).lots_of(from.name)
@@ -244,6 +254,10 @@ pub fn Accounts.process(edit self, run: Run, from: Form, to: Form) {
   }
 
   @store(to.name, products)
+  prove every scheme: Text? {
+    (old self).held(from.name, scheme) - @held(from.name, scheme) == credit_in(parts, scheme)
+      and @held(to.name, scheme) - (old self).held(to.name, scheme) <= credit_in(products, scheme)
+  }
 
   cause = Cause { date: @today, event: run.id }
   @journal.append(parts.map(part => cause.entry(:processed, from.name, part)))
@@ -268,6 +282,9 @@ fn convert(parts: [Lot], run: Run, from: Form, to: Form) -> List<Lot> {
   }
 
   claim if run.output_kg is some(output) { credit_in(result, none) <= output }
+  claim every scheme: Text {
+    credit_in(parts, scheme) > 0 or credit_in(result, scheme) == 0
+  }
 
   claim every date: Date {
     if all_last(parts, date) { all_last(result, date) }
@@ -330,6 +347,10 @@ pub fn Accounts.sell(edit self, id: Str, scheme: Str, form: Form, kg: Weight) {
     if yields.lists(form) { @conserves(old self, yields) }
   }
 
+  claim every other: Text, yields: YieldTable {
+    other == scheme or @stays_settled(old self, other, yields)
+  }
+
   // The kilograms that it uses are gone from the stock that all schemes share.
   claim @held(form.name, none) == (old self).held(form.name, none) - covered
 
@@ -364,6 +385,10 @@ pub fn Accounts.withdraw(edit self, notice: Withdrawal) {
 
   claim every scope: Scope, yields: YieldTable {
     @stocked_in(scope, yields) <= (old self).stocked_in(scope.without([notice]), yields)
+  }
+
+  claim every other: Text, yields: YieldTable {
+    other == notice.scheme or @stays_settled(old self, other, yields)
   }
 
   // It no longer counts as spent, so a second notice can't make it owed twice.
@@ -412,13 +437,18 @@ pub spec fn Accounts.is_settled(self, scheme: Str, yields: YieldTable) -> Bool {
   @owed(scheme) == 0 or every _, form in yields.forms { @held(form.name, scheme) == 0 }
 }
 
+spec fn Accounts.stays_settled(self, earlier: Accounts, scheme: Str, yields: YieldTable) -> Bool {
+  @is_settled(scheme, yields) or not earlier.is_settled(scheme, yields)
+}
+
 // Repays what's owed under `scheme` from its credit in any form, in the order of the yield table.
 pub fn Accounts.settle(edit self, id: Str, scheme: Str, yields: YieldTable) {
   claim @is_settled(scheme, yields)
   claim @conserves(old self, yields)
-  claim every other: Text {
-    if (old self).is_settled(other, yields) { @is_settled(other, yields) }
-  }
+  claim every other: Text { @stays_settled(old self, other, yields) }
+  claim @owed(scheme) <= (old self).owed(scheme)
+  claim every form: Text { 0 <= @held(form, scheme) <= (old self).held(form, scheme) }
+  claim if (old self).owed(scheme) == 0 { identical(self, old self) }
 
   for _, form in yields.forms {
     invariant @owed(scheme) == 0
@@ -426,6 +456,28 @@ pub fn Accounts.settle(edit self, id: Str, scheme: Str, yields: YieldTable) {
 
     if @owed(scheme) == 0 { return }
     @repay(Cause { date: @today, event: id }, scheme, form)
+  }
+}
+
+// Repays what's owed under each scheme that these lots are credit under.
+pub fn Accounts.settle_schemes_of(edit self, id: Str, lots: [Lot], yields: YieldTable) {
+  claim @conserves(old self, yields)
+  claim every scheme: Text {
+    if (old self).is_settled(scheme, yields) or lots.any(lot => lot.serves(scheme)) {
+      @is_settled(scheme, yields)
+    }
+  }
+
+  labels = lots.flat_map(lot => lot.labels)
+  for at, label in labels {
+    invariant @conserves(old self, yields)
+    invariant every scheme: Text {
+      if (old self).is_settled(scheme, yields) or labels[..at].any(done => done.scheme == scheme) {
+        @is_settled(scheme, yields)
+      }
+    }
+
+    @settle(id, label.scheme, yields)
   }
 }
 
@@ -523,6 +575,13 @@ fn Accounts.store(edit self, form: Str, lots: [Lot]) {
       == (old self).stocked_in(scope, yields) + exact(scope.credit_in(lots), yields.yield_of(form))
   }
 
+  claim every name: Text, scheme: Text {
+    @held(name, scheme)
+      == (old self).held(name, scheme) + if name == form { credit_in(lots, scheme) } else { 0 }
+  }
+
+  claim @held(form, none) <= (old self).held(form, none) + credit_in(lots, none)
+
   @stocks.get_or_insert(form, Stock.new()).add_all(lots)
   proof exact_adds_up_in_scopes((old self).lots_of(form), lots, @lots_of(form))
 }
@@ -533,6 +592,11 @@ fn Accounts.draw(edit self, form: Str, scheme: Text?, wanted: Amount) -> List<Lo
     @stocked_in(scope, yields)
       == (old self).stocked_in(scope, yields)
         - exact(scope.credit_in(result), yields.yield_of(form))
+  }
+
+  claim every name: Text, other: Text? {
+    @held(name, other)
+      == (old self).held(name, other) - if name == form { credit_in(result, other) } else { 0 }
   }
 
   parts = @stocks.get_or_insert(form, Stock.new()).draw(scheme, wanted)

@@ -28,15 +28,6 @@ pub Sale is csv.Csv
 
 pub type Event = withdrawal(Withdrawal) | delivery(Delivery) | run(Run) | sale(Sale)
 
-pub fn Event.id(self) -> Str {
-  match self {
-    :withdrawal(withdrawal) => withdrawal.id
-    :delivery(delivery) => delivery.id
-    :run(run) => run.id
-    :sale(sale) => sale.id
-  }
-}
-
 pub fn Event.date(self) -> Date {
   match self {
     :withdrawal(withdrawal) => withdrawal.date

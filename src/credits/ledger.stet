@@ -40,6 +40,9 @@ pub type Ledger {
 
   claim @accounts.has_only_forms_of(@yields)
 
+  // While anything is owed under a scheme, there's no credit to sell under it.
+  claim every scheme: Text { @accounts.is_settled(scheme, @yields) }
+
   // No delivery earned more than it weighs, or under a scheme with no certificate for its harvest.
   claim every receipt in @trade.receipts { receipt.is_backed_by(@register.papers) }
 
@@ -136,11 +139,6 @@ pub fn Ledger.record(edit self, event: Event) {
     }
   }
 
-  // While anything is owed under a scheme, there's no credit to sell under it.
-  claim if succeeds {
-    every scheme, _ in @register.schemes { @accounts.is_settled(scheme, @yields) }
-  }
-
   // Repaying a debt searches every lot, so an event only tries it for a scheme that it affects.
   spec papers = (old @register).papers
   claim before Accounts.settle(_, _, settled, _) { affects(event, settled, papers) }
@@ -151,13 +149,6 @@ pub fn Ledger.record(edit self, event: Event) {
     :delivery(delivery) => @deliver(delivery)
     :run(run) => @process(run)
     :sale(sale) => @sell(sale)
-  }
-
-  spec unsettled = @accounts
-  for scheme, _ in @register.schemes {
-    invariant @accounts.conserves(unsettled, @yields)
-
-    @accounts.settle(event.id(), scheme, @yields)
   }
 }
 
@@ -229,6 +220,8 @@ fn Ledger.withdraw(edit self, notice: Withdrawal) {
     scope.without([notice]).without((old @register).papers.notices)
       == scope.without(@register.papers.notices)
   }
+
+  @accounts.settle(notice.id, notice.scheme, @yields)
 }
 
 fn Ledger.deliver(edit self, delivery: Delivery) {
@@ -247,6 +240,7 @@ fn Ledger.deliver(edit self, delivery: Delivery) {
   @accounts.advance(delivery.date)
   earnings = @register.admit(origin, delivery.date, delivery.kg, form.yield)
   @accounts.earn(delivery.id, form, earnings)
+  @accounts.settle_schemes_of(delivery.id, earnings.lots, @yields)
 
   prove every scope: Scope {
     scope.without(@register.papers.notices).credit_in(earnings.lots)
@@ -269,10 +263,12 @@ fn Ledger.process(edit self, run: Run) {
 }
 
 fn Ledger.sell(edit self, sale: Sale) {
-  // A sale adds to the debt exactly when it's more than the credit that lasts until its date.
+  // A sale uses the credit that lasts until its date, and adds to the debt only if that's too
+  // little.
   claim if succeeds and sale.scheme is some(scheme) {
-    (@accounts.owed(scheme) > (old @accounts).owed(scheme))
-      == (sale.kg > (old @accounts).held_on(sale.form, scheme, sale.date))
+    credit = (old @accounts).held_on(sale.form, scheme, sale.date)
+    @accounts.held(sale.form, scheme) == max(credit - sale.kg, 0)
+      and (sale.kg > credit or @accounts.owed(scheme) <= (old @accounts).owed(scheme))
   }
 
   form = @yields.form(sale.form)
@@ -282,6 +278,7 @@ fn Ledger.sell(edit self, sale: Sale) {
   @accounts.advance(sale.date)
   if sale.scheme is some(scheme) {
     @accounts.sell(sale.id, scheme, form, sale.kg)
+    @accounts.settle(sale.id, scheme, @yields)
     @last_run_or_sale = sale.date
   }
 

@@ -28,6 +28,8 @@ fn Lot.rank(self) -> (Size, Size) { (@labels.size, @origin.number) }
 
 // The weight of the lots that are credit under `scheme`, or of them all if there's none.
 pub spec fn credit_in(lots: [Lot], scheme: Text?) -> Kg {
+  claim result >= 0
+
   lots.sum(lot => if lot.serves(scheme) { lot.kg } else { 0 })
 }
 

@@ -410,6 +410,9 @@ pub fn Accounts.withdraw(edit self, notice: Withdrawal) {
     @stocked_in(scope, yields) <= (old self).stocked_in(scope.without([notice]), yields)
   }
 
+  // No scheme gains credit, so one that was settled stays so unless its debt grows below.
+  prove every form: Text, scheme: Text { 0 <= @held(form, scheme) <= (old self).held(form, scheme) }
+
   edit uses = @spent.get((notice.farm, notice.scheme)) else return
   for at, use in uses {
     invariant @owed(notice.scheme) == (old self).owed(notice.scheme) + recalled(uses[..at], notice)

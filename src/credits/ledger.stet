@@ -68,8 +68,10 @@ pub proof fn nothing_is_oversold(ledger: Ledger, schemes: List<Text>) {
     <= earned + ledger.accounts.owed_under(schemes)
   claim earned <= trade.bought_under(schemes, papers)
 
-  // The sales are backed by spent credit or debt, and what's spent or held was earned.
+  // The sales are backed by spent credit or debt.
   prove trade.sold_under(schemes) <= ledger.accounts.backing(schemes)
+
+  // What's spent or held was earned.
   prove ledger.accounts.credited(Scope.of(schemes), ledger.yields) <= earned
 
   prove every receipt in trade.receipts {

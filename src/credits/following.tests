@@ -134,6 +134,26 @@ test "an answer with no warning fills the order once its steps are in the tables
   }
 }
 
+// The bought shrimp then takes another place in line, among the lots that several schemes share.
+test "an answer fills the order from a farm with other schemes too, if they owe nothing" (
+  plant: Plant,
+  steps: List<Step>,
+  mark: Mark,
+  cut: Cut,
+  grams: Grams,
+) {
+  var world = World.new(plant)
+  for step in opening + steps { world.apply(step) }
+
+  order = order_in(world, mark, cut, grams)
+  answer = check_order(world.ledger, order)
+  for other in Mark.all {
+    if other == mark or world.ledger.owed(other.name) > 0 { continue }
+    world.ledger.add_certificate(Certificate { ..new_certificate(order), scheme: other.name })
+    for way in all_ways(order, answer) { expect is_covered(world.ledger, order, way) }
+  }
+}
+
 fn with_outputs(way: [Event], output_of: fn(Run) -> Weight) -> List<Event> {
   way.map(event => if event is :run(run) {
     :run(Run { ..run, output_kg: output_of(run) })

@@ -1,7 +1,12 @@
 # Notes
 
 ## Open questions
-An answer with no warning can still end short in three ways. README.md tells staff how to avoid them,
+**Should a certificate that's reissued partway through its period bring a fresh volume?** It does.
+With 1,000 kg for 2026, and a second row of 1,000 kg from 1 July, a farm can earn 2,000 kg that year.
+That's right for a renewal, but overstates the credit if the row only restates the first one. The
+alternative is to count earlier harvests against the later row too.
+
+An answer with no warning can still end short in four ways. README.md tells staff how to avoid them,
 since the amounts, the warning's rule, rounding and the order of a day's records are all fixed.
 
 - **Should a delivery that repaid a debt on the order's date bring the warning too?** It doesn't. If
@@ -10,6 +15,8 @@ since the amounts, the warning's rule, rounding and the order of a day's records
 - **Does "enough volume left" mean under each of the farm's schemes?** It's taken to. If another
   scheme's volume runs out partway through the bought delivery, its two parts are rounded down
   separately, which can lose a gram.
+- **Should an answer say that another scheme is overdrawn?** It doesn't. If ASC owes 500 kg, and
+  1,000 kg are bought for a BAP order from a farm that has both, the order ends 500 kg short.
 - **Should a "Process" line give the weight that the run has to reach?** It gives the credit, which
   can be a gram less for each delivery in the run. Entering that as the output is enough, unless
   bought shrimp joins that form. Then the run can count as a poor one, and lose a gram per delivery.
@@ -51,8 +58,8 @@ since the amounts, the warning's rule, rounding and the order of a day's records
 - A delivery's id is unique. Other ids may repeat, as on an invoice with several lines.
 - A delivery in any form counts toward the approved volume at its weight as whole shrimp, rounded
   up. It counts under each of the farm's schemes, even if its harvest is withdrawn.
-- Where a farm's certificates under one scheme overlap, only the one that began last counts. Two
-  that begin on the same day are refused.
+- A harvest that several of a farm's certificates under one scheme cover counts only toward the one
+  that began last. Two that begin on the same day are refused.
 - A withdrawal with no last day covers later certificates too. To reinstate a farm, give it one.
 - A withdrawal leaves a lot's other schemes alone, but a kilogram that was already sold doesn't come
   back under them.
@@ -75,5 +82,6 @@ since the amounts, the warning's rule, rounding and the order of a day's records
   later records are left out, and doesn't check them against the other tables.
 - One record holds at most a million tonnes, and a history at most a million times that, as whole
   shrimp, so that no total overflows.
+- A file is refused if it isn't UTF-8, or if it's a link that leads out of the folder.
 - All shrimp in one ledger is interchangeable. Keep a ledger for each species or site that has to be
   kept apart.

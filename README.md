@@ -111,11 +111,13 @@ weight's, are checked at run time. Different forms are added up as whole shrimp,
 - A delivery earns no more than it weighs, and earns under a scheme only if a certificate covers its
   harvest and no withdrawal does.
 - A farm's harvests in any period earn no more under a scheme than the approved volume of its
-  certificates that touch that period. That overlapping certificates don't add up is only tested.
+  certificates that touch that period. Certificates that overlap each bring their own volume. That
+  a harvest draws on just one of them is only tested.
 - Credit is never held past its last day. A scheme that owes anything has none.
 - A record that's refused leaves the ledger as it was.
 - `history.fold` takes every certificate, records each row up to its date once, and leaves out the
-  later ones. That it reads the right date from a row is only tested.
+  later ones. That it takes every scheme and form, and reads the right date from a row, is only
+  tested.
 
 **Proved of each answer and balance:**
 
@@ -136,8 +138,8 @@ tested, beyond what the first list says.
 - A certified delivery that fits in its farm's volume earns in full.
 - A run never gains more credit in the new form than it gave up in the old, for any scheme, and
   doesn't renew it. Nor does it make more credit than its output weighs. If it names a scheme and
-  its output isn't short, it makes what an answer says it will, and leaving part of the input for a
-  later run loses at most a gram.
+  has no output below the table's, it makes what an answer says it will, and leaving part of the
+  input for a later run loses at most a gram.
 - A sale uses all the credit that it can, which is then gone from every scheme that it was under.
   The rest is owed, rounded up to a gram of whole shrimp.
 - A withdrawal leaves none of the credit that it covers. What was already used of that is owed,
@@ -146,7 +148,7 @@ tested, beyond what the first list says.
 
 **Only tested:** that following a whole answer, step after step and in any order, fills the order;
 which records are accepted; which forms lead to which; the order of a day's records; which day is a
-lifetime's last; which credit is used first; the credit from a run with a short output or no
+lifetime's last; which credit is used first; the credit from a run with a poor output or no
 scheme, or from a delivery that's partly over its volume, beyond the limits above; the journal; and
 the command, with its files and reports.
 
@@ -156,4 +158,5 @@ for selling more than was bought. Their journals are added up and compared with 
 debts, and their answers are followed with shared and separate runs, weighed or not, in every order.
 
 Ten years of a very large plant, with 300,000 records, take about 3 seconds and 400 MB. An event
-can take time in proportion to the number of deliveries whose credit is still held.
+can take time in proportion to the number of deliveries whose credit is still held, so they take 15
+to 30 seconds if credit never expires and much of it goes unused.

@@ -331,3 +331,85 @@ test "no name or id in the files can control the terminal" {
     expect not output.contains(code) and output.contains("a\u{fffd}")
   })
 }
+
+// Books with the demo's columns and no records. Both schemes' credit lasts for 12 months.
+fn with_empty_books(scene: fn()) {
+  with_demo(() => {
+    for (name, _) in demo { set_rows(name, []) }
+    set_rows("schemes.csv", ["ASC,12 months", "BAP,12 months"])
+    set_rows("forms.csv", ["headless,65.00,whole", "peeled,52.00,headless"])
+    scene()
+  })
+}
+
+fn set_rows(name: Str, rows: [Str]) {
+  text = read_file("books/{name}") else panic("the demo has that file")
+  write_file("books/{name}", "{text.lines()[0]}\n")
+  for row in rows { add_row(name, row) }
+}
+
+// Ca Mau delivers 1,000 kg in March and 1,000 kg in August.
+fn with_certificates(rows: [Str], scene: fn()) {
+  with_empty_books(() => {
+    set_rows("certificates.csv", rows)
+    add_row("deliveries.csv", "D1,2026-03-02,Ca Mau,2026-03-01,whole,1000.000")
+    add_row("deliveries.csv", "D2,2026-08-02,Ca Mau,2026-08-01,whole,1000.000")
+    scene()
+  })
+}
+
+const both_deliveries_check = "check books ASC whole 2000 --on 2026-09-01"
+
+test "a reissued certificate is refused by every command, for any date" {
+  command = each("check books ASC whole 2000", "balance books", "journal books")
+  date = each("2026-09-01", "2025-01-01")
+  rows = ["Ca Mau,ASC,2026-01-01,2026-12-31,1000.000", "Ca Mau,ASC,2026-07-01,2026-12-31,1000.000"]
+  with_certificates(rows, () => {
+    expect run_command("{command} --on {date}") == refusal(
+      "certificates.csv: 'Ca Mau' has certificates under 'ASC' for 2026-01-01 to 2026-12-31 and for 2026-07-01 to 2026-12-31, but one can't lie within the other, on line 3"
+    )
+  })
+}
+
+test "if the longer certificate is further down, that's the row that's refused" {
+  rows = [
+    "Guayas,BAP,2026-07-01,2026-09-30,500.000",
+    "Ca Mau,ASC,2026-01-01,2026-12-31,1000.000",
+    "Guayas,BAP,2026-01-01,2026-12-31,8000.000",
+  ]
+  with_certificates(rows, () => {
+    expect run_command("balance books --on 2026-04-01") == refusal(
+      "certificates.csv: 'Guayas' has certificates under 'BAP' for 2026-07-01 to 2026-09-30 and for 2026-01-01 to 2026-12-31, but one can't lie within the other, on line 4"
+    )
+  })
+}
+
+test "a renewal brings its own volume, and other farms' and schemes' periods don't matter" {
+  rows = [
+    "Ca Mau,ASC,2026-01-01,2026-12-31,1000.000",
+    "Ca Mau,ASC,2026-07-01,2027-01-01,1000.000",
+    "Ca Mau,BAP,2026-07-01,2026-09-30,300.000",
+    "Guayas,ASC,2026-07-01,2026-09-30,300.000",
+  ]
+  expected = """
+    Yes: 2000.000 kg whole can carry the ASC claim on 2026-09-01.
+    Credit held: 2000.000 kg whole
+    """
+  with_certificates(rows, () => {
+    expect run_command(both_deliveries_check) == CommandResult { stdout: expected + "\n" }
+  })
+}
+
+test "a reissue can be entered by ending the first row the day before" {
+  rows = ["Ca Mau,ASC,2026-01-01,2026-06-30,1000.000", "Ca Mau,ASC,2026-07-01,2026-12-31,200.000"]
+  expected = """
+    No: 2000.000 kg whole can't carry the ASC claim on 2026-09-01.
+    Credit held: 1200.000 kg whole
+    Missing: 800.000 kg whole
+    Buy: 800.000 kg whole
+    """
+  with_certificates(rows, () => {
+    expect run_command(both_deliveries_check)
+      == CommandResult { exit_code: 1, stdout: expected + "\n" }
+  })
+}

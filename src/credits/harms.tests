@@ -1,8 +1,10 @@
 // Looks for what would fail an audit, without knowing which credit the ledger chooses to use.
+import ./farms { Certificate }
 import ./history { fold }
 import ./ledger { Ledger }
+import ./samples { sample_ledger }
 import ./setups { Cut, Grower, Mark, Plant, Setup }
-import ./small_world { Step, World, opening }
+import ./small_world { Days, Step, World, date_of, opening }
 
 // A weight as whole shrimp, in units so small that nothing is rounded.
 fn Setup.exact(self, grams: Int, cut: Cut) -> Int {
@@ -87,4 +89,38 @@ fn bought_under(setup: Setup, harvests: [Harvest], marks: [Mark]) -> Int {
       approved.sum(grant => setup.exact(grant.grams, :whole)),
     )
   })
+}
+
+// A row of certificates.csv, for day `first` and the `more` days after it.
+data Entered { grower: Grower, is_asc: Bool, first: Days, more: Days }
+
+fn Entered.days(self) -> Set<Int> { Set.of(List.filled_by(@more + 1, at => @first + at)) }
+
+fn Entered.certificate(self) -> Certificate {
+  Certificate {
+    farm: @grower.name,
+    scheme: if @is_asc { "ASC" } else { "BAP" },
+    first_day: date_of(@first),
+    last_day: date_of(@first + @more),
+    approved_kg: 1,
+  }
+}
+
+test "a certificate is refused exactly when its days include another's, or are among them" (
+  rows: List<Entered>,
+) {
+  var ledger = sample_ledger(), accepted = List<Entered>()
+  for row in rows {
+    is_reissue = accepted.any(other => {
+      (other.grower, other.is_asc) == (row.grower, row.is_asc)
+        and (other.days().has_all(row.days()) or row.days().has_all(other.days()))
+    })
+
+    if is_reissue {
+      expect ledger.add_certificate(row.certificate()) fails _
+    } else {
+      ledger.add_certificate(row.certificate())
+      accepted.push(row)
+    }
+  }
 }

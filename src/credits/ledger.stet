@@ -7,7 +7,7 @@ import ./accounts { Accounts }
 import ./events { Delivery, Event, Run, Sale }
 import ./farms { Certificate, Withdrawal }
 import ./forms { Form, YieldTable }
-import ./papers { Papers, Period }
+import ./papers { Papers, Period, lies_within }
 import ./problem { Problem }
 import ./register { Register }
 import ./schemes { Scheme }
@@ -93,6 +93,23 @@ pub proof fn volumes_are_never_exceeded(ledger: Ledger, farm: Text, scheme: Text
     <= exact(ledger.register.papers.approved_kg(farm, scheme, period), whole_yield)
 }
 
+// Certificates that lie within another bring nothing. Unless a renewal overlaps it, the harvests in
+// a certificate's period earn no more than its own volume.
+pub proof fn a_reissue_brings_no_volume(ledger: Ledger, certificate: Certificate) {
+  spec (farm, scheme) = (certificate.farm, certificate.scheme)
+  spec period = Period { first_day: certificate.first_day, last_day: certificate.last_day }
+
+  require ledger.register.papers.certificates.has(certificate)
+  require every other in ledger.register.papers.certificates {
+    if other.farm == farm and other.scheme == scheme and period.meets(other) {
+      lies_within(other, certificate)
+    }
+  }
+
+  claim ledger.trade.earned_from(farm, scheme, period)
+    <= exact(certificate.approved_kg, whole_yield)
+}
+
 pub fn Ledger.new() -> Ledger { Ledger {} }
 
 pub fn Ledger.add_scheme(edit self, scheme: Scheme) {
@@ -109,6 +126,9 @@ pub fn Ledger.add_form(edit self, form: Form) {
 
 // A certificate counts for the deliveries that are recorded after it.
 pub fn Ledger.add_certificate(edit self, certificate: Certificate) {
+  claim succeeds
+    == ((old @register).schemes.has(certificate.scheme)
+      and not (old @register).papers.nests_with(certificate))
   claim if fails { identical(self, old self) }
   claim if succeeds {
     @register.papers.certificates == (old @register).papers.certificates + [certificate]

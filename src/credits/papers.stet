@@ -13,10 +13,23 @@ pub spec fn Period.meets(self, certificate: Certificate) -> Bool {
   certificate.first_day <= @last_day and @first_day <= certificate.last_day
 }
 
+// Whether they're of one farm and scheme, and every day of `inner` is also a day of `outer`.
+pub spec fn lies_within(inner: Certificate, outer: Certificate) -> Bool {
+  inner.farm == outer.farm
+    and inner.scheme == outer.scheme
+    and outer.first_day <= inner.first_day
+    and inner.last_day <= outer.last_day
+}
+
 pub spec data Papers { certificates: [Certificate], notices: [Withdrawal] }
 
 pub spec fn Papers.after(self, event: Event) -> Papers {
   if event is :withdrawal(notice) { Papers { ..self, notices: @notices + [notice] } } else { self }
+}
+
+// Whether this certificate lies within one of these, or one of these lies within it.
+pub spec fn Papers.nests_with(self, certificate: Certificate) -> Bool {
+  @certificates.any(other => lies_within(certificate, other) or lies_within(other, certificate))
 }
 
 pub spec fn Papers.covers(self, farm: Text, scheme: Text, harvested: Date) -> Bool {

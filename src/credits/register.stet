@@ -1,7 +1,7 @@
 // The schemes and the farms' standing under each. It decides what credit a delivery earns.
 import time { Date }
 import ./farms { Certificate, Shortcoming, Standing, Withdrawal }
-import ./papers { Papers, Period, is_withdrawn }
+import ./papers { Papers, Period, is_withdrawn, lies_within }
 import ./problem { Problem }
 import ./schemes { Scheme }
 import ./stock { Label, Lot, Origin, all_last, credit_in }
@@ -17,6 +17,11 @@ pub type Register {
   // Each standing has just the certificates and notices that name its farm and its scheme.
   claim every farm: Text, scheme: Text {
     agrees(@standings.get((farm, scheme)), @papers, farm, scheme)
+  }
+
+  // No certificate lies within another, whichever of them came first.
+  claim every i, inner in @papers.certificates {
+    every j, outer in @papers.certificates { i == j or not lies_within(inner, outer) }
   }
 
 spec fn agrees(standing: Standing?, papers: Papers, farm: Text, scheme: Text) -> Bool {

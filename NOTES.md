@@ -1,11 +1,6 @@
 # Notes
 
 ## Open questions
-**Should a certificate that's reissued partway through its period bring a fresh volume?** It does.
-With 1,000 kg for 2026, and a second row of 1,000 kg from 1 July, a farm can earn 2,000 kg that year.
-That's right for a renewal, but overstates the credit if the row only restates the first one. The
-alternative is to count earlier harvests against the later row too.
-
 An answer with no warning can still end short in four ways. README.md tells staff how to avoid them,
 since the amounts, the warning's rule, rounding and the order of a day's records are all fixed.
 
@@ -25,7 +20,8 @@ since the amounts, the warning's rule, rounding and the order of a day's records
 1. We never sell more under a claim than we bought under it without being told. Whatever goes over
    is owed, and nothing more may be sold under that claim until it's repaid.
 2. A farm earns us credit only for shrimp harvested while it was certified, and only up to its
-   approved volume.
+   approved volume. A certificate that lies within another of the same farm and scheme never brings
+   more volume, in whatever order they're entered.
 3. A kilogram that's certified under two schemes is sold under just one.
 4. Converting between forms never creates credit, however the weights are split or rounded.
 5. Credit that has expired or been withdrawn never backs a sale, and processing doesn't renew it.
@@ -59,7 +55,10 @@ since the amounts, the warning's rule, rounding and the order of a day's records
 - A delivery in any form counts toward the approved volume at its weight as whole shrimp, rounded
   up. It counts under each of the farm's schemes, even if its harvest is withdrawn.
 - A harvest that several of a farm's certificates under one scheme cover counts only toward the one
-  that began last. Two that begin on the same day are refused.
+  that began last.
+- Of two certificates where one lies within the other, as it does if they begin on the same day, the
+  one that's entered second is refused. That stops every command, for any date, and the message
+  gives both periods.
 - A withdrawal with no last day covers later certificates too. To reinstate a farm, give it one.
 - A withdrawal leaves a lot's other schemes alone, but a kilogram that was already sold doesn't come
   back under them.

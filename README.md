@@ -62,6 +62,12 @@ needs no rows, and a cell marked `?` may be empty. Weights are in kg, to the gra
 | processing.csv | id, date, from, to, input_kg, output_kg?, scheme? | An output below the table's yield shrinks the credit. With a scheme, only its credit is converted. |
 | sales.csv | id, date, scheme?, form, kg | A sale with no scheme uses no credit. |
 
+Two certificates of one farm under one scheme are refused if every day of one is also a day of the
+other, since the files can't say whether that restates a volume or adds to it. **To enter a
+reissue,** correct the first row, or end it the day before and give the new row only the volume
+that's left. A certificate that both begins and ends later than another is a renewal, and brings its
+own volume even if they overlap. So a reissue with a later last day is taken for a renewal.
+
 [NOTES.md](NOTES.md) has the finer rules, and any questions that are still open.
 
 ## The library
@@ -111,8 +117,10 @@ weight's, are checked at run time. Different forms are added up as whole shrimp,
 - A delivery earns no more than it weighs, and earns under a scheme only if a certificate covers its
   harvest and no withdrawal does.
 - A farm's harvests in any period earn no more under a scheme than the approved volume of its
-  certificates that touch that period. Certificates that overlap each bring their own volume. That
-  a harvest draws on just one of them is only tested.
+  certificates that touch that period. Where a renewal overlaps a certificate, each brings its own
+  volume. That a harvest draws on just one of them is only tested.
+- No certificate lies within another of its farm and scheme, in whatever order they're entered. One
+  is refused exactly when it would break that rule, or names an unknown scheme.
 - Credit is never held past its last day. A scheme that owes anything has none.
 - A record that's refused leaves the ledger as it was.
 - `history.fold` takes every certificate, records each row up to its date once, and leaves out the
@@ -147,7 +155,7 @@ tested, beyond what the first list says.
 - A repayment takes no more credit than the debt needs, and takes off no more than that is worth.
 
 **Only tested:** that following a whole answer, step after step and in any order, fills the order;
-which records are accepted; which forms lead to which; the order of a day's records; which day is a
+which records are accepted, apart from certificates; which forms lead to which; the order of a day's records; which day is a
 lifetime's last; which credit is used first; the credit from a run with a poor output or no
 scheme, or from a delivery that's partly over its volume, beyond the limits above; the journal; and
 the command, with its files and reports.

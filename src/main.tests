@@ -82,7 +82,7 @@ table Mistake | file: Str          | row: Str                                   
   yield       | "forms.csv"        | "tails,650,whole"                           | "yield_percent: must be more than 0 and at most 100, on line 5"
   heavier     | "forms.csv"        | "breaded,80,peeled"                         | "'breaded' can't have a higher yield than 'peeled', which it's made from, on line 5"
   period      | "certificates.csv" | "Ca Mau,BAP,2026-02-01,2026-01-31,5"        | "the last day is before the first, on line 6"
-  certificate | "certificates.csv" | "Ca Mau,ASC,2026-01-01,2026-12-31,5"        | "'Ca Mau' already has a certificate under 'ASC' that begins on 2026-01-01, on line 6"
+  certificate | "certificates.csv" | "Ca Mau,ASC,2026-01-01,2026-12-31,5"        | "'Ca Mau' has certificates under 'ASC' for 2026-01-01 to 2026-12-31 and for 2026-01-01 to 2026-12-31, but one can't lie within the other, on line 6"
   farm        | "withdrawals.csv"  | "W2,2026-07-01,Ca mau,ASC,2026-01-01,"      | "'Ca mau' has no certificate under 'ASC', on line 3"
   harvest     | "deliveries.csv"   | "D5,2026-07-01,Ca Mau,2026-07-02,whole,5"   | "the harvest is after the delivery, on line 6"
   delivery    | "deliveries.csv"   | "\nD1,2026-07-01,Ca Mau,2026-07-01,whole,5" | "the delivery 'D1' is already recorded, on line 7"

@@ -17,6 +17,12 @@ pub data Certificate {
 
 pub Certificate is csv.Csv
 
+// Whether every day of one is also a day of the other.
+fn are_nested(a: Certificate, b: Certificate) -> Bool {
+  a.first_day <= b.first_day and b.last_day <= a.last_day
+    or b.first_day <= a.first_day and a.last_day <= b.last_day
+}
+
 // A notice, received on `date`, that a farm's harvests from `first_day` through `last_day` aren't
 // certified after all. With a last day it's a suspension, and without one it's for good.
 pub data Withdrawal {
@@ -70,6 +76,10 @@ pub type Standing { quotas: List<Quota> = [], withdrawals: List<Withdrawal> = []
 
 pub fn Standing.new() -> Standing { Standing {} }
 
+pub spec fn Standing.has(self, certificate: Certificate) -> Bool {
+  @quotas.any(quota => quota.certificate == certificate)
+}
+
 pub spec fn Standing.covers(self, harvested: Date) -> Bool {
   @quotas.any(quota => quota.certificate.first_day <= harvested <= quota.certificate.last_day)
 }
@@ -112,6 +122,7 @@ pub spec fn Standing.follows(self, earlier: Standing) -> Bool {
   (every day: Date {
     @covers(day) == earlier.covers(day) and @is_withdrawn(day) == earlier.is_withdrawn(day)
   })
+    and (every certificate: Certificate { @has(certificate) == earlier.has(certificate) })
     and every period: Period {
       @approved_kg(period) == earlier.approved_kg(period)
         and @used_kg(period) >= earlier.used_kg(period)
@@ -119,7 +130,14 @@ pub spec fn Standing.follows(self, earlier: Standing) -> Bool {
 }
 
 pub fn Standing.certify(edit self, certificate: Certificate) {
+  claim fails == any other: Certificate { (old self).has(other) and are_nested(other, certificate) }
   claim if fails { identical(self, old self) }
+  claim if succeeds {
+    every other: Certificate {
+      @has(other) == ((old self).has(other) or other == certificate)
+    }
+  }
+
   claim if succeeds {
     every period: Period {
       @approved_kg(period)
@@ -137,10 +155,9 @@ pub fn Standing.certify(edit self, certificate: Certificate) {
 
   claim every period: Period { @used_kg(period) == (old self).used_kg(period) }
 
-  // A certificate that was entered twice would double the farm's volume.
-  first_day = certificate.first_day
-  if @quotas.any(quota => quota.certificate.first_day == first_day) {
-    fail Problem.duplicate_certificate(certificate.farm, certificate.scheme, first_day)
+  // There's no telling whether such a certificate restates the other's volume or adds to it.
+  if @quotas.first_where(quota => are_nested(quota.certificate, certificate)) is some(quota) {
+    fail Problem.nested_certificates(quota.certificate, certificate)
   }
 
   @quotas.push(Quota { certificate, used_kg: 0 })
@@ -177,7 +194,7 @@ pub fn Standing.admit(edit self, harvested: Date, kg: Weight, yield: Yield) -> E
   Eligibility { kg: admitted, shortcoming: if admitted < kg { :over_volume } else { none } }
 }
 
-// Where certificates overlap, the one that began last replaces the others, so volumes never stack.
+// Where a renewal overlaps a certificate, a harvest counts only toward the one that began last.
 fn Standing.governing(self, harvested: Date) -> Size? {
   at = try @quotas.find_max_by(quota => (quota.covers(harvested), quota.certificate.first_day))
   if @quotas[at].covers(harvested) { at } else { none }

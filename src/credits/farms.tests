@@ -56,8 +56,8 @@ test "a renewal replaces the certificate that it overlaps" {
 
 test "a certificate can't be entered twice" {
   var standing = certified_for_2026(1000)
-  expect standing.certify(certificate("2026-01-01", "2026-06-30", 5)) fails :duplicate_certificate(
-    _, _, _,
+  expect standing.certify(certificate("2026-01-01", "2026-06-30", 5)) fails :nested_certificates(
+    _, _,
   )
 }
 

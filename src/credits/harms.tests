@@ -117,7 +117,7 @@ test "a certificate is refused exactly when its days include another's, or are a
     })
 
     if is_reissue {
-      expect ledger.add_certificate(row.certificate()) fails _
+      expect ledger.add_certificate(row.certificate()) fails :nested_certificates(_, _)
     } else {
       ledger.add_certificate(row.certificate())
       accepted.push(row)

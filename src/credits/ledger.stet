@@ -124,7 +124,8 @@ pub fn Ledger.add_form(edit self, form: Form) {
   @yields.add(form)
 }
 
-// A certificate counts for the deliveries that are recorded after it.
+// A certificate counts for the deliveries that are recorded after it. It's refused if it lies
+// within another of its farm and scheme, or another lies within it.
 pub fn Ledger.add_certificate(edit self, certificate: Certificate) {
   claim succeeds
     == ((old @register).schemes.has(certificate.scheme)

@@ -1,5 +1,6 @@
 // The reasons for which the library refuses a record or a question.
 import time { Date }
+import ./farms { Certificate }
 
 pub type Problem =
   | unknown_form(Text)
@@ -7,7 +8,7 @@ pub type Problem =
   | no_source(form: Text)
   | heavier_than_source(form: Text, source: Text)
   | not_made_from(form: Text, source: Text)
-  | duplicate_certificate(farm: Text, scheme: Text, first_day: Date)
+  | nested_certificates(existing: Certificate, added: Certificate)
   | never_certified(farm: Text, scheme: Text)
   | unknown_scheme(Text)
   | duplicate_scheme(Text)
@@ -24,8 +25,9 @@ Problem is Shown {
       :heavier_than_source(form, source) =>
         "'{form}' can't have a higher yield than '{source}', which it's made from"
       :not_made_from(form, source) => "'{form}' can't be made from '{source}'"
-      :duplicate_certificate(farm, scheme, first_day) =>
-        "'{farm}' already has a certificate under '{scheme}' that begins on {first_day}"
+      :nested_certificates(existing, added) =>
+        "'{added.farm}' has certificates under '{added.scheme}' for {period_text(existing)}"
+          + " and for {period_text(added)}, but one can't lie within the other"
       :never_certified(farm, scheme) => "'{farm}' has no certificate under '{scheme}'"
       :unknown_scheme(scheme) => "unknown scheme '{scheme}'"
       :duplicate_scheme(scheme) => "the scheme '{scheme}' is already defined"
@@ -34,4 +36,8 @@ Problem is Shown {
       :too_much_shrimp => "the history adds up to more weight than can be counted"
     }
   }
+}
+
+fn period_text(certificate: Certificate) -> Text {
+  "{certificate.first_day} to {certificate.last_day}"
 }

@@ -30,6 +30,12 @@ spec fn agrees(standing: Standing?, papers: Papers, farm: Text, scheme: Text) ->
       and (standing is some(own) and own.is_withdrawn(day))
         == is_withdrawn(papers.notices, farm, scheme, day)
   })
+    and (every certificate: Certificate {
+      (standing is some(own) and own.has(certificate))
+        == (papers.certificates.has(certificate)
+          and certificate.farm == farm
+          and certificate.scheme == scheme)
+    })
     and every period: Period {
       (if standing is some(own) { own.approved_kg(period) } else { 0 })
         == papers.approved_kg(farm, scheme, period)
@@ -77,6 +83,7 @@ pub fn Register.require_scheme(self, name: Str) {
 }
 
 pub fn Register.certify(edit self, certificate: Certificate) {
+  claim succeeds == (@schemes.has(certificate.scheme) and not (old @papers).nests_with(certificate))
   claim if fails { identical(self, old self) }
   claim if succeeds {
     @papers.certificates == (old @papers).certificates + [certificate]

@@ -86,15 +86,17 @@ fn draw_recipes(edit rng: Rng) -> List<Recipe> {
   recipes
 }
 
-// A farm has up to three certificates under a scheme, in any order. They may overlap or leave gaps.
+// A farm has up to three certificates under a scheme, in any order. They may overlap or leave gaps,
+// but each ends later than the one before it, or the ledger would refuse it.
 fn draw_grants(edit rng: Rng, pace: Int) -> List<Grant> {
   var grants = List<Grant>()
   for grower in Grower.all {
     for mark in Mark.all {
       var first_days: List<Int> = [0, (3 + rng.below(3)) * pace, (6 + rng.below(9)) * pace]
       first_days.truncate(pick(edit rng, [0, 1, 1, 2, 2, 3]))
+      var last = -1
       for first in first_days {
-        last = first + pick(edit rng, [0, 4, 9, 99, 99, 99]) * pace
+        last = max(first + pick(edit rng, [0, 4, 9, 99, 99, 99]) * pace, last + 1)
         grants.push(Grant { grower, mark, first, last, grams: rng.below(300) })
       }
     }

@@ -413,3 +413,85 @@ test "a reissue can be entered by ending the first row the day before" {
       == CommandResult { exit_code: 1, stdout: expected + "\n" }
   })
 }
+
+// Guayas has both schemes, and Krishna has only BAP.
+fn with_sales(rows: [Str], scene: fn()) {
+  with_empty_books(() => {
+    add_row("certificates.csv", "Guayas,ASC,2026-01-01,2026-12-31,30000.000")
+    add_row("certificates.csv", "Guayas,BAP,2026-01-01,2026-12-31,8000.000")
+    add_row("certificates.csv", "Krishna,BAP,2026-01-01,2026-12-31,15000.000")
+    set_rows("sales.csv", rows)
+    scene()
+  })
+}
+
+const asc_overdraft = "S1,2026-06-01,ASC,whole,500.000"
+const bap_check = "check books BAP whole 1000 --on 2026-07-01"
+
+test "an answer warns that another scheme's debt would take what's bought" {
+  expected = """
+    No: 1000.000 kg whole can't carry the BAP claim on 2026-07-01.
+    Credit held: 0.000 kg whole
+    Missing: 1000.000 kg whole
+    Buy: 1000.000 kg whole
+    Warning: ASC is overdrawn by 500.000 kg of whole shrimp, and shrimp from a farm that also has ASC repays that first.
+    """
+  with_sales([asc_overdraft], () => {
+    expect run_command(bap_check) == CommandResult { exit_code: 1, stdout: expected + "\n" }
+  })
+}
+
+test "other schemes' debts are in the order of their table, before the warning about the date" {
+  sales = [
+    "S1,2026-06-01,ASC,peeled,100.000",
+    "S2,2026-06-02,BAP,whole,40.000",
+    "S3,2026-07-01,Organic,headless,13.000",
+  ]
+  expected = """
+    No: 520.000 kg peeled can't carry the BAP claim on 2026-07-01.
+    Credit held: 0.000 kg peeled
+    Missing: 520.000 kg peeled
+    Overdrawn: 40.000 kg whole
+    Buy: 1040.000 kg whole, or 676.000 kg headless, or 540.800 kg peeled
+    Warning: Organic is overdrawn by 20.000 kg of whole shrimp, and shrimp from a farm that also has Organic repays that first.
+    Warning: ASC is overdrawn by 192.308 kg of whole shrimp, and shrimp from a farm that also has ASC repays that first.
+    """
+  with_sales(sales, () => {
+    set_rows("schemes.csv", ["Organic,12 months", "BAP,12 months", "ASC,12 months"])
+    expect run_command("check books BAP peeled 520 --on 2026-07-01")
+      == CommandResult { exit_code: 1, stdout: expected + "\n" + warning }
+  })
+}
+
+test "an answer with nothing to buy doesn't mention another scheme's debt" {
+  not_yet = """
+    Not yet: 520.000 kg peeled can carry the BAP claim on 2026-07-01 after processing.
+    Credit held: 0.000 kg peeled
+    Process: 1000.000 kg whole into 520.000 kg peeled
+    """
+  yes = """
+    Yes: 1000.000 kg whole can carry the BAP claim on 2026-07-01.
+    Credit held: 1000.000 kg whole
+    """
+  with_sales([asc_overdraft], () => {
+    add_row("deliveries.csv", "D1,2026-06-10,Krishna,2026-06-09,whole,1000.000")
+    expect run_command("check books BAP peeled 520 --on 2026-07-01")
+      == CommandResult { exit_code: 1, stdout: not_yet + "\n" }
+    expect run_command(bap_check) == CommandResult { stdout: yes + "\n" }
+  })
+}
+
+test "a debt that a delivery repaid on the order's date brings no warning" {
+  expected = """
+    No: 1000.000 kg whole can't carry the BAP claim on 2026-07-01.
+    Credit held: 500.000 kg whole
+    Missing: 500.000 kg whole
+    Buy: 500.000 kg whole
+    """
+  with_sales([asc_overdraft], () => {
+    add_row("deliveries.csv", "D1,2026-07-01,Guayas,2026-06-30,whole,1000.000")
+    expect run_command(bap_check) == CommandResult { exit_code: 1, stdout: expected + "\n" }
+    add_row("deliveries.csv", "D2,2026-07-01,Guayas,2026-06-30,whole,500.000")
+    expect run_command(bap_check).exit_code == 0
+  })
+}

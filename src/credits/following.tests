@@ -1,7 +1,7 @@
 // Follows answers in every way that staff could, and looks at what the ledger then allows.
 import ./events { Delivery, Event, Run, Sale }
 import ./farms { Certificate }
-import ./history { fold }
+import ./history { History, fold }
 import ./ledger { Ledger }
 import ./orders { Answer, Order, Purchase, check_order }
 import ./setups { Cut, Mark, Plant, Setup }
@@ -151,6 +151,47 @@ test "an answer fills the order from a farm with other schemes too, if they owe 
     if other == mark or world.ledger.owed(other.name) > 0 { continue }
     world.ledger.add_certificate(Certificate { ..new_certificate(order), scheme: other.name })
     for way in all_ways(order, answer) { expect is_covered(world.ledger, order, way) }
+  }
+}
+
+// The tables, with a farm that has just enough volume for a purchase under each of these schemes.
+fn with_farm_for(world: World, order: Order, bought: Purchase, marks: [Mark]) -> History {
+  cut = Cut.from_name(bought.form) else panic("it's a form")
+  approved_kg = Kg.units(world.setup.as_whole(bought.kg.units, cut))
+  added =
+    marks.map(mark => Certificate { ..new_certificate(order), scheme: mark.name, approved_kg })
+  History { ..world.history, certificates: world.history.certificates + added }
+}
+
+// It knows nothing of debts, and goes only by what the answer says.
+test "an answer fills the order, whichever schemes the farm has, unless it warns of that" (
+  plant: Plant,
+  steps: List<Step>,
+  mark: Mark,
+  cut: Cut,
+  grams: Grams,
+) {
+  var world = World.new(plant)
+  for step in opening + steps { world.apply(step) }
+
+  ledger = fold(world.history)
+  for day in [world.day, world.day + 1] {
+    order = Order { ..order_in(world, mark, cut, grams), date: date_of(day) }
+    answer = check_order(ledger, order)
+    if answer.needs_recheck { continue }
+
+    for bits in 1..8 {
+      marks = Mark.all.filter(own => ((bits >> Int(own)) & 1) == 1)
+      if not marks.has(mark) { continue }
+
+      for purchase in answer.purchases {
+        for way in ways_to_follow(order, answer, purchase) {
+          var history = with_farm_for(world, order, purchase, marks)
+          for event in way { enter(edit history, event) }
+          expect check_order(fold(history), order).verdict == :ready
+        }
+      }
+    }
   }
 }
 

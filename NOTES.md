@@ -1,7 +1,7 @@
 # Notes
 
 ## Open questions
-An answer with no warning can still end short in four ways. README.md tells staff how to avoid them,
+An answer with no warning can still end short in three ways. README.md tells staff how to avoid them,
 since the amounts, the warning's rule, rounding and the order of a day's records are all fixed.
 
 - **Should a delivery that repaid a debt on the order's date bring the warning too?** It doesn't. If
@@ -10,8 +10,6 @@ since the amounts, the warning's rule, rounding and the order of a day's records
 - **Does "enough volume left" mean under each of the farm's schemes?** It's taken to. If another
   scheme's volume runs out partway through the bought delivery, its two parts are rounded down
   separately, which can lose a gram.
-- **Should an answer say that another scheme is overdrawn?** It doesn't. If ASC owes 500 kg, and
-  1,000 kg are bought for a BAP order from a farm that has both, the order ends 500 kg short.
 - **Should a "Process" line give the weight that the run has to reach?** It gives the credit, which
   can be a gram less for each delivery in the run. Entering that as the output is enough, unless
   bought shrimp joins that form. Then the run can count as a poor one, and lose a gram per delivery.
@@ -26,7 +24,8 @@ since the amounts, the warning's rule, rounding and the order of a day's records
 4. Converting between forms never creates credit, however the weights are split or rounded.
 5. Credit that has expired or been withdrawn never backs a sale, and processing doesn't renew it.
 6. If we're told that an order can carry the claim, it can. If we follow an answer that has no
-   warning, it then can, whether bought shrimp shares a run with ours or has its own, and in whatever
+   warning, it then can, whichever other schemes the farm has, so long as it has enough volume left
+   under each. That's so whether bought shrimp shares a run with ours or has its own, and in whatever
    order the runs are entered. We're never told to buy more than covers the debt, what's missing and
    one gram.
 7. A record that's refused changes nothing.
@@ -75,8 +74,8 @@ since the amounts, the warning's rule, rounding and the order of a day's records
   forms in the order of theirs.
 - An amount to buy is the least that covers the debt and what's missing. If the answer also processes
   that form, it's the least that makes one gram more, since two runs can lose a gram between them.
-- An amount to buy assumes the table's yields, a farm with enough volume left under each of its
-  schemes, and that the credit isn't taken by a debt under another of them.
+- An answer doesn't know which farm we'll buy from, so it warns of another scheme's debt even if no
+  farm has both schemes.
 - An order can't be dated before the last record. A balance or a journal can, and then it says that
   later records are left out, and doesn't check them against the other tables.
 - One record holds at most a million tonnes, and a history at most a million times that, as whole

@@ -38,8 +38,13 @@ The bought shrimp can share a run with yours or have its own, and the runs can b
 runs from one form can lose a gram between them, so the amount to buy in a form that has a "Process"
 line makes one gram more than what's missing.
 
-The amounts assume the table's yields, a farm with enough volume left under each of its schemes, and
-no debt under its other schemes.
+The amounts assume the table's yields, and a farm with enough volume left under each of its schemes.
+
+They leave out what other schemes owe. So a "Buy" line is followed by this one for each other scheme
+that's overdrawn, in the order of schemes.csv. It changes no amount or exit code. The amounts still
+hold for a farm that has none of those schemes.
+
+    Warning: ASC is overdrawn by 500.000 kg of whole shrimp, and shrimp from a farm that also has ASC repays that first.
 
 Records have no time of day, so a run or a sale that's already on the order's date can take the
 shrimp that you enter afterward, and leave the order short. If that date has any run, or any sale
@@ -101,8 +106,9 @@ fn main() {
 }
 ```
 
-`answer.needs_recheck` says whether the warning applies. `balances.balances` lists what may be sold,
-and `ledger.accounts.journal` is the audit trail.
+An answer's warnings are in `answer.other_debts`, which lists the overdrawn schemes, and
+`answer.needs_recheck`, which is about runs or sales on its date. `balances.balances` lists what may
+be sold, and `ledger.accounts.journal` is the audit trail.
 
 ## What's proved, and what's tested
 
@@ -135,7 +141,10 @@ weight's, are checked at run time. Different forms are added up as whole shrimp,
   hand can't make.
 - Each amount to buy repays the debt and makes what's missing, plus a gram if that form has a run
   too. A gram less doesn't.
-- The warning is given exactly when the answer isn't yes and its date has a run or a labeled sale.
+- An answer with something to buy lists just the other schemes that are overdrawn, with what they
+  owe, and any other answer lists none. That they come once each, in order, is only tested.
+- The warning about its date is given exactly when the answer isn't yes and that date has a run or a
+  labeled sale.
 - There's a balance for each scheme and form, and each of its figures follows from the lots that
   will be held on its date. Working out those lots is proved to give each scheme's right total, but
   how they're divided up is only tested.
@@ -163,7 +172,8 @@ the command, with its files and reports.
 The tests generate histories, along with their yields, certificates and lifetimes. Both event by
 event and through `history.fold`, they're compared with a model that follows every gram, and checked
 for selling more than was bought. Their journals are added up and compared with the balances and the
-debts, and their answers are followed with shared and separate runs, weighed or not, in every order.
+debts, and their answers are followed with shared and separate runs, weighed or not, in every order,
+and from a farm with any set of schemes that they don't warn of.
 
 Ten years of a very large plant, with 300,000 records, take about 3 seconds and 400 MB. An event
 can take time in proportion to the number of deliveries whose credit is still held, so they take 15

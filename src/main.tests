@@ -495,3 +495,11 @@ test "a debt that a delivery repaid on the order's date brings no warning" {
     expect run_command(bap_check).exit_code == 0
   })
 }
+
+test "an overdrawn scheme's name can't control the terminal" {
+  with_sales(["S1,2026-06-01,a\u{1b}[2J,whole,5"], () => {
+    add_row("schemes.csv", "a\u{1b}[2J,unlimited")
+    output = run_command(bap_check).stdout
+    expect not output.contains("\u{1b}") and output.contains("Warning: a\u{fffd}[2J is overdrawn")
+  })
+}

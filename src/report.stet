@@ -68,6 +68,12 @@ pub fn answer_report(order: Order, answer: Answer) -> Text {
     report += line("Buy: {choices.join(", or ")}")
   }
 
+  for debt in answer.other_debts {
+    overdraft = "{debt.scheme} is overdrawn by {debt.kg} kg of whole shrimp"
+    effect = "shrimp from a farm that also has {debt.scheme} repays that first"
+    report += line("Warning: {overdraft}, and {effect}.")
+  }
+
   if answer.needs_recheck {
     reason = "runs or sales are already recorded on {order.date}"
     report += line("Warning: {reason}, so check again after entering these steps.")

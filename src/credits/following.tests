@@ -163,7 +163,7 @@ fn with_farm_for(world: World, order: Order, bought: Purchase, marks: [Mark]) ->
   History { ..world.history, certificates: world.history.certificates + added }
 }
 
-// It knows nothing of debts, and goes only by what the answer says.
+// This doesn't look at what the ledger owes, and goes only by what the answer says.
 test "an answer fills the order, whichever schemes the farm has, unless it warns of that" (
   plant: Plant,
   steps: List<Step>,
@@ -182,7 +182,8 @@ test "an answer fills the order, whichever schemes the farm has, unless it warns
 
     for bits in 1..8 {
       marks = Mark.all.filter(own => ((bits >> Int(own)) & 1) == 1)
-      if not marks.has(mark) { continue }
+      is_warned = answer.other_debts.any(debt => marks.any(own => own.name == debt.scheme))
+      if is_warned or not marks.has(mark) { continue }
 
       for purchase in answer.purchases {
         for way in ways_to_follow(order, answer, purchase) {

@@ -26,6 +26,9 @@ pub spec fn PlannedRun.can_be_made(self, ledger: Ledger, order: Order, to: Form)
 
 pub data Purchase { form: Text, kg: Amount }
 
+// What a scheme is overdrawn by, as whole shrimp.
+pub data Debt { scheme: Text, kg: Amount }
+
 // The runs and purchases assume the table's yields, and that they happen on the order's date.
 pub data Answer {
   verdict: Verdict,
@@ -34,6 +37,9 @@ pub data Answer {
   missing_kg: Amount,         // What the order still lacks after those runs.
   owed_kg: Amount,            // As whole shrimp.
   purchases: List<Purchase>,  // Any one of these covers both what's missing and what's owed.
+  // If there's anything to buy, the other schemes that are overdrawn, in the order of their table.
+  // Shrimp from a farm that also has one of them repays that first, so it may not be enough.
+  other_debts: List<Debt>,
   // It isn't ready, and a run or a labeled sale is already recorded on its date. A fold would put
   // new deliveries and runs in among those, so following the answer may not be enough.
   needs_recheck: Bool,
@@ -136,6 +142,17 @@ pub fn check_order(ledger: Ledger, order: Order) -> Answer {
     }
   }
 
+  // Nobody is told to buy without being told of every other debt that could take the shrimp.
+  claim if succeeds {
+    every debt: Debt {
+      result.other_debts.has(debt)
+        == (not result.purchases.is_empty()
+          and debt.scheme != order.scheme
+          and ledger.register.schemes.has(debt.scheme)
+          and 0 < debt.kg == ledger.accounts.owed(debt.scheme))
+    }
+  }
+
   claim if succeeds {
     result.needs_recheck
       == (result.verdict != :ready and ledger.trade.has_run_or_labeled_sale(order.date))
@@ -188,8 +205,15 @@ pub fn check_order(ledger: Ledger, order: Order) -> Answer {
     }
   }
 
+  other_debts = if verdict == :short { debts_besides(ledger, order.scheme) } else { [] }
   needs_recheck = verdict != :ready and ledger.last_run_or_sale == order.date
-  Answer { verdict, held_kg, runs, missing_kg, owed_kg, purchases, needs_recheck }
+  Answer { verdict, held_kg, runs, missing_kg, owed_kg, purchases, other_debts, needs_recheck }
+}
+
+fn debts_besides(ledger: Ledger, own_scheme: Str) -> List<Debt> {
+  ledger.register.schemes.keys()
+    .filter(scheme => scheme != own_scheme and ledger.accounts.owed(scheme) > 0)
+    .map(scheme => Debt { scheme, kg: ledger.accounts.owed(scheme) })
 }
 
 // The smallest run that makes `wanted`, or else as much as it can. It rounds lot by lot, as a real

@@ -49,6 +49,19 @@ test "a debt has to be bought as well" {
     == [Purchase { form: "whole", kg: 200 }, Purchase { form: "headless", kg: 130 }]
 }
 
+test "an answer with something to buy gives the other schemes' debts, but not its own" {
+  var ledger = sample_ledger()
+  sell(edit ledger, "2026-03-01", "BAP", 26, "peeled")
+  expect ask(ledger, "2026-03-02", "ASC", 1, "whole").other_debts
+    == [Debt { scheme: "BAP", kg: 50 }]
+  expect ask(ledger, "2026-03-02", "ASC", 0, "whole").other_debts.is_empty()
+  expect ask(ledger, "2026-03-02", "BAP", 1, "whole").other_debts.is_empty()
+
+  // Nothing is missing here, but its own debt has to be bought.
+  sell(edit ledger, "2026-03-01", "ASC", 7)
+  expect ask(ledger, "2026-03-02", "BAP", 0, "whole").other_debts == [Debt { scheme: "ASC", kg: 7 }]
+}
+
 test "an order is refused if it's backdated or names something unknown" {
   expect ask(stocked_ledger(), "2026-02-28", "ASC", 1, "whole") fails :out_of_order(_, _)
   expect ask(stocked_ledger(), "2026-03-01", "MSC", 1, "whole") fails :unknown_scheme("MSC")

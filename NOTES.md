@@ -1,19 +1,5 @@
 # Notes
 
-## Open questions
-An answer with no warning can still end short in three ways. README.md tells staff how to avoid them,
-since the amounts, the warning's rule, rounding and the order of a day's records are all fixed.
-
-- **Should a delivery that repaid a debt on the order's date bring the warning too?** It doesn't. If
-  the bought shrimp's row is put above that delivery's, it repays the debt in its place, and the
-  runs may no longer match the forms that are held. So new rows go at the end of their file.
-- **Does "enough volume left" mean under each of the farm's schemes?** It's taken to. If another
-  scheme's volume runs out partway through the bought delivery, its two parts are rounded down
-  separately, which can lose a gram.
-- **Should a "Process" line give the weight that the run has to reach?** It gives the credit, which
-  can be a gram less for each delivery in the run. Entering that as the output is enough, unless
-  bought shrimp joins that form. Then the run can count as a poor one, and lose a gram per delivery.
-
 ## Rules that must always hold
 1. We never sell more under a claim than we bought under it without being told. Whatever goes over
    is owed, and nothing more may be sold under that claim until it's repaid.
@@ -76,6 +62,14 @@ since the amounts, the warning's rule, rounding and the order of a day's records
   that form, it's the least that makes one gram more, since two runs can lose a gram between them.
 - An answer doesn't know which farm we'll buy from, so it warns of another scheme's debt even if no
   farm has both schemes.
+- A delivery that repaid a debt on the order's date brings no warning. New rows go at the end of
+  their file. If the bought shrimp's row were above that delivery's, it would repay the debt in its
+  place, and the runs might no longer match the forms that are held.
+- "Enough volume left" means under each of the farm's schemes. If another scheme's volume runs out
+  partway through the bought delivery, its two parts are rounded down separately, which can lose a
+  gram.
+- A "Process" line gives the credit that its run makes, which can be a gram less than the table's
+  output for each delivery in the run. README.md says what output to enter.
 - An order can't be dated before the last record. A balance or a journal can, and then it says that
   later records are left out, and doesn't check them against the other tables.
 - One record holds at most a million tonnes, and a history at most a million times that, as whole

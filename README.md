@@ -31,8 +31,9 @@ you buy too, unless it's already in the order's form.
 - Date every step on the order's date, and add its row at the end of its file.
 - Name the order's scheme on each run.
 - Take each run straight to the order's form.
-- If you enter a run's output, it has to reach the table's yield, rounded down to the gram. The
-  output on a "Process" line will do, unless you also buy that form.
+- If you enter a run's output, it has to reach the table's yield, rounded down to the gram. A
+  "Process" line gives the credit that its run makes, which can be a little less. That will do as
+  the output too, unless you also buy the form that it's made from.
 
 The bought shrimp can share a run with yours or have its own, and the runs can be in any order. Two
 runs from one form can lose a gram between them, so the amount to buy in a form that has a "Process"
@@ -73,7 +74,12 @@ reissue,** correct the first row, or end it the day before and give the new row 
 that's left. A certificate that both begins and ends later than another is a renewal, and brings its
 own volume even if they overlap. So a reissue with a later last day is taken for a renewal.
 
-[NOTES.md](NOTES.md) has the finer rules, and any questions that are still open.
+Two mistakes in the files can go unnoticed:
+
+- A sale or a run that's entered twice counts twice.
+- A file that was cut short may be read as if it were whole.
+
+[NOTES.md](NOTES.md) has the finer rules.
 
 ## The library
 

@@ -12,10 +12,10 @@ fn order_in(world: World, mark: Mark, cut: Cut, grams: Grams) -> Order {
   Order { date: date_of(world.day), scheme: mark.name, form: cut.name, kg: Kg.units(grams) }
 }
 
-// For the farm that purchases come from.
+// For the farm that purchases come from. At the lowest yield, a few grams take over a tonne.
 fn new_certificate(order: Order) -> Certificate {
   Order { date, scheme, .. } = order
-  Certificate { farm: "new", scheme, first_day: date, last_day: date, approved_kg: 1000 }
+  Certificate { farm: "new", scheme, first_day: date, last_day: date, approved_kg: 1_000_000_000 }
 }
 
 fn run_for(order: Order, from: Str, input_kg: Amount) -> Event {

@@ -170,10 +170,10 @@ tested, beyond what the first list says.
 - A repayment takes no more credit than the debt needs, and takes off no more than that is worth.
 
 **Only tested:** that following a whole answer, step after step and in any order, fills the order;
-which records are accepted, apart from certificates; which forms lead to which; the order of a day's records; which day is a
-lifetime's last; which credit is used first; the credit from a run with a poor output or no
-scheme, or from a delivery that's partly over its volume, beyond the limits above; the journal; and
-the command, with its files and reports.
+which records are accepted, apart from certificates; which forms lead to which; the order of a day's
+records; which day is a lifetime's last; which credit is used first; the credit from a run with a
+poor output or no scheme, or from a delivery that's partly over its volume, beyond the limits above;
+the journal; and the command, with its files and reports.
 
 The tests generate histories, along with their yields, certificates and lifetimes. Both event by
 event and through `history.fold`, they're compared with a model that follows every gram, and checked

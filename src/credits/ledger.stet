@@ -95,7 +95,7 @@ pub proof fn volumes_are_never_exceeded(ledger: Ledger, farm: Text, scheme: Text
 
 // Certificates that lie within another bring nothing. Unless a renewal overlaps it, the harvests in
 // a certificate's period earn no more than its own volume.
-pub proof fn a_reissue_brings_no_volume(ledger: Ledger, certificate: Certificate) {
+pub proof fn nesting_brings_no_volume(ledger: Ledger, certificate: Certificate) {
   spec (farm, scheme) = (certificate.farm, certificate.scheme)
   spec period = Period { first_day: certificate.first_day, last_day: certificate.last_day }
 

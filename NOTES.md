@@ -13,8 +13,14 @@
    warning, it then can, whichever other schemes the farm has, so long as it has enough volume left
    under each. That's so whether bought shrimp shares a run with ours or has its own, and in whatever
    order the runs are entered. We're never told to buy more than covers the debt, what's missing and
-   one gram.
+   one gram. With open orders, all of this assumes that earlier turns get filled, and that their
+   purchases are used up.
 7. A record that's refused changes nothing.
+8. No credit is counted for two orders, even across schemes or forms, nor after its last day.
+9. If `check` says Yes or Not yet and we add that order to the book, `orders` gives it the same
+   answer, and no other order is missing more.
+10. If `orders` has no "Buy" or warning, and we make its runs and ship each order in turn on its
+    day, no sale has too little credit.
 
 ## Other rules
 - A sale uses credit with the fewest schemes first, and then the oldest. That saves doubly certified
@@ -36,7 +42,8 @@
   sales, each in the order of its file.
 - Names of farms, schemes and forms match exactly, including their case. A delivery from a farm with
   no certificate earns nothing, but a withdrawal for one is refused, since it's probably misspelled.
-- A delivery's id is unique. Other ids may repeat, as on an invoice with several lines.
+- A delivery's id is unique, and so is an order's. Neither can be blank. Other ids may repeat, as on
+  an invoice with several lines.
 - A delivery in any form counts toward the approved volume at its weight as whole shrimp, rounded
   up. It counts under each of the farm's schemes, even if its harvest is withdrawn.
 - A harvest that several of a farm's certificates under one scheme cover counts only toward the one
@@ -70,10 +77,20 @@
   gram.
 - A "Process" line gives the credit that its run makes, which can be a gram less than the table's
   output for each delivery in the run. README.md says what output to enter.
-- An order can't be dated before the last record. A balance or a journal can, and then it says that
-  later records are left out, and doesn't check them against the other tables.
-- One record holds at most a million tonnes, and a history at most a million times that, as whole
-  shrimp, so that no total overflows.
+- For `check` and `orders`, `--on` can't be before the last record, whatever `--due` is. For a
+  balance or a journal it can, and then it says that later records are left out, and doesn't check
+  them against the other tables, orders.csv included.
+- An order's due date isn't a record's date. A mistake in orders.csv stops every command, for any
+  date, even if that order is no longer open.
+- A sale with no scheme can't name an order, since the order has one. A sale may be larger than its
+  order, or come before or after its due date. It counts in full even if it had too little credit.
+- Without orders.csv, a column `order` in sales.csv is ignored, and `--due` still works.
+- A turn uses the credit that its runs and its sale would, even if it's a No. It doesn't look ahead,
+  so it can take credit that a later order needs when other credit would have done.
+- Once a turn has bought for a debt, later turns of other schemes no longer warn of it.
+- A "Promised" answer has the warnings of the Yes or Not yet that it would have been.
+- One record or order holds at most a million tonnes, and a history at most a million times that, as
+  whole shrimp, so that no total overflows. A "Buy in all" that's too large to count is refused.
 - A file is refused if it isn't UTF-8, or if it's a link that leads out of the folder.
 - All shrimp in one ledger is interchangeable. Keep a ledger for each species or site that has to be
   kept apart.

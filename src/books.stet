@@ -2,6 +2,7 @@
 import csv
 import io
 import time { Date }
+import ./credits/bookings { Booking }
 import ./credits/events { Delivery, Run, Sale }
 import ./credits/farms { Certificate, Withdrawal }
 import ./credits/forms { Form, Name }
@@ -20,6 +21,7 @@ table file_name(table: Table) -> Str {
   :deliveries   => "deliveries.csv"
   :runs         => "processing.csv"
   :sales        => "sales.csv"
+  :orders       => "orders.csv"
 }
 
 data FormRow { form: Name, yield_percent: Yield, made_from: Name }
@@ -34,11 +36,15 @@ fn FormRow.to_form(self) -> Form {
 // The line on which each record of each table begins.
 type Lines = Map<Table, List<Size>>
 
-pub type Books { pub readonly history: History, lines: Lines }
+pub type Books { pub readonly history: History, has_order_book: Bool, lines: Lines }
 
 // Every file and column has to be there, since overlooking a misnamed one could overstate the
-// credit.
+// credit. The order book is the exception.
 pub fn load(folder: Path) -> Books {
+  has_order_book = io.exists("{folder}/{file_name(:orders)}") catch e {
+    fail BadFile { message: e.unquoted() }
+  }
+
   var lines = Lines()
   history = History {
     schemes: read_table<Scheme>(folder, :schemes, edit lines),
@@ -47,10 +53,21 @@ pub fn load(folder: Path) -> Books {
     withdrawals: read_table<Withdrawal>(folder, :withdrawals, edit lines),
     deliveries: read_table<Delivery>(folder, :deliveries, edit lines),
     runs: read_table<Run>(folder, :runs, edit lines),
-    sales: read_table<Sale>(folder, :sales, edit lines),
+    sales: read_sales(folder, has_order_book, edit lines),
+    orders: if has_order_book { read_table<Booking>(folder, :orders, edit lines) } else { [] },
   }
 
-  Books { history, lines }
+  Books { history, has_order_book, lines }
+}
+
+// With no order book, a column called `order` is the staff's own, like any other that we don't
+// know.
+fn read_sales(folder: Path, has_order_book: Bool, edit lines: Lines) -> List<Sale> {
+  if has_order_book { return read_table<Sale>(folder, :sales, edit lines) }
+
+  var sales = read_table<Sale>(folder, :sales, edit lines, optional: ["order"])
+  for edit sale in sales { sale.order = none }
+  sales
 }
 
 pub fn Books.fold(self, through: Date = end_of_time) -> Ledger {
@@ -61,10 +78,15 @@ pub fn Books.fold(self, through: Date = end_of_time) -> Ledger {
   }
 }
 
-fn read_table<T: csv.Csv + Owned>(folder: Path, table: Table, edit lines: Lines) -> List<T> {
+fn read_table<T: csv.Csv + Owned>(
+  folder: Path,
+  table: Table,
+  edit lines: Lines,
+  optional: [Str] = [],
+) -> List<T> {
   name = file_name(table)
   text = io.read_text("{folder}/{name}") catch e { fail BadFile { message: e.unquoted() } }
-  parse_table<T>(text, edit lines.get_or_insert(table, [])) catch e {
+  parse_table<T>(text, optional, edit lines.get_or_insert(table, [])) catch e {
     fail BadFile { message: "{name}: {e}" }
   }
 }
@@ -75,16 +97,16 @@ MissingColumn is Shown {
   fn text(self) -> Text { "there's no column '{@name}'" }
 }
 
-fn parse_table<T: csv.Csv + Owned>(text: Str, edit lines: List<Size>) -> List<T> {
+fn parse_table<T: csv.Csv + Owned>(text: Str, optional: [Str], edit lines: List<Size>) -> List<T> {
   var reader = csv.named_reader(text, ','), records = List<T>()
   reader.rename_columns(name => name.trim().lower_ascii())
   for name in csv.column_names<T>() {
-    if not reader.names.has(name) { fail MissingColumn { name } }
+    if not reader.names.has(name) and not optional.has(name) { fail MissingColumn { name } }
   }
 
   while reader.next() {
     if reader.row.all(cell => cell.is_blank()) { continue }  // Spreadsheets export rows like this.
-    records.push(reader.decode<T>(csv.RecordOptions { trim_cells: true }))
+    records.push(reader.decode<T>(csv.RecordOptions { allow_missing: optional, trim_cells: true }))
     lines.push(reader.line)
   }
 

@@ -35,8 +35,14 @@ fn run(command: Command) -> u8 {
 }
 
 fn show_balance(books: Books, date: Date) -> u8 {
-  var text = report.balance_report(books.fold(through: date), date)
-  if books.history.goes_past(date) { text += report.left_out_note(date) + "\n" }
+  ledger = books.fold(through: date)
+  var text = report.balance_report(ledger, date)
+  if books.history.goes_past(date) {
+    text += report.left_out_note(date) + "\n"
+  } else if not ledger.book.open_orders().is_empty() {
+    text += report.open_orders_note + "\n"
+  }
+
   io.write_stdout(text)
   0
 }

@@ -503,3 +503,107 @@ test "an overdrawn scheme's name can't control the terminal" {
     expect not output.contains("\u{1b}") and output.contains("Warning: a\u{fffd}[2J is overdrawn")
   })
 }
+
+// Ca Mau has ASC, Krishna has BAP, and Guayas has both. The first and last have delivered 5 t each.
+fn with_orders(rows: [Str], scene: fn()) {
+  with_empty_books(() => {
+    set_rows("schemes.csv", ["ASC,12 months", "BAP,180 days"])
+    for holder in ["Ca Mau,ASC", "Guayas,ASC", "Guayas,BAP", "Krishna,BAP"] {
+      add_row("certificates.csv", "{holder},2026-01-01,2026-12-31,50000.000")
+    }
+
+    add_row("deliveries.csv", "D1,2026-06-01,Ca Mau,2026-06-01,whole,5000.000")
+    add_row("deliveries.csv", "D2,2026-06-02,Guayas,2026-06-02,whole,5000.000")
+    write_file("books/sales.csv", "id,date,scheme,form,kg,order\n")
+    write_file("books/orders.csv", "id,due,scheme,form,kg\n")
+    set_rows("orders.csv", rows)
+    scene()
+  })
+}
+
+const asc_order = "O1,2026-08-01,ASC,whole,8000.000"
+
+test "a balance says that open orders aren't taken out of it" {
+  expected = """
+    Credit in kg on 2026-07-01
+    scheme  form      may sell    shared  if processed  expires next  last day
+    ASC     whole     9000.000  5000.000      9000.000      4000.000  2027-05-31
+    ASC     headless     0.000     0.000      5850.000
+    ASC     peeled       0.000     0.000      4680.000
+    BAP     whole     5000.000  5000.000      5000.000      5000.000  2026-11-28
+    BAP     headless     0.000     0.000      3250.000
+    BAP     peeled       0.000     0.000      2600.000
+    Open orders aren't taken out of these figures.
+    """
+  with_orders([asc_order], () => {
+    add_row("sales.csv", "S1,2026-06-10,ASC,whole,1000.000,O1")
+    expect run_command("balance books --on 2026-07-01") == CommandResult { stdout: expected + "\n" }
+  })
+}
+
+test "a balance doesn't mention orders if none is open, or if it leaves records out" {
+  with_orders([asc_order], () => {
+    add_row("sales.csv", "S1,2026-06-10,ASC,whole,8000.000,O1")
+    for date in ["2026-06-09", "2026-06-10"] {
+      result = run_command("balance books --on {date}")
+      expect result.exit_code == 0 and not result.stdout.contains("Open orders")
+    }
+  })
+}
+
+test "orders change no journal row" {
+  with_orders([], () => {
+    add_row("sales.csv", "S1,2026-06-10,ASC,whole,1000.000,")
+    expected = run_command("journal books")
+    add_row("orders.csv", asc_order)
+    set_rows("sales.csv", ["S1,2026-06-10,ASC,whole,1000.000,O1"])
+    expect expected.exit_code == 0 and run_command("journal books") == expected
+  })
+}
+
+table OrderMistake | file: Str    | row: Str                        | message: Str {
+  repeated         | "orders.csv" | "O1,2026-09-01,BAP,whole,0"     | "the order 'O1' is already in the book, on line 3"
+  blank            | "orders.csv" | " ,2026-09-01,BAP,whole,5"      | "id: can't be blank, on line 3"
+  scheme           | "orders.csv" | "O2,2026-09-01,MSC,whole,5"     | "unknown scheme 'MSC', on line 3"
+  form             | "orders.csv" | "O2,2026-09-01,ASC,tails,5"     | "unknown form 'tails', on line 3"
+  unknown          | "sales.csv"  | "S1,2026-06-10,ASC,whole,5,O2"  | "unknown order 'O2', on line 2"
+  other_scheme     | "sales.csv"  | "S1,2026-06-10,BAP,whole,5,O1"  | "the order 'O1' is for 'whole' under 'ASC', on line 2"
+  no_scheme        | "sales.csv"  | "S1,2026-06-10,,whole,5,O1"     | "the order 'O1' is for 'whole' under 'ASC', on line 2"
+  other_form       | "sales.csv"  | "S1,2026-06-10,ASC,peeled,5,O1" | "the order 'O1' is for 'whole' under 'ASC', on line 2"
+}
+
+test "a mistake about an order stops every command, and is reported by its file and line" {
+  mistake = each(OrderMistake.all)
+  with_orders([asc_order], () => {
+    add_row(mistake.file, mistake.row)
+    for command in ["balance books", "journal books", "check books ASC whole 1"] {
+      expect run_command(command) == refusal("{mistake.file}: {mistake.message}")
+    }
+  })
+}
+
+test "a sale that a balance leaves out isn't checked against the order book" {
+  with_orders([asc_order], () => {
+    add_row("sales.csv", "S1,2026-06-10,ASC,whole,5,O2")
+    expect run_command("balance books --on 2026-06-09").exit_code == 0
+  })
+}
+
+test "sales need the column 'order' if there's an order book" {
+  with_demo(() => {
+    write_file("books/orders.csv", "id,due,scheme,form,kg\n")
+    expect run_command("balance books") == refusal("sales.csv: there's no column 'order'")
+  })
+}
+
+test "with no order book, the column 'order' is ignored" {
+  with_demo(() => {
+    set_rows("sales.csv", ["S1,2026-03-20,ASC,peeled,4000"])
+    expected = run_command("balance books")
+    write_file(
+      "books/sales.csv",
+      "id,date,scheme,form,kg,order\nS1,2026-03-20,ASC,peeled,4000,PO 7\n",
+    )
+    expect expected.exit_code == 0 and run_command("balance books") == expected
+  })
+}

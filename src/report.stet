@@ -44,6 +44,8 @@ fn balance_row(balance: Balance) -> List<Text> {
 
 pub fn left_out_note(date: Date) -> Text { "Records dated after {date} are left out." }
 
+pub const open_orders_note = "Open orders aren't taken out of these figures."
+
 pub fn answer_report(order: Order, answer: Answer) -> Text {
   subject = "{order.kg} kg {order.form}"
   claim_text = "the {order.scheme} claim on {order.date}"

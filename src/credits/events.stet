@@ -20,7 +20,14 @@ pub data Run {
 }
 
 // A sale with no scheme carried no claim, and uses no credit.
-pub data Sale { id: Text, date: Date, scheme: Text?, form: Name, kg: Weight }
+pub data Sale {
+  id: Text,
+  date: Date,
+  scheme: Text?,
+  form: Name,
+  kg: Weight,
+  order: Text? = none,  // The id of the order that it ships.
+}
 
 pub Delivery is csv.Csv
 pub Run is csv.Csv

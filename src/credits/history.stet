@@ -1,5 +1,6 @@
 // Folds a whole history, as tables in any order of dates, into a ledger.
 import time { Date }
+import ./bookings { Booking }
 import ./events { Delivery, Event, Run, Sale }
 import ./farms { Certificate, Withdrawal }
 import ./forms { Form }
@@ -15,9 +16,10 @@ pub data History {
   deliveries: List<Delivery> = [],
   runs: List<Run> = [],
   sales: List<Sale> = [],
+  orders: List<Booking> = [],
 }
 
-pub type Table = schemes | forms | certificates | withdrawals | deliveries | runs | sales
+pub type Table = schemes | forms | certificates | withdrawals | deliveries | runs | sales | orders
 
 // The record that stopped a fold. `index` is its position in its table, from 0.
 pub data Rejected { table: Table, index: Size, problem: Problem }
@@ -48,6 +50,7 @@ pub fn fold(history: History, through: Date = end_of_time) -> Ledger {
   var ledger = Ledger.new()
   for index, scheme in history.schemes { at_row(:schemes, index, () => ledger.add_scheme(scheme)) }
   for index, form in history.forms { at_row(:forms, index, () => ledger.add_form(form)) }
+  for index, order in history.orders { at_row(:orders, index, () => ledger.add_order(order)) }
   for index, certificate in history.certificates {
     invariant ledger.register.papers.certificates == history.certificates[..index]
     invariant ledger.register.papers.notices == []

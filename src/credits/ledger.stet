@@ -1,9 +1,10 @@
-// A processor's ledger. It's given the schemes, forms and certificates, and then each event in
-// turn.
+// A processor's ledger. It's given the schemes, forms, certificates and orders, and then each event
+// in turn.
 part proofs/ledger
 
 import time { Date }
 import ./accounts { Accounts }
+import ./bookings { Booking, OrderBook }
 import ./events { Delivery, Event, Run, Sale }
 import ./farms { Certificate, Withdrawal }
 import ./forms { Form, YieldTable }
@@ -24,6 +25,7 @@ pub type Ledger {
   pub readonly yields: YieldTable = YieldTable.new(),
   pub readonly register: Register = Register.new(),
   pub readonly accounts: Accounts = Accounts.new(),
+  pub readonly book: OrderBook = OrderBook.new(),
   // The date of the latest run or labeled sale, even if it moved no credit.
   pub readonly last_run_or_sale: Date? = none,
   delivery_ids: Set<Text> = Set(),
@@ -136,6 +138,20 @@ pub fn Ledger.add_certificate(edit self, certificate: Certificate) {
   }
 
   @register.certify(certificate)
+}
+
+// An order has to be added before any sale that names it. It changes no credit.
+pub fn Ledger.add_order(edit self, booking: Booking) {
+  claim succeeds
+    == (@register.schemes.has(booking.scheme)
+      and @yields.forms.has(booking.form)
+      and not (old @book).bookings.has(booking.id))
+  claim if fails { identical(self, old self) }
+  claim identical(@accounts, old @accounts)
+
+  @register.require_scheme(booking.scheme)
+  _ = @yields.form(booking.form)
+  @book.add(booking)
 }
 
 // Records an event, which can't be dated before the last one. A sale is recorded even if it has too
@@ -296,7 +312,9 @@ fn Ledger.sell(edit self, sale: Sale) {
 
   form = @yields.form(sale.form)
   if sale.scheme is some(scheme) { @register.require_scheme(scheme) }
-  @turnover_kg = @turnover_with(sale.kg, form)
+  turnover_kg = @turnover_with(sale.kg, form)
+  @book.ship(sale)
+  @turnover_kg = turnover_kg
 
   @accounts.advance(sale.date)
   if sale.scheme is some(scheme) {

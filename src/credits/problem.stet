@@ -13,6 +13,9 @@ pub type Problem =
   | unknown_scheme(Text)
   | duplicate_scheme(Text)
   | duplicate_delivery(id: Text)
+  | duplicate_order(id: Text)
+  | unknown_order(id: Text)
+  | not_as_ordered(id: Text, scheme: Text, form: Text)
   | out_of_order(date: Date, latest: Date)
   | too_much_shrimp
 
@@ -32,6 +35,9 @@ Problem is Shown {
       :unknown_scheme(scheme) => "unknown scheme '{scheme}'"
       :duplicate_scheme(scheme) => "the scheme '{scheme}' is already defined"
       :duplicate_delivery(id) => "the delivery '{id}' is already recorded"
+      :duplicate_order(id) => "the order '{id}' is already in the book"
+      :unknown_order(id) => "unknown order '{id}'"
+      :not_as_ordered(id, scheme, form) => "the order '{id}' is for '{form}' under '{scheme}'"
       :out_of_order(date, latest) => "the history runs to {latest}, which is after {date}"
       :too_much_shrimp => "the history adds up to more weight than can be counted"
     }

@@ -1,5 +1,6 @@
 // Helpers that the library's tests share.
 import time { Date }
+import ./bookings { Booking }
 import ./events { Delivery, Run, Sale }
 import ./farms { Certificate, Withdrawal }
 import ./forms { Form }
@@ -51,6 +52,17 @@ pub fn process(
 
 pub fn sell(edit ledger: Ledger, date: Str, scheme: Text?, kg: Weight, form: Str = "whole") {
   ledger.record(:sale(Sale { id: "S", date: day(date), scheme, form, kg }))
+}
+
+pub fn accept(
+  edit ledger: Ledger,
+  id: Str,
+  due: Str,
+  scheme: Str,
+  kg: Weight,
+  form: Str = "whole",
+) {
+  ledger.add_order(Booking { id, due: day(due), scheme, form, kg })
 }
 
 pub fn withdraw(

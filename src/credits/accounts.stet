@@ -30,6 +30,11 @@ pub type Accounts {
 
 pub fn Accounts.new() -> Accounts { Accounts {} }
 
+// A copy of the credit and the debts, without their history, for trying out orders.
+pub fn Accounts.draft(self) -> Accounts {
+  Accounts { today: @today, stocks: @stocks, debts: @debts }
+}
+
 // The credit in one form under `scheme`. With no scheme it's all of it, with each kilogram once.
 pub spec fn Accounts.held(self, form: Str, scheme: Text?) -> Kg {
   if @stocks.get(form) is some(stock) { credit_in(stock.lots, scheme) } else { 0 }
@@ -64,6 +69,24 @@ pub fn Accounts.stock_on(self, form: Str, date: Date) -> Stock {
   var stock = @stocks.get(form) else return Stock.new()
   _ = stock.lose(:expiry(date))
   stock
+}
+
+// The credit that `form` would have on `date` if all that can become it did, in one run per source.
+pub spec fn Accounts.if_processed(
+  self,
+  yields: YieldTable,
+  scheme: Text,
+  form: Form,
+  date: Date,
+) -> Kg {
+  sources = yields.forms.values().filter(source => form.made_from.has(source.name))
+  @held_on(form.name, scheme, date) + sources.sum(source => @makes(scheme, source, form, date))
+}
+
+pub spec fn Accounts.makes(self, scheme: Text, from: Form, to: Form, date: Date) -> Kg {
+  claim result >= 0
+
+  made_of_all(@stock_on(from.name, date).lots, scheme, from.yield, to.yield)
 }
 
 // What's been sold under `scheme` with no credit behind it and not yet repaid, as whole shrimp.
@@ -522,6 +545,14 @@ fn Accounts.repay(edit self, cause: Cause, scheme: Str, form: Form) {
         }
   }
 }
+
+// Takes out of a draft the credit that a run or a sale of `kg` would use.
+pub fn Accounts.set_aside(edit self, form: Str, scheme: Str, kg: Amount) {
+  _ = @draw(form, scheme, kg)
+}
+
+// Takes a debt out of a draft, since a purchase will repay it.
+pub fn Accounts.assume_repaid(edit self, scheme: Str) { @debts[scheme] = 0 }
 
 // Uses up to `wanted` of a scheme's credit, and returns how much that was.
 fn Accounts.spend(

@@ -24,7 +24,7 @@ pub spec fn Balance.is_right(self, ledger: Ledger, date: Date) -> Bool {
     and @shared_kg
       == lots.sum(lot => if lot.serves(@scheme) and lot.labels.size > 1 { lot.kg } else { 0 })
     and ledger.yields.forms.get(@form) is some(form)
-    and @if_processed_kg == ledger.if_processed(@scheme, form, date)
+    and @if_processed_kg == ledger.accounts.if_processed(ledger.yields, @scheme, form, date)
     and is_next_expiry(@next_expiry, lots, @scheme)
 }
 
@@ -93,7 +93,8 @@ fn balance(
   sources = ledger.yields.sources_of(form)
   var convertible_kg: Kg = 0
   for at, source in sources {
-    invariant convertible_kg == sources[..at].sum(done => ledger.makes(scheme, done, form, date))
+    invariant convertible_kg
+      == sources[..at].sum(done => ledger.accounts.makes(scheme, done, form, date))
 
     convertible_kg += convertible(stocks[source.name].lots, scheme, source.yield, form.yield)
   }

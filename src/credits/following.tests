@@ -5,7 +5,8 @@ import ./history { History, fold }
 import ./ledger { Ledger }
 import ./orders { Answer, Order, Purchase, check_order }
 import ./setups { Cut, Mark, Plant, Setup }
-import ./small_world { Grams, Step, World, date_of, enter, opening }
+import ./turns { plan_orders }
+import ./small_world { Days, Grams, Step, Wish, World, date_of, enter, opening }
 import ./weights { Amount, Kg, Weight }
 
 fn order_in(world: World, mark: Mark, cut: Cut, grams: Grams) -> Order {
@@ -277,4 +278,49 @@ test "a leftover gram doesn't crowd out the shrimp that's bought" {
       expect is_covered(world.ledger, order, way)
     }
   }
+}
+
+// Makes the runs, buys just what's then lacking from a farm of its own, and ships the order.
+fn fill(edit ledger: Ledger, id: Str, order: Order, answer: Answer) {
+  Order { date, scheme, form, kg } = order
+  ledger.add_certificate(Certificate { ..new_certificate(order), farm: id })
+  for run in planned_runs(order, answer) { ledger.record(run) }
+
+  for_debt = Delivery { id, date, farm: id, harvested: date, form: "whole", kg: answer.owed_kg }
+  ledger.record(:delivery(for_debt))
+  ledger.record(:delivery(Delivery { ..for_debt, id: "{id}+", form, kg: answer.missing_kg }))
+  ledger.record(:sale(Sale { id: "S", date, scheme, form, kg, order: id }))
+  expect ledger.owed(scheme) == 0
+}
+
+test "each turn gets the answer that the ledger gives once the earlier turns are really filled" (
+  plant: Plant,
+  steps: List<Step>,
+  wishes: List<Wish>,
+  wait: Days,
+) {
+  world = World.with_orders(plant, steps, wishes)
+  on = date_of(world.day + wait)
+  turns = plan_orders(world.ledger, on).turns
+  var ledger = copy world.ledger
+  for at, turn in turns {
+    next = world.history.orders
+        .filter(booking => booking.kg > 0 and turns[..at].all(done => done.id != booking.id))
+        .min_by(booking => booking.due)
+      else panic("an order is still open")
+    order = Order { date: max(next.due, on), scheme: next.scheme, form: next.form, kg: next.kg }
+    expect (turn.id, turn.order) == (next.id, order)
+
+    answer = check_order(ledger, order)
+    has_steps = not answer.runs.is_empty() or not answer.purchases.is_empty()
+    expect turn.answer == Answer {
+      ..answer,
+      needs_recheck: has_steps and world.ledger.last_run_or_sale == order.date,
+      ships_after_another: has_steps and turns[..at].any(done => done.order.date == order.date),
+    }
+
+    fill(edit ledger, turn.id, order, answer)
+  }
+
+  expect ledger.book.open_orders().is_empty()
 }

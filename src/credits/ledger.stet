@@ -13,7 +13,7 @@ import ./problem { Problem }
 import ./register { Register }
 import ./schemes { Scheme }
 import ./scopes { Scope }
-import ./stock { Origin, credit_in, made_of_all }
+import ./stock { Origin, credit_in }
 import ./trade { Invoice, Receipt, Trade }
 import ./weights { Amount, Kg, Weight, exact, needed_for, whole_yield }
 
@@ -227,19 +227,6 @@ pub fn Ledger.credit(self, scheme: Str, form: Str) -> Amount {
   @register.require_scheme(scheme)
   stock = @accounts.stocks.get(@yields.form(form).name) else return 0
   stock.credit(scheme)
-}
-
-// The credit that `form` would have on `date` if all that can become it did, in one run per source.
-pub spec fn Ledger.if_processed(self, scheme: Text, form: Form, date: Date) -> Kg {
-  sources = @yields.forms.values().filter(source => form.made_from.has(source.name))
-  @accounts.held_on(form.name, scheme, date)
-    + sources.sum(source => @makes(scheme, source, form, date))
-}
-
-pub spec fn Ledger.makes(self, scheme: Text, from: Form, to: Form, date: Date) -> Kg {
-  claim result >= 0
-
-  made_of_all(@accounts.stock_on(from.name, date).lots, scheme, from.yield, to.yield)
 }
 
 // What has to be repaid before anything more is sold under a scheme, as whole shrimp.

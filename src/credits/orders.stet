@@ -1,7 +1,9 @@
 // Whether an order can carry a claim, and if it can't yet, what to process and how much to buy.
 import time { Date }
+import ./accounts { Accounts }
 import ./forms { Form, YieldTable }
 import ./ledger { Ledger }
+import ./problem { Problem }
 import ./stock { Stock, credit_in, made_of_all, made_of_first }
 import ./weights {
   Amount, Kg, Weight, Yield, exact, made_of, needed_for, repayment, whole_yield, within_is_exact,
@@ -15,13 +17,18 @@ pub type Verdict = ready | after_processing | short
 // A run that turns credit into the order's form. It has to name the order's scheme.
 pub data PlannedRun { from: Text, input_kg: Amount, output_kg: Amount }
 
-// Whether the ledger would accept this run, has the credit for it, and would get its output.
-pub spec fn PlannedRun.can_be_made(self, ledger: Ledger, order: Order, to: Form) -> Bool {
-  lots = ledger.accounts.stock_on(@from, order.date).lots
+// Whether a ledger would accept this run, and this credit is enough for it and makes its output.
+pub spec fn PlannedRun.can_be_made(
+  self,
+  credit: Accounts,
+  yields: YieldTable,
+  order: Order,
+  to: Form,
+) -> Bool {
+  lots = credit.stock_on(@from, order.date).lots
   to.made_from.has(@from)
-    and @input_kg <= ledger.accounts.held_on(@from, order.scheme, order.date)
-    and @output_kg
-      == made_of_first(@input_kg, lots, order.scheme, ledger.yields.yield_of(@from), to.yield)
+    and @input_kg <= credit.held_on(@from, order.scheme, order.date)
+    and @output_kg == made_of_first(@input_kg, lots, order.scheme, yields.yield_of(@from), to.yield)
 }
 
 pub data Purchase { form: Text, kg: Amount }
@@ -43,6 +50,9 @@ pub data Answer {
   // It isn't ready, and a run or a labeled sale is already recorded on its date. A fold would put
   // new deliveries and runs in among those, so following the answer may not be enough.
   needs_recheck: Bool,
+  // It isn't ready, and an earlier turn has the same day. A fold would put this order's deliveries
+  // and runs before that one's sale, so following the answer may not be enough.
+  ships_after_another: Bool = false,
 }
 
 // Whether `kg` of a form repays a debt, and leaves enough to make `wanted` of the ordered form.
@@ -87,28 +97,38 @@ pub spec fn Purchase.is_least(
     and not is_enough(@kg - 0.001, bought, owed, wanted, ordered)
 }
 
-// The order can't be dated before the last event, or it could count credit that's been sold since.
+// Answers as if no order were open. The order can't be dated before the last event, or it could
+// count credit that's been sold since.
 pub fn check_order(ledger: Ledger, order: Order) -> Answer {
+  claim succeeds == (answer_from(ledger, ledger.accounts, order) returns _)
+  claim if succeeds { result == answer_from(ledger, ledger.accounts, order) }
+
+  answer_from(ledger, ledger.accounts, order)
+}
+
+// `credit` is the ledger's own accounts, or what earlier turns have left of them.
+pub fn answer_from(ledger: Ledger, credit: Accounts, order: Order) -> Answer {
   claim succeeds
-    == (order.date >= ledger.accounts.today
+    == (order.date >= credit.today
       and ledger.register.schemes.has(order.scheme)
       and ledger.yields.forms.has(order.form))
 
   // It's ready exactly when nothing is owed, and enough credit in its form lasts until its date.
   claim if succeeds {
     (result.verdict == :ready)
-      == (ledger.accounts.owed(order.scheme) == 0
-        and order.kg <= ledger.accounts.held_on(order.form, order.scheme, order.date))
+      == (credit.owed(order.scheme) == 0
+        and order.kg <= credit.held_on(order.form, order.scheme, order.date))
   }
 
   // Nothing is missing that the credit in hand could make.
   claim if succeeds and ledger.yields.forms.get(order.form) is some(form) {
-    result.missing_kg == max(order.kg - ledger.if_processed(order.scheme, form, order.date), 0)
+    result.missing_kg
+      == max(order.kg - credit.if_processed(ledger.yields, order.scheme, form, order.date), 0)
   }
 
   claim if succeeds {
-    result.held_kg == ledger.accounts.held_on(order.form, order.scheme, order.date)
-      and result.owed_kg == ledger.accounts.owed(order.scheme)
+    result.held_kg == credit.held_on(order.form, order.scheme, order.date)
+      and result.owed_kg == credit.owed(order.scheme)
       and (result.verdict == :short) == (result.missing_kg > 0 or result.owed_kg > 0)
   }
 
@@ -116,7 +136,7 @@ pub fn check_order(ledger: Ledger, order: Order) -> Answer {
   claim if succeeds and ledger.yields.forms.get(order.form) is some(form) {
     min(order.kg, result.held_kg) + result.runs.sum(run => run.output_kg) + result.missing_kg
         == order.kg
-      and (every run in result.runs { run.can_be_made(ledger, order, form) })
+      and (every run in result.runs { run.can_be_made(credit, ledger.yields, order, form) })
       and every at, run in result.runs {
         result.runs[..at].all(earlier => earlier.from != run.from)
       }
@@ -149,7 +169,7 @@ pub fn check_order(ledger: Ledger, order: Order) -> Answer {
         == (not result.purchases.is_empty()
           and debt.scheme != order.scheme
           and ledger.register.schemes.has(debt.scheme)
-          and 0 < debt.kg == ledger.accounts.owed(debt.scheme))
+          and 0 < debt.kg == credit.owed(debt.scheme))
     }
   }
 
@@ -158,29 +178,31 @@ pub fn check_order(ledger: Ledger, order: Order) -> Answer {
       == (result.verdict != :ready and ledger.trade.has_run_or_labeled_sale(order.date))
   }
 
-  ledger.require_current(order.date)
-  owed_kg = ledger.owed(order.scheme)
+  if order.date < credit.today { fail Problem.out_of_order(order.date, credit.today) }
+  ledger.register.require_scheme(order.scheme)
+  owed_kg = credit.owed(order.scheme)
   form = ledger.yields.form(order.form)
   sources = ledger.yields.sources_of(form)
-  held_kg = ledger.accounts.stock_on(order.form, order.date).credit(order.scheme)
+  held_kg = credit.stock_on(order.form, order.date).credit(order.scheme)
 
   var runs = List<PlannedRun>(), missing_kg = order.kg - min(order.kg, held_kg)
   for at, source in sources {
     invariant missing_kg == max(
       order.kg
         - held_kg
-        - sources[..at].sum(done => ledger.makes(order.scheme, done, form, order.date)),
+        - sources[..at].sum(done => credit.makes(order.scheme, done, form, order.date)),
       0,
     )
     invariant min(order.kg, held_kg) + runs.sum(run => run.output_kg) + missing_kg == order.kg
     invariant every run in runs {
-      run.can_be_made(ledger, order, form) and sources[..at].any(done => done.name == run.from)
+      run.can_be_made(credit, ledger.yields, order, form)
+        and sources[..at].any(done => done.name == run.from)
     }
 
     invariant every i, run in runs { runs[..i].all(earlier => earlier.from != run.from) }
 
     if missing_kg == 0 { break }
-    stock = ledger.accounts.stock_on(source.name, order.date)
+    stock = credit.stock_on(source.name, order.date)
     run = plan_run(stock, order.scheme, source, form, missing_kg)
     missing_kg -= run.output_kg
 
@@ -205,15 +227,15 @@ pub fn check_order(ledger: Ledger, order: Order) -> Answer {
     }
   }
 
-  other_debts = if verdict == :short { debts_besides(ledger, order.scheme) } else { [] }
+  other_debts = if verdict == :short { debts_besides(ledger, credit, order.scheme) } else { [] }
   needs_recheck = verdict != :ready and ledger.last_run_or_sale == order.date
   Answer { verdict, held_kg, runs, missing_kg, owed_kg, purchases, other_debts, needs_recheck }
 }
 
-fn debts_besides(ledger: Ledger, own_scheme: Str) -> List<Debt> {
+fn debts_besides(ledger: Ledger, credit: Accounts, own_scheme: Str) -> List<Debt> {
   ledger.register.schemes.keys()
-    .filter(scheme => scheme != own_scheme and ledger.accounts.owed(scheme) > 0)
-    .map(scheme => Debt { scheme, kg: ledger.accounts.owed(scheme) })
+    .filter(scheme => scheme != own_scheme and credit.owed(scheme) > 0)
+    .map(scheme => Debt { scheme, kg: credit.owed(scheme) })
 }
 
 // The smallest run that makes `wanted`, or else as much as it can. It rounds lot by lot, as a real

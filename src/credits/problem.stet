@@ -18,6 +18,7 @@ pub type Problem =
   | not_as_ordered(id: Text, scheme: Text, form: Text)
   | out_of_order(date: Date, latest: Date)
   | too_much_shrimp
+  | too_much_to_buy(scheme: Text)
 
 Problem is Shown {
   fn text(self) -> Text {
@@ -40,6 +41,7 @@ Problem is Shown {
       :not_as_ordered(id, scheme, form) => "the order '{id}' is for '{form}' under '{scheme}'"
       :out_of_order(date, latest) => "the history runs to {latest}, which is after {date}"
       :too_much_shrimp => "the history adds up to more weight than can be counted"
+      :too_much_to_buy(scheme) => "the orders under '{scheme}' need more weight than can be counted"
     }
   }
 }

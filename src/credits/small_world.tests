@@ -1,6 +1,7 @@
 // Generated histories in a small world, where a few grams and days are enough to reach every limit.
 import random
 import time { Date }
+import ./bookings { Booking }
 import ./events { Delivery, Event, Run, Sale }
 import ./farms { Certificate, Withdrawal }
 import ./forms { Form }
@@ -29,6 +30,11 @@ pub type Step =
   | sell(Mark, Cut, Grams)
   | sell_unlabeled(Cut, Grams)
   | withdraw(Grower, Mark, days_ago: Days, lasting: Days?)
+
+// An order that's due this many waits from now, so it may be overdue.
+pub data Wish { due_in: DueIn, mark: Mark, cut: Cut, grams: Grams }
+
+pub type DueIn = Int where -2 <= it <= 6
 
 // Every history begins with these, so that even a short one has shared credit to work with.
 pub const opening: List<Step> = [
@@ -71,6 +77,34 @@ pub fn World.new(plant: Plant) -> World {
 
   World { setup, ledger: fold(history), history }
 }
+
+// Adds an order as the book's last row.
+pub fn World.accept(edit self, wish: Wish) {
+  booking = Booking {
+    id: "O{@history.orders.size}",
+    due: date_of(@day + wish.due_in * @setup.pace),
+    scheme: wish.mark.name,
+    form: wish.cut.name,
+    kg: Kg.units(wish.grams),
+  }
+
+  @ledger.add_order(booking)
+  @history.orders.push(booking)
+}
+
+// A world with plenty of credit in several forms and schemes for its orders to compete for.
+pub fn World.with_orders(plant: Plant, steps: [Step], wishes: [Wish]) -> World {
+  var world = World.new(plant)
+  for step in opening + restocking + steps { world.apply(step) }
+  for wish in wishes { world.accept(wish) }
+  world
+}
+
+const restocking: List<Step> = [
+  :wait(1),
+  :deliver(:south, 0, :whole, 60),
+  :deliver(:north, 0, :peeled, 20),
+]
 
 // Adds a row at the end of the event's table.
 pub fn enter(edit history: History, event: Event) {

@@ -70,6 +70,12 @@ fn read_sales(folder: Path, has_order_book: Bool, edit lines: Lines) -> List<Sal
   sales
 }
 
+pub fn Books.require_order_book(self) {
+  if not @has_order_book {
+    fail BadFile { message: "the folder has no {file_name(:orders)}" }
+  }
+}
+
 pub fn Books.fold(self, through: Date = end_of_time) -> Ledger {
   fold(@history, through) catch e {
     fail BadFile {

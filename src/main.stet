@@ -6,6 +6,7 @@ import time { Date }
 import ./books { BadFile, Books, load }
 import ./credits/orders { Order, check_order }
 import ./credits/problem { Problem }
+import ./credits/turns { plan_orders }
 import ./credits/weights { Weight }
 import ./report
 
@@ -15,6 +16,7 @@ type Command =
   // say whether an order can carry the claim
   | check(folder: cli.File, scheme: Text, form: Text, kg: Weight, When)
   | journal(folder: cli.File, When)  // list every change to the credit, as CSV
+  | orders(folder: cli.File, When)   // answer each open order in turn, and add up what to buy
 
 data When {
   on: Date?,  // the day to answer for, as 2026-12-31 (default: today, in UTC)
@@ -31,6 +33,7 @@ fn run(command: Command) -> u8 {
     :check(folder, scheme, form, kg, when) =>
       show_answer(load(folder.path()), Order { date: when.date(), scheme, form, kg })
     :journal(folder, when) => show_journal(load(folder.path()), when.date())
+    :orders(folder, when) => show_orders(load(folder.path()), when.date())
   }
 }
 
@@ -52,6 +55,13 @@ fn show_answer(books: Books, order: Order) -> u8 {
   answer = check_order(books.fold(), order)
   io.write_stdout(report.answer_report(order, answer))
   if answer.verdict == :ready { 0 } else { 1 }
+}
+
+fn show_orders(books: Books, on: Date) -> u8 {
+  books.require_order_book()
+  plan = plan_orders(books.fold(), on)
+  io.write_stdout(report.plan_report(plan))
+  if plan.totals.is_empty() { 0 } else { 1 }
 }
 
 fn show_journal(books: Books, date: Date) -> u8 {

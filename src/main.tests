@@ -576,7 +576,7 @@ test "a mistake about an order stops every command, and is reported by its file 
   mistake = each(OrderMistake.all)
   with_orders([asc_order], () => {
     add_row(mistake.file, mistake.row)
-    for command in ["balance books", "journal books", "check books ASC whole 1"] {
+    for command in ["balance books", "journal books", "check books ASC whole 1", "orders books"] {
       expect run_command(command) == refusal("{mistake.file}: {mistake.message}")
     }
   })
@@ -605,5 +605,129 @@ test "with no order book, the column 'order' is ignored" {
       "id,date,scheme,form,kg,order\nS1,2026-03-20,ASC,peeled,4000,PO 7\n",
     )
     expect expected.exit_code == 0 and run_command("balance books") == expected
+  })
+}
+
+test "orders take turns by due date, and each scheme's purchases are added up" {
+  orders = [
+    "O1,2026-08-01,BAP,peeled,1300.000", "O2,2026-07-15,ASC,whole,8000.000",
+    "O3,2026-09-01,ASC,headless,650.000",
+  ]
+  expected = """
+    Order O2
+    Yes: 8000.000 kg whole can carry the ASC claim on 2026-07-15.
+    Credit held: 10000.000 kg whole
+
+    Order O1
+    No: 1300.000 kg peeled can't carry the BAP claim on 2026-08-01.
+    Credit held: 0.000 kg peeled
+    Process: 2000.000 kg whole into 1040.000 kg peeled
+    Missing: 260.000 kg peeled
+    Buy: 500.002 kg whole, or 325.000 kg headless, or 260.000 kg peeled
+
+    Order O3
+    No: 650.000 kg headless can't carry the ASC claim on 2026-09-01.
+    Credit held: 0.000 kg headless
+    Missing: 650.000 kg headless
+    Buy: 1000.000 kg whole, or 650.000 kg headless
+
+    Buy in all: 1000.000 kg whole under ASC, starting by 2026-09-01.
+    Buy in all: 500.002 kg whole under BAP, starting by 2026-08-01.
+    """
+  with_orders(orders, () => {
+    expect run_command("orders books --on 2026-07-01")
+      == CommandResult { exit_code: 1, stdout: expected + "\n" }
+  })
+}
+
+test "an overdue order ships today, and an order with steps warns of an earlier one that day" {
+  orders = [
+    "O1,2026-07-01,ASC,peeled,520.000", "O2,2026-06-25,ASC,whole,3000.000",
+    "O3,2026-06-10,ASC,whole,1000.000",
+  ]
+  expected = """
+    Order O2
+    Yes: 1800.000 kg whole can carry the ASC claim on 2026-07-01.
+    Credit held: 7680.000 kg whole
+
+    Order O1
+    Not yet: 520.000 kg peeled can carry the ASC claim on 2026-07-01 after processing.
+    Credit held: 0.000 kg peeled
+    Process: 1000.000 kg whole into 520.000 kg peeled
+    Warning: another order ships first on 2026-07-01, so check again after entering these steps.
+    """
+  with_orders(orders, () => {
+    add_row("sales.csv", "S1,2026-06-10,ASC,whole,1020.000,O3")
+    add_row("sales.csv", "S2,2026-06-25,ASC,whole,1200.000,O2")
+    add_row("sales.csv", "S3,2026-06-26,ASC,whole,100.000,")
+    expect run_command("orders books --on 2026-07-01") == CommandResult { stdout: expected + "\n" }
+  })
+}
+
+test "a debt is bought for only once" {
+  orders = [
+    "O1,2026-07-10,BAP,whole,100.000", "O2,2026-07-20,ASC,whole,1000.000",
+    "O3,2026-07-30,ASC,whole,300.000", "O4,2026-08-10,BAP,whole,200.000",
+  ]
+  expected = """
+    Order O1
+    No: 100.000 kg whole can't carry the BAP claim on 2026-07-10.
+    Credit held: 0.000 kg whole
+    Missing: 100.000 kg whole
+    Buy: 100.000 kg whole
+    Warning: ASC is overdrawn by 500.000 kg of whole shrimp, and shrimp from a farm that also has ASC repays that first.
+
+    Order O2
+    No: 1000.000 kg whole can't carry the ASC claim on 2026-07-20.
+    Credit held: 0.000 kg whole
+    Missing: 1000.000 kg whole
+    Overdrawn: 500.000 kg whole
+    Buy: 1500.000 kg whole
+
+    Order O3
+    No: 300.000 kg whole can't carry the ASC claim on 2026-07-30.
+    Credit held: 0.000 kg whole
+    Missing: 300.000 kg whole
+    Buy: 300.000 kg whole
+
+    Order O4
+    No: 200.000 kg whole can't carry the BAP claim on 2026-08-10.
+    Credit held: 0.000 kg whole
+    Missing: 200.000 kg whole
+    Buy: 200.000 kg whole
+
+    Buy in all: 1800.000 kg whole under ASC, starting by 2026-07-20.
+    Buy in all: 300.000 kg whole under BAP, starting by 2026-07-10.
+    """
+  with_orders(orders, () => {
+    set_rows("deliveries.csv", ["D1,2026-06-01,Ca Mau,2026-06-01,whole,2000.000"])
+    add_row("withdrawals.csv", "W1,2026-06-20,Ca Mau,ASC,2026-05-01,")
+    add_row("sales.csv", "S1,2026-06-05,ASC,whole,500.000,")
+    expect run_command("orders books --on 2026-07-01")
+      == CommandResult { exit_code: 1, stdout: expected + "\n" }
+  })
+}
+
+test "an answer warns about its date only once, and a yes doesn't at all" {
+  orders = [
+    "O1,2026-07-01,ASC,peeled,52", "O2,2026-07-01,ASC,whole,10", "O3,2026-07-01,ASC,peeled,52",
+  ]
+  with_orders(orders, () => {
+    add_row("sales.csv", "S1,2026-07-01,ASC,whole,1,")
+    output = run_command("orders books --on 2026-07-01").stdout
+    expect output.count("Warning") == 2 and output.count(warning) == 2
+  })
+}
+
+test "'orders' says if none is open, and is refused if it's backdated or has no book" {
+  with_orders([asc_order], () => {
+    add_row("sales.csv", "S1,2026-06-10,ASC,whole,8000.000,O1")
+    expect run_command("orders books") == CommandResult { stdout: "No open orders.\n" }
+    expect run_command("orders books --on 2026-06-09")
+      == refusal("the history runs to 2026-06-10, which is after 2026-06-09")
+  })
+
+  with_demo(() => {
+    expect run_command("orders books") == refusal("the folder has no orders.csv")
   })
 }

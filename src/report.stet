@@ -7,6 +7,7 @@ import ./credits/balances { Balance, balances }
 import ./credits/journal { Entry }
 import ./credits/ledger { Ledger }
 import ./credits/orders { Answer, Order }
+import ./credits/turns { Plan, Total }
 
 pub fn balance_report(ledger: Ledger, date: Date) -> Text {
   heading: List<Text> = [
@@ -77,11 +78,29 @@ pub fn answer_report(order: Order, answer: Answer) -> Text {
   }
 
   if answer.needs_recheck {
-    reason = "runs or sales are already recorded on {order.date}"
-    report += line("Warning: {reason}, so check again after entering these steps.")
+    report += recheck_line("runs or sales are already recorded on {order.date}")
+  } else if answer.ships_after_another {
+    report += recheck_line("another order ships first on {order.date}")
   }
 
   report
+}
+
+fn recheck_line(reason: Str) -> Text {
+  line("Warning: {reason}, so check again after entering these steps.")
+}
+
+pub fn plan_report(plan: Plan) -> Text {
+  if plan.turns.is_empty() { return line("No open orders.") }
+
+  var parts =
+    plan.turns.map(turn => line("Order {turn.id}") + answer_report(turn.order, turn.answer))
+  if not plan.totals.is_empty() { parts.push(plan.totals.map(total_line).join("")) }
+  parts.join("\n")
+}
+
+fn total_line(total: Total) -> Text {
+  line("Buy in all: {total.kg} kg whole under {total.scheme}, starting by {total.first_day}.")
 }
 
 pub fn journal_csv(entries: [Entry]) -> Text {

@@ -4,8 +4,9 @@ import io
 import system
 import time { Date }
 import ./books { BadFile, Books, load }
-import ./credits/orders { Order, check_order }
+import ./credits/orders { Order }
 import ./credits/problem { Problem }
+import ./credits/quotes { quote_order }
 import ./credits/turns { plan_orders }
 import ./credits/weights { Weight }
 import ./report
@@ -14,7 +15,7 @@ import ./report
 type Command =
   | balance(folder: cli.File, When)  // list what may be sold under each scheme
   // say whether an order can carry the claim
-  | check(folder: cli.File, scheme: Text, form: Text, kg: Weight, When)
+  | check(folder: cli.File, scheme: Text, form: Text, kg: Weight, When, Due)
   | journal(folder: cli.File, When)  // list every change to the credit, as CSV
   | orders(folder: cli.File, When)   // answer each open order in turn, and add up what to buy
 
@@ -22,16 +23,23 @@ data When {
   on: Date?,  // the day to answer for, as 2026-12-31 (default: today, in UTC)
 }
 
+data Due {
+  due: Date?,  // the day on which the order ships (default: the day of --on)
+}
+
 Command is cli.Cli
 When is cli.Cli { on as "--on DATE" }
+Due is cli.Cli { due as "--due DATE" }
 
 fn When.date(self) -> Date { @on else time.date(Clock.now()) }
 
 fn run(command: Command) -> u8 {
   match command {
     :balance(folder, when) => show_balance(load(folder.path()), when.date())
-    :check(folder, scheme, form, kg, when) =>
-      show_answer(load(folder.path()), Order { date: when.date(), scheme, form, kg })
+    :check(folder, scheme, form, kg, when, Due { due }) => {
+      on = when.date()
+      show_quote(load(folder.path()), Order { date: due else on, scheme, form, kg }, on)
+    }
     :journal(folder, when) => show_journal(load(folder.path()), when.date())
     :orders(folder, when) => show_orders(load(folder.path()), when.date())
   }
@@ -51,10 +59,10 @@ fn show_balance(books: Books, date: Date) -> u8 {
 }
 
 // This folds the whole history, so that an order can't count credit that a later sale has used.
-fn show_answer(books: Books, order: Order) -> u8 {
-  answer = check_order(books.fold(), order)
-  io.write_stdout(report.answer_report(order, answer))
-  if answer.verdict == :ready { 0 } else { 1 }
+fn show_quote(books: Books, order: Order, on: Date) -> u8 {
+  quote = quote_order(books.fold(), order, on)
+  io.write_stdout(report.quote_report(order, quote))
+  if quote.answer.verdict == :ready { 0 } else { 1 }
 }
 
 fn show_orders(books: Books, on: Date) -> u8 {

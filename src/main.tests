@@ -731,3 +731,89 @@ test "'orders' says if none is open, and is refused if it's backdated or has no 
     expect run_command("orders books") == refusal("the folder has no orders.csv")
   })
 }
+
+test "an order that needs a later one's credit is told how much is free" {
+  orders = ["O1,2026-08-01,ASC,whole,8000.000"]
+  expected = """
+    Promised: 5000.000 kg whole can carry the BAP claim on 2026-07-01 only with credit that later orders need.
+    Credit held: 5000.000 kg whole
+    Leaves short: O1 by 3000.000 kg whole, up from 0.000 kg
+    Free: 2000.000 kg whole
+    """
+  with_orders(orders, () => {
+    expect run_command("check books BAP whole 5000 --on 2026-07-01")
+      == CommandResult { exit_code: 1, stdout: expected + "\n" }
+  })
+}
+
+test "an order may have credit that would expire before a later one's day" {
+  orders = ["O1,2026-08-15,BAP,whole,2000.000", "O2,2026-07-10,BAP,whole,500.000"]
+  expected = """
+    Yes: 2500.000 kg whole can carry the BAP claim on 2026-07-30.
+    Credit held: 3500.000 kg whole
+    """
+  with_orders(orders, () => {
+    set_rows("deliveries.csv", [
+      "D1,2026-02-01,Krishna,2026-02-01,whole,3000.000",
+      "D2,2026-06-20,Krishna,2026-06-20,whole,1000.000",
+    ])
+    expect run_command("check books BAP whole 2500 --on 2026-07-01 --due 2026-07-30")
+      == CommandResult { stdout: expected + "\n" }
+  })
+}
+
+test "a no stays a no, and lists each later order that it leaves short" {
+  orders = [
+    "O1,2026-07-10,ASC,whole,2000.000", "O2,2026-08-01,BAP,headless,1300.000",
+    "O3,2026-08-20,ASC,whole,1000.000",
+  ]
+  expected = """
+    No: 5200.000 kg peeled can't carry the ASC claim on 2026-07-20.
+    Credit held: 0.000 kg peeled
+    Process: 8000.000 kg whole into 4160.000 kg peeled
+    Missing: 1040.000 kg peeled
+    Buy: 2000.002 kg whole, or 1300.000 kg headless, or 1040.000 kg peeled
+    Leaves short: O2 by 1300.000 kg headless, up from 0.000 kg
+    Leaves short: O3 by 1000.000 kg whole, up from 0.000 kg
+    Free: 2600.000 kg peeled
+    """
+  with_orders(orders, () => {
+    expect run_command("check books ASC peeled 5200 --on 2026-07-01 --due 2026-07-20")
+      == CommandResult { exit_code: 1, stdout: expected + "\n" }
+  })
+}
+
+test "the orders that are left short come before any warning" {
+  orders = ["O1,2026-07-05,ASC,whole,6000", "O2,2026-07-06,BAP,whole,4500"]
+  expected = """
+    Promised: 52.000 kg peeled can carry the ASC claim on 2026-07-05 only with credit that later orders need.
+    Credit held: 0.000 kg peeled
+    Process: 100.000 kg whole into 52.000 kg peeled
+    Leaves short: O2 by 600.000 kg whole, up from 500.000 kg
+    Free: 0.000 kg peeled
+    Warning: another order ships first on 2026-07-05, so check again after entering these steps.
+    """
+  with_orders(orders, () => {
+    expect run_command("check books ASC peeled 52 --on 2026-07-01 --due 2026-07-05")
+      == CommandResult { exit_code: 1, stdout: expected + "\n" }
+  })
+}
+
+test "--due needs no order book, can't be before --on, and doesn't excuse an early --on" {
+  with_demo(() => {
+    expect run_command("check books BAP whole 1 --on 2026-07-01 --due 2026-09-01")
+      == run_command("check books BAP whole 1 --on 2026-09-01")
+    expect run_command("check books BAP whole 1 --on 2026-07-01 --due 2026-06-30")
+      == refusal("the order can't be due on 2026-06-30, which is before 2026-07-01")
+    expect run_command("check books BAP whole 1 --on 2026-06-14 --due 2026-07-01")
+      == refusal("the history runs to 2026-06-15, which is after 2026-06-14")
+  })
+}
+
+test "an order's id can't control the terminal" {
+  command = each("orders books", "check books ASC whole 9000")
+  with_orders(["a\u{1b}[2J,2026-08-01,ASC,whole,8000"], () => {
+    output = run_command("{command} --on 2026-07-01").stdout
+    expect not output.contains("\u{1b}") and output.contains("a\u{fffd}[2J")
+  })
+}

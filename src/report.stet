@@ -7,7 +7,8 @@ import ./credits/balances { Balance, balances }
 import ./credits/journal { Entry }
 import ./credits/ledger { Ledger }
 import ./credits/orders { Answer, Order }
-import ./credits/turns { Plan, Total }
+import ./credits/quotes { Quote }
+import ./credits/turns { Plan, Total, Turn }
 
 pub fn balance_report(ledger: Ledger, date: Date) -> Text {
   heading: List<Text> = [
@@ -47,12 +48,25 @@ pub fn left_out_note(date: Date) -> Text { "Records dated after {date} are left 
 
 pub const open_orders_note = "Open orders aren't taken out of these figures."
 
-pub fn answer_report(order: Order, answer: Answer) -> Text {
+pub fn quote_report(order: Order, quote: Quote) -> Text {
+  var report = answer_lines(order, quote.answer)
+  for short in quote.left_short {
+    missing = "{short.missing_kg} kg {short.form}"
+    report += line("Leaves short: {short.id} by {missing}, up from {short.was_missing_kg} kg")
+  }
+
+  if quote.free_kg is some(kg) { report += line("Free: {kg} kg {order.form}") }
+  report + warning_lines(order, quote.answer)
+}
+
+fn answer_lines(order: Order, answer: Answer) -> Text {
   subject = "{order.kg} kg {order.form}"
   claim_text = "the {order.scheme} claim on {order.date}"
   var report = line(match answer.verdict {
     :ready => "Yes: {subject} can carry {claim_text}."
     :after_processing => "Not yet: {subject} can carry {claim_text} after processing."
+    :promised =>
+      "Promised: {subject} can carry {claim_text} only with credit that later orders need."
     :short => "No: {subject} can't carry {claim_text}."
   })
 
@@ -71,6 +85,11 @@ pub fn answer_report(order: Order, answer: Answer) -> Text {
     report += line("Buy: {choices.join(", or ")}")
   }
 
+  report
+}
+
+fn warning_lines(order: Order, answer: Answer) -> Text {
+  var report = ""
   for debt in answer.other_debts {
     overdraft = "{debt.scheme} is overdrawn by {debt.kg} kg of whole shrimp"
     effect = "shrimp from a farm that also has {debt.scheme} repays that first"
@@ -93,10 +112,15 @@ fn recheck_line(reason: Str) -> Text {
 pub fn plan_report(plan: Plan) -> Text {
   if plan.turns.is_empty() { return line("No open orders.") }
 
-  var parts =
-    plan.turns.map(turn => line("Order {turn.id}") + answer_report(turn.order, turn.answer))
+  var parts = plan.turns.map(turn_report)
   if not plan.totals.is_empty() { parts.push(plan.totals.map(total_line).join("")) }
   parts.join("\n")
+}
+
+fn turn_report(turn: Turn) -> Text {
+  line("Order {turn.id}")
+    + answer_lines(turn.order, turn.answer)
+    + warning_lines(turn.order, turn.answer)
 }
 
 fn total_line(total: Total) -> Text {

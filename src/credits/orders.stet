@@ -12,7 +12,9 @@ import ./weights {
 
 pub data Order { date: Date, scheme: Text, form: Text, kg: Weight }
 
-pub type Verdict = ready | after_processing | short
+// Only a quote can be `promised`: it would be one of the first two, but later orders need its
+// credit.
+pub type Verdict = ready | after_processing | promised | short
 
 // A run that turns credit into the order's form. It has to name the order's scheme.
 pub data PlannedRun { from: Text, input_kg: Amount, output_kg: Amount }
@@ -97,8 +99,8 @@ pub spec fn Purchase.is_least(
     and not is_enough(@kg - 0.001, bought, owed, wanted, ordered)
 }
 
-// Answers as if no order were open. The order can't be dated before the last event, or it could
-// count credit that's been sold since.
+// Answers as if no order were open, so use `quote_order` if there's an order book. The order can't
+// be dated before the last event, or it could count credit that's been sold since.
 pub fn check_order(ledger: Ledger, order: Order) -> Answer {
   claim succeeds == (answer_from(ledger, ledger.accounts, order) returns _)
   claim if succeeds { result == answer_from(ledger, ledger.accounts, order) }
@@ -130,6 +132,7 @@ pub fn answer_from(ledger: Ledger, credit: Accounts, order: Order) -> Answer {
     result.held_kg == credit.held_on(order.form, order.scheme, order.date)
       and result.owed_kg == credit.owed(order.scheme)
       and (result.verdict == :short) == (result.missing_kg > 0 or result.owed_kg > 0)
+      and result.verdict != :promised
   }
 
   // The runs make the rest, each from a different form, and from credit that lasts until the date.

@@ -17,6 +17,7 @@ pub type Problem =
   | unknown_order(id: Text)
   | not_as_ordered(id: Text, scheme: Text, form: Text)
   | out_of_order(date: Date, latest: Date)
+  | due_too_early(due: Date, on: Date)
   | too_much_shrimp
   | too_much_to_buy(scheme: Text)
 
@@ -40,6 +41,7 @@ Problem is Shown {
       :unknown_order(id) => "unknown order '{id}'"
       :not_as_ordered(id, scheme, form) => "the order '{id}' is for '{form}' under '{scheme}'"
       :out_of_order(date, latest) => "the history runs to {latest}, which is after {date}"
+      :due_too_early(due, on) => "the order can't be due on {due}, which is before {on}"
       :too_much_shrimp => "the history adds up to more weight than can be counted"
       :too_much_to_buy(scheme) => "the orders under '{scheme}' need more weight than can be counted"
     }

@@ -47,17 +47,42 @@ if grep -E 'overdrawn|too little' ../balance; then exit 1; fi
 sold=$(awk -F, '$3 == "sold" { kg += $6 } END { printf "%.0f", kg }' ../journal)
 [ "$sold" = $((100800 * 260)) ] || { echo "the journal shows $sold kg sold"; exit 1; }
 
-# Prints the processor time of a balance, in milliseconds.
-time_balance() (
-  "$PROGRAM" balance . --on 2026-12-31 > ../balance
+# Prints the processor time of a command, in milliseconds. A check has to exit with 1 here.
+time_of() (
+  code=0
+  "$PROGRAM" "$@" > ../out || code=$?
+  if [ "$1" = check ]; then [ "$code" = 1 ]; else [ "$code" = 0 ]; fi || exit 1
   times > ../times
   awk -F '[ms ]' 'NR == 2 { printf "%.0f", ($1 * 60 + $2) * 1000 }' ../times
 )
 
 # A debt that's never repaid doesn't slow down the other schemes' records.
-usual=$(time_balance)
+usual=$(time_of balance . --on 2026-12-31)
 echo 'Organic,12 months' >> schemes.csv
 echo 'S0,2017-01-01,Organic,peeled,10' >> sales.csv
-in_debt=$(time_balance)
-grep -q '^Organic is overdrawn' ../balance
+in_debt=$(time_of balance . --on 2026-12-31)
+grep -q '^Organic is overdrawn' ../out
 [ "$in_debt" -le $((usual * 5 / 2)) ] || { echo "$usual ms, but $in_debt with a debt"; exit 1; }
+
+# A thousand open orders, on every day of a year, add little to that. Most of them need runs.
+awk 'NR == 1 { print $0 ",order"; next } { print $0 "," }' sales.csv > ../sales
+mv ../sales sales.csv
+awk 'BEGIN {
+  print "id,due,scheme,form,kg"
+  for (n = 0; n < 1000; n++) {
+    due = sprintf("2027-%02d-%02d", n / 84 + 1, int(n / 3) % 28 + 1)
+    print "O" n "," due "," (n % 2 ? "ASC" : "BAP") "," (n % 3 ? "headless" : "peeled") ",500"
+  }
+}' > orders.csv
+
+planning=$(time_of orders . --on 2026-12-31)
+[ "$(grep -c '^Order' ../out)" = 1000 ]
+[ "$planning" -le $((usual * 5 / 2)) ] || { echo "$usual ms, but $planning for orders"; exit 1; }
+
+# The largest order has the longest search for what's free.
+quoting=$(time_of check . ASC peeled 1000000000 --on 2026-12-31)
+[ "$quoting" -le $((usual * 5 / 2)) ] || { echo "$usual ms, but $quoting for a check"; exit 1; }
+free=$(awk '$1 == "Free:" { print $2 }' ../out)
+over=$(awk -v kg="$free" 'BEGIN { printf "%.3f", kg + 0.001 }')
+"$PROGRAM" check . ASC peeled "$free" --on 2026-12-31 | grep -qE '^(Yes|Not yet)'
+"$PROGRAM" check . ASC peeled "$over" --on 2026-12-31 | grep -q '^Promised'

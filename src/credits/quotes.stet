@@ -5,7 +5,8 @@ import ./bookings { Booking }
 import ./ledger { Ledger }
 import ./orders { Answer, Order }
 import ./problem { Problem }
-import ./turns { take_turn, take_turns }
+import ./rehearsal { Rehearsal }
+import ./turns { order_for, take_turn, take_turns }
 import ./weights { Amount, Kg, Weight }
 
 // A later order that would have more missing. The weights are in its own form.
@@ -42,10 +43,11 @@ pub fn quote_order(ledger: Ledger, order: Order, on: Date) -> Quote {
   if left_short.is_empty() { return Quote { answer, left_short, free_kg: none } }
 
   if answer.verdict != :short { answer.verdict = :promised }
+  rehearsal = Rehearsal.new(before, ledger.yields)
+  later_orders = later.map(booking => order_for(booking, on))
   free_kg = largest_below(order.kg, kg => {
-    var credit = copy before
-    take_turn(ledger, edit credit, Order { ..order, kg }, none).verdict != :short
-      and missing_in_turn(ledger, credit, later, on) == was_missing
+    missing = rehearsal.missing([Order { ..order, kg }] + later_orders)
+    missing[0] == 0 and missing[1..] == was_missing
   })
 
   Quote { answer, left_short, free_kg }

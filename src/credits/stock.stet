@@ -24,7 +24,7 @@ pub fn Lot.serves(self, scheme: Text?) -> Bool {
 }
 
 // Lots with fewer schemes are used first, to save those that another scheme could use.
-fn Lot.rank(self) -> (Size, Size) { (@labels.size, @origin.number) }
+pub fn Lot.rank(self) -> (Size, Size) { (@labels.size, @origin.number) }
 
 // The weight of the lots that are credit under `scheme`, or of them all if there's none.
 pub spec fn credit_in(lots: [Lot], scheme: Text?) -> Kg {

@@ -4,7 +4,7 @@ import time { Date }
 import ./events { Sale }
 import ./forms { Name }
 import ./problem { Problem }
-import ./weights { Weight }
+import ./weights { Kg, Weight }
 
 pub data Booking { id: Name, due: Date, scheme: Name, form: Name, kg: Weight }
 
@@ -28,7 +28,19 @@ pub fn OrderBook.add(edit self, booking: Booking) {
 
 // Takes a sale off the order that it names, if it names one.
 pub fn OrderBook.ship(edit self, sale: Sale) {
+  claim succeeds
+    == (sale.order is none
+      or sale.order is some(id)
+        and (old @bookings).get(id) is some(booking)
+        and sale.scheme == booking.scheme
+        and sale.form == booking.form)
   claim if fails { identical(self, old self) }
+  claim if succeeds {
+    every id, was in old @bookings {
+      shipped: Kg = if sale.order == id { sale.kg } else { 0 }
+      @bookings.get(id) == Booking { ..was, kg: max(was.kg - shipped, 0) }
+    }
+  }
 
   some(id) = sale.order else return
   edit booking = @bookings.get(id) else fail Problem.unknown_order(id)
@@ -41,5 +53,8 @@ pub fn OrderBook.ship(edit self, sale: Sale) {
 
 // The open orders, in the order in which they take their turns: by due date, and then by row.
 pub fn OrderBook.open_orders(self) -> List<Booking> {
+  claim is_permutation(result, @bookings.values().filter(booking => booking.kg > 0))
+  claim every at, booking in result { result[..at].all(earlier => earlier.due <= booking.due) }
+
   @bookings.values().filter(booking => booking.kg > 0).sorted_by(booking => booking.due)
 }

@@ -17,6 +17,8 @@ pub type YieldTable {
 }
   claim every name, form in @forms { form.name == name }
 
+  claim every name, form in @forms { not form.made_from.has(name) }
+
   // No form weighs more than one that it can be made from, however many steps that takes.
   claim every _, form in @forms {
     every name in form.made_from {

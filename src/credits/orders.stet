@@ -6,8 +6,8 @@ import ./ledger { Ledger }
 import ./problem { Problem }
 import ./stock { Stock, credit_in, made_of_all, made_of_first }
 import ./weights {
-  Amount, Kg, Weight, Yield, exact, made_of, needed_for, repayment, whole_yield, within_is_exact,
-  worth,
+  Amount, Kg, Weight, Yield, exact, is_within, made_of, needed_for, repayment, whole_yield,
+  within_is_exact, worth,
 }
 
 pub data Order { date: Date, scheme: Text, form: Text, kg: Weight }
@@ -31,6 +31,14 @@ pub spec fn PlannedRun.can_be_made(
   to.made_from.has(@from)
     and @input_kg <= credit.held_on(@from, order.scheme, order.date)
     and @output_kg == made_of_first(@input_kg, lots, order.scheme, yields.yield_of(@from), to.yield)
+}
+
+// Whether it takes only credit that's there, from another form, and makes no more than that's
+// worth.
+pub spec fn PlannedRun.is_backed(self, credit: Accounts, yields: YieldTable, order: Order) -> Bool {
+  @from != order.form
+    and @input_kg <= credit.held_on(@from, order.scheme, order.date)
+    and is_within(@output_kg, yields.yield_of(order.form), @input_kg, yields.yield_of(@from))
 }
 
 pub data Purchase { form: Text, kg: Amount }
@@ -110,6 +118,7 @@ pub fn check_order(ledger: Ledger, order: Order) -> Answer {
 
 // `credit` is the ledger's own accounts, or what earlier turns have left of them.
 pub fn answer_from(ledger: Ledger, credit: Accounts, order: Order) -> Answer {
+  require credit.today >= ledger.accounts.today
   claim succeeds
     == (order.date >= credit.today
       and ledger.register.schemes.has(order.scheme)
@@ -143,6 +152,10 @@ pub fn answer_from(ledger: Ledger, credit: Accounts, order: Order) -> Answer {
       and every at, run in result.runs {
         result.runs[..at].all(earlier => earlier.from != run.from)
       }
+  }
+
+  claim if succeeds {
+    every run in result.runs { run.is_backed(credit, ledger.yields, order) }
   }
 
   // If it's short, there's an amount to buy for the order's form and for each of its sources.
@@ -202,6 +215,7 @@ pub fn answer_from(ledger: Ledger, credit: Accounts, order: Order) -> Answer {
         and sources[..at].any(done => done.name == run.from)
     }
 
+    invariant every run in runs { run.is_backed(credit, ledger.yields, order) }
     invariant every i, run in runs { runs[..i].all(earlier => earlier.from != run.from) }
 
     if missing_kg == 0 { break }

@@ -22,6 +22,11 @@ pub data Quote {
 // Answers as if the order were the book's last row, and due on its date. `on` is the day of asking,
 // which can't be before the last event.
 pub fn quote_order(ledger: Ledger, order: Order, on: Date) -> Quote {
+  // An order that leaves another short is never told that it's ready, or will be.
+  claim if succeeds and result.answer.verdict != :short {
+    (result.answer.verdict == :promised) == not result.left_short.is_empty()
+  }
+
   ledger.require_current(on)
   if order.date < on { fail Problem.due_too_early(order.date, on) }
 

@@ -22,6 +22,11 @@ pub spec fn Scope.allows(self, farm: Text, scheme: Text, harvested: Date) -> Boo
   @schemes.has(scheme) and not is_withdrawn(@notices, farm, scheme, harvested)
 }
 
+// Whether it has all of the credit that an order under `scheme` could use on `date`.
+pub spec fn Scope.has_all_for(self, scheme: Text, date: Date) -> Bool {
+  @schemes.has(scheme) and @notices.size == 0 and (@lasting_until else date) <= date
+}
+
 pub spec fn Scope.has(self, lot: Lot) -> Bool {
   any label in lot.labels {
     @allows(lot.origin.farm, label.scheme, lot.origin.harvested)

@@ -5,7 +5,7 @@ part proofs/stock
 import time { Date }
 import ./farms { Withdrawal }
 import ./scopes { Scope }
-import ./weights { Amount, Kg, Yield, made_of }
+import ./weights { Amount, Kg, Yield, is_within, made_of }
 
 // The delivery that credit came from. `number` counts deliveries, so a lower one is older.
 pub data Origin { number: Size, delivery: Text, farm: Text, harvested: Date }
@@ -43,6 +43,7 @@ pub spec fn made_of_all(lots: [Lot], scheme: Text?, from: Yield, to: Yield) -> K
 // What a run makes of the first `input` of that credit.
 pub spec fn made_of_first(input: Kg, lots: [Lot], scheme: Text?, from: Yield, to: Yield) -> Kg {
   claim if input >= credit_in(lots, scheme) { result == made_of_all(lots, scheme, from, to) }
+  claim is_within(result, to, min(max(input, 0), credit_in(lots, scheme)), from)
 
   last = lots.last() else return 0
   earlier = lots[..lots.size - 1]

@@ -41,3 +41,7 @@ proof fn exact_adds_up_in_scopes(some_lots: [Lot], others: [Lot], all: [Lot]) {
       == exact(scope.credit_in(some_lots), yield) + exact(scope.credit_in(others), yield)
   }
 }
+
+pub proof fn all_lasts_today(accounts: Accounts, form: Text, scheme: Text) {
+  claim accounts.held_on(form, scheme, accounts.today) == accounts.held(form, scheme)
+}

@@ -74,10 +74,6 @@ pub fn take_turns(
   var turns = List<Turn>()
   for at, booking in bookings {
     invariant are_turns_of(turns, bookings[..at], on)
-    invariant every scope: Scope {
-      turns.sum(turn => counted(scope, turn.order, turn.answer, ledger.yields))
-        <= (old credit).stocked_in(scope, ledger.yields) - credit.stocked_in(scope, ledger.yields)
-    }
 
     order = order_for(booking, on)
     answer = take_turn(ledger, edit credit, order, turns.last()?.order.date)

@@ -1,5 +1,12 @@
 # Notes
 
+## Open question
+- Should a turn buy a spare gram for what an earlier turn's purchase may leave over? A purchase can
+  make a gram more than its order needs. If a later order is processed from that form, the gram goes
+  into its run first and rounds to nothing, so the amount that it was told to buy can end a gram
+  short. Purchases count as used up, so today it doesn't, and rule 6 assumes that. Running `orders`
+  again once the earlier order has shipped gives the right amount, and README.md says to.
+
 ## Rules that must always hold
 1. We never sell more under a claim than we bought under it without being told. Whatever goes over
    is owed, and nothing more may be sold under that claim until it's repaid.

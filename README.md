@@ -2,7 +2,8 @@
 
 A library and a command that work out how much shrimp a processor may still sell under each
 certification claim. They earn credit from eligible harvests, convert it between product forms, and
-expire or withdraw it. They say whether an order can carry a claim, and how much more must be bought.
+expire or withdraw it. They say whether an order can carry a claim, and how much more must be
+bought, without promising the same credit to two orders.
 
 ## The command
 
@@ -21,7 +22,8 @@ The last one prints:
 
 `--on` defaults to today, in UTC. In a balance, "shared" is the part that also counts under another
 scheme, and "if processed" adds all the credit that could become that form, so rows don't add up.
-The exit code is 0 for success, 1 if `check` doesn't say yes, 2 for bad input and 3 for lost output.
+The exit code is 0 for success, 1 if `check` doesn't say yes or `orders` has something to buy, 2 for
+bad input and 3 for lost output.
 
 ## Following an answer
 
@@ -53,10 +55,56 @@ that names a scheme, every answer but a yes ends with this line. It changes no a
 
     Warning: runs or sales are already recorded on 2026-07-01, so check again after entering these steps.
 
+## Open orders
+
+To keep an order book, add orders.csv with the header `id,due,scheme,form,kg`, and give sales.csv a
+column `order`, with an empty cell in each row that's already there.
+
+**To accept an order,** check it for its due date:
+
+    tmp/shrimp check books BAP whole 4000 --on 2026-07-01 --due 2026-08-01
+
+If that says Yes or Not yet, add it as the last row of orders.csv. Until you do, nothing is kept for
+it.
+
+    O1,2026-08-01,BAP,whole,4000
+
+**To ship it,** make its runs, and name it in the last column of sales.csv. The sale needs the
+order's scheme and form. This one leaves 2,500 kg open:
+
+    S4,2026-08-01,BAP,whole,1500,O1
+
+**To cancel it,** delete its row. If a sale names it, lower its `kg` to what was shipped instead.
+
+Open orders take turns at the credit, by due date and then by row. One that's overdue is answered
+for `--on`. `tmp/shrimp orders books` prints each one's answer, and then what to buy in all under
+each scheme. `check` answers as if its order were the last row, and `--due` defaults to `--on`. With
+O1 in the demo's books, `check books BAP whole 2000 --on 2026-07-01` prints:
+
+    Promised: 2000.000 kg whole can carry the BAP claim on 2026-07-01 only with credit that later orders need.
+    Credit held: 5500.000 kg whole
+    Leaves short: O1 by 500.000 kg whole, up from 0.000 kg
+    Free: 1500.000 kg whole
+
+"Free" is the most that would get Yes or Not yet. A No can have those last lines too.
+
+**An answer assumes that earlier turns get filled:** that their runs and sales are made, and that
+what they're told to buy is bought and used up, which also repays their scheme's debt. So run
+`orders` again before you follow an answer. Even a gram left over from an earlier purchase can
+change it. "Buy in all" adds up purchases that are each dated on their own order's day, and shrimp
+that's bought sooner expires sooner.
+
+Within a day, all deliveries and runs count before any sale. So if an earlier turn has the same day,
+an answer with steps ends with this line, unless it already warns about that date:
+
+    Warning: another order ships first on 2026-08-01, so check again after entering these steps.
+
+Orders change no credit, so they aren't taken out of a balance, and aren't in the journal.
+
 ## The files
 
-Start from a copy of demo/. All seven files and all of their columns have to be there, but a file
-needs no rows, and a cell marked `?` may be empty. Weights are in kg, to the gram.
+Start from a copy of demo/. Every file but orders.csv has to be there, with all of its columns, but
+a file needs no rows, and a cell marked `?` may be empty. Weights are in kg, to the gram.
 
 | File | Columns | |
 |-|-|-|
@@ -66,7 +114,8 @@ needs no rows, and a cell marked `?` may be empty. Weights are in kg, to the gra
 | withdrawals.csv | id, date, farm, scheme, first_day, last_day? | A notice, received on `date`, that those days' harvests aren't certified. |
 | deliveries.csv | id, date, farm, harvested, form, kg | |
 | processing.csv | id, date, from, to, input_kg, output_kg?, scheme? | An output below the table's yield shrinks the credit. With a scheme, only its credit is converted. |
-| sales.csv | id, date, scheme?, form, kg | A sale with no scheme uses no credit. |
+| sales.csv | id, date, scheme?, form, kg, order? | A sale with no scheme uses no credit. The column `order` is only needed, and only read, with orders.csv. |
+| orders.csv | id, due, scheme, form, kg | An order is open for its weight less the sales that name it. |
 
 Two certificates of one farm under one scheme are refused if every day of one is also a day of the
 other, since the files can't say whether that restates a volume or adds to it. **To enter a
@@ -116,6 +165,14 @@ An answer's warnings are in `answer.other_debts`, which lists the overdrawn sche
 `answer.needs_recheck`, which is about runs or sales on its date. `balances.balances` lists what may
 be sold, and `ledger.accounts.journal` is the audit trail.
 
+`check_order` takes no account of open orders. Give those to `ledger.add_order`, or in a history's
+`orders`, and then call these:
+
+- `turns.plan_orders(ledger, on)` gives each open order's answer, and the totals to buy. An answer's
+  `ships_after_another` is the warning about an earlier turn on its day.
+- `quotes.quote_order(ledger, order, on)` answers a new order that's due on `order.date`. Its
+  verdict can be `:promised`, and it has `left_short` and `free_kg`.
+
 ## What's proved, and what's tested
 
 The proofs cover the library's calls that return. They don't rule out a panic, and ranges, such as a
@@ -139,7 +196,9 @@ weight's, are checked at run time. Different forms are added up as whole shrimp,
   later ones. That it takes every scheme and form, and reads the right date from a row, is only
   tested.
 
-**Proved of each answer and balance:**
+**Proved of each answer and balance.** With open orders, this is of the credit and debts that
+earlier turns leave. That a turn or a quote passes that answer on unchanged, but for Promised and
+its own warning, is only tested.
 
 - An order gets a yes exactly when nothing is owed and enough credit in its form lasts until its
   date. It's refused only if it's backdated or names an unknown scheme or form.
@@ -149,11 +208,23 @@ weight's, are checked at run time. Different forms are added up as whole shrimp,
   too. A gram less doesn't.
 - An answer with something to buy lists just the other schemes that are overdrawn, with what they
   owe, and any other answer lists none. That they come once each, in order, is only tested.
-- The warning about its date is given exactly when the answer isn't yes and that date has a run or a
-  labeled sale.
+- The warning about runs or sales on its date is given exactly when the answer isn't yes and that
+  date has a run or a labeled sale.
 - There's a balance for each scheme and form, and each of its figures follows from the lots that
   will be held on its date. Working out those lots is proved to give each scheme's right total, but
   how they're divided up is only tested.
+
+**Proved of the open orders' turns:**
+
+- No credit is counted for two orders, even across schemes or forms, nor after its last day. That
+  is, for any set of schemes and any day, their orders from that day on count no more than the
+  credit under them that lasts until then, with each kilogram taken once. That a turn takes no more
+  than its runs and its sale would is only tested.
+- Each open order has one turn, in order of due date, for its open weight on its day. That orders
+  with the same due date go by row is only tested.
+- A turn clears its own scheme's debt for later turns, and no other.
+- A quote that lists an order as left short is never a Yes or a Not yet. That it lists the right
+  ones is only tested.
 
 **Proved of the function that does each job.** That the ledger gives it the right values is only
 tested, beyond what the first list says.
@@ -167,20 +238,28 @@ tested, beyond what the first list says.
   The rest is owed, rounded up to a gram of whole shrimp.
 - A withdrawal leaves none of the credit that it covers. What was already used of that is owed,
   once, with each use rounded up, and no other debt changes.
+- A sale comes off the order that it names, down to zero, and off no other. One that names an order
+  is refused exactly when that's unknown, or has another scheme or form.
 - A repayment takes no more credit than the debt needs, and takes off no more than that is worth.
 
 **Only tested:** that following a whole answer, step after step and in any order, fills the order;
-which records are accepted, apart from certificates; which forms lead to which; the order of a day's
-records; which day is a lifetime's last; which credit is used first; the credit from a run with a
-poor output or no scheme, or from a delivery that's partly over its volume, beyond the limits above;
-the journal; and the command, with its files and reports.
+that an order which gets Yes or Not yet has the same answer once it's in the book, and leaves no
+other missing more; that following `orders` with no purchase or warning leaves no sale with too
+little credit; the "Free" weight, the totals to buy and the warning about an earlier turn; which
+records are accepted, apart from certificates and orders; which forms lead to which; the order of a
+day's records; which day is a lifetime's last; which credit is used first; the credit from a run
+with a poor output or no scheme, or from a delivery that's partly over its volume, beyond the limits
+above; the journal; and the command, with its files and reports.
 
 The tests generate histories, along with their yields, certificates and lifetimes. Both event by
 event and through `history.fold`, they're compared with a model that follows every gram, and checked
 for selling more than was bought. Their journals are added up and compared with the balances and the
 debts, and their answers are followed with shared and separate runs, weighed or not, in every order,
-and from a farm with any set of schemes that they don't warn of.
+and from a farm with any set of schemes that they don't warn of. Each turn in a generated order book
+is compared with the answer of a ledger in which the earlier turns were really filled, and a "Free"
+weight is compared with adding the order to the book at every weight, gram by gram.
 
-Ten years of a very large plant, with 300,000 records, take about 3 seconds and 400 MB. An event
-can take time in proportion to the number of deliveries whose credit is still held, so they take 15
-to 30 seconds if credit never expires and much of it goes unused.
+Ten years of a very large plant, with 300,000 records, take about 3 seconds and 400 MB. An event can
+take time in proportion to the number of deliveries whose credit is still held, so they take 15 to
+30 seconds if credit never expires and much of it goes unused. A thousand open orders add under a
+second, or about 4 if credit never expires.

@@ -817,3 +817,50 @@ test "an order's id can't control the terminal" {
     expect not output.contains("\u{1b}") and output.contains("a\u{fffd}[2J")
   })
 }
+
+// The demo, with a column for orders in its sales and an empty order book.
+fn with_demo_order_book(scene: fn()) {
+  with_demo(() => {
+    sales = (read_file("books/sales.csv") else panic("the demo has that file")).lines()
+    write_file("books/sales.csv", "{sales[0]},order\n{sales[1..].join(",\n")},\n")
+    write_file("books/orders.csv", "id,due,scheme,form,kg\n")
+    scene()
+  })
+}
+
+test "the README's order is accepted, shipped in part and canceled" {
+  promised = """
+    Promised: 2000.000 kg whole can carry the BAP claim on 2026-07-01 only with credit that later orders need.
+    Credit held: 5500.000 kg whole
+    Leaves short: O1 by 500.000 kg whole, up from 0.000 kg
+    Free: 1500.000 kg whole
+    """
+  with_demo_order_book(() => {
+    answer = run_command("check books BAP whole 4000 --on 2026-07-01 --due 2026-08-01").stdout
+    add_row("orders.csv", "O1,2026-08-01,BAP,whole,4000")
+    expect run_command("orders books --on 2026-07-01")
+      == CommandResult { stdout: "Order O1\n{answer}" }
+    expect run_command("check books BAP whole 2000 --on 2026-07-01")
+      == CommandResult { exit_code: 1, stdout: promised + "\n" }
+
+    add_row("sales.csv", "S4,2026-08-01,BAP,whole,1500,O1")
+    expect run_command("orders books --on 2026-08-01").stdout
+      .starts_with("Order O1\nYes: 2500.000 kg")
+    set_rows("orders.csv", ["O1,2026-08-01,BAP,whole,1500"])
+    expect run_command("orders books --on 2026-08-01").stdout == "No open orders.\n"
+  })
+}
+
+test "a gram that's left over from an earlier turn's purchase changes a later answer" {
+  with_demo_order_book(() => {
+    set_rows("orders.csv", ["O1,2026-07-01,BAP,peeled,3000", "O2,2026-07-02,BAP,cooked,44.5"])
+    expect run_command("orders books --on 2026-07-01").stdout
+      .contains("or 52.000 kg peeled, or 44.500")
+
+    buy_from_bali("269.233")
+    add_row("processing.csv", "P3,2026-07-01,whole,peeled,5769.233,,BAP")
+    add_row("sales.csv", "S4,2026-07-01,BAP,peeled,3000,O1")
+    expect run_command("orders books --on 2026-07-01").stdout
+      .contains("Process: 0.001 kg peeled into 0.000 kg cooked")
+  })
+}

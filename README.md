@@ -262,4 +262,4 @@ weight is compared with adding the order to the book at every weight, gram by gr
 Ten years of a very large plant, with 300,000 records, take about 3 seconds and 400 MB. An event can
 take time in proportion to the number of deliveries whose credit is still held, so they take 15 to
 30 seconds if credit never expires and much of it goes unused. A thousand open orders add under a
-second, or about 4 if credit never expires.
+second, or several if credit never expires.

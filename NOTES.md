@@ -1,21 +1,26 @@
 # Notes
 
-## Open question
-- Should a turn buy a spare gram for what an earlier turn's purchase may leave over? A purchase can
-  make a gram more than its order needs. If a later order is processed from that form, the gram goes
-  into its run first and rounds to nothing, so the amount that it was told to buy can end a gram
-  short. Purchases count as used up, so today it doesn't, and rule 6 assumes that. Running `orders`
-  again once the earlier order has shipped gives the right amount, and README.md says to.
+## Open questions
+- Should a return bring back credit that has expired or been withdrawn since its sale? The ticket
+  says that its whole weight is credit again, under all the schemes that it had then. Rule 5 says
+  that such credit never backs a sale, so today it comes back only under the schemes that it still
+  has, which may be none.
+- Should a return undo a repayment? Weight that was sold without credit, or whose credit was
+  withdrawn, has no credit of its own to bring back. Today its return cancels what's still owed for
+  it, but credit that has already repaid that debt stays used. That can understate our credit, but
+  never overstate it.
 
 ## Rules that must always hold
 1. We never sell more under a claim than we bought under it without being told. Whatever goes over
-   is owed, and nothing more may be sold under that claim until it's repaid.
+   is owed, and nothing more may be sold under that claim until it's repaid. What a customer has
+   returned no longer counts as sold.
 2. A farm earns us credit only for shrimp harvested while it was certified, and only up to its
    approved volume. A certificate that lies within another of the same farm and scheme never brings
    more volume, in whatever order they're entered.
 3. A kilogram that's certified under two schemes is sold under just one.
 4. Converting between forms never creates credit, however the weights are split or rounded.
-5. Credit that has expired or been withdrawn never backs a sale, and processing doesn't renew it.
+5. Credit that has expired or been withdrawn never backs a sale, and neither processing nor a
+   return renews it.
 6. If we're told that an order can carry the claim, it can. If we follow an answer that has no
    warning, it then can, whichever other schemes the farm has, so long as it has enough volume left
    under each. That's so whether bought shrimp shares a run with ours or has its own, and in whatever
@@ -28,6 +33,8 @@
    answer, and no other order is missing more.
 10. If `orders` has no "Buy" or warning, and we make its runs and ship each order in turn on its
     day, no sale has too little credit.
+11. A sale's returns never give back more than it weighed.
+12. A return changes no credit, and no journal row, before its date.
 
 ## Other rules
 - A sale uses credit with the fewest schemes first, and then the oldest. That saves doubly certified
@@ -45,8 +52,8 @@
 - The day of a delivery is the first of its lifetime, so 12 months from 15 March end on 14 March.
   Where the month is too short, credit expires on its last day: a month from 31 January 2026 can be
   used through 27 February.
-- Rows may be in any order. Within a day, withdrawals come first, and then deliveries, runs and
-  sales, each in the order of its file.
+- Rows may be in any order. Within a day, withdrawals come first, and then returns, deliveries, runs
+  and sales, each in the order of its file.
 - Names of farms, schemes and forms match exactly, including their case. A delivery from a farm with
   no certificate earns nothing, but a withdrawal for one is refused, since it's probably misspelled.
 - A delivery's id is unique, and so is an order's. Neither can be blank. Other ids may repeat, as on
@@ -60,7 +67,7 @@
   gives both periods.
 - A withdrawal with no last day covers later certificates too. To reinstate a farm, give it one.
 - A withdrawal leaves a lot's other schemes alone, but a kilogram that was already sold doesn't come
-  back under them.
+  back under them unless it's returned.
 - A run may skip forms, as from whole to peeled. If its input is more than the credit, the rest is
   taken to be uncertified. Each delivery's part of a run is rounded down by itself.
 - A run's output shrinks its credit only if it's less than the table makes of those parts and the
@@ -70,6 +77,17 @@
 - The journal names only the scheme that credit was sold or repaid under, though it's gone from its
   other schemes too.
 - Reports replace any control character in a name or an id, even in a journal that's saved to a file.
+- A return's sale is the one with that id that's dated before the return's day. It's refused if
+  there's none or there are several, or if it takes that sale's returns past the sale's weight.
+- Returned credit is in the sale's form, from the same deliveries, and under each scheme that it had
+  then and hasn't lost since. The credit that the sale used last comes back first, even if it has
+  expired or been withdrawn. It keeps its last day and its place in line, and repays debts like any
+  other credit.
+- The part of a sale that had no credit is returned first, as far as it's still owed, and otherwise
+  last. A return cancels only its own sale's debt, and a scheme's oldest debts count as repaid first.
+- A later withdrawal makes a debt only of what hasn't been returned.
+- A return from a sale with no scheme changes no credit. No return reopens an order, or clears the
+  flag on a sale that had too little credit.
 - A debt is kept as whole shrimp and never expires. Schemes repay in the order of their table, from
   forms in the order of theirs.
 - An amount to buy is the least that covers the debt and what's missing. If the answer also processes
@@ -94,6 +112,9 @@
 - Without orders.csv, a column `order` in sales.csv is ignored, and `--due` still works.
 - A turn uses the credit that its runs and its sale would, even if it's a No. It doesn't look ahead,
   so it can take credit that a later order needs when other credit would have done.
+- An earlier turn's purchase counts as used up, and no spare gram is added for what it may leave
+  over. If it does leave a gram, a later order that's processed from that form can end a gram short,
+  unless `orders` is run again once the earlier one has shipped.
 - Once a turn has bought for a debt, later turns of other schemes no longer warn of it.
 - A "Promised" answer has the warnings of the Yes or Not yet that it would have been.
 - One record or order holds at most a million tonnes, and a history at most a million times that, as

@@ -9,20 +9,18 @@ import ./forms { Form, YieldTable }
 import ./journal { Cause, Entry, Movement }
 import ./register { Earnings }
 import ./scopes { Scope }
-import ./stock { Lot, Origin, Stock, all_last, credit_in, made_of_all, made_of_first }
+import ./spending { Spending, Spent, recalled }
+import ./stock { Lot, Stock, all_last, credit_in, made_of_all, made_of_first }
 import ./weights {
   Amount, Kg, Weight, Yield, as_whole, exact, is_within, made_of, needed_for, repayment,
   share_of_output, whole_yield, within_is_exact, worth,
 }
 
-// Credit that has been sold or has repaid a debt. It's kept in case its certificate is withdrawn.
-data Spent { origin: Origin, form: Text, yield: Yield, kg: Amount }
-
 pub type Accounts {
   pub readonly today: Date = Date { year: 0, month: 1, day: 1 },
   pub readonly stocks: Map<Text, Stock> = Map(),  // The key is a form.
   debts: Map<Text, Amount> = Map(),               // The key is a scheme.
-  spent: Map<(Text, Text), List<Spent>> = Map(),  // The key is a farm and a scheme.
+  pub readonly spent: Spending = Spending.new(),
   pub readonly journal: List<Entry> = [],
 }
   // No expired credit is ever held, so none can be sold.
@@ -101,26 +99,6 @@ pub spec fn Accounts.owed_under(self, schemes: [Text]) -> Int {
     .sum(debt => if schemes.has(debt.key) { exact(debt.value, whole_yield) } else { 0 })
 }
 
-// The credit in a scope that has backed sales or repaid debts, as exact whole shrimp. Spent credit
-// can't be used again, so none of it lasts until any date.
-pub spec fn Accounts.spent_in(self, scope: Scope) -> Int {
-  claim result >= 0
-
-  @spent.entry_list().sum(entry => spent_of(entry.value, entry.key.0, entry.key.1, scope))
-}
-
-spec fn spent_of(uses: [Spent], farm: Text, scheme: Text, scope: Scope) -> Int {
-  claim result >= 0
-
-  uses.sum(use => {
-    if scope.lasting_until is none and scope.allows(farm, scheme, use.origin.harvested) {
-      exact(use.kg, use.yield)
-    } else {
-      0
-    }
-  })
-}
-
 // The credit in a scope that's held in any form, as exact whole shrimp.
 pub spec fn Accounts.stocked_in(self, scope: Scope, yields: YieldTable) -> Int {
   @stocks.entry_list()
@@ -129,7 +107,7 @@ pub spec fn Accounts.stocked_in(self, scope: Scope, yields: YieldTable) -> Int {
 
 // Held or spent, all of this has to have been earned.
 pub spec fn Accounts.credited(self, scope: Scope, yields: YieldTable) -> Int {
-  @stocked_in(scope, yields) + @spent_in(scope)
+  @stocked_in(scope, yields) + @spent.credit_in(scope)
 }
 
 // Whether, since `earlier`, no credit or unknown form has appeared, and no sale has lost its
@@ -146,16 +124,7 @@ pub spec fn Accounts.has_only_forms_of(self, yields: YieldTable) -> Bool {
 
 // What these schemes' sales are answered by: credit that was spent and still stands, and debt.
 pub spec fn Accounts.backing(self, schemes: [Text]) -> Int {
-  @spent_in(Scope.of(schemes)) + @owed_under(schemes)
-}
-
-spec fn Accounts.uses(self, farm: Text, scheme: Text) -> [Spent] {
-  if @spent.get((farm, scheme)) is some(uses) { uses } else { [] }
-}
-
-// The debt for those of `uses` that a notice covers. Each is rounded up by itself.
-spec fn recalled(uses: [Spent], notice: Withdrawal) -> Kg {
-  uses.sum(use => if notice.covers(use.origin.harvested) { as_whole(use.kg, use.yield) } else { 0 })
+  @spent.backing(schemes) + @owed_under(schemes)
 }
 
 // Moves on to a later day, and expires the credit whose last day has passed.
@@ -399,15 +368,13 @@ pub fn Accounts.withdraw(edit self, notice: Withdrawal) {
   }
 
   // The covered credit that was used under its scheme is owed in full, and nothing else is.
-  spec used = (old self).uses(notice.farm, notice.scheme)
+  spec used = (old @spent).uses_of(notice.farm)
   claim @owed(notice.scheme) == (old self).owed(notice.scheme) + recalled(used, notice)
   claim every other: Text {
     other == notice.scheme or @owed(other) == (old self).owed(other)
   }
 
-  claim every schemes: List<Text> { @backing(schemes) >= (old self).backing(schemes) } by {
-    recalling_covers_its_uses(used, notice, schemes)
-  }
+  claim every schemes: List<Text> { @backing(schemes) >= (old self).backing(schemes) }
 
   claim every scope: Scope, yields: YieldTable {
     @stocked_in(scope, yields) <= (old self).stocked_in(scope.without([notice]), yields)
@@ -417,14 +384,10 @@ pub fn Accounts.withdraw(edit self, notice: Withdrawal) {
     other == notice.scheme or @stays_settled(old self, other, yields)
   }
 
-  // It no longer counts as spent, so a second notice can't make it owed twice.
-  claim @uses(notice.farm, notice.scheme)
-    == used.filter(use => not notice.covers(use.origin.harvested))
+  // It no longer stands, so a second notice can't make it owed twice.
+  claim every use in @spent.uses_of(notice.farm) { not use.is_recalled_by(notice) }
   claim every scope: Scope {
-    @spent_in(scope) == (old self).spent_in(scope.without([notice]))
-  } by {
-    recalling_spares_the_rest(used, notice, scope)
-    nothing_is_left_to_recall(self, notice, scope)
+    @spent.credit_in(scope) == (old @spent).credit_in(scope.without([notice]))
   }
 
   cause = Cause { date: @today, event: notice.id }
@@ -439,7 +402,7 @@ pub fn Accounts.withdraw(edit self, notice: Withdrawal) {
   // No scheme gains credit, so one that was settled stays so unless its debt grows below.
   prove every form: Text, scheme: Text { 0 <= @held(form, scheme) <= (old self).held(form, scheme) }
 
-  edit uses = @spent.get((notice.farm, notice.scheme)) else return
+  uses = @spent.withdraw(notice)
   for at, use in uses {
     invariant @owed(notice.scheme) == (old self).owed(notice.scheme) + recalled(uses[..at], notice)
     invariant every schemes: List<Text> {
@@ -452,13 +415,10 @@ pub fn Accounts.withdraw(edit self, notice: Withdrawal) {
           }
     }
 
-    if not notice.covers(use.origin.harvested) { continue }
-    entry = cause.bare_entry(:recalled, notice.scheme, use.form, use.kg)
-    @journal.push(Entry { ..entry, delivery: use.origin.delivery })
-    @debts.get_or_insert(notice.scheme, 0) += needed_for(use.kg, use.yield, whole_yield)
+    entry = cause.bare_entry(:recalled, notice.scheme, use.form, use.lot.kg)
+    @journal.push(Entry { ..entry, delivery: use.lot.origin.delivery })
+    @debts.get_or_insert(notice.scheme, 0) += needed_for(use.lot.kg, use.yield, whole_yield)
   }
-
-  uses.retain(use => not notice.covers(use.origin.harvested))
 }
 
 // Whether a scheme either owes nothing or has no credit left in any form.
@@ -604,19 +564,18 @@ fn Accounts.spend(
   parts = @draw(form.name, scheme, wanted)
   for at, part in parts {
     invariant every schemes: List<Text> {
-      @spent_in(Scope.of(schemes))
-        == (old self).spent_in(Scope.of(schemes))
+      @spent.backing(schemes)
+        == (old @spent).backing(schemes)
           + if schemes.has(scheme) { exact(credit_in(parts[..at], none), form.yield) } else { 0 }
     }
 
     invariant every scope: Scope {
-      @spent_in(scope) - (old self).spent_in(scope)
+      @spent.credit_in(scope) - (old @spent).credit_in(scope)
         <= exact(scope.credit_in(parts[..at]), form.yield)
     }
 
     @journal.push(Entry { ..cause.entry(movement, form.name, part), schemes: [scheme] })
-    spent = Spent { origin: part.origin, form: form.name, yield: form.yield, kg: part.kg }
-    @spent.get_or_insert((part.origin.farm, scheme), []).push(spent)
+    @spent.add(Spent { scheme, form: form.name, yield: form.yield, lot: part })
   }
 
   parts.sum(part => part.kg)

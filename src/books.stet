@@ -22,6 +22,7 @@ table file_name(table: Table) -> Str {
   :runs         => "processing.csv"
   :sales        => "sales.csv"
   :orders       => "orders.csv"
+  :returns      => "returns.csv"
 }
 
 data FormRow { form: Name, yield_percent: Yield, made_from: Name }

@@ -9,11 +9,16 @@ import ./forms { Form, YieldTable }
 import ./journal { Cause, Entry, Movement }
 import ./register { Earnings }
 import ./scopes { Scope }
-import ./spending { Spending, Spent, recalled }
+import ./spending { Place, Spending, Spent, recalled }
 import ./stock { Lot, Stock, all_last, credit_in, made_of_all, made_of_first }
 import ./weights {
   Amount, Kg, Weight, Yield, as_whole, exact, is_within, made_of, needed_for, repayment,
   share_of_output, whole_yield, within_is_exact, worth,
+}
+
+// What a sale drew on, which a return gives back.
+pub data Cover {
+  uses: List<Place> = [],  // They're in the order in which the sale used them.
 }
 
 pub type Accounts {
@@ -325,7 +330,7 @@ fn short_output(parts: [Lot], run: Run, from: Form, to: Form) -> Weight? {
   if output_kg < by_table { output_kg } else { none }
 }
 
-pub fn Accounts.sell(edit self, id: Str, scheme: Str, form: Form, kg: Weight) {
+pub fn Accounts.sell(edit self, id: Str, scheme: Str, form: Form, kg: Weight) -> Cover {
   // A sale uses all the credit that it can. The rest is owed in full, and nothing else is.
   spec covered = min(kg, (old self).held(form.name, scheme))
   claim @held(form.name, scheme) == (old self).held(form.name, scheme) - covered
@@ -350,11 +355,65 @@ pub fn Accounts.sell(edit self, id: Str, scheme: Str, form: Form, kg: Weight) {
   claim @held(form.name, none) == (old self).held(form.name, none) - covered
 
   cause = Cause { date: @today, event: id }
-  uncovered = kg - @spend(cause, :sold, scheme, form, kg)
+  (spent, uses) = @spend(cause, :sold, scheme, form, kg)
+  uncovered = kg - spent
   if uncovered > 0 {
     @journal.push(cause.bare_entry(:oversold, scheme, form.name, uncovered))
     @debts[scheme] = @owed(scheme) + needed_for(uncovered, form.yield, whole_yield)
   }
+
+  Cover { uses }
+}
+
+// Undoes `kg` of a sale, beginning with the credit that it used last. Returns the lots that are
+// credit again.
+pub fn Accounts.take_back(
+  edit self,
+  id: Str,
+  scheme: Str,
+  form: Form,
+  cover: Cover,
+  kg: Weight,
+) -> List<Lot> {
+  cause = Cause { date: @today, event: id }
+  var lots = List<Lot>(), left: Amount = kg
+  for place in reverse cover.uses {
+    if left == 0 { break }
+    part = @restore(cause, scheme, form, place, left)
+    left -= part.kg
+    lots.push(part)
+  }
+
+  if left > 0 {
+    @journal.push(cause.bare_entry(:returned_bare, scheme, form.name, left))
+  }
+
+  lots
+}
+
+// Gives back up to `wanted` of one use, without the labels that have expired or been withdrawn.
+fn Accounts.restore(
+  edit self,
+  cause: Cause,
+  scheme: Str,
+  form: Form,
+  place: Place,
+  wanted: Amount,
+) -> Lot {
+  use = @spent.take_back(place, wanted)
+  lot = Lot { ..use.lot, labels: use.lot.labels.filter(label => label.last_day >= @today) }
+  if lot.kg == 0 { return lot }
+
+  @store(form.name, [lot])
+  @journal.push(
+    if lot.labels.is_empty() {
+      Entry { ..cause.entry(:returned_bare, form.name, lot), schemes: [scheme] }
+    } else {
+      cause.entry(:returned, form.name, lot)
+    }
+  )
+
+  lot
 }
 
 // Takes back the credit that a notice covers. Whatever has been used already is owed.
@@ -493,7 +552,7 @@ fn Accounts.repay(edit self, cause: Cause, scheme: Str, form: Form) {
   claim every name: Text, other: Text { 0 <= @held(name, other) <= (old self).held(name, other) }
 
   owed = @owed(scheme)
-  spent = @spend(cause, :repaid, scheme, form, needed_for(owed, whole_yield, form.yield))
+  (spent, _) = @spend(cause, :repaid, scheme, form, needed_for(owed, whole_yield, form.yield))
   @debts[scheme] = owed - min(owed, worth(spent, form.yield, whole_yield))
   proof within_is_exact(owed - @owed(scheme), whole_yield, spent, form.yield)
 
@@ -535,7 +594,7 @@ pub fn Accounts.set_aside(edit self, form: Str, scheme: Str, kg: Amount) {
 // Takes a debt out of a draft, since a purchase will repay it.
 pub fn Accounts.assume_repaid(edit self, scheme: Str) { @debts[scheme] = 0 }
 
-// Uses up to `wanted` of a scheme's credit, and returns how much that was.
+// Uses up to `wanted` of a scheme's credit, and returns how much that was and where it's kept.
 fn Accounts.spend(
   edit self,
   cause: Cause,
@@ -543,16 +602,16 @@ fn Accounts.spend(
   scheme: Str,
   form: Form,
   wanted: Amount,
-) -> Amount {
-  claim result == min(wanted, (old self).held(form.name, scheme))
-  claim @held(form.name, scheme) == (old self).held(form.name, scheme) - result
-  claim @held(form.name, none) == (old self).held(form.name, none) - result
+) -> (Amount, List<Place>) {
+  claim result.0 == min(wanted, (old self).held(form.name, scheme))
+  claim @held(form.name, scheme) == (old self).held(form.name, scheme) - result.0
+  claim @held(form.name, none) == (old self).held(form.name, none) - result.0
 
   // All of it is remembered as spent, under the farms and harvests that it came from.
   claim every schemes: List<Text> {
     @backing(schemes)
       == (old self).backing(schemes)
-        + if schemes.has(scheme) { exact(result, form.yield) } else { 0 }
+        + if schemes.has(scheme) { exact(result.0, form.yield) } else { 0 }
   }
 
   claim every scope: Scope, yields: YieldTable {
@@ -562,6 +621,7 @@ fn Accounts.spend(
   }
 
   parts = @draw(form.name, scheme, wanted)
+  var places = List<Place>()
   for at, part in parts {
     invariant every schemes: List<Text> {
       @spent.backing(schemes)
@@ -575,10 +635,10 @@ fn Accounts.spend(
     }
 
     @journal.push(Entry { ..cause.entry(movement, form.name, part), schemes: [scheme] })
-    @spent.add(Spent { scheme, form: form.name, yield: form.yield, lot: part })
+    places.push(@spent.add(Spent { scheme, form: form.name, yield: form.yield, lot: part }))
   }
 
-  parts.sum(part => part.kg)
+  (parts.sum(part => part.kg), places)
 }
 
 fn Accounts.store(edit self, form: Str, lots: [Lot]) {

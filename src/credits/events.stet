@@ -29,15 +29,25 @@ pub data Sale {
   order: Text? = none,  // The id of the order that it ships.
 }
 
+// Shrimp that a customer sent back. `sale` is the id of a sale that's dated before this day.
+pub data Return { id: Text, date: Date, sale: Text, kg: Weight }
+
 pub Delivery is csv.Csv
 pub Run is csv.Csv
 pub Sale is csv.Csv
+pub Return is csv.Csv
 
-pub type Event = withdrawal(Withdrawal) | delivery(Delivery) | run(Run) | sale(Sale)
+pub type Event =
+  | withdrawal(Withdrawal)
+  | returned(Return)
+  | delivery(Delivery)
+  | run(Run)
+  | sale(Sale)
 
 pub fn Event.date(self) -> Date {
   match self {
     :withdrawal(withdrawal) => withdrawal.date
+    :returned(returned) => returned.date
     :delivery(delivery) => delivery.date
     :run(run) => run.date
     :sale(sale) => sale.date

@@ -1,7 +1,7 @@
 // Folds a whole history, as tables in any order of dates, into a ledger.
 import time { Date }
 import ./bookings { Booking }
-import ./events { Delivery, Event, Run, Sale }
+import ./events { Delivery, Event, Return, Run, Sale }
 import ./farms { Certificate, Withdrawal }
 import ./forms { Form }
 import ./ledger { Ledger }
@@ -17,9 +17,19 @@ pub data History {
   runs: List<Run> = [],
   sales: List<Sale> = [],
   orders: List<Booking> = [],
+  returns: List<Return> = [],
 }
 
-pub type Table = schemes | forms | certificates | withdrawals | deliveries | runs | sales | orders
+pub type Table =
+  | schemes
+  | forms
+  | certificates
+  | withdrawals
+  | deliveries
+  | runs
+  | sales
+  | orders
+  | returns
 
 // The record that stopped a fold. `index` is its position in its table, from 0.
 pub data Rejected { table: Table, index: Size, problem: Problem }
@@ -29,6 +39,7 @@ data Row { table: Table, index: Size, event: Event }
 pub spec fn History.times_listed(self, event: Event) -> Int {
   match event {
     :withdrawal(notice) => @withdrawals.count_of(notice)
+    :returned(returned) => @returns.count_of(returned)
     :delivery(delivery) => @deliveries.count_of(delivery)
     :run(run) => @runs.count_of(run)
     :sale(sale) => @sales.count_of(sale)
@@ -36,7 +47,7 @@ pub spec fn History.times_listed(self, event: Event) -> Int {
 }
 
 // Records the events that are dated up to `through`. Within a day, withdrawals come first, and then
-// deliveries, runs and sales, each in the order of its table.
+// returns, deliveries, runs and sales, each in the order of its table.
 pub fn fold(history: History, through: Date = end_of_time) -> Ledger {
   // No row is dropped or recorded twice, so the ledger's claims are about just these tables.
   claim if succeeds { result.register.papers.certificates == history.certificates }
@@ -76,6 +87,7 @@ pub fn fold(history: History, through: Date = end_of_time) -> Ledger {
 // Whether a fold through `date` would leave any events out.
 pub fn History.goes_past(self, date: Date) -> Bool {
   @withdrawals.any(notice => notice.date > date)
+    or @returns.any(returned => returned.date > date)
     or @deliveries.any(delivery => delivery.date > date)
     or @runs.any(run => run.date > date)
     or @sales.any(sale => sale.date > date)
@@ -96,25 +108,31 @@ fn History.timeline(self) -> List<Row> {
 
   var rows = List<Row>()
   for index, notice in @withdrawals {
-    invariant are_rows_of(rows, @withdrawals[..index], [], [], [])
+    invariant are_rows_of(rows, @withdrawals[..index], [], [], [], [])
 
     rows.push(Row { table: :withdrawals, index, event: :withdrawal(notice) })
   }
 
+  for index, returned in @returns {
+    invariant are_rows_of(rows, @withdrawals, @returns[..index], [], [], [])
+
+    rows.push(Row { table: :returns, index, event: :returned(returned) })
+  }
+
   for index, delivery in @deliveries {
-    invariant are_rows_of(rows, @withdrawals, @deliveries[..index], [], [])
+    invariant are_rows_of(rows, @withdrawals, @returns, @deliveries[..index], [], [])
 
     rows.push(Row { table: :deliveries, index, event: :delivery(delivery) })
   }
 
   for index, run in @runs {
-    invariant are_rows_of(rows, @withdrawals, @deliveries, @runs[..index], [])
+    invariant are_rows_of(rows, @withdrawals, @returns, @deliveries, @runs[..index], [])
 
     rows.push(Row { table: :runs, index, event: :run(run) })
   }
 
   for index, sale in @sales {
-    invariant are_rows_of(rows, @withdrawals, @deliveries, @runs, @sales[..index])
+    invariant are_rows_of(rows, @withdrawals, @returns, @deliveries, @runs, @sales[..index])
 
     rows.push(Row { table: :sales, index, event: :sale(sale) })
   }
@@ -127,6 +145,7 @@ fn History.timeline(self) -> List<Row> {
 spec fn are_rows_of(
   rows: [Row],
   notices: [Withdrawal],
+  returns: [Return],
   deliveries: [Delivery],
   runs: [Run],
   sales: [Sale],
@@ -134,6 +153,7 @@ spec fn are_rows_of(
   every event: Event {
     rows.count(row => row.event == event) == match event {
       :withdrawal(notice) => notices.count_of(notice)
+      :returned(returned) => returns.count_of(returned)
       :delivery(delivery) => deliveries.count_of(delivery)
       :run(run) => runs.count_of(run)
       :sale(sale) => sales.count_of(sale)

@@ -15,6 +15,8 @@ pub type Movement =
   | expired    // The lot may still be credit under its other schemes.
   | withdrawn  // The same goes for this.
   | recalled   // It was withdrawn after it had been used, and is owed.
+  | returned
+  | returned_bare  // It was sold without credit, or its credit has expired or been withdrawn since.
 
 pub fn Movement.title(self) -> Str {
   match self {
@@ -30,6 +32,8 @@ pub fn Movement.title(self) -> Str {
     :expired => "expired"
     :withdrawn => "withdrawn"
     :recalled => "withdrawn after use"
+    :returned => "returned"
+    :returned_bare => "returned without credit"
   }
 }
 

@@ -30,14 +30,15 @@ fn Audit.positions(self, entry: Entry) -> List<Int> {
 fn Audit.read(edit self, entry: Entry) {
   Entry { delivery, form, schemes, .. } = entry
   match entry.movement {
-    :earned | :produced => @grams.grow_by(entry.kg.units, Gram { delivery, form, schemes })
+    :earned | :produced | :returned =>
+      @grams.grow_by(entry.kg.units, Gram { delivery, form, schemes })
     :processed | :sold | :repaid => for at in reverse @positions(entry).sorted() {
       _ = @grams.remove(at)
     }
     :expired | :withdrawn => for at in @positions(entry) {
       @grams[at].schemes.retain(scheme => not schemes.has(scheme))
     }
-    :oversold | :recalled | :unearned(_) => {}
+    :oversold | :recalled | :unearned(_) | :returned_bare => {}
   }
 }
 

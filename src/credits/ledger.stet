@@ -3,9 +3,9 @@
 part proofs/ledger
 
 import time { Date }
-import ./accounts { Accounts }
+import ./accounts { Accounts, Cover }
 import ./bookings { Booking, OrderBook }
-import ./events { Delivery, Event, Run, Sale }
+import ./events { Delivery, Event, Return, Run, Sale }
 import ./farms { Certificate, Withdrawal }
 import ./forms { Form, YieldTable }
 import ./papers { Papers, Period, lies_within }
@@ -13,8 +13,9 @@ import ./problem { Problem }
 import ./register { Register }
 import ./schemes { Scheme }
 import ./scopes { Scope }
+import ./shipments { Shipments }
 import ./stock { Origin, credit_in }
-import ./trade { Invoice, Receipt, Trade }
+import ./trade { Invoice, Receipt, Refund, Trade }
 import ./weights { Amount, Kg, Weight, exact, needed_for, whole_yield }
 
 // Every total in a ledger is bounded by its turnover, so this limit keeps them all from
@@ -28,9 +29,11 @@ pub type Ledger {
   pub readonly book: OrderBook = OrderBook.new(),
   // The date of the latest run or labeled sale, even if it moved no credit.
   pub readonly last_run_or_sale: Date? = none,
+  shipments: Shipments = Shipments.new(),
   delivery_ids: Set<Text> = Set(),
   turnover_kg: Kg = 0,  // All that's been delivered or sold, as whole shrimp.
-  pub readonly trade: ProofOnly<Trade> = proof_only(Trade { receipts: [], runs: [], invoices: [] }),
+  pub readonly trade: ProofOnly<Trade> =
+    proof_only(Trade { receipts: [], runs: [], invoices: [], refunds: [] }),
 }
   // Every labeled sale is answered by credit that was spent and still stands, or else by a debt.
   claim every schemes: List<Text> { @trade.sold_under(schemes) <= @accounts.backing(schemes) }
@@ -185,6 +188,7 @@ pub fn Ledger.record(edit self, event: Event) {
   @require_current(event.date())
   match event {
     :withdrawal(notice) => @withdraw(notice)
+    :returned(returned) => @take_back(returned)
     :delivery(delivery) => @deliver(delivery)
     :run(run) => @process(run)
     :sale(sale) => @sell(sale)
@@ -195,6 +199,7 @@ pub fn Ledger.record(edit self, event: Event) {
 spec fn affects(event: Event, scheme: Text, papers: Papers) -> Bool {
   match event {
     :withdrawal(notice) => notice.scheme == scheme
+    :returned(_) => true  // That depends on its sale, so `take_back` has a claim of its own.
     :delivery(delivery) => papers.certifies(delivery.farm, scheme, delivery.harvested)
     :run(_) => false
     :sale(sale) => sale.scheme == scheme
@@ -204,6 +209,7 @@ spec fn affects(event: Event, scheme: Text, papers: Papers) -> Bool {
 pub spec fn Ledger.times_recorded(self, event: Event) -> Int {
   match event {
     :withdrawal(notice) => @register.papers.notices.count_of(notice)
+    :returned(returned) => @trade.refunds.count(refund => refund.returned == returned)
     :delivery(delivery) => @trade.receipts.count(receipt => receipt.delivery == delivery)
     :run(run) => @trade.runs.count_of(run)
     :sale(sale) => @trade.invoices.count(invoice => invoice.sale == sale)
@@ -248,6 +254,23 @@ fn Ledger.withdraw(edit self, notice: Withdrawal) {
   }
 
   @accounts.settle(notice.id, notice.scheme, @yields)
+}
+
+fn Ledger.take_back(edit self, returned: Return) {
+  @shipments.take_back(returned)
+  shipment = @shipments.by_id[returned.sale]
+  form = @yields.forms[shipment.sale.form]
+
+  @accounts.advance(returned.date)
+  if shipment.sale.scheme is some(scheme) {
+    lots = @accounts.take_back(returned.id, scheme, form, shipment.cover, returned.kg)
+    for name, _ in @register.schemes {
+      if lots.any(lot => lot.serves(name)) { @accounts.settle(returned.id, name, @yields) }
+    }
+  }
+
+  spec refund = Refund { returned, invoice: Invoice { sale: shipment.sale, yield: form.yield } }
+  @trade = proof_only(Trade { ..@trade, refunds: @trade.refunds + [refund] })
 }
 
 fn Ledger.deliver(edit self, delivery: Delivery) {
@@ -304,12 +327,14 @@ fn Ledger.sell(edit self, sale: Sale) {
   @turnover_kg = turnover_kg
 
   @accounts.advance(sale.date)
+  var cover = Cover {}
   if sale.scheme is some(scheme) {
-    @accounts.sell(sale.id, scheme, form, sale.kg)
+    cover = @accounts.sell(sale.id, scheme, form, sale.kg)
     @accounts.settle(sale.id, scheme, @yields)
     @last_run_or_sale = sale.date
   }
 
+  @shipments.add(sale, cover)
   spec invoice = Invoice { sale, yield: form.yield }
   @trade = proof_only(Trade { ..@trade, invoices: @trade.invoices + [invoice] })
 }

@@ -1,6 +1,7 @@
 // The reasons for which the library refuses a record or a question.
 import time { Date }
 import ./farms { Certificate }
+import ./weights { Kg }
 
 pub type Problem =
   | unknown_form(Text)
@@ -16,6 +17,9 @@ pub type Problem =
   | duplicate_order(id: Text)
   | unknown_order(id: Text)
   | not_as_ordered(id: Text, scheme: Text, form: Text)
+  | no_earlier_sale(id: Text, date: Date)
+  | several_sales(id: Text, date: Date)
+  | returned_too_much(id: Text, left_kg: Kg)
   | out_of_order(date: Date, latest: Date)
   | due_too_early(due: Date, on: Date)
   | too_much_shrimp
@@ -40,6 +44,9 @@ Problem is Shown {
       :duplicate_order(id) => "the order '{id}' is already in the book"
       :unknown_order(id) => "unknown order '{id}'"
       :not_as_ordered(id, scheme, form) => "the order '{id}' is for '{form}' under '{scheme}'"
+      :no_earlier_sale(id, date) => "no sale before {date} has the id '{id}'"
+      :several_sales(id, date) => "several sales before {date} have the id '{id}'"
+      :returned_too_much(id, left_kg) => "the sale '{id}' has only {left_kg} kg left to return"
       :out_of_order(date, latest) => "the history runs to {latest}, which is after {date}"
       :due_too_early(due, on) => "the order can't be due on {due}, which is before {on}"
       :too_much_shrimp => "the history adds up to more weight than can be counted"

@@ -1,7 +1,7 @@
 // Helpers that the library's tests share.
 import time { Date }
 import ./bookings { Booking }
-import ./events { Delivery, Run, Sale }
+import ./events { Delivery, Return, Run, Sale }
 import ./farms { Certificate, Withdrawal }
 import ./forms { Form }
 import ./ledger { Ledger }
@@ -50,8 +50,19 @@ pub fn process(
   ledger.record(:run(Run { id: "P", date: day(date), from, to, input_kg, output_kg, scheme }))
 }
 
-pub fn sell(edit ledger: Ledger, date: Str, scheme: Text?, kg: Weight, form: Str = "whole") {
-  ledger.record(:sale(Sale { id: "S", date: day(date), scheme, form, kg }))
+pub fn sell(
+  edit ledger: Ledger,
+  date: Str,
+  scheme: Text?,
+  kg: Weight,
+  form: Str = "whole",
+  id: Str = "S",
+) {
+  ledger.record(:sale(Sale { id, date: day(date), scheme, form, kg }))
+}
+
+pub fn send_back(edit ledger: Ledger, date: Str, kg: Weight, sale: Str = "S") {
+  ledger.record(:returned(Return { id: "R", date: day(date), sale, kg }))
 }
 
 pub fn accept(

@@ -110,6 +110,7 @@ const restocking: List<Step> = [
 pub fn enter(edit history: History, event: Event) {
   match event {
     :withdrawal(notice) => history.withdrawals.push(notice)
+    :returned(returned) => history.returns.push(returned)
     :delivery(delivery) => history.deliveries.push(delivery)
     :run(run) => history.runs.push(run)
     :sale(sale) => history.sales.push(sale)

@@ -3,7 +3,7 @@
 import ./farms { Withdrawal }
 import ./scopes { Scope }
 import ./stock { Loss, Lot }
-import ./weights { Kg, Yield, as_whole, exact }
+import ./weights { Amount, Kg, Yield, as_whole, exact }
 
 // A lot that was used under `scheme`. It keeps all of its labels until they're withdrawn, even past
 // their last days.
@@ -16,6 +16,9 @@ pub fn Spent.stands(self) -> Bool { @lot.serves(@scheme) }
 pub fn Spent.is_recalled_by(self, notice: Withdrawal) -> Bool {
   @scheme == notice.scheme and notice.covers(@lot.origin.harvested) and @stands()
 }
+
+// Where a use is kept. Uses are never removed, so this stays right.
+pub data Place { farm: Text, at: Size }
 
 pub type Spending { by_farm: Map<Text, List<Spent>> = Map() }
   claim every farm, uses in @by_farm {
@@ -57,15 +60,26 @@ pub spec fn recalled(uses: [Spent], notice: Withdrawal) -> Kg {
   uses.sum(use => if use.is_recalled_by(notice) { as_whole(use.lot.kg, use.yield) } else { 0 })
 }
 
-pub fn Spending.add(edit self, use: Spent) {
-  @by_farm.get_or_insert(use.lot.origin.farm, []).push(use)
+pub fn Spending.add(edit self, use: Spent) -> Place {
+  edit uses = @by_farm.get_or_insert(use.lot.origin.farm, [])
+  uses.push(use)
+  Place { farm: use.lot.origin.farm, at: uses.size - 1 }
 }
 
-// Removes the labels that a notice takes. Returns the uses that it recalls, as they were.
+// Takes out `wanted` of a use, or all that's left of it if that's less.
+pub fn Spending.take_back(edit self, place: Place, wanted: Amount) -> Spent {
+  edit use = @by_farm[place.farm][place.at]
+  kg = min(wanted, use.lot.kg)
+  use.lot.kg -= kg
+  Spent { ..use, lot: Lot { ..use.lot, kg } }
+}
+
+// Removes the labels that a notice takes. Returns the uses that it recalls, as they were, but for
+// those that have been returned in full.
 pub fn Spending.withdraw(edit self, notice: Withdrawal) -> List<Spent> {
   edit uses = @by_farm.get(notice.farm) else return []
   loss = Loss.withdrawal(notice)
-  recalls = uses.filter(use => use.is_recalled_by(notice))
+  recalls = uses.filter(use => use.is_recalled_by(notice) and use.lot.kg > 0)
   for edit use in uses {
     use.lot.labels.retain(label => not loss.takes(use.lot.origin, label))
   }

@@ -9,7 +9,7 @@ fn dual_use(scheme: Str) -> Spent {
 
 test "a notice takes its label from every use, and recalls those under its scheme once" {
   var spending = Spending.new()
-  for scheme in ["ASC", "BAP"] { spending.add(dual_use(scheme)) }
+  for scheme in ["ASC", "BAP"] { _ = spending.add(dual_use(scheme)) }
 
   (date, first_day) = (day("2026-04-01"), day("2026-01-01"))
   notice = Withdrawal { id: "W", date, farm: "dual", scheme: "BAP", first_day }

@@ -1,12 +1,12 @@
-// What a processor has bought, processed and sold, in the terms that the ledger's claims use. It
-// exists only in proofs, and costs nothing at run time.
+// What a processor has bought, processed, sold and taken back, in the terms that the ledger's
+// claims use. It exists only in proofs, and costs nothing at run time.
 import time { Date }
-import ./events { Delivery, Event, Run, Sale }
+import ./events { Delivery, Event, Return, Run, Sale }
 import ./forms { YieldTable }
 import ./papers { Papers, Period }
 import ./scopes { Scope }
 import ./stock { Lot, credit_in }
-import ./weights { Yield, exact }
+import ./weights { Kg, Yield, exact }
 
 // A delivery, its form's yield, and the credit that it earned.
 pub spec data Receipt { delivery: Delivery, yield: Yield, lots: [Lot] }
@@ -25,8 +25,11 @@ pub spec fn Receipt.is_backed_by(self, papers: Papers) -> Bool {
 // A sale, and its form's yield.
 pub spec data Invoice { sale: Sale, yield: Yield }
 
+// A return, and the invoice for its sale.
+pub spec data Refund { returned: Return, invoice: Invoice }
+
 // Its totals are all in exact whole shrimp.
-pub spec data Trade { receipts: [Receipt], runs: [Run], invoices: [Invoice] }
+pub spec data Trade { receipts: [Receipt], runs: [Run], invoices: [Invoice], refunds: [Refund] }
 
 // Whether this is `earlier` with just that event added, at the table's yield for its form.
 pub spec fn Trade.follows(self, earlier: Trade, event: Event, yields: YieldTable) -> Bool {
@@ -41,6 +44,11 @@ pub spec fn Trade.follows(self, earlier: Trade, event: Event, yields: YieldTable
       ..earlier,
       invoices: earlier.invoices + [Invoice { sale, yield: yields.yield_of(sale.form) }],
     }
+    :returned(returned) => @refunds.last() is some(last)
+      and self == Trade { ..earlier, refunds: earlier.refunds + [last] }
+      and last.returned == returned
+      and last.invoice.sale.id == returned.sale
+      and last.invoice.yield == yields.yield_of(last.invoice.sale.form)
     :run(run) => self == Trade { ..earlier, runs: earlier.runs + [run] }
     :withdrawal(_) => self == earlier
   }
@@ -51,14 +59,15 @@ pub spec fn Trade.has_run_or_labeled_sale(self, date: Date) -> Bool {
     or @invoices.any(invoice => invoice.sale.date == date and invoice.sale.scheme is not none)
 }
 
+// What's been sold under any of `schemes`, less what's been returned of it.
 pub spec fn Trade.sold_under(self, schemes: [Text]) -> Int {
-  @invoices.sum(invoice => {
-    if invoice.sale.scheme is some(scheme) and schemes.has(scheme) {
-      exact(invoice.sale.kg, invoice.yield)
-    } else {
-      0
-    }
-  })
+  @invoices.sum(invoice => invoice.under(schemes, invoice.sale.kg))
+    - @refunds.sum(refund => refund.invoice.under(schemes, refund.returned.kg))
+}
+
+// What `kg` of this sale counts for under `schemes`.
+pub spec fn Invoice.under(self, schemes: [Text], kg: Kg) -> Int {
+  if @sale.scheme is some(scheme) and schemes.has(scheme) { exact(kg, @yield) } else { 0 }
 }
 
 // The deliveries that are still certified under any of `schemes`, each counted once.

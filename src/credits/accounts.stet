@@ -5,10 +5,11 @@ part proofs/accounts
 import time { Date }
 import ./events { Run }
 import ./farms { Withdrawal }
-import ./forms { Form, YieldTable }
+import ./forms { Form, YieldTable, whole }
 import ./journal { Cause, Entry, Movement }
 import ./register { Earnings }
 import ./scopes { Scope }
+import ./shortfalls { Shortfall, Shortfalls }
 import ./spending { Place, Spending, Spent, recalled }
 import ./stock { Lot, Stock, all_last, credit_in, made_of_all, made_of_first }
 import ./weights {
@@ -18,13 +19,15 @@ import ./weights {
 
 // What a sale drew on, which a return gives back.
 pub data Cover {
-  uses: List<Place> = [],  // They're in the order in which the sale used them.
+  uses: List<Place> = [],   // They're in the order in which the sale used them.
+  shortfall: Size? = none,  // The position of its shortfall, if it had too little credit.
 }
 
 pub type Accounts {
   pub readonly today: Date = Date { year: 0, month: 1, day: 1 },
   pub readonly stocks: Map<Text, Stock> = Map(),  // The key is a form.
   debts: Map<Text, Amount> = Map(),               // The key is a scheme.
+  shortfalls: Shortfalls = Shortfalls.new(),
   pub readonly spent: Spending = Spending.new(),
   pub readonly journal: List<Entry> = [],
 }
@@ -357,16 +360,15 @@ pub fn Accounts.sell(edit self, id: Str, scheme: Str, form: Form, kg: Weight) ->
   cause = Cause { date: @today, event: id }
   (spent, uses) = @spend(cause, :sold, scheme, form, kg)
   uncovered = kg - spent
-  if uncovered > 0 {
-    @journal.push(cause.bare_entry(:oversold, scheme, form.name, uncovered))
-    @debts[scheme] = @owed(scheme) + needed_for(uncovered, form.yield, whole_yield)
-  }
+  if uncovered == 0 { return Cover { uses } }
 
-  Cover { uses }
+  @journal.push(cause.bare_entry(:oversold, scheme, form.name, uncovered))
+  @debts[scheme] = @owed(scheme) + needed_for(uncovered, form.yield, whole_yield)
+  Cover { uses, shortfall: @shortfalls.add(Shortfall { scheme, yield: form.yield, kg: uncovered }) }
 }
 
-// Undoes `kg` of a sale, beginning with the credit that it used last. Returns the lots that are
-// credit again.
+// Undoes `kg` of a sale: first what it still owes for, then its credit from the last that it used,
+// and then the part whose debt has been repaid. Returns the lots that are credit again.
 pub fn Accounts.take_back(
   edit self,
   id: Str,
@@ -377,6 +379,7 @@ pub fn Accounts.take_back(
 ) -> List<Lot> {
   cause = Cause { date: @today, event: id }
   var lots = List<Lot>(), left: Amount = kg
+  if cover.shortfall is some(at) { left -= @take_back_unpaid(cause, scheme, form, at, left) }
   for place in reverse cover.uses {
     if left == 0 { break }
     part = @restore(cause, scheme, form, place, left)
@@ -389,6 +392,34 @@ pub fn Accounts.take_back(
   }
 
   lots
+}
+
+// Takes back up to `wanted` of what was sold without credit and is still owed, and returns how
+// much.
+fn Accounts.take_back_unpaid(
+  edit self,
+  cause: Cause,
+  scheme: Str,
+  form: Form,
+  at: Size,
+  wanted: Amount,
+) -> Amount {
+  unpaid = needed_for(@shortfalls.unpaid(at, @owed(scheme)), whole_yield, form.yield)
+  kg = min(wanted, min(unpaid, @shortfalls.all[at].kg))
+  if kg == 0 { return 0 }
+
+  @journal.push(cause.bare_entry(:returned_bare, scheme, form.name, kg))
+  @cancel(cause, scheme, at, kg)
+  kg
+}
+
+// Cancels whatever is still owed for `kg` of a shortfall.
+fn Accounts.cancel(edit self, cause: Cause, scheme: Str, at: Size, kg: Amount) {
+  canceled = @shortfalls.take_back(at, kg, @owed(scheme))
+  if canceled == 0 { return }
+
+  @debts[scheme] = @owed(scheme) - canceled
+  @journal.push(cause.bare_entry(:canceled, scheme, whole, canceled))
 }
 
 // Gives back up to `wanted` of one use, without the labels that have expired or been withdrawn.
@@ -413,6 +444,7 @@ fn Accounts.restore(
     }
   )
 
+  if use.shortfall is some(at) { @cancel(cause, scheme, at, lot.kg) }
   lot
 }
 
@@ -461,7 +493,7 @@ pub fn Accounts.withdraw(edit self, notice: Withdrawal) {
   // No scheme gains credit, so one that was settled stays so unless its debt grows below.
   prove every form: Text, scheme: Text { 0 <= @held(form, scheme) <= (old self).held(form, scheme) }
 
-  uses = @spent.withdraw(notice)
+  uses = @spent.withdraw(notice, edit @shortfalls)
   for at, use in uses {
     invariant @owed(notice.scheme) == (old self).owed(notice.scheme) + recalled(uses[..at], notice)
     invariant every schemes: List<Text> {

@@ -17,6 +17,7 @@ pub type Movement =
   | recalled   // It was withdrawn after it had been used, and is owed.
   | returned
   | returned_bare  // It was sold without credit, or its credit has expired or been withdrawn since.
+  | canceled       // A debt ended because the shrimp that it was for came back.
 
 pub fn Movement.title(self) -> Str {
   match self {
@@ -34,6 +35,7 @@ pub fn Movement.title(self) -> Str {
     :recalled => "withdrawn after use"
     :returned => "returned"
     :returned_bare => "returned without credit"
+    :canceled => "debt canceled"
   }
 }
 

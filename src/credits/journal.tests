@@ -38,7 +38,7 @@ fn Audit.read(edit self, entry: Entry) {
     :expired | :withdrawn => for at in @positions(entry) {
       @grams[at].schemes.retain(scheme => not schemes.has(scheme))
     }
-    :oversold | :recalled | :unearned(_) | :returned_bare => {}
+    :oversold | :recalled | :unearned(_) | :returned_bare | :canceled => {}
   }
 }
 
@@ -52,6 +52,8 @@ fn grams_owed(setup: Setup, journal: [Entry], scheme: Text) -> Int {
       owed += entries.sum(entry => setup.as_whole(entry.kg.units, cut))
     } else if entries[0].movement is :repaid {
       owed -= min(owed, entries.sum(entry => entry.kg.units) * 10_000 / setup.yield(cut))
+    } else if entries[0].movement is :canceled {
+      owed -= entries.sum(entry => entry.kg.units)
     }
   }
 

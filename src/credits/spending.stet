@@ -2,12 +2,19 @@
 // its sale is returned.
 import ./farms { Withdrawal }
 import ./scopes { Scope }
+import ./shortfalls { Shortfall, Shortfalls }
 import ./stock { Loss, Lot }
 import ./weights { Amount, Kg, Yield, as_whole, exact }
 
 // A lot that was used under `scheme`. It keeps all of its labels until they're withdrawn, even past
 // their last days.
-pub data Spent { scheme: Text, form: Text, yield: Yield, lot: Lot }
+pub data Spent {
+  scheme: Text,
+  form: Text,
+  yield: Yield,
+  lot: Lot,
+  shortfall: Size? = none,  // If it's been recalled, this is the position of its shortfall.
+}
 
 // Whether it's still certified under the scheme that it was used for.
 pub fn Spent.stands(self) -> Bool { @lot.serves(@scheme) }
@@ -74,13 +81,23 @@ pub fn Spending.take_back(edit self, place: Place, wanted: Amount) -> Spent {
   Spent { ..use, lot: Lot { ..use.lot, kg } }
 }
 
-// Removes the labels that a notice takes. Returns the uses that it recalls, as they were, but for
-// those that have been returned in full.
-pub fn Spending.withdraw(edit self, notice: Withdrawal) -> List<Spent> {
+// Removes the labels that a notice takes. Each use that it recalls becomes a shortfall, unless all
+// of it has come back. Returns those uses.
+pub fn Spending.withdraw(
+  edit self,
+  notice: Withdrawal,
+  edit shortfalls: Shortfalls,
+) -> List<Spent> {
   edit uses = @by_farm.get(notice.farm) else return []
   loss = Loss.withdrawal(notice)
-  recalls = uses.filter(use => use.is_recalled_by(notice) and use.lot.kg > 0)
+  var recalls = List<Spent>()
   for edit use in uses {
+    if use.is_recalled_by(notice) and use.lot.kg > 0 {
+      recalls.push(use)
+      use.shortfall =
+        shortfalls.add(Shortfall { scheme: use.scheme, yield: use.yield, kg: use.lot.kg })
+    }
+
     use.lot.labels.retain(label => not loss.takes(use.lot.origin, label))
   }
 

@@ -8,13 +8,13 @@ fn dual_use(scheme: Str) -> Spent {
 }
 
 test "a notice takes its label from every use, and recalls those under its scheme once" {
-  var spending = Spending.new()
+  var spending = Spending.new(), shortfalls = Shortfalls.new()
   for scheme in ["ASC", "BAP"] { _ = spending.add(dual_use(scheme)) }
 
   (date, first_day) = (day("2026-04-01"), day("2026-01-01"))
   notice = Withdrawal { id: "W", date, farm: "dual", scheme: "BAP", first_day }
-  expect spending.withdraw(notice).map(use => use.scheme) == ["BAP"]
-  expect spending.withdraw(notice).is_empty()
+  expect spending.withdraw(notice, edit shortfalls).map(use => use.scheme) == ["BAP"]
+  expect spending.withdraw(notice, edit shortfalls).is_empty()
   for use in spending.by_farm["dual"] {
     expect use.lot.labels.map(label => label.scheme) == ["ASC"]
   }

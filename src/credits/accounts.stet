@@ -379,7 +379,16 @@ pub fn Accounts.take_back(
 ) -> List<Lot> {
   cause = Cause { date: @today, event: id }
   var lots = List<Lot>(), left: Amount = kg
-  if cover.shortfall is some(at) { left -= @take_back_unpaid(cause, scheme, form, at, left) }
+  if cover.shortfall is some(at) {
+    unpaid = min(left, @shortfalls.unpaid_kg(at, @owed(scheme)))
+    if unpaid > 0 {
+      @journal.push(cause.bare_entry(:returned_bare, scheme, form.name, unpaid))
+    }
+
+    @cancel(cause, scheme, at, unpaid)
+    left -= unpaid
+  }
+
   for place in reverse cover.uses {
     if left == 0 { break }
     part = @restore(cause, scheme, form, place, left)
@@ -392,25 +401,6 @@ pub fn Accounts.take_back(
   }
 
   lots
-}
-
-// Takes back up to `wanted` of what was sold without credit and is still owed, and returns how
-// much.
-fn Accounts.take_back_unpaid(
-  edit self,
-  cause: Cause,
-  scheme: Str,
-  form: Form,
-  at: Size,
-  wanted: Amount,
-) -> Amount {
-  unpaid = needed_for(@shortfalls.unpaid(at, @owed(scheme)), whole_yield, form.yield)
-  kg = min(wanted, min(unpaid, @shortfalls.all[at].kg))
-  if kg == 0 { return 0 }
-
-  @journal.push(cause.bare_entry(:returned_bare, scheme, form.name, kg))
-  @cancel(cause, scheme, at, kg)
-  kg
 }
 
 // Cancels whatever is still owed for `kg` of a shortfall.

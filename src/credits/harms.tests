@@ -1,10 +1,14 @@
 // Looks for what would fail an audit, without knowing which credit the ledger chooses to use.
+import time { Date }
+import ./balances { balances }
 import ./farms { Certificate }
-import ./history { fold }
+import ./history { History, fold }
+import ./journal { Entry }
 import ./ledger { Ledger }
 import ./samples { sample_ledger }
+import ./schemes { end_of_time }
 import ./setups { Cut, Grower, Mark, Plant, Setup }
-import ./small_world { Days, Step, World, date_of, opening }
+import ./small_world { Days, Step, World, date_of, opening, shipping }
 
 // A weight as whole shrimp, in units so small that nothing is rounded.
 fn Setup.exact(self, grams: Int, cut: Cut) -> Int {
@@ -26,7 +30,7 @@ test "what's sold and held under any set of schemes was bought under them, or is
   var world = World.new(plant), harvests = List<Harvest>(), sold = [0, 0, 0]
   var bans = List<(Grower, Mark, Int, Int)>()
   setup = plant.setup()
-  for step in opening + steps {
+  for step in each(opening, opening + shipping) + steps {
     world.apply(step)
     match step {
       :deliver(grower, days_ago, cut, grams) => {
@@ -44,6 +48,15 @@ test "what's sold and held under any set of schemes was bought under them, or is
       :withdraw(grower, mark, days_ago, lasting) => {
         first = world.day - days_ago
         bans.push((grower, mark, first, first + (lasting.map(days => Int(days)) else 9999)))
+      }
+      :send_back(_, _) => if world.allows(step) {
+        returned = world.history.returns.last() else panic("it was just entered")
+        sale = world.history.sales.first_where(sale => sale.id == returned.sale)
+          else panic("it has a sale")
+        cut = Cut.from_name(sale.form) else panic("it's a form")
+        if Mark.from_name(sale.scheme else "") is some(mark) {
+          sold[Int(mark)] -= setup.exact(returned.kg.units, cut)
+        }
       }
       :wait(_) | :process(_, _, _, _) | :sell_unlabeled(_, _) => {}
     }
@@ -89,6 +102,29 @@ fn bought_under(setup: Setup, harvests: [Harvest], marks: [Mark]) -> Int {
       approved.sum(grant => setup.exact(grant.grams, :whole)),
     )
   })
+}
+
+test "a return changes no credit and no journal row before its date" (
+  plant: Plant,
+  steps: List<Step>,
+) {
+  var world = World.new(plant)
+  for step in opening + shipping + steps { world.apply(step) }
+
+  for at, returned in world.history.returns {
+    without = History { ..world.history, returns: world.history.returns[..at] }
+    eve = returned.date.plus_days(-1) else panic("there's a day before it")
+    expect balances(fold(world.history, through: eve), eve)
+      == balances(fold(without, through: eve), eve)
+    expect rows_before(world.history, returned.date) == rows_before(without, returned.date)
+  }
+}
+
+// It folds the whole history, so that later records have had their chance to change those rows.
+fn rows_before(history: History, date: Date) -> List<Entry> {
+  var ledger = fold(history)
+  ledger.advance(end_of_time)
+  ledger.accounts.journal.filter(entry => entry.date < date)
 }
 
 // A row of certificates.csv, for day `first` and the `more` days after it.

@@ -2,7 +2,7 @@
 import ./balances { Balance, balances }
 import ./ledger { Ledger }
 import ./setups { Cut, Plant, Setup }
-import ./small_world { Step, World, date_of, opening }
+import ./small_world { Step, World, date_of, opening, shipping }
 import ./weights { Kg }
 
 data Gram { delivery: Text?, form: Text, schemes: List<Text> }
@@ -78,7 +78,7 @@ fn expect_to_add_up(setup: Setup, ledger: Ledger) {
 
 test "the journal adds up to the balances and the debts" (plant: Plant, steps: List<Step>) {
   var world = World.new(plant)
-  for step in opening + steps {
+  for step in each(opening, opening + shipping) + steps {
     world.apply(step)
     var ledger = copy world.ledger
     ledger.advance(date_of(world.day))
@@ -118,5 +118,36 @@ test "the journal accounts for all of each delivery and each labeled sale" (
 
     expect own.all(entry => entry.date == sale.date and entry.form == sale.form)
     expect total(own, entry => entry.schemes == [scheme]) == sale.kg
+  }
+}
+
+test "the journal accounts for all of each return, and gives back only what its sale took" (
+  plant: Plant,
+  steps: List<Step>,
+) {
+  var world = World.new(plant)
+  for step in opening + shipping + steps { world.apply(step) }
+
+  journal = world.ledger.accounts.journal
+  for sale in world.history.sales {
+    var back = List<Entry>()
+    for returned in world.history.returns.filter(returned => returned.sale == sale.id) {
+      own = journal.filter(entry => entry.event == returned.id)
+      parts = own.filter(entry => entry.movement is :returned | :returned_bare)
+      expect if sale.scheme is none {
+        own.is_empty()
+      } else {
+        total(parts, _ => true) == returned.kg
+      }
+
+      expect parts.all(entry => entry.date == returned.date and entry.form == sale.form)
+      back += parts
+    }
+
+    taken = journal.filter(entry => entry.event == sale.id and entry.movement is :sold | :oversold)
+    for part in back {
+      expect total(back, entry => entry.delivery == part.delivery)
+        <= total(taken, entry => entry.delivery == part.delivery)
+    }
   }
 }

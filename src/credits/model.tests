@@ -3,7 +3,7 @@ import ./balances { Balance, Expiry, balances }
 import ./history { fold }
 import ./ledger { Ledger }
 import ./setups { Cut, Grant, Grower, Mark, Plant, Setup }
-import ./small_world { Route, Step, World, date_of, opening }
+import ./small_world { Route, Step, World, date_of, opening, shipping }
 import ./weights { Kg }
 
 data Gram {
@@ -16,7 +16,14 @@ data Gram {
 }
 
 data Ban { grower: Grower, mark: Mark, first: Int, last: Int? }
-data Use { mark: Mark, gram: Gram, count: Int }
+
+// Credit that was used for a sale, or else for a repayment. With no gram, a sale had no credit.
+data Use { mark: Mark, cut: Cut, gram: Gram?, count: Int, sale: Int?, is_owed: Bool = false }
+
+// What's still owed for one of the uses, as whole shrimp.
+data Debt { use: Int, left: Int }
+
+data Sold { day: Int, left: Int }
 
 data Model {
   setup: Setup,
@@ -26,7 +33,8 @@ data Model {
   volume_used: Map<Grant, Int> = Map(),
   bans: List<Ban> = [],
   uses: List<Use> = [],
-  owed: List<Int> = [0, 0, 0],
+  sales: List<Sold> = [],
+  debts: List<Debt> = [],  // The oldest comes first.
 }
 
 fn Ban.hits(self, mark: Mark, grower: Grower, harvested: Int) -> Bool {
@@ -60,21 +68,22 @@ fn Model.apply(edit self, step: Step) {
     :deliver(grower, days_ago, cut, count) => @deliver(grower, @day - days_ago, cut, count)
     :process(route, input, output, mark) => @process(route, input, output, mark)
     :sell(mark, cut, count) => {
-      covered = @use(mark, cut, count)
-      @owed[Int(mark)] += @setup.as_whole(count - covered, cut)
+      sale = @sales.size
+      @sales.push(Sold { day: @day, left: count })
+      covered = @use(mark, cut, count, sale)
+      @uses.push(Use { mark, cut, gram: none, count: count - covered, sale })
+      @owe(@uses.size - 1)
     }
-    :sell_unlabeled(_, _) => {}
+    :sell_unlabeled(_, count) => @sales.push(Sold { day: @day, left: count })
+    :send_back(sales_ago, count) => @take_back(sales_ago, count)
     :withdraw(grower, mark, days_ago, lasting) => {
       first = @day - days_ago
       ban = Ban { grower, mark, first, last: lasting.map(days => first + days) }
       @bans.push(ban)
-      for use in @uses {
-        if ban.hits(use.mark, use.gram.grower, use.gram.harvested) {
-          @owed[Int(mark)] += @setup.as_whole(use.count, use.gram.cut)
-        }
+      for at, use in copy @uses {
+        some(gram) = use.gram else continue
+        if not use.is_owed and ban.hits(use.mark, gram.grower, gram.harvested) { @owe(at) }
       }
-
-      @uses.retain(use => not ban.hits(use.mark, use.gram.grower, use.gram.harvested))
     }
   }
 
@@ -87,11 +96,52 @@ fn Model.apply(edit self, step: Step) {
 
   for mark in Mark.all {
     for cut in Cut.all {
-      owed = @owed[Int(mark)]
-      paid = @use(mark, cut, (owed * @setup.yield(cut)).ceil_div(10_000))
-      @owed[Int(mark)] = max(owed - paid * 10_000 / @setup.yield(cut), 0)
+      paid = @use(mark, cut, (@owed(mark) * @setup.yield(cut)).ceil_div(10_000), none)
+      var worth = paid * 10_000 / @setup.yield(cut)
+      for edit debt in @debts {
+        if @uses[debt.use].mark != mark { continue }
+        repaid = min(worth, debt.left)
+        debt.left -= repaid
+        worth -= repaid
+      }
     }
   }
+}
+
+fn Model.owed(self, mark: Mark) -> Int {
+  @debts.filter(debt => @uses[debt.use].mark == mark).sum(debt => debt.left)
+}
+
+fn Model.owe(edit self, use: Int) {
+  @uses[use].is_owed = true
+  @debts.push(Debt { use, left: @setup.as_whole(@uses[use].count, @uses[use].cut) })
+}
+
+// A gram comes back as it left. Like any other, it then loses the marks that have lapsed.
+fn Model.take_back(edit self, sales_ago: Int, count: Int) {
+  earlier = @sales.count(sold => sold.day < @day)
+  sale = earlier - 1 - sales_ago % earlier
+  for _ in 0..min(count, @sales[sale].left) {
+    @sales[sale].left -= 1
+    at = @next_to_return(sale) else continue
+    edit use = @uses[at]
+    if use.gram is some(gram) { @grams.push(gram) }
+    freed = @setup.as_whole(use.count, use.cut) - @setup.as_whole(use.count - 1, use.cut)
+    use.count -= 1
+    for edit debt in @debts {
+      if debt.use == at { debt.left = max(debt.left - freed, 0) }
+    }
+  }
+}
+
+// It's none if the sale had no scheme, or all that's left of it is weight whose debt was repaid.
+fn Model.next_to_return(self, sale: Int) -> Int? {
+  for at, use in reverse @uses {
+    is_unpaid = @debts.any(debt => debt.use == at and debt.left > 0)
+    if use.sale == sale and use.count > 0 and (use.gram is not none or is_unpaid) { return at }
+  }
+
+  none
 }
 
 fn Model.deliver(edit self, grower: Grower, harvested: Int, cut: Cut, count: Int) {
@@ -143,9 +193,9 @@ fn Model.pick(edit self, cut: Cut, mark: Mark?, count: Int) -> List<(Gram, Int)>
   picked.map((gram, number) => (gram, number))
 }
 
-fn Model.use(edit self, mark: Mark, cut: Cut, wanted: Int) -> Int {
+fn Model.use(edit self, mark: Mark, cut: Cut, wanted: Int, sale: Int?) -> Int {
   picked = @pick(cut, mark, wanted)
-  for (gram, count) in picked { @uses.push(Use { mark, gram, count }) }
+  for (gram, count) in picked { @uses.push(Use { mark, cut, gram, count, sale }) }
   picked.sum(((_, count)) => count)
 }
 
@@ -176,14 +226,14 @@ fn Model.balance(self, mark: Mark, cut: Cut) -> Balance {
 }
 
 fn Model.expect_same(self, ledger: Ledger) {
-  expect Mark.all.map(mark => ledger.owed(mark.name).units) == @owed
+  expect Mark.all.map(mark => ledger.owed(mark.name).units) == Mark.all.map(mark => @owed(mark))
   expect balances(ledger, date_of(@day))
     == Mark.all.flat_map(mark => Cut.all.map(cut => @balance(mark, cut)))
 }
 
 test "the ledger agrees with a model that follows every gram" (plant: Plant, steps: List<Step>) {
   var world = World.new(plant), model = Model { setup: world.setup }
-  for step in opening + steps {
+  for step in each(opening, opening + shipping) + steps {
     world.apply(step)
     if world.allows(step) { model.apply(step) }
     model.expect_same(world.ledger)
@@ -192,9 +242,10 @@ test "the ledger agrees with a model that follows every gram" (plant: Plant, ste
 
 table place_in_day(step: Step) -> Int {
   :withdraw(_, _, _, _) => 0
-  :deliver(_, _, _, _)  => 1
-  :process(_, _, _, _)  => 2
-  else                  => 3
+  :send_back(_, _)      => 1
+  :deliver(_, _, _, _)  => 2
+  :process(_, _, _, _)  => 3
+  else                  => 4
 }
 
 test "a fold of rows in any order agrees with the model, through each day" (
@@ -203,7 +254,7 @@ test "a fold of rows in any order agrees with the model, through each day" (
   seed: u64,
 ) {
   var world = World.new(plant), days = Map<Int, List<Step>>()
-  for step in opening + steps {
+  for step in each(opening, opening + shipping) + steps {
     world.apply(step)
     edit of_day = days.get_or_insert(world.day, [])
     if step is not :wait(_) and world.allows(step) { of_day.push(step) }

@@ -1,5 +1,5 @@
 // Where each debt came from, so that a return can cancel its own sale's debt and no other.
-import ./weights { Amount, Kg, Yield, as_whole, exact, needed_for, whole_yield }
+import ./weights { Amount, Kg, Yield, as_whole, exact, needed_for, whole_yield, worth }
 
 // Weight that was used under a scheme with no credit behind it, and hasn't been returned.
 pub data Shortfall { scheme: Text, yield: Yield, kg: Amount }
@@ -8,7 +8,7 @@ pub data Shortfall { scheme: Text, yield: Yield, kg: Amount }
 fn Shortfall.debt(self) -> Amount { needed_for(@kg, @yield, whole_yield) }
 
 // They're in the order in which they arose, and are never removed.
-pub type Shortfalls { pub readonly all: List<Shortfall> = [] }
+pub type Shortfalls { all: List<Shortfall> = [] }
 
 pub fn Shortfalls.new() -> Shortfalls { Shortfalls {} }
 
@@ -20,7 +20,7 @@ pub fn Shortfalls.add(edit self, take shortfall: Shortfall) -> Size {
 
 // How much of a shortfall's debt is left, if its scheme owes `owed` in all. The oldest debts count
 // as repaid first.
-pub fn Shortfalls.unpaid(self, at: Size, owed: Amount) -> Amount {
+fn Shortfalls.unpaid(self, at: Size, owed: Amount) -> Amount {
   var left = owed
   for later in reverse @all[at + 1..] {
     if left == 0 { break }
@@ -28,6 +28,12 @@ pub fn Shortfalls.unpaid(self, at: Size, owed: Amount) -> Amount {
   }
 
   min(left, @all[at].debt())
+}
+
+// The least of a shortfall that has to come back to cancel what's left of its debt.
+pub fn Shortfalls.unpaid_kg(self, at: Size, owed: Amount) -> Amount {
+  shortfall = @all[at]
+  shortfall.kg - worth(shortfall.debt() - @unpaid(at, owed), whole_yield, shortfall.yield)
 }
 
 // Takes `kg` off a shortfall, and returns how much of the debt that cancels. What stays is rounded

@@ -44,6 +44,16 @@ test "the part whose debt has been repaid comes back last, and undoes no repayme
   ]
 }
 
+test "no more of a return goes to its debt than cancels it" {
+  var ledger = sample_ledger()
+  deliver(edit ledger, "D1", "2026-03-01", "asc", 0.03, "headless")
+  deliver(edit ledger, "D2", "2026-03-01", "asc", 0.01)
+  sell(edit ledger, "2026-04-01", "ASC", 0.045, "headless")
+  expect ledger.owed("ASC") == 0.014
+  send_back(edit ledger, "2026-04-02", 0.01)
+  expect ledger.owed("ASC") == 0 and ledger.credit("ASC", "headless") == 0.001
+}
+
 // Otherwise the credit that repaid the first sale would back the second, long after it expired.
 test "a return doesn't cancel another sale's debt" {
   var ledger = sample_ledger()

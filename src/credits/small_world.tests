@@ -2,7 +2,7 @@
 import random
 import time { Date }
 import ./bookings { Booking }
-import ./events { Delivery, Event, Run, Sale }
+import ./events { Delivery, Event, Return, Run, Sale }
 import ./farms { Certificate, Withdrawal }
 import ./forms { Form }
 import ./history { History, fold }
@@ -30,6 +30,8 @@ pub type Step =
   | sell(Mark, Cut, Grams)
   | sell_unlabeled(Cut, Grams)
   | withdraw(Grower, Mark, days_ago: Days, lasting: Days?)
+  // It counts back through the sales of earlier days, and returns no more than is left of that one.
+  | send_back(sales_ago: Days, Grams)
 
 // An order that's due this many waits from now, so it may be overdue.
 pub data Wish { due_in: DueIn, mark: Mark, cut: Cut, grams: Grams }
@@ -41,6 +43,17 @@ pub const opening: List<Step> = [
   :wait(4),
   :deliver(:north, 0, :whole, 55),
   :deliver(:south, 1, :headless, 30),
+]
+
+// These follow the opening where a test is about returns. The sales draw on several deliveries, and
+// the last has too little credit.
+pub const shipping: List<Step> = [
+  :deliver(:north, 1, :whole, 20),
+  :deliver(:south, 0, :whole, 25),
+  :sell(:asc, :whole, 30),
+  :sell(:bap, :whole, 60),
+  :sell(:bap, :headless, 45),
+  :wait(1),
 ]
 
 // Days 30, 60 and 90 are at the ends of months, and the last is a leap day.
@@ -125,10 +138,26 @@ pub fn World.shuffled_history(self, seed: u64) -> History {
   History {
     ..@history,
     withdrawals: @history.withdrawals.sorted_by(notice => places[notice.date]),
+    returns: @history.returns.sorted_by(returned => places[returned.date]),
     deliveries: @history.deliveries.sorted_by(delivery => places[delivery.date]),
     runs: @history.runs.sorted_by(run => places[run.date]),
     sales: @history.sales.sorted_by(sale => places[sale.date]),
   }
+}
+
+fn World.earlier_sales(self) -> List<Sale> {
+  @history.sales.filter(sale => sale.date < date_of(@day))
+}
+
+fn World.return_of(self, id: Str, sales_ago: Days, grams: Grams) -> Return {
+  (date, sales) = (date_of(@day), @earlier_sales().reversed())
+  if sales.is_empty() {
+    return Return { id, date, sale: "none", kg: Kg.units(grams) }
+  }
+
+  sale = sales[sales_ago % sales.size]
+  left = sale.kg - @history.returns.filter(other => other.sale == sale.id).sum(other => other.kg)
+  Return { id, date, sale: sale.id, kg: min(Kg.units(grams), left) }
 }
 
 // Whether the ledger should accept a step. One that it refuses stays out of the history.
@@ -137,6 +166,7 @@ pub fn World.allows(self, step: Step) -> Bool {
     :process(route, _, _, _) => @setup.leads_to(route.from, route.to)
     :withdraw(grower, mark, _, _) =>
       @setup.grants.any(grant => grant.grower == grower and grant.mark == mark)
+    :send_back(_, _) => not @earlier_sales().is_empty()
     :wait(_) | :deliver(_, _, _, _) | :sell(_, _, _) | :sell_unlabeled(_, _) => true
   }
 }
@@ -178,10 +208,16 @@ pub fn World.apply(edit self, step: Step) {
       first_day: date_of(@day - days_ago),
       last_day: lasting.map(days => date_of(@day - days_ago + days)),
     })
+    :send_back(sales_ago, grams) => :returned(@return_of(id, sales_ago, grams))
   }
 
   if not @allows(step) {
-    expect @ledger.record(event) fails :not_made_from(_, _) | :never_certified(_, _)
+    if step is :send_back(_, _) {
+      expect @ledger.record(event) fails :no_earlier_sale(_, _)
+    } else {
+      expect @ledger.record(event) fails :not_made_from(_, _) | :never_certified(_, _)
+    }
+
     return
   }
 

@@ -3,7 +3,7 @@ import csv
 import io
 import time { Date }
 import ./credits/bookings { Booking }
-import ./credits/events { Delivery, Run, Sale }
+import ./credits/events { Delivery, Return, Run, Sale }
 import ./credits/farms { Certificate, Withdrawal }
 import ./credits/forms { Form, Name }
 import ./credits/history { History, Table, fold }
@@ -40,12 +40,9 @@ type Lines = Map<Table, List<Size>>
 pub type Books { pub readonly history: History, has_order_book: Bool, lines: Lines }
 
 // Every file and column has to be there, since overlooking a misnamed one could overstate the
-// credit. The order book is the exception.
+// credit. The order book and the returns are the exceptions.
 pub fn load(folder: Path) -> Books {
-  has_order_book = io.exists("{folder}/{file_name(:orders)}") catch e {
-    fail BadFile { message: e.unquoted() }
-  }
-
+  (has_order_book, has_returns) = (has_file(folder, :orders), has_file(folder, :returns))
   var lines = Lines()
   history = History {
     schemes: read_table<Scheme>(folder, :schemes, edit lines),
@@ -56,9 +53,14 @@ pub fn load(folder: Path) -> Books {
     runs: read_table<Run>(folder, :runs, edit lines),
     sales: read_sales(folder, has_order_book, edit lines),
     orders: if has_order_book { read_table<Booking>(folder, :orders, edit lines) } else { [] },
+    returns: if has_returns { read_table<Return>(folder, :returns, edit lines) } else { [] },
   }
 
   Books { history, has_order_book, lines }
+}
+
+fn has_file(folder: Path, table: Table) -> Bool {
+  io.exists("{folder}/{file_name(table)}") catch e { fail BadFile { message: e.unquoted() } }
 }
 
 // With no order book, a column called `order` is the staff's own, like any other that we don't

@@ -864,3 +864,152 @@ test "a gram that's left over from an earlier turn's purchase changes a later an
       .contains("Process: 0.001 kg peeled into 0.000 kg cooked")
   })
 }
+
+// North has ASC, and South has BAP too. The sale S1 takes all of North's delivery and half of
+// South's.
+fn with_returns(rows: [Str], scene: fn()) {
+  with_empty_books(() => {
+    for holder in ["North,ASC", "South,ASC", "South,BAP"] {
+      add_row("certificates.csv", "{holder},2026-01-01,2026-12-31,20000.000")
+    }
+
+    add_row("deliveries.csv", "D1,2026-02-01,North,2026-02-01,whole,3000.000")
+    add_row("deliveries.csv", "D2,2026-03-01,South,2026-03-01,whole,2000.000")
+    add_row("sales.csv", "S1,2026-04-01,ASC,whole,4000.000")
+    write_file("books/returns.csv", "id,date,sale,kg\n")
+    set_rows("returns.csv", rows)
+    scene()
+  })
+}
+
+test "returns give a sale's credit back, beginning with the last that it used" {
+  expected = """
+    date,record,movement,schemes,form,kg,delivery
+    2026-02-01,D1,earned,ASC,whole,3000.000,D1
+    2026-03-01,D2,earned,ASC+BAP,whole,2000.000,D2
+    2026-04-01,S1,sold,ASC,whole,3000.000,D1
+    2026-04-01,S1,sold,ASC,whole,1000.000,D2
+    2026-04-10,R1,returned,ASC+BAP,whole,600.000,D2
+    2026-04-20,R2,returned,ASC+BAP,whole,400.000,D2
+    2026-04-20,R2,returned,ASC,whole,500.000,D1
+    """
+  answer = """
+    Yes: 2000.000 kg whole can carry the BAP claim on 2026-04-20.
+    Credit held: 2000.000 kg whole
+    """
+  with_returns(["R2,2026-04-20,S1,900.000", "R1,2026-04-10,S1,600.000"], () => {
+    expect run_command("journal books --on 2026-04-30") == CommandResult { stdout: expected + "\n" }
+    expect run_command("check books BAP whole 2000 --on 2026-04-20")
+      == CommandResult { stdout: answer + "\n" }
+  })
+}
+
+test "a return comes before its day's deliveries, runs and sales, and its id may repeat" {
+  expected = """
+    date,record,movement,schemes,form,kg,delivery
+    2026-02-01,D1,earned,ASC,whole,3000.000,D1
+    2026-03-01,D2,earned,ASC+BAP,whole,2000.000,D2
+    2026-04-01,S1,sold,ASC,whole,3000.000,D1
+    2026-04-01,S1,sold,ASC,whole,1000.000,D2
+    2026-04-10,R1,returned,ASC+BAP,whole,1000.000,D2
+    2026-04-10,R1,returned,ASC,whole,500.000,D1
+    2026-04-10,D3,earned,ASC,whole,100.000,D3
+    2026-04-10,P1,processed,ASC,whole,500.000,D1
+    2026-04-10,P1,processed,ASC,whole,100.000,D3
+    2026-04-10,P1,produced,ASC,peeled,260.000,D1
+    2026-04-10,P1,produced,ASC,peeled,52.000,D3
+    2026-04-10,S3,sold,BAP,whole,2000.000,D2
+    """
+  with_returns(["R1,2026-04-10,S1,1500.000", "R1,2026-04-10,S2,50.000"], () => {
+    add_row("deliveries.csv", "D3,2026-04-10,North,2026-04-10,whole,100.000")
+    add_row("processing.csv", "P1,2026-04-10,whole,peeled,600.000,,ASC")
+    add_row("sales.csv", "S2,2026-04-02,,whole,50.000\nS3,2026-04-10,BAP,whole,2000.000")
+    expect run_command("journal books --on 2026-04-10") == CommandResult { stdout: expected + "\n" }
+  })
+}
+
+test "a return comes after its day's withdrawals" {
+  expected = """
+    2026-04-10,W1,withdrawn after use,ASC,whole,1000.000,D2
+    2026-04-10,R1,returned,BAP,whole,1000.000,D2
+    2026-04-10,R1,debt canceled,ASC,whole,1000.000,
+    2026-04-10,R1,returned,ASC,whole,500.000,D1
+    """
+  with_returns(["R1,2026-04-10,S1,1500.000"], () => {
+    add_row("withdrawals.csv", "W1,2026-04-10,South,ASC,2026-01-01,")
+    expect run_command("journal books --on 2026-04-10").stdout.ends_with(expected + "\n")
+  })
+}
+
+test "credit comes back in the sale's form, and a balance leaves later returns out" {
+  expected = """
+    Credit in kg on 2026-04-30
+    scheme  form      may sell    shared  if processed  expires next  last day
+    ASC     whole     1000.000  1000.000      1000.000
+    ASC     headless     0.000     0.000       650.000
+    ASC     peeled     600.500   520.000      1120.500
+    BAP     whole     1000.000  1000.000      1000.000
+    BAP     headless     0.000     0.000       650.000
+    BAP     peeled     520.000   520.000      1040.000
+    Records dated after 2026-04-30 are left out.
+    """
+  with_returns(["R1,2026-04-10,S1,600.500", "R2,2026-05-01,S1,1479.500"], () => {
+    set_rows("schemes.csv", ["ASC,unlimited", "BAP,unlimited"])
+    add_row("processing.csv", "P1,2026-03-10,whole,peeled,4000.000,,ASC")
+    set_rows("sales.csv", ["S1,2026-04-01,ASC,peeled,2080.000"])
+    expect run_command("balance books --on 2026-04-30") == CommandResult { stdout: expected + "\n" }
+  })
+}
+
+test "an order can't be checked before the last return, even one that moved no credit" {
+  with_returns(["R1,2026-04-10,S2,5"], () => {
+    add_row("sales.csv", "S2,2026-04-02,,whole,50")
+    expect run_command("check books ASC whole 1 --on 2026-04-09")
+      == refusal("the history runs to 2026-04-10, which is after 2026-04-09")
+  })
+}
+
+test "a return doesn't reopen its sale's order, and other orders can have its credit" {
+  expected = """
+    Order O2
+    Yes: 2500.000 kg whole can carry the ASC claim on 2026-05-15.
+    Credit held: 2500.000 kg whole
+    """
+  with_returns(["R1,2026-04-10,S1,1500.000"], () => {
+    write_file(
+      "books/sales.csv",
+      "id,date,scheme,form,kg,order\nS1,2026-04-01,ASC,whole,4000.000,O1\n",
+    )
+    write_file("books/orders.csv", "id,due,scheme,form,kg\n")
+    set_rows("orders.csv", ["O1,2026-04-01,ASC,whole,4000.000", "O2,2026-05-15,ASC,whole,2500.000"])
+    expect run_command("orders books --on 2026-04-30") == CommandResult { stdout: expected + "\n" }
+  })
+}
+
+table ReturnMistake | row: Str                    | message: Str {
+  too_much          | "R2,2026-04-20,S1,1000.001" | "the sale 'S1' has only 1000.000 kg left to return, on line 3"
+  same_day          | "R2,2026-04-01,S1,100.000"  | "no sale before 2026-04-01 has the id 'S1', on line 3"
+  unknown           | "R2,2026-04-20,S9,100.000"  | "no sale before 2026-04-20 has the id 'S9', on line 3"
+  negative          | "R2,2026-04-20,S1,-1"       | "kg: must be 0 to 1000000000, on line 3"
+}
+
+test "a mistake in a return is reported by its file and line" {
+  mistake = each(ReturnMistake.all)
+  with_returns(["R1,2026-04-10,S1,3000.000", mistake.row], () => {
+    for command in ["balance books", "journal books", "check books ASC whole 1"] {
+      expect run_command("{command} --on 2026-04-30") == refusal("returns.csv: {mistake.message}")
+    }
+  })
+}
+
+test "a return is refused if several earlier sales have its sale's id, unless it's left out" {
+  with_returns(["R1,2026-04-10,S1,100.000"], () => {
+    add_row("sales.csv", "S1,2026-04-10,BAP,whole,5")
+    expect run_command("balance books --on 2026-04-30").exit_code == 0
+
+    add_row("sales.csv", "S1,2026-04-01,BAP,whole,500.000")
+    expect run_command("balance books --on 2026-04-30")
+      == refusal("returns.csv: several sales before 2026-04-10 have the id 'S1', on line 2")
+    expect run_command("balance books --on 2026-04-09").exit_code == 0
+  })
+}

@@ -86,3 +86,21 @@ free=$(awk '$1 == "Free:" { print $2 }' ../out)
 over=$(awk -v kg="$free" 'BEGIN { printf "%.3f", kg + 0.001 }')
 "$PROGRAM" check . ASC peeled "$free" --on 2026-12-31 | grep -qE '^(Yes|Not yet)'
 "$PROGRAM" check . ASC peeled "$over" --on 2026-12-31 | grep -q '^Promised'
+
+# Part of every sale comes back, years later. Another scheme has sold as often with no credit at all,
+# and all of that comes back too, from its oldest debt on.
+rm orders.csv
+echo 'Unearned,12 months' >> schemes.csv
+awk -F, 'BEGIN { print "id,date,sale,kg" } $3 == "ASC" || $3 == "BAP" {
+  print "U" NR ",2017-01-01,Unearned,cooked,1," >> "../sales"
+  print "R" NR ",2026-12-29," $1 ",100"
+  print "R" NR ",2026-12-29,U" NR ",1"
+}' sales.csv > returns.csv
+cat ../sales >> sales.csv
+echo 'cooked,44.5,peeled' >> forms.csv
+
+returning=$(time_of journal . --on 2026-12-31)
+[ "$returning" -le $((usual * 5)) ] || { echo "$usual ms, but $returning with returns"; exit 1; }
+totals=$(awk -F, '$3 ~ /^returned/ { back += $6 } $3 == "debt canceled" && $4 == "Unearned" { debts++ }
+  END { printf "%.0f %d", back, debts }' ../out)
+[ "$totals" = "$((100800 * 101)) 100800" ] || { echo "the returns add up to $totals"; exit 1; }

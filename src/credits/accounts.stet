@@ -380,7 +380,7 @@ pub fn Accounts.take_back(
   cause = Cause { date: @today, event: id }
   var lots = List<Lot>(), left: Amount = kg
   if cover.shortfall is some(at) {
-    unpaid = min(left, @shortfalls.unpaid_kg(at, @owed(scheme)))
+    unpaid = min(left, @shortfalls.all[at].unpaid_kg())
     if unpaid > 0 {
       @journal.push(cause.bare_entry(:returned_bare, scheme, form.name, unpaid))
     }
@@ -405,7 +405,7 @@ pub fn Accounts.take_back(
 
 // Cancels whatever is still owed for `kg` of a shortfall.
 fn Accounts.cancel(edit self, cause: Cause, scheme: Str, at: Size, kg: Amount) {
-  canceled = @shortfalls.take_back(at, kg, @owed(scheme))
+  canceled = @shortfalls.take_back(at, kg)
   if canceled == 0 { return }
 
   @debts[scheme] = @owed(scheme) - canceled
@@ -576,6 +576,7 @@ fn Accounts.repay(edit self, cause: Cause, scheme: Str, form: Form) {
   owed = @owed(scheme)
   (spent, _) = @spend(cause, :repaid, scheme, form, needed_for(owed, whole_yield, form.yield))
   @debts[scheme] = owed - min(owed, worth(spent, form.yield, whole_yield))
+  @shortfalls.repay(scheme, owed - @owed(scheme))
   proof within_is_exact(owed - @owed(scheme), whole_yield, spent, form.yield)
 
   // Only this scheme's debt has changed.

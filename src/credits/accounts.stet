@@ -10,11 +10,11 @@ import ./journal { Cause, Entry, Movement }
 import ./register { Earnings }
 import ./scopes { Scope }
 import ./shortfalls { Shortfall, Shortfalls }
-import ./spending { Place, Spending, Spent, recalled }
+import ./spending { Place, Spending, Spent, notice_debt, recalled }
 import ./stock { Lot, Stock, all_last, credit_in, made_of_all, made_of_first }
 import ./weights {
-  Amount, Kg, Weight, Yield, as_whole, exact, is_within, made_of, needed_for, repayment,
-  share_of_output, whole_yield, within_is_exact, worth,
+  Amount, Kg, Weight, Yield, as_whole, exact, exact_adds_up, is_within, made_of, needed_for,
+  repayment, share_of_output, whole_yield, within_is_exact, worth,
 }
 
 // What a sale drew on, which a return gives back.
@@ -130,9 +130,10 @@ pub spec fn Accounts.has_only_forms_of(self, yields: YieldTable) -> Bool {
   every form, _ in @stocks { yields.forms.has(form) }
 }
 
-// What these schemes' sales are answered by: credit that was spent and still stands, and debt.
+// What these schemes' sales are answered by: credit that was spent and still stands, and debt
+// before it was rounded up.
 pub spec fn Accounts.backing(self, schemes: [Text]) -> Int {
-  @spent.backing(schemes) + @owed_under(schemes)
+  @spent.backing(schemes) + @owed_under(schemes) - @shortfalls.rounding(schemes)
 }
 
 // Moves on to a later day, and expires the credit whose last day has passed.
@@ -342,8 +343,6 @@ pub fn Accounts.sell(edit self, id: Str, scheme: Str, form: Form, kg: Weight) ->
   claim every schemes: List<Text> {
     @backing(schemes)
       >= (old self).backing(schemes) + if schemes.has(scheme) { exact(kg, form.yield) } else { 0 }
-  } by {
-    within_is_exact(kg - covered, form.yield, as_whole(kg - covered, form.yield), whole_yield)
   }
 
   claim every yields: YieldTable {
@@ -367,6 +366,20 @@ pub fn Accounts.sell(edit self, id: Str, scheme: Str, form: Form, kg: Weight) ->
   Cover { uses, shortfall: @shortfalls.add(Shortfall { scheme, yield: form.yield, kg: uncovered }) }
 }
 
+// Whether all that's happened since `earlier` is that up to `kg` of a sale was undone. No credit
+// has appeared that wasn't spent, and other sales keep their backing.
+pub spec fn Accounts.undoes(self, earlier: Accounts, scheme: Text, form: Form, kg: Kg) -> Bool {
+  (every scope: Scope, yields: YieldTable {
+    not yields.lists(form) or @credited(scope, yields) <= earlier.credited(scope, yields)
+  })
+    and (every schemes: List<Text> {
+      @backing(schemes)
+        >= earlier.backing(schemes) - if schemes.has(scheme) { exact(kg, form.yield) } else { 0 }
+    })
+    and (every name, _ in @stocks { name == form.name or earlier.stocks.has(name) })
+    and every other: Text { @owed(other) <= earlier.owed(other) }
+}
+
 // Undoes `kg` of a sale: first what it still owes for, then its credit from the last that it used,
 // and then the part whose debt has been repaid. Returns the lots that are credit again.
 pub fn Accounts.take_back(
@@ -377,6 +390,19 @@ pub fn Accounts.take_back(
   cover: Cover,
   kg: Weight,
 ) -> List<Lot> {
+  claim @undoes(old self, scheme, form, kg)
+
+  claim every other: Text, yields: YieldTable {
+    result.any(lot => lot.serves(other)) or @stays_settled(old self, other, yields)
+  }
+
+  // Those lots weigh no more than what came back, and are all the credit that any scheme gains.
+  claim every other: Text? { credit_in(result, other) <= kg }
+  claim every name: Text, other: Text {
+    @held(name, other)
+      == (old self).held(name, other) + if name == form.name { credit_in(result, other) } else { 0 }
+  }
+
   cause = Cause { date: @today, event: id }
   var lots = List<Lot>(), left: Amount = kg
   if cover.shortfall is some(at) {
@@ -385,11 +411,17 @@ pub fn Accounts.take_back(
       @journal.push(cause.bare_entry(:returned_bare, scheme, form.name, unpaid))
     }
 
-    @cancel(cause, scheme, at, unpaid)
+    @cancel(cause, scheme, form, at, unpaid)
     left -= unpaid
   }
 
   for place in reverse cover.uses {
+    invariant @undoes(old self, scheme, form, kg - left) and credit_in(lots, none) <= kg - left
+    invariant every name: Text, other: Text {
+      @held(name, other)
+        == (old self).held(name, other) + if name == form.name { credit_in(lots, other) } else { 0 }
+    }
+
     if left == 0 { break }
     part = @restore(cause, scheme, form, place, left)
     left -= part.kg
@@ -404,7 +436,10 @@ pub fn Accounts.take_back(
 }
 
 // Cancels whatever is still owed for `kg` of a shortfall.
-fn Accounts.cancel(edit self, cause: Cause, scheme: Str, at: Size, kg: Amount) {
+fn Accounts.cancel(edit self, cause: Cause, scheme: Str, form: Form, at: Size, kg: Amount) {
+  require @shortfalls.all[at].scheme == scheme and @shortfalls.all[at].yield == form.yield
+  claim @undoes(old self, scheme, form, kg)
+
   canceled = @shortfalls.take_back(at, kg)
   if canceled == 0 { return }
 
@@ -421,7 +456,18 @@ fn Accounts.restore(
   place: Place,
   wanted: Amount,
 ) -> Lot {
+  claim result.kg <= wanted and @undoes(old self, scheme, form, result.kg)
+  claim every name: Text, other: Text {
+    @held(name, other)
+      == (old self).held(name, other)
+        + if name == form.name { credit_in([result], other) } else { 0 }
+  }
+
   use = @spent.take_back(place, wanted)
+  if use.scheme != scheme or use.yield != form.yield {
+    panic("a sale's uses are in its scheme and form")
+  }
+
   lot = Lot { ..use.lot, labels: use.lot.labels.filter(label => label.last_day >= @today) }
   if lot.kg == 0 { return lot }
 
@@ -434,7 +480,10 @@ fn Accounts.restore(
     }
   )
 
-  if use.shortfall is some(at) { @cancel(cause, scheme, at, lot.kg) }
+  if not use.stands() {
+    @cancel(cause, scheme, form, use.shortfall else panic("it was recalled"), lot.kg)
+  }
+
   lot
 }
 
@@ -484,21 +533,19 @@ pub fn Accounts.withdraw(edit self, notice: Withdrawal) {
   prove every form: Text, scheme: Text { 0 <= @held(form, scheme) <= (old self).held(form, scheme) }
 
   uses = @spent.withdraw(notice, edit @shortfalls)
+  var owed: Amount = 0
   for at, use in uses {
-    invariant @owed(notice.scheme) == (old self).owed(notice.scheme) + recalled(uses[..at], notice)
-    invariant every schemes: List<Text> {
-      @owed_under(schemes)
-        == (old self).owed_under(schemes)
-          + if schemes.has(notice.scheme) {
-            exact(recalled(uses[..at], notice), whole_yield)
-          } else {
-            0
-          }
-    }
+    invariant owed == uses[..at].sum(done => as_whole(done.lot.kg, done.yield))
 
     entry = cause.bare_entry(:recalled, notice.scheme, use.form, use.lot.kg)
     @journal.push(Entry { ..entry, delivery: use.lot.origin.delivery })
-    @debts.get_or_insert(notice.scheme, 0) += needed_for(use.lot.kg, use.yield, whole_yield)
+    owed += needed_for(use.lot.kg, use.yield, whole_yield)
+  }
+
+  proof exact_adds_up(@owed(notice.scheme), owed, whole_yield)
+  @debts[notice.scheme] = @owed(notice.scheme) + owed
+  prove every schemes: List<Text> {
+    @owed_under(schemes) == (old self).owed_under(schemes) + notice_debt(notice, schemes, owed)
   }
 }
 
@@ -517,7 +564,7 @@ pub fn Accounts.settle(edit self, id: Str, scheme: Str, yields: YieldTable) {
   claim @conserves(old self, yields)
   claim every other: Text { @stays_settled(old self, other, yields) }
   claim @owed(scheme) <= (old self).owed(scheme)
-  claim every form: Text { 0 <= @held(form, scheme) <= (old self).held(form, scheme) }
+  claim every form: Text, other: Text { 0 <= @held(form, other) <= (old self).held(form, other) }
   claim if (old self).owed(scheme) == 0 { identical(self, old self) }
 
   for _, form in yields.forms {
@@ -529,25 +576,28 @@ pub fn Accounts.settle(edit self, id: Str, scheme: Str, yields: YieldTable) {
   }
 }
 
-// Repays what's owed under each scheme that these lots are credit under.
-pub fn Accounts.settle_schemes_of(edit self, id: Str, lots: [Lot], yields: YieldTable) {
+// Repays what's owed under each of these schemes in turn.
+pub fn Accounts.settle_all(edit self, id: Str, schemes: [Text], yields: YieldTable) {
   claim @conserves(old self, yields)
   claim every scheme: Text {
-    if (old self).is_settled(scheme, yields) or lots.any(lot => lot.serves(scheme)) {
-      @is_settled(scheme, yields)
-    }
+    if (old self).is_settled(scheme, yields) or schemes.has(scheme) { @is_settled(scheme, yields) }
   }
 
-  labels = lots.flat_map(lot => lot.labels)
-  for at, label in labels {
+  claim every form: Text, scheme: Text { @held(form, scheme) <= (old self).held(form, scheme) }
+
+  for at, next in schemes {
     invariant @conserves(old self, yields)
     invariant every scheme: Text {
-      if (old self).is_settled(scheme, yields) or labels[..at].any(done => done.scheme == scheme) {
+      if (old self).is_settled(scheme, yields) or schemes[..at].has(scheme) {
         @is_settled(scheme, yields)
       }
     }
 
-    @settle(id, label.scheme, yields)
+    invariant every form: Text, scheme: Text {
+      @held(form, scheme) <= (old self).held(form, scheme)
+    }
+
+    @settle(id, next, yields)
   }
 }
 

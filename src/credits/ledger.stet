@@ -35,7 +35,8 @@ pub type Ledger {
   pub readonly trade: ProofOnly<Trade> =
     proof_only(Trade { receipts: [], runs: [], invoices: [], refunds: [] }),
 }
-  // Every labeled sale is answered by credit that was spent and still stands, or else by a debt.
+  // Whatever hasn't come back of a labeled sale is answered by credit that was spent and still
+  // stands, or else by a debt.
   claim every schemes: List<Text> { @trade.sold_under(schemes) <= @accounts.backing(schemes) }
 
   // All the credit that's held or spent was earned, and no notice has withdrawn it.
@@ -56,6 +57,20 @@ pub type Ledger {
   claim every farm: Text, scheme: Text, period: Period {
     @trade.earned_from(farm, scheme, period)
       <= exact(@register.used_kg(farm, scheme, period), whole_yield)
+  }
+
+  // The shipments are sales that were recorded, and have every return counted against them.
+  claim every id: Text {
+    @shipments.returned_of(id) == @trade.returned_of(id)
+      and if @shipments.sale_of(id) is some(sale) {
+        @trade.invoices.any(invoice => invoice.sale == sale)
+      } else {
+        true
+      }
+  }
+
+  claim every refund in @trade.refunds {
+    @shipments.sale_of(refund.returned.sale) == refund.invoice.sale
   }
 
   // That one date is enough to tell whether today, or any later day, has a run or a labeled sale.
@@ -84,6 +99,13 @@ pub proof fn nothing_is_oversold(ledger: Ledger, schemes: List<Text>) {
       <= receipt.bought_under(schemes, papers)
   } by {
     earned_was_bought(receipt, schemes, papers)
+  }
+}
+
+// A sale's returns never add up to more than it weighed.
+pub proof fn returns_fit_their_sales(ledger: Ledger) {
+  claim every refund in ledger.trade.refunds {
+    ledger.trade.returned_of(refund.returned.sale) <= refund.invoice.sale.kg
   }
 }
 
@@ -199,7 +221,7 @@ pub fn Ledger.record(edit self, event: Event) {
 spec fn affects(event: Event, scheme: Text, papers: Papers) -> Bool {
   match event {
     :withdrawal(notice) => notice.scheme == scheme
-    :returned(_) => true  // That depends on its sale, so `take_back` has a claim of its own.
+    :returned(_) => true  // It depends on the credit that its sale took, which isn't known here.
     :delivery(delivery) => papers.certifies(delivery.farm, scheme, delivery.harvested)
     :run(_) => false
     :sale(sale) => sale.scheme == scheme
@@ -257,6 +279,15 @@ fn Ledger.withdraw(edit self, notice: Withdrawal) {
 }
 
 fn Ledger.take_back(edit self, returned: Return) {
+  // No scheme gains more than came back, nor in another form, nor from a sale with no scheme.
+  claim if succeeds and @shipments.sale_of(returned.sale) is some(sale) {
+    every form: Text, scheme: Text {
+      @accounts.held(form, scheme)
+        <= (old @accounts).held_on(form, scheme, returned.date)
+          + if form == sale.form and sale.scheme is not none { returned.kg } else { 0 }
+    }
+  }
+
   @shipments.take_back(returned)
   shipment = @shipments.by_id[returned.sale]
   form = @yields.forms[shipment.sale.form]
@@ -264,13 +295,40 @@ fn Ledger.take_back(edit self, returned: Return) {
   @accounts.advance(returned.date)
   if shipment.sale.scheme is some(scheme) {
     lots = @accounts.take_back(returned.id, scheme, form, shipment.cover, returned.kg)
-    for name, _ in @register.schemes {
-      if lots.any(lot => lot.serves(name)) { @accounts.settle(returned.id, name, @yields) }
+    prove every name: Text, other: Text {
+      @accounts.held(name, other)
+        <= (old @accounts).held_on(name, other, returned.date)
+          + if name == form.name { returned.kg } else { 0 }
     }
+
+    prove @yields.lists(form)
+    prove every scope: Scope {
+      @accounts.credited(scope, @yields) <= (old @accounts).credited(scope, @yields)
+    }
+
+    prove every other: Text {
+      lots.any(lot => lot.serves(other)) or @accounts.is_settled(other, @yields)
+    }
+
+    @accounts.settle_all(returned.id, @register.schemes_of(lots), @yields)
   }
 
+  prove every scope: Scope {
+    @accounts.credited(scope, @yields) <= (old @accounts).credited(scope, @yields)
+  }
+
+  prove every other: Text { @accounts.is_settled(other, @yields) }
   spec refund = Refund { returned, invoice: Invoice { sale: shipment.sale, yield: form.yield } }
+  prove every schemes: List<Text> {
+    @accounts.backing(schemes)
+      >= (old @accounts).backing(schemes) - refund.invoice.under(schemes, returned.kg)
+  }
+
   @trade = proof_only(Trade { ..@trade, refunds: @trade.refunds + [refund] })
+  prove every schemes: List<Text> {
+    @trade.sold_under(schemes)
+      == (old @trade).sold_under(schemes) - refund.invoice.under(schemes, returned.kg)
+  }
 }
 
 fn Ledger.deliver(edit self, delivery: Delivery) {
@@ -289,7 +347,7 @@ fn Ledger.deliver(edit self, delivery: Delivery) {
   @accounts.advance(delivery.date)
   earnings = @register.admit(origin, delivery.date, delivery.kg, form.yield)
   @accounts.earn(delivery.id, form, earnings)
-  @accounts.settle_schemes_of(delivery.id, earnings.lots, @yields)
+  @accounts.settle_all(delivery.id, @register.schemes_of(earnings.lots), @yields)
 
   prove every scope: Scope {
     scope.without(@register.papers.notices).credit_in(earnings.lots)

@@ -82,6 +82,15 @@ pub fn Register.require_scheme(self, name: Str) {
   if not @schemes.has(name) { fail Problem.unknown_scheme(name) }
 }
 
+// The schemes that these lots are credit under, in the order of their table.
+pub fn Register.schemes_of(self, lots: [Lot]) -> List<Text> {
+  claim every scheme: Text { result.has(scheme) == lots.any(lot => lot.serves(scheme)) }
+
+  names = Set.of(lots.flat_map(lot => lot.labels).map(label => label.scheme))
+  table = @schemes.keys()
+  names.keys().sorted_by(name => table.find(name) else panic("every label is for a known scheme"))
+}
+
 pub fn Register.certify(edit self, certificate: Certificate) {
   claim succeeds == (@schemes.has(certificate.scheme) and not (old @papers).nests_with(certificate))
   claim if fails { identical(self, old self) }

@@ -3,7 +3,7 @@ import time { Date }
 import ./accounts { Cover }
 import ./events { Return, Sale }
 import ./problem { Problem }
-import ./weights { Amount }
+import ./weights { Amount, Kg }
 
 pub type Shipment {
   pub readonly sale: Sale,
@@ -17,11 +17,30 @@ pub type Shipments {
   // Only the first sale with an id is kept, since a return could never single out a later one.
   pub readonly by_id: Map<Text, Shipment> = Map(),
 }
+  claim every id, shipment in @by_id { shipment.sale.id == id }
 
 pub fn Shipments.new() -> Shipments { Shipments {} }
 
+pub spec fn Shipments.sale_of(self, id: Text) -> Sale? {
+  if @by_id.get(id) is some(shipment) { shipment.sale } else { none }
+}
+
+pub spec fn Shipments.returned_of(self, id: Text) -> Kg {
+  if @by_id.get(id) is some(shipment) { shipment.returned_kg } else { 0 }
+}
+
 // Sales have to be added in order of date.
 pub fn Shipments.add(edit self, sale: Sale, take cover: Cover) {
+  claim every id: Text {
+    @returned_of(id) == (old self).returned_of(id)
+      and @sale_of(id)
+        == if id == sale.id and (old self).sale_of(id) is none {
+          sale
+        } else {
+          (old self).sale_of(id)
+        }
+  }
+
   if edit @by_id.get(sale.id) is some(first) {
     first.repeated_on = first.repeated_on else sale.date
   } else {
@@ -32,6 +51,17 @@ pub fn Shipments.add(edit self, sale: Sale, take cover: Cover) {
 // Counts a return against its sale.
 pub fn Shipments.take_back(edit self, returned: Return) {
   claim if fails { identical(self, old self) }
+  claim if succeeds {
+    @sale_of(returned.sale) is some(sale) and sale.date < returned.date
+  }
+
+  claim if succeeds {
+    every id: Text {
+      @sale_of(id) == (old self).sale_of(id)
+        and @returned_of(id)
+          == (old self).returned_of(id) + if id == returned.sale { returned.kg } else { 0 }
+    }
+  }
 
   (id, date) = (returned.sale, returned.date)
   edit shipment = @by_id.get(id) else fail Problem.no_earlier_sale(id, date)

@@ -4,7 +4,7 @@ import ./farms { Withdrawal }
 import ./scopes { Scope }
 import ./shortfalls { Shortfall, Shortfalls }
 import ./stock { Loss, Lot }
-import ./weights { Amount, Kg, Yield, as_whole, exact }
+import ./weights { Amount, Kg, Yield, as_whole, exact, exact_adds_up, whole_yield }
 
 // A lot that was used under `scheme`. It keeps all of its labels until they're withdrawn, even past
 // their last days.
@@ -22,6 +22,14 @@ pub fn Spent.stands(self) -> Bool { @lot.serves(@scheme) }
 // Whether a notice takes away the very scheme that it was used for.
 pub fn Spent.is_recalled_by(self, notice: Withdrawal) -> Bool {
   @scheme == notice.scheme and notice.covers(@lot.origin.harvested) and @stands()
+}
+
+pub spec fn Spent.credit_in(self, scope: Scope) -> Int {
+  if scope.has(@lot) { exact(@lot.kg, @yield) } else { 0 }
+}
+
+pub spec fn Spent.backing(self, schemes: [Text]) -> Int {
+  if schemes.has(@scheme) and @stands() { exact(@lot.kg, @yield) } else { 0 }
 }
 
 // Where a use is kept. Uses are never removed, so this stays right.
@@ -48,26 +56,39 @@ pub spec fn Spending.credit_in(self, scope: Scope) -> Int {
 spec fn credit_of(uses: [Spent], scope: Scope) -> Int {
   claim result >= 0
 
-  uses.sum(use => if scope.has(use.lot) { exact(use.lot.kg, use.yield) } else { 0 })
+  uses.sum(use => use.credit_in(scope))
 }
 
 // The credit that was used under any of `schemes` and still stands, as exact whole shrimp.
 pub spec fn Spending.backing(self, schemes: [Text]) -> Int {
+  claim result <= @credit_in(Scope.of(schemes))
+
   @by_farm.entry_list().sum(entry => backing_of(entry.value, schemes))
 }
 
-pub spec fn backing_of(uses: [Spent], schemes: [Text]) -> Int {
-  uses.sum(use => {
-    if schemes.has(use.scheme) and use.stands() { exact(use.lot.kg, use.yield) } else { 0 }
-  })
+spec fn backing_of(uses: [Spent], schemes: [Text]) -> Int {
+  claim result <= credit_of(uses, Scope.of(schemes))
+
+  uses.sum(use => use.backing(schemes))
 }
 
 // The debt for those of `uses` that a notice recalls. Each is rounded up by itself.
 pub spec fn recalled(uses: [Spent], notice: Withdrawal) -> Kg {
-  uses.sum(use => if use.is_recalled_by(notice) { as_whole(use.lot.kg, use.yield) } else { 0 })
+  uses.sum(use => {
+    is_covered = use.scheme == notice.scheme and notice.covers(use.lot.origin.harvested)
+    if is_covered and use.lot.serves(notice.scheme) { as_whole(use.lot.kg, use.yield) } else { 0 }
+  })
 }
 
 pub fn Spending.add(edit self, use: Spent) -> Place {
+  claim every scope: Scope {
+    @credit_in(scope) == (old self).credit_in(scope) + use.credit_in(scope)
+  }
+
+  claim every schemes: List<Text> {
+    @backing(schemes) == (old self).backing(schemes) + use.backing(schemes)
+  }
+
   edit uses = @by_farm.get_or_insert(use.lot.origin.farm, [])
   uses.push(use)
   Place { farm: use.lot.origin.farm, at: uses.size - 1 }
@@ -75,10 +96,43 @@ pub fn Spending.add(edit self, use: Spent) -> Place {
 
 // Takes out `wanted` of a use, or all that's left of it if that's less.
 pub fn Spending.take_back(edit self, place: Place, wanted: Amount) -> Spent {
-  edit use = @by_farm[place.farm][place.at]
-  kg = min(wanted, use.lot.kg)
-  use.lot.kg -= kg
-  Spent { ..use, lot: Lot { ..use.lot, kg } }
+  claim result.lot.kg <= wanted
+  claim every scope: Scope {
+    @credit_in(scope) == (old self).credit_in(scope) - result.credit_in(scope)
+  }
+
+  claim every schemes: List<Text> {
+    @backing(schemes) == (old self).backing(schemes) - result.backing(schemes)
+  }
+
+  edit uses = @by_farm[place.farm]
+  spec before = uses
+  part = uses[place.at].split_off(wanted)
+  prove every scope: Scope {
+    credit_of(uses, scope) == credit_of(before, scope) - part.credit_in(scope)
+  }
+
+  prove every schemes: List<Text> {
+    backing_of(uses, schemes) == backing_of(before, schemes) - part.backing(schemes)
+  }
+
+  part
+}
+
+fn Spent.split_off(edit self, wanted: Amount) -> Spent {
+  claim result.lot.kg <= wanted and @lot.origin == old @lot.origin
+  claim every scope: Scope {
+    @credit_in(scope) == (old self).credit_in(scope) - result.credit_in(scope)
+  }
+
+  claim every schemes: List<Text> {
+    @backing(schemes) == (old self).backing(schemes) - result.backing(schemes)
+  }
+
+  kg = min(wanted, @lot.kg)
+  @lot.kg -= kg
+  proof exact_adds_up(@lot.kg, kg, @yield)
+  Spent { ..self, lot: Lot { ..@lot, kg } }
 }
 
 // Removes the labels that a notice takes. Each use that it recalls becomes a shortfall, unless all
@@ -88,18 +142,114 @@ pub fn Spending.withdraw(
   notice: Withdrawal,
   edit shortfalls: Shortfalls,
 ) -> List<Spent> {
+  spec owed = recalled((old self).uses_of(notice.farm), notice)
+  claim result.sum(use => as_whole(use.lot.kg, use.yield)) == owed
+  claim every use in @uses_of(notice.farm) { not use.is_recalled_by(notice) }
+  claim every scope: Scope {
+    @credit_in(scope) == (old self).credit_in(scope.without([notice]))
+  }
+
+  // But for its rounding, that debt is just what no longer stands.
+  claim every schemes: List<Text> {
+    @backing(schemes) - shortfalls.rounding(schemes) + notice_debt(notice, schemes, owed)
+      == (old self).backing(schemes) - (old shortfalls).rounding(schemes)
+  }
+
+  proof other_farms_are_spared(self, notice)
   edit uses = @by_farm.get(notice.farm) else return []
-  loss = Loss.withdrawal(notice)
+  recall_all(edit uses, notice, edit shortfalls)
+}
+
+proof fn other_farms_are_spared(spending: Spending, notice: Withdrawal) {
+  claim every farm, uses in spending.by_farm {
+    every scope: Scope {
+      farm == notice.farm or credit_of(uses, scope) == credit_of(uses, scope.without([notice]))
+    }
+  }
+}
+
+pub spec fn notice_debt(notice: Withdrawal, schemes: [Text], owed: Kg) -> Int {
+  if schemes.has(notice.scheme) { exact(owed, whole_yield) } else { 0 }
+}
+
+fn recall_all(
+  edit uses: List<Spent>,
+  notice: Withdrawal,
+  edit shortfalls: Shortfalls,
+) -> List<Spent> {
+  proved require every use in uses { use.lot.origin.farm == notice.farm }
+  claim every use in uses {
+    use.lot.origin.farm == notice.farm and not use.is_recalled_by(notice)
+  }
+
+  claim result.sum(use => as_whole(use.lot.kg, use.yield)) == recalled(old uses, notice)
+  claim every scope: Scope {
+    credit_of(uses, scope) == credit_of(old uses, scope.without([notice]))
+  }
+
+  claim every schemes: List<Text> {
+    backing_of(uses, schemes)
+        - shortfalls.rounding(schemes)
+        + notice_debt(notice, schemes, recalled(old uses, notice))
+      == backing_of(old uses, schemes) - (old shortfalls).rounding(schemes)
+  }
+
   var recalls = List<Spent>()
-  for edit use in uses {
+  for at, edit use in uses {
+    invariant every done in uses[..at] {
+      done.lot.origin.farm == notice.farm and not done.is_recalled_by(notice)
+    }
+
+    invariant recalls.sum(one => as_whole(one.lot.kg, one.yield))
+      == recalled((old uses)[..at], notice)
+    invariant every scope: Scope {
+      credit_of(uses[..at], scope) == credit_of((old uses)[..at], scope.without([notice]))
+    }
+
+    invariant every schemes: List<Text> {
+      backing_of(uses, schemes)
+          - shortfalls.rounding(schemes)
+          + notice_debt(notice, schemes, recalled((old uses)[..at], notice))
+        == backing_of(old uses, schemes) - (old shortfalls).rounding(schemes)
+    }
+
+    spec (was, earlier, before) = (use, shortfalls, uses)
+    spec owed = if use.is_recalled_by(notice) { as_whole(use.lot.kg, use.yield) } else { 0 }
     if use.is_recalled_by(notice) and use.lot.kg > 0 {
       recalls.push(use)
       use.shortfall =
         shortfalls.add(Shortfall { scheme: use.scheme, yield: use.yield, kg: use.lot.kg })
     }
 
-    use.lot.labels.retain(label => not loss.takes(use.lot.origin, label))
+    use.lose(notice)
+    prove every schemes: List<Text> {
+      use.backing(schemes) - shortfalls.rounding(schemes) + notice_debt(notice, schemes, owed)
+        == was.backing(schemes) - earlier.rounding(schemes)
+    }
+
+    prove recalled((old uses)[..at + 1], notice) == recalled((old uses)[..at], notice) + owed
+    proof exact_adds_up(recalled((old uses)[..at], notice), owed, whole_yield)
+    prove every schemes: List<Text> {
+      notice_debt(notice, schemes, recalled((old uses)[..at + 1], notice))
+        == notice_debt(notice, schemes, recalled((old uses)[..at], notice))
+          + notice_debt(notice, schemes, owed)
+    }
+
+    prove every schemes: List<Text> {
+      backing_of(uses, schemes)
+        == backing_of(before, schemes) - was.backing(schemes) + use.backing(schemes)
+    }
   }
 
   recalls
+}
+
+fn Spent.lose(edit self, notice: Withdrawal) {
+  proved require @lot.origin.farm == notice.farm
+  claim self == Spent { ..old self, lot: Lot { ..old @lot, labels: @lot.labels } }
+  claim @stands() == ((old self).stands() and not (old self).is_recalled_by(notice))
+  claim every scope: Scope { scope.has(@lot) == scope.without([notice]).has(old @lot) }
+
+  loss = Loss.withdrawal(notice)
+  @lot.labels.retain(label => not loss.takes(@lot.origin, label))
 }

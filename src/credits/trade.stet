@@ -48,6 +48,8 @@ pub spec fn Trade.follows(self, earlier: Trade, event: Event, yields: YieldTable
       and self == Trade { ..earlier, refunds: earlier.refunds + [last] }
       and last.returned == returned
       and last.invoice.sale.id == returned.sale
+      and last.invoice.sale.date < returned.date
+      and earlier.invoices.any(invoice => invoice.sale == last.invoice.sale)
       and last.invoice.yield == yields.yield_of(last.invoice.sale.form)
     :run(run) => self == Trade { ..earlier, runs: earlier.runs + [run] }
     :withdrawal(_) => self == earlier
@@ -63,6 +65,11 @@ pub spec fn Trade.has_run_or_labeled_sale(self, date: Date) -> Bool {
 pub spec fn Trade.sold_under(self, schemes: [Text]) -> Int {
   @invoices.sum(invoice => invoice.under(schemes, invoice.sale.kg))
     - @refunds.sum(refund => refund.invoice.under(schemes, refund.returned.kg))
+}
+
+// All that's been returned of the sale with this id.
+pub spec fn Trade.returned_of(self, id: Text) -> Kg {
+  @refunds.sum(refund => if refund.returned.sale == id { refund.returned.kg } else { 0 })
 }
 
 // What `kg` of this sale counts for under `schemes`.

@@ -50,6 +50,10 @@ proof fn divides_factorial(divisor: Int, n: Int) {
   if divisor < n { divides_factorial(divisor, n - 1) }
 }
 
+pub proof fn exact_adds_up(a: Kg, b: Kg, yield: Yield) {
+  claim exact(a + b, yield) == exact(a, yield) + exact(b, yield)
+}
+
 pub proof fn within_is_exact(a: Kg, a_yield: Yield, b: Kg, b_yield: Yield) {
   claim is_within(a, a_yield, b, b_yield) == (exact(a, a_yield) <= exact(b, b_yield))
 

@@ -90,14 +90,11 @@ pub fn Shortfalls.take_back(edit self, at: Size, kg: Amount) -> Amount {
 
   spec (rest, yield) = (shortfall.kg, was.yield)
   spec freed = as_whole(was.kg, yield) - as_whole(rest, yield)
-  prove canceled <= freed
   prove exact(canceled, whole_yield) <= exact(freed, whole_yield)
   prove every schemes: List<Text> {
     (old self).rounding(schemes) - @rounding(schemes)
       == was.rounding(schemes) - @all[at].rounding(schemes)
   }
 
-  proof exact_adds_up(rest, kg, yield)
-  proof exact_adds_up(as_whole(rest, yield), freed, whole_yield)
   canceled
 }

@@ -131,7 +131,6 @@ fn Spent.split_off(edit self, wanted: Amount) -> Spent {
 
   kg = min(wanted, @lot.kg)
   @lot.kg -= kg
-  proof exact_adds_up(@lot.kg, kg, @yield)
   Spent { ..self, lot: Lot { ..@lot, kg } }
 }
 

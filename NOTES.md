@@ -7,8 +7,8 @@
   has, which may be none.
 - Should a return undo a repayment? Weight that was sold without credit, or whose credit was
   withdrawn, has no credit of its own to bring back. Today its return cancels what's still owed for
-  it, but credit that has already repaid that debt stays used. That can understate our credit, but
-  never overstate it.
+  it, but credit that has already repaid that debt stays used, and is owed again if it's withdrawn.
+  That can understate our credit, but never overstate it.
 
 ## Rules that must always hold
 1. We never sell more under a claim than we bought under it without being told. Whatever goes over
@@ -23,10 +23,10 @@
    return renews it.
 6. If we're told that an order can carry the claim, it can. If we follow an answer that has no
    warning, it then can, whichever other schemes the farm has, so long as it has enough volume left
-   under each. That's so whether bought shrimp shares a run with ours or has its own, and in whatever
-   order the runs are entered. We're never told to buy more than covers the debt, what's missing and
-   one gram. With open orders, all of this assumes that earlier turns get filled, and that their
-   purchases are used up.
+   under each. That's so whether bought shrimp shares a run with ours or has its own, and in
+   whatever order the runs are entered. We're never told to buy more than covers the debt, what's
+   missing and one gram. With open orders, all of this assumes that earlier turns get filled, and
+   that their purchases are used up.
 7. A record that's refused changes nothing.
 8. No credit is counted for two orders, even across schemes or forms, nor after its last day.
 9. If `check` says Yes or Not yet and we add that order to the book, `orders` gives it the same
@@ -76,7 +76,8 @@
   too little credit, and its debt is repaid from the unprocessed credit.
 - The journal names only the scheme that credit was sold or repaid under, though it's gone from its
   other schemes too.
-- Reports replace any control character in a name or an id, even in a journal that's saved to a file.
+- Reports replace any control character in a name or an id, even in a journal that's saved to a
+  file.
 - A return's sale is the one with that id that's dated before the return's day. It's refused if
   there's none or there are several, or if it takes that sale's returns past the sale's weight.
 - Returned credit is in the sale's form, from the same deliveries, and under each scheme that it had
@@ -84,14 +85,16 @@
   expired or been withdrawn. It keeps its last day and its place in line, and repays debts like any
   other credit.
 - The part of a sale that had no credit is returned first, as far as it's still owed, and otherwise
-  last. A return cancels only its own sale's debt, and a scheme's oldest debts count as repaid first.
+  last. A return cancels only its own sale's debt, and a scheme's oldest debts count as repaid
+  first.
 - A later withdrawal makes a debt only of what hasn't been returned.
 - A return from a sale with no scheme changes no credit. No return reopens an order, or clears the
   flag on a sale that had too little credit.
 - A debt is kept as whole shrimp and never expires. Schemes repay in the order of their table, from
   forms in the order of theirs.
-- An amount to buy is the least that covers the debt and what's missing. If the answer also processes
-  that form, it's the least that makes one gram more, since two runs can lose a gram between them.
+- An amount to buy is the least that covers the debt and what's missing. If the answer also
+  processes that form, it's the least that makes one gram more, since two runs can lose a gram
+  between them.
 - An answer doesn't know which farm we'll buy from, so it warns of another scheme's debt even if no
   farm has both schemes.
 - A delivery that repaid a debt on the order's date brings no warning. New rows go at the end of

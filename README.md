@@ -1,9 +1,9 @@
 # Certified Shrimp Credits
 
 A library and a command that work out how much shrimp a processor may still sell under each
-certification claim. They earn credit from eligible harvests, convert it between product forms, and
-expire or withdraw it. They say whether an order can carry a claim, and how much more must be
-bought, without promising the same credit to two orders.
+certification claim. They earn credit from eligible harvests, convert it between product forms,
+expire or withdraw it, and give it back when shrimp is returned. They say whether an order can carry
+a claim, and how much more must be bought, without promising the same credit to two orders.
 
 ## The command
 
@@ -101,10 +101,36 @@ an answer with steps ends with this line, unless it already warns about that dat
 
 Orders change no credit, so they aren't taken out of a balance, and aren't in the journal.
 
+## Returns
+
+When a customer sends shrimp back, leave the sale as it is, and add a row to returns.csv:
+
+    id,date,sale,kg
+    R1,2026-07-01,S1,600
+
+`sale` has to be the id of exactly one sale that's dated before the return. So **if a line of an
+invoice is returned, give that line its own id** in sales.csv. A sale's returns can't add up to more
+than it weighed.
+
+From that date the weight is credit again, in the sale's form, from the same deliveries and under
+all the schemes that it had then. The credit that the sale used last comes back first, and the
+journal has a row for each part. In the demo's books, that return gives:
+
+    2026-07-01,R1,returned,ASC,peeled,600.000,D1
+
+**A return can bring back less credit than it weighs.** Credit keeps its last day, and doesn't come
+back under a scheme where it has expired or been withdrawn. A part that's left with no scheme, or
+that never had any credit, is in the journal as `returned without credit`. If the sale still owes
+for what comes back, that's taken off the debt, in a row `debt canceled`. Credit that has already
+repaid the debt stays used.
+
+A return from a sale with no scheme changes no credit, and has no journal row. No return reopens an
+order, so add a new one for a replacement.
+
 ## The files
 
-Start from a copy of demo/. Every file but orders.csv has to be there, with all of its columns, but
-a file needs no rows, and a cell marked `?` may be empty. Weights are in kg, to the gram.
+Start from a copy of demo/. Every file but orders.csv and returns.csv has to be there. A file needs
+all of its columns but no rows, and a cell marked `?` may be empty. Weights are in kg, to the gram.
 
 | File | Columns | |
 |-|-|-|
@@ -116,6 +142,7 @@ a file needs no rows, and a cell marked `?` may be empty. Weights are in kg, to 
 | processing.csv | id, date, from, to, input_kg, output_kg?, scheme? | An output below the table's yield shrinks the credit. With a scheme, only its credit is converted. |
 | sales.csv | id, date, scheme?, form, kg, order? | A sale with no scheme uses no credit. The column `order` is only needed, and only read, with orders.csv. |
 | orders.csv | id, due, scheme, form, kg | An order is open for its weight less the sales that name it. |
+| returns.csv | id, date, sale, kg | Within a day, returns count after withdrawals and before deliveries. |
 
 Two certificates of one farm under one scheme are refused if every day of one is also a day of the
 other, since the files can't say whether that restates a volume or adds to it. **To enter a
@@ -125,7 +152,7 @@ own volume even if they overlap. So a reissue with a later last day is taken for
 
 Two mistakes in the files can go unnoticed:
 
-- A sale or a run that's entered twice counts twice.
+- A sale, a run or a return that's entered twice counts twice.
 - A file that was cut short may be read as if it were whole.
 
 [NOTES.md](NOTES.md) has the finer rules.
@@ -165,6 +192,8 @@ An answer's warnings are in `answer.other_debts`, which lists the overdrawn sche
 `answer.needs_recheck`, which is about runs or sales on its date. `balances.balances` lists what may
 be sold, and `ledger.accounts.journal` is the audit trail.
 
+Record a return as `:returned(Return { id, date, sale, kg })`, or put it in a history's `returns`.
+
 `check_order` takes no account of open orders. Give those to `ledger.add_order`, or in a history's
 `orders`, and then call these:
 
@@ -180,9 +209,11 @@ weight's, are checked at run time. Different forms are added up as whole shrimp,
 
 **Proved of every ledger,** whatever records it's given:
 
-- Under any scheme or set of schemes, what's been sold plus the credit that's held is no more than
-  what was bought and is still certified, plus what's owed. A kilogram under several of them counts
-  as bought once, so it can't be sold twice.
+- Under any scheme or set of schemes, what's been sold and not returned, plus the credit that's
+  held, is no more than what was bought and is still certified, plus what's owed. A kilogram under
+  several of them counts as bought once, so it can't be sold twice.
+- Each return is from an earlier day's sale with that id, and a sale's returns never add up to more
+  than it weighed. No scheme gains more credit than a return weighs, or any in another form.
 - A delivery earns no more than it weighs, and earns under a scheme only if a certificate covers its
   harvest and no withdrawal does.
 - A farm's harvests in any period earn no more under a scheme than the approved volume of its
@@ -238,6 +269,7 @@ tested, beyond what the first list says.
   The rest is owed, rounded up to a gram of whole shrimp.
 - A withdrawal leaves none of the credit that it covers. What was already used of that is owed,
   once, with each use rounded up, and no other debt changes.
+- A return cancels no more debt than its weight is worth, apart from what rounding had added.
 - A sale comes off the order that it names, down to zero, and off no other. One that names an order
   is refused exactly when that's unknown, or has another scheme or form.
 - A repayment takes no more credit than the debt needs, and takes off no more than that is worth.
@@ -249,7 +281,9 @@ little credit; the "Free" weight, the totals to buy and the warning about an ear
 records are accepted, apart from certificates and orders; which forms lead to which; the order of a
 day's records; which day is a lifetime's last; which credit is used first; the credit from a run
 with a poor output or no scheme, or from a delivery that's partly over its volume, beyond the limits
-above; the journal; and the command, with its files and reports.
+above; that a return gives back all that it should, in the right order and with the same last days,
+cancels only its own sale's debt, and changes nothing before its date; the journal; and the command,
+with its files and reports.
 
 The tests generate histories, along with their yields, certificates and lifetimes. Both event by
 event and through `history.fold`, they're compared with a model that follows every gram, and checked
@@ -262,4 +296,4 @@ weight is compared with adding the order to the book at every weight, gram by gr
 Ten years of a very large plant, with 300,000 records, take about 3 seconds and 400 MB. An event can
 take time in proportion to the number of deliveries whose credit is still held, so they take 15 to
 30 seconds if credit never expires and much of it goes unused. A thousand open orders add under a
-second, or several if credit never expires.
+second, or several if credit never expires. A return from every sale adds a second or two.

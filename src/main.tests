@@ -1013,3 +1013,12 @@ test "a return is refused if several earlier sales have its sale's id, unless it
     expect run_command("balance books --on 2026-04-09").exit_code == 0
   })
 }
+
+test "the README's return adds its row to the demo's journal" {
+  with_demo(() => {
+    before = run_command("journal books --on 2026-07-01").stdout
+    write_file("books/returns.csv", "id,date,sale,kg\nR1,2026-07-01,S1,600\n")
+    expect run_command("journal books --on 2026-07-01")
+      == CommandResult { stdout: before + "2026-07-01,R1,returned,ASC,peeled,600.000,D1\n" }
+  })
+}

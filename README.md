@@ -207,13 +207,15 @@ Record a return as `:returned(Return { id, date, sale, kg })`, or put it in a hi
 The proofs cover the library's calls that return. They don't rule out a panic, and ranges, such as a
 weight's, are checked at run time. Different forms are added up as whole shrimp, with no rounding.
 
-**Proved of every ledger,** whatever records it's given:
+**Proved of every ledger,** whatever records it's given. These rules guard against too much credit.
+That a ledger has all the credit that it should, and owes no more than it should, is only tested.
 
-- Under any scheme or set of schemes, what's been sold and not returned, plus the credit that's
-  held, is no more than what was bought and is still certified, plus what's owed. A kilogram under
-  several of them counts as bought once, so it can't be sold twice.
-- Each return is from an earlier day's sale with that id, and a sale's returns never add up to more
-  than it weighed. No scheme gains more credit than a return weighs, or any in another form.
+- Whatever is oversold is owed. Sales less their returns, plus the credit that's held, come to no
+  more than the purchases that are still certified, plus the debt. That holds for each scheme and
+  for any several together, so a kilogram under two schemes can't be sold twice.
+- Each return belongs to a sale from an earlier day, with the id that it names. A sale's returns
+  never add up to more than it weighed. A return gives no scheme more credit than it weighs, and
+  gives it only in the sale's form.
 - A delivery earns no more than it weighs, and earns under a scheme only if a certificate covers its
   harvest and no withdrawal does.
 - A farm's harvests in any period earn no more under a scheme than the approved volume of its
@@ -223,13 +225,13 @@ weight's, are checked at run time. Different forms are added up as whole shrimp,
   is refused exactly when it would break that rule, or names an unknown scheme.
 - Credit is never held past its last day. A scheme that owes anything has none.
 - A record that's refused leaves the ledger as it was.
-- `history.fold` takes every certificate, records each row up to its date once, and leaves out the
-  later ones. That it takes every scheme and form, and reads the right date from a row, is only
-  tested.
+- `history.fold` takes every certificate. It records each withdrawal, return, delivery, run and sale
+  once, and leaves out those after the date that's asked for. That it takes every scheme, form and
+  order, and reads the right date from a row, is only tested.
 
-**Proved of each answer and balance.** With open orders, this is of the credit and debts that
-earlier turns leave. That a turn or a quote passes that answer on unchanged, but for Promised and
-its own warning, is only tested.
+**Proved of each answer and balance.** The answers meant here are those of `check_order`, which
+ignores open orders. `check` and `orders` use the same calculation, but that they give it just the
+credit and debts that earlier turns leave, and pass on its result, is only tested.
 
 - An order gets a yes exactly when nothing is owed and enough credit in its form lasts until its
   date. It's refused only if it's backdated or names an unknown scheme or form.
@@ -241,26 +243,27 @@ its own warning, is only tested.
   owe, and any other answer lists none. That they come once each, in order, is only tested.
 - The warning about runs or sales on its date is given exactly when the answer isn't yes and that
   date has a run or a labeled sale.
-- There's a balance for each scheme and form, and each of its figures follows from the lots that
-  will be held on its date. Working out those lots is proved to give each scheme's right total, but
-  how they're divided up is only tested.
+- There's a balance for each scheme and form, and its "may sell" is the credit that lasts until its
+  date. Its other figures are added up correctly from that credit's parts, but how credit is divided
+  into parts as it expires is only tested.
 
-**Proved of the open orders' turns:**
+**Proved of the open orders' turns.** That the book holds each order as it was entered is only
+tested.
 
-- No credit is counted for two orders, even across schemes or forms, nor after its last day. That
-  is, for any set of schemes and any day, their orders from that day on count no more than the
-  credit under them that lasts until then, with each kilogram taken once. That a turn takes no more
-  than its runs and its sale would is only tested.
+- No credit is counted for two open orders, even across schemes or forms, nor after its last day.
+  **That `check` keeps a new order off credit that's already promised is only tested.** So is that
+  a turn takes no more than its runs and its sale would.
 - Each open order has one turn, in order of due date, for its open weight on its day. That orders
   with the same due date go by row is only tested.
 - A turn clears its own scheme's debt for later turns, and no other.
-- A quote that lists an order as left short is never a Yes or a Not yet. That it lists the right
+- An answer that lists an order as left short is never a Yes or a Not yet. That it lists the right
   ones is only tested.
 
 **Proved of the function that does each job.** That the ledger gives it the right values is only
 tested, beyond what the first list says.
 
-- A certified delivery that fits in its farm's volume earns in full.
+- A certified delivery earns in full if every certificate that covers it has enough volume left.
+  That earlier deliveries used up no more volume than they should is only tested.
 - A run never gains more credit in the new form than it gave up in the old, for any scheme, and
   doesn't renew it. Nor does it make more credit than its output weighs. If it names a scheme and
   has no output below the table's, it makes what an answer says it will, and leaving part of the
@@ -274,16 +277,20 @@ tested, beyond what the first list says.
   is refused exactly when that's unknown, or has another scheme or form.
 - A repayment takes no more credit than the debt needs, and takes off no more than that is worth.
 
-**Only tested:** that following a whole answer, step after step and in any order, fills the order;
-that an order which gets Yes or Not yet has the same answer once it's in the book, and leaves no
-other missing more; that following `orders` with no purchase or warning leaves no sale with too
-little credit; the "Free" weight, the totals to buy and the warning about an earlier turn; which
-records are accepted, apart from certificates and orders; which forms lead to which; the order of a
-day's records; which day is a lifetime's last; which credit is used first; the credit from a run
-with a poor output or no scheme, or from a delivery that's partly over its volume, beyond the limits
-above; that a return gives back all that it should, in the right order and with the same last days,
-cancels only its own sale's debt, and changes nothing before its date; the journal; and the command,
-with its files and reports.
+**Also only tested:**
+
+- Following an answer, with its steps in any order, fills the order.
+- An order that gets Yes or Not yet has the same answer once it's in the book, and leaves no other
+  order missing more.
+- If `orders` has no purchase or warning, following it leaves no sale with too little credit.
+- A return gives back what NOTES.md says, in the right order and with the same last days. It cancels
+  only its own sale's debt, and changes nothing before its date.
+- The "Free" weight, the totals to buy, and the warning about an earlier turn.
+- Which records are accepted, apart from certificates and orders, and the order of a day's records.
+- Which forms lead to which, which day is a lifetime's last, and which credit is used first.
+- The exact credit from a run with a poor output or no scheme, or from a delivery that's partly over
+  its volume.
+- The journal, and the command with its files and reports.
 
 The tests generate histories, along with their yields, certificates and lifetimes. Both event by
 event and through `history.fold`, they're compared with a model that follows every gram, and checked

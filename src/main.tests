@@ -1022,3 +1022,91 @@ test "the README's return adds its row to the demo's journal" {
       == CommandResult { stdout: before + "2026-07-01,R1,returned,ASC,peeled,600.000,D1\n" }
   })
 }
+
+test "a return gives back the credit that repaid its sale's debt" {
+  added = """
+    2026-07-01,R1,returned without credit,BAP,peeled,1300.000,D3
+    2026-07-01,R1,repayment undone,ASC+BAP,whole,2500.000,D2
+    """
+  with_demo(() => {
+    before = run_command("journal books --on 2026-07-01").stdout
+    write_file("books/returns.csv", "id,date,sale,kg\nR1,2026-07-01,S2,1300\n")
+    expect run_command("journal books --on 2026-07-01")
+      == CommandResult { stdout: before + added + "\n" }
+    expect run_command("balance books --on 2026-07-01").stdout
+      .contains("BAP     whole     8000.000")
+  })
+}
+
+// The demo's schemes, forms and certificates, with no records.
+fn with_demo_farms(scene: fn()) {
+  with_demo(() => {
+    for name in ["withdrawals.csv", "deliveries.csv", "processing.csv", "sales.csv"] {
+      set_rows(name, [])
+    }
+
+    write_file("books/returns.csv", "id,date,sale,kg\n")
+    scene()
+  })
+}
+
+// Checks an order for whole shrimp, under a scheme that should owe nothing.
+fn expect_short(scheme: Str, kg: Int, held_kg: Int) {
+  expected = """
+    No: {kg}.000 kg whole can't carry the {scheme} claim on 2026-06-01.
+    Credit held: {held_kg}.000 kg whole
+    Missing: {kg - held_kg}.000 kg whole
+    Buy: {kg - held_kg}.000 kg whole
+    """
+  expect run_command("check books {scheme} whole {kg} --on 2026-06-01")
+    == CommandResult { exit_code: 1, stdout: expected + "\n" }
+}
+
+test "nothing is owed for a sale that came back, even if what repaid it is withdrawn" {
+  withdrawn_on = each("2026-03-15", "2026-05-01")
+  with_demo_farms(() => {
+    add_row("sales.csv", "S1,2026-02-01,ASC,whole,1000")
+    add_row("deliveries.csv", "D1,2026-03-01,Ca Mau,2026-03-01,whole,1000")
+    add_row("returns.csv", "R1,2026-04-01,S1,1000")
+    add_row("withdrawals.csv", "W1,{withdrawn_on},Ca Mau,ASC,2026-01-01,")
+    expect_short("ASC", 100, held_kg: 0)
+  })
+}
+
+test "a return in two rows leaves the same credit as in one" {
+  rows = each("R1,2026-05-01,S1,1000", "R1,2026-05-01,S1,500\nR2,2026-05-01,S1,500")
+  expected = """
+    Yes: 500.000 kg whole can carry the BAP claim on 2026-06-01.
+    Credit held: 500.000 kg whole
+    """
+  with_demo_farms(() => {
+    add_row("deliveries.csv", "D1,2026-03-01,Ca Mau,2026-03-01,whole,500")
+    add_row("deliveries.csv", "D2,2026-03-02,Guayas,2026-03-01,whole,500")
+    add_row("sales.csv", "S1,2026-03-10,ASC,whole,1000")
+    add_row("withdrawals.csv", "W1,2026-04-01,Ca Mau,ASC,2026-01-01,")
+    add_row("returns.csv", rows)
+    expect run_command("check books BAP whole 500 --on 2026-06-01")
+      == CommandResult { stdout: expected + "\n" }
+  })
+}
+
+test "a return cancels what's owed, and then undoes the latest repayment, in its form" {
+  with_demo_farms(() => {
+    add_row("deliveries.csv", "D1,2026-03-01,Ca Mau,2026-03-01,whole,400")
+    add_row("sales.csv", "S1,2026-03-10,ASC,peeled,520")
+    add_row("deliveries.csv", "D2,2026-03-20,Guayas,2026-03-19,whole,300")
+    add_row("returns.csv", "R1,2026-04-01,S1,260")
+    expect_short("BAP", 300, held_kg: 200)
+  })
+}
+
+test "if a repayment was withdrawn, a return undoes the debt that this made" {
+  with_demo_farms(() => {
+    add_row("sales.csv", "S1,2026-02-01,ASC,whole,1000")
+    add_row("deliveries.csv", "D1,2026-03-01,Ca Mau,2026-03-01,whole,1000")
+    add_row("withdrawals.csv", "W1,2026-04-01,Ca Mau,ASC,2026-01-01,")
+    add_row("deliveries.csv", "D2,2026-04-10,Guayas,2026-04-09,whole,600")
+    add_row("returns.csv", "R1,2026-05-01,S1,1000")
+    expect_short("ASC", 1000, held_kg: 600)
+  })
+}

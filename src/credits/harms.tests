@@ -1,14 +1,17 @@
 // Looks for what would fail an audit, without knowing which credit the ledger chooses to use.
+import random
 import time { Date }
 import ./balances { balances }
-import ./farms { Certificate }
+import ./events { Return }
+import ./farms { Certificate, Withdrawal }
 import ./history { History, fold }
 import ./journal { Entry }
 import ./ledger { Ledger }
 import ./samples { sample_ledger }
 import ./schemes { end_of_time }
 import ./setups { Cut, Grower, Mark, Plant, Setup }
-import ./small_world { Days, Step, World, date_of, opening, shipping }
+import ./small_world { Days, Grams, Step, World, date_of, opening, shipping }
+import ./weights { Kg }
 
 // A weight as whole shrimp, in units so small that nothing is rounded.
 fn Setup.exact(self, grams: Int, cut: Cut) -> Int {
@@ -125,6 +128,39 @@ fn rows_before(history: History, date: Date) -> List<Entry> {
   var ledger = fold(history)
   ledger.advance(end_of_time)
   ledger.accounts.journal.filter(entry => entry.date < date)
+}
+
+// The withdrawals would make a debt of any credit that was still used.
+test "once a scheme's sales have all come back, nothing is owed or stays used under it" (
+  plant: Plant,
+  steps: List<Step>,
+  mark: Mark,
+  row_grams: Grams,
+  seed: u64,
+) {
+  var world = World.new(plant), rng = random.new(seed)
+  for step in opening + shipping + steps + [:wait(1)] { world.apply(step) }
+
+  var rows = List<Return>()
+  date = date_of(world.day)
+  for sale in world.history.sales.filter(sale => sale.scheme == mark.name) {
+    var left = world.not_returned(sale)
+    while left > 0 {
+      kg = min(left, Kg.units(row_grams + 1))
+      rows.push(Return { id: "back", date, sale: sale.id, kg })
+      left -= kg
+    }
+  }
+
+  rng.shuffle(edit rows)
+  for row in rows { world.ledger.record(:returned(row)) }
+  expect world.ledger.owed(mark.name) == 0
+
+  for Certificate { farm, scheme, first_day, .. } in world.history.certificates {
+    world.ledger.record(:withdrawal(Withdrawal { id: "all", date, farm, scheme, first_day }))
+  }
+
+  expect world.ledger.owed(mark.name) == 0
 }
 
 // A row of certificates.csv, for day `first` and the `more` days after it.

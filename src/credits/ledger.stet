@@ -36,8 +36,8 @@ pub type Ledger {
     proof_only(Trade { receipts: [], runs: [], invoices: [], refunds: [] }),
 }
   // Whatever hasn't come back of a labeled sale is answered by credit that was spent and still
-  // stands, or else by a debt.
-  claim every schemes: List<Text> { @trade.sold_under(schemes) <= @accounts.backing(schemes) }
+  // stands, or else by a debt. Nothing more is spent or owed, apart from rounding.
+  claim every schemes: List<Text> { @trade.sold_under(schemes) == @accounts.backing(schemes) }
 
   // All the credit that's held or spent was earned, and no notice has withdrawn it.
   claim every scope: Scope {

@@ -156,8 +156,11 @@ fn World.return_of(self, id: Str, sales_ago: Days, grams: Grams) -> Return {
   }
 
   sale = sales[sales_ago % sales.size]
-  left = sale.kg - @history.returns.filter(other => other.sale == sale.id).sum(other => other.kg)
-  Return { id, date, sale: sale.id, kg: min(Kg.units(grams), left) }
+  Return { id, date, sale: sale.id, kg: min(Kg.units(grams), @not_returned(sale)) }
+}
+
+pub fn World.not_returned(self, sale: Sale) -> Kg {
+  sale.kg - @history.returns.filter(returned => returned.sale == sale.id).sum(other => other.kg)
 }
 
 // Whether the ledger should accept a step. One that it refuses stays out of the history.

@@ -1,14 +1,7 @@
 # Notes
 
 ## Open questions
-- Should a return bring back credit that has expired or been withdrawn since its sale? The ticket
-  says that its whole weight is credit again, under all the schemes that it had then. Rule 5 says
-  that such credit never backs a sale, so today it comes back only under the schemes that it still
-  has, which may be none.
-- Should a return undo a repayment? Weight that was sold without credit, or whose credit was
-  withdrawn, has no credit of its own to bring back. Today its return cancels what's still owed for
-  it, but credit that has already repaid that debt stays used, and is owed again if it's withdrawn.
-  That can understate our credit, but never overstate it.
+None.
 
 ## Rules that must always hold
 1. We never sell more under a claim than we bought under it without being told. Whatever goes over
@@ -33,8 +26,14 @@
    answer, and no other order is missing more.
 10. If `orders` has no "Buy" or warning, and we make its runs and ship each order in turn on its
     day, no sale has too little credit.
-11. A sale's returns never give back more than it weighed.
+11. A sale's returns never add up to more than it weighed, and nor does its own credit that they give
+    back.
 12. A return changes no credit, and no journal row, before its date.
+13. Credit that has expired or been withdrawn never comes back with a return.
+14. Once all of a sale has come back, nothing is owed for it and no credit stays used for it, even
+    after a later withdrawal, apart from grams lost to rounding.
+15. Undoing a repayment never gives back more credit than it took, in however many rows the shrimp
+    is returned.
 
 ## Other rules
 - A sale uses credit with the fewest schemes first, and then the oldest. That saves doubly certified
@@ -87,6 +86,12 @@
 - The part of a sale that had no credit is returned first, as far as it's still owed, and otherwise
   last. A return cancels only its own sale's debt, and a scheme's oldest debts count as repaid
   first.
+- If credit that repaid several sales' debts is withdrawn, each of them owes its own part again, in
+  the same order. That's a new debt, so it doesn't change which of a sale's weight comes back first.
+- A repayment is rounded up once for all the debts that it covers, and so is the debt from
+  withdrawing it. After a return, what stays of either is rounded as if it were all there had been.
+  So a gram can come back with another sale's return, in a row of its own, but none is lost.
+- A repayment whose credit has no scheme left is undone without a `repayment undone` row.
 - A later withdrawal makes a debt only of what hasn't been returned.
 - A return from a sale with no scheme changes no credit. No return reopens an order, or clears the
   flag on a sale that had too little credit.

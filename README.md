@@ -121,8 +121,15 @@ journal has a row for each part. In the demo's books, that return gives:
 **A return can bring back less credit than it weighs.** Credit keeps its last day, and doesn't come
 back under a scheme where it has expired or been withdrawn. A part that's left with no scheme, or
 that never had any credit, is in the journal as `returned without credit`. If the sale still owes
-for what comes back, that's taken off the debt, in a row `debt canceled`. Credit that has already
-repaid the debt stays used.
+for what comes back, that's taken off the debt, in a row `debt canceled`.
+
+**If credit has already repaid that debt, it comes back too,** beginning with the latest repayment.
+It's in the form that repaid, and otherwise like any returned credit. If it was withdrawn meanwhile,
+the debt that this made is canceled or undone in the same way. Other sales' repayments stay. In the
+demo's books, returning all of S2 gives:
+
+    2026-07-01,R1,returned without credit,BAP,peeled,1300.000,D3
+    2026-07-01,R1,repayment undone,ASC+BAP,whole,2500.000,D2
 
 A return from a sale with no scheme changes no credit, and has no journal row. No return reopens an
 order, so add a new one for a replacement.

@@ -1034,7 +1034,7 @@ test "a return gives back the credit that repaid its sale's debt" {
     expect run_command("journal books --on 2026-07-01")
       == CommandResult { stdout: before + added + "\n" }
     expect run_command("balance books --on 2026-07-01").stdout
-      .contains("BAP     whole     8000.000")
+      .contains("BAP     whole      8000.000")
   })
 }
 

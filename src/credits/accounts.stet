@@ -8,8 +8,9 @@ import ./farms { Withdrawal }
 import ./forms { Form, YieldTable, whole }
 import ./journal { Cause, Entry, Movement }
 import ./register { Earnings }
+import ./repayments { Share, weight_of }
 import ./scopes { Scope }
-import ./shortfalls { Shortfall, Shortfalls }
+import ./shortfalls { DebtPlace, Shortfalls }
 import ./spending { Place, Spending, Spent, notice_debt, recalled }
 import ./stock { Lot, Stock, all_last, credit_in, made_of_all, made_of_first }
 import ./weights {
@@ -118,20 +119,24 @@ pub spec fn Accounts.credited(self, scope: Scope, yields: YieldTable) -> Int {
   @stocked_in(scope, yields) + @spent.credit_in(scope)
 }
 
-// Whether, since `earlier`, no credit or unknown form has appeared, and no sale has lost its
-// backing.
-pub spec fn Accounts.conserves(self, earlier: Accounts, yields: YieldTable) -> Bool {
+// Whether no credit or unknown form has appeared since `earlier`.
+pub spec fn Accounts.adds_no_credit(self, earlier: Accounts, yields: YieldTable) -> Bool {
   (every scope: Scope { @credited(scope, yields) <= earlier.credited(scope, yields) })
-    and (every schemes: List<Text> { @backing(schemes) >= earlier.backing(schemes) })
     and (@has_only_forms_of(yields) or not earlier.has_only_forms_of(yields))
+}
+
+// Whether that's so, and the sales have just the backing that they had.
+pub spec fn Accounts.conserves(self, earlier: Accounts, yields: YieldTable) -> Bool {
+  @adds_no_credit(earlier, yields)
+    and every schemes: List<Text> { @backing(schemes) == earlier.backing(schemes) }
 }
 
 pub spec fn Accounts.has_only_forms_of(self, yields: YieldTable) -> Bool {
   every form, _ in @stocks { yields.forms.has(form) }
 }
 
-// What these schemes' sales are answered by: credit that was spent and still stands, and debt
-// before it was rounded up.
+// What these schemes' sales are answered by: credit that was spent and still stands, and debt,
+// before either was rounded up.
 pub spec fn Accounts.backing(self, schemes: [Text]) -> Int {
   @spent.backing(schemes) + @owed_under(schemes) - @shortfalls.rounding(schemes)
 }
@@ -342,11 +347,11 @@ pub fn Accounts.sell(edit self, id: Str, scheme: Str, form: Form, kg: Weight) ->
   claim every other: Text { other == scheme or @owed(other) == (old self).owed(other) }
   claim every schemes: List<Text> {
     @backing(schemes)
-      >= (old self).backing(schemes) + if schemes.has(scheme) { exact(kg, form.yield) } else { 0 }
+      == (old self).backing(schemes) + if schemes.has(scheme) { exact(kg, form.yield) } else { 0 }
   }
 
   claim every yields: YieldTable {
-    if yields.lists(form) { @conserves(old self, yields) }
+    if yields.lists(form) { @adds_no_credit(old self, yields) }
   }
 
   claim every other: Text, yields: YieldTable {
@@ -357,27 +362,37 @@ pub fn Accounts.sell(edit self, id: Str, scheme: Str, form: Form, kg: Weight) ->
   claim @held(form.name, none) == (old self).held(form.name, none) - covered
 
   cause = Cause { date: @today, event: id }
-  (spent, uses) = @spend(cause, :sold, scheme, form, kg)
+  (spent, shares) = @spend(cause, :sold, scheme, form, kg)
+  uses = shares.map(share => share.place)
   uncovered = kg - spent
   if uncovered == 0 { return Cover { uses } }
 
   @journal.push(cause.bare_entry(:oversold, scheme, form.name, uncovered))
   @debts[scheme] = @owed(scheme) + needed_for(uncovered, form.yield, whole_yield)
-  Cover { uses, shortfall: @shortfalls.add(Shortfall { scheme, yield: form.yield, kg: uncovered }) }
+  Cover { uses, shortfall: @shortfalls.add(scheme, form.yield, uncovered) }
 }
 
-// Whether all that's happened since `earlier` is that up to `kg` of a sale was undone. No credit
-// has appeared that wasn't spent, and other sales keep their backing.
-pub spec fn Accounts.undoes(self, earlier: Accounts, scheme: Text, form: Form, kg: Kg) -> Bool {
-  (every scope: Scope, yields: YieldTable {
-    not yields.lists(form) or @credited(scope, yields) <= earlier.credited(scope, yields)
-  })
+// Whether all that's happened since `earlier` is that a scheme's sales need less backing, by
+// `weight` in exact whole shrimp. No credit has appeared that wasn't spent, and no debt has grown.
+pub spec fn Accounts.undoes(
+  self,
+  earlier: Accounts,
+  scheme: Text,
+  weight: Int,
+  yields: YieldTable,
+) -> Bool {
+  @adds_no_credit(earlier, yields)
     and (every schemes: List<Text> {
-      @backing(schemes)
-        >= earlier.backing(schemes) - if schemes.has(scheme) { exact(kg, form.yield) } else { 0 }
+      @backing(schemes) == earlier.backing(schemes) - if schemes.has(scheme) { weight } else { 0 }
     })
-    and (every name, _ in @stocks { name == form.name or earlier.stocks.has(name) })
     and every other: Text { @owed(other) <= earlier.owed(other) }
+}
+
+// Whether only the schemes of these lots have gained credit since `earlier`.
+spec fn Accounts.gains_only(self, earlier: Accounts, lots: [Lot]) -> Bool {
+  every name: Text, other: Text {
+    credit_in(lots, other) > 0 or @held(name, other) == earlier.held(name, other)
+  }
 }
 
 // Undoes `kg` of a sale: first what it still owes for, then its credit from the last that it used,
@@ -389,102 +404,139 @@ pub fn Accounts.take_back(
   form: Form,
   cover: Cover,
   kg: Weight,
+  yields: YieldTable,
 ) -> List<Lot> {
-  claim @undoes(old self, scheme, form, kg)
-
-  claim every other: Text, yields: YieldTable {
+  claim @undoes(old self, scheme, exact(kg, form.yield), yields)
+  claim every other: Text {
     result.any(lot => lot.serves(other)) or @stays_settled(old self, other, yields)
-  }
-
-  // Those lots weigh no more than what came back, and are all the credit that any scheme gains.
-  claim every other: Text? { credit_in(result, other) <= kg }
-  claim every name: Text, other: Text {
-    @held(name, other)
-      == (old self).held(name, other) + if name == form.name { credit_in(result, other) } else { 0 }
   }
 
   cause = Cause { date: @today, event: id }
   var lots = List<Lot>(), left: Amount = kg
   if cover.shortfall is some(at) {
     unpaid = min(left, @shortfalls.all[at].unpaid_kg())
-    if unpaid > 0 {
-      @journal.push(cause.bare_entry(:returned_bare, scheme, form.name, unpaid))
-    }
-
-    @cancel(cause, scheme, form, at, unpaid)
+    lots += @take_back_bare(cause, scheme, form, at, unpaid, yields)
     left -= unpaid
   }
 
   for place in reverse cover.uses {
-    invariant @undoes(old self, scheme, form, kg - left) and credit_in(lots, none) <= kg - left
-    invariant every name: Text, other: Text {
-      @held(name, other)
-        == (old self).held(name, other) + if name == form.name { credit_in(lots, other) } else { 0 }
-    }
+    invariant @undoes(old self, scheme, exact(kg - left, form.yield), yields)
+    invariant @gains_only(old self, lots)
 
     if left == 0 { break }
-    part = @restore(cause, scheme, form, place, left)
-    left -= part.kg
-    lots.push(part)
+    share = Share { place, yield: form.yield, kg: min(left, @spent.left_of(place)) }
+    if share.kg == 0 { continue }
+    (lot, freed) = @restore(cause, :returned, scheme, share, yields)
+    lots.push(lot)
+    lots += @undo_repayments(cause, scheme, freed, yields)
+    left -= share.kg
   }
 
   if left > 0 {
-    @journal.push(cause.bare_entry(:returned_bare, scheme, form.name, left))
+    at = cover.shortfall else panic("the rest of the sale had no credit")
+    lots += @take_back_bare(cause, scheme, form, at, left, yields)
   }
 
   lots
 }
 
-// Cancels whatever is still owed for `kg` of a shortfall.
-fn Accounts.cancel(edit self, cause: Cause, scheme: Str, form: Form, at: Size, kg: Amount) {
-  require @shortfalls.all[at].scheme == scheme and @shortfalls.all[at].yield == form.yield
-  claim @undoes(old self, scheme, form, kg)
-
-  canceled = @shortfalls.take_back(at, kg)
-  if canceled == 0 { return }
-
-  @debts[scheme] = @owed(scheme) - canceled
-  @journal.push(cause.bare_entry(:canceled, scheme, whole, canceled))
-}
-
-// Gives back up to `wanted` of one use, without the labels that have expired or been withdrawn.
-fn Accounts.restore(
+// Undoes `kg` of what a sale had no credit for, and returns the credit that had repaid it.
+fn Accounts.take_back_bare(
   edit self,
   cause: Cause,
   scheme: Str,
   form: Form,
-  place: Place,
-  wanted: Amount,
-) -> Lot {
-  claim result.kg <= wanted and @undoes(old self, scheme, form, result.kg)
-  claim every name: Text, other: Text {
-    @held(name, other)
-      == (old self).held(name, other)
-        + if name == form.name { credit_in([result], other) } else { 0 }
+  shortfall: Size,
+  kg: Amount,
+  yields: YieldTable,
+) -> List<Lot> {
+  claim @undoes(old self, scheme, exact(kg, form.yield), yields) and @gains_only(old self, result)
+
+  if kg == 0 { return [] }
+
+  @journal.push(cause.bare_entry(:returned_bare, scheme, form.name, kg))
+  freed = @cancel(cause, scheme, DebtPlace { shortfall }, kg, form.yield)
+  @undo_repayments(cause, scheme, freed, yields)
+}
+
+// Cancels whatever is still owed for `kg` of a shortfall, and returns the shares that repaid the
+// rest.
+fn Accounts.cancel(
+  edit self,
+  cause: Cause,
+  scheme: Str,
+  debt: DebtPlace,
+  kg: Amount,
+  yield: Yield,
+) -> List<Share> {
+  require @shortfalls.all[debt.shortfall].scheme == scheme,
+    @shortfalls.all[debt.shortfall].yield == yield
+  claim every yields: YieldTable {
+    @undoes(old self, scheme, exact(kg, yield) - weight_of(result), yields)
   }
 
-  use = @spent.take_back(place, wanted)
-  if use.scheme != scheme or use.yield != form.yield {
-    panic("a sale's uses are in its scheme and form")
+  (canceled, freed) = @shortfalls.take_back(debt, kg)
+  if canceled > 0 {
+    @debts[scheme] = @owed(scheme) - canceled
+    @journal.push(cause.bare_entry(:canceled, scheme, whole, canceled))
+  }
+
+  freed
+}
+
+// Gives back these shares in order. One that was withdrawn made a debt, whose repayments come next.
+// That can go on for as long as the history, so this keeps a stack and doesn't recurse.
+fn Accounts.undo_repayments(
+  edit self,
+  cause: Cause,
+  scheme: Str,
+  shares: [Share],
+  yields: YieldTable,
+) -> List<Lot> {
+  claim @undoes(old self, scheme, weight_of(shares), yields) and @gains_only(old self, result)
+
+  var lots = List<Lot>(), waiting = shares.reversed()
+  loop {
+    invariant @undoes(old self, scheme, weight_of(shares) - weight_of(waiting), yields)
+    invariant @gains_only(old self, lots)
+
+    share = waiting.pop() else return lots
+    (lot, freed) = @restore(cause, :undone, scheme, share, yields)
+    lots.push(lot)
+    waiting += freed.reversed()
+  }
+}
+
+// Gives back a share, without the labels that have expired or been withdrawn. If that made a debt,
+// it cancels what's owed, and also returns the shares that repaid the rest.
+fn Accounts.restore(
+  edit self,
+  cause: Cause,
+  movement: Movement,
+  scheme: Str,
+  share: Share,
+  yields: YieldTable,
+) -> (Lot, List<Share>) {
+  claim @undoes(old self, scheme, exact(share.kg, share.yield) - weight_of(result.1), yields)
+  claim @gains_only(old self, [result.0])
+
+  use = @spent.take_back(share.place, share.kg)
+  if use.scheme != scheme or use.yield != share.yield or yields.forms[use.form].yield != use.yield {
+    panic("a use has its share's scheme, and its form's yield")
   }
 
   lot = Lot { ..use.lot, labels: use.lot.labels.filter(label => label.last_day >= @today) }
-  if lot.kg == 0 { return lot }
-
-  @store(form.name, [lot])
-  @journal.push(
-    if lot.labels.is_empty() {
-      Entry { ..cause.entry(:returned_bare, form.name, lot), schemes: [scheme] }
-    } else {
-      cause.entry(:returned, form.name, lot)
-    }
-  )
-
-  if not use.stands() {
-    @cancel(cause, scheme, form, use.shortfall else panic("it was recalled"), lot.kg)
+  @store(use.form, [lot])
+  if not lot.labels.is_empty() {
+    @journal.push(cause.entry(movement, use.form, lot))
+  } else if movement == :returned {
+    @journal.push(Entry { ..cause.entry(:returned_bare, use.form, lot), schemes: [scheme] })
   }
 
-  lot
+  if use.stands() { return (lot, []) }
+
+  debt = DebtPlace { shortfall: use.shortfall else panic("it was recalled"), at: share.at }
+  (lot, @cancel(cause, scheme, debt, share.kg, share.yield))
 }
 
 // Takes back the credit that a notice covers. Whatever has been used already is owed.
@@ -504,7 +556,7 @@ pub fn Accounts.withdraw(edit self, notice: Withdrawal) {
     other == notice.scheme or @owed(other) == (old self).owed(other)
   }
 
-  claim every schemes: List<Text> { @backing(schemes) >= (old self).backing(schemes) }
+  claim every schemes: List<Text> { @backing(schemes) == (old self).backing(schemes) }
 
   claim every scope: Scope, yields: YieldTable {
     @stocked_in(scope, yields) <= (old self).stocked_in(scope.without([notice]), yields)
@@ -624,9 +676,9 @@ fn Accounts.repay(edit self, cause: Cause, scheme: Str, form: Form) {
   claim every name: Text, other: Text { 0 <= @held(name, other) <= (old self).held(name, other) }
 
   owed = @owed(scheme)
-  (spent, _) = @spend(cause, :repaid, scheme, form, needed_for(owed, whole_yield, form.yield))
+  (spent, uses) = @spend(cause, :repaid, scheme, form, needed_for(owed, whole_yield, form.yield))
   @debts[scheme] = owed - min(owed, worth(spent, form.yield, whole_yield))
-  @shortfalls.repay(scheme, owed - @owed(scheme))
+  @shortfalls.repay(scheme, form.yield, uses, owed - @owed(scheme))
   proof within_is_exact(owed - @owed(scheme), whole_yield, spent, form.yield)
 
   // Only this scheme's debt has changed.
@@ -667,7 +719,7 @@ pub fn Accounts.set_aside(edit self, form: Str, scheme: Str, kg: Amount) {
 // Takes a debt out of a draft, since a purchase will repay it.
 pub fn Accounts.assume_repaid(edit self, scheme: Str) { @debts[scheme] = 0 }
 
-// Uses up to `wanted` of a scheme's credit, and returns how much that was and where it's kept.
+// Uses up to `wanted` of a scheme's credit, and returns how much that was and its uses.
 fn Accounts.spend(
   edit self,
   cause: Cause,
@@ -675,7 +727,7 @@ fn Accounts.spend(
   scheme: Str,
   form: Form,
   wanted: Amount,
-) -> (Amount, List<Place>) {
+) -> (Amount, List<Share>) {
   claim result.0 == min(wanted, (old self).held(form.name, scheme))
   claim @held(form.name, scheme) == (old self).held(form.name, scheme) - result.0
   claim @held(form.name, none) == (old self).held(form.name, none) - result.0
@@ -694,7 +746,7 @@ fn Accounts.spend(
   }
 
   parts = @draw(form.name, scheme, wanted)
-  var places = List<Place>()
+  var uses = List<Share>()
   for at, part in parts {
     invariant every schemes: List<Text> {
       @spent.backing(schemes)
@@ -708,10 +760,11 @@ fn Accounts.spend(
     }
 
     @journal.push(Entry { ..cause.entry(movement, form.name, part), schemes: [scheme] })
-    places.push(@spent.add(Spent { scheme, form: form.name, yield: form.yield, lot: part }))
+    place = @spent.add(Spent { scheme, form: form.name, yield: form.yield, lot: part })
+    uses.push(Share { place, yield: form.yield, kg: part.kg })
   }
 
-  (parts.sum(part => part.kg), places)
+  (parts.sum(part => part.kg), uses)
 }
 
 fn Accounts.store(edit self, form: Str, lots: [Lot]) {

@@ -18,6 +18,7 @@ pub type Movement =
   | returned
   | returned_bare  // It was sold without credit, or its credit has expired or been withdrawn since.
   | canceled       // A debt ended because the shrimp that it was for came back.
+  | undone         // It had repaid such a debt, and is credit again.
 
 pub fn Movement.title(self) -> Str {
   match self {
@@ -36,6 +37,7 @@ pub fn Movement.title(self) -> Str {
     :returned => "returned"
     :returned_bare => "returned without credit"
     :canceled => "debt canceled"
+    :undone => "repayment undone"
   }
 }
 

@@ -30,7 +30,7 @@ fn Audit.positions(self, entry: Entry) -> List<Int> {
 fn Audit.read(edit self, entry: Entry) {
   Entry { delivery, form, schemes, .. } = entry
   match entry.movement {
-    :earned | :produced | :returned =>
+    :earned | :produced | :returned | :undone =>
       @grams.grow_by(entry.kg.units, Gram { delivery, form, schemes })
     :processed | :sold | :repaid => for at in reverse @positions(entry).sorted() {
       _ = @grams.remove(at)

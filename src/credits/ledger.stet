@@ -279,12 +279,16 @@ fn Ledger.withdraw(edit self, notice: Withdrawal) {
 }
 
 fn Ledger.take_back(edit self, returned: Return) {
-  // No scheme gains more than came back, nor in another form, nor from a sale with no scheme.
-  claim if succeeds and @shipments.sale_of(returned.sale) is some(sale) {
+  // Whatever credit comes back is no longer spent, and has no later day or other scheme than it
+  // had.
+  claim every scope: Scope {
+    @accounts.credited(scope, @yields) <= (old @accounts).credited(scope, @yields)
+  }
+
+  // None comes back from a sale with no scheme.
+  claim if succeeds and @shipments.sale_of(returned.sale) is some(sale) and sale.scheme is none {
     every form: Text, scheme: Text {
-      @accounts.held(form, scheme)
-        <= (old @accounts).held_on(form, scheme, returned.date)
-          + if form == sale.form and sale.scheme is not none { returned.kg } else { 0 }
+      @accounts.held(form, scheme) == (old @accounts).held_on(form, scheme, returned.date)
     }
   }
 
@@ -294,14 +298,7 @@ fn Ledger.take_back(edit self, returned: Return) {
 
   @accounts.advance(returned.date)
   if shipment.sale.scheme is some(scheme) {
-    lots = @accounts.take_back(returned.id, scheme, form, shipment.cover, returned.kg)
-    prove every name: Text, other: Text {
-      @accounts.held(name, other)
-        <= (old @accounts).held_on(name, other, returned.date)
-          + if name == form.name { returned.kg } else { 0 }
-    }
-
-    prove @yields.lists(form)
+    lots = @accounts.take_back(returned.id, scheme, form, shipment.cover, returned.kg, @yields)
     prove every scope: Scope {
       @accounts.credited(scope, @yields) <= (old @accounts).credited(scope, @yields)
     }
@@ -321,7 +318,7 @@ fn Ledger.take_back(edit self, returned: Return) {
   spec refund = Refund { returned, invoice: Invoice { sale: shipment.sale, yield: form.yield } }
   prove every schemes: List<Text> {
     @accounts.backing(schemes)
-      >= (old @accounts).backing(schemes) - refund.invoice.under(schemes, returned.kg)
+      == (old @accounts).backing(schemes) - refund.invoice.under(schemes, returned.kg)
   }
 
   @trade = proof_only(Trade { ..@trade, refunds: @trade.refunds + [refund] })

@@ -20,8 +20,12 @@ data Ban { grower: Grower, mark: Mark, first: Int, last: Int? }
 // Credit that was used for a sale, or else for a repayment. With no gram, a sale had no credit.
 data Use { mark: Mark, cut: Cut, gram: Gram?, count: Int, sale: Int?, is_owed: Bool = false }
 
-// What's still owed for one of the uses, as whole shrimp.
-data Debt { use: Int, left: Int }
+// A chain is a use by a sale, then the use that repaid its debt, and so on for each one withdrawn.
+// This is some of the debt for the last of them, as whole shrimp. It's owed if it has no repayment.
+data Debt { chain: List<Int>, count: Int, repayment: Int? = none }
+
+// A gram that was used in a repayment, by the last use in its chain.
+data Paid { chain: List<Int>, repayment: Int }
 
 data Sold { day: Int, left: Int }
 
@@ -35,6 +39,8 @@ data Model {
   uses: List<Use> = [],
   sales: List<Sold> = [],
   debts: List<Debt> = [],  // The oldest comes first.
+  paid: List<Paid> = [],
+  repayments: Int = 0,
 }
 
 fn Ban.hits(self, mark: Mark, grower: Grower, harvested: Int) -> Bool {
@@ -70,7 +76,7 @@ fn Model.apply(edit self, step: Step) {
     :sell(mark, cut, count) => {
       sale = @sales.size
       @sales.push(Sold { day: @day, left: count })
-      covered = @use(mark, cut, count, sale)
+      covered = @use(mark, cut, count, sale).size
       @uses.push(Use { mark, cut, gram: none, count: count - covered, sale })
       @owe(@uses.size - 1)
     }
@@ -95,53 +101,123 @@ fn Model.apply(edit self, step: Step) {
   }
 
   for mark in Mark.all {
-    for cut in Cut.all {
-      paid = @use(mark, cut, (@owed(mark) * @setup.yield(cut)).ceil_div(10_000), none)
-      var worth = paid * 10_000 / @setup.yield(cut)
-      for edit debt in @debts {
-        if @uses[debt.use].mark != mark { continue }
-        repaid = min(worth, debt.left)
-        debt.left -= repaid
-        worth -= repaid
-      }
-    }
+    for cut in Cut.all { @repay(mark, cut) }
   }
+}
+
+fn use_of(chain: [Int]) -> Int { chain[chain.size - 1] }
+
+fn Model.is_owed(self, debt: Debt, mark: Mark) -> Bool {
+  debt.repayment is none and @uses[use_of(debt.chain)].mark == mark
 }
 
 fn Model.owed(self, mark: Mark) -> Int {
-  @debts.filter(debt => @uses[debt.use].mark == mark).sum(debt => debt.left)
+  @debts.filter(debt => @is_owed(debt, mark)).sum(debt => debt.count)
 }
 
-fn Model.owe(edit self, use: Int) {
-  @uses[use].is_owed = true
-  @debts.push(Debt { use, left: @setup.as_whole(@uses[use].count, @uses[use].cut) })
+// The grams of a cut that it takes to repay this much whole shrimp.
+fn Model.price(self, count: Int, cut: Cut) -> Int { (count * @setup.yield(cut)).ceil_div(10_000) }
+
+fn Model.repay(edit self, mark: Mark, cut: Cut) {
+  grams = @use(mark, cut, @price(@owed(mark), cut), none)
+  if grams.is_empty() { return }
+
+  (repayment, worth) = (@repayments, grams.size * 10_000 / @setup.yield(cut))
+  @repayments += 1
+  var repaid = 0
+  for debt in replace(edit @debts, []) {
+    count = if @is_owed(debt, mark) { min(debt.count, worth - repaid) } else { 0 }
+    for use in grams[@price(repaid, cut)..@price(repaid + count, cut)] {
+      @paid.push(Paid { chain: debt.chain + [use], repayment })
+    }
+
+    repaid += count
+    if count > 0 { @debts.push(Debt { ..debt, count, repayment }) }
+    if count < debt.count { @debts.push(Debt { ..debt, count: debt.count - count }) }
+  }
 }
 
-// A gram comes back as it left. Like any other, it then loses the marks that have lapsed.
+fn Model.owe(edit self, at: Int) {
+  @uses[at].is_owed = true
+  Use { cut, count, sale, .. } = @uses[at]
+  if sale is not none {
+    @debts.push(Debt { chain: [at], count: @setup.as_whole(count, cut) })
+    return
+  }
+
+  for before, gram in @paid.filter(gram => use_of(gram.chain) == at) {
+    added = @setup.as_whole(before + 1, cut) - @setup.as_whole(before, cut)
+    @debts.push(Debt { chain: gram.chain, count: added })
+  }
+}
+
 fn Model.take_back(edit self, sales_ago: Int, count: Int) {
   earlier = @sales.count(sold => sold.day < @day)
   sale = earlier - 1 - sales_ago % earlier
-  for _ in 0..min(count, @sales[sale].left) {
-    @sales[sale].left -= 1
-    at = @next_to_return(sale) else continue
-    edit use = @uses[at]
-    if use.gram is some(gram) { @grams.push(gram) }
-    freed = @setup.as_whole(use.count, use.cut) - @setup.as_whole(use.count - 1, use.cut)
-    use.count -= 1
-    for edit debt in @debts {
-      if debt.use == at { debt.left = max(debt.left - freed, 0) }
-    }
+  var left = min(count, @sales[sale].left)
+  @sales[sale].left -= left
+
+  // A sale's last use is the part that had no credit. It has no uses if it had no scheme.
+  bare = @uses.find_last_where(use => use.sale == sale) else return
+  repaid = @debts
+    .filter(debt => debt.chain == [bare] and debt.repayment is not none)
+    .sum(debt => debt.count)
+  var unpaid = 0
+  while unpaid < left and @setup.as_whole(@uses[bare].count - unpaid, @uses[bare].cut) > repaid {
+    unpaid += 1
   }
+
+  @bring_back([bare], unpaid)
+  left -= unpaid
+  for at in reverse 0..bare {
+    if @uses[at].sale != sale { continue }
+    part = min(left, @uses[at].count)
+    @bring_back([at], part)
+    left -= part
+  }
+
+  @bring_back([bare], left)
 }
 
-// It's none if the sale had no scheme, or all that's left of it is weight whose debt was repaid.
-fn Model.next_to_return(self, sale: Int) -> Int? {
-  for at, use in reverse @uses {
-    is_unpaid = @debts.any(debt => debt.use == at and debt.left > 0)
-    if use.sale == sale and use.count > 0 and (use.gram is not none or is_unpaid) { return at }
+// A gram comes back as it left. Like any other, it then loses the marks that have lapsed.
+fn Model.bring_back(edit self, chain: [Int], count: Int) {
+  at = use_of(chain)
+  use = copy @uses[at]
+  @uses[at].count -= count
+  if use.gram is some(gram) { @grams.grow_by(count, gram) }
+  if not use.is_owed { return }
+
+  var left = @setup.as_whole(use.count, use.cut) - @setup.as_whole(use.count - count, use.cut)
+  var freed = List<Paid>()
+  while left > 0 {
+    latest = @debts.find_last_where(debt => debt.count > 0 and debt.chain == chain)
+      else @debts.find_last_where(debt => debt.count > 0 and use_of(debt.chain) == at)
+      else panic("the use has that much debt")
+    part = min(left, @debts[latest].count)
+    @debts[latest].count -= part
+    left -= part
+    if @debts[latest].repayment is some(repayment) {
+      freed += @free(repayment, copy @debts[latest].chain)
+    }
   }
 
-  none
+  for grams in freed.chunks_by(gram => copy gram.chain) { @bring_back(grams[0].chain, grams.size) }
+}
+
+// Takes out the grams that a repayment no longer needs, beginning with those for this debt.
+fn Model.free(edit self, repayment: Int, chain: [Int]) -> List<Paid> {
+  repaid = @debts.filter(debt => debt.repayment == repayment).sum(debt => debt.count)
+  var freed = List<Paid>()
+  loop {
+    last = @paid.find_last_where(gram => gram.repayment == repayment) else return freed
+    needed = @price(repaid, @uses[use_of(@paid[last].chain)].cut)
+    if @paid.count(gram => gram.repayment == repayment) == needed { return freed }
+    own = @paid.find_last_where(gram => {
+      gram.repayment == repayment and gram.chain[..gram.chain.size - 1] == chain
+    })
+
+    freed.push(@paid.remove(own else last))
+  }
 }
 
 fn Model.deliver(edit self, grower: Grower, harvested: Int, cut: Cut, count: Int) {
@@ -193,10 +269,15 @@ fn Model.pick(edit self, cut: Cut, mark: Mark?, count: Int) -> List<(Gram, Int)>
   picked.map((gram, number) => (gram, number))
 }
 
-fn Model.use(edit self, mark: Mark, cut: Cut, wanted: Int, sale: Int?) -> Int {
-  picked = @pick(cut, mark, wanted)
-  for (gram, count) in picked { @uses.push(Use { mark, cut, gram, count, sale }) }
-  picked.sum(((_, count)) => count)
+// Returns the position of each gram's use.
+fn Model.use(edit self, mark: Mark, cut: Cut, wanted: Int, sale: Int?) -> List<Int> {
+  var positions = List<Int>()
+  for (gram, count) in @pick(cut, mark, wanted) {
+    positions.grow_by(count, @uses.size)
+    @uses.push(Use { mark, cut, gram, count, sale })
+  }
+
+  positions
 }
 
 fn Model.held(self, mark: Mark, cut: Cut) -> List<Gram> {

@@ -1,20 +1,27 @@
 // Where each debt came from, so that a return can cancel its own sale's debt and no other.
+import ./repayments { Installment, Repayments, Share, weight_of }
+import ./spending { Place, Spent }
 import ./weights {
-  Amount, Yield, as_whole, exact, exact_adds_up, needed_for, whole_yield, within_is_exact, worth,
+  Amount, Yield, apportion, as_whole, exact, exact_adds_up, needed_for, repayment, whole_yield,
+  within_is_exact, worth,
 }
 
-// Weight that was used under a scheme with no credit behind it, and hasn't been returned.
-pub data Shortfall {
-  scheme: Text,
-  yield: Yield,
-  kg: Amount,
-  repaid: Amount = 0,  // As whole shrimp.
-}
+// Weight that was used under a scheme with no credit behind it, and hasn't been returned. If it was
+// a repayment that's been withdrawn, it has a debt for each of its shares, and otherwise just one.
+pub data Shortfall { scheme: Text, yield: Yield, kg: Amount, debts: List<Debt> }
 
-// The debt that it made, as whole shrimp.
-fn Shortfall.debt(self) -> Amount { needed_for(@kg, @yield, whole_yield) }
+// What's still owed for one sale, as whole shrimp, and how the rest was repaid, from the earliest.
+pub data Debt { owed_kg: Amount, installments: List<Installment> = [] }
 
-// What rounding up added to that debt, as exact whole shrimp, if it's under any of `schemes`.
+fn Debt.is_gone(self) -> Bool { @owed_kg == 0 and @installments.is_empty() }
+
+// Where a debt is kept. Debts are never removed, so this stays right.
+pub data DebtPlace { shortfall: Size, at: Size = 0 }
+
+// What its debts add up to, owed or repaid.
+fn Shortfall.whole_kg(self) -> Amount { needed_for(@kg, @yield, whole_yield) }
+
+// What rounding up added to that, as exact whole shrimp, if it's under any of `schemes`.
 pub spec fn Shortfall.rounding(self, schemes: [Text]) -> Int {
   claim result >= 0 by {
     within_is_exact(@kg, @yield, as_whole(@kg, @yield), whole_yield)
@@ -24,77 +31,143 @@ pub spec fn Shortfall.rounding(self, schemes: [Text]) -> Int {
   exact(as_whole(@kg, @yield), whole_yield) - exact(@kg, @yield)
 }
 
-fn Shortfall.unpaid(self) -> Amount { max(@debt() - @repaid, 0) }
+// The least of it that has to come back to cancel all that's still owed for it.
+pub fn Shortfall.unpaid_kg(self) -> Amount {
+  repaid_kg = @whole_kg() - @debts.sum(debt => debt.owed_kg)
+  @kg - worth(repaid_kg, whole_yield, @yield)
+}
 
-// The least of it that has to come back to cancel what's left of its debt.
-pub fn Shortfall.unpaid_kg(self) -> Amount { max(@kg - worth(@repaid, whole_yield, @yield), 0) }
+// Takes `wanted` of whole shrimp off a debt, beginning with what's still owed. Returns how much of
+// that it cancels, and the installments that it undoes, the latest first.
+fn relieve(edit debts: List<Debt>, own: Size, wanted: Amount) -> (Amount, List<Installment>) {
+  claim result.0 + result.1.sum(part => part.kg) == wanted
+
+  var at = own, left = wanted, canceled: Amount = 0, undone = List<Installment>()
+  while left > 0 {
+    invariant canceled + undone.sum(part => part.kg) + left == wanted
+
+    // The rounding can free a gram more than the debt has, which is then another's.
+    if debts[at].is_gone() {
+      at = debts.find_last_where(debt => not debt.is_gone())
+        else panic("a shortfall's debts add up to its weight")
+    }
+
+    edit debt = debts[at]
+    if debt.owed_kg > 0 {
+      kg = min(left, debt.owed_kg)
+      debt.owed_kg -= kg
+      canceled += kg
+      left -= kg
+    } else {
+      var latest = debt.installments.pop() else panic("the debt isn't gone")
+      part = latest.split_off(left)
+      if latest.kg > 0 { debt.installments.push(latest) }
+      undone.push(part)
+      left -= part.kg
+    }
+  }
+
+  (canceled, undone)
+}
 
 pub type Shortfalls {
   pub readonly all: List<Shortfall> = [],  // None is ever removed, so their positions stay right.
-  queues: Map<Text, Deque<Size>> = Map(),  // For each scheme, those that may still be owed.
+  queues: Map<Text, Deque<DebtPlace>> = Map(),  // For each scheme, the debts that may be owed.
+  repayments: Repayments = Repayments.new(),
 }
 
 pub fn Shortfalls.new() -> Shortfalls { Shortfalls {} }
 
+// What rounding up has added to the debts, and to the credit that repaid them.
 pub spec fn Shortfalls.rounding(self, schemes: [Text]) -> Int {
   claim result >= 0
 
-  @all.sum(shortfall => shortfall.rounding(schemes))
+  @all.sum(shortfall => shortfall.rounding(schemes)) + @repayments.rounding(schemes)
 }
 
-// Returns its position.
-pub fn Shortfalls.add(edit self, take shortfall: Shortfall) -> Size {
+// Adds `kg` of a form, and returns its position. `use` is where it was spent, if it had credit.
+pub fn Shortfalls.add(
+  edit self,
+  scheme: Str,
+  yield: Yield,
+  kg: Amount,
+  use: Place? = none,
+) -> Size {
   claim every schemes: List<Text> {
-    @rounding(schemes) == (old self).rounding(schemes) + (old shortfall).rounding(schemes)
+    @rounding(schemes) - (old self).rounding(schemes)
+      == if schemes.has(scheme) {
+        exact(as_whole(kg, yield), whole_yield) - exact(kg, yield)
+      } else {
+        0
+      }
   }
 
-  at = @all.size
-  @queues.get_or_insert(shortfall.scheme, Deque()).push_back(at)
-  @all.push(shortfall)
-  at
+  shares = if use is some(place) { @repayments.shares_of(place) else [kg] } else { [kg] }
+  debts = apportion(shares, yield, whole_yield).map(owed_kg => Debt { owed_kg })
+  shortfall = @all.size
+  edit queue = @queues.get_or_insert(scheme, Deque())
+  for at in 0..debts.size { queue.push_back(DebtPlace { shortfall, at }) }
+  @all.push(Shortfall { scheme, yield, kg, debts })
+  shortfall
 }
 
-// Counts `kg` of whole shrimp toward a scheme's debts, beginning with the oldest.
-pub fn Shortfalls.repay(edit self, scheme: Str, kg: Amount) {
-  claim every schemes: List<Text> { @rounding(schemes) == (old self).rounding(schemes) }
-
-  edit queue = @queues.get(scheme) else return
-  var left = kg
-  while left > 0 and queue.first() is some(at) {
-    edit oldest = @all[at]
-    paid = min(left, oldest.unpaid())
-    oldest.repaid += paid
-    left -= paid
-    if oldest.unpaid() == 0 { _ = queue.pop_front() }
-  }
-}
-
-// Takes `kg` off a shortfall, and returns how much of the debt that cancels. What stays is rounded
-// up as if it were all there had been, so returning everything leaves no gram owed.
-pub fn Shortfalls.take_back(edit self, at: Size, kg: Amount) -> Amount {
-  // It cancels no more than that weight is worth, and what rounding had added.
-  spec was = (old @all)[at]
+// Counts `uses`, which repaid `kg` of whole shrimp, toward a scheme's debts, from the oldest.
+pub fn Shortfalls.repay(edit self, scheme: Str, yield: Yield, take uses: List<Share>, kg: Amount) {
   claim every schemes: List<Text> {
-    saved = (old self).rounding(schemes) - @rounding(schemes)
-    if schemes.has(was.scheme) {
-      exact(result, whole_yield) <= exact(kg, was.yield) + saved
-    } else {
-      saved == 0
+    @rounding(schemes) - (old self).rounding(schemes)
+      == if schemes.has(scheme) {
+        exact(repayment(kg, yield), yield) - exact(kg, whole_yield)
+      } else {
+        0
+      }
+  }
+
+  if kg == 0 { return }
+
+  edit queue = @queues[scheme]
+  var places = List<DebtPlace>(), paid = List<Amount>(), left = kg
+  while left > 0 {
+    invariant paid.sum() + left == kg
+
+    oldest = queue.first() else panic("no more is repaid than is owed")
+    edit debt = @all[oldest.shortfall].debts[oldest.at]
+    part = min(left, debt.owed_kg)
+    if part > 0 {
+      places.push(oldest)
+      paid.push(part)
     }
+
+    debt.owed_kg -= part
+    left -= part
+    if debt.owed_kg == 0 { _ = queue.pop_front() }
   }
 
-  edit shortfall = @all[at]
-  before = shortfall.unpaid()
-  shortfall.kg -= kg
-  canceled = before - shortfall.unpaid()
+  for at, installment in @repayments.add(scheme, yield, uses, paid) {
+    @all[places[at].shortfall].debts[places[at].at].installments.push(installment)
+  }
+}
 
-  spec (rest, yield) = (shortfall.kg, was.yield)
-  spec freed = as_whole(was.kg, yield) - as_whole(rest, yield)
-  prove exact(canceled, whole_yield) <= exact(freed, whole_yield)
-  prove every schemes: List<Text> {
+// Takes `kg` off a debt's shortfall. Returns how much that cancels of what's owed, and the credit
+// that it frees, the latest first. What stays is rounded up as if it were all there had been, so
+// returning everything leaves no gram owed.
+pub fn Shortfalls.take_back(edit self, debt: DebtPlace, kg: Amount) -> (Amount, List<Share>) {
+  // Together they're just what that weight is worth, and what rounding had added.
+  spec was = (old @all)[debt.shortfall]
+  claim every schemes: List<Text> {
     (old self).rounding(schemes) - @rounding(schemes)
-      == was.rounding(schemes) - @all[at].rounding(schemes)
+      == if schemes.has(was.scheme) {
+        exact(result.0, whole_yield) + weight_of(result.1) - exact(kg, was.yield)
+      } else {
+        0
+      }
   }
 
-  canceled
+  edit shortfall = @all[debt.shortfall]
+  before = shortfall.whole_kg()
+  shortfall.kg -= kg
+  (canceled, undone) = relieve(edit shortfall.debts, debt.at, before - shortfall.whole_kg())
+
+  var freed = List<Share>()
+  for part in undone { freed += @repayments.undo(shortfall.scheme, part) }
+  (canceled, freed)
 }

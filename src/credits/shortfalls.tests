@@ -30,17 +30,18 @@ test "returning all of a sale leaves no gram owed, however it's split" {
   expect ledger.owed("ASC") == 0 and ledger.credit("ASC", "peeled") == 0
 }
 
-test "the part whose debt has been repaid comes back last, and undoes no repayment" {
+test "the part whose debt has been repaid comes back last, and undoes that repayment" {
   var ledger = sample_ledger()
   deliver(edit ledger, "D1", "2026-03-01", "asc", 300)
   sell(edit ledger, "2026-04-01", "ASC", 400)
   deliver(edit ledger, "D2", "2026-04-02", "asc", 70)
   send_back(edit ledger, "2026-04-03", 400)
-  expect last_entries(ledger, 4) == [
+  expect last_entries(ledger, 5) == [
     "2026-04-03 returned without credit 30.000 whole ASC -",
     "2026-04-03 debt canceled 30.000 whole ASC -",
     "2026-04-03 returned 300.000 whole ASC D1",
     "2026-04-03 returned without credit 70.000 whole ASC -",
+    "2026-04-03 repayment undone 70.000 whole ASC D2",
   ]
 }
 

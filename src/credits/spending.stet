@@ -2,7 +2,7 @@
 // its sale is returned.
 import ./farms { Withdrawal }
 import ./scopes { Scope }
-import ./shortfalls { Shortfall, Shortfalls }
+import ./shortfalls { Shortfalls }
 import ./stock { Loss, Lot }
 import ./weights { Amount, Kg, Yield, as_whole, exact, exact_adds_up, whole_yield }
 
@@ -94,9 +94,12 @@ pub fn Spending.add(edit self, use: Spent) -> Place {
   Place { farm: use.lot.origin.farm, at: uses.size - 1 }
 }
 
-// Takes out `wanted` of a use, or all that's left of it if that's less.
-pub fn Spending.take_back(edit self, place: Place, wanted: Amount) -> Spent {
-  claim result.lot.kg <= wanted
+// How much of a use hasn't been given back.
+pub fn Spending.left_of(self, place: Place) -> Amount { @by_farm[place.farm][place.at].lot.kg }
+
+// Takes `kg` out of a use, which has to have that much left.
+pub fn Spending.take_back(edit self, place: Place, kg: Amount) -> Spent {
+  claim result.lot.kg == kg
   claim every scope: Scope {
     @credit_in(scope) == (old self).credit_in(scope) - result.credit_in(scope)
   }
@@ -107,7 +110,7 @@ pub fn Spending.take_back(edit self, place: Place, wanted: Amount) -> Spent {
 
   edit uses = @by_farm[place.farm]
   spec before = uses
-  part = uses[place.at].split_off(wanted)
+  part = uses[place.at].split_off(kg)
   prove every scope: Scope {
     credit_of(uses, scope) == credit_of(before, scope) - part.credit_in(scope)
   }
@@ -119,8 +122,8 @@ pub fn Spending.take_back(edit self, place: Place, wanted: Amount) -> Spent {
   part
 }
 
-fn Spent.split_off(edit self, wanted: Amount) -> Spent {
-  claim result.lot.kg <= wanted and @lot.origin == old @lot.origin
+fn Spent.split_off(edit self, kg: Amount) -> Spent {
+  claim result.lot.kg == kg and @lot.origin == old @lot.origin
   claim every scope: Scope {
     @credit_in(scope) == (old self).credit_in(scope) - result.credit_in(scope)
   }
@@ -129,7 +132,6 @@ fn Spent.split_off(edit self, wanted: Amount) -> Spent {
     @backing(schemes) == (old self).backing(schemes) - result.backing(schemes)
   }
 
-  kg = min(wanted, @lot.kg)
   @lot.kg -= kg
   Spent { ..self, lot: Lot { ..@lot, kg } }
 }
@@ -216,8 +218,8 @@ fn recall_all(
     spec owed = if use.is_recalled_by(notice) { as_whole(use.lot.kg, use.yield) } else { 0 }
     if use.is_recalled_by(notice) and use.lot.kg > 0 {
       recalls.push(use)
-      use.shortfall =
-        shortfalls.add(Shortfall { scheme: use.scheme, yield: use.yield, kg: use.lot.kg })
+      place = Place { farm: notice.farm, at }
+      use.shortfall = shortfalls.add(use.scheme, use.yield, use.lot.kg, place)
     }
 
     use.lose(notice)

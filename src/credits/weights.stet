@@ -98,6 +98,17 @@ pub fn needed_for(kg: Amount, of: Yield, from: Yield) -> Amount {
   Kg.units(Int((i128(kg.units) * from.units + of.units - 1) / of.units))
 }
 
+// Divides what's needed for all of `parts` among them, so that it's rounded up just once.
+pub fn apportion(parts: [Amount], of: Yield, from: Yield) -> List<Amount> {
+  var portions = List<Amount>(), so_far: Amount = 0
+  for kg in parts {
+    portions.push(needed_for(so_far + kg, of, from) - needed_for(so_far, of, from))
+    so_far += kg
+  }
+
+  portions
+}
+
 // What `part` of a run's input became, if all of it lost weight at the same rate.
 pub fn share_of_output(part: Amount, input: Weight, output: Weight) -> Amount {
   require 0 < input and part <= input

@@ -1,0 +1,148 @@
+// Which credit repaid which debt, so that a return can undo its own sale's repayments and no other.
+import ./spending { Place }
+import ./weights {
+  Amount, Yield, apportion, exact, needed_for, repayment, whole_yield, within_is_exact,
+}
+
+// Some of a use. One that repaid several debts has a share for each, and `at` says which this is.
+pub data Share { place: Place, yield: Yield, kg: Amount, at: Size = 0 }
+
+// What these shares weigh, as exact whole shrimp.
+pub spec fn weight_of(shares: [Share]) -> Int { shares.sum(share => exact(share.kg, share.yield)) }
+
+// The positions of some shares, from `first` to just before `end`.
+data Span { first: Size, end: Size }
+
+// Credit in one form that repaid `kg` of whole shrimp. Its shares are the least that's worth that.
+data Repayment { scheme: Text, yield: Yield, kg: Amount, shares: Span }
+
+fn Repayment.credit_kg(self) -> Amount { needed_for(@kg, whole_yield, @yield) }
+
+// What rounding up added to that credit, as exact whole shrimp, if it's under any of `schemes`.
+spec fn Repayment.rounding(self, schemes: [Text]) -> Int {
+  claim result >= 0 by {
+    within_is_exact(@kg, whole_yield, repayment(@kg, @yield), @yield)
+  }
+
+  if not schemes.has(@scheme) { return 0 }
+  exact(repayment(@kg, @yield), @yield) - exact(@kg, whole_yield)
+}
+
+// The part of a repayment that went to one debt, as whole shrimp.
+pub type Installment { repayment: Size, shares: Span, pub readonly kg: Amount }
+
+// Takes out `wanted`, or all that's left if that's less.
+pub fn Installment.split_off(edit self, wanted: Amount) -> Installment {
+  kg = min(wanted, @kg)
+  @kg -= kg
+  Installment { ..self, kg }
+}
+
+// Nothing is removed from these lists, so positions in them stay right.
+pub type Repayments {
+  all: List<Repayment> = [],
+  shares: List<Share> = [],
+  by_use: Map<Place, Span> = Map(),
+}
+
+pub fn Repayments.new() -> Repayments { Repayments {} }
+
+pub spec fn Repayments.rounding(self, schemes: [Text]) -> Int {
+  claim result >= 0
+
+  @all.sum(one => one.rounding(schemes))
+}
+
+// What's left of each share of a use, if it was a repayment.
+pub fn Repayments.shares_of(self, place: Place) -> List<Amount>? {
+  span = try @by_use.get(place)
+  @shares[span.first..span.end].map(share => share.kg)
+}
+
+// Records that `uses` repaid each of `paid` in turn, and returns an installment for each.
+pub fn Repayments.add(
+  edit self,
+  scheme: Str,
+  yield: Yield,
+  take uses: List<Share>,
+  paid: [Amount],
+) -> List<Installment> {
+  claim every schemes: List<Text> {
+    @rounding(schemes) - (old self).rounding(schemes)
+      == if schemes.has(scheme) {
+        exact(repayment(paid.sum(), yield), yield) - exact(paid.sum(), whole_yield)
+      } else {
+        0
+      }
+  }
+
+  var installments = List<Installment>(), next = 0
+  start = @shares.size
+  for at, credit_kg in apportion(paid, whole_yield, yield) {
+    first = @shares.size
+    var left = credit_kg
+    while left > 0 {
+      left -= @cut_share(edit uses[next], left)
+      if uses[next].kg == 0 { next += 1 }
+    }
+
+    shares = Span { first, end: @shares.size }
+    installments.push(Installment { repayment: @all.size, shares, kg: paid[at] })
+  }
+
+  shares = Span { first: start, end: @shares.size }
+  @all.push(Repayment { scheme, yield, kg: paid.sum(), shares })
+  installments
+}
+
+// Makes a share of up to `wanted` of what's left of a use, and returns its weight.
+fn Repayments.cut_share(edit self, edit rest: Share, wanted: Amount) -> Amount {
+  kg = min(wanted, rest.kg)
+  @shares.push(Share { ..rest, kg })
+  rest.kg -= kg
+  rest.at += 1
+  @by_use[rest.place] = Span { first: @shares.size - rest.at, end: @shares.size }
+  kg
+}
+
+// Returns the credit that a repayment no longer needs without this part of it, the latest first.
+// What stays is rounded up as if it were all there had been, so undoing everything loses no gram.
+pub fn Repayments.undo(edit self, scheme: Str, part: Installment) -> List<Share> {
+  require @all[part.repayment].scheme == scheme
+  claim every schemes: List<Text> {
+    (old self).rounding(schemes) - @rounding(schemes)
+      == if schemes.has(scheme) { weight_of(result) - exact(part.kg, whole_yield) } else { 0 }
+  }
+
+  edit undone = @all[part.repayment]
+  before = undone.credit_kg()
+  undone.kg -= part.kg
+
+  // The rounding can free a gram more than the installment has, which is then another's.
+  free_shares(edit @shares, [part.shares, undone.shares], undone.yield, before - undone.credit_kg())
+}
+
+// Takes `wanted` out of the shares in each span in turn, from its end.
+fn free_shares(
+  edit shares: List<Share>,
+  spans: [Span],
+  yield: Yield,
+  wanted: Amount,
+) -> List<Share> {
+  claim weight_of(result) == exact(wanted, yield)
+
+  var freed = List<Share>(), left = wanted
+  for span in spans {
+    for edit share in reverse shares[span.first..span.end] {
+      if left == 0 { return freed }
+      kg = min(left, share.kg)
+      if kg == 0 { continue }
+      freed.push(Share { ..share, yield, kg })
+      share.kg -= kg
+      left -= kg
+    }
+  }
+
+  if left > 0 { panic("a repayment's shares add up to its credit") }
+  freed
+}

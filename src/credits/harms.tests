@@ -10,7 +10,7 @@ import ./ledger { Ledger }
 import ./samples { sample_ledger }
 import ./schemes { end_of_time }
 import ./setups { Cut, Grower, Mark, Plant, Setup }
-import ./small_world { Days, Grams, Step, World, date_of, opening, shipping }
+import ./small_world { Days, Grams, Step, World, date_of, opening, repaying, shipping }
 import ./weights { Kg }
 
 // A weight as whole shrimp, in units so small that nothing is rounded.
@@ -33,7 +33,7 @@ test "what's sold and held under any set of schemes was bought under them, or is
   var world = World.new(plant), harvests = List<Harvest>(), sold = [0, 0, 0]
   var bans = List<(Grower, Mark, Int, Int)>()
   setup = plant.setup()
-  for step in each(opening, opening + shipping) + steps {
+  for step in each(opening, opening + shipping, opening + shipping + repaying) + steps {
     world.apply(step)
     match step {
       :deliver(grower, days_ago, cut, grams) => {
@@ -130,6 +130,30 @@ fn rows_before(history: History, date: Date) -> List<Entry> {
   ledger.accounts.journal.filter(entry => entry.date < date)
 }
 
+test "no return brings back credit that has expired or been withdrawn" (
+  plant: Plant,
+  steps: List<Step>,
+) {
+  var world = World.new(plant)
+  for step in opening + shipping + repaying + steps + [:send_back(0, 60)] {
+    rows = world.ledger.accounts.journal.size
+    world.apply(step)
+    for entry in world.ledger.accounts.journal[rows..] {
+      if entry.movement is not :returned | :undone { continue }
+      History { deliveries, withdrawals, schemes, .. } = world.history
+      source = deliveries.first_where(one => one.id == entry.delivery) else panic("it has one")
+      for scheme in schemes.filter(scheme => entry.schemes.has(scheme.name)) {
+        expect entry.date <= scheme.lifetime.last_day(source.date)
+        expect not withdrawals.any(notice => {
+          notice.farm == source.farm
+            and notice.scheme == scheme.name
+            and notice.covers(source.harvested)
+        })
+      }
+    }
+  }
+}
+
 // The withdrawals would make a debt of any credit that was still used.
 test "once a scheme's sales have all come back, nothing is owed or stays used under it" (
   plant: Plant,
@@ -139,7 +163,9 @@ test "once a scheme's sales have all come back, nothing is owed or stays used un
   seed: u64,
 ) {
   var world = World.new(plant), rng = random.new(seed)
-  for step in opening + shipping + steps + [:wait(1)] { world.apply(step) }
+  for step in opening + each(shipping, shipping + repaying) + steps + [:wait(1)] {
+    world.apply(step)
+  }
 
   var rows = List<Return>()
   date = date_of(world.day)

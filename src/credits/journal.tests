@@ -2,7 +2,7 @@
 import ./balances { Balance, balances }
 import ./ledger { Ledger }
 import ./setups { Cut, Plant, Setup }
-import ./small_world { Step, World, date_of, opening, shipping }
+import ./small_world { Step, World, date_of, opening, repaying, shipping }
 import ./weights { Kg }
 
 data Gram { delivery: Text?, form: Text, schemes: List<Text> }
@@ -78,7 +78,7 @@ fn expect_to_add_up(setup: Setup, ledger: Ledger) {
 
 test "the journal adds up to the balances and the debts" (plant: Plant, steps: List<Step>) {
   var world = World.new(plant)
-  for step in each(opening, opening + shipping) + steps {
+  for step in each(opening, opening + shipping, opening + shipping + repaying) + steps {
     world.apply(step)
     var ledger = copy world.ledger
     ledger.advance(date_of(world.day))
@@ -149,5 +149,20 @@ test "the journal accounts for all of each return, and gives back only what its 
       expect total(back, entry => entry.delivery == part.delivery)
         <= total(taken, entry => entry.delivery == part.delivery)
     }
+  }
+}
+
+test "no more of a delivery's repayments is ever undone than was made, in any form" (
+  plant: Plant,
+  steps: List<Step>,
+) {
+  var world = World.new(plant), repaid = Map<(Text?, Text), Kg>()
+  for step in opening + shipping + repaying + steps { world.apply(step) }
+
+  for entry in world.ledger.accounts.journal {
+    edit kg = repaid.get_or_insert((entry.delivery, entry.form), 0)
+    if entry.movement == :repaid { kg += entry.kg }
+    if entry.movement == :undone { kg -= entry.kg }
+    expect kg >= 0
   }
 }

@@ -56,6 +56,19 @@ pub const shipping: List<Step> = [
   :wait(1),
 ]
 
+// Where a test is about repayments, these follow `shipping`. Several debts are repaid together, in
+// other forms, and some of that credit is withdrawn and repaid in its turn.
+pub const repaying: List<Step> = [
+  :sell(:bap, :cooked, 7),
+  :sell(:bap, :whole, 11),
+  :sell(:bap, :peeled, 9),
+  :deliver(:south, 0, :peeled, 50),
+  :deliver(:south, 0, :headless, 25),
+  :wait(1),
+  :withdraw(:south, :bap, 3, 2),
+  :deliver(:south, 0, :cooked, 40),
+]
+
 // Days 30, 60 and 90 are at the ends of months, and the last is a leap day.
 pub fn date_of(day: Int) -> Date {
   Date.from_day_number(Date { year: 2027, month: 12, day: 1 }.day_number() + day)

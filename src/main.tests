@@ -1110,3 +1110,24 @@ test "if a repayment was withdrawn, a return undoes the debt that this made" {
     expect_short("ASC", 1000, held_kg: 600)
   })
 }
+
+fn line_break_refusal(file: Str, line: Int) -> CommandResult {
+  refusal(
+    "{file}: a cell holds a line break (a stray quotation mark may be the cause), on line {line}"
+  )
+}
+
+test "ditto marks in a column of our own are refused, and don't hide a sale" {
+  sales = """
+    id,date,scheme,form,kg,customer
+    S1,2026-03-10,ASC,whole,100,Harbor Foods
+    S2,2026-03-11,ASC,whole,100,"
+    S3,2026-03-12,ASC,whole,800,"
+    """
+  with_demo_farms(() => {
+    add_row("deliveries.csv", "D1,2026-03-01,Ca Mau,2026-03-01,whole,1000")
+    write_file("books/sales.csv", sales + "\n")
+    expect run_command("check books ASC whole 800 --on 2026-06-01")
+      == line_break_refusal("sales.csv", 3)
+  })
+}

@@ -34,6 +34,7 @@ None.
     after a later withdrawal, apart from grams lost to rounding.
 15. Undoing a repayment never gives back more credit than it took, in however many rows the shrimp
     is returned.
+16. Every line of a file, below its header, is a record of its own, is blank, or is refused.
 
 ## Other rules
 - A sale uses credit with the fewest schemes first, and then the oldest. That saves doubly certified
@@ -128,5 +129,7 @@ None.
 - One record or order holds at most a million tonnes, and a history at most a million times that, as
   whole shrimp, so that no total overflows. A "Buy in all" that's too large to count is refused.
 - A file is refused if it isn't UTF-8, or if it's a link that leads out of the folder.
+- A line break is a CR or an LF. One is refused in a header too, and so is a quotation that's never
+  closed, with the same message. A row whose cells are all empty counts as blank.
 - All shrimp in one ledger is interchangeable. Keep a ledger for each species or site that has to be
   kept apart.

@@ -157,6 +157,10 @@ reissue,** correct the first row, or end it the day before and give the new row 
 that's left. A certificate that both begins and ends later than another is a renewal, and brings its
 own volume even if they overlap. So a reissue with a later last day is taken for a renewal.
 
+**Each row has to be on one line.** A cell that holds a line break is refused, even in a column of
+your own, since a stray quotation mark, such as a ditto mark, can hide the rows below it. This also
+refuses an address of several lines.
+
 Two mistakes in the files can go unnoticed:
 
 - A sale, a run or a return that's entered twice counts twice.

@@ -106,7 +106,25 @@ MissingColumn is Shown {
   fn text(self) -> Text { "there's no column '{@name}'" }
 }
 
+type LineBreak { line: Int }
+
+LineBreak is Shown {
+  fn text(self) -> Text {
+    "a cell holds a line break (a stray quotation mark may be the cause), on line {@line}"
+  }
+}
+
+// Whether a line leaves a quotation open, or has a CR inside one. That's valid CSV, but the cell
+// can swallow the rows below it. Any other mistake is left for the table's reader to report.
+fn has_broken_cell(line: Str) -> Bool {
+  if not line.has('"') { return false }
+  rows = csv.rows(line, ',') catch e { return e.kind == :unclosed_quote }
+  rows.any(row => row.any(cell => cell.has('\r')))
+}
+
 fn parse_table<T: csv.Csv + Owned>(text: Str, optional: [Str], edit lines: List<Size>) -> List<T> {
+  if text.lines().find_where(has_broken_cell) is some(at) { fail LineBreak { line: at + 1 } }
+
   var reader = csv.named_reader(text, ','), records = List<T>()
   reader.rename_columns(name => name.trim().lower_ascii())
   for name in csv.column_names<T>() {

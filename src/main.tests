@@ -320,7 +320,7 @@ test "the journal traces each kilogram to its delivery" {
 
 test "no name or id in the files can control the terminal" {
   command = each("balance books", "journal books", "check books ASC rings 99999")
-  code = each("\u{1b}[2J", "\u{9b}2J", "\r", "\u{202e}")
+  code = each("\u{1b}[2J", "\u{9b}2J", "\u{8}", "\u{202e}")
   with_demo(() => {
     name = "\"a{code}b\""
     add_row("schemes.csv", "{name},unlimited")
@@ -1129,5 +1129,27 @@ test "ditto marks in a column of our own are refused, and don't hide a sale" {
     write_file("books/sales.csv", sales + "\n")
     expect run_command("check books ASC whole 800 --on 2026-06-01")
       == line_break_refusal("sales.csv", 3)
+  })
+}
+
+test "a line break is refused in any file or column, by the line where its row begins" {
+  file = each(demo.map(((name, _)) => Text(name)) + ["orders.csv", "returns.csv"])
+  row = each("\"a\nb\",c", "a,\"b\r\n\r\nc\"", "\"a\rb\"", "\"\n\"", "a,\"\nb,\"c\"", "a,\"")
+  with_orders([], () => {
+    write_file("books/returns.csv", "id,date,sale,kg\n")
+    set_rows(file, ["", row])
+    expect run_command("balance books") == line_break_refusal(file, 3)
+  })
+}
+
+test "a line break is refused in a header, but a quoted cell on one line is read" {
+  with_demo(() => {
+    expected = run_command("balance books")
+    rows = "ASC,12 months,\"5\"\" trays, iced\"\r\nBAP,\"180 days\",\"\"\r\n"
+    write_file("books/schemes.csv", "\u{feff}\"scheme\",lifetime,note\r\n{rows}")
+    expect run_command("balance books") == expected
+
+    write_file("books/schemes.csv", "scheme,lifetime,\"our\nnote\"\n{rows}")
+    expect run_command("balance books") == line_break_refusal("schemes.csv", 1)
   })
 }

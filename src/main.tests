@@ -1153,3 +1153,13 @@ test "a line break is refused in a header, but a quoted cell on one line is read
     expect run_command("balance books") == line_break_refusal("schemes.csv", 1)
   })
 }
+
+test "an order book that's saved as Orders.csv is refused, and not ignored" {
+  with_demo_farms(() => {
+    add_row("deliveries.csv", "D1,2026-03-01,Ca Mau,2026-03-01,whole,1000")
+    write_file("books/sales.csv", "id,date,scheme,form,kg,order\n")
+    write_file("books/Orders.csv", "id,due,scheme,form,kg\nO1,2026-07-01,ASC,whole,1000\n")
+    expect run_command("check books ASC whole 800 --on 2026-06-01")
+      == refusal("the folder has no orders.csv, but has Orders.csv, which has to be renamed")
+  })
+}

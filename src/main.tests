@@ -1163,3 +1163,27 @@ test "an order book that's saved as Orders.csv is refused, and not ignored" {
       == refusal("the folder has no orders.csv, but has Orders.csv, which has to be renamed")
   })
 }
+
+test "no command overlooks a file, in whatever capitals it's saved" (capitals: [Bool; 16]) {
+  file = each(demo.map(((name, _)) => Text(name)) + ["orders.csv", "returns.csv"])
+  var saved_as = ""
+  for at, byte in file.bytes {
+    saved_as.push(if capitals[at] { byte.upper_ascii() } else { byte })
+  }
+
+  if saved_as == file { return }
+
+  scenarios.run(main, autostart: false, () => {
+    for (name, bytes) in demo {
+      if name != file { write_file("books/{name}", bytes) }
+    }
+
+    write_file("books/{saved_as}", "")
+    for command in ["balance books", "journal books", "orders books", "check books ASC whole 1"] {
+      result = run_command(command)
+      expect result.exit_code == 2 and result.stdout == ""
+      expect result.stderr.contains(file)
+      if file is "orders.csv" | "returns.csv" { expect result.stderr.contains(saved_as) }
+    }
+  })
+}

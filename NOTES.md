@@ -129,6 +129,8 @@ None.
 - One record or order holds at most a million tonnes, and a history at most a million times that, as
   whole shrimp, so that no total overflows. A "Buy in all" that's too large to count is refused.
 - A file is refused if it isn't UTF-8, or if it's a link that leads out of the folder.
+- A folder that lacks orders.csv or returns.csv is refused if it can't be listed, since it may have
+  that name in other capitals. If the exact name is there, other capitals are ignored.
 - A line break is a CR or an LF. One is refused in a header too, and so is a quotation that's never
   closed, with the same message. A row whose cells are all empty counts as blank.
 - All shrimp in one ledger is interchangeable. Keep a ledger for each species or site that has to be

@@ -138,6 +138,8 @@ order, so add a new one for a replacement.
 
 Start from a copy of demo/. Every file but orders.csv and returns.csv has to be there. A file needs
 all of its columns but no rows, and a cell marked `?` may be empty. Weights are in kg, to the gram.
+If orders.csv or returns.csv isn't found, but the folder has that name in other capitals, such as
+Orders.csv, every command refuses until it's renamed.
 
 | File | Columns | |
 |-|-|-|

@@ -59,8 +59,20 @@ pub fn load(folder: Path) -> Books {
   Books { history, has_order_book, lines }
 }
 
+// A file whose name is in other capitals is refused, since it would be overlooked.
 fn has_file(folder: Path, table: Table) -> Bool {
-  io.exists("{folder}/{file_name(table)}") catch e { fail BadFile { message: e.unquoted() } }
+  name = file_name(table)
+  names = {
+    if io.exists("{folder}/{name}") { return true }
+    io.list_names(folder)
+  } catch e {
+    // If there's no folder, the first file that has to be there says so.
+    if e.reason is :missing | :not_folder { return false }
+    fail BadFile { message: e.unquoted() }
+  }
+
+  other = names.first_where(other => other.equals_no_case_ascii(name)) else return false
+  fail BadFile { message: "the folder has no {name}, but has {other}, which has to be renamed" }
 }
 
 // With no order book, a column called `order` is the staff's own, like any other that we don't

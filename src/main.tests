@@ -1187,3 +1187,14 @@ test "no command overlooks a file, in whatever capitals it's saved" (capitals: [
     }
   })
 }
+
+test "other capitals don't matter if the file itself is there, and nor do other names" {
+  with_returns([], () => {
+    expected = run_command("balance books --on 2026-04-30")
+    for name in ["Returns.csv", "old Orders.csv", "Orders.csv.bak"] {
+      write_file("books/{name}", "")
+    }
+
+    expect run_command("balance books --on 2026-04-30") == expected and expected.exit_code == 0
+  })
+}

@@ -1198,3 +1198,16 @@ test "other capitals don't matter if the file itself is there, and nor do other 
     expect run_command("balance books --on 2026-04-30") == expected and expected.exit_code == 0
   })
 }
+
+test "a farm can't survive its withdrawal under other capitals" {
+  message = "the farm 'Ca mau' differs only in capitals from an earlier certificate's 'Ca Mau'"
+  with_certificates(
+    ["Ca Mau,ASC,2026-01-01,2026-12-31,1000", "Ca mau,ASC,2026-01-01,2026-12-31,1000"],
+    () => {
+      add_row("deliveries.csv", "D3,2026-03-01,Ca mau,2026-03-01,whole,1000")
+      add_row("withdrawals.csv", "W1,2026-04-01,Ca Mau,ASC,2026-01-01,")
+      expect run_command("check books ASC whole 1000 --on 2026-09-01")
+        == refusal("certificates.csv: {message}, on line 3")
+    },
+  )
+}

@@ -222,3 +222,29 @@ test "a certificate is refused exactly when its days include another's, or are a
     }
   }
 }
+
+// Spellings that differ only in the letters A to Z have the same `farm`.
+table Spelling | text: Str | farm: Int {
+  title        | "Ca Mau"  | 0
+  lower        | "ca mau"  | 0
+  upper        | "CA MAU"  | 0
+  joined       | "CaMau"   | 1
+  accent       | "Cà Mau"  | 2
+  accent_lower | "cà mau"  | 2
+  accent_upper | "CÀ MAU"  | 3
+}
+
+test "no farm is certified under two spellings, whatever their schemes and dates" (
+  rows: List<(Spelling, Bool)>,
+) {
+  var ledger = sample_ledger(), accepted = List<Spelling>()
+  for at, (spelling, is_asc) in rows {
+    entered = Entered { grower: :north, is_asc, first: 0, more: 0 }.certificate()
+    day = date_of(at)
+    certificate = Certificate { ..entered, farm: spelling.text, first_day: day, last_day: day }
+    var is_refused = false
+    ledger.add_certificate(certificate) catch _ { is_refused = true }
+    expect is_refused == accepted.any(other => other != spelling and other.farm == spelling.farm)
+    if not is_refused { accepted.push(spelling) }
+  }
+}

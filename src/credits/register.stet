@@ -24,6 +24,9 @@ pub type Register {
     every j, outer in @papers.certificates { i == j or not lies_within(inner, outer) }
   }
 
+  // No farm is certified under two spellings that differ only in their capitals.
+  claim every certificate in @papers.certificates { not @papers.respells(certificate.farm) }
+
 spec fn agrees(standing: Standing?, papers: Papers, farm: Text, scheme: Text) -> Bool {
   (every day: Date {
     (standing is some(own) and own.covers(day)) == papers.covers(farm, scheme, day)

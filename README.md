@@ -159,6 +159,11 @@ reissue,** correct the first row, or end it the day before and give the new row 
 that's left. A certificate that both begins and ends later than another is a renewal, and brings its
 own volume even if they overlap. So a reissue with a later last day is taken for a renewal.
 
+**Spell each farm the same way everywhere.** A certificate is refused if its farm differs from an
+earlier certificate's only in the case of the letters A to Z, whatever their schemes and dates. Any
+other misspelling counts as another farm, which has its own volume and isn't withdrawn with the
+first.
+
 **Each row has to be on one line.** A cell that holds a line break is refused, even in a column of
 your own, since a stray quotation mark, such as a ditto mark, can hide the rows below it. This also
 refuses an address of several lines.
@@ -234,8 +239,9 @@ That a ledger has all the credit that it should, and owes no more than it should
 - A farm's harvests in any period earn no more under a scheme than the approved volume of its
   certificates that touch that period. Where a renewal overlaps a certificate, each brings its own
   volume. That a harvest draws on just one of them is only tested.
-- No certificate lies within another of its farm and scheme, in whatever order they're entered. One
-  is refused exactly when it would break that rule, or names an unknown scheme.
+- No certificate lies within another of its farm and scheme, in whatever order they're entered, and
+  no two have farms that differ only in the case of A to Z. One is refused exactly when it would
+  break one of those rules, or names an unknown scheme.
 - Credit is never held past its last day. A scheme that owes anything has none.
 - A record that's refused leaves the ledger as it was.
 - `history.fold` takes every certificate. It records each withdrawal, return, delivery, run and sale

@@ -152,10 +152,12 @@ pub fn Ledger.add_form(edit self, form: Form) {
 }
 
 // A certificate counts for the deliveries that are recorded after it. It's refused if it lies
-// within another of its farm and scheme, or another lies within it.
+// within another of its farm and scheme, or another lies within it, or if its farm differs from
+// another's only in its capitals.
 pub fn Ledger.add_certificate(edit self, certificate: Certificate) {
   claim succeeds
     == ((old @register).schemes.has(certificate.scheme)
+      and not (old @register).papers.respells(certificate.farm)
       and not (old @register).papers.nests_with(certificate))
   claim if fails { identical(self, old self) }
   claim if succeeds {

@@ -32,7 +32,8 @@ pub spec fn Papers.nests_with(self, certificate: Certificate) -> Bool {
   @certificates.any(other => lies_within(certificate, other) or lies_within(other, certificate))
 }
 
-// Whether one of these has a farm that differs from this one only in the case of the letters A to Z.
+// Whether one of these has a farm that differs from this one only in the case of the letters A to
+// Z.
 pub spec fn Papers.respells(self, farm: Text) -> Bool {
   @certificates.any(other => other.farm != farm and other.farm.lower_ascii() == farm.lower_ascii())
 }

@@ -10,6 +10,7 @@ pub type Problem =
   | heavier_than_source(form: Text, source: Text)
   | not_made_from(form: Text, source: Text)
   | nested_certificates(existing: Certificate, added: Certificate)
+  | respelled_farm(existing: Text, added: Text)
   | never_certified(farm: Text, scheme: Text)
   | unknown_scheme(Text)
   | duplicate_scheme(Text)
@@ -37,6 +38,8 @@ Problem is Shown {
       :nested_certificates(existing, added) =>
         "'{added.farm}' has certificates under '{added.scheme}' for {period_text(existing)}"
           + " and for {period_text(added)}, but one can't lie within the other"
+      :respelled_farm(existing, added) =>
+        "the farm '{added}' differs only in capitals from an earlier certificate's '{existing}'"
       :never_certified(farm, scheme) => "'{farm}' has no certificate under '{scheme}'"
       :unknown_scheme(scheme) => "unknown scheme '{scheme}'"
       :duplicate_scheme(scheme) => "the scheme '{scheme}' is already defined"

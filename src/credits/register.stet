@@ -12,6 +12,8 @@ import ./weights {
 pub type Register {
   pub readonly schemes: Map<Text, Scheme> = Map(),
   standings: Map<(Text, Text), Standing> = Map(),  // The key is a farm and a scheme.
+  // Each farm that has a certificate, by its name in lower case.
+  spellings: Map<Text, Text> = Map(),
   pub readonly papers: ProofOnly<Papers> = proof_only(Papers { certificates: [], notices: [] }),
 }
   // Each standing has just the certificates and notices that name its farm and its scheme.
@@ -26,6 +28,14 @@ pub type Register {
 
   // No farm is certified under two spellings that differ only in their capitals.
   claim every certificate in @papers.certificates { not @papers.respells(certificate.farm) }
+  claim every certificate in @papers.certificates {
+    @spellings.get(certificate.farm.lower_ascii()) == certificate.farm
+  }
+
+  claim every lower, farm in @spellings {
+    lower == farm.lower_ascii()
+      and @papers.certificates.any(certificate => certificate.farm == farm)
+  }
 
 spec fn agrees(standing: Standing?, papers: Papers, farm: Text, scheme: Text) -> Bool {
   (every day: Date {
@@ -95,7 +105,10 @@ pub fn Register.schemes_of(self, lots: [Lot]) -> List<Text> {
 }
 
 pub fn Register.certify(edit self, certificate: Certificate) {
-  claim succeeds == (@schemes.has(certificate.scheme) and not (old @papers).nests_with(certificate))
+  claim succeeds
+    == (@schemes.has(certificate.scheme)
+      and not (old @papers).respells(certificate.farm)
+      and not (old @papers).nests_with(certificate))
   claim if fails { identical(self, old self) }
   claim if succeeds {
     @papers.certificates == (old @papers).certificates + [certificate]
@@ -107,8 +120,16 @@ pub fn Register.certify(edit self, certificate: Certificate) {
   }
 
   @require_scheme(certificate.scheme)
+
+  // The other spelling would earn its own volume, and outlast the farm's withdrawal.
+  lower = certificate.farm.lower_ascii()
+  if @spellings.get(lower) is some(earlier) and earlier != certificate.farm {
+    fail Problem.respelled_farm(earlier, certificate.farm)
+  }
+
   @standings.get_or_insert((certificate.farm, certificate.scheme), Standing.new())
     .certify(certificate)
+  @spellings[lower] = certificate.farm
   @papers = proof_only(Papers { ..@papers, certificates: @papers.certificates + [certificate] })
 }
 

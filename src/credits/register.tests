@@ -54,3 +54,20 @@ test "a scheme is defined once, before its certificates" {
   )
   expect register.certify(certificate("Organic", 5)) fails :unknown_scheme("Organic")
 }
+
+test "a farm's spelling is set by its first certificate that's accepted, and has to be matched" {
+  var register = register_with(60, 60)
+  expect register.certify(Certificate {
+    ..certificate("ASC", 5),
+    farm: "CA MAU",
+  }) fails :respelled_farm("Ca Mau", "CA MAU")
+
+  expect register.deliver("CA MAU", 100).lots.is_empty()
+
+  expect register.certify(Certificate {
+    ..certificate("Organic", 5),
+    farm: "guayas",
+  }) fails :unknown_scheme("Organic")
+
+  register.certify(Certificate { ..certificate("ASC", 5), farm: "Guayas" })
+}

@@ -51,6 +51,15 @@ grep -q '^BAP is overdrawn by 25200000.000 kg' out
 compare_schemes 50400 '12 months' 'F,ASC F,BAP G,ASC' 'peel(250); sell("peeled", 130)'
 if grep -E 'overdrawn|too little' out; then exit 1; fi
 
+# It shouldn't matter where BAP's credit is in line: among the pile, before it or after it. Nor
+# should it matter whether a run, a sale or a debt takes it, or a return puts it back.
+for certificates in 'F,BAP G,ASC' 'F,BAP G,ASC G,GAP' 'F,BAP F,GAP G,ASC'; do
+  for rows in 'sell("whole", 500)' 'peel(400); sell("peeled", 200)' \
+    'sell("whole", 500); if (n >= 12600) print "R," d ",S" n - 12600 ",100" >> "returns.csv"'; do
+    compare_schemes 25200 unlimited "$certificates" "$rows"
+  done
+done
+
 write_books 100800 unlimited 'F,ASC G,ASC' '' ASC
 usual=$(time_of balance .)
 awk 'BEGIN { for (n = 0; n < 1000; n++) {

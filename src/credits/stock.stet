@@ -5,6 +5,7 @@ part proofs/stock
 import time { Date }
 import ./farms { Withdrawal }
 import ./scopes { Scope }
+import ./signposts { Rank, Signposts }
 import ./weights { Amount, Kg, Yield, is_within, made_of }
 
 // The delivery that credit came from. `number` counts deliveries, so a lower one is older.
@@ -24,7 +25,7 @@ pub fn Lot.serves(self, scheme: Text?) -> Bool {
 }
 
 // Lots with fewer schemes are used first, to save those that another scheme could use.
-pub fn Lot.rank(self) -> (Size, Size) { (@labels.size, @origin.number) }
+pub fn Lot.rank(self) -> Rank { (@labels.size, @origin.number) }
 
 // The weight of the lots that are credit under `scheme`, or of them all if there's none.
 pub spec fn credit_in(lots: [Lot], scheme: Text?) -> Kg {
@@ -94,7 +95,20 @@ pub spec fn Loss.narrow(self, scope: Scope) -> Scope {
 }
 
 // The lots are in the order in which they'll be used.
-pub type Stock { pub readonly lots: List<Lot> = [] }
+pub type Stock { pub readonly lots: List<Lot> = [], signposts: Signposts = Signposts.new() }
+  claim are_in_line(@lots) and are_signposted(@lots, @signposts)
+
+spec fn are_in_line(lots: [Lot]) -> Bool {
+  every i, earlier in lots {
+    every j, later in lots { i > j or earlier.rank() <= later.rank() }
+  }
+}
+
+spec fn are_signposted(lots: [Lot], signposts: Signposts) -> Bool {
+  every lot in lots {
+    every label in lot.labels { lot.kg == 0 or signposts.lists(label.scheme, lot.rank()) }
+  }
+}
 
 pub fn Stock.new() -> Stock { Stock {} }
 
@@ -151,6 +165,8 @@ pub fn Stock.add(edit self, take lot: Lot) {
 
   if lot.kg == 0 or lot.labels.is_empty() { return }
 
+  for label in lot.labels { @signposts.add(label.scheme, lot.rank()) }
+
   // Parts of one delivery are joined again, so that they're rounded once and not once each.
   at = @lots.partition_point(other => other.rank() < lot.rank())
   if at < @lots.size and @lots[at].origin == lot.origin and @lots[at].labels == lot.labels {
@@ -189,8 +205,8 @@ pub fn Stock.draw(edit self, scheme: Text?, wanted: Amount) -> List<Lot> {
       >= made_of_all(old @lots, scheme, from, to) - 0.001
   }
 
-  var parts = List<Lot>(), missing = wanted, has_emptied = false
-  for at in 0..@lots.size {
+  var parts = List<Lot>(), missing = wanted, has_emptied = false, at: Size = 0
+  while at < @lots.size {
     invariant credit_in(parts, none) == wanted - missing
     invariant credit_in(parts, none) == min(wanted, credit_in((old @lots)[..at], scheme))
     invariant every from: Yield, to: Yield {
@@ -214,17 +230,28 @@ pub fn Stock.draw(edit self, scheme: Text?, wanted: Amount) -> List<Lot> {
       break
     }
 
-    if not @lots[at].serves(scheme) { continue }
+    if scheme is some(name) and not @lots[at].serves(scheme) {
+      at = skip_others(@lots, edit @signposts, name, at)
+      continue
+    }
+
     kg = min(missing, @lots[at].kg)
     proof splitting_a_lot(@lots[at].kg, kg)
     parts.push(Lot { ..@lots[at], kg })
     @lots[at].kg -= kg
     missing -= kg
     if @lots[at].kg == 0 { has_emptied = true }
+    at += 1
   }
 
   if has_emptied { @lots.retain(lot => lot.kg > 0) }
   parts
+}
+
+// The position of the next lot that may be credit under `scheme`, if there's none up to `at`.
+fn skip_others(lots: [Lot], edit signposts: Signposts, scheme: Text, at: Size) -> Size {
+  next = signposts.next_from(scheme, lots[at].rank()) else return lots.size
+  max(lots.partition_point(lot => lot.rank() < next), at + 1)
 }
 
 // Removes the labels that `loss` takes. Returns each lot that lost any, with just those labels.

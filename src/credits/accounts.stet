@@ -81,6 +81,12 @@ pub fn Accounts.stock_on(self, form: Str, date: Date) -> Stock {
   stock
 }
 
+// Reads that stock, without the copy if `date` is today, as it is for each open order's turn.
+pub fn Accounts.read_stock_on<T: Owned>(self, form: Str, date: Date, read_it: fn(Stock) -> T) -> T {
+  if date == @today and @stocks.get(form) is some(stock) { return read_it(stock) }
+  read_it(@stock_on(form, date))
+}
+
 // The credit that `form` would have on `date` if all that can become it did, in one run per source.
 pub spec fn Accounts.if_processed(
   self,

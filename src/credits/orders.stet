@@ -199,7 +199,7 @@ pub fn answer_from(ledger: Ledger, credit: Accounts, order: Order) -> Answer {
   owed_kg = credit.owed(order.scheme)
   form = ledger.yields.form(order.form)
   sources = ledger.yields.sources_of(form)
-  held_kg = credit.stock_on(order.form, order.date).credit(order.scheme)
+  held_kg = credit.read_stock_on(order.form, order.date, stock => stock.credit(order.scheme))
 
   var runs = List<PlannedRun>(), missing_kg = order.kg - min(order.kg, held_kg)
   for at, source in sources {
@@ -219,8 +219,10 @@ pub fn answer_from(ledger: Ledger, credit: Accounts, order: Order) -> Answer {
     invariant every i, run in runs { runs[..i].all(earlier => earlier.from != run.from) }
 
     if missing_kg == 0 { break }
-    stock = credit.stock_on(source.name, order.date)
-    run = plan_run(stock, order.scheme, source, form, missing_kg)
+    run = credit.read_stock_on(source.name, order.date, stock => {
+      plan_run(stock, order.scheme, source, form, missing_kg)
+    })
+
     missing_kg -= run.output_kg
 
     // Even crumbs that round to nothing are run, or they'd take the place of bought shrimp later.
@@ -272,6 +274,7 @@ fn plan_run(stock: Stock, scheme: Text?, from: Form, to: Form, wanted: Amount) -
     invariant output_kg == made_of_first(input_kg, stock.lots[..at], scheme, from.yield, to.yield)
     invariant output_kg == wanted or input_kg == credit_in(stock.lots[..at], scheme)
 
+    if output_kg == wanted { break }
     if not lot.serves(scheme) { continue }
     kg = min(lot.kg, needed_for(wanted - output_kg, to.yield, from.yield))
     input_kg += kg

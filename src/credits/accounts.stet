@@ -70,21 +70,26 @@ pub spec fn Accounts.held_on(self, form: Str, scheme: Str, date: Date) -> Kg {
   })
 }
 
-// A copy of one form's stock, as it will be on `date` if nothing happens before then.
-pub fn Accounts.stock_on(self, form: Str, date: Date) -> Stock {
-  claim every scheme: Text {
-    credit_in(result.lots, scheme) == @held_on(form, scheme, date)
-  }
+pub fn Accounts.credit_on(self, form: Str, scheme: Str, date: Date) -> Amount {
+  claim result == @held_on(form, scheme, date)
 
-  var stock = @stocks.get(form) else return Stock.new()
-  _ = stock.lose(:expiry(date))
-  stock
+  stock = @stocks.get(form) else return 0
+  stock.lots.sum(lot => {
+    if lot.labels.any(label => label.scheme == scheme and date <= label.last_day) {
+      lot.kg
+    } else {
+      0
+    }
+  })
 }
 
-// Reads that stock, without the copy if `date` is today, as it is for each open order's turn.
-pub fn Accounts.read_stock_on<T: Owned>(self, form: Str, date: Date, read_it: fn(Stock) -> T) -> T {
-  if date == @today and @stocks.get(form) is some(stock) { return read_it(stock) }
-  read_it(@stock_on(form, date))
+// A copy of one form's lots, as they'll be on `date` if nothing happens before then.
+pub fn Accounts.lots_on(self, form: Str, date: Date) -> List<Lot> {
+  claim every scheme: Text { credit_in(result, scheme) == @held_on(form, scheme, date) }
+
+  var stock = @stocks.get(form) else return []
+  if date != @today { _ = stock.lose(:expiry(date)) }
+  stock.lots
 }
 
 // The credit that `form` would have on `date` if all that can become it did, in one run per source.
@@ -102,7 +107,7 @@ pub spec fn Accounts.if_processed(
 pub spec fn Accounts.makes(self, scheme: Text, from: Form, to: Form, date: Date) -> Kg {
   claim result >= 0
 
-  made_of_all(@stock_on(from.name, date).lots, scheme, from.yield, to.yield)
+  made_of_all(@lots_on(from.name, date), scheme, from.yield, to.yield)
 }
 
 // What's been sold under `scheme` with no credit behind it and not yet repaid, as whole shrimp.
@@ -156,7 +161,7 @@ pub fn Accounts.advance(edit self, date: Date) {
   }
 
   // These are the very lots that an answer or a balance for that date was worked out from.
-  claim every form: Text { @lots_of(form) == (old self).stock_on(form, date).lots }
+  claim every form: Text { @lots_of(form) == (old self).lots_on(form, date) }
   claim every yields: YieldTable { @conserves(old self, yields) }
   claim every scheme: Text, yields: YieldTable { @stays_settled(old self, scheme, yields) }
 
@@ -375,6 +380,13 @@ pub fn Accounts.sell(edit self, id: Str, scheme: Str, form: Form, kg: Weight) ->
 
   @journal.push(cause.bare_entry(:oversold, scheme, form.name, uncovered))
   @debts[scheme] = @owed(scheme) + needed_for(uncovered, form.yield, whole_yield)
+  proof exact_adds_up(spent, uncovered, form.yield)
+  proof exact_adds_up((old self).owed(scheme), as_whole(uncovered, form.yield), whole_yield)
+  prove every schemes: List<Text> {
+    @owed_under(schemes) - (old self).owed_under(schemes)
+      == if schemes.has(scheme) { exact(as_whole(uncovered, form.yield), whole_yield) } else { 0 }
+  }
+
   Cover { uses, shortfall: @shortfalls.add(scheme, form.yield, uncovered) }
 }
 

@@ -3,7 +3,7 @@ import time { Date }
 import ./forms { Form }
 import ./ledger { Ledger }
 import ./schemes { end_of_time }
-import ./stock { Label, Lot, Stock, made_of_all }
+import ./stock { Label, Lot, made_of_all }
 import ./weights { Amount, Kg, Yield, worth }
 
 // One scheme's credit in one form.
@@ -19,7 +19,7 @@ pub data Balance {
 pub data Expiry { last_day: Date, kg: Amount }
 
 pub spec fn Balance.is_right(self, ledger: Ledger, date: Date) -> Bool {
-  lots = ledger.accounts.stock_on(@form, date).lots
+  lots = ledger.accounts.lots_on(@form, date)
   @credit_kg == ledger.accounts.held_on(@form, @scheme, date)
     and @shared_kg
       == lots.sum(lot => if lot.serves(@scheme) and lot.labels.size > 1 { lot.kg } else { 0 })
@@ -60,8 +60,8 @@ pub fn balances(ledger: Ledger, date: Date) -> List<Balance> {
   }
 
   ledger.require_current(date)
-  var stocks = Map<Text, Stock>()
-  for form, _ in ledger.yields.forms { stocks[form] = ledger.accounts.stock_on(form, date) }
+  var stocks = Map<Text, List<Lot>>()
+  for form, _ in ledger.yields.forms { stocks[form] = ledger.accounts.lots_on(form, date) }
 
   var all = List<Balance>()
   for scheme, _ in ledger.register.schemes {
@@ -71,45 +71,41 @@ pub fn balances(ledger: Ledger, date: Date) -> List<Balance> {
   all
 }
 
-// `stocks` has each form's stock on `date`.
+// `stocks` has each form's lots on `date`.
 fn balance(
   ledger: Ledger,
-  stocks: Map<Text, Stock>,
+  stocks: Map<Text, List<Lot>>,
   scheme: Text,
   form: Form,
   date: Date,
 ) -> Balance {
   proved require ledger.yields.lists(form)
   proved require every name, _ in ledger.yields.forms {
-    ledger.accounts.stock_on(name, date) returns _
-      and stocks.get(name) == ledger.accounts.stock_on(name, date)
+    ledger.accounts.lots_on(name, date) returns _
+      and stocks.get(name) == ledger.accounts.lots_on(name, date)
   }
 
   claim result.scheme == scheme and result.form == form.name and result.is_right(ledger, date)
 
-  stock = stocks[form.name]
-  prove stock.lots == ledger.accounts.stock_on(form.name, date).lots
-  credit_kg = stock.credit(scheme)
+  lots = stocks[form.name]
+  prove lots == ledger.accounts.lots_on(form.name, date)
+  credit_kg = ledger.accounts.credit_on(form.name, scheme, date)
   sources = ledger.yields.sources_of(form)
   var convertible_kg: Kg = 0
   for at, source in sources {
     invariant convertible_kg
       == sources[..at].sum(done => ledger.accounts.makes(scheme, done, form, date))
 
-    convertible_kg += convertible(stocks[source.name].lots, scheme, source.yield, form.yield)
+    convertible_kg += convertible(stocks[source.name], scheme, source.yield, form.yield)
   }
 
   Balance {
     scheme,
     form: form.name,
     credit_kg,
-    shared_kg: stock.lots.sum(lot => if lot.serves(scheme) and lot.labels.size > 1 {
-      lot.kg
-    } else {
-      0
-    }),
+    shared_kg: lots.sum(lot => if lot.serves(scheme) and lot.labels.size > 1 { lot.kg } else { 0 }),
     if_processed_kg: credit_kg + convertible_kg,
-    next_expiry: next_expiry(stock.lots, scheme),
+    next_expiry: next_expiry(lots, scheme),
   }
 }
 

@@ -4,7 +4,7 @@ import ./accounts { Accounts }
 import ./forms { Form, YieldTable }
 import ./ledger { Ledger }
 import ./problem { Problem }
-import ./stock { Stock, credit_in, made_of_all, made_of_first }
+import ./stock { Lot, credit_in, made_of_all, made_of_first }
 import ./weights {
   Amount, Kg, Weight, Yield, exact, is_within, made_of, needed_for, repayment, whole_yield,
   within_is_exact, worth,
@@ -27,7 +27,7 @@ pub spec fn PlannedRun.can_be_made(
   order: Order,
   to: Form,
 ) -> Bool {
-  lots = credit.stock_on(@from, order.date).lots
+  lots = credit.lots_on(@from, order.date)
   to.made_from.has(@from)
     and @input_kg <= credit.held_on(@from, order.scheme, order.date)
     and @output_kg == made_of_first(@input_kg, lots, order.scheme, yields.yield_of(@from), to.yield)
@@ -199,7 +199,7 @@ pub fn answer_from(ledger: Ledger, credit: Accounts, order: Order) -> Answer {
   owed_kg = credit.owed(order.scheme)
   form = ledger.yields.form(order.form)
   sources = ledger.yields.sources_of(form)
-  held_kg = credit.read_stock_on(order.form, order.date, stock => stock.credit(order.scheme))
+  held_kg = credit.credit_on(order.form, order.scheme, order.date)
 
   var runs = List<PlannedRun>(), missing_kg = order.kg - min(order.kg, held_kg)
   for at, source in sources {
@@ -219,10 +219,7 @@ pub fn answer_from(ledger: Ledger, credit: Accounts, order: Order) -> Answer {
     invariant every i, run in runs { runs[..i].all(earlier => earlier.from != run.from) }
 
     if missing_kg == 0 { break }
-    run = credit.read_stock_on(source.name, order.date, stock => {
-      plan_run(stock, order.scheme, source, form, missing_kg)
-    })
-
+    run = run_for(credit, order, source, form, missing_kg)
     missing_kg -= run.output_kg
 
     // Even crumbs that round to nothing are run, or they'd take the place of bought shrimp later.
@@ -257,22 +254,39 @@ fn debts_besides(ledger: Ledger, credit: Accounts, own_scheme: Str) -> List<Debt
     .map(scheme => Debt { scheme, kg: credit.owed(scheme) })
 }
 
+// Plans a run from the credit that lasts until the order's date.
+fn run_for(credit: Accounts, order: Order, from: Form, to: Form, wanted: Amount) -> PlannedRun {
+  proved require to.yield <= from.yield
+  spec lots = credit.lots_on(from.name, order.date)
+  claim result.from == from.name
+  claim result.output_kg <= result.input_kg <= credit.held_on(from.name, order.scheme, order.date)
+  claim result.output_kg == min(wanted, credit.makes(order.scheme, from, to, order.date))
+  claim result.output_kg == made_of_first(result.input_kg, lots, order.scheme, from.yield, to.yield)
+
+  // An open order's turn is on its own day, and needs no copy of the lots.
+  if order.date == credit.today and credit.stocks.get(from.name) is some(stock) {
+    return plan_run(stock.lots, order.scheme, from, to, wanted)
+  }
+
+  plan_run(credit.lots_on(from.name, order.date), order.scheme, from, to, wanted)
+}
+
 // The smallest run that makes `wanted`, or else as much as it can. It rounds lot by lot, as a real
 // run does.
-fn plan_run(stock: Stock, scheme: Text?, from: Form, to: Form, wanted: Amount) -> PlannedRun {
+fn plan_run(lots: [Lot], scheme: Text?, from: Form, to: Form, wanted: Amount) -> PlannedRun {
   proved require to.yield <= from.yield
   claim result.from == from.name
-  claim result.output_kg <= result.input_kg <= credit_in(stock.lots, scheme)
-  claim result.output_kg == min(wanted, made_of_all(stock.lots, scheme, from.yield, to.yield))
-  claim result.output_kg == made_of_first(result.input_kg, stock.lots, scheme, from.yield, to.yield)
-  claim result.output_kg == wanted or result.input_kg == credit_in(stock.lots, scheme)
+  claim result.output_kg <= result.input_kg <= credit_in(lots, scheme)
+  claim result.output_kg == min(wanted, made_of_all(lots, scheme, from.yield, to.yield))
+  claim result.output_kg == made_of_first(result.input_kg, lots, scheme, from.yield, to.yield)
+  claim result.output_kg == wanted or result.input_kg == credit_in(lots, scheme)
 
   var input_kg: Kg = 0, output_kg: Kg = 0
-  for at, lot in stock.lots {
-    invariant 0 <= output_kg <= input_kg <= credit_in(stock.lots[..at], scheme)
-    invariant output_kg == min(wanted, made_of_all(stock.lots[..at], scheme, from.yield, to.yield))
-    invariant output_kg == made_of_first(input_kg, stock.lots[..at], scheme, from.yield, to.yield)
-    invariant output_kg == wanted or input_kg == credit_in(stock.lots[..at], scheme)
+  for at, lot in lots {
+    invariant 0 <= output_kg <= input_kg <= credit_in(lots[..at], scheme)
+    invariant output_kg == min(wanted, made_of_all(lots[..at], scheme, from.yield, to.yield))
+    invariant output_kg == made_of_first(input_kg, lots[..at], scheme, from.yield, to.yield)
+    invariant output_kg == wanted or input_kg == credit_in(lots[..at], scheme)
 
     if output_kg == wanted { break }
     if not lot.serves(scheme) { continue }

@@ -133,7 +133,11 @@ fn free_shares(
 
   var freed = List<Share>(), left = wanted
   for span in spans {
+    invariant weight_of(freed) == exact(wanted - left, yield)
+
     for edit share in reverse shares[span.first..span.end] {
+      invariant weight_of(freed) == exact(wanted - left, yield)
+
       if left == 0 { return freed }
       kg = min(left, share.kg)
       if kg == 0 { continue }

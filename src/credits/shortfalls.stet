@@ -168,6 +168,25 @@ pub fn Shortfalls.take_back(edit self, debt: DebtPlace, kg: Amount) -> (Amount, 
   (canceled, undone) = relieve(edit shortfall.debts, debt.at, before - shortfall.whole_kg())
 
   var freed = List<Share>()
-  for part in undone { freed += @repayments.undo(shortfall.scheme, part) }
+  for at, part in undone {
+    invariant every schemes: List<Text> {
+      (old @repayments).rounding(schemes) - @repayments.rounding(schemes)
+        == if schemes.has(was.scheme) {
+          weight_of(freed) - exact(undone[..at].sum(done => done.kg), whole_yield)
+        } else {
+          0
+        }
+    }
+
+    freed += @repayments.undo(shortfall.scheme, part)
+  }
+
+  spec undone_kg = undone.sum(part => part.kg)
+  prove canceled + undone_kg == as_whole(was.kg, was.yield) - as_whole(was.kg - kg, was.yield)
+  prove every schemes: List<Text> {
+    (old @all).sum(one => one.rounding(schemes)) - @all.sum(one => one.rounding(schemes))
+      == was.rounding(schemes) - @all[debt.shortfall].rounding(schemes)
+  }
+
   (canceled, freed)
 }

@@ -1,4 +1,5 @@
 // Where in a stock each scheme's lots may be, so that a draw can skip the other schemes'.
+import ./stock { Label }
 
 // A lot's place in line. The lowest is used first.
 pub type Rank = (Size, Size)
@@ -15,11 +16,20 @@ pub spec fn Signposts.lists(self, scheme: Text, rank: Rank) -> Bool {
   @by_scheme.get(scheme) is some(ranks) and ranks.items().has(rank)
 }
 
-pub fn Signposts.add(edit self, scheme: Text, rank: Rank) {
-  claim @lists(scheme, rank)
+pub spec fn Signposts.point_to(self, labels: [Label], rank: Rank) -> Bool {
+  every label in labels { @lists(label.scheme, rank) }
+}
+
+// Lists a rank under the scheme of each label.
+pub fn Signposts.add(edit self, labels: [Label], rank: Rank) {
+  claim @point_to(labels, rank)
   claim every name: Text, other: Rank { @lists(name, other) or not (old self).lists(name, other) }
 
-  @by_scheme.get_or_insert(scheme, Heap()).push(rank, is_before)
+  for at, label in labels {
+    invariant @point_to(labels[..at], rank)
+
+    @by_scheme.get_or_insert(label.scheme, Heap()).push(rank, is_before)
+  }
 }
 
 // Forgets a scheme's ranks that come before `start`, and returns the first that's left.

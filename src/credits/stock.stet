@@ -105,9 +105,7 @@ spec fn are_in_line(lots: [Lot]) -> Bool {
 }
 
 spec fn are_signposted(lots: [Lot], signposts: Signposts) -> Bool {
-  every lot in lots {
-    every label in lot.labels { lot.kg == 0 or signposts.lists(label.scheme, lot.rank()) }
-  }
+  every lot in lots { lot.kg == 0 or signposts.point_to(lot.labels, lot.rank()) }
 }
 
 pub fn Stock.new() -> Stock { Stock {} }
@@ -165,7 +163,7 @@ pub fn Stock.add(edit self, take lot: Lot) {
 
   if lot.kg == 0 or lot.labels.is_empty() { return }
 
-  for label in lot.labels { @signposts.add(label.scheme, lot.rank()) }
+  @signposts.add(lot.labels, lot.rank())
 
   // Parts of one delivery are joined again, so that they're rounded once and not once each.
   at = @lots.partition_point(other => other.rank() < lot.rank())
@@ -207,6 +205,9 @@ pub fn Stock.draw(edit self, scheme: Text?, wanted: Amount) -> List<Lot> {
 
   var parts = List<Lot>(), missing = wanted, has_emptied = false, at: Size = 0
   while at < @lots.size {
+    invariant at <= @lots.size == (old @lots).size and @lots[at..] == (old @lots)[at..]
+    invariant are_in_line(@lots) and are_signposted(@lots, @signposts)
+    invariant missing == 0 or every lot in @lots[..at] { lot.kg == 0 or not lot.serves(scheme) }
     invariant credit_in(parts, none) == wanted - missing
     invariant credit_in(parts, none) == min(wanted, credit_in((old @lots)[..at], scheme))
     invariant every from: Yield, to: Yield {
@@ -231,7 +232,16 @@ pub fn Stock.draw(edit self, scheme: Text?, wanted: Amount) -> List<Lot> {
     }
 
     if scheme is some(name) and not @lots[at].serves(scheme) {
-      at = skip_others(@lots, edit @signposts, name, at)
+      next = skip_others(@lots, edit @signposts, name, at)
+      prove credit_in((old @lots)[..next], scheme) == credit_in((old @lots)[..at], scheme)
+      prove every from: Yield, to: Yield {
+        made_of_first(wanted, (old @lots)[..next], scheme, from, to)
+          == made_of_first(wanted, (old @lots)[..at], scheme, from, to)
+      } by {
+        later_lots_are_not_reached(wanted, (old @lots)[..next], at, scheme, from, to)
+      }
+
+      at = next
       continue
     }
 
@@ -250,6 +260,11 @@ pub fn Stock.draw(edit self, scheme: Text?, wanted: Amount) -> List<Lot> {
 
 // The position of the next lot that may be credit under `scheme`, if there's none up to `at`.
 fn skip_others(lots: [Lot], edit signposts: Signposts, scheme: Text, at: Size) -> Size {
+  proved require at < lots.size and are_in_line(lots) and are_signposted(lots, signposts)
+  proved require every lot in lots[..at + 1] { lot.kg == 0 or not lot.serves(scheme) }
+  claim at < result <= lots.size and are_signposted(lots, signposts)
+  claim every lot in lots[..result] { lot.kg == 0 or not lot.serves(scheme) }
+
   next = signposts.next_from(scheme, lots[at].rank()) else return lots.size
   max(lots.partition_point(lot => lot.rank() < next), at + 1)
 }

@@ -9,7 +9,8 @@ proof fn later_lots_are_not_reached(
   from: Yield,
   to: Yield,
 ) {
-  require 0 <= count <= lots.size, input <= credit_in(lots[..count], scheme)
+  require 0 <= count <= lots.size,
+    min(input, credit_in(lots, scheme)) <= credit_in(lots[..count], scheme)
   claim made_of_first(input, lots, scheme, from, to)
     == made_of_first(input, lots[..count], scheme, from, to)
 

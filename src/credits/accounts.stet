@@ -403,7 +403,13 @@ pub spec fn Accounts.undoes(
     and (every schemes: List<Text> {
       @backing(schemes) == earlier.backing(schemes) - if schemes.has(scheme) { weight } else { 0 }
     })
-    and every other: Text { @owed(other) <= earlier.owed(other) }
+    and (every other: Text { @owed(other) <= earlier.owed(other) })
+    and @held_or_used(scheme, yields) <= earlier.held_or_used(scheme, yields)
+}
+
+// A scheme's credit that's held, or was used under it and still stands, as exact whole shrimp.
+spec fn Accounts.held_or_used(self, scheme: Text, yields: YieldTable) -> Int {
+  @stocked_in(Scope.of([scheme]), yields) + @spent.backing([scheme])
 }
 
 // Whether only the schemes of these lots have gained credit since `earlier`.
@@ -425,6 +431,16 @@ pub fn Accounts.take_back(
   yields: YieldTable,
 ) -> List<Lot> {
   claim @undoes(old self, scheme, exact(kg, form.yield), yields)
+
+  // The credit that its scheme gains and the debt that it cancels are together no more than the
+  // weight is worth, apart from what rounding had added.
+  spec own = Scope.of([scheme])
+  claim @stocked_in(own, yields)
+      - (old self).stocked_in(own, yields)
+      + (old self).owed_under([scheme])
+      - @owed_under([scheme])
+    <= exact(kg, form.yield) + (old @shortfalls).rounding([scheme]) - @shortfalls.rounding([scheme])
+
   claim every other: Text {
     result.any(lot => lot.serves(other)) or @stays_settled(old self, other, yields)
   }
@@ -544,6 +560,11 @@ fn Accounts.restore(
   }
 
   lot = Lot { ..use.lot, labels: use.lot.labels.filter(label => label.last_day >= @today) }
+  prove every scope: Scope {
+    exact(scope.credit_in([lot]), use.yield) <= use.credit_in(scope)
+  }
+
+  prove exact(Scope.of([scheme]).credit_in([lot]), use.yield) <= use.backing([scheme])
   @store(use.form, [lot])
   if not lot.labels.is_empty() {
     @journal.push(cause.entry(movement, use.form, lot))

@@ -36,28 +36,39 @@ time_of() (
 
 failed=0
 
-# Takes the first four arguments of write_books.
+# BAP may take $1 percent of ASC's time. The other arguments are the first four of write_books.
+# These runs are short enough for a busy machine to upset one, so it has three tries.
 compare_schemes() {
-  write_books "$@" ASC
-  asc=$(time_of balance .)
-  write_books "$@" BAP
-  bap=$(time_of balance .)
-  [ "$bap" -le $((asc * 5 / 2)) ] || { echo "$3; $4: $asc ms, but $bap under BAP"; failed=1; }
+  percent=$1
+  shift
+  for _ in 1 2 3; do
+    write_books "$@" ASC
+    asc=$(time_of balance .)
+    write_books "$@" BAP
+    bap=$(time_of balance .)
+    if [ "$bap" -le $((asc * percent / 100)) ]; then return; fi
+  done
+
+  echo "$3; $4: $asc ms, but $bap under BAP"
+  failed=1
 }
 
-compare_schemes 50400 unlimited 'F,ASC G,ASC' 'sell("whole", 500)'
+compare_schemes 250 50400 unlimited 'F,ASC G,ASC' 'sell("whole", 500)'
 grep -q '^BAP is overdrawn by 25200000.000 kg' out
 
-compare_schemes 50400 '12 months' 'F,ASC F,BAP G,ASC' 'peel(250); sell("peeled", 130)'
+compare_schemes 250 50400 '12 months' 'F,ASC F,BAP G,ASC' 'peel(250); sell("peeled", 130)'
 if grep -E 'overdrawn|too little' out; then exit 1; fi
 
-# It shouldn't matter where BAP's credit is in line: among the pile, before it or after it. Nor
-# should it matter whether a run, a sale or a debt takes it, or a return puts it back.
-for certificates in 'F,BAP G,ASC' 'F,BAP G,ASC G,GAP' 'F,BAP F,GAP G,ASC'; do
-  for rows in 'sell("whole", 500)' 'peel(400); sell("peeled", 200)' \
-    'sell("whole", 500); if (n >= 12600) print "R," d ",S" n - 12600 ",100" >> "returns.csv"'; do
-    compare_schemes 25200 unlimited "$certificates" "$rows"
-  done
+# It shouldn't matter whether BAP's credit is among the pile, after it or before it, nor whether a
+# run, a sale or a debt takes it.
+returning='sell("whole", 500); if (n >= 12600) print "R," d ",S" n - 12600 ",100" >> "returns.csv"'
+for certificates in 'F,BAP G,ASC' 'F,BAP F,GAP G,ASC' 'F,BAP G,ASC G,GAP'; do
+  compare_schemes 250 25200 unlimited "$certificates" 'sell("whole", 500)'
+  compare_schemes 250 25200 unlimited "$certificates" 'peel(400); sell("peeled", 200)'
+
+  # Only BAP is overdrawn, so each of its returns puts a lot in line and takes it out again. That
+  # shifts the lots behind it, and there are four times as many when no sale uses the pile.
+  compare_schemes 800 25200 unlimited "$certificates" "$returning"
 done
 
 write_books 100800 unlimited 'F,ASC G,ASC' '' ASC

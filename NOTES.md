@@ -1,7 +1,12 @@
 # Notes
 
 ## Open questions
-None.
+- Does rule 11 count undone repayments? Today it doesn't, since returning 1,300 kg peeled is meant
+  to give back 2,500 kg whole. It also matters if a sale's doubly certified credit is withdrawn
+  under the sale's scheme, and other credit repays that. The sale has then used both, and rule 14
+  says that neither stays used. So returning 1,000 kg of ASC can give 1,000 kg of its own credit, as
+  BAP alone, and the 1,000 kg that repaid it. The sale's own scheme never gains more than came back,
+  apart from rounding.
 
 ## Rules that must always hold
 1. We never sell more under a claim than we bought under it without being told. Whatever goes over
@@ -26,8 +31,8 @@ None.
    answer, and no other order is missing more.
 10. If `orders` has no "Buy" or warning, and we make its runs and ship each order in turn on its
     day, no sale has too little credit.
-11. A sale's returns never add up to more than it weighed, and nor does its own credit that they give
-    back.
+11. A sale's returns never give back more than it weighed. Rule 15 limits the repayments that they
+    undo.
 12. A return changes no credit, and no journal row, before its date.
 13. Credit that has expired or been withdrawn never comes back with a return.
 14. Once all of a sale has come back, nothing is owed for it and no credit stays used for it, even
@@ -64,10 +69,11 @@ None.
   that began last.
 - Of two certificates where one lies within the other, as it does if they begin on the same day, the
   one that's entered second is refused. That stops every command, for any date, and the message
-  gives both periods.
+  gives both periods. So does a farm in other capitals, and that message gives both spellings.
 - A withdrawal with no last day covers later certificates too. To reinstate a farm, give it one.
 - A withdrawal leaves a lot's other schemes alone, but a kilogram that was already sold doesn't come
-  back under them unless it's returned.
+  back under them unless it's returned. Its debt isn't repaid by credit that we held at the time of
+  the sale, if that has since expired.
 - A run may skip forms, as from whole to peeled. If its input is more than the credit, the rest is
   taken to be uncertified. Each delivery's part of a run is rounded down by itself.
 - A run's output shrinks its credit only if it's less than the table makes of those parts and the
@@ -79,11 +85,12 @@ None.
 - Reports replace any control character in a name or an id, even in a journal that's saved to a
   file.
 - A return's sale is the one with that id that's dated before the return's day. It's refused if
-  there's none or there are several, or if it takes that sale's returns past the sale's weight.
-- Returned credit is in the sale's form, from the same deliveries, and under each scheme that it had
-  then and hasn't lost since. The credit that the sale used last comes back first, even if it has
-  expired or been withdrawn. It keeps its last day and its place in line, and repays debts like any
-  other credit.
+  there's none or there are several, or if it takes that sale's returns past the sale's weight. An
+  empty id is matched like any other.
+- A sale's own credit comes back in its form, from the same deliveries, and under each scheme that
+  it had then and hasn't lost since. The credit that the sale used last comes back first, even if it
+  has expired or been withdrawn. It keeps its last day and its place in line, and repays debts like
+  any other credit.
 - The part of a sale that had no credit is returned first, as far as it's still owed, and otherwise
   last. A return cancels only its own sale's debt, and a scheme's oldest debts count as repaid
   first.

@@ -225,15 +225,19 @@ Record a return as `:returned(Return { id, date, sale, kg })`, or put it in a hi
 The proofs cover the library's calls that return. They don't rule out a panic, and ranges, such as a
 weight's, are checked at run time. Different forms are added up as whole shrimp, with no rounding.
 
-**Proved of every ledger,** whatever records it's given. These rules guard against too much credit.
-That a ledger has all the credit that it should, and owes no more than it should, is only tested.
+**Proved of every ledger,** whatever records it's given. Most of these rules guard against too much
+credit. That a ledger has all the credit that it should is only tested.
 
 - Whatever is oversold is owed. Sales less their returns, plus the credit that's held, come to no
   more than the purchases that are still certified, plus the debt. That holds for each scheme and
   for any several together, so a kilogram under two schemes can't be sold twice.
+- Nothing more is used or owed than that. Under each scheme, the used credit that's still certified,
+  plus the debt, is just its sales less their returns, apart from up to a gram of rounding on each
+  debt and repayment. That a return finds all of its weight among those is checked on every call.
 - Each return belongs to a sale from an earlier day, with the id that it names. A sale's returns
-  never add up to more than it weighed. A return gives no scheme more credit than it weighs, and
-  gives it only in the sale's form.
+  never add up to more than it weighed. A return adds no more to the credit that's held than it
+  takes off the credit that's used, under any schemes or until any day. One from a sale with no
+  scheme adds none.
 - A delivery earns no more than it weighs, and earns under a scheme only if a certificate covers its
   harvest and no withdrawal does.
 - A farm's harvests in any period earn no more under a scheme than the approved volume of its
@@ -291,7 +295,8 @@ tested, beyond what the first list says.
   The rest is owed, rounded up to a gram of whole shrimp.
 - A withdrawal leaves none of the credit that it covers. What was already used of that is owed,
   once, with each use rounded up, and no other debt changes.
-- A return cancels no more debt than its weight is worth, apart from what rounding had added.
+- The credit that a return gives its sale's scheme, plus the debt that it cancels, is no more than
+  its weight is worth, apart from what rounding had added.
 - A sale comes off the order that it names, down to zero, and off no other. One that names an order
   is refused exactly when that's unknown, or has another scheme or form.
 - A repayment takes no more credit than the debt needs, and takes off no more than that is worth.
@@ -302,8 +307,10 @@ tested, beyond what the first list says.
 - An order that gets Yes or Not yet has the same answer once it's in the book, and leaves no other
   order missing more.
 - If `orders` has no purchase or warning, following it leaves no sale with too little credit.
-- A return gives back what NOTES.md says, in the right order and with the same last days. It cancels
-  only its own sale's debt, and changes nothing before its date.
+- A return gives back what this page and NOTES.md say, in the right order and forms, and never under
+  a scheme that's been withdrawn. It cancels only its own sale's debt, undoes only that debt's
+  repayments, and changes nothing before its date.
+- Once all of a scheme's sales have come back, not even a gram is owed or stays used under it.
 - The "Free" weight, the totals to buy, and the warning about an earlier turn.
 - Which records are accepted, apart from certificates and orders, and the order of a day's records.
 - Which forms lead to which, which day is a lifetime's last, and which credit is used first.
@@ -319,7 +326,8 @@ and from a farm with any set of schemes that they don't warn of. Each turn in a 
 is compared with the answer of a ledger in which the earlier turns were really filled, and a "Free"
 weight is compared with adding the order to the book at every weight, gram by gram.
 
-Ten years of a very large plant, with 300,000 records, take about 3 seconds and 400 MB. An event can
-take time in proportion to the number of deliveries whose credit is still held, so they take 15 to
-30 seconds if credit never expires and much of it goes unused. A thousand open orders add under a
-second, or several if credit never expires. A return from every sale adds a second or two.
+Ten years of a very large plant, with 300,000 records, take about 4 seconds and 400 MB. An event can
+take time in proportion to the number of deliveries whose credit is still held, so they take up to
+about 15 seconds if credit never expires and much of it goes unused, whichever scheme is sold. A
+thousand open orders add under a second, or up to about 4 if credit never expires. A return from
+every sale adds a second or two, or up to about 20 if credit never expires.

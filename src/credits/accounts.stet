@@ -380,7 +380,6 @@ pub fn Accounts.sell(edit self, id: Str, scheme: Str, form: Form, kg: Weight) ->
 
   @journal.push(cause.bare_entry(:oversold, scheme, form.name, uncovered))
   @debts[scheme] = @owed(scheme) + needed_for(uncovered, form.yield, whole_yield)
-  proof exact_adds_up(spent, uncovered, form.yield)
   proof exact_adds_up((old self).owed(scheme), as_whole(uncovered, form.yield), whole_yield)
   prove every schemes: List<Text> {
     @owed_under(schemes) - (old self).owed_under(schemes)
@@ -718,7 +717,6 @@ fn Accounts.repay(edit self, cause: Cause, scheme: Str, form: Form) {
   (spent, uses) = @spend(cause, :repaid, scheme, form, needed_for(owed, whole_yield, form.yield))
   @debts[scheme] = owed - min(owed, worth(spent, form.yield, whole_yield))
   @shortfalls.repay(scheme, form.yield, uses, owed - @owed(scheme))
-  proof within_is_exact(owed - @owed(scheme), whole_yield, spent, form.yield)
 
   // Only this scheme's debt has changed.
   prove every schemes: List<Text> {

@@ -206,7 +206,6 @@ pub fn Stock.draw(edit self, scheme: Text?, wanted: Amount) -> List<Lot> {
   var parts = List<Lot>(), missing = wanted, has_emptied = false, at: Size = 0
   while at < @lots.size {
     invariant at <= @lots.size == (old @lots).size and @lots[at..] == (old @lots)[at..]
-    invariant are_in_line(@lots) and are_signposted(@lots, @signposts)
     invariant missing == 0 or every lot in @lots[..at] { lot.kg == 0 or not lot.serves(scheme) }
     invariant credit_in(parts, none) == wanted - missing
     invariant credit_in(parts, none) == min(wanted, credit_in((old @lots)[..at], scheme))

@@ -97,6 +97,8 @@ pub fn take_turn(
     }
   }
 
+  claim if succeeds { result.verdict != :promised }
+
   // A debt is bought for only once.
   claim if succeeds {
     result.owed_kg == (old credit).owed(order.scheme) and every scheme: Text {

@@ -10,8 +10,8 @@ import ./journal { Cause, Entry, Movement }
 import ./register { Earnings }
 import ./repayments { Share, weight_of }
 import ./scopes { Scope }
-import ./shortfalls { DebtPlace, Shortfalls }
-import ./spending { Place, Spending, Spent, notice_debt, recalled }
+import ./debts { DeficitId, SaleDebtId, Debts }
+import ./uses as spending { UseId, Uses, Use, notice_debt, recalled }
 import ./stock { Lot, Stock, all_last, credit_in, made_of_all, made_of_first }
 import ./weights {
   Amount, Kg, Weight, Yield, as_whole, exact, exact_adds_up, is_within, made_of, needed_for,
@@ -20,16 +20,16 @@ import ./weights {
 
 // What a sale drew on, which a return gives back.
 pub data Cover {
-  uses: List<Place> = [],   // They're in the order in which the sale used them.
-  shortfall: Size? = none,  // The position of its shortfall, if it had too little credit.
+  uses: List<UseId> = [],      // They're in the order in which the sale used them.
+  deficit: DeficitId? = none,  // It has one if it had too little credit.
 }
 
 pub type Accounts {
   pub readonly today: Date = Date { year: 0, month: 1, day: 1 },
   pub readonly stocks: Map<Text, Stock> = Map(),  // The key is a form.
-  debts: Map<Text, Amount> = Map(),               // The key is a scheme.
-  shortfalls: Shortfalls = Shortfalls.new(),
-  pub readonly spent: Spending = Spending.new(),
+  totals: Map<Text, Amount> = Map(),              // The key is a scheme.
+  debts: Debts = Debts.new(),
+  pub readonly uses: Uses = Uses.new(),
   pub readonly journal: List<Entry> = [],
 }
   // No expired credit is ever held, so none can be sold.
@@ -42,7 +42,7 @@ pub fn Accounts.draft(self) -> Accounts {
   claim result.today == @today and identical(result.stocks, @stocks)
   claim every scheme: Text { result.owed(scheme) == @owed(scheme) }
 
-  Accounts { today: @today, stocks: @stocks, debts: @debts }
+  Accounts { today: @today, stocks: @stocks, totals: @totals }
 }
 
 // The credit in one form under `scheme`. With no scheme it's all of it, with each kilogram once.
@@ -111,11 +111,11 @@ pub spec fn Accounts.makes(self, scheme: Text, from: Form, to: Form, date: Date)
 }
 
 // What's been sold under `scheme` with no credit behind it and not yet repaid, as whole shrimp.
-pub fn Accounts.owed(self, scheme: Str) -> Amount { @debts.get(scheme) else 0 }
+pub fn Accounts.owed(self, scheme: Str) -> Amount { @totals.get(scheme) else 0 }
 
 // What's owed under any of `schemes`, as exact whole shrimp.
 pub spec fn Accounts.owed_under(self, schemes: [Text]) -> Int {
-  @debts.entry_list()
+  @totals.entry_list()
     .sum(debt => if schemes.has(debt.key) { exact(debt.value, whole_yield) } else { 0 })
 }
 
@@ -127,7 +127,7 @@ pub spec fn Accounts.stocked_in(self, scope: Scope, yields: YieldTable) -> Int {
 
 // Held or spent, all of this has to have been earned.
 pub spec fn Accounts.credited(self, scope: Scope, yields: YieldTable) -> Int {
-  @stocked_in(scope, yields) + @spent.credit_in(scope)
+  @stocked_in(scope, yields) + @uses.credit_in(scope)
 }
 
 // Whether no credit or unknown form has appeared since `earlier`.
@@ -149,7 +149,7 @@ pub spec fn Accounts.has_only_forms_of(self, yields: YieldTable) -> Bool {
 // What these schemes' sales are answered by: credit that was spent and still stands, and debt,
 // before either was rounded up.
 pub spec fn Accounts.backing(self, schemes: [Text]) -> Int {
-  @spent.backing(schemes) + @owed_under(schemes) - @shortfalls.rounding(schemes)
+  @uses.backing(schemes) + @owed_under(schemes) - @debts.rounding(schemes)
 }
 
 // Moves on to a later day, and expires the credit whose last day has passed.
@@ -374,19 +374,19 @@ pub fn Accounts.sell(edit self, id: Str, scheme: Str, form: Form, kg: Weight) ->
 
   cause = Cause { date: @today, event: id }
   (spent, shares) = @spend(cause, :sold, scheme, form, kg)
-  uses = shares.map(share => share.place)
+  uses = shares.map(share => share.use)
   uncovered = kg - spent
   if uncovered == 0 { return Cover { uses } }
 
   @journal.push(cause.bare_entry(:oversold, scheme, form.name, uncovered))
-  @debts[scheme] = @owed(scheme) + needed_for(uncovered, form.yield, whole_yield)
+  @totals[scheme] = @owed(scheme) + needed_for(uncovered, form.yield, whole_yield)
   proof exact_adds_up((old self).owed(scheme), as_whole(uncovered, form.yield), whole_yield)
   prove every schemes: List<Text> {
     @owed_under(schemes) - (old self).owed_under(schemes)
       == if schemes.has(scheme) { exact(as_whole(uncovered, form.yield), whole_yield) } else { 0 }
   }
 
-  Cover { uses, shortfall: @shortfalls.add(scheme, form.yield, uncovered) }
+  Cover { uses, deficit: @debts.add(scheme, form.yield, uncovered) }
 }
 
 // Whether all that's happened since `earlier` is that a scheme's sales need less backing, by
@@ -408,7 +408,7 @@ pub spec fn Accounts.undoes(
 
 // A scheme's credit that's held, or was used under it and still stands, as exact whole shrimp.
 spec fn Accounts.held_or_used(self, scheme: Text, yields: YieldTable) -> Int {
-  @stocked_in(Scope.of([scheme]), yields) + @spent.backing([scheme])
+  @stocked_in(Scope.of([scheme]), yields) + @uses.backing([scheme])
 }
 
 // Whether only the schemes of these lots have gained credit since `earlier`.
@@ -438,7 +438,7 @@ pub fn Accounts.take_back(
       - (old self).stocked_in(own, yields)
       + (old self).owed_under([scheme])
       - @owed_under([scheme])
-    <= exact(kg, form.yield) + (old @shortfalls).rounding([scheme]) - @shortfalls.rounding([scheme])
+    <= exact(kg, form.yield) + (old @debts).rounding([scheme]) - @debts.rounding([scheme])
 
   claim every other: Text {
     result.any(lot => lot.serves(other)) or @stays_settled(old self, other, yields)
@@ -446,18 +446,18 @@ pub fn Accounts.take_back(
 
   cause = Cause { date: @today, event: id }
   var lots = List<Lot>(), left: Amount = kg
-  if cover.shortfall is some(at) {
-    unpaid = min(left, @shortfalls.all[at].unpaid_kg())
-    lots += @take_back_bare(cause, scheme, form, at, unpaid, yields)
+  if cover.deficit is some(deficit) {
+    unpaid = min(left, @debts.deficits[deficit].unpaid_kg())
+    lots += @take_back_bare(cause, scheme, form, deficit, unpaid, yields)
     left -= unpaid
   }
 
-  for place in reverse cover.uses {
+  for use in reverse cover.uses {
     invariant @undoes(old self, scheme, exact(kg - left, form.yield), yields)
     invariant @gains_only(old self, lots)
 
     if left == 0 { break }
-    share = Share { place, yield: form.yield, kg: min(left, @spent.left_of(place)) }
+    share = Share { use, yield: form.yield, kg: min(left, @uses.left_of(use)) }
     if share.kg == 0 { continue }
     (lot, freed) = @restore(cause, :returned, scheme, share, yields)
     lots.push(lot)
@@ -466,8 +466,8 @@ pub fn Accounts.take_back(
   }
 
   if left > 0 {
-    at = cover.shortfall else panic("the rest of the sale had no credit")
-    lots += @take_back_bare(cause, scheme, form, at, left, yields)
+    deficit = cover.deficit else panic("the rest of the sale had no credit")
+    lots += @take_back_bare(cause, scheme, form, deficit, left, yields)
   }
 
   lots
@@ -479,7 +479,7 @@ fn Accounts.take_back_bare(
   cause: Cause,
   scheme: Str,
   form: Form,
-  shortfall: Size,
+  deficit: DeficitId,
   kg: Amount,
   yields: YieldTable,
 ) -> List<Lot> {
@@ -488,29 +488,29 @@ fn Accounts.take_back_bare(
   if kg == 0 { return [] }
 
   @journal.push(cause.bare_entry(:returned_bare, scheme, form.name, kg))
-  freed = @cancel(cause, scheme, DebtPlace { shortfall }, kg, form.yield)
+  freed = @cancel(cause, scheme, SaleDebtId { deficit }, kg, form.yield)
   @undo_repayments(cause, scheme, freed, yields)
 }
 
-// Cancels whatever is still owed for `kg` of a shortfall, and returns the shares that repaid the
+// Cancels whatever is still owed for `kg` of a deficit, and returns the shares that repaid the
 // rest.
 fn Accounts.cancel(
   edit self,
   cause: Cause,
   scheme: Str,
-  debt: DebtPlace,
+  debt: SaleDebtId,
   kg: Amount,
   yield: Yield,
 ) -> List<Share> {
-  require @shortfalls.all[debt.shortfall].scheme == scheme,
-    @shortfalls.all[debt.shortfall].yield == yield
+  require @debts.deficits[debt.deficit].scheme == scheme,
+    @debts.deficits[debt.deficit].yield == yield
   claim every yields: YieldTable {
     @undoes(old self, scheme, exact(kg, yield) - weight_of(result), yields)
   }
 
-  (canceled, freed) = @shortfalls.take_back(debt, kg)
+  (canceled, freed) = @debts.take_back(debt, kg)
   if canceled > 0 {
-    @debts[scheme] = @owed(scheme) - canceled
+    @totals[scheme] = @owed(scheme) - canceled
     @journal.push(cause.bare_entry(:canceled, scheme, whole, canceled))
   }
 
@@ -553,7 +553,7 @@ fn Accounts.restore(
   claim @undoes(old self, scheme, exact(share.kg, share.yield) - weight_of(result.1), yields)
   claim @gains_only(old self, [result.0])
 
-  use = @spent.take_back(share.place, share.kg)
+  use = @uses.take_back(share.use, share.kg)
   if use.scheme != scheme or use.yield != share.yield or yields.forms[use.form].yield != use.yield {
     panic("a use has its share's scheme, and its form's yield")
   }
@@ -573,7 +573,7 @@ fn Accounts.restore(
 
   if use.stands() { return (lot, []) }
 
-  debt = DebtPlace { shortfall: use.shortfall else panic("it was recalled"), at: share.at }
+  debt = SaleDebtId { deficit: use.deficit else panic("it was recalled"), at: share.at }
   (lot, @cancel(cause, scheme, debt, share.kg, share.yield))
 }
 
@@ -588,7 +588,7 @@ pub fn Accounts.withdraw(edit self, notice: Withdrawal) {
   }
 
   // The covered credit that was used under its scheme is owed in full, and nothing else is.
-  spec used = (old @spent).uses_of(notice.farm)
+  spec used = (old @uses).of_farm(notice.farm)
   claim @owed(notice.scheme) == (old self).owed(notice.scheme) + recalled(used, notice)
   claim every other: Text {
     other == notice.scheme or @owed(other) == (old self).owed(other)
@@ -605,9 +605,9 @@ pub fn Accounts.withdraw(edit self, notice: Withdrawal) {
   }
 
   // It no longer stands, so a second notice can't make it owed twice.
-  claim every use in @spent.uses_of(notice.farm) { not use.is_recalled_by(notice) }
+  claim every use in @uses.of_farm(notice.farm) { not use.is_recalled_by(notice) }
   claim every scope: Scope {
-    @spent.credit_in(scope) == (old @spent).credit_in(scope.without([notice]))
+    @uses.credit_in(scope) == (old @uses).credit_in(scope.without([notice]))
   }
 
   cause = Cause { date: @today, event: notice.id }
@@ -622,7 +622,7 @@ pub fn Accounts.withdraw(edit self, notice: Withdrawal) {
   // No scheme gains credit, so one that was settled stays so unless its debt grows below.
   prove every form: Text, scheme: Text { 0 <= @held(form, scheme) <= (old self).held(form, scheme) }
 
-  uses = @spent.withdraw(notice, edit @shortfalls)
+  uses = @uses.withdraw(notice, edit @debts)
   var owed: Amount = 0
   for at, use in uses {
     invariant owed == uses[..at].sum(done => as_whole(done.lot.kg, done.yield))
@@ -633,7 +633,7 @@ pub fn Accounts.withdraw(edit self, notice: Withdrawal) {
   }
 
   proof exact_adds_up(@owed(notice.scheme), owed, whole_yield)
-  @debts[notice.scheme] = @owed(notice.scheme) + owed
+  @totals[notice.scheme] = @owed(notice.scheme) + owed
   prove every schemes: List<Text> {
     @owed_under(schemes) == (old self).owed_under(schemes) + notice_debt(notice, schemes, owed)
   }
@@ -715,8 +715,8 @@ fn Accounts.repay(edit self, cause: Cause, scheme: Str, form: Form) {
 
   owed = @owed(scheme)
   (spent, uses) = @spend(cause, :repaid, scheme, form, needed_for(owed, whole_yield, form.yield))
-  @debts[scheme] = owed - min(owed, worth(spent, form.yield, whole_yield))
-  @shortfalls.repay(scheme, form.yield, uses, owed - @owed(scheme))
+  @totals[scheme] = owed - min(owed, worth(spent, form.yield, whole_yield))
+  @debts.repay(scheme, form.yield, uses, owed - @owed(scheme))
 
   // Only this scheme's debt has changed.
   prove every schemes: List<Text> {
@@ -754,7 +754,7 @@ pub fn Accounts.set_aside(edit self, form: Str, scheme: Str, kg: Amount) {
 }
 
 // Takes a debt out of a draft, since a purchase will repay it.
-pub fn Accounts.assume_repaid(edit self, scheme: Str) { @debts[scheme] = 0 }
+pub fn Accounts.assume_repaid(edit self, scheme: Str) { @totals[scheme] = 0 }
 
 // Uses up to `wanted` of a scheme's credit, and returns how much that was and its uses.
 fn Accounts.spend(
@@ -786,19 +786,19 @@ fn Accounts.spend(
   var uses = List<Share>()
   for at, part in parts {
     invariant every schemes: List<Text> {
-      @spent.backing(schemes)
-        == (old @spent).backing(schemes)
+      @uses.backing(schemes)
+        == (old @uses).backing(schemes)
           + if schemes.has(scheme) { exact(credit_in(parts[..at], none), form.yield) } else { 0 }
     }
 
     invariant every scope: Scope {
-      @spent.credit_in(scope) - (old @spent).credit_in(scope)
+      @uses.credit_in(scope) - (old @uses).credit_in(scope)
         <= exact(scope.credit_in(parts[..at]), form.yield)
     }
 
     @journal.push(Entry { ..cause.entry(movement, form.name, part), schemes: [scheme] })
-    place = @spent.add(Spent { scheme, form: form.name, yield: form.yield, lot: part })
-    uses.push(Share { place, yield: form.yield, kg: part.kg })
+    use = @uses.add(Use { scheme, form: form.name, yield: form.yield, lot: part })
+    uses.push(Share { use, yield: form.yield, kg: part.kg })
   }
 
   (parts.sum(part => part.kg), uses)

@@ -202,7 +202,7 @@ pub fn Register.admit(
     )
   }
 
-  var shares = List<Share>(), unearned = List<Unearned>()
+  var allowances = List<Allowance>(), unearned = List<Unearned>()
   for name, scheme in @schemes {
     invariant every farm: Text, other: Text {
       agrees(@standings.get((farm, other)), @papers, farm, other)
@@ -213,21 +213,24 @@ pub fn Register.admit(
         >= used_of((old @standings).get((farm, other)), period)
     }
 
-    invariant every share in shares { share.kg <= kg and share.label.last_day >= delivered }
-    invariant every share in shares {
-      if share.kg > 0 {
-        @papers.certifies(origin.farm, share.label.scheme, origin.harvested)
+    invariant every allowance in allowances {
+      allowance.kg <= kg and allowance.label.last_day >= delivered
+    }
+
+    invariant every allowance in allowances {
+      if allowance.kg > 0 {
+        @papers.certifies(origin.farm, allowance.label.scheme, origin.harvested)
       }
     }
 
-    invariant every share in shares {
+    invariant every allowance in allowances {
       every period: Period {
         if period.has(origin.harvested) {
           is_within(
-            share.kg,
+            allowance.kg,
             yield,
-            used_of(@standings.get((origin.farm, share.label.scheme)), period)
-              - used_of((old @standings).get((origin.farm, share.label.scheme)), period),
+            used_of(@standings.get((origin.farm, allowance.label.scheme)), period)
+              - used_of((old @standings).get((origin.farm, allowance.label.scheme)), period),
             whole_yield,
           )
         }
@@ -238,59 +241,69 @@ pub fn Register.admit(
       if _rest.has(other) {
         identical(@standings.get((origin.farm, other)), (old @standings).get((origin.farm, other)))
       } else if (old self).has_room(origin, other, as_whole(kg, yield)) {
-        shares.any(share => share.label.scheme == other and share.kg == kg)
+        allowances.any(allowance => allowance.label.scheme == other and allowance.kg == kg)
       }
     }
 
     edit standing = @standings.get((origin.farm, name)) else continue
     eligible = standing.admit(origin.harvested, kg, yield)
     label = Label { scheme: name, last_day: scheme.lifetime.last_day(delivered) }
-    shares.push(Share { label, kg: eligible.kg })
+    allowances.push(Allowance { label, kg: eligible.kg })
     if eligible.shortcoming is some(shortcoming) {
       unearned.push(Unearned { scheme: name, kg: kg - eligible.kg, shortcoming })
     }
   }
 
-  if shares.is_empty() {
+  if allowances.is_empty() {
     unearned.push(Unearned { scheme: none, kg, shortcoming: :not_certified })
   }
 
-  Earnings { lots: layer(origin, shares), unearned }
+  Earnings { lots: layer(origin, allowances), unearned }
 }
 
 // The first `kg` of a delivery are eligible for `label`.
-data Share { label: Label, kg: Amount }
+data Allowance { label: Label, kg: Amount }
 
-spec fn fits_a_share(kg: Kg, shares: [Share], scheme: Text?) -> Bool {
-  kg == 0 or any share in shares {
-    (scheme is none or share.label.scheme == scheme) and kg <= share.kg
+spec fn fits_an_allowance(kg: Kg, allowances: [Allowance], scheme: Text?) -> Bool {
+  kg == 0 or any allowance in allowances {
+    (scheme is none or allowance.label.scheme == scheme) and kg <= allowance.kg
   }
 }
 
-// Cuts a delivery into lots wherever a share ends. The shares overlap, and aren't laid end to end:
-// two schemes that each approve 60 kg of a farm's harvest are speaking of the same 60 kg.
-fn layer(origin: Origin, shares: [Share]) -> List<Lot> {
-  // No scheme gets more than its share, and together they get no more than the largest.
-  claim every scheme: Text? { fits_a_share(credit_in(result, scheme), shares, scheme) }
-  claim every share in shares { credit_in(result, share.label.scheme) >= share.kg }
+// Cuts a delivery into lots wherever an allowance ends. The allowances overlap, and aren't laid end
+// to end: two schemes that each approve 60 kg of a farm's harvest are speaking of the same 60 kg.
+fn layer(origin: Origin, allowances: [Allowance]) -> List<Lot> {
+  // No scheme gets more than its allowance, and together they get no more than the largest.
+  claim every scheme: Text? {
+    fits_an_allowance(credit_in(result, scheme), allowances, scheme)
+  }
+
+  claim every allowance in allowances { credit_in(result, allowance.label.scheme) >= allowance.kg }
   claim every lot in result {
     lot.origin == origin and every label in lot.labels {
-      any share in shares { share.label == label and share.kg > 0 }
+      any allowance in allowances { allowance.label == label and allowance.kg > 0 }
     }
   }
 
   claim every date: Date {
-    if shares.all(share => share.label.last_day >= date) { all_last(result, date) }
+    if allowances.all(allowance => allowance.label.last_day >= date) { all_last(result, date) }
   }
 
   var lots = List<Lot>(), bottom: Kg = 0
   loop {
     invariant bottom >= 0 and every scheme: Text? { credit_in(lots, scheme) <= bottom }
-    invariant every share in shares { credit_in(lots, share.label.scheme) >= min(share.kg, bottom) }
+    invariant every allowance in allowances {
+      credit_in(lots, allowance.label.scheme) >= min(allowance.kg, bottom)
+    }
 
-    above = shares.filter(share => share.kg > bottom)
-    lowest = above.min_by(share => share.kg) else return lots
-    lots.push(Lot { origin, labels: above.map(share => share.label), kg: lowest.kg - bottom })
+    above = allowances.filter(allowance => allowance.kg > bottom)
+    lowest = above.min_by(allowance => allowance.kg) else return lots
+    lots.push(Lot {
+      origin,
+      labels: above.map(allowance => allowance.label),
+      kg: lowest.kg - bottom,
+    })
+
     bottom = lowest.kg
   }
 }

@@ -1,20 +1,22 @@
 // Which credit repaid which debt, so that a return can undo its own sale's repayments and no other.
-import ./spending { Place }
+import ./uses as spending { UseId }
 import ./weights {
   Amount, Yield, apportion, exact, needed_for, repayment, whole_yield, within_is_exact,
 }
 
 // Some of a use. One that repaid several debts has a share for each, and `at` says which this is.
-pub data Share { place: Place, yield: Yield, kg: Amount, at: Size = 0 }
+pub data Share { use: UseId, yield: Yield, kg: Amount, at: Size = 0 }
 
 // What these shares weigh, as exact whole shrimp.
 pub spec fn weight_of(shares: [Share]) -> Int { shares.sum(share => exact(share.kg, share.yield)) }
 
-// The positions of some shares, from `first` to just before `end`.
-data Span { first: Size, end: Size }
+// The shares from position `first` to just before `end`.
+data ShareIds { first: Size, end: Size }
 
 // Credit in one form that repaid `kg` of whole shrimp. Its shares are the least that's worth that.
-data Repayment { scheme: Text, yield: Yield, kg: Amount, shares: Span }
+data Repayment { scheme: Text, yield: Yield, kg: Amount, shares: ShareIds }
+
+type RepaymentId = index of Repayments.all
 
 fn Repayment.credit_kg(self) -> Amount { needed_for(@kg, whole_yield, @yield) }
 
@@ -29,7 +31,7 @@ spec fn Repayment.rounding(self, schemes: [Text]) -> Int {
 }
 
 // The part of a repayment that went to one debt, as whole shrimp.
-pub type Installment { repayment: Size, shares: Span, pub readonly kg: Amount }
+pub type Installment { repayment: RepaymentId, shares: ShareIds, pub readonly kg: Amount }
 
 // Takes out `wanted`, or all that's left if that's less.
 pub fn Installment.split_off(edit self, wanted: Amount) -> Installment {
@@ -38,11 +40,11 @@ pub fn Installment.split_off(edit self, wanted: Amount) -> Installment {
   Installment { ..self, kg }
 }
 
-// Nothing is removed from these lists, so positions in them stay right.
+// Nothing is removed from these lists, so their ids stay right.
 pub type Repayments {
   all: List<Repayment> = [],
   shares: List<Share> = [],
-  by_use: Map<Place, Span> = Map(),
+  by_use: Map<UseId, ShareIds> = Map(),
 }
 
 pub fn Repayments.new() -> Repayments { Repayments {} }
@@ -54,9 +56,9 @@ pub spec fn Repayments.rounding(self, schemes: [Text]) -> Int {
 }
 
 // What's left of each share of a use, if it was a repayment.
-pub fn Repayments.shares_of(self, place: Place) -> List<Amount>? {
-  span = try @by_use.get(place)
-  @shares[span.first..span.end].map(share => share.kg)
+pub fn Repayments.shares_of(self, use: UseId) -> List<Amount>? {
+  ids = try @by_use.get(use)
+  @shares[ids.first..ids.end].map(share => share.kg)
 }
 
 // Records that `uses` repaid each of `paid` in turn, and returns an installment for each.
@@ -86,11 +88,11 @@ pub fn Repayments.add(
       if uses[next].kg == 0 { next += 1 }
     }
 
-    shares = Span { first, end: @shares.size }
-    installments.push(Installment { repayment: @all.size, shares, kg: paid[at] })
+    shares = ShareIds { first, end: @shares.size }
+    installments.push(Installment { repayment: RepaymentId(@all.size), shares, kg: paid[at] })
   }
 
-  shares = Span { first: start, end: @shares.size }
+  shares = ShareIds { first: start, end: @shares.size }
   @all.push(Repayment { scheme, yield, kg: paid.sum(), shares })
   installments
 }
@@ -101,7 +103,7 @@ fn Repayments.cut_share(edit self, edit rest: Share, wanted: Amount) -> Amount {
   @shares.push(Share { ..rest, kg })
   rest.kg -= kg
   rest.at += 1
-  @by_use[rest.place] = Span { first: @shares.size - rest.at, end: @shares.size }
+  @by_use[rest.use] = ShareIds { first: @shares.size - rest.at, end: @shares.size }
   kg
 }
 
@@ -122,20 +124,20 @@ pub fn Repayments.undo(edit self, scheme: Str, part: Installment) -> List<Share>
   free_shares(edit @shares, [part.shares, undone.shares], undone.yield, before - undone.credit_kg())
 }
 
-// Takes `wanted` out of the shares in each span in turn, from its end.
+// Takes `wanted` out of the shares in each group in turn, from its end.
 fn free_shares(
   edit shares: List<Share>,
-  spans: [Span],
+  groups: [ShareIds],
   yield: Yield,
   wanted: Amount,
 ) -> List<Share> {
   claim weight_of(result) == exact(wanted, yield)
 
   var freed = List<Share>(), left = wanted
-  for span in spans {
+  for ids in groups {
     invariant weight_of(freed) == exact(wanted - left, yield)
 
-    for edit share in reverse shares[span.first..span.end] {
+    for edit share in reverse shares[ids.first..ids.end] {
       invariant weight_of(freed) == exact(wanted - left, yield)
 
       if left == 0 { return freed }

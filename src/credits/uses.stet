@@ -2,85 +2,85 @@
 // its sale is returned.
 import ./farms { Withdrawal }
 import ./scopes { Scope }
-import ./shortfalls { Shortfalls }
+import ./debts { Debts, DeficitId }
 import ./stock { Loss, Lot }
 import ./weights { Amount, Kg, Yield, as_whole, exact, exact_adds_up, whole_yield }
 
 // A lot that was used under `scheme`. It keeps all of its labels until they're withdrawn, even past
 // their last days.
-pub data Spent {
+pub data Use {
   scheme: Text,
   form: Text,
   yield: Yield,
   lot: Lot,
-  shortfall: Size? = none,  // If it's been recalled, this is the position of its shortfall.
+  deficit: DeficitId? = none,  // It has one if it's been recalled.
 }
 
 // Whether it's still certified under the scheme that it was used for.
-pub fn Spent.stands(self) -> Bool { @lot.serves(@scheme) }
+pub fn Use.stands(self) -> Bool { @lot.serves(@scheme) }
 
 // Whether a notice takes away the very scheme that it was used for.
-pub fn Spent.is_recalled_by(self, notice: Withdrawal) -> Bool {
+pub fn Use.is_recalled_by(self, notice: Withdrawal) -> Bool {
   @scheme == notice.scheme and notice.covers(@lot.origin.harvested) and @stands()
 }
 
-pub spec fn Spent.credit_in(self, scope: Scope) -> Int {
+pub spec fn Use.credit_in(self, scope: Scope) -> Int {
   if scope.has(@lot) { exact(@lot.kg, @yield) } else { 0 }
 }
 
-pub spec fn Spent.backing(self, schemes: [Text]) -> Int {
+pub spec fn Use.backing(self, schemes: [Text]) -> Int {
   if schemes.has(@scheme) and @stands() { exact(@lot.kg, @yield) } else { 0 }
 }
 
-// Where a use is kept. Uses are never removed, so this stays right.
-pub data Place { farm: Text, at: Size }
+// `at` is its position among its farm's uses. None is ever removed, so that stays right.
+pub data UseId { farm: Text, at: Size }
 
-pub type Spending { by_farm: Map<Text, List<Spent>> = Map() }
+pub type Uses { by_farm: Map<Text, List<Use>> = Map() }
   claim every farm, uses in @by_farm {
     every use in uses { use.lot.origin.farm == farm }
   }
 
-pub fn Spending.new() -> Spending { Spending {} }
+pub fn Uses.new() -> Uses { Uses {} }
 
-pub spec fn Spending.uses_of(self, farm: Text) -> [Spent] {
+pub spec fn Uses.of_farm(self, farm: Text) -> [Use] {
   if @by_farm.get(farm) is some(uses) { uses } else { [] }
 }
 
 // The spent credit that would be in a scope if it came back, as exact whole shrimp.
-pub spec fn Spending.credit_in(self, scope: Scope) -> Int {
+pub spec fn Uses.credit_in(self, scope: Scope) -> Int {
   claim result >= 0
 
   @by_farm.entry_list().sum(entry => credit_of(entry.value, scope))
 }
 
-spec fn credit_of(uses: [Spent], scope: Scope) -> Int {
+spec fn credit_of(uses: [Use], scope: Scope) -> Int {
   claim result >= 0
 
   uses.sum(use => use.credit_in(scope))
 }
 
 // The credit that was used under any of `schemes` and still stands, as exact whole shrimp.
-pub spec fn Spending.backing(self, schemes: [Text]) -> Int {
+pub spec fn Uses.backing(self, schemes: [Text]) -> Int {
   claim result <= @credit_in(Scope.of(schemes))
 
   @by_farm.entry_list().sum(entry => backing_of(entry.value, schemes))
 }
 
-spec fn backing_of(uses: [Spent], schemes: [Text]) -> Int {
+spec fn backing_of(uses: [Use], schemes: [Text]) -> Int {
   claim result <= credit_of(uses, Scope.of(schemes))
 
   uses.sum(use => use.backing(schemes))
 }
 
 // The debt for those of `uses` that a notice recalls. Each is rounded up by itself.
-pub spec fn recalled(uses: [Spent], notice: Withdrawal) -> Kg {
+pub spec fn recalled(uses: [Use], notice: Withdrawal) -> Kg {
   uses.sum(use => {
     is_covered = use.scheme == notice.scheme and notice.covers(use.lot.origin.harvested)
     if is_covered and use.lot.serves(notice.scheme) { as_whole(use.lot.kg, use.yield) } else { 0 }
   })
 }
 
-pub fn Spending.add(edit self, use: Spent) -> Place {
+pub fn Uses.add(edit self, use: Use) -> UseId {
   claim every scope: Scope {
     @credit_in(scope) == (old self).credit_in(scope) + use.credit_in(scope)
   }
@@ -91,14 +91,14 @@ pub fn Spending.add(edit self, use: Spent) -> Place {
 
   edit uses = @by_farm.get_or_insert(use.lot.origin.farm, [])
   uses.push(use)
-  Place { farm: use.lot.origin.farm, at: uses.size - 1 }
+  UseId { farm: use.lot.origin.farm, at: uses.size - 1 }
 }
 
 // How much of a use hasn't been given back.
-pub fn Spending.left_of(self, place: Place) -> Amount { @by_farm[place.farm][place.at].lot.kg }
+pub fn Uses.left_of(self, id: UseId) -> Amount { @by_farm[id.farm][id.at].lot.kg }
 
 // Takes `kg` out of a use, which has to have that much left.
-pub fn Spending.take_back(edit self, place: Place, kg: Amount) -> Spent {
+pub fn Uses.take_back(edit self, id: UseId, kg: Amount) -> Use {
   claim result.lot.kg == kg
   claim every scope: Scope {
     @credit_in(scope) == (old self).credit_in(scope) - result.credit_in(scope)
@@ -108,9 +108,9 @@ pub fn Spending.take_back(edit self, place: Place, kg: Amount) -> Spent {
     @backing(schemes) == (old self).backing(schemes) - result.backing(schemes)
   }
 
-  edit uses = @by_farm[place.farm]
+  edit uses = @by_farm[id.farm]
   spec before = uses
-  part = uses[place.at].split_off(kg)
+  part = uses[id.at].split_off(kg)
   prove every scope: Scope {
     credit_of(uses, scope) == credit_of(before, scope) - part.credit_in(scope)
   }
@@ -122,7 +122,7 @@ pub fn Spending.take_back(edit self, place: Place, kg: Amount) -> Spent {
   part
 }
 
-fn Spent.split_off(edit self, kg: Amount) -> Spent {
+fn Use.split_off(edit self, kg: Amount) -> Use {
   claim result.lot.kg == kg and @lot.origin == old @lot.origin
   claim every scope: Scope {
     @credit_in(scope) == (old self).credit_in(scope) - result.credit_in(scope)
@@ -133,36 +133,32 @@ fn Spent.split_off(edit self, kg: Amount) -> Spent {
   }
 
   @lot.kg -= kg
-  Spent { ..self, lot: Lot { ..@lot, kg } }
+  Use { ..self, lot: Lot { ..@lot, kg } }
 }
 
-// Removes the labels that a notice takes. Each use that it recalls becomes a shortfall, unless all
+// Removes the labels that a notice takes. Each use that it recalls becomes a deficit, unless all
 // of it has come back. Returns those uses.
-pub fn Spending.withdraw(
-  edit self,
-  notice: Withdrawal,
-  edit shortfalls: Shortfalls,
-) -> List<Spent> {
-  spec owed = recalled((old self).uses_of(notice.farm), notice)
+pub fn Uses.withdraw(edit self, notice: Withdrawal, edit debts: Debts) -> List<Use> {
+  spec owed = recalled((old self).of_farm(notice.farm), notice)
   claim result.sum(use => as_whole(use.lot.kg, use.yield)) == owed
-  claim every use in @uses_of(notice.farm) { not use.is_recalled_by(notice) }
+  claim every use in @of_farm(notice.farm) { not use.is_recalled_by(notice) }
   claim every scope: Scope {
     @credit_in(scope) == (old self).credit_in(scope.without([notice]))
   }
 
   // But for its rounding, that debt is just what no longer stands.
   claim every schemes: List<Text> {
-    @backing(schemes) - shortfalls.rounding(schemes) + notice_debt(notice, schemes, owed)
-      == (old self).backing(schemes) - (old shortfalls).rounding(schemes)
+    @backing(schemes) - debts.rounding(schemes) + notice_debt(notice, schemes, owed)
+      == (old self).backing(schemes) - (old debts).rounding(schemes)
   }
 
   proof other_farms_are_spared(self, notice)
   edit uses = @by_farm.get(notice.farm) else return []
-  recall_all(edit uses, notice, edit shortfalls)
+  recall_all(edit uses, notice, edit debts)
 }
 
-proof fn other_farms_are_spared(spending: Spending, notice: Withdrawal) {
-  claim every farm, uses in spending.by_farm {
+proof fn other_farms_are_spared(all: Uses, notice: Withdrawal) {
+  claim every farm, uses in all.by_farm {
     every scope: Scope {
       farm == notice.farm or credit_of(uses, scope) == credit_of(uses, scope.without([notice]))
     }
@@ -173,11 +169,7 @@ pub spec fn notice_debt(notice: Withdrawal, schemes: [Text], owed: Kg) -> Int {
   if schemes.has(notice.scheme) { exact(owed, whole_yield) } else { 0 }
 }
 
-fn recall_all(
-  edit uses: List<Spent>,
-  notice: Withdrawal,
-  edit shortfalls: Shortfalls,
-) -> List<Spent> {
+fn recall_all(edit uses: List<Use>, notice: Withdrawal, edit debts: Debts) -> List<Use> {
   proved require every use in uses { use.lot.origin.farm == notice.farm }
   claim every use in uses {
     use.lot.origin.farm == notice.farm and not use.is_recalled_by(notice)
@@ -190,12 +182,12 @@ fn recall_all(
 
   claim every schemes: List<Text> {
     backing_of(uses, schemes)
-        - shortfalls.rounding(schemes)
+        - debts.rounding(schemes)
         + notice_debt(notice, schemes, recalled(old uses, notice))
-      == backing_of(old uses, schemes) - (old shortfalls).rounding(schemes)
+      == backing_of(old uses, schemes) - (old debts).rounding(schemes)
   }
 
-  var recalls = List<Spent>()
+  var recalls = List<Use>()
   for at, edit use in uses {
     invariant every done in uses[..at] {
       done.lot.origin.farm == notice.farm and not done.is_recalled_by(notice)
@@ -209,22 +201,22 @@ fn recall_all(
 
     invariant every schemes: List<Text> {
       backing_of(uses, schemes)
-          - shortfalls.rounding(schemes)
+          - debts.rounding(schemes)
           + notice_debt(notice, schemes, recalled((old uses)[..at], notice))
-        == backing_of(old uses, schemes) - (old shortfalls).rounding(schemes)
+        == backing_of(old uses, schemes) - (old debts).rounding(schemes)
     }
 
-    spec (was, earlier, before) = (use, shortfalls, uses)
+    spec (was, earlier, before) = (use, debts, uses)
     spec owed = if use.is_recalled_by(notice) { as_whole(use.lot.kg, use.yield) } else { 0 }
     if use.is_recalled_by(notice) and use.lot.kg > 0 {
       recalls.push(use)
-      place = Place { farm: notice.farm, at }
-      use.shortfall = shortfalls.add(use.scheme, use.yield, use.lot.kg, place)
+      id = UseId { farm: notice.farm, at }
+      use.deficit = debts.add(use.scheme, use.yield, use.lot.kg, id)
     }
 
     use.lose(notice)
     prove every schemes: List<Text> {
-      use.backing(schemes) - shortfalls.rounding(schemes) + notice_debt(notice, schemes, owed)
+      use.backing(schemes) - debts.rounding(schemes) + notice_debt(notice, schemes, owed)
         == was.backing(schemes) - earlier.rounding(schemes)
     }
 
@@ -245,9 +237,9 @@ fn recall_all(
   recalls
 }
 
-fn Spent.lose(edit self, notice: Withdrawal) {
+fn Use.lose(edit self, notice: Withdrawal) {
   proved require @lot.origin.farm == notice.farm
-  claim self == Spent { ..old self, lot: Lot { ..old @lot, labels: @lot.labels } }
+  claim self == Use { ..old self, lot: Lot { ..old @lot, labels: @lot.labels } }
   claim @stands() == ((old self).stands() and not (old self).is_recalled_by(notice))
   claim every scope: Scope { scope.has(@lot) == scope.without([notice]).has(old @lot) }
 

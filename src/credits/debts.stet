@@ -1,6 +1,6 @@
 // Where each debt came from, so that a return can cancel its own sale's debt and no other.
 import ./repayments { Installment, Repayments, Share, weight_of }
-import ./spending { Place, Spent }
+import ./uses as spending { UseId, Use }
 import ./weights {
   Amount, Yield, apportion, as_whole, exact, exact_adds_up, needed_for, repayment, whole_yield,
   within_is_exact, worth,
@@ -8,21 +8,23 @@ import ./weights {
 
 // Weight that was used under a scheme with no credit behind it, and hasn't been returned. If it was
 // a repayment that's been withdrawn, it has a debt for each of its shares, and otherwise just one.
-pub data Shortfall { scheme: Text, yield: Yield, kg: Amount, debts: List<Debt> }
+pub data Deficit { scheme: Text, yield: Yield, kg: Amount, debts: List<SaleDebt> }
 
 // What's still owed for one sale, as whole shrimp, and how the rest was repaid, from the earliest.
-pub data Debt { owed_kg: Amount, installments: List<Installment> = [] }
+pub data SaleDebt { owed_kg: Amount, installments: List<Installment> = [] }
 
-fn Debt.is_gone(self) -> Bool { @owed_kg == 0 and @installments.is_empty() }
+fn SaleDebt.is_gone(self) -> Bool { @owed_kg == 0 and @installments.is_empty() }
 
-// Where a debt is kept. Debts are never removed, so this stays right.
-pub data DebtPlace { shortfall: Size, at: Size = 0 }
+pub type DeficitId = index of Debts.deficits
+
+// `at` is its position among its deficit's debts.
+pub data SaleDebtId { deficit: DeficitId, at: Size = 0 }
 
 // What its debts add up to, owed or repaid.
-fn Shortfall.whole_kg(self) -> Amount { needed_for(@kg, @yield, whole_yield) }
+fn Deficit.whole_kg(self) -> Amount { needed_for(@kg, @yield, whole_yield) }
 
 // What rounding up added to that, as exact whole shrimp, if it's under any of `schemes`.
-pub spec fn Shortfall.rounding(self, schemes: [Text]) -> Int {
+pub spec fn Deficit.rounding(self, schemes: [Text]) -> Int {
   claim result >= 0 by {
     within_is_exact(@kg, @yield, as_whole(@kg, @yield), whole_yield)
   }
@@ -32,14 +34,14 @@ pub spec fn Shortfall.rounding(self, schemes: [Text]) -> Int {
 }
 
 // The least of it that has to come back to cancel all that's still owed for it.
-pub fn Shortfall.unpaid_kg(self) -> Amount {
+pub fn Deficit.unpaid_kg(self) -> Amount {
   repaid_kg = @whole_kg() - @debts.sum(debt => debt.owed_kg)
   @kg - worth(repaid_kg, whole_yield, @yield)
 }
 
 // Takes `wanted` of whole shrimp off a debt, beginning with what's still owed. Returns how much of
 // that it cancels, and the installments that it undoes, the latest first.
-fn relieve(edit debts: List<Debt>, own: Size, wanted: Amount) -> (Amount, List<Installment>) {
+fn relieve(edit debts: List<SaleDebt>, own: Size, wanted: Amount) -> (Amount, List<Installment>) {
   claim result.0 + result.1.sum(part => part.kg) == wanted
 
   var at = own, left = wanted, canceled: Amount = 0, undone = List<Installment>()
@@ -49,7 +51,7 @@ fn relieve(edit debts: List<Debt>, own: Size, wanted: Amount) -> (Amount, List<I
     // The rounding can free a gram more than the debt has, which is then another's.
     if debts[at].is_gone() {
       at = debts.find_last_where(debt => not debt.is_gone())
-        else panic("a shortfall's debts add up to its weight")
+        else panic("a deficit's debts add up to its weight")
     }
 
     edit debt = debts[at]
@@ -70,29 +72,29 @@ fn relieve(edit debts: List<Debt>, own: Size, wanted: Amount) -> (Amount, List<I
   (canceled, undone)
 }
 
-pub type Shortfalls {
-  pub readonly all: List<Shortfall> = [],  // None is ever removed, so their positions stay right.
-  queues: Map<Text, Deque<DebtPlace>> = Map(),  // For each scheme, the debts that may be owed.
+pub type Debts {
+  pub readonly deficits: List<Deficit> = [],     // None is ever removed, so their ids stay right.
+  queues: Map<Text, Deque<SaleDebtId>> = Map(),  // For each scheme, the debts that may be owed.
   repayments: Repayments = Repayments.new(),
 }
 
-pub fn Shortfalls.new() -> Shortfalls { Shortfalls {} }
+pub fn Debts.new() -> Debts { Debts {} }
 
 // What rounding up has added to the debts, and to the credit that repaid them.
-pub spec fn Shortfalls.rounding(self, schemes: [Text]) -> Int {
+pub spec fn Debts.rounding(self, schemes: [Text]) -> Int {
   claim result >= 0
 
-  @all.sum(shortfall => shortfall.rounding(schemes)) + @repayments.rounding(schemes)
+  @deficits.sum(deficit => deficit.rounding(schemes)) + @repayments.rounding(schemes)
 }
 
-// Adds `kg` of a form, and returns its position. `use` is where it was spent, if it had credit.
-pub fn Shortfalls.add(
+// Adds `kg` of a form, and returns its id. `use` is where it was spent, if it had credit.
+pub fn Debts.add(
   edit self,
   scheme: Str,
   yield: Yield,
   kg: Amount,
-  use: Place? = none,
-) -> Size {
+  use: UseId? = none,
+) -> DeficitId {
   claim every schemes: List<Text> {
     @rounding(schemes) - (old self).rounding(schemes)
       == if schemes.has(scheme) {
@@ -102,17 +104,17 @@ pub fn Shortfalls.add(
       }
   }
 
-  shares = if use is some(place) { @repayments.shares_of(place) else [kg] } else { [kg] }
-  debts = apportion(shares, yield, whole_yield).map(owed_kg => Debt { owed_kg })
-  shortfall = @all.size
+  shares = if use is some(id) { @repayments.shares_of(id) else [kg] } else { [kg] }
+  debts = apportion(shares, yield, whole_yield).map(owed_kg => SaleDebt { owed_kg })
+  deficit = DeficitId(@deficits.size)
   edit queue = @queues.get_or_insert(scheme, Deque())
-  for at in 0..debts.size { queue.push_back(DebtPlace { shortfall, at }) }
-  @all.push(Shortfall { scheme, yield, kg, debts })
-  shortfall
+  for at in 0..debts.size { queue.push_back(SaleDebtId { deficit, at }) }
+  @deficits.push(Deficit { scheme, yield, kg, debts })
+  deficit
 }
 
 // Counts `uses`, which repaid `kg` of whole shrimp, toward a scheme's debts, from the oldest.
-pub fn Shortfalls.repay(edit self, scheme: Str, yield: Yield, take uses: List<Share>, kg: Amount) {
+pub fn Debts.repay(edit self, scheme: Str, yield: Yield, take uses: List<Share>, kg: Amount) {
   claim every schemes: List<Text> {
     @rounding(schemes) - (old self).rounding(schemes)
       == if schemes.has(scheme) {
@@ -125,15 +127,15 @@ pub fn Shortfalls.repay(edit self, scheme: Str, yield: Yield, take uses: List<Sh
   if kg == 0 { return }
 
   edit queue = @queues[scheme]
-  var places = List<DebtPlace>(), paid = List<Amount>(), left = kg
+  var ids = List<SaleDebtId>(), paid = List<Amount>(), left = kg
   while left > 0 {
     invariant paid.sum() + left == kg
 
     oldest = queue.first() else panic("no more is repaid than is owed")
-    edit debt = @all[oldest.shortfall].debts[oldest.at]
+    edit debt = @deficits[oldest.deficit].debts[oldest.at]
     part = min(left, debt.owed_kg)
     if part > 0 {
-      places.push(oldest)
+      ids.push(oldest)
       paid.push(part)
     }
 
@@ -143,16 +145,16 @@ pub fn Shortfalls.repay(edit self, scheme: Str, yield: Yield, take uses: List<Sh
   }
 
   for at, installment in @repayments.add(scheme, yield, uses, paid) {
-    @all[places[at].shortfall].debts[places[at].at].installments.push(installment)
+    @deficits[ids[at].deficit].debts[ids[at].at].installments.push(installment)
   }
 }
 
-// Takes `kg` off a debt's shortfall. Returns how much that cancels of what's owed, and the credit
+// Takes `kg` off a debt's deficit. Returns how much that cancels of what's owed, and the credit
 // that it frees, the latest first. What stays is rounded up as if it were all there had been, so
 // returning everything leaves no gram owed.
-pub fn Shortfalls.take_back(edit self, debt: DebtPlace, kg: Amount) -> (Amount, List<Share>) {
+pub fn Debts.take_back(edit self, debt: SaleDebtId, kg: Amount) -> (Amount, List<Share>) {
   // Together they're just what that weight is worth, and what rounding had added.
-  spec was = (old @all)[debt.shortfall]
+  spec was = (old self).deficits[debt.deficit]
   claim every schemes: List<Text> {
     (old self).rounding(schemes) - @rounding(schemes)
       == if schemes.has(was.scheme) {
@@ -162,10 +164,10 @@ pub fn Shortfalls.take_back(edit self, debt: DebtPlace, kg: Amount) -> (Amount, 
       }
   }
 
-  edit shortfall = @all[debt.shortfall]
-  before = shortfall.whole_kg()
-  shortfall.kg -= kg
-  (canceled, undone) = relieve(edit shortfall.debts, debt.at, before - shortfall.whole_kg())
+  edit deficit = @deficits[debt.deficit]
+  before = deficit.whole_kg()
+  deficit.kg -= kg
+  (canceled, undone) = relieve(edit deficit.debts, debt.at, before - deficit.whole_kg())
 
   var freed = List<Share>()
   for at, part in undone {
@@ -178,14 +180,14 @@ pub fn Shortfalls.take_back(edit self, debt: DebtPlace, kg: Amount) -> (Amount, 
         }
     }
 
-    freed += @repayments.undo(shortfall.scheme, part)
+    freed += @repayments.undo(deficit.scheme, part)
   }
 
   spec undone_kg = undone.sum(part => part.kg)
   prove canceled + undone_kg == as_whole(was.kg, was.yield) - as_whole(was.kg - kg, was.yield)
   prove every schemes: List<Text> {
-    (old @all).sum(one => one.rounding(schemes)) - @all.sum(one => one.rounding(schemes))
-      == was.rounding(schemes) - @all[debt.shortfall].rounding(schemes)
+    (old @deficits).sum(one => one.rounding(schemes)) - @deficits.sum(one => one.rounding(schemes))
+      == was.rounding(schemes) - @deficits[debt.deficit].rounding(schemes)
   }
 
   (canceled, freed)

@@ -11,11 +11,11 @@ import ./register { Earnings }
 import ./repayments { Share, weight_of }
 import ./scopes { Scope }
 import ./debts { DeficitId, SaleDebtId, Debts }
-import ./uses as spending { UseId, Uses, Use, notice_debt, recalled }
+import ./uses as spending { UseId, Uses, Use, recalled }
 import ./stock { Lot, Stock, all_last, credit_in, made_of_all, made_of_first }
 import ./weights {
-  Amount, Kg, Weight, Yield, as_whole, exact, exact_adds_up, is_within, made_of, needed_for,
-  repayment, share_of_output, whole_yield, within_is_exact, worth,
+  Amount, Kg, Weight, Yield, as_whole, exact, is_within, made_of, needed_for, repayment,
+  share_of_output, whole_yield, within_is_exact, worth,
 }
 
 // What a sale drew on, which a return gives back.
@@ -27,7 +27,6 @@ pub data Cover {
 pub type Accounts {
   pub readonly today: Date = Date { year: 0, month: 1, day: 1 },
   pub readonly stocks: Map<Text, Stock> = Map(),  // The key is a form.
-  totals: Map<Text, Amount> = Map(),              // The key is a scheme.
   debts: Debts = Debts.new(),
   pub readonly uses: Uses = Uses.new(),
   pub readonly journal: List<Entry> = [],
@@ -42,7 +41,7 @@ pub fn Accounts.draft(self) -> Accounts {
   claim result.today == @today and identical(result.stocks, @stocks)
   claim every scheme: Text { result.owed(scheme) == @owed(scheme) }
 
-  Accounts { today: @today, stocks: @stocks, totals: @totals }
+  Accounts { today: @today, stocks: @stocks, debts: @debts.draft() }
 }
 
 // The credit in one form under `scheme`. With no scheme it's all of it, with each kilogram once.
@@ -111,13 +110,10 @@ pub spec fn Accounts.makes(self, scheme: Text, from: Form, to: Form, date: Date)
 }
 
 // What's been sold under `scheme` with no credit behind it and not yet repaid, as whole shrimp.
-pub fn Accounts.owed(self, scheme: Str) -> Amount { @totals.get(scheme) else 0 }
+pub fn Accounts.owed(self, scheme: Str) -> Amount { @debts.owed(scheme) }
 
 // What's owed under any of `schemes`, as exact whole shrimp.
-pub spec fn Accounts.owed_under(self, schemes: [Text]) -> Int {
-  @totals.entry_list()
-    .sum(debt => if schemes.has(debt.key) { exact(debt.value, whole_yield) } else { 0 })
-}
+pub spec fn Accounts.owed_under(self, schemes: [Text]) -> Int { @debts.owed_under(schemes) }
 
 // The credit in a scope that's held in any form, as exact whole shrimp.
 pub spec fn Accounts.stocked_in(self, scope: Scope, yields: YieldTable) -> Int {
@@ -149,7 +145,7 @@ pub spec fn Accounts.has_only_forms_of(self, yields: YieldTable) -> Bool {
 // What these schemes' sales are answered by: credit that was spent and still stands, and debt,
 // before either was rounded up.
 pub spec fn Accounts.backing(self, schemes: [Text]) -> Int {
-  @uses.backing(schemes) + @owed_under(schemes) - @debts.rounding(schemes)
+  @uses.backing(schemes) + @debts.backing(schemes)
 }
 
 // Moves on to a later day, and expires the credit whose last day has passed.
@@ -379,13 +375,6 @@ pub fn Accounts.sell(edit self, id: Str, scheme: Str, form: Form, kg: Weight) ->
   if uncovered == 0 { return Cover { uses } }
 
   @journal.push(cause.bare_entry(:oversold, scheme, form.name, uncovered))
-  @totals[scheme] = @owed(scheme) + needed_for(uncovered, form.yield, whole_yield)
-  proof exact_adds_up((old self).owed(scheme), as_whole(uncovered, form.yield), whole_yield)
-  prove every schemes: List<Text> {
-    @owed_under(schemes) - (old self).owed_under(schemes)
-      == if schemes.has(scheme) { exact(as_whole(uncovered, form.yield), whole_yield) } else { 0 }
-  }
-
   Cover { uses, deficit: @debts.add(scheme, form.yield, uncovered) }
 }
 
@@ -510,7 +499,6 @@ fn Accounts.cancel(
 
   (canceled, freed) = @debts.take_back(debt, kg)
   if canceled > 0 {
-    @totals[scheme] = @owed(scheme) - canceled
     @journal.push(cause.bare_entry(:canceled, scheme, whole, canceled))
   }
 
@@ -622,20 +610,9 @@ pub fn Accounts.withdraw(edit self, notice: Withdrawal) {
   // No scheme gains credit, so one that was settled stays so unless its debt grows below.
   prove every form: Text, scheme: Text { 0 <= @held(form, scheme) <= (old self).held(form, scheme) }
 
-  uses = @uses.withdraw(notice, edit @debts)
-  var owed: Amount = 0
-  for at, use in uses {
-    invariant owed == uses[..at].sum(done => as_whole(done.lot.kg, done.yield))
-
+  for use in @uses.withdraw(notice, edit @debts) {
     entry = cause.bare_entry(:recalled, notice.scheme, use.form, use.lot.kg)
     @journal.push(Entry { ..entry, delivery: use.lot.origin.delivery })
-    owed += needed_for(use.lot.kg, use.yield, whole_yield)
-  }
-
-  proof exact_adds_up(@owed(notice.scheme), owed, whole_yield)
-  @totals[notice.scheme] = @owed(notice.scheme) + owed
-  prove every schemes: List<Text> {
-    @owed_under(schemes) == (old self).owed_under(schemes) + notice_debt(notice, schemes, owed)
   }
 }
 
@@ -715,19 +692,7 @@ fn Accounts.repay(edit self, cause: Cause, scheme: Str, form: Form) {
 
   owed = @owed(scheme)
   (spent, uses) = @spend(cause, :repaid, scheme, form, needed_for(owed, whole_yield, form.yield))
-  @totals[scheme] = owed - min(owed, worth(spent, form.yield, whole_yield))
-  @debts.repay(scheme, form.yield, uses, owed - @owed(scheme))
-
-  // Only this scheme's debt has changed.
-  prove every schemes: List<Text> {
-    @owed_under(schemes)
-      == (old self).owed_under(schemes)
-        + if schemes.has(scheme) {
-          exact(@owed(scheme), whole_yield) - exact(owed, whole_yield)
-        } else {
-          0
-        }
-  }
+  @debts.repay(scheme, form.yield, uses, min(owed, worth(spent, form.yield, whole_yield)))
 }
 
 // Takes out of a draft the credit that a run or a sale of `kg` would use.
@@ -754,7 +719,7 @@ pub fn Accounts.set_aside(edit self, form: Str, scheme: Str, kg: Amount) {
 }
 
 // Takes a debt out of a draft, since a purchase will repay it.
-pub fn Accounts.assume_repaid(edit self, scheme: Str) { @totals[scheme] = 0 }
+pub fn Accounts.assume_repaid(edit self, scheme: Str) { @debts.assume_repaid(scheme) }
 
 // Uses up to `wanted` of a scheme's credit, and returns how much that was and its uses.
 fn Accounts.spend(

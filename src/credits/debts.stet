@@ -2,7 +2,7 @@
 import ./repayments { Installment, Repayments, Share, weight_of }
 import ./uses as spending { UseId, Use }
 import ./weights {
-  Amount, Yield, apportion, as_whole, exact, exact_adds_up, needed_for, repayment, whole_yield,
+  Amount, Kg, Yield, apportion, as_whole, exact, exact_adds_up, needed_for, repayment, whole_yield,
   within_is_exact, worth,
 }
 
@@ -73,12 +73,25 @@ fn relieve(edit debts: List<SaleDebt>, own: Size, wanted: Amount) -> (Amount, Li
 }
 
 pub type Debts {
-  pub readonly deficits: List<Deficit> = [],     // None is ever removed, so their ids stay right.
-  queues: Map<Text, Deque<SaleDebtId>> = Map(),  // For each scheme, the debts that may be owed.
+  pub readonly deficits: List<Deficit> = [],  // None is ever removed, so their ids stay right.
+  // What each scheme's sale debts still owe. Every record and answer asks for that, and adding it
+  // up would go through the whole history. It's also all that a draft needs to copy.
+  totals: Map<Text, Amount> = Map(),
+  // For each scheme, the debts that may still be owed, from the oldest.
+  queues: Map<Text, Deque<SaleDebtId>> = Map(),
   repayments: Repayments = Repayments.new(),
 }
 
 pub fn Debts.new() -> Debts { Debts {} }
+
+// What's owed under `scheme`, as whole shrimp.
+pub fn Debts.owed(self, scheme: Str) -> Amount { @totals.get(scheme) else 0 }
+
+// What's owed under any of `schemes`, as exact whole shrimp.
+pub spec fn Debts.owed_under(self, schemes: [Text]) -> Int {
+  @totals.entry_list()
+    .sum(debt => if schemes.has(debt.key) { exact(debt.value, whole_yield) } else { 0 })
+}
 
 // What rounding up has added to the debts, and to the credit that repaid them.
 pub spec fn Debts.rounding(self, schemes: [Text]) -> Int {
@@ -87,7 +100,36 @@ pub spec fn Debts.rounding(self, schemes: [Text]) -> Int {
   @deficits.sum(deficit => deficit.rounding(schemes)) + @repayments.rounding(schemes)
 }
 
-// Adds `kg` of a form, and returns its id. `use` is where it was spent, if it had credit.
+// What the debts add to the backing of these schemes' sales, with the rounding taken out.
+pub spec fn Debts.backing(self, schemes: [Text]) -> Int {
+  @owed_under(schemes) - @rounding(schemes)
+}
+
+// Whether `scheme` owes `kg` more than it did, which may be negative, and the others owe the same.
+pub spec fn Debts.differs_by(self, earlier: Debts, scheme: Text, kg: Kg) -> Bool {
+  every name: Text {
+    @owed(name) == earlier.owed(name) + if name == scheme { kg } else { 0 }
+  }
+}
+
+// A copy of the totals alone, for a draft of the accounts.
+pub fn Debts.draft(self) -> Debts { Debts { totals: @totals } }
+
+// Only a draft may do this, since it has no sale debts for the total to agree with.
+pub fn Debts.assume_repaid(edit self, scheme: Str) { @totals[scheme] = 0 }
+
+fn Debts.change_total(edit self, scheme: Str, kg: Kg) {
+  claim @differs_by(old self, scheme, kg)
+  claim every schemes: List<Text> {
+    @owed_under(schemes) - (old self).owed_under(schemes)
+      == if schemes.has(scheme) { exact(kg, whole_yield) } else { 0 }
+  }
+
+  proof exact_adds_up(@owed(scheme), kg, whole_yield)
+  @totals[scheme] = @owed(scheme) + kg
+}
+
+// Adds a deficit for `kg` of a form. If a withdrawal caused it, `use` is what that recalled.
 pub fn Debts.add(
   edit self,
   scheme: Str,
@@ -95,15 +137,13 @@ pub fn Debts.add(
   kg: Amount,
   use: UseId? = none,
 ) -> DeficitId {
+  claim @differs_by(old self, scheme, as_whole(kg, yield))
   claim every schemes: List<Text> {
-    @rounding(schemes) - (old self).rounding(schemes)
-      == if schemes.has(scheme) {
-        exact(as_whole(kg, yield), whole_yield) - exact(kg, yield)
-      } else {
-        0
-      }
+    @backing(schemes) - (old self).backing(schemes)
+      == if schemes.has(scheme) { exact(kg, yield) } else { 0 }
   }
 
+  @change_total(scheme, needed_for(kg, yield, whole_yield))
   shares = if use is some(id) { @repayments.shares_of(id) else [kg] } else { [kg] }
   debts = apportion(shares, yield, whole_yield).map(owed_kg => SaleDebt { owed_kg })
   deficit = DeficitId(@deficits.size)
@@ -115,17 +155,15 @@ pub fn Debts.add(
 
 // Counts `uses`, which repaid `kg` of whole shrimp, toward a scheme's debts, from the oldest.
 pub fn Debts.repay(edit self, scheme: Str, yield: Yield, take uses: List<Share>, kg: Amount) {
+  claim @differs_by(old self, scheme, -kg)
   claim every schemes: List<Text> {
-    @rounding(schemes) - (old self).rounding(schemes)
-      == if schemes.has(scheme) {
-        exact(repayment(kg, yield), yield) - exact(kg, whole_yield)
-      } else {
-        0
-      }
+    (old self).backing(schemes) - @backing(schemes)
+      == if schemes.has(scheme) { exact(repayment(kg, yield), yield) } else { 0 }
   }
 
   if kg == 0 { return }
 
+  @change_total(scheme, -kg)
   edit queue = @queues[scheme]
   var ids = List<SaleDebtId>(), paid = List<Amount>(), left = kg
   while left > 0 {
@@ -155,6 +193,12 @@ pub fn Debts.repay(edit self, scheme: Str, yield: Yield, take uses: List<Share>,
 pub fn Debts.take_back(edit self, debt: SaleDebtId, kg: Amount) -> (Amount, List<Share>) {
   // Together they're just what that weight is worth, and what rounding had added.
   spec was = (old self).deficits[debt.deficit]
+  claim @differs_by(old self, was.scheme, -result.0)
+  claim every schemes: List<Text> {
+    (old self).owed_under(schemes) - @owed_under(schemes)
+      == if schemes.has(was.scheme) { exact(result.0, whole_yield) } else { 0 }
+  }
+
   claim every schemes: List<Text> {
     (old self).rounding(schemes) - @rounding(schemes)
       == if schemes.has(was.scheme) {
@@ -190,5 +234,6 @@ pub fn Debts.take_back(edit self, debt: SaleDebtId, kg: Amount) -> (Amount, List
       == was.rounding(schemes) - @deficits[debt.deficit].rounding(schemes)
   }
 
+  if canceled > 0 { @change_total(deficit.scheme, -canceled) }
   (canceled, freed)
 }

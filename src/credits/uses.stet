@@ -4,7 +4,7 @@ import ./farms { Withdrawal }
 import ./scopes { Scope }
 import ./debts { Debts, DeficitId }
 import ./stock { Loss, Lot }
-import ./weights { Amount, Kg, Yield, as_whole, exact, exact_adds_up, whole_yield }
+import ./weights { Amount, Kg, Yield, as_whole, exact }
 
 // A lot that was used under `scheme`. It keeps all of its labels until they're withdrawn, even past
 // their last days.
@@ -146,10 +146,11 @@ pub fn Uses.withdraw(edit self, notice: Withdrawal, edit debts: Debts) -> List<U
     @credit_in(scope) == (old self).credit_in(scope.without([notice]))
   }
 
-  // But for its rounding, that debt is just what no longer stands.
+  // All of that is owed. But for its rounding, it's just what no longer stands.
+  claim debts.differs_by(old debts, notice.scheme, owed)
   claim every schemes: List<Text> {
-    @backing(schemes) - debts.rounding(schemes) + notice_debt(notice, schemes, owed)
-      == (old self).backing(schemes) - (old debts).rounding(schemes)
+    @backing(schemes) + debts.backing(schemes)
+      == (old self).backing(schemes) + (old debts).backing(schemes)
   }
 
   proof other_farms_are_spared(self, notice)
@@ -165,10 +166,6 @@ proof fn other_farms_are_spared(all: Uses, notice: Withdrawal) {
   }
 }
 
-pub spec fn notice_debt(notice: Withdrawal, schemes: [Text], owed: Kg) -> Int {
-  if schemes.has(notice.scheme) { exact(owed, whole_yield) } else { 0 }
-}
-
 fn recall_all(edit uses: List<Use>, notice: Withdrawal, edit debts: Debts) -> List<Use> {
   proved require every use in uses { use.lot.origin.farm == notice.farm }
   claim every use in uses {
@@ -180,11 +177,10 @@ fn recall_all(edit uses: List<Use>, notice: Withdrawal, edit debts: Debts) -> Li
     credit_of(uses, scope) == credit_of(old uses, scope.without([notice]))
   }
 
+  claim debts.differs_by(old debts, notice.scheme, recalled(old uses, notice))
   claim every schemes: List<Text> {
-    backing_of(uses, schemes)
-        - debts.rounding(schemes)
-        + notice_debt(notice, schemes, recalled(old uses, notice))
-      == backing_of(old uses, schemes) - (old debts).rounding(schemes)
+    backing_of(uses, schemes) + debts.backing(schemes)
+      == backing_of(old uses, schemes) + (old debts).backing(schemes)
   }
 
   var recalls = List<Use>()
@@ -199,11 +195,10 @@ fn recall_all(edit uses: List<Use>, notice: Withdrawal, edit debts: Debts) -> Li
       credit_of(uses[..at], scope) == credit_of((old uses)[..at], scope.without([notice]))
     }
 
+    invariant debts.differs_by(old debts, notice.scheme, recalled((old uses)[..at], notice))
     invariant every schemes: List<Text> {
-      backing_of(uses, schemes)
-          - debts.rounding(schemes)
-          + notice_debt(notice, schemes, recalled((old uses)[..at], notice))
-        == backing_of(old uses, schemes) - (old debts).rounding(schemes)
+      backing_of(uses, schemes) + debts.backing(schemes)
+        == backing_of(old uses, schemes) + (old debts).backing(schemes)
     }
 
     spec (was, earlier, before) = (use, debts, uses)
@@ -216,18 +211,11 @@ fn recall_all(edit uses: List<Use>, notice: Withdrawal, edit debts: Debts) -> Li
 
     use.lose(notice)
     prove every schemes: List<Text> {
-      use.backing(schemes) - debts.rounding(schemes) + notice_debt(notice, schemes, owed)
-        == was.backing(schemes) - earlier.rounding(schemes)
+      use.backing(schemes) + debts.backing(schemes)
+        == was.backing(schemes) + earlier.backing(schemes)
     }
 
     prove recalled((old uses)[..at + 1], notice) == recalled((old uses)[..at], notice) + owed
-    proof exact_adds_up(recalled((old uses)[..at], notice), owed, whole_yield)
-    prove every schemes: List<Text> {
-      notice_debt(notice, schemes, recalled((old uses)[..at + 1], notice))
-        == notice_debt(notice, schemes, recalled((old uses)[..at], notice))
-          + notice_debt(notice, schemes, owed)
-    }
-
     prove every schemes: List<Text> {
       backing_of(uses, schemes)
         == backing_of(before, schemes) - was.backing(schemes) + use.backing(schemes)

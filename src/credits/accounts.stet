@@ -10,8 +10,8 @@ import ./journal { Cause, Entry, Movement }
 import ./register { Earnings }
 import ./repayments { Share, weight_of }
 import ./scopes { Scope }
-import ./debts { DeficitId, SaleDebtId, Debts }
-import ./uses as spending { UseId, Uses, Use, recalled }
+import ./debts { Relief, DeficitId, SaleDebtId, Debts }
+import ./uses { UseId, Uses, Use, recalled }
 import ./stock { Lot, Stock, all_last, credit_in, made_of_all, made_of_first }
 import ./weights {
   Amount, Kg, Weight, Yield, as_whole, exact, is_within, made_of, needed_for, repayment,
@@ -369,9 +369,8 @@ pub fn Accounts.sell(edit self, id: Str, scheme: Str, form: Form, kg: Weight) ->
   claim @held(form.name, none) == (old self).held(form.name, none) - covered
 
   cause = Cause { date: @today, event: id }
-  (spent, shares) = @spend(cause, :sold, scheme, form, kg)
-  uses = shares.map(share => share.use)
-  uncovered = kg - spent
+  Spent { kg: covered_kg, uses } = @spend(cause, :sold, scheme, form, kg)
+  uncovered = kg - covered_kg
   if uncovered == 0 { return Cover { uses } }
 
   @journal.push(cause.bare_entry(:oversold, scheme, form.name, uncovered))
@@ -497,9 +496,9 @@ fn Accounts.cancel(
     @undoes(old self, scheme, exact(kg, yield) - weight_of(result), yields)
   }
 
-  (canceled, freed) = @debts.take_back(debt, kg)
-  if canceled > 0 {
-    @journal.push(cause.bare_entry(:canceled, scheme, whole, canceled))
+  Relief { canceled_kg, freed } = @debts.relieve(debt, kg)
+  if canceled_kg > 0 {
+    @journal.push(cause.bare_entry(:canceled, scheme, whole, canceled_kg))
   }
 
   freed
@@ -691,8 +690,11 @@ fn Accounts.repay(edit self, cause: Cause, scheme: Str, form: Form) {
   claim every name: Text, other: Text { 0 <= @held(name, other) <= (old self).held(name, other) }
 
   owed = @owed(scheme)
-  (spent, uses) = @spend(cause, :repaid, scheme, form, needed_for(owed, whole_yield, form.yield))
-  @debts.repay(scheme, form.yield, uses, min(owed, worth(spent, form.yield, whole_yield)))
+  spent = @spend(cause, :repaid, scheme, form, needed_for(owed, whole_yield, form.yield))
+
+  // Each use begins as a single share, and is cut up if it repays several debts.
+  shares = spent.uses.map(use => Share { use, yield: form.yield, kg: @uses.left_of(use) })
+  @debts.repay(scheme, form.yield, shares, min(owed, worth(spent.kg, form.yield, whole_yield)))
 }
 
 // Takes out of a draft the credit that a run or a sale of `kg` would use.
@@ -721,7 +723,10 @@ pub fn Accounts.set_aside(edit self, form: Str, scheme: Str, kg: Amount) {
 // Takes a debt out of a draft, since a purchase will repay it.
 pub fn Accounts.assume_repaid(edit self, scheme: Str) { @debts.assume_repaid(scheme) }
 
-// Uses up to `wanted` of a scheme's credit, and returns how much that was and its uses.
+// The credit that a sale or a repayment took. It has a use for each lot.
+data Spent { kg: Amount, uses: List<UseId> }
+
+// Uses up to `wanted` of a scheme's credit.
 fn Accounts.spend(
   edit self,
   cause: Cause,
@@ -729,16 +734,16 @@ fn Accounts.spend(
   scheme: Str,
   form: Form,
   wanted: Amount,
-) -> (Amount, List<Share>) {
-  claim result.0 == min(wanted, (old self).held(form.name, scheme))
-  claim @held(form.name, scheme) == (old self).held(form.name, scheme) - result.0
-  claim @held(form.name, none) == (old self).held(form.name, none) - result.0
+) -> Spent {
+  claim result.kg == min(wanted, (old self).held(form.name, scheme))
+  claim @held(form.name, scheme) == (old self).held(form.name, scheme) - result.kg
+  claim @held(form.name, none) == (old self).held(form.name, none) - result.kg
 
   // All of it is remembered as spent, under the farms and harvests that it came from.
   claim every schemes: List<Text> {
     @backing(schemes)
       == (old self).backing(schemes)
-        + if schemes.has(scheme) { exact(result.0, form.yield) } else { 0 }
+        + if schemes.has(scheme) { exact(result.kg, form.yield) } else { 0 }
   }
 
   claim every scope: Scope, yields: YieldTable {
@@ -748,7 +753,7 @@ fn Accounts.spend(
   }
 
   parts = @draw(form.name, scheme, wanted)
-  var uses = List<Share>()
+  var uses = List<UseId>()
   for at, part in parts {
     invariant every schemes: List<Text> {
       @uses.backing(schemes)
@@ -762,11 +767,10 @@ fn Accounts.spend(
     }
 
     @journal.push(Entry { ..cause.entry(movement, form.name, part), schemes: [scheme] })
-    use = @uses.add(Use { scheme, form: form.name, yield: form.yield, lot: part })
-    uses.push(Share { use, yield: form.yield, kg: part.kg })
+    uses.push(@uses.add(Use { scheme, form: form.name, yield: form.yield, lot: part }))
   }
 
-  (parts.sum(part => part.kg), uses)
+  Spent { kg: parts.sum(part => part.kg), uses }
 }
 
 fn Accounts.store(edit self, form: Str, lots: [Lot]) {

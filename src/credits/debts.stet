@@ -1,6 +1,6 @@
 // Where each debt came from, so that a return can cancel its own sale's debt and no other.
 import ./repayments { Installment, Repayments, Share, weight_of }
-import ./uses as spending { UseId, Use }
+import ./uses { UseId }
 import ./weights {
   Amount, Kg, Yield, apportion, as_whole, exact, exact_adds_up, needed_for, repayment, whole_yield,
   within_is_exact, worth,
@@ -39,14 +39,16 @@ pub fn Deficit.unpaid_kg(self) -> Amount {
   @kg - worth(repaid_kg, whole_yield, @yield)
 }
 
-// Takes `wanted` of whole shrimp off a debt, beginning with what's still owed. Returns how much of
-// that it cancels, and the installments that it undoes, the latest first.
-fn relieve(edit debts: List<SaleDebt>, own: Size, wanted: Amount) -> (Amount, List<Installment>) {
-  claim result.0 + result.1.sum(part => part.kg) == wanted
+// What comes off a deficit's debts, as whole shrimp. The latest installment comes first.
+data Unwound { canceled_kg: Amount, undone: List<Installment> }
 
-  var at = own, left = wanted, canceled: Amount = 0, undone = List<Installment>()
+// Takes `wanted` off the debt at `own`: first what it still owes, and then its installments.
+fn unwind(edit debts: List<SaleDebt>, own: Size, wanted: Amount) -> Unwound {
+  claim result.canceled_kg + result.undone.sum(part => part.kg) == wanted
+
+  var at = own, left = wanted, canceled_kg: Amount = 0, undone = List<Installment>()
   while left > 0 {
-    invariant canceled + undone.sum(part => part.kg) + left == wanted
+    invariant canceled_kg + undone.sum(part => part.kg) + left == wanted
 
     // The rounding can free a gram more than the debt has, which is then another's.
     if debts[at].is_gone() {
@@ -58,7 +60,7 @@ fn relieve(edit debts: List<SaleDebt>, own: Size, wanted: Amount) -> (Amount, Li
     if debt.owed_kg > 0 {
       kg = min(left, debt.owed_kg)
       debt.owed_kg -= kg
-      canceled += kg
+      canceled_kg += kg
       left -= kg
     } else {
       var latest = debt.installments.pop() else panic("the debt isn't gone")
@@ -69,7 +71,7 @@ fn relieve(edit debts: List<SaleDebt>, own: Size, wanted: Amount) -> (Amount, Li
     }
   }
 
-  (canceled, undone)
+  Unwound { canceled_kg, undone }
 }
 
 pub type Debts {
@@ -153,8 +155,8 @@ pub fn Debts.add(
   deficit
 }
 
-// Counts `uses`, which repaid `kg` of whole shrimp, toward a scheme's debts, from the oldest.
-pub fn Debts.repay(edit self, scheme: Str, yield: Yield, take uses: List<Share>, kg: Amount) {
+// Counts `shares`, which repaid `kg` of whole shrimp, toward a scheme's debts, from the oldest.
+pub fn Debts.repay(edit self, scheme: Str, yield: Yield, take shares: List<Share>, kg: Amount) {
   claim @differs_by(old self, scheme, -kg)
   claim every schemes: List<Text> {
     (old self).backing(schemes) - @backing(schemes)
@@ -182,27 +184,30 @@ pub fn Debts.repay(edit self, scheme: Str, yield: Yield, take uses: List<Share>,
     if debt.owed_kg == 0 { _ = queue.pop_front() }
   }
 
-  for at, installment in @repayments.add(scheme, yield, uses, paid) {
+  for at, installment in @repayments.add(scheme, yield, shares, paid) {
     @deficits[ids[at].deficit].debts[ids[at].at].installments.push(installment)
   }
 }
 
-// Takes `kg` off a debt's deficit. Returns how much that cancels of what's owed, and the credit
-// that it frees, the latest first. What stays is rounded up as if it were all there had been, so
+// What a return does to a debt. It cancels what's still owed, as whole shrimp, and frees the shares
+// that repaid the rest, the latest first.
+pub data Relief { canceled_kg: Amount, freed: List<Share> }
+
+// Takes `kg` off a debt's deficit. What stays is rounded up as if it were all there had been, so
 // returning everything leaves no gram owed.
-pub fn Debts.take_back(edit self, debt: SaleDebtId, kg: Amount) -> (Amount, List<Share>) {
-  // Together they're just what that weight is worth, and what rounding had added.
+pub fn Debts.relieve(edit self, debt: SaleDebtId, kg: Amount) -> Relief {
   spec was = (old self).deficits[debt.deficit]
-  claim @differs_by(old self, was.scheme, -result.0)
+  claim @differs_by(old self, was.scheme, -result.canceled_kg)
   claim every schemes: List<Text> {
     (old self).owed_under(schemes) - @owed_under(schemes)
-      == if schemes.has(was.scheme) { exact(result.0, whole_yield) } else { 0 }
+      == if schemes.has(was.scheme) { exact(result.canceled_kg, whole_yield) } else { 0 }
   }
 
+  // What's canceled and freed is just what that weight is worth, and what rounding had added.
   claim every schemes: List<Text> {
     (old self).rounding(schemes) - @rounding(schemes)
       == if schemes.has(was.scheme) {
-        exact(result.0, whole_yield) + weight_of(result.1) - exact(kg, was.yield)
+        exact(result.canceled_kg, whole_yield) + weight_of(result.freed) - exact(kg, was.yield)
       } else {
         0
       }
@@ -211,7 +216,7 @@ pub fn Debts.take_back(edit self, debt: SaleDebtId, kg: Amount) -> (Amount, List
   edit deficit = @deficits[debt.deficit]
   before = deficit.whole_kg()
   deficit.kg -= kg
-  (canceled, undone) = relieve(edit deficit.debts, debt.at, before - deficit.whole_kg())
+  Unwound { canceled_kg, undone } = unwind(edit deficit.debts, debt.at, before - deficit.whole_kg())
 
   var freed = List<Share>()
   for at, part in undone {
@@ -228,12 +233,12 @@ pub fn Debts.take_back(edit self, debt: SaleDebtId, kg: Amount) -> (Amount, List
   }
 
   spec undone_kg = undone.sum(part => part.kg)
-  prove canceled + undone_kg == as_whole(was.kg, was.yield) - as_whole(was.kg - kg, was.yield)
+  prove canceled_kg + undone_kg == as_whole(was.kg, was.yield) - as_whole(was.kg - kg, was.yield)
   prove every schemes: List<Text> {
     (old @deficits).sum(one => one.rounding(schemes)) - @deficits.sum(one => one.rounding(schemes))
       == was.rounding(schemes) - @deficits[debt.deficit].rounding(schemes)
   }
 
-  if canceled > 0 { @change_total(deficit.scheme, -canceled) }
-  (canceled, freed)
+  if canceled_kg > 0 { @change_total(deficit.scheme, -canceled_kg) }
+  Relief { canceled_kg, freed }
 }

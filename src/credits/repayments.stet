@@ -1,5 +1,5 @@
 // Which credit repaid which debt, so that a return can undo its own sale's repayments and no other.
-import ./uses as spending { UseId }
+import ./uses { UseId }
 import ./weights {
   Amount, Yield, apportion, exact, needed_for, repayment, whole_yield, within_is_exact,
 }
@@ -61,12 +61,13 @@ pub fn Repayments.shares_of(self, use: UseId) -> List<Amount>? {
   @shares[ids.first..ids.end].map(share => share.kg)
 }
 
-// Records that `uses` repaid each of `paid` in turn, and returns an installment for each.
+// Records that `uncut`, which has one share for each use, repaid each of `paid` in turn. Returns an
+// installment for each of those.
 pub fn Repayments.add(
   edit self,
   scheme: Str,
   yield: Yield,
-  take uses: List<Share>,
+  take uncut: List<Share>,
   paid: [Amount],
 ) -> List<Installment> {
   claim every schemes: List<Text> {
@@ -84,8 +85,8 @@ pub fn Repayments.add(
     first = @shares.size
     var left = credit_kg
     while left > 0 {
-      left -= @cut_share(edit uses[next], left)
-      if uses[next].kg == 0 { next += 1 }
+      left -= @cut_share(edit uncut[next], left)
+      if uncut[next].kg == 0 { next += 1 }
     }
 
     shares = ShareIds { first, end: @shares.size }

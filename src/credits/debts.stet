@@ -1,4 +1,38 @@
-// Where each debt came from, so that a return can cancel its own sale's debt and no other.
+// What each scheme owes, for which sales, and which credit has repaid it. A return needs all of
+// that, to cancel its own sale's debt, undo that debt's repayments, and leave the others alone.
+//
+// This module, uses.stet and repayments.stet keep six kinds of record:
+//
+// - A Use is some of one lot that was used under a scheme, by a sale or by a repayment.
+// - A Deficit is weight that was used with no credit behind it. A sale makes one if it has too
+//   little credit, and a withdrawal makes one for each use that it recalls.
+// - A SaleDebt is one sale's part of a deficit, as whole shrimp. A deficit has several only if it
+//   comes of a use that had repaid several.
+// - A Repayment is credit in one form that went toward a scheme's sale debts, from the oldest.
+// - An Installment is the part of a repayment that went to one sale debt, as whole shrimp.
+// - A Share is the part of one use that paid for one installment, in the use's own form.
+//
+// They link up in a chain, which a return follows from its sale:
+//
+//   sale -> Deficit -> SaleDebt -> Installment -> Share -> Use
+//     |        ^                                           |
+//     |        +----------- if it was recalled ------------+
+//     +-> Use, for the credit that it did have, which can be recalled too
+//
+// A deficit holds its debts, and a debt holds its installments. Every other link is an id. Nothing
+// that has an id is ever removed, even if a return takes its weight down to zero.
+//
+// For example, with whole shrimp under one scheme:
+//
+// 1. S1 and S2 each sell 100 kg with no credit. Each has a deficit, with one debt of 100.
+// 2. D1 delivers 200 kg. That's one repayment and one use, with an installment and a share of 100
+//    for each debt.
+// 3. D1 is withdrawn. Its use gets a deficit of 200, with a new debt of 100 for each share.
+// 4. D2 delivers 130 kg. Its installments are 100 for S1's new debt, and 30 for S2's.
+// 5. S2 is returned. Its first debt leads to its share of D1's use, and that leads to its new debt.
+//    The 70 kg that are still owed there are canceled, and its share of D2, 30 kg, is credit again.
+//
+// repayments.tests runs this example.
 import ./repayments { Installment, Repayments, Share, weight_of }
 import ./uses { UseId }
 import ./weights {
@@ -6,19 +40,18 @@ import ./weights {
   within_is_exact, worth,
 }
 
-// Weight that was used under a scheme with no credit behind it, and hasn't been returned. If it was
-// a repayment that's been withdrawn, it has a debt for each of its shares, and otherwise just one.
+// `kg` is what hasn't been returned of it, in the form that has this yield.
 pub data Deficit { scheme: Text, yield: Yield, kg: Amount, debts: List<SaleDebt> }
 
-// What's still owed for one sale, as whole shrimp, and how the rest was repaid, from the earliest.
+// What's still owed of it, and how the rest was repaid, from the earliest.
 pub data SaleDebt { owed_kg: Amount, installments: List<Installment> = [] }
-
-fn SaleDebt.is_gone(self) -> Bool { @owed_kg == 0 and @installments.is_empty() }
 
 pub type DeficitId = index of Debts.deficits
 
 // `at` is its position among its deficit's debts.
 pub data SaleDebtId { deficit: DeficitId, at: Size = 0 }
+
+fn SaleDebt.is_gone(self) -> Bool { @owed_kg == 0 and @installments.is_empty() }
 
 // What its debts add up to, owed or repaid.
 fn Deficit.whole_kg(self) -> Amount { needed_for(@kg, @yield, whole_yield) }
@@ -75,7 +108,7 @@ fn unwind(edit debts: List<SaleDebt>, own: Size, wanted: Amount) -> Unwound {
 }
 
 pub type Debts {
-  pub readonly deficits: List<Deficit> = [],  // None is ever removed, so their ids stay right.
+  pub readonly deficits: List<Deficit> = [],
   // What each scheme's sale debts still owe. Every record and answer asks for that, and adding it
   // up would go through the whole history. It's also all that a draft needs to copy.
   totals: Map<Text, Amount> = Map(),

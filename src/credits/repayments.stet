@@ -1,10 +1,11 @@
-// Which credit repaid which debt, so that a return can undo its own sale's repayments and no other.
+// Which credit repaid which debt. The top of debts.stet explains how these records link up.
 import ./uses { UseId }
 import ./weights {
   Amount, Yield, apportion, exact, needed_for, repayment, whole_yield, within_is_exact,
 }
 
-// Some of a use. One that repaid several debts has a share for each, and `at` says which this is.
+// `at` is its position among its use's shares. If that use is recalled, the debt for this share has
+// the same position in the new deficit.
 pub data Share { use: UseId, yield: Yield, kg: Amount, at: Size = 0 }
 
 // What these shares weigh, as exact whole shrimp.
@@ -30,7 +31,7 @@ spec fn Repayment.rounding(self, schemes: [Text]) -> Int {
   exact(repayment(@kg, @yield), @yield) - exact(@kg, whole_yield)
 }
 
-// The part of a repayment that went to one debt, as whole shrimp.
+// Its weight is as whole shrimp.
 pub type Installment { repayment: RepaymentId, shares: ShareIds, pub readonly kg: Amount }
 
 // Takes out `wanted`, or all that's left if that's less.
@@ -40,7 +41,6 @@ pub fn Installment.split_off(edit self, wanted: Amount) -> Installment {
   Installment { ..self, kg }
 }
 
-// Nothing is removed from these lists, so their ids stay right.
 pub type Repayments {
   all: List<Repayment> = [],
   shares: List<Share> = [],

@@ -22,6 +22,7 @@ test "a return undoes its own sale's repayments from the latest, each in its for
   ]
 }
 
+// This is the example at the top of debts.stet.
 test "if a repayment of two debts is withdrawn, each sale keeps its own part of the new debt" {
   var ledger = ledger_with_two_debts()
   deliver(edit ledger, "D1", "2026-03-01", "asc", 200)

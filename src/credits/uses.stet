@@ -1,5 +1,5 @@
 // Credit that has been sold or has repaid a debt. It's kept in case its certificate is withdrawn or
-// its sale is returned.
+// its sale is returned. The top of debts.stet explains how a use links up with the debts.
 import ./farms { Withdrawal }
 import ./scopes { Scope }
 import ./debts { Debts, DeficitId }
@@ -32,7 +32,7 @@ pub spec fn Use.backing(self, schemes: [Text]) -> Int {
   if schemes.has(@scheme) and @stands() { exact(@lot.kg, @yield) } else { 0 }
 }
 
-// `at` is its position among its farm's uses. None is ever removed, so that stays right.
+// `at` is its position among its farm's uses.
 pub data UseId { farm: Text, at: Size }
 
 pub type Uses { by_farm: Map<Text, List<Use>> = Map() }

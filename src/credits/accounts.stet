@@ -1,8 +1,9 @@
 // All of a processor's credit on one day, and the journal of how it got there. The ledger checks
 // each record before it comes here, so nothing in this module fails.
-part proofs/accounts
+part accounts/drafts, accounts/terms, proofs/accounts
 
 import time { Date }
+import ./conversion { convert, is_short }
 import ./events { Run }
 import ./farms { Withdrawal }
 import ./forms { Form, YieldTable, whole }
@@ -14,8 +15,8 @@ import ./debts { Relief, DeficitId, SaleDebtId, Debts }
 import ./uses { UseId, Uses, Use, recalled }
 import ./stock { Lot, Stock, all_last, credit_in, made_of_all, made_of_first }
 import ./weights {
-  Amount, Kg, Weight, Yield, as_whole, exact, is_within, made_of, needed_for, repayment,
-  share_of_output, whole_yield, within_is_exact, worth,
+  Amount, Kg, Weight, Yield, as_whole, exact, is_within, needed_for, repayment, whole_yield,
+  within_is_exact, worth,
 }
 
 // What a sale drew on, which a return gives back.
@@ -35,39 +36,6 @@ pub type Accounts {
   claim every _, stock in @stocks { all_last(stock.lots, @today) }
 
 pub fn Accounts.new() -> Accounts { Accounts {} }
-
-// A copy of the credit and the debts, without their history, for trying out orders.
-pub fn Accounts.draft(self) -> Accounts {
-  claim result.today == @today and identical(result.stocks, @stocks)
-  claim every scheme: Text { result.owed(scheme) == @owed(scheme) }
-
-  Accounts { today: @today, stocks: @stocks, debts: @debts.draft() }
-}
-
-// The credit in one form under `scheme`. With no scheme it's all of it, with each kilogram once.
-pub spec fn Accounts.held(self, form: Str, scheme: Text?) -> Kg {
-  if @stocks.get(form) is some(stock) { credit_in(stock.lots, scheme) } else { 0 }
-}
-
-pub spec fn Accounts.lots_of(self, form: Str) -> [Lot] {
-  if @stocks.get(form) is some(stock) { stock.lots } else { [] }
-}
-
-pub spec fn Accounts.held_in(self, form: Str, scope: Scope) -> Kg {
-  if @stocks.get(form) is some(stock) { scope.credit_in(stock.lots) } else { 0 }
-}
-
-// The credit in one form whose label for `scheme` lasts until `date`.
-pub spec fn Accounts.held_on(self, form: Str, scheme: Str, date: Date) -> Kg {
-  some(stock) = @stocks.get(form) else return 0
-  stock.lots.sum(lot => {
-    if lot.labels.any(label => label.scheme == scheme and date <= label.last_day) {
-      lot.kg
-    } else {
-      0
-    }
-  })
-}
 
 pub fn Accounts.credit_on(self, form: Str, scheme: Str, date: Date) -> Amount {
   claim result == @held_on(form, scheme, date)
@@ -91,62 +59,8 @@ pub fn Accounts.lots_on(self, form: Str, date: Date) -> List<Lot> {
   stock.lots
 }
 
-// The credit that `form` would have on `date` if all that can become it did, in one run per source.
-pub spec fn Accounts.if_processed(
-  self,
-  yields: YieldTable,
-  scheme: Text,
-  form: Form,
-  date: Date,
-) -> Kg {
-  sources = yields.forms.values().filter(source => form.made_from.has(source.name))
-  @held_on(form.name, scheme, date) + sources.sum(source => @makes(scheme, source, form, date))
-}
-
-pub spec fn Accounts.makes(self, scheme: Text, from: Form, to: Form, date: Date) -> Kg {
-  claim result >= 0
-
-  made_of_all(@lots_on(from.name, date), scheme, from.yield, to.yield)
-}
-
 // What's been sold under `scheme` with no credit behind it and not yet repaid, as whole shrimp.
 pub fn Accounts.owed(self, scheme: Str) -> Amount { @debts.owed(scheme) }
-
-// What's owed under any of `schemes`, as exact whole shrimp.
-pub spec fn Accounts.owed_under(self, schemes: [Text]) -> Int { @debts.owed_under(schemes) }
-
-// The credit in a scope that's held in any form, as exact whole shrimp.
-pub spec fn Accounts.stocked_in(self, scope: Scope, yields: YieldTable) -> Int {
-  @stocks.entry_list()
-    .sum(entry => exact(scope.credit_in(entry.value.lots), yields.yield_of(entry.key)))
-}
-
-// Held or spent, all of this has to have been earned.
-pub spec fn Accounts.credited(self, scope: Scope, yields: YieldTable) -> Int {
-  @stocked_in(scope, yields) + @uses.credit_in(scope)
-}
-
-// Whether no credit or unknown form has appeared since `earlier`.
-pub spec fn Accounts.adds_no_credit(self, earlier: Accounts, yields: YieldTable) -> Bool {
-  (every scope: Scope { @credited(scope, yields) <= earlier.credited(scope, yields) })
-    and (@has_only_forms_of(yields) or not earlier.has_only_forms_of(yields))
-}
-
-// Whether that's so, and the sales have just the backing that they had.
-pub spec fn Accounts.conserves(self, earlier: Accounts, yields: YieldTable) -> Bool {
-  @adds_no_credit(earlier, yields)
-    and every schemes: List<Text> { @backing(schemes) == earlier.backing(schemes) }
-}
-
-pub spec fn Accounts.has_only_forms_of(self, yields: YieldTable) -> Bool {
-  every form, _ in @stocks { yields.forms.has(form) }
-}
-
-// What these schemes' sales are answered by: credit that was spent and still stands, and debt,
-// before either was rounded up.
-pub spec fn Accounts.backing(self, schemes: [Text]) -> Int {
-  @uses.backing(schemes) + @debts.backing(schemes)
-}
 
 // Moves on to a later day, and expires the credit whose last day has passed.
 pub fn Accounts.advance(edit self, date: Date) {
@@ -198,15 +112,6 @@ pub fn Accounts.earn(edit self, id: Str, form: Form, earnings: Earnings) {
   for part in earnings.unearned {
     @journal.push(cause.bare_entry(:unearned(part.shortcoming), part.scheme, form.name, part.kg))
   }
-}
-
-// Whether a run's output is less than the table makes of its input. That's `made` from the `drawn`
-// credit, and the uncertified rest rounded down.
-spec fn is_short(run: Run, drawn: Kg, made: Kg, from: Form, to: Form) -> Bool {
-  opaque
-
-  run.output_kg is some(output)
-    and output < made + made_of(run.input_kg - drawn, from.yield, to.yield)
 }
 
 // Converted credit keeps its origin and its labels, so it expires and is withdrawn as before.
@@ -278,72 +183,6 @@ pub fn Accounts.process(edit self, run: Run, from: Form, to: Form) {
   cause = Cause { date: @today, event: run.id }
   @journal.append(parts.map(part => cause.entry(:processed, from.name, part)))
   @journal.append(products.map(product => cause.entry(:produced, to.name, product)))
-}
-
-// Each lot is rounded down by itself, so that no fraction of a gram moves to another scheme.
-fn convert(parts: [Lot], run: Run, from: Form, to: Form) -> List<Lot> {
-  proved require credit_in(parts, none) <= run.input_kg
-  claim every scheme: Text? {
-    is_within(credit_in(result, scheme), to.yield, credit_in(parts, scheme), from.yield)
-  }
-
-  claim every scope: Scope {
-    is_within(scope.credit_in(result), to.yield, scope.credit_in(parts), from.yield)
-  }
-
-  spec made = made_of_all(parts, none, from.yield, to.yield)
-  claim if not is_short(run, credit_in(parts, none), made, from, to)
-      and parts.all(part => part.serves(run.scheme)) {
-    credit_in(result, run.scheme) == made
-  }
-
-  claim if run.output_kg is some(output) { credit_in(result, none) <= output }
-  claim every scheme: Text {
-    credit_in(parts, scheme) > 0 or credit_in(result, scheme) == 0
-  }
-
-  claim every date: Date {
-    if all_last(parts, date) { all_last(result, date) }
-  }
-
-  short_kg = short_output(parts, run, from, to)
-  var products = List<Lot>()
-  for at, part in parts {
-    invariant every scheme: Text? {
-      is_within(credit_in(products, scheme), to.yield, credit_in(parts[..at], scheme), from.yield)
-    }
-
-    invariant every scope: Scope {
-      is_within(scope.credit_in(products), to.yield, scope.credit_in(parts[..at]), from.yield)
-    }
-
-    invariant if short_kg is some(output) {
-      credit_in(products, none).units * run.input_kg.units
-        <= credit_in(parts[..at], none).units * output.units
-    } else {
-      credit_in(products, none) == made_of_all(parts[..at], none, from.yield, to.yield)
-    }
-
-    var kg = worth(part.kg, from.yield, to.yield)
-    if short_kg is some(output) { kg = min(kg, share_of_output(part.kg, run.input_kg, output)) }
-    products.push(Lot { ..part, kg })
-  }
-
-  products
-}
-
-// A run's output, if it's less than the table makes of its input. The table's figure is rounded as
-// credit is, since no scale shows the fractions of a gram.
-fn short_output(parts: [Lot], run: Run, from: Form, to: Form) -> Weight? {
-  spec made = made_of_all(parts, none, from.yield, to.yield)
-  claim result
-    == if is_short(run, credit_in(parts, none), made, from, to) { run.output_kg } else { none }
-
-  output_kg = try run.output_kg
-  uncertified_kg = run.input_kg - parts.sum(part => part.kg)
-  by_table = parts.sum(part => worth(part.kg, from.yield, to.yield))
-    + worth(uncertified_kg, from.yield, to.yield)
-  if output_kg < by_table { output_kg } else { none }
 }
 
 pub fn Accounts.sell(edit self, id: Str, scheme: Str, form: Form, kg: Weight) -> Cover {
@@ -615,15 +454,6 @@ pub fn Accounts.withdraw(edit self, notice: Withdrawal) {
   }
 }
 
-// Whether a scheme either owes nothing or has no credit left in any form.
-pub spec fn Accounts.is_settled(self, scheme: Str, yields: YieldTable) -> Bool {
-  @owed(scheme) == 0 or every _, form in yields.forms { @held(form.name, scheme) == 0 }
-}
-
-spec fn Accounts.stays_settled(self, earlier: Accounts, scheme: Str, yields: YieldTable) -> Bool {
-  @is_settled(scheme, yields) or not earlier.is_settled(scheme, yields)
-}
-
 // Repays what's owed under `scheme` from its credit in any form, in the order of the yield table.
 pub fn Accounts.settle(edit self, id: Str, scheme: Str, yields: YieldTable) {
   claim @is_settled(scheme, yields)
@@ -696,32 +526,6 @@ fn Accounts.repay(edit self, cause: Cause, scheme: Str, form: Form) {
   shares = spent.uses.map(use => Share { use, yield: form.yield, kg: @uses.left_of(use) })
   @debts.repay(scheme, form.yield, shares, min(owed, worth(spent.kg, form.yield, whole_yield)))
 }
-
-// Takes out of a draft the credit that a run or a sale of `kg` would use.
-pub fn Accounts.set_aside(edit self, form: Str, scheme: Str, kg: Amount) {
-  spec used = min(kg, (old self).held(form, scheme))
-  claim every name: Text {
-    @held(name, scheme) == (old self).held(name, scheme) - if name == form { used } else { 0 }
-  }
-
-  claim every scope: Scope, yields: YieldTable {
-    (old self).stocked_in(scope, yields) - @stocked_in(scope, yields)
-      >= if scope.has_all_for(scheme, @today) { exact(used, yields.yield_of(form)) } else { 0 }
-  }
-
-  _parts = @draw(form, scheme, kg)
-  prove credit_in(_parts, none) == used and all_last(_parts, @today)
-  prove every scope: Scope {
-    if scope.has_all_for(scheme, @today) { scope.credit_in(_parts) == used }
-  } by {
-    prove if scope.has_all_for(scheme, @today) {
-      every part in _parts { scope.has(part) }
-    }
-  }
-}
-
-// Takes a debt out of a draft, since a purchase will repay it.
-pub fn Accounts.assume_repaid(edit self, scheme: Str) { @debts.assume_repaid(scheme) }
 
 // The credit that a sale or a repayment took. It has a use for each lot.
 data Spent { kg: Amount, uses: List<UseId> }

@@ -1,8 +1,8 @@
 // Credit that has been sold or has repaid a debt. It's kept in case its certificate is withdrawn or
 // its sale is returned. The top of debts.stet explains how a use links up with the debts.
+import ./debts { Debts, DeficitId }
 import ./farms { Withdrawal }
 import ./scopes { Scope }
-import ./debts { Debts, DeficitId }
 import ./stock { Loss, Lot }
 import ./weights { Amount, Kg, Yield, as_whole, exact }
 

@@ -1,4 +1,4 @@
-// Lemmas for the claims in accounts.stet.
+// Lemmas for the claims in accounts.stet and its parts.
 part of accounts
 
 proof fn exact_adds_up_in_scopes(some_lots: [Lot], others: [Lot], all: [Lot]) {

@@ -212,7 +212,7 @@ pub fn Ledger.record(edit self, event: Event) {
   @require_current(event.date())
   match event {
     :withdrawal(notice) => @withdraw(notice)
-    :returned(returned) => @take_back(returned)
+    :returned(returned) => @receive_return(returned)
     :delivery(delivery) => @deliver(delivery)
     :run(run) => @process(run)
     :sale(sale) => @sell(sale)
@@ -280,7 +280,7 @@ fn Ledger.withdraw(edit self, notice: Withdrawal) {
   @accounts.settle(notice.id, notice.scheme, @yields)
 }
 
-fn Ledger.take_back(edit self, returned: Return) {
+fn Ledger.receive_return(edit self, returned: Return) {
   // Whatever credit comes back is no longer spent, and has no later day or other scheme than it
   // had.
   claim every scope: Scope {
@@ -294,13 +294,13 @@ fn Ledger.take_back(edit self, returned: Return) {
     }
   }
 
-  @shipments.take_back(returned)
+  @shipments.count_return(returned)
   shipment = @shipments.by_id[returned.sale]
   form = @yields.forms[shipment.sale.form]
 
   @accounts.advance(returned.date)
   if shipment.sale.scheme is some(scheme) {
-    lots = @accounts.take_back(returned.id, scheme, form, shipment.cover, returned.kg, @yields)
+    lots = @accounts.undo_sale(returned.id, scheme, form, shipment.cover, returned.kg, @yields)
     prove every scope: Scope {
       @accounts.credited(scope, @yields) <= (old @accounts).credited(scope, @yields)
     }

@@ -49,7 +49,7 @@ pub fn Shipments.add(edit self, sale: Sale, take cover: Cover) {
 }
 
 // Counts a return against its sale.
-pub fn Shipments.take_back(edit self, returned: Return) {
+pub fn Shipments.count_return(edit self, returned: Return) {
   claim if fails { identical(self, old self) }
   claim if succeeds {
     @sale_of(returned.sale) is some(sale) and sale.date < returned.date

@@ -98,7 +98,7 @@ pub fn Uses.add(edit self, use: Use) -> UseId {
 pub fn Uses.left_of(self, id: UseId) -> Amount { @by_farm[id.farm][id.at].lot.kg }
 
 // Takes `kg` out of a use, which has to have that much left.
-pub fn Uses.take_back(edit self, id: UseId, kg: Amount) -> Use {
+pub fn Uses.release(edit self, id: UseId, kg: Amount) -> Use {
   claim result.lot.kg == kg
   claim every scope: Scope {
     @credit_in(scope) == (old self).credit_in(scope) - result.credit_in(scope)

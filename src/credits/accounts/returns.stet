@@ -1,38 +1,9 @@
 // A return undoes some of a sale. The top of debts.stet shows the links that it follows.
 part of accounts
 
-// Whether all that's happened since `earlier` is that a scheme's sales need less backing, by
-// `weight` in exact whole shrimp. No credit has appeared that wasn't spent, and no debt has grown.
-pub spec fn Accounts.undoes(
-  self,
-  earlier: Accounts,
-  scheme: Text,
-  weight: Int,
-  yields: YieldTable,
-) -> Bool {
-  @adds_no_credit(earlier, yields)
-    and (every schemes: List<Text> {
-      @backing(schemes) == earlier.backing(schemes) - if schemes.has(scheme) { weight } else { 0 }
-    })
-    and (every other: Text { @owed(other) <= earlier.owed(other) })
-    and @held_or_used(scheme, yields) <= earlier.held_or_used(scheme, yields)
-}
-
-// A scheme's credit that's held, or was used under it and still stands, as exact whole shrimp.
-spec fn Accounts.held_or_used(self, scheme: Text, yields: YieldTable) -> Int {
-  @stocked_in(Scope.of([scheme]), yields) + @uses.backing([scheme])
-}
-
-// Whether only the schemes of these lots have gained credit since `earlier`.
-spec fn Accounts.gains_only(self, earlier: Accounts, lots: [Lot]) -> Bool {
-  every name: Text, other: Text {
-    credit_in(lots, other) > 0 or @held(name, other) == earlier.held(name, other)
-  }
-}
-
 // Undoes `kg` of a sale: first what it still owes for, then its credit from the last that it used,
 // and then the part whose debt has been repaid. Returns the lots that are credit again.
-pub fn Accounts.take_back(
+pub fn Accounts.undo_sale(
   edit self,
   id: Str,
   scheme: Str,
@@ -60,7 +31,7 @@ pub fn Accounts.take_back(
   var lots = List<Lot>(), left: Amount = kg
   if cover.deficit is some(deficit) {
     unpaid = min(left, @debts.deficits[deficit].unpaid_kg())
-    lots += @take_back_bare(cause, scheme, form, deficit, unpaid, yields)
+    lots += @undo_uncovered(cause, scheme, form, deficit, unpaid, yields)
     left -= unpaid
   }
 
@@ -69,24 +40,48 @@ pub fn Accounts.take_back(
     invariant @gains_only(old self, lots)
 
     if left == 0 { break }
-    share = Share { use, yield: form.yield, kg: min(left, @uses.left_of(use)) }
-    if share.kg == 0 { continue }
-    (lot, freed) = @restore(cause, :returned, scheme, share, yields)
-    lots.push(lot)
-    lots += @undo_repayments(cause, scheme, freed, yields)
-    left -= share.kg
+    part = min(left, @uses.left_of(use))
+    lots += @undo_covered(cause, scheme, form, use, part, yields)
+    left -= part
   }
 
   if left > 0 {
     deficit = cover.deficit else panic("the rest of the sale had no credit")
-    lots += @take_back_bare(cause, scheme, form, deficit, left, yields)
+    lots += @undo_uncovered(cause, scheme, form, deficit, left, yields)
   }
 
   lots
 }
 
+// Undoes `kg` of one of a sale's uses. Returns that credit, and if it was recalled, the credit that
+// had repaid it.
+fn Accounts.undo_covered(
+  edit self,
+  cause: Cause,
+  scheme: Str,
+  form: Form,
+  use: UseId,
+  kg: Amount,
+  yields: YieldTable,
+) -> List<Lot> {
+  claim @undoes(old self, scheme, exact(kg, form.yield), yields) and @gains_only(old self, result)
+
+  if kg == 0 { return [] }
+
+  Restored { lot, deficit, .. } = @restore(scheme, use, kg, form.yield, yields)
+  if lot.labels.is_empty() {
+    @journal.push(Entry { ..cause.entry(:returned_bare, form.name, lot), schemes: [scheme] })
+  } else {
+    @journal.push(cause.entry(:returned, form.name, lot))
+  }
+
+  some(id) = deficit else return [lot]
+  freed = @cancel_debt(cause, scheme, SaleDebtId { deficit: id }, kg, form.yield)
+  [lot] + @undo_repayments(cause, scheme, freed, yields)
+}
+
 // Undoes `kg` of what a sale had no credit for, and returns the credit that had repaid it.
-fn Accounts.take_back_bare(
+fn Accounts.undo_uncovered(
   edit self,
   cause: Cause,
   scheme: Str,
@@ -100,13 +95,13 @@ fn Accounts.take_back_bare(
   if kg == 0 { return [] }
 
   @journal.push(cause.bare_entry(:returned_bare, scheme, form.name, kg))
-  freed = @cancel(cause, scheme, SaleDebtId { deficit }, kg, form.yield)
+  freed = @cancel_debt(cause, scheme, SaleDebtId { deficit }, kg, form.yield)
   @undo_repayments(cause, scheme, freed, yields)
 }
 
 // Cancels whatever is still owed for `kg` of a deficit, and returns the shares that repaid the
 // rest.
-fn Accounts.cancel(
+fn Accounts.cancel_debt(
   edit self,
   cause: Cause,
   scheme: Str,
@@ -145,28 +140,34 @@ fn Accounts.undo_repayments(
     invariant @gains_only(old self, lots)
 
     share = waiting.pop() else return lots
-    (lot, freed) = @restore(cause, :undone, scheme, share, yields)
+    Restored { form, lot, deficit } = @restore(scheme, share.use, share.kg, share.yield, yields)
+    if not lot.labels.is_empty() { @journal.push(cause.entry(:undone, form, lot)) }
     lots.push(lot)
-    waiting += freed.reversed()
+    if deficit is some(id) {
+      debt = SaleDebtId { deficit: id, at: share.at }
+      waiting += @cancel_debt(cause, scheme, debt, share.kg, share.yield).reversed()
+    }
   }
 }
 
-// Gives back a share, without the labels that have expired or been withdrawn. If that made a debt,
-// it cancels what's owed, and also returns the shares that repaid the rest.
+// Used credit that has come back. If it had been recalled, its deficit has yet to be relieved.
+data Restored { form: Text, lot: Lot, deficit: DeficitId? }
+
+// Puts `kg` of a use back in stock, without the labels that have expired or been withdrawn.
 fn Accounts.restore(
   edit self,
-  cause: Cause,
-  movement: Movement,
   scheme: Str,
-  share: Share,
+  id: UseId,
+  kg: Amount,
+  yield: Yield,
   yields: YieldTable,
-) -> (Lot, List<Share>) {
-  claim @undoes(old self, scheme, exact(share.kg, share.yield) - weight_of(result.1), yields)
-  claim @gains_only(old self, [result.0])
+) -> Restored {
+  claim @undoes(old self, scheme, if result.deficit is none { exact(kg, yield) } else { 0 }, yields)
+  claim @gains_only(old self, [result.lot])
 
-  use = @uses.take_back(share.use, share.kg)
-  if use.scheme != scheme or use.yield != share.yield or yields.forms[use.form].yield != use.yield {
-    panic("a use has its share's scheme, and its form's yield")
+  use = @uses.release(id, kg)
+  if use.scheme != scheme or use.yield != yield or yields.forms[use.form].yield != use.yield {
+    panic("a use has its sale's scheme, and its form's yield")
   }
 
   lot = Lot { ..use.lot, labels: use.lot.labels.filter(label => label.last_day >= @today) }
@@ -176,14 +177,6 @@ fn Accounts.restore(
 
   prove exact(Scope.of([scheme]).credit_in([lot]), use.yield) <= use.backing([scheme])
   @store(use.form, [lot])
-  if not lot.labels.is_empty() {
-    @journal.push(cause.entry(movement, use.form, lot))
-  } else if movement == :returned {
-    @journal.push(Entry { ..cause.entry(:returned_bare, use.form, lot), schemes: [scheme] })
-  }
-
-  if use.stands() { return (lot, []) }
-
-  debt = SaleDebtId { deficit: use.deficit else panic("it was recalled"), at: share.at }
-  (lot, @cancel(cause, scheme, debt, share.kg, share.yield))
+  deficit: DeficitId? = if use.stands() { none } else { use.deficit else panic("it was recalled") }
+  Restored { form: use.form, lot, deficit }
 }

@@ -88,3 +88,32 @@ pub spec fn Accounts.is_settled(self, scheme: Str, yields: YieldTable) -> Bool {
 spec fn Accounts.stays_settled(self, earlier: Accounts, scheme: Str, yields: YieldTable) -> Bool {
   @is_settled(scheme, yields) or not earlier.is_settled(scheme, yields)
 }
+
+// Whether all that's happened since `earlier` is that a scheme's sales need less backing, by
+// `weight` in exact whole shrimp. No credit has appeared that wasn't spent, and no debt has grown.
+pub spec fn Accounts.undoes(
+  self,
+  earlier: Accounts,
+  scheme: Text,
+  weight: Int,
+  yields: YieldTable,
+) -> Bool {
+  @adds_no_credit(earlier, yields)
+    and (every schemes: List<Text> {
+      @backing(schemes) == earlier.backing(schemes) - if schemes.has(scheme) { weight } else { 0 }
+    })
+    and (every other: Text { @owed(other) <= earlier.owed(other) })
+    and @held_or_used(scheme, yields) <= earlier.held_or_used(scheme, yields)
+}
+
+// A scheme's credit that's held, or was used under it and still stands, as exact whole shrimp.
+spec fn Accounts.held_or_used(self, scheme: Text, yields: YieldTable) -> Int {
+  @stocked_in(Scope.of([scheme]), yields) + @uses.backing([scheme])
+}
+
+// Whether only the schemes of these lots have gained credit since `earlier`.
+spec fn Accounts.gains_only(self, earlier: Accounts, lots: [Lot]) -> Bool {
+  every name: Text, other: Text {
+    credit_in(lots, other) > 0 or @held(name, other) == earlier.held(name, other)
+  }
+}

@@ -42,7 +42,12 @@ pub type Books { pub readonly history: History, has_order_book: Bool, lines: Lin
 // Every file and column has to be there, since overlooking a misnamed one could overstate the
 // credit. The order book and the returns are the exceptions.
 pub fn load(folder: Path) -> Books {
-  (has_order_book, has_returns) = (has_file(folder, :orders), has_file(folder, :returns))
+  orders_name = saved_name(folder, :orders)
+  refuse_other_capitals(:orders, orders_name)
+  returns_name = saved_name(folder, :returns)
+  refuse_other_capitals(:returns, returns_name)
+
+  (has_order_book, has_returns) = (orders_name is not none, returns_name is not none)
   var lines = Lines()
   history = History {
     schemes: read_table<Scheme>(folder, :schemes, edit lines),
@@ -59,20 +64,28 @@ pub fn load(folder: Path) -> Books {
   Books { history, has_order_book, lines }
 }
 
-// A file whose name is in other capitals is refused, since it would be overlooked.
-fn has_file(folder: Path, table: Table) -> Bool {
+// The name that a table's file has in the folder: its own if that's there, or else that name in
+// other capitals.
+fn saved_name(folder: Path, table: Table) -> Text? {
   name = file_name(table)
   names = {
-    if io.exists("{folder}/{name}") { return true }
+    if io.exists("{folder}/{name}") { return name }
     io.list_names(folder)
   } catch e {
     // If there's no folder, the first file that has to be there says so.
-    if e.reason is :missing | :not_folder { return false }
+    if e.reason is :missing | :not_folder { return none }
     fail BadFile { message: e.unquoted() }
   }
 
-  other = names.first_where(other => other.equals_no_case_ascii(name)) else return false
-  fail BadFile { message: "the folder has no {name}, but has {other}, which has to be renamed" }
+  try names.first_where(other => other.equals_no_case_ascii(name))
+}
+
+// Such a file would otherwise be overlooked.
+fn refuse_other_capitals(table: Table, saved_as: Text?) {
+  name = file_name(table)
+  if saved_as is some(other) and other != name {
+    fail BadFile { message: "the folder has no {name}, but has {other}, which has to be renamed" }
+  }
 }
 
 // With no order book, a column called `order` is the staff's own, like any other that we don't

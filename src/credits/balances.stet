@@ -60,21 +60,23 @@ pub fn balances(ledger: Ledger, date: Date) -> List<Balance> {
   }
 
   ledger.require_current(date)
-  var stocks = Map<Text, List<Lot>>()
-  for form, _ in ledger.yields.forms { stocks[form] = ledger.accounts.lots_on(form, date) }
+  var lots_by_form = Map<Text, List<Lot>>()
+  for form, _ in ledger.yields.forms { lots_by_form[form] = ledger.accounts.lots_on(form, date) }
 
   var all = List<Balance>()
   for scheme, _ in ledger.register.schemes {
-    for _, form in ledger.yields.forms { all.push(balance(ledger, stocks, scheme, form, date)) }
+    for _, form in ledger.yields.forms {
+      all.push(balance(ledger, lots_by_form, scheme, form, date))
+    }
   }
 
   all
 }
 
-// `stocks` has each form's lots on `date`.
+// `lots_by_form` has the lots as they are on `date`, and every figure comes from those.
 fn balance(
   ledger: Ledger,
-  stocks: Map<Text, List<Lot>>,
+  lots_by_form: Map<Text, List<Lot>>,
   scheme: Text,
   form: Form,
   date: Date,
@@ -82,21 +84,21 @@ fn balance(
   proved require ledger.yields.lists(form)
   proved require every name, _ in ledger.yields.forms {
     ledger.accounts.lots_on(name, date) returns _
-      and stocks.get(name) == ledger.accounts.lots_on(name, date)
+      and lots_by_form.get(name) == ledger.accounts.lots_on(name, date)
   }
 
   claim result.scheme == scheme and result.form == form.name and result.is_right(ledger, date)
 
-  lots = stocks[form.name]
+  lots = lots_by_form[form.name]
   prove lots == ledger.accounts.lots_on(form.name, date)
-  credit_kg = ledger.accounts.credit_on(form.name, scheme, date)
+  credit_kg = lots.sum(lot => if lot.serves(scheme) { lot.kg } else { 0 })
   sources = ledger.yields.sources_of(form)
   var convertible_kg: Kg = 0
   for at, source in sources {
     invariant convertible_kg
       == sources[..at].sum(done => ledger.accounts.makes(scheme, done, form, date))
 
-    convertible_kg += convertible(stocks[source.name], scheme, source.yield, form.yield)
+    convertible_kg += convertible(lots_by_form[source.name], scheme, source.yield, form.yield)
   }
 
   Balance {

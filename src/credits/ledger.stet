@@ -205,7 +205,8 @@ pub fn Ledger.record(edit self, event: Event) {
     }
   }
 
-  // Repaying a debt searches every lot, so an event only tries it for a scheme that it affects.
+  // An event only tries to repay the schemes that it affects, so a debt that's never repaid adds no
+  // work to other schemes' records.
   spec papers = (old @register).papers
   claim before Accounts.settle(_, _, settled, _) { affects(event, settled, papers) }
 

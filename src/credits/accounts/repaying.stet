@@ -62,7 +62,6 @@ fn Accounts.repay(edit self, cause: Cause, scheme: Str, form: Form) {
   claim @held(form.name, scheme) == max((old self).held(form.name, scheme) - due, 0)
   claim @owed(scheme) == 0 or (old self).held(form.name, scheme) < due
 
-  claim @owed(scheme) == 0 or @held(form.name, scheme) == 0
   claim every other: Text { @owed(other) <= (old self).owed(other) }
   claim every name: Text, other: Text { 0 <= @held(name, other) <= (old self).held(name, other) }
 

@@ -1,19 +1,129 @@
-// These tests run the real main on a simulated machine, which has a copy of demo/ in books/.
+// These tests run the real main on a simulated machine, whose files are in books/.
 import server/scenarios { CommandResult, read_file, run_command, write_file }
 
 with scenarios
 
-const demo = embed "../demo/"
+// The rows of each file, without its header. If there's an order book, sales have a column for it.
+data Folder {
+  schemes: List<Text> = ["ASC,12 months", "BAP,12 months"],
+  forms: List<Text> = ["headless,65.00,whole", "peeled,52.00,headless"],
+  certificates: List<Text> = [],
+  withdrawals: List<Text> = [],
+  deliveries: List<Text> = [],
+  processing: List<Text> = [],
+  sales: List<Text> = [],
+  orders: List<Text>? = none,
+  returns: List<Text>? = none,
+}
 
-fn with_demo(scene: fn()) {
+const demo_files = embed "../demo/"
+
+// The files in demo/.
+const demo = Folder {
+  schemes: demo_lines("schemes.csv")[1..],
+  forms: demo_lines("forms.csv")[1..],
+  certificates: demo_lines("certificates.csv")[1..],
+  withdrawals: demo_lines("withdrawals.csv")[1..],
+  deliveries: demo_lines("deliveries.csv")[1..],
+  processing: demo_lines("processing.csv")[1..],
+  sales: demo_lines("sales.csv")[1..],
+}
+
+const demo_with_order_book = Folder { ..demo, sales: demo.sales.map(row => "{row},"), orders: [] }
+
+// The demo's schemes, forms and certificates, with no records.
+const demo_farms = Folder {
+  schemes: demo.schemes,
+  forms: demo.forms,
+  certificates: demo.certificates,
+}
+
+// Ca Mau has ASC, Krishna has BAP, and Guayas has both. The first and last have delivered 5 t each.
+const stocked = Folder {
+  schemes: demo.schemes,
+  certificates: ["Ca Mau,ASC", "Guayas,ASC", "Guayas,BAP", "Krishna,BAP"].map(
+    holder => "{holder},2026-01-01,2026-12-31,50000.000"
+  ),
+  deliveries: [
+    "D1,2026-06-01,Ca Mau,2026-06-01,whole,5000.000",
+    "D2,2026-06-02,Guayas,2026-06-02,whole,5000.000",
+  ],
+  orders: [],
+}
+
+// North has ASC, and South has BAP too. The sale S1 takes all of North's delivery and half of
+// South's.
+const sold = Folder {
+  certificates: ["North,ASC", "South,ASC", "South,BAP"].map(
+    holder => "{holder},2026-01-01,2026-12-31,20000.000"
+  ),
+  deliveries: [
+    "D1,2026-02-01,North,2026-02-01,whole,3000.000",
+    "D2,2026-03-01,South,2026-03-01,whole,2000.000",
+  ],
+  sales: ["S1,2026-04-01,ASC,whole,4000.000"],
+  returns: [],
+}
+
+fn demo_lines(name: Str) -> List<Text> {
+  (_, bytes) =
+    demo_files.first_where(((own, _)) => own == name) else panic("the demo has that file")
+  (bytes.utf8() else panic("it's text")).lines().map(line => Text(line))
+}
+
+fn header_of(name: Str) -> Text {
+  match name {
+    "orders.csv" => "id,due,scheme,form,kg"
+    "returns.csv" => "id,date,sale,kg"
+    else => demo_lines(name)[0]
+  }
+}
+
+fn file_text(header: Str, rows: [Text]) -> Text {
+  "{header}\n" + rows.map(row => "{row}\n").join("")
+}
+
+// Each file's text, by its name.
+fn Folder.files(self) -> Map<Text, Text> {
+  tables: List<(Text, List<Text>?)> = [
+    ("schemes.csv", @schemes),
+    ("forms.csv", @forms),
+    ("certificates.csv", @certificates),
+    ("withdrawals.csv", @withdrawals),
+    ("deliveries.csv", @deliveries),
+    ("processing.csv", @processing),
+    ("sales.csv", @sales),
+    ("orders.csv", @orders),
+    ("returns.csv", @returns),
+  ]
+
+  var files = Map<Text, Text>()
+  for (name, table) in tables {
+    rows = table else continue
+    added = if name == "sales.csv" and @orders is not none { ",order" } else { "" }
+    files[name] = file_text(header_of(name) + added, rows)
+  }
+
+  files
+}
+
+fn with_files(files: Map<Text, Text>, scene: fn()) {
   scenarios.run(main, autostart: false, () => {
-    for (name, bytes) in demo { write_file("books/{name}", bytes) }
+    for name, text in files { write_file("books/{name}", text) }
     scene()
   })
 }
 
+fn with_books(folder: Folder, scene: fn()) { with_files(folder.files(), scene) }
+
+// Replaces a file's rows, and makes the file if it isn't there.
+fn set_rows(name: Str, rows: [Text]) {
+  text = read_file("books/{name}") else header_of(name)
+  write_file("books/{name}", file_text(text.lines()[0], rows))
+}
+
 fn add_row(name: Str, row: Str) {
-  text = read_file("books/{name}") else panic("the demo has that file")
+  text = read_file("books/{name}") else panic("the books have that file")
   write_file("books/{name}", "{text}{row}\n")
 }
 
@@ -34,13 +144,13 @@ test "the balance lists each scheme and form" {
     BAP     peeled       0.000     0.000      2860.000
     BAP     cooked       0.000     0.000      2447.500
     """
-  with_demo(() => {
+  with_books(demo, () => {
     expect run_command("balance books --on 2026-07-01") == CommandResult { stdout: expected + "\n" }
   })
 }
 
 test "the date is today unless it's given, and later records are pointed out" {
-  with_demo(() => {
+  with_books(demo, () => {
     expect run_command("balance books").stdout.starts_with("Credit in kg on 2027-03-01\n")
     expect run_command("balance books --on 2026-06-14").stdout
       .ends_with("Records dated after 2026-06-14 are left out.\n")
@@ -48,7 +158,7 @@ test "the date is today unless it's given, and later records are pointed out" {
 }
 
 test "the balance tells of debts and of sales that had too little credit" {
-  with_demo(() => {
+  with_books(demo, () => {
     add_row("sales.csv", "S4,2026-07-01,BAP,whole,6000")
     expect run_command("balance books --on 2026-07-01").stdout.ends_with(
       "BAP is overdrawn by 500.000 kg of whole shrimp.\n1 sale had too little credit. See the journal.\n"
@@ -57,7 +167,7 @@ test "the balance tells of debts and of sales that had too little credit" {
 }
 
 test "a spreadsheet's habits are accepted" {
-  with_demo(() => {
+  with_books(demo, () => {
     expected = run_command("balance books")
     write_file(
       "books/schemes.csv",
@@ -68,7 +178,7 @@ test "a spreadsheet's habits are accepted" {
 }
 
 test "a form can have several sources" {
-  with_demo(() => {
+  with_books(demo, () => {
     add_row("forms.csv", "boiled,90,whole\nrings,40,boiled; cooked")
     add_row("processing.csv", "P3,2026-07-01,peeled,rings,52,,ASC")
     expect run_command("balance books --on 2026-07-01").stdout
@@ -95,14 +205,14 @@ table Mistake | file: Str          | row: Str                                   
 
 test "a mistake is reported by its file and line" {
   mistake = each(Mistake.all)
-  with_demo(() => {
+  with_books(demo, () => {
     add_row(mistake.file, mistake.row)
     expect run_command("balance books") == refusal("{mistake.file}: {mistake.message}")
   })
 }
 
 test "every file and column has to be there" {
-  with_demo(() => {
+  with_books(demo, () => {
     expect run_command("balance elsewhere")
       == refusal("elsewhere/schemes.csv: no such file or folder")
     write_file("books/sales.csv", each("", "id,date,claim,form,kg\n"))
@@ -119,7 +229,7 @@ test "an order that can carry the claim exits with 0" {
     Yes: 1100.000 kg peeled can carry the ASC claim on 2026-07-01.
     Credit held: 1100.000 kg peeled
     """
-  with_demo(() => {
+  with_books(demo, () => {
     expect run_command("check books ASC peeled 1100 --on 2026-07-01")
       == CommandResult { stdout: expected + "\n" }
   })
@@ -131,7 +241,7 @@ test "an order that needs processing says how much" {
     Credit held: 1100.000 kg peeled
     Process: 1000.000 kg whole into 520.000 kg peeled
     """
-  with_demo(() => {
+  with_books(demo, () => {
     expect run_command("check books ASC peeled 1620 --on 2026-07-01")
       == CommandResult { exit_code: 1, stdout: expected + "\n" }
   })
@@ -145,7 +255,7 @@ test "an order that's short says what to buy, including the debt" {
     Overdrawn: 500.000 kg whole
     Buy: 600.000 kg whole, or 390.000 kg headless
     """
-  with_demo(() => {
+  with_books(demo, () => {
     add_row("sales.csv", "S4,2026-07-01,BAP,whole,6000")
     expect run_command("check books BAP headless 65 --on 2026-07-01")
       == CommandResult { exit_code: 1, stdout: expected + "\n" + warning }
@@ -162,7 +272,7 @@ test "a form that's also processed is bought for one gram more, and the others a
     Missing: 140.000 kg peeled
     Buy: 269.233 kg whole, or 175.000 kg headless, or 140.000 kg peeled
     """
-  with_demo(() => {
+  with_books(demo, () => {
     expect run_command(readme_check) == CommandResult { exit_code: 1, stdout: expected + "\n" }
   })
 }
@@ -176,7 +286,7 @@ test "each form that's processed is bought for one gram more" {
     Missing: 140.000 kg peeled
     Buy: 269.233 kg whole, or 175.002 kg headless, or 140.000 kg peeled
     """
-  with_demo(() => {
+  with_books(demo, () => {
     add_row("processing.csv", "P3,2026-06-30,whole,headless,1000,,BAP")
     expect run_command(readme_check) == CommandResult { exit_code: 1, stdout: expected + "\n" }
   })
@@ -188,7 +298,7 @@ fn buy_from_bali(kg: Str) {
 }
 
 test "following the README's answer lets its order be sold" {
-  with_demo(() => {
+  with_books(demo, () => {
     (_, some(choices)) =
       run_command(readme_check).stdout.cut_text("Buy: ") else panic("the order is short")
     (kg, _) = choices.cut(' ')
@@ -215,7 +325,7 @@ test "a run that's entered with both of its answer's weights fills the order" {
     Yes: 4000.000 kg peeled can carry the ASC claim on 2026-07-01.
     Credit held: 4000.000 kg peeled
     """
-  with_demo(() => {
+  with_books(demo, () => {
     expect run_command(order).stdout
       .ends_with("Process: 5576.924 kg whole into 2900.000 kg peeled\n")
     add_row("processing.csv", "P3,2026-07-01,whole,peeled,5576.924,2900.000,ASC")
@@ -230,7 +340,7 @@ test "a run on the order's date brings a warning, since it can take the bought s
     Missing: 250.000 kg peeled
     Buy: 480.770 kg whole, or 312.500 kg headless, or 250.000 kg peeled
     """
-  with_demo(() => {
+  with_books(demo, () => {
     add_row("processing.csv", "P3,2026-07-01,whole,peeled,10000,5000,BAP")
     expect run_command(readme_check)
       == CommandResult { exit_code: 1, stdout: expected + "\n" + warning }
@@ -246,7 +356,7 @@ test "a yes has no warning" {
     Yes: 2750.000 kg peeled can carry the BAP claim on 2026-07-01.
     Credit held: 2750.000 kg peeled
     """
-  with_demo(() => {
+  with_books(demo, () => {
     add_row("processing.csv", "P3,2026-07-01,whole,peeled,10000,5000,BAP")
     expect run_command("check books BAP peeled 2750 --on 2026-07-01")
       == CommandResult { stdout: expected + "\n" }
@@ -264,7 +374,7 @@ test "a run or a labeled sale brings the warning in any scheme or form, even if 
     Credit held: 0.000 kg peeled
     Process: 1000.000 kg whole into 520.000 kg peeled
     """
-  with_demo(() => {
+  with_books(demo, () => {
     add_row(file, row)
     expect run_command("check books BAP peeled 520 --on 2026-07-01")
       == CommandResult { exit_code: 1, stdout: expected + "\n" + warning }
@@ -272,7 +382,7 @@ test "a run or a labeled sale brings the warning in any scheme or form, even if 
 }
 
 test "deliveries, withdrawals and sales with no scheme bring no warning" {
-  with_demo(() => {
+  with_books(demo, () => {
     expected = run_command(readme_check)
     add_row("deliveries.csv", "D5,2026-07-01,Ca Mau,2026-06-30,whole,500")
     add_row("sales.csv", "S4,2026-07-01,,peeled,100")
@@ -283,7 +393,7 @@ test "deliveries, withdrawals and sales with no scheme bring no warning" {
 }
 
 test "an order is refused if it's backdated or malformed" {
-  with_demo(() => {
+  with_books(demo, () => {
     expect run_command("check books ASC whole 1 --on 2026-06-14")
       == refusal("the history runs to 2026-06-15, which is after 2026-06-14")
     expect run_command("check books MSC whole 1") == refusal("unknown scheme 'MSC'")
@@ -311,7 +421,7 @@ test "the journal traces each kilogram to its delivery" {
     2026-06-15,W1,repaid,BAP,whole,2500.000,D2
     2026-09-01,,expired,BAP,whole,5500.000,D2
     """
-  with_demo(() => {
+  with_books(demo, () => {
     expect run_command("journal books --on 2026-12-31") == CommandResult { stdout: expected + "\n" }
     expect run_command("journal books --on 2026-06-14").stderr
       == "Records dated after 2026-06-14 are left out.\n"
@@ -321,7 +431,7 @@ test "the journal traces each kilogram to its delivery" {
 test "no name or id in the files can control the terminal" {
   command = each("balance books", "journal books", "check books ASC rings 99999")
   code = each("\u{1b}[2J", "\u{9b}2J", "\u{8}", "\u{202e}")
-  with_demo(() => {
+  with_books(demo, () => {
     name = "\"a{code}b\""
     add_row("schemes.csv", "{name},unlimited")
     add_row("forms.csv", "{name},90,whole\nrings,40,{name}")
@@ -332,30 +442,12 @@ test "no name or id in the files can control the terminal" {
   })
 }
 
-// Books with the demo's columns and no records. Both schemes' credit lasts for 12 months.
-fn with_empty_books(scene: fn()) {
-  with_demo(() => {
-    for (name, _) in demo { set_rows(name, []) }
-    set_rows("schemes.csv", ["ASC,12 months", "BAP,12 months"])
-    set_rows("forms.csv", ["headless,65.00,whole", "peeled,52.00,headless"])
-    scene()
-  })
-}
-
-fn set_rows(name: Str, rows: [Str]) {
-  text = read_file("books/{name}") else panic("the demo has that file")
-  write_file("books/{name}", "{text.lines()[0]}\n")
-  for row in rows { add_row(name, row) }
-}
-
 // Ca Mau delivers 1,000 kg in March and 1,000 kg in August.
-fn with_certificates(rows: [Str], scene: fn()) {
-  with_empty_books(() => {
-    set_rows("certificates.csv", rows)
-    add_row("deliveries.csv", "D1,2026-03-02,Ca Mau,2026-03-01,whole,1000.000")
-    add_row("deliveries.csv", "D2,2026-08-02,Ca Mau,2026-08-01,whole,1000.000")
-    scene()
-  })
+const two_harvests = Folder {
+  deliveries: [
+    "D1,2026-03-02,Ca Mau,2026-03-01,whole,1000.000",
+    "D2,2026-08-02,Ca Mau,2026-08-01,whole,1000.000",
+  ],
 }
 
 const both_deliveries_check = "check books ASC whole 2000 --on 2026-09-01"
@@ -363,8 +455,11 @@ const both_deliveries_check = "check books ASC whole 2000 --on 2026-09-01"
 test "a reissued certificate is refused by every command, for any date" {
   command = each("check books ASC whole 2000", "balance books", "journal books")
   date = each("2026-09-01", "2025-01-01")
-  rows = ["Ca Mau,ASC,2026-01-01,2026-12-31,1000.000", "Ca Mau,ASC,2026-07-01,2026-12-31,1000.000"]
-  with_certificates(rows, () => {
+  certificates: List<Text> = [
+    "Ca Mau,ASC,2026-01-01,2026-12-31,1000.000",
+    "Ca Mau,ASC,2026-07-01,2026-12-31,1000.000",
+  ]
+  with_books(Folder { ..two_harvests, certificates }, () => {
     expect run_command("{command} --on {date}") == refusal(
       "certificates.csv: 'Ca Mau' has certificates under 'ASC' for 2026-01-01 to 2026-12-31 and for 2026-07-01 to 2026-12-31, but one can't lie within the other, on line 3"
     )
@@ -372,12 +467,12 @@ test "a reissued certificate is refused by every command, for any date" {
 }
 
 test "if the longer certificate is further down, that's the row that's refused" {
-  rows = [
+  certificates: List<Text> = [
     "Guayas,BAP,2026-07-01,2026-09-30,500.000",
     "Ca Mau,ASC,2026-01-01,2026-12-31,1000.000",
     "Guayas,BAP,2026-01-01,2026-12-31,8000.000",
   ]
-  with_certificates(rows, () => {
+  with_books(Folder { ..two_harvests, certificates }, () => {
     expect run_command("balance books --on 2026-04-01") == refusal(
       "certificates.csv: 'Guayas' has certificates under 'BAP' for 2026-07-01 to 2026-09-30 and for 2026-01-01 to 2026-12-31, but one can't lie within the other, on line 4"
     )
@@ -385,7 +480,7 @@ test "if the longer certificate is further down, that's the row that's refused" 
 }
 
 test "a renewal brings its own volume, and other farms' and schemes' periods don't matter" {
-  rows = [
+  certificates: List<Text> = [
     "Ca Mau,ASC,2026-01-01,2026-12-31,1000.000",
     "Ca Mau,ASC,2026-07-01,2027-01-01,1000.000",
     "Ca Mau,BAP,2026-07-01,2026-09-30,300.000",
@@ -395,37 +490,34 @@ test "a renewal brings its own volume, and other farms' and schemes' periods don
     Yes: 2000.000 kg whole can carry the ASC claim on 2026-09-01.
     Credit held: 2000.000 kg whole
     """
-  with_certificates(rows, () => {
+  with_books(Folder { ..two_harvests, certificates }, () => {
     expect run_command(both_deliveries_check) == CommandResult { stdout: expected + "\n" }
   })
 }
 
 test "a reissue can be entered by ending the first row the day before" {
-  rows = ["Ca Mau,ASC,2026-01-01,2026-06-30,1000.000", "Ca Mau,ASC,2026-07-01,2026-12-31,200.000"]
+  certificates: List<Text> = [
+    "Ca Mau,ASC,2026-01-01,2026-06-30,1000.000",
+    "Ca Mau,ASC,2026-07-01,2026-12-31,200.000",
+  ]
   expected = """
     No: 2000.000 kg whole can't carry the ASC claim on 2026-09-01.
     Credit held: 1200.000 kg whole
     Missing: 800.000 kg whole
     Buy: 800.000 kg whole
     """
-  with_certificates(rows, () => {
+  with_books(Folder { ..two_harvests, certificates }, () => {
     expect run_command(both_deliveries_check)
       == CommandResult { exit_code: 1, stdout: expected + "\n" }
   })
 }
 
-// Guayas has both schemes, and Krishna has only BAP.
-fn with_sales(rows: [Str], scene: fn()) {
-  with_empty_books(() => {
-    add_row("certificates.csv", "Guayas,ASC,2026-01-01,2026-12-31,30000.000")
-    add_row("certificates.csv", "Guayas,BAP,2026-01-01,2026-12-31,8000.000")
-    add_row("certificates.csv", "Krishna,BAP,2026-01-01,2026-12-31,15000.000")
-    set_rows("sales.csv", rows)
-    scene()
-  })
+// Nothing has been delivered. Guayas has both schemes, and Krishna has only BAP.
+const asc_overdrawn = Folder {
+  certificates: demo.certificates,
+  sales: ["S1,2026-06-01,ASC,whole,500.000"],
 }
 
-const asc_overdraft = "S1,2026-06-01,ASC,whole,500.000"
 const bap_check = "check books BAP whole 1000 --on 2026-07-01"
 
 test "an answer warns that another scheme's debt would take what's bought" {
@@ -436,13 +528,13 @@ test "an answer warns that another scheme's debt would take what's bought" {
     Buy: 1000.000 kg whole
     Warning: ASC is overdrawn by 500.000 kg of whole shrimp, and shrimp from a farm that also has ASC repays that first.
     """
-  with_sales([asc_overdraft], () => {
+  with_books(asc_overdrawn, () => {
     expect run_command(bap_check) == CommandResult { exit_code: 1, stdout: expected + "\n" }
   })
 }
 
 test "other schemes' debts are in the order of their table, before the warning about the date" {
-  sales = [
+  sales: List<Text> = [
     "S1,2026-06-01,ASC,peeled,100.000",
     "S2,2026-06-02,BAP,whole,40.000",
     "S3,2026-07-01,Organic,headless,13.000",
@@ -456,7 +548,7 @@ test "other schemes' debts are in the order of their table, before the warning a
     Warning: Organic is overdrawn by 20.000 kg of whole shrimp, and shrimp from a farm that also has Organic repays that first.
     Warning: ASC is overdrawn by 192.308 kg of whole shrimp, and shrimp from a farm that also has ASC repays that first.
     """
-  with_sales(sales, () => {
+  with_books(Folder { ..asc_overdrawn, sales }, () => {
     set_rows("schemes.csv", ["Organic,12 months", "BAP,12 months", "ASC,12 months"])
     expect run_command("check books BAP peeled 520 --on 2026-07-01")
       == CommandResult { exit_code: 1, stdout: expected + "\n" + warning }
@@ -473,7 +565,7 @@ test "an answer with nothing to buy doesn't mention another scheme's debt" {
     Yes: 1000.000 kg whole can carry the BAP claim on 2026-07-01.
     Credit held: 1000.000 kg whole
     """
-  with_sales([asc_overdraft], () => {
+  with_books(asc_overdrawn, () => {
     add_row("deliveries.csv", "D1,2026-06-10,Krishna,2026-06-09,whole,1000.000")
     expect run_command("check books BAP peeled 520 --on 2026-07-01")
       == CommandResult { exit_code: 1, stdout: not_yet + "\n" }
@@ -488,7 +580,7 @@ test "a debt that a delivery repaid on the order's date brings no warning" {
     Missing: 500.000 kg whole
     Buy: 500.000 kg whole
     """
-  with_sales([asc_overdraft], () => {
+  with_books(asc_overdrawn, () => {
     add_row("deliveries.csv", "D1,2026-07-01,Guayas,2026-06-30,whole,1000.000")
     expect run_command(bap_check) == CommandResult { exit_code: 1, stdout: expected + "\n" }
     add_row("deliveries.csv", "D2,2026-07-01,Guayas,2026-06-30,whole,500.000")
@@ -497,31 +589,15 @@ test "a debt that a delivery repaid on the order's date brings no warning" {
 }
 
 test "an overdrawn scheme's name can't control the terminal" {
-  with_sales(["S1,2026-06-01,a\u{1b}[2J,whole,5"], () => {
+  with_books(Folder { ..asc_overdrawn, sales: ["S1,2026-06-01,a\u{1b}[2J,whole,5"] }, () => {
     add_row("schemes.csv", "a\u{1b}[2J,unlimited")
     output = run_command(bap_check).stdout
     expect not output.contains("\u{1b}") and output.contains("Warning: a\u{fffd}[2J is overdrawn")
   })
 }
 
-// Ca Mau has ASC, Krishna has BAP, and Guayas has both. The first and last have delivered 5 t each.
-fn with_orders(rows: [Str], scene: fn()) {
-  with_empty_books(() => {
-    set_rows("schemes.csv", ["ASC,12 months", "BAP,180 days"])
-    for holder in ["Ca Mau,ASC", "Guayas,ASC", "Guayas,BAP", "Krishna,BAP"] {
-      add_row("certificates.csv", "{holder},2026-01-01,2026-12-31,50000.000")
-    }
-
-    add_row("deliveries.csv", "D1,2026-06-01,Ca Mau,2026-06-01,whole,5000.000")
-    add_row("deliveries.csv", "D2,2026-06-02,Guayas,2026-06-02,whole,5000.000")
-    write_file("books/sales.csv", "id,date,scheme,form,kg,order\n")
-    write_file("books/orders.csv", "id,due,scheme,form,kg\n")
-    set_rows("orders.csv", rows)
-    scene()
-  })
-}
-
 const asc_order = "O1,2026-08-01,ASC,whole,8000.000"
+const ordered = Folder { ..stocked, orders: [asc_order] }
 
 test "a balance says that open orders aren't taken out of it" {
   expected = """
@@ -535,14 +611,14 @@ test "a balance says that open orders aren't taken out of it" {
     BAP     peeled       0.000     0.000      2600.000
     Open orders aren't taken out of these figures.
     """
-  with_orders([asc_order], () => {
+  with_books(ordered, () => {
     add_row("sales.csv", "S1,2026-06-10,ASC,whole,1000.000,O1")
     expect run_command("balance books --on 2026-07-01") == CommandResult { stdout: expected + "\n" }
   })
 }
 
 test "a balance doesn't mention orders if none is open, or if it leaves records out" {
-  with_orders([asc_order], () => {
+  with_books(ordered, () => {
     add_row("sales.csv", "S1,2026-06-10,ASC,whole,8000.000,O1")
     for date in ["2026-06-09", "2026-06-10"] {
       result = run_command("balance books --on {date}")
@@ -552,7 +628,7 @@ test "a balance doesn't mention orders if none is open, or if it leaves records 
 }
 
 test "orders change no journal row" {
-  with_orders([], () => {
+  with_books(stocked, () => {
     add_row("sales.csv", "S1,2026-06-10,ASC,whole,1000.000,")
     expected = run_command("journal books")
     add_row("orders.csv", asc_order)
@@ -574,7 +650,7 @@ table OrderMistake | file: Str    | row: Str                        | message: S
 
 test "a mistake about an order stops every command, and is reported by its file and line" {
   mistake = each(OrderMistake.all)
-  with_orders([asc_order], () => {
+  with_books(ordered, () => {
     add_row(mistake.file, mistake.row)
     for command in ["balance books", "journal books", "check books ASC whole 1", "orders books"] {
       expect run_command(command) == refusal("{mistake.file}: {mistake.message}")
@@ -583,21 +659,21 @@ test "a mistake about an order stops every command, and is reported by its file 
 }
 
 test "a sale that a balance leaves out isn't checked against the order book" {
-  with_orders([asc_order], () => {
+  with_books(ordered, () => {
     add_row("sales.csv", "S1,2026-06-10,ASC,whole,5,O2")
     expect run_command("balance books --on 2026-06-09").exit_code == 0
   })
 }
 
 test "sales need the column 'order' if there's an order book" {
-  with_demo(() => {
-    write_file("books/orders.csv", "id,due,scheme,form,kg\n")
+  with_books(demo, () => {
+    set_rows("orders.csv", [])
     expect run_command("balance books") == refusal("sales.csv: there's no column 'order'")
   })
 }
 
 test "with no order book, the column 'order' is ignored" {
-  with_demo(() => {
+  with_books(demo, () => {
     set_rows("sales.csv", ["S1,2026-03-20,ASC,peeled,4000"])
     expected = run_command("balance books")
     write_file(
@@ -609,7 +685,7 @@ test "with no order book, the column 'order' is ignored" {
 }
 
 test "orders take turns by due date, and each scheme's purchases are added up" {
-  orders = [
+  orders: List<Text> = [
     "O1,2026-08-01,BAP,peeled,1300.000", "O2,2026-07-15,ASC,whole,8000.000",
     "O3,2026-09-01,ASC,headless,650.000",
   ]
@@ -634,14 +710,14 @@ test "orders take turns by due date, and each scheme's purchases are added up" {
     Buy in all: 1000.000 kg whole under ASC, starting by 2026-09-01.
     Buy in all: 500.002 kg whole under BAP, starting by 2026-08-01.
     """
-  with_orders(orders, () => {
+  with_books(Folder { ..stocked, orders }, () => {
     expect run_command("orders books --on 2026-07-01")
       == CommandResult { exit_code: 1, stdout: expected + "\n" }
   })
 }
 
 test "an overdue order ships today, and an order with steps warns of an earlier one that day" {
-  orders = [
+  orders: List<Text> = [
     "O1,2026-07-01,ASC,peeled,520.000", "O2,2026-06-25,ASC,whole,3000.000",
     "O3,2026-06-10,ASC,whole,1000.000",
   ]
@@ -656,7 +732,7 @@ test "an overdue order ships today, and an order with steps warns of an earlier 
     Process: 1000.000 kg whole into 520.000 kg peeled
     Warning: another order ships first on 2026-07-01, so check again after entering these steps.
     """
-  with_orders(orders, () => {
+  with_books(Folder { ..stocked, orders }, () => {
     add_row("sales.csv", "S1,2026-06-10,ASC,whole,1020.000,O3")
     add_row("sales.csv", "S2,2026-06-25,ASC,whole,1200.000,O2")
     add_row("sales.csv", "S3,2026-06-26,ASC,whole,100.000,")
@@ -665,7 +741,7 @@ test "an overdue order ships today, and an order with steps warns of an earlier 
 }
 
 test "a debt is bought for only once" {
-  orders = [
+  orders: List<Text> = [
     "O1,2026-07-10,BAP,whole,100.000", "O2,2026-07-20,ASC,whole,1000.000",
     "O3,2026-07-30,ASC,whole,300.000", "O4,2026-08-10,BAP,whole,200.000",
   ]
@@ -699,7 +775,7 @@ test "a debt is bought for only once" {
     Buy in all: 1800.000 kg whole under ASC, starting by 2026-07-20.
     Buy in all: 300.000 kg whole under BAP, starting by 2026-07-10.
     """
-  with_orders(orders, () => {
+  with_books(Folder { ..stocked, orders }, () => {
     set_rows("deliveries.csv", ["D1,2026-06-01,Ca Mau,2026-06-01,whole,2000.000"])
     add_row("withdrawals.csv", "W1,2026-06-20,Ca Mau,ASC,2026-05-01,")
     add_row("sales.csv", "S1,2026-06-05,ASC,whole,500.000,")
@@ -709,10 +785,10 @@ test "a debt is bought for only once" {
 }
 
 test "an answer warns about its date only once, and a yes doesn't at all" {
-  orders = [
+  orders: List<Text> = [
     "O1,2026-07-01,ASC,peeled,52", "O2,2026-07-01,ASC,whole,10", "O3,2026-07-01,ASC,peeled,52",
   ]
-  with_orders(orders, () => {
+  with_books(Folder { ..stocked, orders }, () => {
     add_row("sales.csv", "S1,2026-07-01,ASC,whole,1,")
     output = run_command("orders books --on 2026-07-01").stdout
     expect output.count("Warning") == 2 and output.count(warning) == 2
@@ -720,39 +796,39 @@ test "an answer warns about its date only once, and a yes doesn't at all" {
 }
 
 test "'orders' says if none is open, and is refused if it's backdated or has no book" {
-  with_orders([asc_order], () => {
+  with_books(ordered, () => {
     add_row("sales.csv", "S1,2026-06-10,ASC,whole,8000.000,O1")
     expect run_command("orders books") == CommandResult { stdout: "No open orders.\n" }
     expect run_command("orders books --on 2026-06-09")
       == refusal("the history runs to 2026-06-10, which is after 2026-06-09")
   })
 
-  with_demo(() => {
+  with_books(demo, () => {
     expect run_command("orders books") == refusal("the folder has no orders.csv")
   })
 }
 
 test "an order that needs a later one's credit is told how much is free" {
-  orders = ["O1,2026-08-01,ASC,whole,8000.000"]
+  orders: List<Text> = ["O1,2026-08-01,ASC,whole,8000.000"]
   expected = """
     Promised: 5000.000 kg whole can carry the BAP claim on 2026-07-01 only with credit that later orders need.
     Credit held: 5000.000 kg whole
     Leaves short: O1 by 3000.000 kg whole, up from 0.000 kg
     Free: 2000.000 kg whole
     """
-  with_orders(orders, () => {
+  with_books(Folder { ..stocked, orders }, () => {
     expect run_command("check books BAP whole 5000 --on 2026-07-01")
       == CommandResult { exit_code: 1, stdout: expected + "\n" }
   })
 }
 
 test "an order may have credit that would expire before a later one's day" {
-  orders = ["O1,2026-08-15,BAP,whole,2000.000", "O2,2026-07-10,BAP,whole,500.000"]
+  orders: List<Text> = ["O1,2026-08-15,BAP,whole,2000.000", "O2,2026-07-10,BAP,whole,500.000"]
   expected = """
     Yes: 2500.000 kg whole can carry the BAP claim on 2026-07-30.
     Credit held: 3500.000 kg whole
     """
-  with_orders(orders, () => {
+  with_books(Folder { ..stocked, orders }, () => {
     set_rows("deliveries.csv", [
       "D1,2026-02-01,Krishna,2026-02-01,whole,3000.000",
       "D2,2026-06-20,Krishna,2026-06-20,whole,1000.000",
@@ -763,7 +839,7 @@ test "an order may have credit that would expire before a later one's day" {
 }
 
 test "a no stays a no, and lists each later order that it leaves short" {
-  orders = [
+  orders: List<Text> = [
     "O1,2026-07-10,ASC,whole,2000.000", "O2,2026-08-01,BAP,headless,1300.000",
     "O3,2026-08-20,ASC,whole,1000.000",
   ]
@@ -777,14 +853,14 @@ test "a no stays a no, and lists each later order that it leaves short" {
     Leaves short: O3 by 1000.000 kg whole, up from 0.000 kg
     Free: 2600.000 kg peeled
     """
-  with_orders(orders, () => {
+  with_books(Folder { ..stocked, orders }, () => {
     expect run_command("check books ASC peeled 5200 --on 2026-07-01 --due 2026-07-20")
       == CommandResult { exit_code: 1, stdout: expected + "\n" }
   })
 }
 
 test "the orders that are left short come before any warning" {
-  orders = ["O1,2026-07-05,ASC,whole,6000", "O2,2026-07-06,BAP,whole,4500"]
+  orders: List<Text> = ["O1,2026-07-05,ASC,whole,6000", "O2,2026-07-06,BAP,whole,4500"]
   expected = """
     Promised: 52.000 kg peeled can carry the ASC claim on 2026-07-05 only with credit that later orders need.
     Credit held: 0.000 kg peeled
@@ -793,14 +869,14 @@ test "the orders that are left short come before any warning" {
     Free: 0.000 kg peeled
     Warning: another order ships first on 2026-07-05, so check again after entering these steps.
     """
-  with_orders(orders, () => {
+  with_books(Folder { ..stocked, orders }, () => {
     expect run_command("check books ASC peeled 52 --on 2026-07-01 --due 2026-07-05")
       == CommandResult { exit_code: 1, stdout: expected + "\n" }
   })
 }
 
 test "--due needs no order book, can't be before --on, and doesn't excuse an early --on" {
-  with_demo(() => {
+  with_books(demo, () => {
     expect run_command("check books BAP whole 1 --on 2026-07-01 --due 2026-09-01")
       == run_command("check books BAP whole 1 --on 2026-09-01")
     expect run_command("check books BAP whole 1 --on 2026-07-01 --due 2026-06-30")
@@ -812,19 +888,9 @@ test "--due needs no order book, can't be before --on, and doesn't excuse an ear
 
 test "an order's id can't control the terminal" {
   command = each("orders books", "check books ASC whole 9000")
-  with_orders(["a\u{1b}[2J,2026-08-01,ASC,whole,8000"], () => {
+  with_books(Folder { ..stocked, orders: ["a\u{1b}[2J,2026-08-01,ASC,whole,8000"] }, () => {
     output = run_command("{command} --on 2026-07-01").stdout
     expect not output.contains("\u{1b}") and output.contains("a\u{fffd}[2J")
-  })
-}
-
-// The demo, with a column for orders in its sales and an empty order book.
-fn with_demo_order_book(scene: fn()) {
-  with_demo(() => {
-    sales = (read_file("books/sales.csv") else panic("the demo has that file")).lines()
-    write_file("books/sales.csv", "{sales[0]},order\n{sales[1..].join(",\n")},\n")
-    write_file("books/orders.csv", "id,due,scheme,form,kg\n")
-    scene()
   })
 }
 
@@ -835,7 +901,7 @@ test "the README's order is accepted, shipped in part and canceled" {
     Leaves short: O1 by 500.000 kg whole, up from 0.000 kg
     Free: 1500.000 kg whole
     """
-  with_demo_order_book(() => {
+  with_books(demo_with_order_book, () => {
     answer = run_command("check books BAP whole 4000 --on 2026-07-01 --due 2026-08-01").stdout
     add_row("orders.csv", "O1,2026-08-01,BAP,whole,4000")
     expect run_command("orders books --on 2026-07-01")
@@ -852,7 +918,7 @@ test "the README's order is accepted, shipped in part and canceled" {
 }
 
 test "a gram that's left over from an earlier turn's purchase changes a later answer" {
-  with_demo_order_book(() => {
+  with_books(demo_with_order_book, () => {
     set_rows("orders.csv", ["O1,2026-07-01,BAP,peeled,3000", "O2,2026-07-02,BAP,cooked,44.5"])
     expect run_command("orders books --on 2026-07-01").stdout
       .contains("or 52.000 kg peeled, or 44.500")
@@ -862,23 +928,6 @@ test "a gram that's left over from an earlier turn's purchase changes a later an
     add_row("sales.csv", "S4,2026-07-01,BAP,peeled,3000,O1")
     expect run_command("orders books --on 2026-07-01").stdout
       .contains("Process: 0.001 kg peeled into 0.000 kg cooked")
-  })
-}
-
-// North has ASC, and South has BAP too. The sale S1 takes all of North's delivery and half of
-// South's.
-fn with_returns(rows: [Str], scene: fn()) {
-  with_empty_books(() => {
-    for holder in ["North,ASC", "South,ASC", "South,BAP"] {
-      add_row("certificates.csv", "{holder},2026-01-01,2026-12-31,20000.000")
-    }
-
-    add_row("deliveries.csv", "D1,2026-02-01,North,2026-02-01,whole,3000.000")
-    add_row("deliveries.csv", "D2,2026-03-01,South,2026-03-01,whole,2000.000")
-    add_row("sales.csv", "S1,2026-04-01,ASC,whole,4000.000")
-    write_file("books/returns.csv", "id,date,sale,kg\n")
-    set_rows("returns.csv", rows)
-    scene()
   })
 }
 
@@ -897,7 +946,8 @@ test "returns give a sale's credit back, beginning with the last that it used" {
     Yes: 2000.000 kg whole can carry the BAP claim on 2026-04-20.
     Credit held: 2000.000 kg whole
     """
-  with_returns(["R2,2026-04-20,S1,900.000", "R1,2026-04-10,S1,600.000"], () => {
+  returns: List<Text> = ["R2,2026-04-20,S1,900.000", "R1,2026-04-10,S1,600.000"]
+  with_books(Folder { ..sold, returns }, () => {
     expect run_command("journal books --on 2026-04-30") == CommandResult { stdout: expected + "\n" }
     expect run_command("check books BAP whole 2000 --on 2026-04-20")
       == CommandResult { stdout: answer + "\n" }
@@ -920,7 +970,8 @@ test "a return comes before its day's deliveries, runs and sales, and its id may
     2026-04-10,P1,produced,ASC,peeled,52.000,D3
     2026-04-10,S3,sold,BAP,whole,2000.000,D2
     """
-  with_returns(["R1,2026-04-10,S1,1500.000", "R1,2026-04-10,S2,50.000"], () => {
+  returns: List<Text> = ["R1,2026-04-10,S1,1500.000", "R1,2026-04-10,S2,50.000"]
+  with_books(Folder { ..sold, returns }, () => {
     add_row("deliveries.csv", "D3,2026-04-10,North,2026-04-10,whole,100.000")
     add_row("processing.csv", "P1,2026-04-10,whole,peeled,600.000,,ASC")
     add_row("sales.csv", "S2,2026-04-02,,whole,50.000\nS3,2026-04-10,BAP,whole,2000.000")
@@ -935,7 +986,8 @@ test "a return comes after its day's withdrawals" {
     2026-04-10,R1,debt canceled,ASC,whole,1000.000,
     2026-04-10,R1,returned,ASC,whole,500.000,D1
     """
-  with_returns(["R1,2026-04-10,S1,1500.000"], () => {
+  returns: List<Text> = ["R1,2026-04-10,S1,1500.000"]
+  with_books(Folder { ..sold, returns }, () => {
     add_row("withdrawals.csv", "W1,2026-04-10,South,ASC,2026-01-01,")
     expect run_command("journal books --on 2026-04-10").stdout.ends_with(expected + "\n")
   })
@@ -953,7 +1005,8 @@ test "credit comes back in the sale's form, and a balance leaves later returns o
     BAP     peeled     520.000   520.000      1040.000
     Records dated after 2026-04-30 are left out.
     """
-  with_returns(["R1,2026-04-10,S1,600.500", "R2,2026-05-01,S1,1479.500"], () => {
+  returns: List<Text> = ["R1,2026-04-10,S1,600.500", "R2,2026-05-01,S1,1479.500"]
+  with_books(Folder { ..sold, returns }, () => {
     set_rows("schemes.csv", ["ASC,unlimited", "BAP,unlimited"])
     add_row("processing.csv", "P1,2026-03-10,whole,peeled,4000.000,,ASC")
     set_rows("sales.csv", ["S1,2026-04-01,ASC,peeled,2080.000"])
@@ -962,7 +1015,8 @@ test "credit comes back in the sale's form, and a balance leaves later returns o
 }
 
 test "an order can't be checked before the last return, even one that moved no credit" {
-  with_returns(["R1,2026-04-10,S2,5"], () => {
+  returns: List<Text> = ["R1,2026-04-10,S2,5"]
+  with_books(Folder { ..sold, returns }, () => {
     add_row("sales.csv", "S2,2026-04-02,,whole,50")
     expect run_command("check books ASC whole 1 --on 2026-04-09")
       == refusal("the history runs to 2026-04-10, which is after 2026-04-09")
@@ -975,13 +1029,14 @@ test "a return doesn't reopen its sale's order, and other orders can have its cr
     Yes: 2500.000 kg whole can carry the ASC claim on 2026-05-15.
     Credit held: 2500.000 kg whole
     """
-  with_returns(["R1,2026-04-10,S1,1500.000"], () => {
-    write_file(
-      "books/sales.csv",
-      "id,date,scheme,form,kg,order\nS1,2026-04-01,ASC,whole,4000.000,O1\n",
-    )
-    write_file("books/orders.csv", "id,due,scheme,form,kg\n")
-    set_rows("orders.csv", ["O1,2026-04-01,ASC,whole,4000.000", "O2,2026-05-15,ASC,whole,2500.000"])
+  folder = Folder {
+    ..sold,
+    sales: ["S1,2026-04-01,ASC,whole,4000.000,O1"],
+    orders: ["O1,2026-04-01,ASC,whole,4000.000", "O2,2026-05-15,ASC,whole,2500.000"],
+    returns: ["R1,2026-04-10,S1,1500.000"],
+  }
+
+  with_books(folder, () => {
     expect run_command("orders books --on 2026-04-30") == CommandResult { stdout: expected + "\n" }
   })
 }
@@ -995,7 +1050,8 @@ table ReturnMistake | row: Str                    | message: Str {
 
 test "a mistake in a return is reported by its file and line" {
   mistake = each(ReturnMistake.all)
-  with_returns(["R1,2026-04-10,S1,3000.000", mistake.row], () => {
+  returns: List<Text> = ["R1,2026-04-10,S1,3000.000", mistake.row]
+  with_books(Folder { ..sold, returns }, () => {
     for command in ["balance books", "journal books", "check books ASC whole 1"] {
       expect run_command("{command} --on 2026-04-30") == refusal("returns.csv: {mistake.message}")
     }
@@ -1003,7 +1059,8 @@ test "a mistake in a return is reported by its file and line" {
 }
 
 test "a return is refused if several earlier sales have its sale's id, unless it's left out" {
-  with_returns(["R1,2026-04-10,S1,100.000"], () => {
+  returns: List<Text> = ["R1,2026-04-10,S1,100.000"]
+  with_books(Folder { ..sold, returns }, () => {
     add_row("sales.csv", "S1,2026-04-10,BAP,whole,5")
     expect run_command("balance books --on 2026-04-30").exit_code == 0
 
@@ -1015,9 +1072,9 @@ test "a return is refused if several earlier sales have its sale's id, unless it
 }
 
 test "the README's return adds its row to the demo's journal" {
-  with_demo(() => {
+  with_books(demo, () => {
     before = run_command("journal books --on 2026-07-01").stdout
-    write_file("books/returns.csv", "id,date,sale,kg\nR1,2026-07-01,S1,600\n")
+    set_rows("returns.csv", ["R1,2026-07-01,S1,600"])
     expect run_command("journal books --on 2026-07-01")
       == CommandResult { stdout: before + "2026-07-01,R1,returned,ASC,peeled,600.000,D1\n" }
   })
@@ -1028,25 +1085,13 @@ test "a return gives back the credit that repaid its sale's debt" {
     2026-07-01,R1,returned without credit,BAP,peeled,1300.000,D3
     2026-07-01,R1,repayment undone,ASC+BAP,whole,2500.000,D2
     """
-  with_demo(() => {
+  with_books(demo, () => {
     before = run_command("journal books --on 2026-07-01").stdout
-    write_file("books/returns.csv", "id,date,sale,kg\nR1,2026-07-01,S2,1300\n")
+    set_rows("returns.csv", ["R1,2026-07-01,S2,1300"])
     expect run_command("journal books --on 2026-07-01")
       == CommandResult { stdout: before + added + "\n" }
     expect run_command("balance books --on 2026-07-01").stdout
       .contains("BAP     whole      8000.000")
-  })
-}
-
-// The demo's schemes, forms and certificates, with no records.
-fn with_demo_farms(scene: fn()) {
-  with_demo(() => {
-    for name in ["withdrawals.csv", "deliveries.csv", "processing.csv", "sales.csv"] {
-      set_rows(name, [])
-    }
-
-    write_file("books/returns.csv", "id,date,sale,kg\n")
-    scene()
   })
 }
 
@@ -1064,10 +1109,10 @@ fn expect_short(scheme: Str, kg: Int, held_kg: Int) {
 
 test "nothing is owed for a sale that came back, even if what repaid it is withdrawn" {
   withdrawn_on = each("2026-03-15", "2026-05-01")
-  with_demo_farms(() => {
+  with_books(demo_farms, () => {
     add_row("sales.csv", "S1,2026-02-01,ASC,whole,1000")
     add_row("deliveries.csv", "D1,2026-03-01,Ca Mau,2026-03-01,whole,1000")
-    add_row("returns.csv", "R1,2026-04-01,S1,1000")
+    set_rows("returns.csv", ["R1,2026-04-01,S1,1000"])
     add_row("withdrawals.csv", "W1,{withdrawn_on},Ca Mau,ASC,2026-01-01,")
     expect_short("ASC", 100, held_kg: 0)
   })
@@ -1079,37 +1124,39 @@ test "a return in two rows leaves the same credit as in one" {
     Yes: 500.000 kg whole can carry the BAP claim on 2026-06-01.
     Credit held: 500.000 kg whole
     """
-  with_demo_farms(() => {
+  with_books(demo_farms, () => {
     add_row("deliveries.csv", "D1,2026-03-01,Ca Mau,2026-03-01,whole,500")
     add_row("deliveries.csv", "D2,2026-03-02,Guayas,2026-03-01,whole,500")
     add_row("sales.csv", "S1,2026-03-10,ASC,whole,1000")
     add_row("withdrawals.csv", "W1,2026-04-01,Ca Mau,ASC,2026-01-01,")
-    add_row("returns.csv", rows)
+    set_rows("returns.csv", [rows])
     expect run_command("check books BAP whole 500 --on 2026-06-01")
       == CommandResult { stdout: expected + "\n" }
   })
 }
 
 test "a return cancels what's owed, and then undoes the latest repayment, in its form" {
-  with_demo_farms(() => {
+  with_books(demo_farms, () => {
     add_row("deliveries.csv", "D1,2026-03-01,Ca Mau,2026-03-01,whole,400")
     add_row("sales.csv", "S1,2026-03-10,ASC,peeled,520")
     add_row("deliveries.csv", "D2,2026-03-20,Guayas,2026-03-19,whole,300")
-    add_row("returns.csv", "R1,2026-04-01,S1,260")
+    set_rows("returns.csv", ["R1,2026-04-01,S1,260"])
     expect_short("BAP", 300, held_kg: 200)
   })
 }
 
 test "if a repayment was withdrawn, a return undoes the debt that this made" {
-  with_demo_farms(() => {
+  with_books(demo_farms, () => {
     add_row("sales.csv", "S1,2026-02-01,ASC,whole,1000")
     add_row("deliveries.csv", "D1,2026-03-01,Ca Mau,2026-03-01,whole,1000")
     add_row("withdrawals.csv", "W1,2026-04-01,Ca Mau,ASC,2026-01-01,")
     add_row("deliveries.csv", "D2,2026-04-10,Guayas,2026-04-09,whole,600")
-    add_row("returns.csv", "R1,2026-05-01,S1,1000")
+    set_rows("returns.csv", ["R1,2026-05-01,S1,1000"])
     expect_short("ASC", 1000, held_kg: 600)
   })
 }
+
+const file_names = Folder { orders: [], returns: [] }.files().keys()
 
 fn line_break_refusal(file: Str, line: Int) -> CommandResult {
   refusal(
@@ -1124,7 +1171,7 @@ test "ditto marks in a column of our own are refused, and don't hide a sale" {
     S2,2026-03-11,ASC,whole,100,"
     S3,2026-03-12,ASC,whole,800,"
     """
-  with_demo_farms(() => {
+  with_books(demo_farms, () => {
     add_row("deliveries.csv", "D1,2026-03-01,Ca Mau,2026-03-01,whole,1000")
     write_file("books/sales.csv", sales + "\n")
     expect run_command("check books ASC whole 800 --on 2026-06-01")
@@ -1133,17 +1180,16 @@ test "ditto marks in a column of our own are refused, and don't hide a sale" {
 }
 
 test "a line break is refused in any file or column, by the line where its row begins" {
-  file = each(demo.map(((name, _)) => Text(name)) + ["orders.csv", "returns.csv"])
+  file = each(file_names)
   row = each("\"a\nb\",c", "a,\"b\r\n\r\nc\"", "\"a\rb\"", "\"\n\"", "a,\"\nb,\"c\"", "a,\"")
-  with_orders([], () => {
-    write_file("books/returns.csv", "id,date,sale,kg\n")
+  with_books(Folder { ..stocked, returns: [] }, () => {
     set_rows(file, ["", row])
     expect run_command("balance books") == line_break_refusal(file, 3)
   })
 }
 
 test "a line break is refused in a header, but a quoted cell on one line is read" {
-  with_demo(() => {
+  with_books(demo, () => {
     expected = run_command("balance books")
     rows = "ASC,12 months,\"5\"\" trays, iced\"\r\nBAP,\"180 days\",\"\"\r\n"
     write_file("books/schemes.csv", "\u{feff}\"scheme\",lifetime,note\r\n{rows}")
@@ -1155,17 +1201,19 @@ test "a line break is refused in a header, but a quoted cell on one line is read
 }
 
 test "an order book that's saved as Orders.csv is refused, and not ignored" {
-  with_demo_farms(() => {
+  with_books(demo_farms, () => {
     add_row("deliveries.csv", "D1,2026-03-01,Ca Mau,2026-03-01,whole,1000")
     write_file("books/sales.csv", "id,date,scheme,form,kg,order\n")
-    write_file("books/Orders.csv", "id,due,scheme,form,kg\nO1,2026-07-01,ASC,whole,1000\n")
+    write_file("books/Orders.csv", file_text(header_of("orders.csv"), [
+      "O1,2026-07-01,ASC,whole,1000",
+    ]))
     expect run_command("check books ASC whole 800 --on 2026-06-01")
       == refusal("the folder has no orders.csv, but has Orders.csv, which has to be renamed")
   })
 }
 
 test "no command overlooks a file, in whatever capitals it's saved" (capitals: [Bool; 16]) {
-  file = each(demo.map(((name, _)) => Text(name)) + ["orders.csv", "returns.csv"])
+  file = each(file_names)
   var saved_as = ""
   for at, byte in file.bytes {
     saved_as.push(if capitals[at] { byte.upper_ascii() } else { byte })
@@ -1173,12 +1221,10 @@ test "no command overlooks a file, in whatever capitals it's saved" (capitals: [
 
   if saved_as == file { return }
 
-  scenarios.run(main, autostart: false, () => {
-    for (name, bytes) in demo {
-      if name != file { write_file("books/{name}", bytes) }
-    }
-
-    write_file("books/{saved_as}", "")
+  var files = demo.files()
+  _ = files.swap_remove(file)
+  files[saved_as] = ""
+  with_files(files, () => {
     for command in ["balance books", "journal books", "orders books", "check books ASC whole 1"] {
       result = run_command(command)
       expect result.exit_code == 2 and result.stdout == ""
@@ -1189,7 +1235,7 @@ test "no command overlooks a file, in whatever capitals it's saved" (capitals: [
 }
 
 test "other capitals don't matter if the file itself is there, and nor do other names" {
-  with_returns([], () => {
+  with_books(sold, () => {
     expected = run_command("balance books --on 2026-04-30")
     for name in ["Returns.csv", "old Orders.csv", "Orders.csv.bak"] {
       write_file("books/{name}", "")
@@ -1201,13 +1247,14 @@ test "other capitals don't matter if the file itself is there, and nor do other 
 
 test "a farm can't survive its withdrawal under other capitals" {
   message = "the farm 'Ca mau' differs only in capitals from an earlier certificate's 'Ca Mau'"
-  with_certificates(
-    ["Ca Mau,ASC,2026-01-01,2026-12-31,1000", "Ca mau,ASC,2026-01-01,2026-12-31,1000"],
-    () => {
-      add_row("deliveries.csv", "D3,2026-03-01,Ca mau,2026-03-01,whole,1000")
-      add_row("withdrawals.csv", "W1,2026-04-01,Ca Mau,ASC,2026-01-01,")
-      expect run_command("check books ASC whole 1000 --on 2026-09-01")
-        == refusal("certificates.csv: {message}, on line 3")
-    },
-  )
+  certificates: List<Text> = [
+    "Ca Mau,ASC,2026-01-01,2026-12-31,1000",
+    "Ca mau,ASC,2026-01-01,2026-12-31,1000",
+  ]
+  with_books(Folder { ..two_harvests, certificates }, () => {
+    add_row("deliveries.csv", "D3,2026-03-01,Ca mau,2026-03-01,whole,1000")
+    add_row("withdrawals.csv", "W1,2026-04-01,Ca Mau,ASC,2026-01-01,")
+    expect run_command("check books ASC whole 1000 --on 2026-09-01")
+      == refusal("certificates.csv: {message}, on line 3")
+  })
 }

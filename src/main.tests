@@ -127,6 +127,13 @@ fn add_row(name: Str, row: Str) {
   write_file("books/{name}", "{text}{row}\n")
 }
 
+const every_command: List<Text> = [
+  "balance books",
+  "journal books",
+  "orders books",
+  "check books ASC whole 1",
+]
+
 fn refusal(message: Str) -> CommandResult {
   CommandResult { exit_code: 2, stderr: "shrimp: {message}\n" }
 }
@@ -183,31 +190,6 @@ test "a form can have several sources" {
     add_row("processing.csv", "P3,2026-07-01,peeled,rings,52,,ASC")
     expect run_command("balance books --on 2026-07-01").stdout
       .contains("ASC     rings       40.000")
-  })
-}
-
-table Mistake | file: Str          | row: Str                                    | message: Str {
-  lifetime    | "schemes.csv"      | "Organic,1 moon"                            | "lifetime: must be like '90 days', '12 months' or 'unlimited', on line 4"
-  scheme      | "schemes.csv"      | "ASC,1 day"                                 | "the scheme 'ASC' is already defined, on line 4"
-  yield       | "forms.csv"        | "tails,650,whole"                           | "yield_percent: must be more than 0 and at most 100, on line 5"
-  heavier     | "forms.csv"        | "breaded,80,peeled"                         | "'breaded' can't have a higher yield than 'peeled', which it's made from, on line 5"
-  period      | "certificates.csv" | "Ca Mau,BAP,2026-02-01,2026-01-31,5"        | "the last day is before the first, on line 6"
-  certificate | "certificates.csv" | "Ca Mau,ASC,2026-01-01,2026-12-31,5"        | "'Ca Mau' has certificates under 'ASC' for 2026-01-01 to 2026-12-31 and for 2026-01-01 to 2026-12-31, but one can't lie within the other, on line 6"
-  farm        | "withdrawals.csv"  | "W2,2026-07-01,Ca mau,ASC,2026-01-01,"      | "'Ca mau' has no certificate under 'ASC', on line 3"
-  harvest     | "deliveries.csv"   | "D5,2026-07-01,Ca Mau,2026-07-02,whole,5"   | "the harvest is after the delivery, on line 6"
-  delivery    | "deliveries.csv"   | "\nD1,2026-07-01,Ca Mau,2026-07-01,whole,5" | "the delivery 'D1' is already recorded, on line 7"
-  route       | "processing.csv"   | "P3,2026-07-01,peeled,whole,5,,"            | "'whole' can't be made from 'peeled', on line 4"
-  negative    | "sales.csv"        | "S4,2026-07-01,ASC,whole,-5"                | "kg: must be 0 to 1000000000, on line 5"
-  too_fine    | "sales.csv"        | "S4,2026-07-01,ASC,whole,0.0005"            | "kg: must be a number with at most 3 decimal places, on line 5"
-  thousands   | "sales.csv"        | "S4,2026-07-01,ASC,whole,1,500"             | "a row has a different number of cells than the header, on line 5"
-  form        | "sales.csv"        | "S4,2026-01-01,ASC,tails,5"                 | "unknown form 'tails', on line 5"
-}
-
-test "a mistake is reported by its file and line" {
-  mistake = each(Mistake.all)
-  with_books(demo, () => {
-    add_row(mistake.file, mistake.row)
-    expect run_command("balance books") == refusal("{mistake.file}: {mistake.message}")
   })
 }
 
@@ -428,20 +410,6 @@ test "the journal traces each kilogram to its delivery" {
   })
 }
 
-test "no name or id in the files can control the terminal" {
-  command = each("balance books", "journal books", "check books ASC rings 99999")
-  code = each("\u{1b}[2J", "\u{9b}2J", "\u{8}", "\u{202e}")
-  with_books(demo, () => {
-    name = "\"a{code}b\""
-    add_row("schemes.csv", "{name},unlimited")
-    add_row("forms.csv", "{name},90,whole\nrings,40,{name}")
-    add_row("certificates.csv", "Ca Mau,{name},2026-01-01,2026-12-31,5")
-    add_row("deliveries.csv", "{name},2026-07-01,Ca Mau,2026-07-01,{name},5")
-    output = run_command(command).stdout
-    expect not output.contains(code) and output.contains("a\u{fffd}")
-  })
-}
-
 // Ca Mau delivers 1,000 kg in March and 1,000 kg in August.
 const two_harvests = Folder {
   deliveries: [
@@ -588,14 +556,6 @@ test "a debt that a delivery repaid on the order's date brings no warning" {
   })
 }
 
-test "an overdrawn scheme's name can't control the terminal" {
-  with_books(Folder { ..asc_overdrawn, sales: ["S1,2026-06-01,a\u{1b}[2J,whole,5"] }, () => {
-    add_row("schemes.csv", "a\u{1b}[2J,unlimited")
-    output = run_command(bap_check).stdout
-    expect not output.contains("\u{1b}") and output.contains("Warning: a\u{fffd}[2J is overdrawn")
-  })
-}
-
 const asc_order = "O1,2026-08-01,ASC,whole,8000.000"
 const ordered = Folder { ..stocked, orders: [asc_order] }
 
@@ -634,27 +594,6 @@ test "orders change no journal row" {
     add_row("orders.csv", asc_order)
     set_rows("sales.csv", ["S1,2026-06-10,ASC,whole,1000.000,O1"])
     expect expected.exit_code == 0 and run_command("journal books") == expected
-  })
-}
-
-table OrderMistake | file: Str    | row: Str                        | message: Str {
-  repeated         | "orders.csv" | "O1,2026-09-01,BAP,whole,0"     | "the order 'O1' is already in the book, on line 3"
-  blank            | "orders.csv" | " ,2026-09-01,BAP,whole,5"      | "id: can't be blank, on line 3"
-  scheme           | "orders.csv" | "O2,2026-09-01,MSC,whole,5"     | "unknown scheme 'MSC', on line 3"
-  form             | "orders.csv" | "O2,2026-09-01,ASC,tails,5"     | "unknown form 'tails', on line 3"
-  unknown          | "sales.csv"  | "S1,2026-06-10,ASC,whole,5,O2"  | "unknown order 'O2', on line 2"
-  other_scheme     | "sales.csv"  | "S1,2026-06-10,BAP,whole,5,O1"  | "the order 'O1' is for 'whole' under 'ASC', on line 2"
-  no_scheme        | "sales.csv"  | "S1,2026-06-10,,whole,5,O1"     | "the order 'O1' is for 'whole' under 'ASC', on line 2"
-  other_form       | "sales.csv"  | "S1,2026-06-10,ASC,peeled,5,O1" | "the order 'O1' is for 'whole' under 'ASC', on line 2"
-}
-
-test "a mistake about an order stops every command, and is reported by its file and line" {
-  mistake = each(OrderMistake.all)
-  with_books(ordered, () => {
-    add_row(mistake.file, mistake.row)
-    for command in ["balance books", "journal books", "check books ASC whole 1", "orders books"] {
-      expect run_command(command) == refusal("{mistake.file}: {mistake.message}")
-    }
   })
 }
 
@@ -886,14 +825,6 @@ test "--due needs no order book, can't be before --on, and doesn't excuse an ear
   })
 }
 
-test "an order's id can't control the terminal" {
-  command = each("orders books", "check books ASC whole 9000")
-  with_books(Folder { ..stocked, orders: ["a\u{1b}[2J,2026-08-01,ASC,whole,8000"] }, () => {
-    output = run_command("{command} --on 2026-07-01").stdout
-    expect not output.contains("\u{1b}") and output.contains("a\u{fffd}[2J")
-  })
-}
-
 test "the README's order is accepted, shipped in part and canceled" {
   promised = """
     Promised: 2000.000 kg whole can carry the BAP claim on 2026-07-01 only with credit that later orders need.
@@ -1038,23 +969,6 @@ test "a return doesn't reopen its sale's order, and other orders can have its cr
 
   with_books(folder, () => {
     expect run_command("orders books --on 2026-04-30") == CommandResult { stdout: expected + "\n" }
-  })
-}
-
-table ReturnMistake | row: Str                    | message: Str {
-  too_much          | "R2,2026-04-20,S1,1000.001" | "the sale 'S1' has only 1000.000 kg left to return, on line 3"
-  same_day          | "R2,2026-04-01,S1,100.000"  | "no sale before 2026-04-01 has the id 'S1', on line 3"
-  unknown           | "R2,2026-04-20,S9,100.000"  | "no sale before 2026-04-20 has the id 'S9', on line 3"
-  negative          | "R2,2026-04-20,S1,-1"       | "kg: must be 0 to 1000000000, on line 3"
-}
-
-test "a mistake in a return is reported by its file and line" {
-  mistake = each(ReturnMistake.all)
-  returns: List<Text> = ["R1,2026-04-10,S1,3000.000", mistake.row]
-  with_books(Folder { ..sold, returns }, () => {
-    for command in ["balance books", "journal books", "check books ASC whole 1"] {
-      expect run_command("{command} --on 2026-04-30") == refusal("returns.csv: {mistake.message}")
-    }
   })
 }
 
@@ -1225,7 +1139,7 @@ test "no command overlooks a file, in whatever capitals it's saved" (capitals: [
   _ = files.swap_remove(file)
   files[saved_as] = ""
   with_files(files, () => {
-    for command in ["balance books", "journal books", "orders books", "check books ASC whole 1"] {
+    for command in every_command {
       result = run_command(command)
       expect result.exit_code == 2 and result.stdout == ""
       expect result.stderr.contains(file)
@@ -1256,5 +1170,79 @@ test "a farm can't survive its withdrawal under other capitals" {
     add_row("withdrawals.csv", "W1,2026-04-01,Ca Mau,ASC,2026-01-01,")
     expect run_command("check books ASC whole 1000 --on 2026-09-01")
       == refusal("certificates.csv: {message}, on line 3")
+  })
+}
+
+const returned = Folder { ..sold, returns: ["R1,2026-04-10,S1,3000.000"] }
+
+// Each row is added at the end of that file, in books that are otherwise right.
+table Mistake   | books: Folder | file: Str          | row: Str                                    | message: Str {
+  lifetime      | demo          | "schemes.csv"      | "Organic,1 moon"                            | "lifetime: must be like '90 days', '12 months' or 'unlimited', on line 4"
+  scheme        | demo          | "schemes.csv"      | "ASC,1 day"                                 | "the scheme 'ASC' is already defined, on line 4"
+  yield         | demo          | "forms.csv"        | "tails,650,whole"                           | "yield_percent: must be more than 0 and at most 100, on line 5"
+  heavier       | demo          | "forms.csv"        | "breaded,80,peeled"                         | "'breaded' can't have a higher yield than 'peeled', which it's made from, on line 5"
+  period        | demo          | "certificates.csv" | "Ca Mau,BAP,2026-02-01,2026-01-31,5"        | "the last day is before the first, on line 6"
+  certificate   | demo          | "certificates.csv" | "Ca Mau,ASC,2026-01-01,2026-12-31,5"        | "'Ca Mau' has certificates under 'ASC' for 2026-01-01 to 2026-12-31 and for 2026-01-01 to 2026-12-31, but one can't lie within the other, on line 6"
+  farm          | demo          | "withdrawals.csv"  | "W2,2026-07-01,Ca mau,ASC,2026-01-01,"      | "'Ca mau' has no certificate under 'ASC', on line 3"
+  harvest       | demo          | "deliveries.csv"   | "D5,2026-07-01,Ca Mau,2026-07-02,whole,5"   | "the harvest is after the delivery, on line 6"
+  delivery      | demo          | "deliveries.csv"   | "\nD1,2026-07-01,Ca Mau,2026-07-01,whole,5" | "the delivery 'D1' is already recorded, on line 7"
+  route         | demo          | "processing.csv"   | "P3,2026-07-01,peeled,whole,5,,"            | "'whole' can't be made from 'peeled', on line 4"
+  negative      | demo          | "sales.csv"        | "S4,2026-07-01,ASC,whole,-5"                | "kg: must be 0 to 1000000000, on line 5"
+  too_fine      | demo          | "sales.csv"        | "S4,2026-07-01,ASC,whole,0.0005"            | "kg: must be a number with at most 3 decimal places, on line 5"
+  thousands     | demo          | "sales.csv"        | "S4,2026-07-01,ASC,whole,1,500"             | "a row has a different number of cells than the header, on line 5"
+  form          | demo          | "sales.csv"        | "S4,2026-01-01,ASC,tails,5"                 | "unknown form 'tails', on line 5"
+  order         | ordered       | "orders.csv"       | "O1,2026-09-01,BAP,whole,0"                 | "the order 'O1' is already in the book, on line 3"
+  blank_order   | ordered       | "orders.csv"       | " ,2026-09-01,BAP,whole,5"                  | "id: can't be blank, on line 3"
+  order_scheme  | ordered       | "orders.csv"       | "O2,2026-09-01,MSC,whole,5"                 | "unknown scheme 'MSC', on line 3"
+  order_form    | ordered       | "orders.csv"       | "O2,2026-09-01,ASC,tails,5"                 | "unknown form 'tails', on line 3"
+  unknown_order | ordered       | "sales.csv"        | "S1,2026-06-10,ASC,whole,5,O2"              | "unknown order 'O2', on line 2"
+  other_scheme  | ordered       | "sales.csv"        | "S1,2026-06-10,BAP,whole,5,O1"              | "the order 'O1' is for 'whole' under 'ASC', on line 2"
+  no_scheme     | ordered       | "sales.csv"        | "S1,2026-06-10,,whole,5,O1"                 | "the order 'O1' is for 'whole' under 'ASC', on line 2"
+  other_form    | ordered       | "sales.csv"        | "S1,2026-06-10,ASC,peeled,5,O1"             | "the order 'O1' is for 'whole' under 'ASC', on line 2"
+  too_much_back | returned      | "returns.csv"      | "R2,2026-04-20,S1,1000.001"                 | "the sale 'S1' has only 1000.000 kg left to return, on line 3"
+  same_day      | returned      | "returns.csv"      | "R2,2026-04-01,S1,100.000"                  | "no sale before 2026-04-01 has the id 'S1', on line 3"
+  unknown_sale  | returned      | "returns.csv"      | "R2,2026-04-20,S9,100.000"                  | "no sale before 2026-04-20 has the id 'S9', on line 3"
+  negative_back | returned      | "returns.csv"      | "R2,2026-04-20,S1,-1"                       | "kg: must be 0 to 1000000000, on line 3"
+}
+
+test "a mistake stops every command, and is reported by its file and line" {
+  mistake = each(Mistake.all)
+  with_books(mistake.books, () => {
+    add_row(mistake.file, mistake.row)
+    for command in every_command {
+      // With no order book, that's what `orders` complains of.
+      if command == "orders books" and mistake.books.orders is none { continue }
+      expect run_command(command) == refusal("{mistake.file}: {mistake.message}")
+    }
+  })
+}
+
+test "no name or id in the files can control the terminal" {
+  (control, rest) = each(("\u{1b}", "[2J"), ("\u{9b}", "2J"), ("\u{8}", ""), ("\u{202e}", ""))
+  (name, shown) = ("a{control}{rest}b", "a\u{fffd}{rest}b")
+
+  // It names a scheme, a form, a delivery and an order, and begins an overdrawn scheme's name.
+  folder = Folder {
+    ..demo_with_order_book,
+    schemes: demo.schemes + ["\"{name}\",unlimited", "{name}2,unlimited"],
+    forms: demo.forms + ["{name},90,whole", "rings,40,{name}"],
+    certificates: demo.certificates + ["Ca Mau,{name},2026-01-01,2026-12-31,5"],
+    deliveries: demo.deliveries + ["{name},2026-07-01,Ca Mau,2026-07-01,{name},5"],
+    sales: demo_with_order_book.sales + ["S4,2026-06-01,{name}2,whole,5,"],
+    orders: ["{name},2026-08-01,ASC,whole,8000"],
+  }
+
+  with_books(folder, () => {
+    for (command, text) in [
+      ("balance books", "\n{shown} "),
+      ("journal books", ",{shown},earned,"),
+      ("check books ASC rings 99999", "Process: 5.000 kg {shown} into"),
+      ("check books BAP whole 9000", "Warning: {shown}2 is overdrawn"),
+      ("check books ASC whole 9000", "Leaves short: {shown} by"),
+      ("orders books", "Order {shown}\n"),
+    ] {
+      output = run_command("{command} --on 2026-07-01").stdout
+      expect not output.contains(control) and output.contains(text)
+    }
   })
 }

@@ -4,7 +4,7 @@ import server/scenarios { CommandResult, read_file, run_command, write_file }
 with scenarios
 
 // The rows of each file, without its header. If there's an order book, sales have a column for it.
-data Folder {
+pub data Folder {
   schemes: List<Text> = ["ASC,12 months", "BAP,12 months"],
   forms: List<Text> = ["headless,65.00,whole", "peeled,52.00,headless"],
   certificates: List<Text> = [],
@@ -19,7 +19,7 @@ data Folder {
 const demo_files = embed "../demo/"
 
 // The files in demo/.
-const demo = Folder {
+pub const demo = Folder {
   schemes: demo_lines("schemes.csv")[1..],
   forms: demo_lines("forms.csv")[1..],
   certificates: demo_lines("certificates.csv")[1..],
@@ -39,7 +39,7 @@ const demo_farms = Folder {
 }
 
 // Ca Mau has ASC, Krishna has BAP, and Guayas has both. The first and last have delivered 5 t each.
-const stocked = Folder {
+pub const stocked = Folder {
   schemes: demo.schemes,
   certificates: ["Ca Mau,ASC", "Guayas,ASC", "Guayas,BAP", "Krishna,BAP"].map(
     holder => "{holder},2026-01-01,2026-12-31,50000.000"
@@ -50,6 +50,10 @@ const stocked = Folder {
   ],
   orders: [],
 }
+
+pub const asc_order = "O1,2026-08-01,ASC,whole,8000.000"
+
+pub const ordered = Folder { ..stocked, orders: [asc_order] }
 
 // North has ASC, and South has BAP too. The sale S1 takes all of North's delivery and half of
 // South's.
@@ -114,17 +118,22 @@ fn with_files(files: Map<Text, Text>, scene: fn()) {
   })
 }
 
-fn with_books(folder: Folder, scene: fn()) { with_files(folder.files(), scene) }
+pub fn with_books(folder: Folder, scene: fn()) { with_files(folder.files(), scene) }
 
 // Replaces a file's rows, and makes the file if it isn't there.
-fn set_rows(name: Str, rows: [Text]) {
+pub fn set_rows(name: Str, rows: [Text]) {
   text = read_file("books/{name}") else header_of(name)
   write_file("books/{name}", file_text(text.lines()[0], rows))
 }
 
-fn add_row(name: Str, row: Str) {
+pub fn add_row(name: Str, row: Str) {
   text = read_file("books/{name}") else panic("the books have that file")
   write_file("books/{name}", "{text}{row}\n")
+}
+
+pub fn buy_from_bali(kg: Str) {
+  add_row("certificates.csv", "Bali,BAP,2026-01-01,2026-12-31,10000")
+  add_row("deliveries.csv", "D5,2026-07-01,Bali,2026-06-30,whole,{kg}")
 }
 
 const every_command: List<Text> = [
@@ -134,493 +143,12 @@ const every_command: List<Text> = [
   "check books ASC whole 1",
 ]
 
-fn refusal(message: Str) -> CommandResult {
+pub const readme_check = "check books BAP peeled 3000 --on 2026-07-01"
+
+pub const warning = "Warning: runs or sales are already recorded on 2026-07-01, so check again after entering these steps.\n"
+
+pub fn refusal(message: Str) -> CommandResult {
   CommandResult { exit_code: 2, stderr: "shrimp: {message}\n" }
-}
-
-test "the balance lists each scheme and form" {
-  expected = """
-    Credit in kg on 2026-07-01
-    scheme  form      may sell    shared  if processed  expires next  last day
-    ASC     whole     9500.000  5500.000      9500.000      2000.000  2027-02-09
-    ASC     headless     0.000     0.000      6175.000
-    ASC     peeled    1100.000     0.000      6040.000      1100.000  2027-02-09
-    ASC     cooked       0.000     0.000      5168.846
-    BAP     whole     5500.000  5500.000      5500.000      5500.000  2026-08-31
-    BAP     headless     0.000     0.000      3575.000
-    BAP     peeled       0.000     0.000      2860.000
-    BAP     cooked       0.000     0.000      2447.500
-    """
-  with_books(demo, () => {
-    expect run_command("balance books --on 2026-07-01") == CommandResult { stdout: expected + "\n" }
-  })
-}
-
-test "the date is today unless it's given, and later records are pointed out" {
-  with_books(demo, () => {
-    expect run_command("balance books").stdout.starts_with("Credit in kg on 2027-03-01\n")
-    expect run_command("balance books --on 2026-06-14").stdout
-      .ends_with("Records dated after 2026-06-14 are left out.\n")
-  })
-}
-
-test "the balance tells of debts and of sales that had too little credit" {
-  with_books(demo, () => {
-    add_row("sales.csv", "S4,2026-07-01,BAP,whole,6000")
-    expect run_command("balance books --on 2026-07-01").stdout.ends_with(
-      "BAP is overdrawn by 500.000 kg of whole shrimp.\n1 sale had too little credit. See the journal.\n"
-    )
-  })
-}
-
-test "a spreadsheet's habits are accepted" {
-  with_books(demo, () => {
-    expected = run_command("balance books")
-    write_file(
-      "books/schemes.csv",
-      "\u{feff}Note, Lifetime ,Scheme\r\nhi,12 months, ASC\r\n,,\r\n,180 days,BAP",
-    )
-    expect run_command("balance books") == expected
-  })
-}
-
-test "a form can have several sources" {
-  with_books(demo, () => {
-    add_row("forms.csv", "boiled,90,whole\nrings,40,boiled; cooked")
-    add_row("processing.csv", "P3,2026-07-01,peeled,rings,52,,ASC")
-    expect run_command("balance books --on 2026-07-01").stdout
-      .contains("ASC     rings       40.000")
-  })
-}
-
-test "every file and column has to be there" {
-  with_books(demo, () => {
-    expect run_command("balance elsewhere")
-      == refusal("elsewhere/schemes.csv: no such file or folder")
-    write_file("books/sales.csv", each("", "id,date,claim,form,kg\n"))
-    result = run_command("balance books")
-    expect result.exit_code == 2
-      and result.stderr.starts_with("shrimp: sales.csv: there's no column")
-  })
-}
-
-const warning = "Warning: runs or sales are already recorded on 2026-07-01, so check again after entering these steps.\n"
-
-test "an order that can carry the claim exits with 0" {
-  expected = """
-    Yes: 1100.000 kg peeled can carry the ASC claim on 2026-07-01.
-    Credit held: 1100.000 kg peeled
-    """
-  with_books(demo, () => {
-    expect run_command("check books ASC peeled 1100 --on 2026-07-01")
-      == CommandResult { stdout: expected + "\n" }
-  })
-}
-
-test "an order that needs processing says how much" {
-  expected = """
-    Not yet: 1620.000 kg peeled can carry the ASC claim on 2026-07-01 after processing.
-    Credit held: 1100.000 kg peeled
-    Process: 1000.000 kg whole into 520.000 kg peeled
-    """
-  with_books(demo, () => {
-    expect run_command("check books ASC peeled 1620 --on 2026-07-01")
-      == CommandResult { exit_code: 1, stdout: expected + "\n" }
-  })
-}
-
-test "an order that's short says what to buy, including the debt" {
-  expected = """
-    No: 65.000 kg headless can't carry the BAP claim on 2026-07-01.
-    Credit held: 0.000 kg headless
-    Missing: 65.000 kg headless
-    Overdrawn: 500.000 kg whole
-    Buy: 600.000 kg whole, or 390.000 kg headless
-    """
-  with_books(demo, () => {
-    add_row("sales.csv", "S4,2026-07-01,BAP,whole,6000")
-    expect run_command("check books BAP headless 65 --on 2026-07-01")
-      == CommandResult { exit_code: 1, stdout: expected + "\n" + warning }
-  })
-}
-
-const readme_check = "check books BAP peeled 3000 --on 2026-07-01"
-
-test "a form that's also processed is bought for one gram more, and the others aren't" {
-  expected = """
-    No: 3000.000 kg peeled can't carry the BAP claim on 2026-07-01.
-    Credit held: 0.000 kg peeled
-    Process: 5500.000 kg whole into 2860.000 kg peeled
-    Missing: 140.000 kg peeled
-    Buy: 269.233 kg whole, or 175.000 kg headless, or 140.000 kg peeled
-    """
-  with_books(demo, () => {
-    expect run_command(readme_check) == CommandResult { exit_code: 1, stdout: expected + "\n" }
-  })
-}
-
-test "each form that's processed is bought for one gram more" {
-  expected = """
-    No: 3000.000 kg peeled can't carry the BAP claim on 2026-07-01.
-    Credit held: 0.000 kg peeled
-    Process: 650.000 kg headless into 520.000 kg peeled
-    Process: 4500.000 kg whole into 2340.000 kg peeled
-    Missing: 140.000 kg peeled
-    Buy: 269.233 kg whole, or 175.002 kg headless, or 140.000 kg peeled
-    """
-  with_books(demo, () => {
-    add_row("processing.csv", "P3,2026-06-30,whole,headless,1000,,BAP")
-    expect run_command(readme_check) == CommandResult { exit_code: 1, stdout: expected + "\n" }
-  })
-}
-
-fn buy_from_bali(kg: Str) {
-  add_row("certificates.csv", "Bali,BAP,2026-01-01,2026-12-31,10000")
-  add_row("deliveries.csv", "D5,2026-07-01,Bali,2026-06-30,whole,{kg}")
-}
-
-test "following the README's answer lets its order be sold" {
-  with_books(demo, () => {
-    (_, some(choices)) =
-      run_command(readme_check).stdout.cut_text("Buy: ") else panic("the order is short")
-    (kg, _) = choices.cut(' ')
-    buy_from_bali(kg)
-    add_row("processing.csv", "P3,2026-07-01,whole,peeled,5500,,BAP")
-    add_row("processing.csv", "P4,2026-07-01,whole,peeled,{kg},,BAP")
-
-    expected = """
-      Yes: 3000.000 kg peeled can carry the BAP claim on 2026-07-01.
-      Credit held: 3000.000 kg peeled
-      """
-    expect run_command(readme_check) == CommandResult { stdout: expected + "\n" }
-
-    add_row("sales.csv", "S4,2026-07-01,BAP,peeled,3000")
-    balance = run_command("balance books --on 2026-07-01").stdout
-    expect balance.starts_with("Credit in kg")
-    expect not balance.contains("overdrawn") and not balance.contains("too little credit")
-  })
-}
-
-test "a run that's entered with both of its answer's weights fills the order" {
-  order = "check books ASC peeled 4000 --on 2026-07-01"
-  expected = """
-    Yes: 4000.000 kg peeled can carry the ASC claim on 2026-07-01.
-    Credit held: 4000.000 kg peeled
-    """
-  with_books(demo, () => {
-    expect run_command(order).stdout
-      .ends_with("Process: 5576.924 kg whole into 2900.000 kg peeled\n")
-    add_row("processing.csv", "P3,2026-07-01,whole,peeled,5576.924,2900.000,ASC")
-    expect run_command(order) == CommandResult { stdout: expected + "\n" }
-  })
-}
-
-test "a run on the order's date brings a warning, since it can take the bought shrimp" {
-  expected = """
-    No: 3000.000 kg peeled can't carry the BAP claim on 2026-07-01.
-    Credit held: 2750.000 kg peeled
-    Missing: 250.000 kg peeled
-    Buy: 480.770 kg whole, or 312.500 kg headless, or 250.000 kg peeled
-    """
-  with_books(demo, () => {
-    add_row("processing.csv", "P3,2026-07-01,whole,peeled,10000,5000,BAP")
-    expect run_command(readme_check)
-      == CommandResult { exit_code: 1, stdout: expected + "\n" + warning }
-
-    buy_from_bali("480.770")
-    add_row("processing.csv", "P4,2026-07-01,whole,peeled,480.770,,BAP")
-    expect run_command(readme_check).stdout.contains("Missing: 9.615 kg peeled")
-  })
-}
-
-test "a yes has no warning" {
-  expected = """
-    Yes: 2750.000 kg peeled can carry the BAP claim on 2026-07-01.
-    Credit held: 2750.000 kg peeled
-    """
-  with_books(demo, () => {
-    add_row("processing.csv", "P3,2026-07-01,whole,peeled,10000,5000,BAP")
-    expect run_command("check books BAP peeled 2750 --on 2026-07-01")
-      == CommandResult { stdout: expected + "\n" }
-  })
-}
-
-test "a run or a labeled sale brings the warning in any scheme or form, even if it used no credit" {
-  (file, row) = each(
-    ("sales.csv", "S4,2026-07-01,ASC,peeled,100"),
-    ("sales.csv", "S4,2026-07-01,BAP,cooked,0"),
-    ("processing.csv", "P3,2026-07-01,headless,cooked,100,,"),
-  )
-  expected = """
-    Not yet: 520.000 kg peeled can carry the BAP claim on 2026-07-01 after processing.
-    Credit held: 0.000 kg peeled
-    Process: 1000.000 kg whole into 520.000 kg peeled
-    """
-  with_books(demo, () => {
-    add_row(file, row)
-    expect run_command("check books BAP peeled 520 --on 2026-07-01")
-      == CommandResult { exit_code: 1, stdout: expected + "\n" + warning }
-  })
-}
-
-test "deliveries, withdrawals and sales with no scheme bring no warning" {
-  with_books(demo, () => {
-    expected = run_command(readme_check)
-    add_row("deliveries.csv", "D5,2026-07-01,Ca Mau,2026-06-30,whole,500")
-    add_row("sales.csv", "S4,2026-07-01,,peeled,100")
-    expect run_command(readme_check) == expected
-    add_row("withdrawals.csv", "W2,2026-07-01,Ca Mau,ASC,2026-06-01,")
-    expect run_command(readme_check) == expected
-  })
-}
-
-test "an order is refused if it's backdated or malformed" {
-  with_books(demo, () => {
-    expect run_command("check books ASC whole 1 --on 2026-06-14")
-      == refusal("the history runs to 2026-06-15, which is after 2026-06-14")
-    expect run_command("check books MSC whole 1") == refusal("unknown scheme 'MSC'")
-    expect run_command("check books ASC whole -1").exit_code == 2
-  })
-}
-
-test "the journal traces each kilogram to its delivery" {
-  expected = """
-    date,record,movement,schemes,form,kg,delivery
-    2026-02-10,D1,earned,ASC,whole,12000.000,D1
-    2026-02-11,P1,processed,ASC,whole,10000.000,D1
-    2026-02-11,P1,produced,ASC,peeled,5100.000,D1
-    2026-03-05,D2,earned,ASC+BAP,whole,8000.000,D2
-    2026-03-05,D2,earned,ASC,whole,2000.000,D2
-    2026-03-05,D2,over approved volume,BAP,whole,2000.000,
-    2026-03-20,S1,sold,ASC,peeled,4000.000,D1
-    2026-04-12,D3,earned,BAP,headless,2600.000,D3
-    2026-04-13,P2,processed,BAP,headless,2600.000,D3
-    2026-04-13,P2,produced,BAP,peeled,2080.000,D3
-    2026-05-02,S2,sold,BAP,peeled,1300.000,D3
-    2026-05-20,D4,not certified,,whole,5000.000,
-    2026-06-15,W1,withdrawn,BAP,peeled,780.000,D3
-    2026-06-15,W1,withdrawn after use,BAP,peeled,1300.000,D3
-    2026-06-15,W1,repaid,BAP,whole,2500.000,D2
-    2026-09-01,,expired,BAP,whole,5500.000,D2
-    """
-  with_books(demo, () => {
-    expect run_command("journal books --on 2026-12-31") == CommandResult { stdout: expected + "\n" }
-    expect run_command("journal books --on 2026-06-14").stderr
-      == "Records dated after 2026-06-14 are left out.\n"
-  })
-}
-
-// Ca Mau delivers 1,000 kg in March and 1,000 kg in August.
-const two_harvests = Folder {
-  deliveries: [
-    "D1,2026-03-02,Ca Mau,2026-03-01,whole,1000.000",
-    "D2,2026-08-02,Ca Mau,2026-08-01,whole,1000.000",
-  ],
-}
-
-const both_deliveries_check = "check books ASC whole 2000 --on 2026-09-01"
-
-test "a reissued certificate is refused by every command, for any date" {
-  command = each("check books ASC whole 2000", "balance books", "journal books")
-  date = each("2026-09-01", "2025-01-01")
-  certificates: List<Text> = [
-    "Ca Mau,ASC,2026-01-01,2026-12-31,1000.000",
-    "Ca Mau,ASC,2026-07-01,2026-12-31,1000.000",
-  ]
-  with_books(Folder { ..two_harvests, certificates }, () => {
-    expect run_command("{command} --on {date}") == refusal(
-      "certificates.csv: 'Ca Mau' has certificates under 'ASC' for 2026-01-01 to 2026-12-31 and for 2026-07-01 to 2026-12-31, but one can't lie within the other, on line 3"
-    )
-  })
-}
-
-test "if the longer certificate is further down, that's the row that's refused" {
-  certificates: List<Text> = [
-    "Guayas,BAP,2026-07-01,2026-09-30,500.000",
-    "Ca Mau,ASC,2026-01-01,2026-12-31,1000.000",
-    "Guayas,BAP,2026-01-01,2026-12-31,8000.000",
-  ]
-  with_books(Folder { ..two_harvests, certificates }, () => {
-    expect run_command("balance books --on 2026-04-01") == refusal(
-      "certificates.csv: 'Guayas' has certificates under 'BAP' for 2026-07-01 to 2026-09-30 and for 2026-01-01 to 2026-12-31, but one can't lie within the other, on line 4"
-    )
-  })
-}
-
-test "a renewal brings its own volume, and other farms' and schemes' periods don't matter" {
-  certificates: List<Text> = [
-    "Ca Mau,ASC,2026-01-01,2026-12-31,1000.000",
-    "Ca Mau,ASC,2026-07-01,2027-01-01,1000.000",
-    "Ca Mau,BAP,2026-07-01,2026-09-30,300.000",
-    "Guayas,ASC,2026-07-01,2026-09-30,300.000",
-  ]
-  expected = """
-    Yes: 2000.000 kg whole can carry the ASC claim on 2026-09-01.
-    Credit held: 2000.000 kg whole
-    """
-  with_books(Folder { ..two_harvests, certificates }, () => {
-    expect run_command(both_deliveries_check) == CommandResult { stdout: expected + "\n" }
-  })
-}
-
-test "a reissue can be entered by ending the first row the day before" {
-  certificates: List<Text> = [
-    "Ca Mau,ASC,2026-01-01,2026-06-30,1000.000",
-    "Ca Mau,ASC,2026-07-01,2026-12-31,200.000",
-  ]
-  expected = """
-    No: 2000.000 kg whole can't carry the ASC claim on 2026-09-01.
-    Credit held: 1200.000 kg whole
-    Missing: 800.000 kg whole
-    Buy: 800.000 kg whole
-    """
-  with_books(Folder { ..two_harvests, certificates }, () => {
-    expect run_command(both_deliveries_check)
-      == CommandResult { exit_code: 1, stdout: expected + "\n" }
-  })
-}
-
-// Nothing has been delivered. Guayas has both schemes, and Krishna has only BAP.
-const asc_overdrawn = Folder {
-  certificates: demo.certificates,
-  sales: ["S1,2026-06-01,ASC,whole,500.000"],
-}
-
-const bap_check = "check books BAP whole 1000 --on 2026-07-01"
-
-test "an answer warns that another scheme's debt would take what's bought" {
-  expected = """
-    No: 1000.000 kg whole can't carry the BAP claim on 2026-07-01.
-    Credit held: 0.000 kg whole
-    Missing: 1000.000 kg whole
-    Buy: 1000.000 kg whole
-    Warning: ASC is overdrawn by 500.000 kg of whole shrimp, and shrimp from a farm that also has ASC repays that first.
-    """
-  with_books(asc_overdrawn, () => {
-    expect run_command(bap_check) == CommandResult { exit_code: 1, stdout: expected + "\n" }
-  })
-}
-
-test "other schemes' debts are in the order of their table, before the warning about the date" {
-  sales: List<Text> = [
-    "S1,2026-06-01,ASC,peeled,100.000",
-    "S2,2026-06-02,BAP,whole,40.000",
-    "S3,2026-07-01,Organic,headless,13.000",
-  ]
-  expected = """
-    No: 520.000 kg peeled can't carry the BAP claim on 2026-07-01.
-    Credit held: 0.000 kg peeled
-    Missing: 520.000 kg peeled
-    Overdrawn: 40.000 kg whole
-    Buy: 1040.000 kg whole, or 676.000 kg headless, or 540.800 kg peeled
-    Warning: Organic is overdrawn by 20.000 kg of whole shrimp, and shrimp from a farm that also has Organic repays that first.
-    Warning: ASC is overdrawn by 192.308 kg of whole shrimp, and shrimp from a farm that also has ASC repays that first.
-    """
-  with_books(Folder { ..asc_overdrawn, sales }, () => {
-    set_rows("schemes.csv", ["Organic,12 months", "BAP,12 months", "ASC,12 months"])
-    expect run_command("check books BAP peeled 520 --on 2026-07-01")
-      == CommandResult { exit_code: 1, stdout: expected + "\n" + warning }
-  })
-}
-
-test "an answer with nothing to buy doesn't mention another scheme's debt" {
-  not_yet = """
-    Not yet: 520.000 kg peeled can carry the BAP claim on 2026-07-01 after processing.
-    Credit held: 0.000 kg peeled
-    Process: 1000.000 kg whole into 520.000 kg peeled
-    """
-  yes = """
-    Yes: 1000.000 kg whole can carry the BAP claim on 2026-07-01.
-    Credit held: 1000.000 kg whole
-    """
-  with_books(asc_overdrawn, () => {
-    add_row("deliveries.csv", "D1,2026-06-10,Krishna,2026-06-09,whole,1000.000")
-    expect run_command("check books BAP peeled 520 --on 2026-07-01")
-      == CommandResult { exit_code: 1, stdout: not_yet + "\n" }
-    expect run_command(bap_check) == CommandResult { stdout: yes + "\n" }
-  })
-}
-
-test "a debt that a delivery repaid on the order's date brings no warning" {
-  expected = """
-    No: 1000.000 kg whole can't carry the BAP claim on 2026-07-01.
-    Credit held: 500.000 kg whole
-    Missing: 500.000 kg whole
-    Buy: 500.000 kg whole
-    """
-  with_books(asc_overdrawn, () => {
-    add_row("deliveries.csv", "D1,2026-07-01,Guayas,2026-06-30,whole,1000.000")
-    expect run_command(bap_check) == CommandResult { exit_code: 1, stdout: expected + "\n" }
-    add_row("deliveries.csv", "D2,2026-07-01,Guayas,2026-06-30,whole,500.000")
-    expect run_command(bap_check).exit_code == 0
-  })
-}
-
-const asc_order = "O1,2026-08-01,ASC,whole,8000.000"
-const ordered = Folder { ..stocked, orders: [asc_order] }
-
-test "a balance says that open orders aren't taken out of it" {
-  expected = """
-    Credit in kg on 2026-07-01
-    scheme  form      may sell    shared  if processed  expires next  last day
-    ASC     whole     9000.000  5000.000      9000.000      4000.000  2027-05-31
-    ASC     headless     0.000     0.000      5850.000
-    ASC     peeled       0.000     0.000      4680.000
-    BAP     whole     5000.000  5000.000      5000.000      5000.000  2026-11-28
-    BAP     headless     0.000     0.000      3250.000
-    BAP     peeled       0.000     0.000      2600.000
-    Open orders aren't taken out of these figures.
-    """
-  with_books(ordered, () => {
-    add_row("sales.csv", "S1,2026-06-10,ASC,whole,1000.000,O1")
-    expect run_command("balance books --on 2026-07-01") == CommandResult { stdout: expected + "\n" }
-  })
-}
-
-test "a balance doesn't mention orders if none is open, or if it leaves records out" {
-  with_books(ordered, () => {
-    add_row("sales.csv", "S1,2026-06-10,ASC,whole,8000.000,O1")
-    for date in ["2026-06-09", "2026-06-10"] {
-      result = run_command("balance books --on {date}")
-      expect result.exit_code == 0 and not result.stdout.contains("Open orders")
-    }
-  })
-}
-
-test "orders change no journal row" {
-  with_books(stocked, () => {
-    add_row("sales.csv", "S1,2026-06-10,ASC,whole,1000.000,")
-    expected = run_command("journal books")
-    add_row("orders.csv", asc_order)
-    set_rows("sales.csv", ["S1,2026-06-10,ASC,whole,1000.000,O1"])
-    expect expected.exit_code == 0 and run_command("journal books") == expected
-  })
-}
-
-test "a sale that a balance leaves out isn't checked against the order book" {
-  with_books(ordered, () => {
-    add_row("sales.csv", "S1,2026-06-10,ASC,whole,5,O2")
-    expect run_command("balance books --on 2026-06-09").exit_code == 0
-  })
-}
-
-test "sales need the column 'order' if there's an order book" {
-  with_books(demo, () => {
-    set_rows("orders.csv", [])
-    expect run_command("balance books") == refusal("sales.csv: there's no column 'order'")
-  })
-}
-
-test "with no order book, the column 'order' is ignored" {
-  with_books(demo, () => {
-    set_rows("sales.csv", ["S1,2026-03-20,ASC,peeled,4000"])
-    expected = run_command("balance books")
-    write_file(
-      "books/sales.csv",
-      "id,date,scheme,form,kg,order\nS1,2026-03-20,ASC,peeled,4000,PO 7\n",
-    )
-    expect expected.exit_code == 0 and run_command("balance books") == expected
-  })
 }
 
 test "orders take turns by due date, and each scheme's purchases are added up" {
@@ -1070,47 +598,130 @@ test "if a repayment was withdrawn, a return undoes the debt that this made" {
   })
 }
 
+// Ca Mau delivers 1,000 kg in March and 1,000 kg in August.
+const two_harvests = Folder {
+  deliveries: [
+    "D1,2026-03-02,Ca Mau,2026-03-01,whole,1000.000",
+    "D2,2026-08-02,Ca Mau,2026-08-01,whole,1000.000",
+  ],
+}
+
+const both_deliveries_check = "check books ASC whole 2000 --on 2026-09-01"
+
+test "a reissued certificate is refused by every command, for any date" {
+  command = each("check books ASC whole 2000", "balance books", "journal books")
+  date = each("2026-09-01", "2025-01-01")
+  certificates: List<Text> = [
+    "Ca Mau,ASC,2026-01-01,2026-12-31,1000.000",
+    "Ca Mau,ASC,2026-07-01,2026-12-31,1000.000",
+  ]
+  with_books(Folder { ..two_harvests, certificates }, () => {
+    expect run_command("{command} --on {date}") == refusal(
+      "certificates.csv: 'Ca Mau' has certificates under 'ASC' for 2026-01-01 to 2026-12-31 and for 2026-07-01 to 2026-12-31, but one can't lie within the other, on line 3"
+    )
+  })
+}
+
+test "if the longer certificate is further down, that's the row that's refused" {
+  certificates: List<Text> = [
+    "Guayas,BAP,2026-07-01,2026-09-30,500.000",
+    "Ca Mau,ASC,2026-01-01,2026-12-31,1000.000",
+    "Guayas,BAP,2026-01-01,2026-12-31,8000.000",
+  ]
+  with_books(Folder { ..two_harvests, certificates }, () => {
+    expect run_command("balance books --on 2026-04-01") == refusal(
+      "certificates.csv: 'Guayas' has certificates under 'BAP' for 2026-07-01 to 2026-09-30 and for 2026-01-01 to 2026-12-31, but one can't lie within the other, on line 4"
+    )
+  })
+}
+
+test "a renewal brings its own volume, and other farms' and schemes' periods don't matter" {
+  certificates: List<Text> = [
+    "Ca Mau,ASC,2026-01-01,2026-12-31,1000.000",
+    "Ca Mau,ASC,2026-07-01,2027-01-01,1000.000",
+    "Ca Mau,BAP,2026-07-01,2026-09-30,300.000",
+    "Guayas,ASC,2026-07-01,2026-09-30,300.000",
+  ]
+  expected = """
+    Yes: 2000.000 kg whole can carry the ASC claim on 2026-09-01.
+    Credit held: 2000.000 kg whole
+    """
+  with_books(Folder { ..two_harvests, certificates }, () => {
+    expect run_command(both_deliveries_check) == CommandResult { stdout: expected + "\n" }
+  })
+}
+
+test "a reissue can be entered by ending the first row the day before" {
+  certificates: List<Text> = [
+    "Ca Mau,ASC,2026-01-01,2026-06-30,1000.000",
+    "Ca Mau,ASC,2026-07-01,2026-12-31,200.000",
+  ]
+  expected = """
+    No: 2000.000 kg whole can't carry the ASC claim on 2026-09-01.
+    Credit held: 1200.000 kg whole
+    Missing: 800.000 kg whole
+    Buy: 800.000 kg whole
+    """
+  with_books(Folder { ..two_harvests, certificates }, () => {
+    expect run_command(both_deliveries_check)
+      == CommandResult { exit_code: 1, stdout: expected + "\n" }
+  })
+}
+
+test "a farm can't survive its withdrawal under other capitals" {
+  message = "the farm 'Ca mau' differs only in capitals from an earlier certificate's 'Ca Mau'"
+  certificates: List<Text> = [
+    "Ca Mau,ASC,2026-01-01,2026-12-31,1000",
+    "Ca mau,ASC,2026-01-01,2026-12-31,1000",
+  ]
+  with_books(Folder { ..two_harvests, certificates }, () => {
+    add_row("deliveries.csv", "D3,2026-03-01,Ca mau,2026-03-01,whole,1000")
+    add_row("withdrawals.csv", "W1,2026-04-01,Ca Mau,ASC,2026-01-01,")
+    expect run_command("check books ASC whole 1000 --on 2026-09-01")
+      == refusal("certificates.csv: {message}, on line 3")
+  })
+}
+
 const file_names = Folder { orders: [], returns: [] }.files().keys()
 
-fn line_break_refusal(file: Str, line: Int) -> CommandResult {
-  refusal(
-    "{file}: a cell holds a line break (a stray quotation mark may be the cause), on line {line}"
-  )
-}
-
-test "ditto marks in a column of our own are refused, and don't hide a sale" {
-  sales = """
-    id,date,scheme,form,kg,customer
-    S1,2026-03-10,ASC,whole,100,Harbor Foods
-    S2,2026-03-11,ASC,whole,100,"
-    S3,2026-03-12,ASC,whole,800,"
-    """
-  with_books(demo_farms, () => {
-    add_row("deliveries.csv", "D1,2026-03-01,Ca Mau,2026-03-01,whole,1000")
-    write_file("books/sales.csv", sales + "\n")
-    expect run_command("check books ASC whole 800 --on 2026-06-01")
-      == line_break_refusal("sales.csv", 3)
-  })
-}
-
-test "a line break is refused in any file or column, by the line where its row begins" {
-  file = each(file_names)
-  row = each("\"a\nb\",c", "a,\"b\r\n\r\nc\"", "\"a\rb\"", "\"\n\"", "a,\"\nb,\"c\"", "a,\"")
-  with_books(Folder { ..stocked, returns: [] }, () => {
-    set_rows(file, ["", row])
-    expect run_command("balance books") == line_break_refusal(file, 3)
-  })
-}
-
-test "a line break is refused in a header, but a quoted cell on one line is read" {
+test "a spreadsheet's habits are accepted" {
   with_books(demo, () => {
     expected = run_command("balance books")
-    rows = "ASC,12 months,\"5\"\" trays, iced\"\r\nBAP,\"180 days\",\"\"\r\n"
-    write_file("books/schemes.csv", "\u{feff}\"scheme\",lifetime,note\r\n{rows}")
+    write_file(
+      "books/schemes.csv",
+      "\u{feff}Note, Lifetime ,Scheme\r\nhi,12 months, ASC\r\n,,\r\n,180 days,BAP",
+    )
     expect run_command("balance books") == expected
+  })
+}
 
-    write_file("books/schemes.csv", "scheme,lifetime,\"our\nnote\"\n{rows}")
-    expect run_command("balance books") == line_break_refusal("schemes.csv", 1)
+test "every file and column has to be there" {
+  with_books(demo, () => {
+    expect run_command("balance elsewhere")
+      == refusal("elsewhere/schemes.csv: no such file or folder")
+    write_file("books/sales.csv", each("", "id,date,claim,form,kg\n"))
+    result = run_command("balance books")
+    expect result.exit_code == 2
+      and result.stderr.starts_with("shrimp: sales.csv: there's no column")
+  })
+}
+
+test "sales need the column 'order' if there's an order book" {
+  with_books(demo, () => {
+    set_rows("orders.csv", [])
+    expect run_command("balance books") == refusal("sales.csv: there's no column 'order'")
+  })
+}
+
+test "with no order book, the column 'order' is ignored" {
+  with_books(demo, () => {
+    set_rows("sales.csv", ["S1,2026-03-20,ASC,peeled,4000"])
+    expected = run_command("balance books")
+    write_file(
+      "books/sales.csv",
+      "id,date,scheme,form,kg,order\nS1,2026-03-20,ASC,peeled,4000,PO 7\n",
+    )
+    expect expected.exit_code == 0 and run_command("balance books") == expected
   })
 }
 
@@ -1159,17 +770,45 @@ test "other capitals don't matter if the file itself is there, and nor do other 
   })
 }
 
-test "a farm can't survive its withdrawal under other capitals" {
-  message = "the farm 'Ca mau' differs only in capitals from an earlier certificate's 'Ca Mau'"
-  certificates: List<Text> = [
-    "Ca Mau,ASC,2026-01-01,2026-12-31,1000",
-    "Ca mau,ASC,2026-01-01,2026-12-31,1000",
-  ]
-  with_books(Folder { ..two_harvests, certificates }, () => {
-    add_row("deliveries.csv", "D3,2026-03-01,Ca mau,2026-03-01,whole,1000")
-    add_row("withdrawals.csv", "W1,2026-04-01,Ca Mau,ASC,2026-01-01,")
-    expect run_command("check books ASC whole 1000 --on 2026-09-01")
-      == refusal("certificates.csv: {message}, on line 3")
+fn line_break_refusal(file: Str, line: Int) -> CommandResult {
+  refusal(
+    "{file}: a cell holds a line break (a stray quotation mark may be the cause), on line {line}"
+  )
+}
+
+test "ditto marks in a column of our own are refused, and don't hide a sale" {
+  sales = """
+    id,date,scheme,form,kg,customer
+    S1,2026-03-10,ASC,whole,100,Harbor Foods
+    S2,2026-03-11,ASC,whole,100,"
+    S3,2026-03-12,ASC,whole,800,"
+    """
+  with_books(demo_farms, () => {
+    add_row("deliveries.csv", "D1,2026-03-01,Ca Mau,2026-03-01,whole,1000")
+    write_file("books/sales.csv", sales + "\n")
+    expect run_command("check books ASC whole 800 --on 2026-06-01")
+      == line_break_refusal("sales.csv", 3)
+  })
+}
+
+test "a line break is refused in any file or column, by the line where its row begins" {
+  file = each(file_names)
+  row = each("\"a\nb\",c", "a,\"b\r\n\r\nc\"", "\"a\rb\"", "\"\n\"", "a,\"\nb,\"c\"", "a,\"")
+  with_books(Folder { ..stocked, returns: [] }, () => {
+    set_rows(file, ["", row])
+    expect run_command("balance books") == line_break_refusal(file, 3)
+  })
+}
+
+test "a line break is refused in a header, but a quoted cell on one line is read" {
+  with_books(demo, () => {
+    expected = run_command("balance books")
+    rows = "ASC,12 months,\"5\"\" trays, iced\"\r\nBAP,\"180 days\",\"\"\r\n"
+    write_file("books/schemes.csv", "\u{feff}\"scheme\",lifetime,note\r\n{rows}")
+    expect run_command("balance books") == expected
+
+    write_file("books/schemes.csv", "scheme,lifetime,\"our\nnote\"\n{rows}")
+    expect run_command("balance books") == line_break_refusal("schemes.csv", 1)
   })
 }
 
@@ -1214,6 +853,13 @@ test "a mistake stops every command, and is reported by its file and line" {
       if command == "orders books" and mistake.books.orders is none { continue }
       expect run_command(command) == refusal("{mistake.file}: {mistake.message}")
     }
+  })
+}
+
+test "a sale that a balance leaves out isn't checked against the order book" {
+  with_books(ordered, () => {
+    add_row("sales.csv", "S1,2026-06-10,ASC,whole,5,O2")
+    expect run_command("balance books --on 2026-06-09").exit_code == 0
   })
 }
 

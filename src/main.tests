@@ -29,10 +29,14 @@ pub const demo = Folder {
   sales: demo_lines("sales.csv")[1..],
 }
 
-const demo_with_order_book = Folder { ..demo, sales: demo.sales.map(row => "{row},"), orders: [] }
+pub const demo_with_order_book = Folder {
+  ..demo,
+  sales: demo.sales.map(row => "{row},"),
+  orders: [],
+}
 
 // The demo's schemes, forms and certificates, with no records.
-const demo_farms = Folder {
+pub const demo_farms = Folder {
   schemes: demo.schemes,
   forms: demo.forms,
   certificates: demo.certificates,
@@ -57,7 +61,7 @@ pub const ordered = Folder { ..stocked, orders: [asc_order] }
 
 // North has ASC, and South has BAP too. The sale S1 takes all of North's delivery and half of
 // South's.
-const sold = Folder {
+pub const sold = Folder {
   certificates: ["North,ASC", "South,ASC", "South,BAP"].map(
     holder => "{holder},2026-01-01,2026-12-31,20000.000"
   ),
@@ -149,453 +153,6 @@ pub const warning = "Warning: runs or sales are already recorded on 2026-07-01, 
 
 pub fn refusal(message: Str) -> CommandResult {
   CommandResult { exit_code: 2, stderr: "shrimp: {message}\n" }
-}
-
-test "orders take turns by due date, and each scheme's purchases are added up" {
-  orders: List<Text> = [
-    "O1,2026-08-01,BAP,peeled,1300.000", "O2,2026-07-15,ASC,whole,8000.000",
-    "O3,2026-09-01,ASC,headless,650.000",
-  ]
-  expected = """
-    Order O2
-    Yes: 8000.000 kg whole can carry the ASC claim on 2026-07-15.
-    Credit held: 10000.000 kg whole
-
-    Order O1
-    No: 1300.000 kg peeled can't carry the BAP claim on 2026-08-01.
-    Credit held: 0.000 kg peeled
-    Process: 2000.000 kg whole into 1040.000 kg peeled
-    Missing: 260.000 kg peeled
-    Buy: 500.002 kg whole, or 325.000 kg headless, or 260.000 kg peeled
-
-    Order O3
-    No: 650.000 kg headless can't carry the ASC claim on 2026-09-01.
-    Credit held: 0.000 kg headless
-    Missing: 650.000 kg headless
-    Buy: 1000.000 kg whole, or 650.000 kg headless
-
-    Buy in all: 1000.000 kg whole under ASC, starting by 2026-09-01.
-    Buy in all: 500.002 kg whole under BAP, starting by 2026-08-01.
-    """
-  with_books(Folder { ..stocked, orders }, () => {
-    expect run_command("orders books --on 2026-07-01")
-      == CommandResult { exit_code: 1, stdout: expected + "\n" }
-  })
-}
-
-test "an overdue order ships today, and an order with steps warns of an earlier one that day" {
-  orders: List<Text> = [
-    "O1,2026-07-01,ASC,peeled,520.000", "O2,2026-06-25,ASC,whole,3000.000",
-    "O3,2026-06-10,ASC,whole,1000.000",
-  ]
-  expected = """
-    Order O2
-    Yes: 1800.000 kg whole can carry the ASC claim on 2026-07-01.
-    Credit held: 7680.000 kg whole
-
-    Order O1
-    Not yet: 520.000 kg peeled can carry the ASC claim on 2026-07-01 after processing.
-    Credit held: 0.000 kg peeled
-    Process: 1000.000 kg whole into 520.000 kg peeled
-    Warning: another order ships first on 2026-07-01, so check again after entering these steps.
-    """
-  with_books(Folder { ..stocked, orders }, () => {
-    add_row("sales.csv", "S1,2026-06-10,ASC,whole,1020.000,O3")
-    add_row("sales.csv", "S2,2026-06-25,ASC,whole,1200.000,O2")
-    add_row("sales.csv", "S3,2026-06-26,ASC,whole,100.000,")
-    expect run_command("orders books --on 2026-07-01") == CommandResult { stdout: expected + "\n" }
-  })
-}
-
-test "a debt is bought for only once" {
-  orders: List<Text> = [
-    "O1,2026-07-10,BAP,whole,100.000", "O2,2026-07-20,ASC,whole,1000.000",
-    "O3,2026-07-30,ASC,whole,300.000", "O4,2026-08-10,BAP,whole,200.000",
-  ]
-  expected = """
-    Order O1
-    No: 100.000 kg whole can't carry the BAP claim on 2026-07-10.
-    Credit held: 0.000 kg whole
-    Missing: 100.000 kg whole
-    Buy: 100.000 kg whole
-    Warning: ASC is overdrawn by 500.000 kg of whole shrimp, and shrimp from a farm that also has ASC repays that first.
-
-    Order O2
-    No: 1000.000 kg whole can't carry the ASC claim on 2026-07-20.
-    Credit held: 0.000 kg whole
-    Missing: 1000.000 kg whole
-    Overdrawn: 500.000 kg whole
-    Buy: 1500.000 kg whole
-
-    Order O3
-    No: 300.000 kg whole can't carry the ASC claim on 2026-07-30.
-    Credit held: 0.000 kg whole
-    Missing: 300.000 kg whole
-    Buy: 300.000 kg whole
-
-    Order O4
-    No: 200.000 kg whole can't carry the BAP claim on 2026-08-10.
-    Credit held: 0.000 kg whole
-    Missing: 200.000 kg whole
-    Buy: 200.000 kg whole
-
-    Buy in all: 1800.000 kg whole under ASC, starting by 2026-07-20.
-    Buy in all: 300.000 kg whole under BAP, starting by 2026-07-10.
-    """
-  with_books(Folder { ..stocked, orders }, () => {
-    set_rows("deliveries.csv", ["D1,2026-06-01,Ca Mau,2026-06-01,whole,2000.000"])
-    add_row("withdrawals.csv", "W1,2026-06-20,Ca Mau,ASC,2026-05-01,")
-    add_row("sales.csv", "S1,2026-06-05,ASC,whole,500.000,")
-    expect run_command("orders books --on 2026-07-01")
-      == CommandResult { exit_code: 1, stdout: expected + "\n" }
-  })
-}
-
-test "an answer warns about its date only once, and a yes doesn't at all" {
-  orders: List<Text> = [
-    "O1,2026-07-01,ASC,peeled,52", "O2,2026-07-01,ASC,whole,10", "O3,2026-07-01,ASC,peeled,52",
-  ]
-  with_books(Folder { ..stocked, orders }, () => {
-    add_row("sales.csv", "S1,2026-07-01,ASC,whole,1,")
-    output = run_command("orders books --on 2026-07-01").stdout
-    expect output.count("Warning") == 2 and output.count(warning) == 2
-  })
-}
-
-test "'orders' says if none is open, and is refused if it's backdated or has no book" {
-  with_books(ordered, () => {
-    add_row("sales.csv", "S1,2026-06-10,ASC,whole,8000.000,O1")
-    expect run_command("orders books") == CommandResult { stdout: "No open orders.\n" }
-    expect run_command("orders books --on 2026-06-09")
-      == refusal("the history runs to 2026-06-10, which is after 2026-06-09")
-  })
-
-  with_books(demo, () => {
-    expect run_command("orders books") == refusal("the folder has no orders.csv")
-  })
-}
-
-test "an order that needs a later one's credit is told how much is free" {
-  orders: List<Text> = ["O1,2026-08-01,ASC,whole,8000.000"]
-  expected = """
-    Promised: 5000.000 kg whole can carry the BAP claim on 2026-07-01 only with credit that later orders need.
-    Credit held: 5000.000 kg whole
-    Leaves short: O1 by 3000.000 kg whole, up from 0.000 kg
-    Free: 2000.000 kg whole
-    """
-  with_books(Folder { ..stocked, orders }, () => {
-    expect run_command("check books BAP whole 5000 --on 2026-07-01")
-      == CommandResult { exit_code: 1, stdout: expected + "\n" }
-  })
-}
-
-test "an order may have credit that would expire before a later one's day" {
-  orders: List<Text> = ["O1,2026-08-15,BAP,whole,2000.000", "O2,2026-07-10,BAP,whole,500.000"]
-  expected = """
-    Yes: 2500.000 kg whole can carry the BAP claim on 2026-07-30.
-    Credit held: 3500.000 kg whole
-    """
-  with_books(Folder { ..stocked, orders }, () => {
-    set_rows("deliveries.csv", [
-      "D1,2026-02-01,Krishna,2026-02-01,whole,3000.000",
-      "D2,2026-06-20,Krishna,2026-06-20,whole,1000.000",
-    ])
-    expect run_command("check books BAP whole 2500 --on 2026-07-01 --due 2026-07-30")
-      == CommandResult { stdout: expected + "\n" }
-  })
-}
-
-test "a no stays a no, and lists each later order that it leaves short" {
-  orders: List<Text> = [
-    "O1,2026-07-10,ASC,whole,2000.000", "O2,2026-08-01,BAP,headless,1300.000",
-    "O3,2026-08-20,ASC,whole,1000.000",
-  ]
-  expected = """
-    No: 5200.000 kg peeled can't carry the ASC claim on 2026-07-20.
-    Credit held: 0.000 kg peeled
-    Process: 8000.000 kg whole into 4160.000 kg peeled
-    Missing: 1040.000 kg peeled
-    Buy: 2000.002 kg whole, or 1300.000 kg headless, or 1040.000 kg peeled
-    Leaves short: O2 by 1300.000 kg headless, up from 0.000 kg
-    Leaves short: O3 by 1000.000 kg whole, up from 0.000 kg
-    Free: 2600.000 kg peeled
-    """
-  with_books(Folder { ..stocked, orders }, () => {
-    expect run_command("check books ASC peeled 5200 --on 2026-07-01 --due 2026-07-20")
-      == CommandResult { exit_code: 1, stdout: expected + "\n" }
-  })
-}
-
-test "the orders that are left short come before any warning" {
-  orders: List<Text> = ["O1,2026-07-05,ASC,whole,6000", "O2,2026-07-06,BAP,whole,4500"]
-  expected = """
-    Promised: 52.000 kg peeled can carry the ASC claim on 2026-07-05 only with credit that later orders need.
-    Credit held: 0.000 kg peeled
-    Process: 100.000 kg whole into 52.000 kg peeled
-    Leaves short: O2 by 600.000 kg whole, up from 500.000 kg
-    Free: 0.000 kg peeled
-    Warning: another order ships first on 2026-07-05, so check again after entering these steps.
-    """
-  with_books(Folder { ..stocked, orders }, () => {
-    expect run_command("check books ASC peeled 52 --on 2026-07-01 --due 2026-07-05")
-      == CommandResult { exit_code: 1, stdout: expected + "\n" }
-  })
-}
-
-test "--due needs no order book, can't be before --on, and doesn't excuse an early --on" {
-  with_books(demo, () => {
-    expect run_command("check books BAP whole 1 --on 2026-07-01 --due 2026-09-01")
-      == run_command("check books BAP whole 1 --on 2026-09-01")
-    expect run_command("check books BAP whole 1 --on 2026-07-01 --due 2026-06-30")
-      == refusal("the order can't be due on 2026-06-30, which is before 2026-07-01")
-    expect run_command("check books BAP whole 1 --on 2026-06-14 --due 2026-07-01")
-      == refusal("the history runs to 2026-06-15, which is after 2026-06-14")
-  })
-}
-
-test "the README's order is accepted, shipped in part and canceled" {
-  promised = """
-    Promised: 2000.000 kg whole can carry the BAP claim on 2026-07-01 only with credit that later orders need.
-    Credit held: 5500.000 kg whole
-    Leaves short: O1 by 500.000 kg whole, up from 0.000 kg
-    Free: 1500.000 kg whole
-    """
-  with_books(demo_with_order_book, () => {
-    answer = run_command("check books BAP whole 4000 --on 2026-07-01 --due 2026-08-01").stdout
-    add_row("orders.csv", "O1,2026-08-01,BAP,whole,4000")
-    expect run_command("orders books --on 2026-07-01")
-      == CommandResult { stdout: "Order O1\n{answer}" }
-    expect run_command("check books BAP whole 2000 --on 2026-07-01")
-      == CommandResult { exit_code: 1, stdout: promised + "\n" }
-
-    add_row("sales.csv", "S4,2026-08-01,BAP,whole,1500,O1")
-    expect run_command("orders books --on 2026-08-01").stdout
-      .starts_with("Order O1\nYes: 2500.000 kg")
-    set_rows("orders.csv", ["O1,2026-08-01,BAP,whole,1500"])
-    expect run_command("orders books --on 2026-08-01").stdout == "No open orders.\n"
-  })
-}
-
-test "a gram that's left over from an earlier turn's purchase changes a later answer" {
-  with_books(demo_with_order_book, () => {
-    set_rows("orders.csv", ["O1,2026-07-01,BAP,peeled,3000", "O2,2026-07-02,BAP,cooked,44.5"])
-    expect run_command("orders books --on 2026-07-01").stdout
-      .contains("or 52.000 kg peeled, or 44.500")
-
-    buy_from_bali("269.233")
-    add_row("processing.csv", "P3,2026-07-01,whole,peeled,5769.233,,BAP")
-    add_row("sales.csv", "S4,2026-07-01,BAP,peeled,3000,O1")
-    expect run_command("orders books --on 2026-07-01").stdout
-      .contains("Process: 0.001 kg peeled into 0.000 kg cooked")
-  })
-}
-
-test "returns give a sale's credit back, beginning with the last that it used" {
-  expected = """
-    date,record,movement,schemes,form,kg,delivery
-    2026-02-01,D1,earned,ASC,whole,3000.000,D1
-    2026-03-01,D2,earned,ASC+BAP,whole,2000.000,D2
-    2026-04-01,S1,sold,ASC,whole,3000.000,D1
-    2026-04-01,S1,sold,ASC,whole,1000.000,D2
-    2026-04-10,R1,returned,ASC+BAP,whole,600.000,D2
-    2026-04-20,R2,returned,ASC+BAP,whole,400.000,D2
-    2026-04-20,R2,returned,ASC,whole,500.000,D1
-    """
-  answer = """
-    Yes: 2000.000 kg whole can carry the BAP claim on 2026-04-20.
-    Credit held: 2000.000 kg whole
-    """
-  returns: List<Text> = ["R2,2026-04-20,S1,900.000", "R1,2026-04-10,S1,600.000"]
-  with_books(Folder { ..sold, returns }, () => {
-    expect run_command("journal books --on 2026-04-30") == CommandResult { stdout: expected + "\n" }
-    expect run_command("check books BAP whole 2000 --on 2026-04-20")
-      == CommandResult { stdout: answer + "\n" }
-  })
-}
-
-test "a return comes before its day's deliveries, runs and sales, and its id may repeat" {
-  expected = """
-    date,record,movement,schemes,form,kg,delivery
-    2026-02-01,D1,earned,ASC,whole,3000.000,D1
-    2026-03-01,D2,earned,ASC+BAP,whole,2000.000,D2
-    2026-04-01,S1,sold,ASC,whole,3000.000,D1
-    2026-04-01,S1,sold,ASC,whole,1000.000,D2
-    2026-04-10,R1,returned,ASC+BAP,whole,1000.000,D2
-    2026-04-10,R1,returned,ASC,whole,500.000,D1
-    2026-04-10,D3,earned,ASC,whole,100.000,D3
-    2026-04-10,P1,processed,ASC,whole,500.000,D1
-    2026-04-10,P1,processed,ASC,whole,100.000,D3
-    2026-04-10,P1,produced,ASC,peeled,260.000,D1
-    2026-04-10,P1,produced,ASC,peeled,52.000,D3
-    2026-04-10,S3,sold,BAP,whole,2000.000,D2
-    """
-  returns: List<Text> = ["R1,2026-04-10,S1,1500.000", "R1,2026-04-10,S2,50.000"]
-  with_books(Folder { ..sold, returns }, () => {
-    add_row("deliveries.csv", "D3,2026-04-10,North,2026-04-10,whole,100.000")
-    add_row("processing.csv", "P1,2026-04-10,whole,peeled,600.000,,ASC")
-    add_row("sales.csv", "S2,2026-04-02,,whole,50.000\nS3,2026-04-10,BAP,whole,2000.000")
-    expect run_command("journal books --on 2026-04-10") == CommandResult { stdout: expected + "\n" }
-  })
-}
-
-test "a return comes after its day's withdrawals" {
-  expected = """
-    2026-04-10,W1,withdrawn after use,ASC,whole,1000.000,D2
-    2026-04-10,R1,returned,BAP,whole,1000.000,D2
-    2026-04-10,R1,debt canceled,ASC,whole,1000.000,
-    2026-04-10,R1,returned,ASC,whole,500.000,D1
-    """
-  returns: List<Text> = ["R1,2026-04-10,S1,1500.000"]
-  with_books(Folder { ..sold, returns }, () => {
-    add_row("withdrawals.csv", "W1,2026-04-10,South,ASC,2026-01-01,")
-    expect run_command("journal books --on 2026-04-10").stdout.ends_with(expected + "\n")
-  })
-}
-
-test "credit comes back in the sale's form, and a balance leaves later returns out" {
-  expected = """
-    Credit in kg on 2026-04-30
-    scheme  form      may sell    shared  if processed  expires next  last day
-    ASC     whole     1000.000  1000.000      1000.000
-    ASC     headless     0.000     0.000       650.000
-    ASC     peeled     600.500   520.000      1120.500
-    BAP     whole     1000.000  1000.000      1000.000
-    BAP     headless     0.000     0.000       650.000
-    BAP     peeled     520.000   520.000      1040.000
-    Records dated after 2026-04-30 are left out.
-    """
-  returns: List<Text> = ["R1,2026-04-10,S1,600.500", "R2,2026-05-01,S1,1479.500"]
-  with_books(Folder { ..sold, returns }, () => {
-    set_rows("schemes.csv", ["ASC,unlimited", "BAP,unlimited"])
-    add_row("processing.csv", "P1,2026-03-10,whole,peeled,4000.000,,ASC")
-    set_rows("sales.csv", ["S1,2026-04-01,ASC,peeled,2080.000"])
-    expect run_command("balance books --on 2026-04-30") == CommandResult { stdout: expected + "\n" }
-  })
-}
-
-test "an order can't be checked before the last return, even one that moved no credit" {
-  returns: List<Text> = ["R1,2026-04-10,S2,5"]
-  with_books(Folder { ..sold, returns }, () => {
-    add_row("sales.csv", "S2,2026-04-02,,whole,50")
-    expect run_command("check books ASC whole 1 --on 2026-04-09")
-      == refusal("the history runs to 2026-04-10, which is after 2026-04-09")
-  })
-}
-
-test "a return doesn't reopen its sale's order, and other orders can have its credit" {
-  expected = """
-    Order O2
-    Yes: 2500.000 kg whole can carry the ASC claim on 2026-05-15.
-    Credit held: 2500.000 kg whole
-    """
-  folder = Folder {
-    ..sold,
-    sales: ["S1,2026-04-01,ASC,whole,4000.000,O1"],
-    orders: ["O1,2026-04-01,ASC,whole,4000.000", "O2,2026-05-15,ASC,whole,2500.000"],
-    returns: ["R1,2026-04-10,S1,1500.000"],
-  }
-
-  with_books(folder, () => {
-    expect run_command("orders books --on 2026-04-30") == CommandResult { stdout: expected + "\n" }
-  })
-}
-
-test "a return is refused if several earlier sales have its sale's id, unless it's left out" {
-  returns: List<Text> = ["R1,2026-04-10,S1,100.000"]
-  with_books(Folder { ..sold, returns }, () => {
-    add_row("sales.csv", "S1,2026-04-10,BAP,whole,5")
-    expect run_command("balance books --on 2026-04-30").exit_code == 0
-
-    add_row("sales.csv", "S1,2026-04-01,BAP,whole,500.000")
-    expect run_command("balance books --on 2026-04-30")
-      == refusal("returns.csv: several sales before 2026-04-10 have the id 'S1', on line 2")
-    expect run_command("balance books --on 2026-04-09").exit_code == 0
-  })
-}
-
-test "the README's return adds its row to the demo's journal" {
-  with_books(demo, () => {
-    before = run_command("journal books --on 2026-07-01").stdout
-    set_rows("returns.csv", ["R1,2026-07-01,S1,600"])
-    expect run_command("journal books --on 2026-07-01")
-      == CommandResult { stdout: before + "2026-07-01,R1,returned,ASC,peeled,600.000,D1\n" }
-  })
-}
-
-test "a return gives back the credit that repaid its sale's debt" {
-  added = """
-    2026-07-01,R1,returned without credit,BAP,peeled,1300.000,D3
-    2026-07-01,R1,repayment undone,ASC+BAP,whole,2500.000,D2
-    """
-  with_books(demo, () => {
-    before = run_command("journal books --on 2026-07-01").stdout
-    set_rows("returns.csv", ["R1,2026-07-01,S2,1300"])
-    expect run_command("journal books --on 2026-07-01")
-      == CommandResult { stdout: before + added + "\n" }
-    expect run_command("balance books --on 2026-07-01").stdout
-      .contains("BAP     whole      8000.000")
-  })
-}
-
-// Checks an order for whole shrimp, under a scheme that should owe nothing.
-fn expect_short(scheme: Str, kg: Int, held_kg: Int) {
-  expected = """
-    No: {kg}.000 kg whole can't carry the {scheme} claim on 2026-06-01.
-    Credit held: {held_kg}.000 kg whole
-    Missing: {kg - held_kg}.000 kg whole
-    Buy: {kg - held_kg}.000 kg whole
-    """
-  expect run_command("check books {scheme} whole {kg} --on 2026-06-01")
-    == CommandResult { exit_code: 1, stdout: expected + "\n" }
-}
-
-test "nothing is owed for a sale that came back, even if what repaid it is withdrawn" {
-  withdrawn_on = each("2026-03-15", "2026-05-01")
-  with_books(demo_farms, () => {
-    add_row("sales.csv", "S1,2026-02-01,ASC,whole,1000")
-    add_row("deliveries.csv", "D1,2026-03-01,Ca Mau,2026-03-01,whole,1000")
-    set_rows("returns.csv", ["R1,2026-04-01,S1,1000"])
-    add_row("withdrawals.csv", "W1,{withdrawn_on},Ca Mau,ASC,2026-01-01,")
-    expect_short("ASC", 100, held_kg: 0)
-  })
-}
-
-test "a return in two rows leaves the same credit as in one" {
-  rows = each("R1,2026-05-01,S1,1000", "R1,2026-05-01,S1,500\nR2,2026-05-01,S1,500")
-  expected = """
-    Yes: 500.000 kg whole can carry the BAP claim on 2026-06-01.
-    Credit held: 500.000 kg whole
-    """
-  with_books(demo_farms, () => {
-    add_row("deliveries.csv", "D1,2026-03-01,Ca Mau,2026-03-01,whole,500")
-    add_row("deliveries.csv", "D2,2026-03-02,Guayas,2026-03-01,whole,500")
-    add_row("sales.csv", "S1,2026-03-10,ASC,whole,1000")
-    add_row("withdrawals.csv", "W1,2026-04-01,Ca Mau,ASC,2026-01-01,")
-    set_rows("returns.csv", [rows])
-    expect run_command("check books BAP whole 500 --on 2026-06-01")
-      == CommandResult { stdout: expected + "\n" }
-  })
-}
-
-test "a return cancels what's owed, and then undoes the latest repayment, in its form" {
-  with_books(demo_farms, () => {
-    add_row("deliveries.csv", "D1,2026-03-01,Ca Mau,2026-03-01,whole,400")
-    add_row("sales.csv", "S1,2026-03-10,ASC,peeled,520")
-    add_row("deliveries.csv", "D2,2026-03-20,Guayas,2026-03-19,whole,300")
-    set_rows("returns.csv", ["R1,2026-04-01,S1,260"])
-    expect_short("BAP", 300, held_kg: 200)
-  })
-}
-
-test "if a repayment was withdrawn, a return undoes the debt that this made" {
-  with_books(demo_farms, () => {
-    add_row("sales.csv", "S1,2026-02-01,ASC,whole,1000")
-    add_row("deliveries.csv", "D1,2026-03-01,Ca Mau,2026-03-01,whole,1000")
-    add_row("withdrawals.csv", "W1,2026-04-01,Ca Mau,ASC,2026-01-01,")
-    add_row("deliveries.csv", "D2,2026-04-10,Guayas,2026-04-09,whole,600")
-    set_rows("returns.csv", ["R1,2026-05-01,S1,1000"])
-    expect_short("ASC", 1000, held_kg: 600)
-  })
 }
 
 // Ca Mau delivers 1,000 kg in March and 1,000 kg in August.

@@ -1,6 +1,6 @@
 // What `balance` prints.
 import server/scenarios { CommandResult, run_command }
-import ../main { add_row, demo, ordered, with_books }
+import ../main { Folder, add_row, demo, ordered, with_books }
 
 with scenarios
 
@@ -73,5 +73,32 @@ test "a balance doesn't mention orders if none is open, or if it leaves records 
       result = run_command("balance books --on {date}")
       expect result.exit_code == 0 and not result.stdout.contains("Open orders")
     }
+  })
+}
+
+test "a return takes its part off a debt that was partly repaid, and its sale is still flagged" {
+  folder = Folder {
+    schemes: demo.schemes,
+    certificates: demo.certificates,
+    deliveries: ["D1,2026-03-05,Ca Mau,2026-03-04,headless,65"],
+    sales: ["S1,2026-03-01,ASC,peeled,100", "S2,2026-03-02,BAP,whole,50"],
+    returns: ["R1,2026-04-01,S1,26"],
+  }
+
+  expected = """
+    Credit in kg on 2026-04-01
+    scheme  form      may sell  shared  if processed  expires next  last day
+    ASC     whole        0.000   0.000         0.000
+    ASC     headless     0.000   0.000         0.000
+    ASC     peeled       0.000   0.000         0.000
+    BAP     whole        0.000   0.000         0.000
+    BAP     headless     0.000   0.000         0.000
+    BAP     peeled       0.000   0.000         0.000
+    ASC is overdrawn by 42.308 kg of whole shrimp.
+    BAP is overdrawn by 50.000 kg of whole shrimp.
+    2 sales had too little credit. See the journal.
+    """
+  with_books(folder, () => {
+    expect run_command("balance books --on 2026-04-01") == CommandResult { stdout: expected + "\n" }
   })
 }

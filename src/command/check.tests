@@ -1,6 +1,6 @@
 // What `check` answers if no order is open, and what happens when its answer is followed.
 import server/scenarios { CommandResult, run_command }
-import ../main { add_row, buy_from_bali, demo, readme_check, refusal, warning, with_books }
+import ../main { Folder, add_row, buy_from_bali, demo, readme_check, refusal, warning, with_books }
 
 with scenarios
 
@@ -112,5 +112,32 @@ test "an order is refused if it's backdated or malformed" {
       == refusal("the history runs to 2026-06-15, which is after 2026-06-14")
     expect run_command("check books MSC whole 1") == refusal("unknown scheme 'MSC'")
     expect run_command("check books ASC whole -1").exit_code == 2
+  })
+}
+
+test "an order whose form has two sources is processed from both, and can be bought in either" {
+  folder = Folder {
+    schemes: demo.schemes,
+    forms: [
+      "headless,65,whole", "peeled,52,headless", "boiled,90,whole", "cooked,44,peeled;boiled",
+    ],
+    certificates: demo.certificates,
+    deliveries: [
+      "D1,2026-03-01,Ca Mau,2026-03-01,boiled,90",
+      "D2,2026-03-02,Ca Mau,2026-03-01,peeled,52",
+    ],
+  }
+
+  expected = """
+    No: 110.000 kg cooked can't carry the ASC claim on 2026-06-01.
+    Credit held: 0.000 kg cooked
+    Process: 52.000 kg peeled into 44.000 kg cooked
+    Process: 90.000 kg boiled into 44.000 kg cooked
+    Missing: 22.000 kg cooked
+    Buy: 50.000 kg whole, or 45.003 kg boiled, or 32.500 kg headless, or 26.002 kg peeled, or 22.000 kg cooked
+    """
+  with_books(folder, () => {
+    expect run_command("check books ASC cooked 110 --on 2026-06-01")
+      == CommandResult { exit_code: 1, stdout: expected + "\n" }
   })
 }

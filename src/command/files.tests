@@ -136,3 +136,27 @@ test "a line break is refused in a header, but a quoted cell on one line is read
     expect run_command("balance books") == line_break_refusal("schemes.csv", 1)
   })
 }
+
+test "columns may be in any order and case, among quoted cells and blank rows" {
+  folder = Folder {
+    schemes: demo.schemes,
+    certificates: demo.certificates,
+    deliveries: ["D1,2026-03-01,Ca Mau,2026-03-01,whole,1000"],
+  }
+
+  expected = """
+    Yes: 700.000 kg whole can carry the ASC claim on 2026-06-01.
+    Credit held: 700.000 kg whole
+    """
+  with_books(folder, () => {
+    lines: List<Text> = [
+      "\u{feff}Customer, KG ,Form,Scheme,Date,ID,Order",
+      "\"Harbor, East\",100,whole, ASC,2026-03-10,S1,PO 7",
+      ",,,,,,",
+      "\"5\"\" trays\",200,whole,ASC,2026-03-11,S2,",
+    ]
+    write_file("books/sales.csv", lines.join("\r\n") + "\r\n")
+    expect run_command("check books ASC whole 700 --on 2026-06-01")
+      == CommandResult { stdout: expected + "\n" }
+  })
+}

@@ -1,6 +1,6 @@
 // What `journal` prints.
 import server/scenarios { CommandResult, run_command }
-import ../main { add_row, asc_order, demo, set_rows, stocked, with_books }
+import ../main { Folder, add_row, asc_order, demo, set_rows, stocked, with_books }
 
 with scenarios
 
@@ -38,5 +38,30 @@ test "orders change no journal row" {
     add_row("orders.csv", asc_order)
     set_rows("sales.csv", ["S1,2026-06-10,ASC,whole,1000.000,O1"])
     expect expected.exit_code == 0 and run_command("journal books") == expected
+  })
+}
+
+test "a suspended harvest uses up volume, and a month's credit from 31 January ends in February" {
+  folder = Folder {
+    schemes: ["ASC,1 month"],
+    certificates: ["Ca Mau,ASC,2026-01-01,2026-12-31,1000"],
+    withdrawals: ["W1,2026-02-01,Ca Mau,ASC,2026-02-02,2026-02-05"],
+    deliveries: [
+      "D1,2026-01-31,Ca Mau,2026-01-30,headless,260",
+      "D2,2026-02-04,Ca Mau,2026-02-03,whole,300",
+      "D3,2026-02-10,Ca Mau,2026-02-06,peeled,208",
+    ],
+  }
+
+  expected = """
+    date,record,movement,schemes,form,kg,delivery
+    2026-01-31,D1,earned,ASC,headless,260.000,D1
+    2026-02-04,D2,certificate withdrawn,ASC,whole,300.000,
+    2026-02-10,D3,earned,ASC,peeled,156.000,D3
+    2026-02-10,D3,over approved volume,ASC,peeled,52.000,
+    2026-02-28,,expired,ASC,headless,260.000,D1
+    """
+  with_books(folder, () => {
+    expect run_command("journal books --on 2026-03-01") == CommandResult { stdout: expected + "\n" }
   })
 }

@@ -245,3 +245,18 @@ test "a gram that's left over from an earlier turn's purchase changes a later an
       .contains("Process: 0.001 kg peeled into 0.000 kg cooked")
   })
 }
+
+test "an order isn't open once its sales add up to more than it" {
+  folder = Folder {
+    schemes: demo.schemes,
+    certificates: demo.certificates,
+    deliveries: ["D1,2026-03-01,Ca Mau,2026-03-01,whole,1000"],
+    sales: ["S1,2026-04-01,ASC,whole,300,O1", "S2,2026-05-01,ASC,whole,250,O1"],
+    orders: ["O1,2026-07-01,ASC,whole,500"],
+  }
+
+  with_books(folder, () => {
+    expect run_command("orders books --on 2026-06-01")
+      == CommandResult { stdout: "No open orders.\n" }
+  })
+}

@@ -211,3 +211,88 @@ test "if a repayment was withdrawn, a return undoes the debt that this made" {
     expect_short("ASC", 1000, held_kg: 600)
   })
 }
+
+test "a return gives back both its withdrawn credit's other scheme and what repaid that" {
+  folder = Folder {
+    schemes: demo.schemes,
+    certificates: demo.certificates,
+    withdrawals: ["W1,2026-04-01,Guayas,ASC,2026-01-01,"],
+    deliveries: [
+      "D1,2026-03-01,Guayas,2026-03-01,whole,1000",
+      "D2,2026-04-10,Ca Mau,2026-04-09,whole,1000",
+    ],
+    sales: ["S1,2026-03-10,ASC,whole,1000"],
+    returns: ["R1,2026-05-01,S1,1000"],
+  }
+
+  expected = """
+    date,record,movement,schemes,form,kg,delivery
+    2026-03-01,D1,earned,ASC+BAP,whole,1000.000,D1
+    2026-03-10,S1,sold,ASC,whole,1000.000,D1
+    2026-04-01,W1,withdrawn after use,ASC,whole,1000.000,D1
+    2026-04-10,D2,earned,ASC,whole,1000.000,D2
+    2026-04-10,D2,repaid,ASC,whole,1000.000,D2
+    2026-05-01,R1,returned,BAP,whole,1000.000,D1
+    2026-05-01,R1,repayment undone,ASC,whole,1000.000,D2
+    """
+  with_books(folder, () => {
+    expect run_command("journal books --on 2026-06-01") == CommandResult { stdout: expected + "\n" }
+  })
+}
+
+test "credit that has expired since its sale comes back only under the schemes that it still has" {
+  folder = Folder {
+    schemes: demo.schemes,
+    certificates: demo.certificates,
+    deliveries: [
+      "D1,2026-01-10,Krishna,2026-01-09,whole,400", "D2,2026-01-20,Guayas,2026-01-19,whole,600",
+    ],
+    sales: ["S1,2026-02-01,BAP,whole,900"],
+    returns: ["R1,2026-08-01,S1,700"],
+  }
+
+  expected = """
+    date,record,movement,schemes,form,kg,delivery
+    2026-01-10,D1,earned,BAP,whole,400.000,D1
+    2026-01-20,D2,earned,ASC+BAP,whole,600.000,D2
+    2026-02-01,S1,sold,BAP,whole,400.000,D1
+    2026-02-01,S1,sold,BAP,whole,500.000,D2
+    2026-07-19,,expired,BAP,whole,100.000,D2
+    2026-08-01,R1,returned,ASC,whole,500.000,D2
+    2026-08-01,R1,returned without credit,BAP,whole,200.000,D1
+    """
+  with_books(folder, () => {
+    expect run_command("journal books --on 2026-08-01") == CommandResult { stdout: expected + "\n" }
+  })
+}
+
+test "a return follows its own part of a withdrawn repayment, and leaves another sale's" {
+  folder = Folder {
+    schemes: demo.schemes,
+    certificates: demo.certificates,
+    withdrawals: ["W1,2026-03-02,Ca Mau,ASC,2026-01-01,"],
+    deliveries: [
+      "D1,2026-03-01,Ca Mau,2026-03-01,whole,200",
+      "D2,2026-03-03,Guayas,2026-03-02,whole,130",
+    ],
+    sales: ["S1,2026-02-01,ASC,whole,100", "S2,2026-02-01,ASC,whole,100"],
+    returns: ["R1,2026-04-01,S2,100"],
+  }
+
+  expected = """
+    date,record,movement,schemes,form,kg,delivery
+    2026-02-01,S1,sold without credit,ASC,whole,100.000,
+    2026-02-01,S2,sold without credit,ASC,whole,100.000,
+    2026-03-01,D1,earned,ASC,whole,200.000,D1
+    2026-03-01,D1,repaid,ASC,whole,200.000,D1
+    2026-03-02,W1,withdrawn after use,ASC,whole,200.000,D1
+    2026-03-03,D2,earned,ASC+BAP,whole,130.000,D2
+    2026-03-03,D2,repaid,ASC,whole,130.000,D2
+    2026-04-01,R1,returned without credit,ASC,whole,100.000,
+    2026-04-01,R1,debt canceled,ASC,whole,70.000,
+    2026-04-01,R1,repayment undone,ASC+BAP,whole,30.000,D2
+    """
+  with_books(folder, () => {
+    expect run_command("journal books --on 2026-04-01") == CommandResult { stdout: expected + "\n" }
+  })
+}

@@ -1,5 +1,4 @@
-import ./farms { Certificate }
-import ./samples { day, deliver, sample_ledger }
+import ./samples { certificate, day, deliver, sample_ledger }
 import ./schemes { Scheme }
 
 test "a balance shows what's shared, what could be made and what expires next" {
@@ -29,14 +28,7 @@ test "credit with no lifetime has no expiry" {
   var ledger = Ledger.new()
   date = day("2026-03-01")
   ledger.add_scheme(Scheme { name: "ASC", lifetime: :unlimited })
-  ledger.add_certificate(Certificate {
-    farm: "asc",
-    scheme: "ASC",
-    first_day: date,
-    last_day: date,
-    approved_kg: 5,
-  })
-
+  ledger.add_certificate(certificate("asc", "ASC", 5, date, date))
   deliver(edit ledger, "D1", "2026-03-01", "asc", 5)
   balance = balances(ledger, end_of_time)[0]
   expect balance.credit_kg == 5 and balance.next_expiry is none

@@ -1,18 +1,8 @@
-import ./samples { day }
-
-fn certificate(first: Str, last: Str, approved_kg: Weight) -> Certificate {
-  Certificate {
-    farm: "Ca Mau",
-    scheme: "ASC",
-    first_day: day(first),
-    last_day: day(last),
-    approved_kg,
-  }
-}
+import ./samples { certificate, day }
 
 fn certified_for_2026(approved_kg: Weight) -> Standing {
   var standing = Standing.new()
-  standing.certify(certificate("2026-01-01", "2026-12-31", approved_kg))
+  standing.certify(certificate("Ca Mau", "ASC", approved_kg))
   standing
 }
 
@@ -49,16 +39,15 @@ test "the approved volume is counted in whole shrimp" {
 
 test "a renewal replaces the certificate that it overlaps" {
   var standing = certified_for_2026(1000)
-  standing.certify(certificate("2026-12-01", "2027-11-30", 100))
+  standing.certify(certificate("Ca Mau", "ASC", 100, day("2026-12-01"), day("2027-11-30")))
   expect standing.admit(day("2026-12-15"), 500, 100).kg == 100
   expect standing.admit(day("2026-11-30"), 500, 100).kg == 500
 }
 
 test "a certificate can't be entered twice" {
   var standing = certified_for_2026(1000)
-  expect standing.certify(certificate("2026-01-01", "2026-06-30", 5)) fails :nested_certificates(
-    _, _,
-  )
+  again = certificate("Ca Mau", "ASC", 5, last_day: day("2026-06-30"))
+  expect standing.certify(again) fails :nested_certificates(_, _)
 }
 
 test "a suspended harvest earns nothing, and still uses up volume" {
@@ -73,7 +62,7 @@ test "a suspended harvest earns nothing, and still uses up volume" {
 
 test "a withdrawal with no last day also covers later certificates" {
   var standing = certified_for_2026(100)
-  standing.certify(certificate("2027-01-01", "2027-12-31", 100))
+  standing.certify(certificate("Ca Mau", "ASC", 100, day("2027-01-01"), day("2027-12-31")))
   standing.withdraw(withdrawal("2026-06-01", none))
   expect standing.admit(day("2027-02-01"), 10, 100).shortcoming == :withdrawn
 }

@@ -4,6 +4,7 @@ import ./farms { Certificate }
 import ./history { History, fold }
 import ./ledger { Ledger }
 import ./orders { Answer, Order, Purchase, check_order }
+import ./samples { certificate }
 import ./setups { Cut, Mark, Plant, Setup }
 import ./turns { plan_orders }
 import ./small_world { Days, Grams, Step, Wish, World, date_of, enter, opening }
@@ -15,8 +16,7 @@ fn order_in(world: World, mark: Mark, cut: Cut, grams: Grams) -> Order {
 
 // For the farm that purchases come from. At the lowest yield, a few grams take over a tonne.
 fn new_certificate(order: Order) -> Certificate {
-  Order { date, scheme, .. } = order
-  Certificate { farm: "new", scheme, first_day: date, last_day: date, approved_kg: 1_000_000_000 }
+  certificate("new", order.scheme, 1_000_000_000, order.date, order.date)
 }
 
 fn run_for(order: Order, from: Str, input_kg: Amount) -> Event {

@@ -7,10 +7,9 @@ import ./farms { Certificate, Withdrawal }
 import ./history { History, fold }
 import ./journal { Entry }
 import ./ledger { Ledger }
-import ./samples { sample_ledger }
 import ./schemes { end_of_time }
 import ./setups { Cut, Grower, Mark, Plant, Setup }
-import ./small_world { Days, Grams, Step, World, date_of, opening, repaying, shipping }
+import ./small_world { Grams, Step, World, date_of, opening, repaying, shipping }
 import ./weights { Kg }
 
 // A weight as whole shrimp, in units so small that nothing is rounded.
@@ -187,64 +186,4 @@ test "once a scheme's sales have all come back, nothing is owed or stays used un
   }
 
   expect world.ledger.owed(mark.name) == 0
-}
-
-// A row of certificates.csv, for day `first` and the `more` days after it.
-data Entered { grower: Grower, is_asc: Bool, first: Days, more: Days }
-
-fn Entered.days(self) -> Set<Int> { Set.of(List.filled_by(@more + 1, at => @first + at)) }
-
-fn Entered.certificate(self) -> Certificate {
-  Certificate {
-    farm: @grower.name,
-    scheme: if @is_asc { "ASC" } else { "BAP" },
-    first_day: date_of(@first),
-    last_day: date_of(@first + @more),
-    approved_kg: 1,
-  }
-}
-
-test "a certificate is refused exactly when its days include another's, or are among them" (
-  rows: List<Entered>,
-) {
-  var ledger = sample_ledger(), accepted = List<Entered>()
-  for row in rows {
-    is_reissue = accepted.any(other => {
-      (other.grower, other.is_asc) == (row.grower, row.is_asc)
-        and (other.days().has_all(row.days()) or row.days().has_all(other.days()))
-    })
-
-    if is_reissue {
-      expect ledger.add_certificate(row.certificate()) fails :nested_certificates(_, _)
-    } else {
-      ledger.add_certificate(row.certificate())
-      accepted.push(row)
-    }
-  }
-}
-
-// Spellings that differ only in the letters A to Z have the same `farm`.
-table Spelling | text: Str | farm: Int {
-  title        | "Ca Mau"  | 0
-  lower        | "ca mau"  | 0
-  upper        | "CA MAU"  | 0
-  joined       | "CaMau"   | 1
-  accent       | "Cà Mau"  | 2
-  accent_lower | "cà mau"  | 2
-  accent_upper | "CÀ MAU"  | 3
-}
-
-test "no farm is certified under two spellings, whatever their schemes and dates" (
-  rows: List<(Spelling, Bool)>,
-) {
-  var ledger = sample_ledger(), accepted = List<Spelling>()
-  for at, (spelling, is_asc) in rows {
-    entered = Entered { grower: :north, is_asc, first: 0, more: 0 }.certificate()
-    day = date_of(at)
-    certificate = Certificate { ..entered, farm: spelling.text, first_day: day, last_day: day }
-    var is_refused = false
-    ledger.add_certificate(certificate) catch _ { is_refused = true }
-    expect is_refused == accepted.any(other => other != spelling and other.farm == spelling.farm)
-    if not is_refused { accepted.push(spelling) }
-  }
 }

@@ -1,12 +1,11 @@
-import ./samples { day }
+import ./samples { certificate, day }
 
 fn sample_history() -> History {
-  (first_day, last_day) = (day("2026-01-01"), day("2026-12-31"))
   date = day("2026-03-01")
   History {
     schemes: [Scheme { name: "ASC", lifetime: :months(12) }],
     forms: [Form { name: "peeled", yield: 50, made_from: ["whole"] }],
-    certificates: [Certificate { farm: "F", scheme: "ASC", first_day, last_day, approved_kg: 500 }],
+    certificates: [certificate("F", "ASC", 500)],
     deliveries: [Delivery { id: "D1", date, farm: "F", harvested: date, form: "whole", kg: 100 }],
     runs: [Run { id: "P1", date, from: "whole", to: "peeled", input_kg: 100 }],
     sales: [

@@ -1,21 +1,11 @@
-import ./samples { day }
-
-fn certificate(scheme: Str, approved_kg: Weight) -> Certificate {
-  Certificate {
-    farm: "Ca Mau",
-    scheme,
-    first_day: day("2026-01-01"),
-    last_day: day("2026-12-31"),
-    approved_kg,
-  }
-}
+import ./samples { certificate, day }
 
 fn register_with(asc_kg: Weight, bap_kg: Weight) -> Register {
   var register = Register.new()
   register.add_scheme(Scheme { name: "ASC", lifetime: :months(12) })
   register.add_scheme(Scheme { name: "BAP", lifetime: :days(10) })
-  register.certify(certificate("ASC", asc_kg))
-  register.certify(certificate("BAP", bap_kg))
+  register.certify(certificate("Ca Mau", "ASC", asc_kg))
+  register.certify(certificate("Ca Mau", "BAP", bap_kg))
   register
 }
 
@@ -52,22 +42,16 @@ test "a scheme is defined once, before its certificates" {
   expect register.add_scheme(Scheme { name: "ASC", lifetime: :unlimited }) fails :duplicate_scheme(
     "ASC"
   )
-  expect register.certify(certificate("Organic", 5)) fails :unknown_scheme("Organic")
+  expect register.certify(certificate("Ca Mau", "Organic", 5)) fails :unknown_scheme("Organic")
 }
 
 test "a farm's spelling is set by its first certificate that's accepted, and has to be matched" {
   var register = register_with(60, 60)
-  expect register.certify(Certificate {
-    ..certificate("ASC", 5),
-    farm: "CA MAU",
-  }) fails :respelled_farm("Ca Mau", "CA MAU")
+  expect register.certify(certificate("CA MAU", "ASC", 5)) fails :respelled_farm("Ca Mau", "CA MAU")
 
   expect register.deliver("CA MAU", 100).lots.is_empty()
 
-  expect register.certify(Certificate {
-    ..certificate("Organic", 5),
-    farm: "guayas",
-  }) fails :unknown_scheme("Organic")
+  expect register.certify(certificate("guayas", "Organic", 5)) fails :unknown_scheme("Organic")
 
-  register.certify(Certificate { ..certificate("ASC", 5), farm: "Guayas" })
+  register.certify(certificate("Guayas", "ASC", 5))
 }

@@ -1,5 +1,4 @@
-import ./farms { Certificate }
-import ./samples { day, deliver, sample_ledger }
+import ./samples { certificate, day, deliver, sample_ledger }
 import ./setups { Plant }
 import ./small_world { Step, Wish, World, date_of }
 import ./turns { plan_orders }
@@ -19,14 +18,7 @@ test "a rehearsal finds just what the real turns are missing" (
 test "a delivery's parts are rounded as one once an expiry has joined them" {
   // Only the first of the two grams has BAP.
   var ledger = sample_ledger()
-  ledger.add_certificate(Certificate {
-    farm: "asc",
-    scheme: "BAP",
-    first_day: day("2026-01-01"),
-    last_day: day("2026-12-31"),
-    approved_kg: 0.001,
-  })
-
+  ledger.add_certificate(certificate("asc", "BAP", 0.001))
   deliver(edit ledger, "D1", "2026-03-01", "asc", 0.002)
   rehearsal = Rehearsal.new(ledger.accounts, ledger.yields)
   order = Order { date: day("2026-08-31"), scheme: "ASC", form: "peeled", kg: 0.001 }

@@ -10,6 +10,17 @@ import ./weights { Weight }
 
 pub fn day(text: Str) -> Date { Date.parse(text) else panic("that isn't a date") }
 
+// It's for all of 2026, unless it's given other days.
+pub fn certificate(
+  farm: Str,
+  scheme: Str,
+  approved_kg: Weight,
+  first_day: Date = day("2026-01-01"),
+  last_day: Date = day("2026-12-31"),
+) -> Certificate {
+  Certificate { farm, scheme, first_day, last_day, approved_kg }
+}
+
 // The farms "asc" and "bap" have those certificates, and "dual" has both. Each is for 1,000 kg in
 // 2026.
 pub fn sample_ledger() -> Ledger {
@@ -19,8 +30,7 @@ pub fn sample_ledger() -> Ledger {
   ledger.add_form(Form { name: "headless", yield: 65, made_from: ["whole"] })
   ledger.add_form(Form { name: "peeled", yield: 52, made_from: ["headless"] })
   for (farm, scheme) in [("asc", "ASC"), ("bap", "BAP"), ("dual", "ASC"), ("dual", "BAP")] {
-    (first_day, last_day) = (day("2026-01-01"), day("2026-12-31"))
-    ledger.add_certificate(Certificate { farm, scheme, first_day, last_day, approved_kg: 1000 })
+    ledger.add_certificate(certificate(farm, scheme, 1000))
   }
 
   ledger

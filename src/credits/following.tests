@@ -5,7 +5,7 @@ import ./history { History, fold }
 import ./ledger { Ledger }
 import ./orders { Answer, Order, Purchase, check_order }
 import ./samples { certificate }
-import ./setups { Cut, Mark, Plant, Setup }
+import ./setups { Cut, Mark, Plant, Setup, cut_of }
 import ./turns { plan_orders }
 import ./small_world { Days, Grams, Step, Wish, World, date_of, enter, opening }
 import ./weights { Amount, Kg, Weight }
@@ -23,7 +23,7 @@ fn run_for(order: Order, from: Str, input_kg: Amount) -> Event {
   :run(Run { id: "P", date: order.date, from, to: order.form, input_kg, scheme: order.scheme })
 }
 
-fn planned_runs(order: Order, answer: Answer) -> List<Event> {
+pub fn planned_runs(order: Order, answer: Answer) -> List<Event> {
   answer.runs.map(run => run_for(order, run.from, run.input_kg))
 }
 
@@ -157,7 +157,7 @@ test "an answer fills the order from a farm with other schemes too, if they owe 
 
 // The tables, with a farm that has just enough volume for a purchase under each of these schemes.
 fn with_farm_for(world: World, order: Order, bought: Purchase, marks: [Mark]) -> History {
-  cut = Cut.from_name(bought.form) else panic("it's a form")
+  cut = cut_of(bought.form)
   approved_kg = Kg.units(world.setup.as_whole(bought.kg.units, cut))
   added =
     marks.map(mark => Certificate { ..new_certificate(order), scheme: mark.name, approved_kg })
@@ -206,8 +206,7 @@ fn with_outputs(way: [Event], output_of: fn(Run) -> Weight) -> List<Event> {
 }
 
 fn weighed_by_table(setup: Setup, run: Run) -> Weight {
-  yields =
-    [run.from, run.to].map(form => setup.yield(Cut.from_name(form) else panic("it's a form")))
+  yields = [run.from, run.to].map(form => setup.yield(cut_of(form)))
   Kg.units(run.input_kg.units * yields[1] / yields[0])
 }
 

@@ -8,8 +8,8 @@ import ./history { History, fold }
 import ./journal { Entry }
 import ./ledger { Ledger }
 import ./schemes { end_of_time }
-import ./setups { Cut, Grower, Mark, Plant, Setup }
-import ./small_world { Grams, Step, World, date_of, opening, repaying, shipping }
+import ./setups { Cut, Grower, Mark, Plant, Setup, cut_of }
+import ./small_world { Grams, Step, World, beginnings, date_of, opening, repaying, shipping }
 import ./weights { Kg }
 
 // A weight as whole shrimp, in units so small that nothing is rounded.
@@ -32,7 +32,7 @@ test "what's sold and held under any set of schemes was bought under them, or is
   var world = World.new(plant), harvests = List<Harvest>(), sold = [0, 0, 0]
   var bans = List<(Grower, Mark, Int, Int)>()
   setup = plant.setup()
-  for step in each(opening, opening + shipping, opening + shipping + repaying) + steps {
+  for step in each(beginnings) + steps {
     world.apply(step)
     match step {
       :deliver(grower, days_ago, cut, grams) => {
@@ -55,7 +55,7 @@ test "what's sold and held under any set of schemes was bought under them, or is
         returned = world.history.returns.last() else panic("it was just entered")
         sale = world.history.sales.first_where(sale => sale.id == returned.sale)
           else panic("it has a sale")
-        cut = Cut.from_name(sale.form) else panic("it's a form")
+        cut = cut_of(sale.form)
         if Mark.from_name(sale.scheme else "") is some(mark) {
           sold[Int(mark)] -= setup.exact(returned.kg.units, cut)
         }

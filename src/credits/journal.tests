@@ -1,8 +1,8 @@
 // Reads the journal as an auditor would, with nothing else but the records and the yields.
 import ./balances { Balance, balances }
 import ./ledger { Ledger }
-import ./setups { Cut, Plant, Setup }
-import ./small_world { Step, World, date_of, opening, repaying, shipping }
+import ./setups { Plant, Setup, cut_of }
+import ./small_world { Step, World, beginnings, date_of, opening, repaying, shipping }
 import ./weights { Kg }
 
 data Gram { delivery: Text?, form: Text, schemes: List<Text> }
@@ -47,7 +47,7 @@ fn grams_owed(setup: Setup, journal: [Entry], scheme: Text) -> Int {
   own = journal.filter(entry => entry.schemes == [scheme])
   var owed = 0
   for entries in own.chunks_by(entry => (entry.event, entry.movement, entry.form)) {
-    cut = Cut.from_name(entries[0].form) else panic("the journal names an unknown form")
+    cut = cut_of(entries[0].form)
     if entries[0].movement is :oversold | :recalled {
       owed += entries.sum(entry => setup.as_whole(entry.kg.units, cut))
     } else if entries[0].movement is :repaid {
@@ -78,7 +78,7 @@ fn expect_to_add_up(setup: Setup, ledger: Ledger) {
 
 test "the journal adds up to the balances and the debts" (plant: Plant, steps: List<Step>) {
   var world = World.new(plant)
-  for step in each(opening, opening + shipping, opening + shipping + repaying) + steps {
+  for step in each(beginnings) + steps {
     world.apply(step)
     var ledger = copy world.ledger
     ledger.advance(date_of(world.day))

@@ -3,7 +3,7 @@ import ./balances { Balance, Expiry, balances }
 import ./history { fold }
 import ./ledger { Ledger }
 import ./setups { Cut, Grant, Grower, Mark, Plant, Setup }
-import ./small_world { Route, Step, World, date_of, opening, repaying, shipping }
+import ./small_world { Route, Step, World, beginnings, date_of }
 import ./weights { Kg }
 
 data Gram {
@@ -314,7 +314,7 @@ fn Model.expect_same(self, ledger: Ledger) {
 
 test "the ledger agrees with a model that follows every gram" (plant: Plant, steps: List<Step>) {
   var world = World.new(plant), model = Model { setup: world.setup }
-  for step in each(opening, opening + shipping, opening + shipping + repaying) + steps {
+  for step in each(beginnings) + steps {
     world.apply(step)
     if world.allows(step) { model.apply(step) }
     model.expect_same(world.ledger)
@@ -335,7 +335,7 @@ test "a fold of rows in any order agrees with the model, through each day" (
   seed: u64,
 ) {
   var world = World.new(plant), days = Map<Int, List<Step>>()
-  for step in each(opening, opening + shipping, opening + shipping + repaying) + steps {
+  for step in each(beginnings) + steps {
     world.apply(step)
     edit of_day = days.get_or_insert(world.day, [])
     if step is not :wait(_) and world.allows(step) { of_day.push(step) }

@@ -6,6 +6,8 @@ pub type Mark = asc | bap | organic
 pub type Cut = whole | headless | peeled | cooked
 pub type Grower = north | south
 
+pub fn cut_of(form: Str) -> Cut { Cut.from_name(form) else panic("every form is a Cut") }
+
 pub data Grant { grower: Grower, mark: Mark, first: Int, last: Int, grams: Int }
 
 // The yield is in hundredths of a percent.

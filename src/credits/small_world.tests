@@ -69,6 +69,13 @@ pub const repaying: List<Step> = [
   :deliver(:south, 0, :cooked, 40),
 ]
 
+// A test that's about every kind of history tries each of these before its own steps.
+pub const beginnings: List<List<Step>> = [
+  opening,
+  opening + shipping,
+  opening + shipping + repaying,
+]
+
 // Days 30, 60 and 90 are at the ends of months, and the last is a leap day.
 pub fn date_of(day: Int) -> Date {
   Date.from_day_number(Date { year: 2027, month: 12, day: 1 }.day_number() + day)

@@ -1,9 +1,10 @@
-import ./events { Run, Sale }
+import ./events { Sale }
+import ./following { planned_runs }
 import ./forms { Form }
 import ./history { fold }
 import ./samples { accept, day, deliver, sample_ledger, sell }
 import ./setups { Plant }
-import ./small_world { Days, Step, Wish, World, date_of }
+import ./small_world { Days, Step, Wish, World, date_of, enter }
 
 fn missing(plan: Plan) -> List<Text> {
   plan.turns.map(turn => "{turn.id} {turn.answer.missing_kg}")
@@ -75,17 +76,7 @@ test "if a plan has no purchase or warning, following it leaves no sale with too
   plan = without_trouble(edit world, date_of(world.day + wait))
   for turn in plan.turns {
     Order { date, scheme, form, kg } = turn.order
-    for run in turn.answer.runs {
-      world.history.runs.push(Run {
-        id: "P",
-        date,
-        from: run.from,
-        to: form,
-        input_kg: run.input_kg,
-        scheme,
-      })
-    }
-
+    for run in planned_runs(turn.order, turn.answer) { enter(edit world.history, run) }
     world.history.sales.push(Sale { id: "shipment", date, scheme, form, kg, order: turn.id })
   }
 

@@ -1,84 +1,129 @@
 #!/bin/sh
-# Times books in which ASC credit never expires and piles up. Selling BAP from them should take about
-# as long as selling ASC, and open orders should add little.
+# Times books in which ASC credit never expires and piles up. Selling BAP from them should take
+# about as long as selling ASC, and open orders should add little.
 set -eu
+. "$(dirname "$0")/helpers.sh"
 
-# Writes books with 30 deliveries a day, $1 in all. Every third is from F, and the rest from G.
-# $2 is BAP's lifetime, and $3 lists the certificates. $4 is awk that adds the other rows for a
-# delivery n, on the date d, under the scheme s, which is $5.
-write_books() {
-  printf 'scheme,lifetime\nASC,unlimited\nBAP,%s\nGAP,unlimited\n' "$2" > schemes.csv
-  printf 'form,yield_percent,made_from\npeeled,52,whole\ncooked,44.5,peeled\n' > forms.csv
-  echo farm,scheme,first_day,last_day,approved_kg > certificates.csv
-  printf '%s,2017-01-01,2026-12-31,200000000\n' $3 >> certificates.csv
-  echo id,date,farm,scheme,first_day,last_day > withdrawals.csv
-  echo id,date,farm,harvested,form,kg > deliveries.csv
-  echo id,date,from,to,input_kg,output_kg,scheme > processing.csv
-  echo id,date,scheme,form,kg,order > sales.csv
-  echo id,date,sale,kg > returns.csv
-  echo id,due,scheme,form,kg > orders.csv
-  awk -v count="$1" -v s="$5" '
-    function sell(form, kg) { print "S" n "," d "," s "," form "," kg "," >> "sales.csv" }
-    function peel(kg) { print "P" n "," d ",whole,peeled," kg ",," s >> "processing.csv" }
-    BEGIN { for (n = 0; n < count; n++) {
-      d = sprintf("%d-%02d-%02d", 2017 + n / 10080, n / 840 % 12 + 1, n / 30 % 28 + 1)
-      print "D" n "," d "," (n % 3 ? "G" : "F") "," d ",whole,1000" >> "deliveries.csv"
-      '"$4"'
-    } }'
+# Books are sized by their deliveries, of which there are 30 a day on 28 days of each month. When
+# each record searched the whole pile, five years took 5 to 20 times as long under BAP. The nine
+# cases that vary the pile have half of that, which is quicker and still shows such a search. Orders
+# are timed against the ten years that README.md speaks of.
+month=840
+year=$((12 * month))
+five_years=$((5 * year))
+thirty_months=$((30 * month))
+ten_years=$((10 * year))
+
+# A return comes this many sales after its own. That's halfway through the thirty months, so half of
+# the sales have one, and it puts old credit back in line ahead of many lots.
+return_lag=$((15 * month))
+
+# write_pile DELIVERIES BAP_LIFETIME FARM,SCHEME... writes books with those certificates and no
+# sales. Each delivery is 1,000 kg. Every third is from the farm F, and the rest are from G.
+write_pile() {
+  deliveries=$1
+  bap_lifetime=$2
+  shift 2
+  certified=$*
+
+  start_books
+  start_tables orders returns
+  add_rows schemes ASC,unlimited "BAP,$bap_lifetime" GAP,unlimited
+  add_rows forms peeled,52,whole cooked,44.5,peeled
+  printf '%s,2017-01-01,2026-12-31,200000000\n' "$@" >> certificates.csv
+  add_order_column
+  awk -v count="$deliveries" -v year="$year" -v month="$month" 'BEGIN {
+    for (n = 0; n < count; n++) {
+      date = sprintf("%d-%02d-%02d", 2017 + n / year, n / month % 12 + 1, n / 30 % 28 + 1)
+      print "D" n "," date "," (n % 3 ? "G" : "F") "," date ",whole,1000"
+    }
+  }' >> deliveries.csv
 }
 
-# Prints the processor time of a command that gives an answer, in milliseconds.
-time_of() (
-  "$PROGRAM" "$@" --on 2026-12-31 > out || [ $? = 1 ] || exit 1
-  times > times
-  awk -F '[ms ]' 'NR == 2 { printf "%.0f", ($1 * 60 + $2) * 1000 }' times
-)
+# These three add a row for each delivery, on its date.
+
+# add_runs SCHEME KG peels that much whole shrimp.
+add_runs() {
+  awk -F, -v scheme="$1" -v kg="$2" 'NR > 1 {
+    print "P" NR - 2 "," $2 ",whole,peeled," kg ",," scheme
+  }' deliveries.csv >> processing.csv
+}
+
+# add_sales SCHEME FORM KG
+add_sales() {
+  awk -F, -v scheme="$1" -v form="$2" -v kg="$3" 'NR > 1 {
+    print "S" NR - 2 "," $2 "," scheme "," form "," kg
+  }' deliveries.csv >> sales.csv
+}
+
+# add_returns KG begins once there's a sale that's old enough.
+add_returns() {
+  awk -F, -v lag="$return_lag" -v kg="$1" 'NR - 2 >= lag {
+    print "R," $2 ",S" NR - 2 - lag "," kg
+  }' deliveries.csv >> returns.csv
+}
+
+# The ways to trade under a scheme. If only F has BAP, that's 333 kg for each delivery, so peeling
+# 250 kg stays within it and the others overdraw it.
+sell_whole() { add_sales "$1" whole 500; }
+peel_250_kg() { add_runs "$1" 250; add_sales "$1" peeled 130; }
+peel_400_kg() { add_runs "$1" 400; add_sales "$1" peeled 200; }
+sell_and_return() { sell_whole "$1"; add_returns 100; }
+
+# time_trade TRADE SCHEME replaces the books' runs, sales and returns, and times a balance.
+time_trade() {
+  start_tables processing sales returns
+  "$1" "$2"
+  add_order_column
+  time_of 0 balance . --on 2026-12-31
+}
 
 failed=0
 
-# BAP may take $1 percent of ASC's time. The other arguments are the first four of write_books.
+# compare_schemes TRADE PERCENT lets BAP take that much of ASC's time, and leaves its balance in out.
 # These runs are short enough for a busy machine to upset one, so it has three tries.
 compare_schemes() {
-  percent=$1
-  shift
   for _ in 1 2 3; do
-    write_books "$@" ASC
-    asc=$(time_of balance .)
-    write_books "$@" BAP
-    bap=$(time_of balance .)
-    if [ "$bap" -le $((asc * percent / 100)) ]; then return; fi
+    asc_ms=$(time_trade "$1" ASC)
+    bap_ms=$(time_trade "$1" BAP)
+    if is_within "$bap_ms" "$2" "$asc_ms"; then return; fi
   done
 
-  echo "$3; $4: $asc ms, but $bap under BAP"
+  echo "$certified; $1: $asc_ms ms, but $bap_ms under BAP"
   failed=1
 }
 
-compare_schemes 250 50400 unlimited 'F,ASC G,ASC' 'sell("whole", 500)'
-grep -q '^BAP is overdrawn by 25200000.000 kg' out
+# BAP has no credit at all.
+write_pile "$five_years" unlimited F,ASC G,ASC
+compare_schemes sell_whole 250
+expect_line '^BAP is overdrawn by 25200000\.000 kg'
 
-compare_schemes 250 50400 '12 months' 'F,ASC F,BAP G,ASC' 'peel(250); sell("peeled", 130)'
-if grep -E 'overdrawn|too little' out; then exit 1; fi
+# BAP has all the credit that it needs, but shares it with ASC.
+write_pile "$five_years" '12 months' F,ASC F,BAP G,ASC
+compare_schemes peel_250_kg 250
+expect_nothing_oversold
 
 # It shouldn't matter whether BAP's credit is among the pile, after it or before it, nor whether a
 # run, a sale or a debt takes it.
-returning='sell("whole", 500); if (n >= 12600) print "R," d ",S" n - 12600 ",100" >> "returns.csv"'
 for certificates in 'F,BAP G,ASC' 'F,BAP F,GAP G,ASC' 'F,BAP G,ASC G,GAP'; do
-  compare_schemes 250 25200 unlimited "$certificates" 'sell("whole", 500)'
-  compare_schemes 250 25200 unlimited "$certificates" 'peel(400); sell("peeled", 200)'
+  write_pile "$thirty_months" unlimited $certificates
+  compare_schemes sell_whole 250
+  compare_schemes peel_400_kg 250
 
   # Only BAP is overdrawn, so each of its returns puts a lot in line and takes it out again. That
   # shifts the lots behind it, and there are four times as many when no sale uses the pile.
-  compare_schemes 800 25200 unlimited "$certificates" "$returning"
+  compare_schemes sell_and_return 800
 done
 
-write_books 100800 unlimited 'F,ASC G,ASC' '' ASC
-usual=$(time_of balance .)
+# A check has to answer a thousand open orders, over the next year, that each need a run.
+write_pile "$ten_years" unlimited F,ASC G,ASC
+usual_ms=$(time_of 0 balance . --on 2026-12-31)
 awk 'BEGIN { for (n = 0; n < 1000; n++) {
   printf "O%d,2027-%02d-%02d,ASC,cooked,500\n", n, n / 84 + 1, int(n / 3) % 28 + 1
 } }' >> orders.csv
 
-quoting=$(time_of check . ASC cooked 1000)
-grep -q '^Not yet' out
-[ "$quoting" -le $((usual * 4)) ] || { echo "$usual ms, but $quoting for a check"; failed=1; }
+ms=$(time_of 1 check . ASC cooked 1000 --on 2026-12-31)
+expect_line '^Not yet'
+is_within "$ms" 400 "$usual_ms" || fail "$usual_ms ms, but $ms for a check"
 
 exit $failed

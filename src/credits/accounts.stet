@@ -155,7 +155,7 @@ fn Accounts.spend(
         <= exact(scope.credit_in(parts[..at]), form.yield)
     }
 
-    @journal.push(Entry { ..cause.entry(movement, form.name, part), schemes: [scheme] })
+    @journal.push(cause.use_entry(movement, scheme, form.name, part))
     uses.push(@uses.add(Use { scheme, form: form.name, yield: form.yield, lot: part }))
   }
 

@@ -161,7 +161,7 @@ fn Debts.change_total(edit self, scheme: Str, kg: Kg) {
   }
 
   proof exact_adds_up(@owed(scheme), kg, whole_yield)
-  @totals[scheme] = @owed(scheme) + kg
+  @totals.get_or_insert(scheme, 0) += kg
 }
 
 // Adds a deficit for `kg` of a form. If a withdrawal caused it, `use` is what that recalled.

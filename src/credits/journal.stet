@@ -66,6 +66,19 @@ pub fn Cause.entry(self, movement: Movement, form: Str, lot: Lot) -> Entry {
   }
 }
 
+// An entry that names just the scheme that a lot was used under, whatever its labels.
+pub fn Cause.use_entry(self, movement: Movement, scheme: Str, form: Str, lot: Lot) -> Entry {
+  Entry {
+    date: @date,
+    event: @event,
+    movement,
+    schemes: [scheme],
+    form,
+    kg: lot.kg,
+    delivery: lot.origin.delivery,
+  }
+}
+
 // An entry for weight that has no credit behind it.
 pub fn Cause.bare_entry(self, movement: Movement, scheme: Text?, form: Str, kg: Amount) -> Entry {
   schemes: List<Text> = if scheme is some(name) { [name] } else { [] }

@@ -70,7 +70,7 @@ fn Accounts.undo_covered(
 
   Restored { lot, deficit, .. } = @restore(scheme, use, kg, form.yield, yields)
   if lot.labels.is_empty() {
-    @journal.push(Entry { ..cause.entry(:returned_bare, form.name, lot), schemes: [scheme] })
+    @journal.push(cause.use_entry(:returned_bare, scheme, form.name, lot))
   } else {
     @journal.push(cause.entry(:returned, form.name, lot))
   }

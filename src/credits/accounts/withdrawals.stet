@@ -47,7 +47,6 @@ pub fn Accounts.withdraw(edit self, notice: Withdrawal) {
   prove every form: Text, scheme: Text { 0 <= @held(form, scheme) <= (old self).held(form, scheme) }
 
   for use in @uses.withdraw(notice, edit @debts) {
-    entry = cause.bare_entry(:recalled, notice.scheme, use.form, use.lot.kg)
-    @journal.push(Entry { ..entry, delivery: use.lot.origin.delivery })
+    @journal.push(cause.use_entry(:recalled, notice.scheme, use.form, use.lot))
   }
 }

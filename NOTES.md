@@ -67,9 +67,6 @@
   flag.
 
 ### Debts
-- A sale that had too little credit, or whose credit is withdrawn afterward, still happened. So it's
-  recorded, and the difference is owed. Other credit under that scheme repays it, in any form, as
-  soon as there is some.
 - A debt is kept as whole shrimp and never expires. Schemes repay in the order of their table, from
   forms in the order of theirs, and a scheme's oldest debts are repaid first.
 - If credit that repaid several sales' debts is withdrawn, each of them owes its own part again, in
@@ -107,8 +104,6 @@
   included.
 
 ### Files and reports
-- Rows may be in any order. Within a day, withdrawals come first, and then returns, deliveries, runs
-  and sales, each in the order of its file.
 - Names of farms, schemes and forms match exactly, including their case. A delivery from a farm with
   no certificate earns nothing, but a withdrawal for one is refused, since it's probably misspelled.
 - A delivery's id is unique, and so is an order's. Neither can be blank. Other ids may repeat, as on

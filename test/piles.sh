@@ -80,7 +80,7 @@ time_trade() {
 
 failed=0
 
-# compare_schemes TRADE PERCENT lets BAP take that much of ASC's time, and leaves its balance in out.
+# compare_schemes TRADE PERCENT lets BAP take that much of ASC's time. BAP's balance is left in out.
 # These runs are short enough for a busy machine to upset one, so it has three tries.
 compare_schemes() {
   for _ in 1 2 3; do

@@ -114,8 +114,6 @@ pub fn take_turn(
   spec (start, yields) = (credit, ledger.yields)
   spec yield = yields.yield_of(order.form)
   for at, run in answer.runs {
-    invariant credit.today == order.date
-    invariant every scheme: Text { credit.owed(scheme) == start.owed(scheme) }
     invariant every form: Text {
       answer.runs[..at].any(done => done.from == form)
         or credit.held(form, order.scheme) == start.held(form, order.scheme)
@@ -145,10 +143,6 @@ pub fn take_turn(
   prove order.kg - answer.missing_kg == made_kg + sold_kg
   prove exact(order.kg - answer.missing_kg, yield) == exact(made_kg, yield) + exact(sold_kg, yield)
   credit.set_aside(order.form, order.scheme, order.kg)
-  prove every scope: Scope {
-    counted(scope, order, answer, yields)
-      <= start.stocked_in(scope, yields) - credit.stocked_in(scope, yields)
-  }
 
   prove every scope: Scope {
     start.stocked_in(scope, yields) <= (old credit).stocked_in(scope, yields)

@@ -356,6 +356,12 @@ fn Ledger.deliver(edit self, delivery: Delivery) {
 
   spec receipt = Receipt { delivery, yield: form.yield, lots: earnings.lots }
   @trade = proof_only(Trade { ..@trade, receipts: @trade.receipts + [receipt] })
+
+  // What the delivery earned is covered by the volume that it used up.
+  prove every farm: Text, scheme: Text, period: Period {
+    @trade.earned_from(farm, scheme, period) - (old @trade).earned_from(farm, scheme, period)
+      <= exact(@register.used_since(old @register, farm, scheme, period), whole_yield)
+  }
 }
 
 fn Ledger.process(edit self, run: Run) {

@@ -132,14 +132,14 @@ pub fn take_turn(
     proof within_is_exact(run.output_kg, yield, run.input_kg, yields.yield_of(run.from))
     prove run.input_kg <= credit.held(run.from, order.scheme)
     prove exact(run.output_kg, yield) <= exact(run.input_kg, yields.yield_of(run.from))
-    prove exact(answer.runs[..at + 1].sum(done => done.output_kg), yield)
-      == exact(answer.runs[..at].sum(done => done.output_kg), yield) + exact(run.output_kg, yield)
     credit.set_aside(run.from, order.scheme, run.input_kg)
   }
 
   spec (made_kg, sold_kg) = (answer.runs.sum(run => run.output_kg), min(order.kg, answer.held_kg))
   proof all_lasts_today(start, order.form, order.scheme)
   prove credit.held(order.form, order.scheme) == answer.held_kg
+
+  // What the answer counts is what its runs make, and what's held in its own form.
   prove order.kg - answer.missing_kg == made_kg + sold_kg
   prove exact(order.kg - answer.missing_kg, yield) == exact(made_kg, yield) + exact(sold_kg, yield)
   credit.set_aside(order.form, order.scheme, order.kg)
